@@ -1,0 +1,37 @@
+# Notes
+
+## Open questions
+The brief leaves these open. Each has been decided on the cautious side.
+
+- **Which landmarks are "affected"?** Here it's every one that isn't marked previously dry, so unknown ones count. A landmark that goes from possibly to likely flooded also asks for a fresh acknowledgment.
+- **Should a higher forecast that changes no landmark ask again?** Here it doesn't, as the brief ties that to landmarks. Each acknowledgment shows the height that it was given for.
+- **Is "unknown" milder than "possibly flooded"?** The order here is previously dry, unknown, possibly flooded, likely flooded.
+- **Are a landmark's reports "missing" if it has only ever been seen dry?** Here it's previously dry up to the highest of those readings, and unknown above that.
+
+## Rules that must always hold
+
+### Warnings
+1. A higher forecast never gives a landmark a milder warning on the same reports.
+2. A landmark is shown as previously dry only if someone saw it dry with the river at least that high, and none of its reports conflict. With no reports, it's unknown.
+3. If someone saw a landmark wet with the river no higher than the forecast, it's shown as likely flooded, whatever anyone else reported.
+4. A village's warning always matches the latest forecast for its gauge, and the reports as they stand.
+5. A revision that adds an affected landmark, or makes one worse, needs a fresh acknowledgment. So does the first forecast after an all clear.
+6. Only the latest revision can be acknowledged, so an old screen can't do it.
+7. Forecasts, warnings and acknowledgments are never changed or removed. A report can be withdrawn, and stays on record.
+8. A village never changes its gauge, since its reports are readings of that one.
+9. A landmark can't be taken off the board while its village is under a warning.
+
+### Who may see and do what
+| Who | Sees | Does |
+|-|-|-|
+| Anyone, with no account | Every forecast, warning, landmark and reading, and whether a warning has been acknowledged. No person's name or number | Joins |
+| A member | The same | Offers to volunteer for a village, and gives their own phone number |
+| A village's volunteer | Also who volunteers, reported and acknowledged there, and the notes on its reports | Lists its landmarks, reports on them, withdraws their own reports, acknowledges its warnings, and steps down |
+| A forecaster | What any village's volunteers see, and their phone numbers | Posts forecasts and all clears |
+| A coordinator | The same, and everyone's email address | What a forecaster does. Sets up gauges and villages, approves and removes volunteers, gives roles, lists landmarks and reports for any village, and withdraws any report |
+
+10. Nobody makes themselves a volunteer, unless they're a coordinator.
+11. Only a village's own volunteers acknowledge its warning, and nobody reports, forecasts or acknowledges in another's name.
+12. A phone number is seen only by its owner, forecasters and coordinators, and only its owner changes it.
+
+## Other rules
