@@ -1,0 +1,52 @@
+// The river gauges that forecasts are made for.
+import calls { Edit }
+import unicode
+import server/backend { Staff, Tx }
+import ../share/heights { Height }
+import ./state { PlaceName, State }
+
+pub data GaugeDetails { name: PlaceName, river: PlaceName, top: Height }
+pub data Gauge { key id: Text, details: GaugeDetails }
+
+fn GaugeDetails.new(saved: state.Gauge) -> GaugeDetails {
+  GaugeDetails { name: saved.name, river: saved.river, top: saved.top }
+}
+
+pub fn find(db: State, id: Str) -> Gauge {
+  saved = db.gauges.get(id) else fail calls.not_found("There's no such gauge.")
+  Gauge { id, details: GaugeDetails(saved) }
+}
+
+export query list(db: State) -> List<Gauge> by anyone {
+  db.gauges.all()
+    .map(row => Gauge { id: row.key(), details: GaugeDetails(row.value()) })
+    .sorted_by(gauge => unicode.name_key(gauge.details.name))
+}
+
+export mutation add(_: Staff, edit db: State, edit tx: Tx, details: GaugeDetails) -> Text {
+  id = tx.new_id()
+  save(edit db, id, details)
+  id
+}
+
+export mutation update(
+  _: Staff,
+  edit db: State,
+  id: Text,
+  change: Edit<GaugeDetails>,
+) -> GaugeDetails {
+  details = change.over(find(db, id).details)
+  save(edit db, id, details)
+  details
+}
+
+fn save(edit db: State, id: Str, details: GaugeDetails) {
+  GaugeDetails { name, river, top } = details
+  for row in db.gauges.all() {
+    if row.key() != id and unicode.name_key(row.value().name) == unicode.name_key(name) {
+      fail calls.invalid("There's already a gauge with that name.", field: "name")
+    }
+  }
+
+  db.gauges.put(id, state.Gauge { name, river, top })
+}

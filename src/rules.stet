@@ -1,0 +1,24 @@
+// The rules about saved data. They run after every change, whichever mutation, job or sign-up made
+// it, and if one is broken then nothing is saved. Each `proved require` has the prover show that no
+// change can break that rule. state.tests breaks each one on purpose.
+part of state
+
+pub State is saved_state.Stored {
+  keeps_members = true
+  keeps_jobs = true
+  staff_role = Role.coordinator.rank()  // The lowest rank for an export that takes `Staff`.
+
+  fn rules(before: State, after: State, edit tx: saved_state.Tx) {
+    // A new table won't compile until it's listed here, as a reminder to give it a rule.
+    State { names, gauges } = after
+    is_coordinator = tx.role >= Role.coordinator.rank()
+
+    own_name = names.all_changes(before.names, (id, _, _) => id == tx.user_id)
+    tx.guard_rule("only a coordinator sets someone else's name", own_name or is_coordinator)
+
+    gauges_set_up =
+      gauges.all_changes(before.gauges, (_, _, gauge) => is_coordinator and gauge is not none)
+    kept_gauges = tx.keeps_rule("only a coordinator sets up a gauge, and it stays", gauges_set_up)
+    proved require kept_gauges
+  }
+}
