@@ -1,0 +1,26 @@
+fn wet(height: Height) -> Sighting { Sighting { height, condition: :wet } }
+fn dry(height: Height) -> Sighting { Sighting { height, condition: :dry } }
+
+test "each report narrows the range, in whatever order they come" {
+  evidence = Evidence([wet(9.4), dry(7), wet(8.9), dry(8.2), dry(6), wet(9.1)])
+  expect evidence == Evidence { highest_dry: 8.2, lowest_wet: 8.9 }
+  expect evidence.outlook_at(each(0, 8.2)) == :previously_dry
+  expect evidence.outlook_at(each(8.21, 8.89)) == :possibly_flooded
+  expect evidence.outlook_at(each(8.9, 9_999.99)) == :likely_flooded
+}
+
+test "a landmark that has only been seen dry is unknown above that" {
+  expect Evidence([dry(8)]).outlook_at(8) == :previously_dry
+  expect Evidence([dry(8)]).outlook_at(8.01) == :unknown
+}
+
+test "a landmark that has only been seen wet is never dry" {
+  expect Evidence([wet(8)]).outlook_at(each(0, 7.99)) == :possibly_flooded
+}
+
+test "conflicting reports are never dry, and a tie is a conflict" {
+  evidence = Evidence([dry(5), wet(8), dry(each(8, 9))])
+  expect evidence.is_conflicting()
+  expect evidence.outlook_at(each(0, 5, 7.99)) == :possibly_flooded
+  expect evidence.outlook_at(each(8, 9, 10)) == :likely_flooded
+}
