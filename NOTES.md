@@ -35,3 +35,5 @@ The brief leaves these open. Each has been decided on the cautious side.
 12. A phone number is seen only by its owner, forecasters and coordinators, and only its owner changes it.
 
 ## Other rules
+- Gauges and villages can be renamed but not removed. No two gauges share a name, and no two villages do.
+- A gauge with no villages isn't on the board.

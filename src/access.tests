@@ -12,7 +12,8 @@ test "each route keeps users apart" with scenarios {
   access_test.run(play, set_up_users, [
     :shared("/_calls/account/join"),
     :shared("/_calls/reset/*"),
-    :shared("/_calls/gauges/list"),
+    :shared("/_calls/board/*"),
+    :shared("/_calls/villages/heading"),
   ])
 }
 
@@ -32,7 +33,8 @@ test "only a coordinator can tell what a member's email address is" with scenari
 }
 
 // What a role may use is listed after `except`, so that a route that's added later is refused too.
-const only_for_coordinators = "/_calls/people/* /_calls/gauges/* except /_calls/gauges/list"
+const only_for_coordinators =
+  "/_calls/people/* /_calls/gauges/* /_calls/villages/* except /_calls/villages/heading"
 
 // This is called for each of two users, on one server.
 fn set_up_users(name: Str) -> Customer {
@@ -43,7 +45,10 @@ fn set_up_users(name: Str) -> Customer {
   Customer {
     people: [user],
     staff: [copy admin, copy forecaster],
-    staff_only: ["/_calls/people/*", "/_calls/gauges/add", "/_calls/gauges/update"],
+    staff_only: [
+      "/_calls/people/*", "/_calls/gauges/*", "/_calls/villages/add", "/_calls/villages/rename",
+      "/_calls/villages/by_gauge",
+    ],
     refused: [(signed_out, "/_calls/account/change_password"), (forecaster, only_for_coordinators)],
     leavers: [(leaver, admin.new_call(Server.people.set_disabled(leaver_id, true)))],
   }

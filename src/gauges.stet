@@ -17,7 +17,7 @@ pub fn find(db: State, id: Str) -> Gauge {
   Gauge { id, details: GaugeDetails(saved) }
 }
 
-export query list(db: State) -> List<Gauge> by anyone {
+pub fn all(db: State) -> List<Gauge> {
   db.gauges.all()
     .map(row => Gauge { id: row.key(), details: GaugeDetails(row.value()) })
     .sorted_by(gauge => unicode.name_key(gauge.details.name))

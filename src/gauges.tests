@@ -1,13 +1,10 @@
-import test_tabs { css, open_tab }
-import server/scenarios { becomes_true }
+import test_tabs
+import server/scenarios
 import ./account { signed_in }
 import ./main { play }
 
-test "a coordinator adds a gauge and corrects it, and a visitor sees it" with scenarios, test_tabs {
+test "a coordinator adds a gauge and corrects it" with scenarios, test_tabs {
   play(() => {
-    visitor = open_tab("/", browser: "visitor")
-    expect visitor.is_visible("This board hasn't been set up yet.")
-
     tab = signed_in("admin").open_tab("/places")
     tab.click("Add a gauge")
     tab.type("Gauge name", "Garsen Brige")
@@ -21,7 +18,6 @@ test "a coordinator adds a gauge and corrects it, and a visitor sees it" with sc
     tab.type("Gauge name", "Garsen Bridge")
     tab.click("Save")
     expect tab.is_visible("Tana River · reads up to 12.00 m")
-    expect becomes_true(5s, () => visitor.texts(css("main h2")) == ["Garsen Bridge"])
   })
 }
 

@@ -10,7 +10,7 @@ pub State is saved_state.Stored {
 
   fn rules(before: State, after: State, edit tx: saved_state.Tx) {
     // A new table won't compile until it's listed here, as a reminder to give it a rule.
-    State { names, gauges } = after
+    State { names, gauges, villages } = after
     is_coordinator = tx.role >= Role.coordinator.rank()
 
     own_name = names.all_changes(before.names, (id, _, _) => id == tx.user_id)
@@ -20,5 +20,20 @@ pub State is saved_state.Stored {
       gauges.all_changes(before.gauges, (_, _, gauge) => is_coordinator and gauge is not none)
     kept_gauges = tx.keeps_rule("only a coordinator sets up a gauge, and it stays", gauges_set_up)
     proved require kept_gauges
+
+    villages_set_up = villages.all_changes(before.villages, (_, _, village) => {
+      is_coordinator and village is not none
+    })
+
+    kept_villages =
+      tx.keeps_rule("only a coordinator sets up a village, and it stays", villages_set_up)
+    proved require kept_villages
+
+    same_gauge = villages.all_changes(before.villages, (_, was, now) => {
+      was is none or was?.gauge_id == now?.gauge_id
+    })
+
+    kept_same_gauge = tx.keeps_rule("a village never changes its gauge", same_gauge)
+    proved require kept_same_gauge
   }
 }

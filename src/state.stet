@@ -18,9 +18,19 @@ pub type PlaceName = Text
 // `top` is the highest reading on the gauge's scale, which catches a slip such as 85 for 8.5.
 pub data Gauge { name: PlaceName, river: PlaceName, top: Height }
 
+pub data Village { name: PlaceName, gauge_id: Text }
+
+pub data VillageIndexes { gauge: store.Index<Text> }
+
+pub VillageIndexes is store.Indexes<Text, Village> {
+  fn add_keys(edit self, _id: Text, village: Village) { @gauge.add(village.gauge_id) }
+}
+
 pub type State {
   pub names: store.Table<Text, UserName> = store.Table(),  // by user id
   pub gauges: store.Table<Text, Gauge> = store.Table(),    // by id
+  // by id
+  pub villages: store.Table<Text, Village, store.InMemory, VillageIndexes> = store.Table(),
 }
 
 pub State is store.Tables

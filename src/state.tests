@@ -13,6 +13,7 @@ fn bridge() -> Gauge { Gauge { name: "Bridge", river: "Tana", top: 12 } }
 fn sample_state() -> State {
   var sample = State {}
   sample.gauges.insert("bridge", bridge())
+  sample.villages.insert("ozi", Village { name: "Ozi", gauge_id: "bridge" })
   sample
 }
 
@@ -35,4 +36,16 @@ test "only a coordinator sets up a gauge, and it stays" {
   expect broken_by("cora", db => db.gauges.put("weir", bridge())) == ""
   expect broken_by("femi", db => db.gauges.put("weir", bridge())).contains("sets up a gauge")
   expect broken_by("cora", db => db.gauges.remove("bridge")).contains("sets up a gauge")
+}
+
+test "only a coordinator sets up a village, and it stays" {
+  village = Village { name: "Kipini", gauge_id: "bridge" }
+  expect broken_by("cora", db => db.villages.put(each("ozi", "kipini"), village)) == ""
+  expect broken_by("ann", db => db.villages.put("ozi", village)).contains("sets up a village")
+  expect broken_by("cora", db => db.villages.remove("ozi")).contains("sets up a village")
+}
+
+test "a village never changes its gauge" {
+  moved = Village { name: "Ozi", gauge_id: "weir" }
+  expect broken_by("cora", db => db.villages.put("ozi", moved)).contains("changes its gauge")
 }

@@ -1,12 +1,14 @@
-// Where a coordinator sets up the gauges.
-import editing { Draft }
+// Where a coordinator sets up the gauges and the villages.
 import icons { Icon }
 import ../../share/heights { meters }
-import ../../src/gauges { Gauge, GaugeDetails }
-import ./layout { Field, FormButtons, FormDialog, Shell }
+import ../../src/gauges { Gauge }
+import ../../src/villages { Village }
+import ./gauge_forms { GaugeEditor, NewGauge }
+import ./layout { Shell }
+import ./village_forms { NewVillage, VillageEditor }
 
 view PlacesScreen() at "/places" in Shell {
-  live all_gauges = await Server.gauges.list()
+  live places = await Server.villages.by_gauge()
   var is_adding = false
 
   <title>"Places"</title>
@@ -20,14 +22,17 @@ view PlacesScreen() at "/places" in Shell {
       "Add a gauge"
     </button>
   </header>
-  if @all_gauges.is_empty() { <p class="empty">"There are no gauges yet."</p> }
-  for gauge in @all_gauges { <GaugeCard gauge={gauge}/> }
+  if @places.is_empty() { <p class="empty">"There are no gauges yet."</p> }
+  for place in @places key place.gauge.id {
+    <GaugeCard gauge={place.gauge} its_villages={place.villages}/>
+  }
   if @is_adding { <NewGauge on.close={@is_adding = false}/> }
 }
 
-view GaugeCard(gauge: Gauge) {
+view GaugeCard(gauge: Gauge, its_villages: List<Village>) {
   live details = gauge.details
   var is_editing = false
+  var is_adding = false
 
   <article class="card stack">
     <header class="row">
@@ -38,57 +43,33 @@ view GaugeCard(gauge: Gauge) {
       <button class="ghost end" aria-label="Edit {@details.name}" on.click={@is_editing = true}>
         "Edit"
       </button>
+      <button aria-label="Add a village to {@details.name}" on.click={@is_adding = true}>
+        "Add a village"
+      </button>
     </header>
+    if its_villages.is_empty() { <p class="muted">"No village goes by this gauge yet."</p> }
+    <ul class="list">
+      for village in its_villages { <VillageRow village={village}/> }
+    </ul>
+    if @is_adding {
+      <NewVillage gauge={gauge} on.close={@is_adding = false}/>
+    }
     if @is_editing {
       <GaugeEditor gauge={gauge} on.close={@is_editing = false}/>
     }
   </article>
 }
 
-view NewGauge(on.close) {
-  var draft = Draft<GaugeDetails>.blank()
+view VillageRow(village: Village) {
+  var is_renaming = false
 
-  <FormDialog heading="New gauge" on.close={on.close()}>
-    <form
-      edits={edit @draft}
-      key={1}
-      on.submit={
-        _ = await Server.gauges.add(form)
-        on.close()
-      }
-    >
-      <GaugeFields gauge={edit @draft}/>
-      <FormButtons on.cancel={on.close()}/>
-    </form>
-  </FormDialog>
-}
-
-view GaugeEditor(gauge: Gauge, on.close) {
-  var draft = Draft.of(gauge.details)
-
-  <FormDialog heading="Edit the gauge" on.close={on.close()}>
-    <form
-      edits={edit @draft}
-      key={gauge.id}
-      on.submit={
-        await Server.gauges.update(gauge.id, form)
-        on.close()
-      }
-    >
-      <GaugeFields gauge={edit @draft}/>
-      <FormButtons on.cancel={on.close()}/>
-    </form>
-  </FormDialog>
-}
-
-view GaugeFields(edit gauge: Draft<GaugeDetails>) {
-  <Field label="Gauge name" value={edit @gauge.name} required/>
-  <Field label="River" value={edit @gauge.river} required/>
-  <Field
-    label="Top of its scale, in meters"
-    hint="A report above this is refused, which catches a slip such as 85 for 8.5."
-    inputmode="decimal"
-    value={edit @gauge.top}
-    required
-  />
+  <li>
+    <div><a href="/villages/{village.id}">{village.name}</a></div>
+    <button class="ghost small" aria-label="Rename {village.name}" on.click={@is_renaming = true}>
+      "Rename"
+    </button>
+    if @is_renaming {
+      <VillageEditor village={village} on.close={@is_renaming = false}/>
+    }
+  </li>
 }

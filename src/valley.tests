@@ -1,0 +1,20 @@
+// The places and people that most scenes begin with.
+import server/scenarios { TestClient }
+import ./account { signed_in }
+import ./gauges { GaugeDetails }
+import ./villages
+
+// Kipini and Ozi go by the gauge at Garsen Bridge.
+pub data Valley { admin: TestClient, gauge: Text, kipini: Text, ozi: Text }
+
+pub fn new_valley() -> Valley {
+  admin = signed_in("admin")
+  gauge = add_gauge(admin, "Garsen Bridge")
+  ozi = admin.send(Server.villages.add(gauge, "Ozi"))
+  kipini = admin.send(Server.villages.add(gauge, "Kipini"))
+  Valley { admin, gauge, kipini, ozi }
+}
+
+pub fn add_gauge(admin: TestClient, name: Str) -> Text {
+  admin.send(Server.gauges.add(GaugeDetails { name, river: "Tana River", top: 12 }))
+}

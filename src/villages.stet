@@ -1,0 +1,69 @@
+// The villages, each of which goes by one gauge.
+import calls { Edit }
+import unicode
+import server/backend { Staff, Tx }
+import ./gauges
+import ./gauges { Gauge }
+import ./state { State }
+
+pub type VillageName = state.PlaceName
+pub data Village { key id: Text, name: VillageName }
+pub data GaugeVillages { gauge: Gauge, villages: List<Village> }
+
+// What each of a village's screens begins with.
+pub data VillageHeading { id: Text, name: Text, gauge: Gauge }
+
+pub fn find(db: State, id: Str) -> state.Village {
+  db.villages.get(id) else fail calls.not_found("There's no such village on this board.")
+}
+
+// The villages that go by one gauge, in the order of their names.
+pub fn on_gauge(db: State, gauge_id: Str) -> List<Village> {
+  db.villages
+    .all_with_key(it => it.gauge, gauge_id)
+    .map(row => Village { id: row.key(), name: row.value().name })
+    .sorted_by(village => unicode.name_key(village.name))
+}
+
+export query heading(db: State, id: Text) -> VillageHeading by anyone {
+  village = find(db, id)
+  VillageHeading { id, name: village.name, gauge: gauges.find(db, village.gauge_id) }
+}
+
+export query by_gauge(_: Staff, db: State) -> List<GaugeVillages> {
+  gauges.all(db).map(gauge => GaugeVillages { gauge, villages: on_gauge(db, gauge.id) })
+}
+
+export mutation add(
+  _: Staff,
+  edit db: State,
+  edit tx: Tx,
+  gauge_id: Text,
+  name: VillageName,
+) -> Text {
+  _ = gauges.find(db, gauge_id)
+  id = tx.new_id()
+  check_name_is_free(db, id, name)
+  db.villages.insert(id, state.Village { name, gauge_id })
+  id
+}
+
+export mutation rename(_: Staff, edit db: State, id: Text, name: Edit<VillageName>) -> VillageName {
+  saved = find(db, id)
+  new_name = name.over(saved.name)
+  check_name_is_free(db, id, new_name)
+  db.villages.put(id, state.Village { ..saved, name: new_name })
+  new_name
+}
+
+// Someone could act on the wrong village's warning if two had the same name.
+fn check_name_is_free(db: State, id: Str, name: Str) {
+  for row in db.villages.all() {
+    if row.key() != id and unicode.name_key(row.value().name) == unicode.name_key(name) {
+      fail calls.invalid(
+        "There's already a village with that name. Add its district.",
+        field: "name",
+      )
+    }
+  }
+}

@@ -1,0 +1,44 @@
+import test_tabs { css, open_tab }
+import server/scenarios
+import ./account { joined }
+import ./main { play }
+import ./valley { add_gauge, new_valley }
+
+test "a visitor sees each village under its own gauge" with scenarios, test_tabs {
+  play(() => {
+    visitor = open_tab("/", browser: "visitor")
+    expect visitor.is_visible("This board hasn't been set up yet.")
+
+    admin = new_valley().admin
+    _ = (add_gauge(admin, "Hola"), add_gauge(admin, "Unused"))
+    tab = admin.open_tab("/places")
+    tab.click("Add a village to Hola")
+    tab.type("Village name", "Wenge")
+    tab.click("Save")
+    tab.click("Rename Wenge")
+    tab.type("Village name", "Wenje")
+    tab.click("Save")
+
+    visitor.reload()
+    expect visitor.texts(css(".river h2, .river h3"))
+      == ["Garsen Bridge", "Kipini", "Ozi", "Hola", "Wenje"]
+  })
+}
+
+test "a village needs a real gauge, and a name of its own" with scenarios {
+  play(() => {
+    valley = new_valley()
+    expect valley.admin.send(Server.villages.add("nowhere", "Mnazini")) fails e
+      and e.kind is :not_found
+    expect valley.admin.send(Server.villages.add(valley.gauge, "OZI")) fails e and e.field == "name"
+    renaming = Server.villages.rename(valley.kipini, Edit.of("Kipini", "Ozi"))
+    expect valley.admin.send(renaming) fails e and e.field == "name"
+  })
+}
+
+test "a member can't open the coordinator's screen of places" with scenarios, test_tabs {
+  play(() => {
+    tab = joined("ann").open_tab("/places")
+    expect tab.is_visible("Go to the board") and not tab.is_visible("Add a gauge")
+  })
+}
