@@ -24,3 +24,10 @@ fieldset[name=code] { display: contents }
 .tile h3 { font-size: 1.2rem }
 .tile h3 a { color: inherit; text-decoration: none }
 .tile h3 a::after { content: ""; position: absolute; inset: 0 }
+
+/* These are links to a village's screens, drawn as tabs. */
+.sections { display: flex; gap: 1.5rem; overflow-x: auto; box-shadow: inset 0 -1px var(--border) }
+.sections a { padding-block: .6rem; border-bottom: 3px solid transparent; color: var(--muted-foreground); font-weight: 550; text-decoration: none; white-space: nowrap }
+.sections a:is(:hover, [aria-current]) { color: var(--foreground) }
+.sections a[aria-current] { border-color: var(--primary) }
+.add-volunteer { max-width: 38rem }

@@ -1,22 +1,50 @@
 // Who may see and do what. Queries and mutations ask these functions, and don't test the user
 // themselves. An export that takes `Staff` is only for coordinators, and needs nothing from here.
-import server/backend { User }
+import calls
+import server/backend { Tx, User }
 import ./roles { Role }
+import ./state { State }
 
-// Whoever is asking. A visitor has no id.
+// Whoever is asking. A visitor's id is empty.
 pub data Caller { id: Text, role: Role }
 
 pub fn reader(user: User?) -> Caller {
   Caller { id: user?.id else "", role: roles.with_rank(user?.role else 0) }
 }
 
-pub type Action = forecast | coordinate
+// A mutation asks as the person whom its change is made for, which is who the rules go by.
+pub fn writer(tx: Tx) -> Caller { Caller { id: tx.user_id, role: roles.with_rank(tx.role) } }
 
-// The first row that matches wins.
-table permits(action: Action, role: Role) -> Bool {
-  _         | :coordinator => true
-  :forecast | :forecaster  => true
-  _         | _            => false
+pub table Action | refusal: Str {
+  see_names      | "Only this village's volunteers can see that."
+  forecast       | "Only a forecaster can do that."
+  coordinate     | "Only a coordinator can do that."
 }
 
-pub fn Caller.may(self, action: Action) -> Bool { permits(action, @role) }
+// The first row that matches wins.
+table permits(action: Action, role: Role, is_volunteer: Bool) -> Bool {
+  _                       | :coordinator | _    => true
+  :forecast or :see_names | :forecaster  | _    => true
+  :see_names              | _            | true => true
+  _                       | _            | _    => false
+}
+
+// Whether their role alone lets them do this.
+pub fn Caller.may(self, action: Action) -> Bool { permits(action, @role, is_volunteer: false) }
+
+pub fn Caller.may_in(self, db: State, village_id: Str, action: Action) -> Bool {
+  permits(action, @role, is_volunteer: db.is_volunteer(village_id, @id))
+}
+
+pub fn Caller.check(self, action: Action) {
+  if not @may(action) { fail calls.forbidden(action.refusal) }
+}
+
+pub fn Caller.check_in(self, db: State, village_id: Str, action: Action) {
+  if not @may_in(db, village_id, action) { fail calls.forbidden(action.refusal) }
+}
+
+// People can step down, and a coordinator can remove anyone.
+pub fn Caller.may_remove_volunteer(self, user_id: Str) -> Bool {
+  user_id == @id or @may(:coordinate)
+}

@@ -4,14 +4,18 @@ import server/two_worlds
 import ./account { joined, signed_in }
 import ./main { play }
 import ./people { invited }
+import ./valley { add_gauge, add_volunteer }
+import ./villages
+import ./team
 
 // This fails if a user can see or change what's another's, or use what's only for coordinators.
 // It finds each export by itself. The board is public, so what reads it is listed as shared.
-test "each route keeps users apart" with scenarios {
+test "each route keeps villages apart" with scenarios {
   set_time_limit(5m)
-  access_test.run(play, set_up_users, [
+  access_test.run(play, set_up_village, [
     :shared("/_calls/account/join"),
     :shared("/_calls/reset/*"),
+    :shared("/_calls/team/offer"),
     :shared("/_calls/board/*"),
     :shared("/_calls/villages/heading"),
   ])
@@ -33,23 +37,35 @@ test "only a coordinator can tell what a member's email address is" with scenari
 }
 
 // What a role may use is listed after `except`, so that a route that's added later is refused too.
-const only_for_coordinators =
-  "/_calls/people/* /_calls/gauges/* /_calls/villages/* except /_calls/villages/heading"
+const only_for_coordinators = """
+  /_calls/people/* /_calls/gauges/* /_calls/villages/* /_calls/team/approve /_calls/team/offers
+  except /_calls/villages/heading
+  """
 
-// This is called for each of two users, on one server.
-fn set_up_users(name: Str) -> Customer {
-  (user, signed_out, admin) = (joined(name), joined("old-{name}"), signed_in("admin"))
+// This is called for each of two villages, on one server.
+fn set_up_village(name: Str) -> Customer {
+  admin = signed_in("admin")
+  gauge = add_gauge(admin, "Gauge {name.size}")
+  village = admin.send(Server.villages.add(gauge, "Village {name.size}"))
+  volunteer = add_volunteer(admin, name, village)
+  volunteer.send(Server.team.offer(village))
+  signed_out = joined("old-{name}")
   expect signed_out.post("/_calls/sign_out", "").status() == 204
   ((forecaster, _), (leaver, leaver_id)) =
     (invited("forecaster-{name}", :forecaster), invited("left-{name}", :coordinator))
   Customer {
-    people: [user],
+    people: [volunteer],
     staff: [copy admin, copy forecaster],
     staff_only: [
-      "/_calls/people/*", "/_calls/gauges/*", "/_calls/villages/add", "/_calls/villages/rename",
+      "/_calls/people/*",
+      "/_calls/gauges/*",
+      "/_calls/villages/add",
+      "/_calls/villages/rename",
       "/_calls/villages/by_gauge",
+      "/_calls/team/approve",
+      "/_calls/team/offers",
     ],
-    refused: [(signed_out, "/_calls/account/change_password"), (forecaster, only_for_coordinators)],
+    refused: [(signed_out, "/_calls/team/*"), (forecaster, only_for_coordinators)],
     leavers: [(leaver, admin.new_call(Server.people.set_disabled(leaver_id, true)))],
   }
 }

@@ -10,7 +10,7 @@ pub State is saved_state.Stored {
 
   fn rules(before: State, after: State, edit tx: saved_state.Tx) {
     // A new table won't compile until it's listed here, as a reminder to give it a rule.
-    State { names, gauges, villages } = after
+    State { names, gauges, villages, volunteers } = after
     is_coordinator = tx.role >= Role.coordinator.rank()
 
     own_name = names.all_changes(before.names, (id, _, _) => id == tx.user_id)
@@ -35,5 +35,13 @@ pub State is saved_state.Stored {
 
     kept_same_gauge = tx.keeps_rule("a village never changes its gauge", same_gauge)
     proved require kept_same_gauge
+
+    only_offers = volunteers.all_changes(before.volunteers, (key, _, standing) => {
+      is_coordinator or (key.1 == tx.user_id and standing != some(:approved))
+    })
+
+    kept_volunteers =
+      tx.keeps_rule("only a coordinator approves a volunteer, or removes another", only_offers)
+    proved require kept_volunteers
   }
 }

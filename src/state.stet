@@ -26,14 +26,33 @@ pub VillageIndexes is store.Indexes<Text, Village> {
   fn add_keys(edit self, _id: Text, village: Village) { @gauge.add(village.gauge_id) }
 }
 
+pub type Standing = offered | approved
+
+pub data VolunteerIndexes { user: store.Index<Text> }
+
+pub VolunteerIndexes is store.Indexes<(Text, Text), Standing> {
+  fn add_keys(edit self, key: (Text, Text), _standing: Standing) { @user.add(key.1) }
+}
+
 pub type State {
   pub names: store.Table<Text, UserName> = store.Table(),  // by user id
   pub gauges: store.Table<Text, Gauge> = store.Table(),    // by id
   // by id
   pub villages: store.Table<Text, Village, store.InMemory, VillageIndexes> = store.Table(),
+
+  // By village and user.
+  pub volunteers: store.Table<(Text, Text), Standing, store.InMemory, VolunteerIndexes> =
+    store.Table(),
 }
 
 pub State is store.Tables
+
+pub fn State.is_volunteer(self, village_id: Str, user_id: Str) -> Bool {
+  // The rules and the mutations both call this, so only this claim would notice a mistake in it.
+  claim result == (@volunteers.row((village_id, user_id)) == some(:approved))
+
+  @volunteers.get((village_id, user_id)) is some(:approved)
+}
 
 pub const database = saved_state.Database<State>.new()
 

@@ -1,7 +1,8 @@
 // These tests break each rule in rules.stet on purpose. The mutations never do, so nothing else
 // would notice if a rule were weakened or removed.
 
-// Cora coordinates, Femi forecasts, and everyone else is a member.
+// Cora coordinates, Femi forecasts, and everyone else is a member. Ann volunteers in Ozi, and Bo
+// has only offered to.
 table role_of(user_id: Str) -> Role {
   "cora" => :coordinator
   "femi" => :forecaster
@@ -14,6 +15,8 @@ fn sample_state() -> State {
   var sample = State {}
   sample.gauges.insert("bridge", bridge())
   sample.villages.insert("ozi", Village { name: "Ozi", gauge_id: "bridge" })
+  sample.volunteers.insert(("ozi", "ann"), :approved)
+  sample.volunteers.insert(("ozi", "bo"), :offered)
   sample
 }
 
@@ -48,4 +51,13 @@ test "only a coordinator sets up a village, and it stays" {
 test "a village never changes its gauge" {
   moved = Village { name: "Ozi", gauge_id: "weir" }
   expect broken_by("cora", db => db.villages.put("ozi", moved)).contains("changes its gauge")
+}
+
+test "only a coordinator approves a volunteer, or removes another" {
+  expect broken_by("cy", db => db.volunteers.put(("ozi", "cy"), :offered)) == ""
+  expect broken_by(each("ann", "cora"), db => db.volunteers.remove(("ozi", "ann"))) == ""
+  expect broken_by("cora", db => db.volunteers.put(("ozi", "bo"), :approved)) == ""
+  expect broken_by(each("bo", "ann", "femi"), db => db.volunteers.put(("ozi", "bo"), :approved))
+    .contains("approves a volunteer")
+  expect broken_by("bo", db => db.volunteers.remove(("ozi", "ann"))).contains("removes another")
 }

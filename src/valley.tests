@@ -1,7 +1,9 @@
 // The places and people that most scenes begin with.
 import server/scenarios { TestClient }
-import ./account { signed_in }
+import ./account { joined, signed_in }
 import ./gauges { GaugeDetails }
+import ./people { id_of }
+import ./team
 import ./villages
 
 // Kipini and Ozi go by the gauge at Garsen Bridge.
@@ -17,4 +19,15 @@ pub fn new_valley() -> Valley {
 
 pub fn add_gauge(admin: TestClient, name: Str) -> Text {
   admin.send(Server.gauges.add(GaugeDetails { name, river: "Tana River", top: 12 }))
+}
+
+// Has someone join, and makes them a volunteer.
+pub fn Valley.volunteer(self, name: Str, village_id: Str) -> TestClient {
+  add_volunteer(@admin, name, village_id)
+}
+
+pub fn add_volunteer(admin: TestClient, name: Str, village_id: Str) -> TestClient {
+  person = joined(name)
+  admin.send(Server.team.approve(village_id, id_of(admin, name)))
+  person
 }

@@ -1,7 +1,8 @@
 // The villages, each of which goes by one gauge.
 import calls { Edit }
 import unicode
-import server/backend { Staff, Tx }
+import server/backend { Staff, Tx, User }
+import ./access
 import ./gauges
 import ./gauges { Gauge }
 import ./state { State }
@@ -11,7 +12,7 @@ pub data Village { key id: Text, name: VillageName }
 pub data GaugeVillages { gauge: Gauge, villages: List<Village> }
 
 // What each of a village's screens begins with.
-pub data VillageHeading { id: Text, name: Text, gauge: Gauge }
+pub data VillageHeading { id: Text, name: Text, gauge: Gauge, may_see_names: Bool }
 
 pub fn find(db: State, id: Str) -> state.Village {
   db.villages.get(id) else fail calls.not_found("There's no such village on this board.")
@@ -25,9 +26,14 @@ pub fn on_gauge(db: State, gauge_id: Str) -> List<Village> {
     .sorted_by(village => unicode.name_key(village.name))
 }
 
-export query heading(db: State, id: Text) -> VillageHeading by anyone {
-  village = find(db, id)
-  VillageHeading { id, name: village.name, gauge: gauges.find(db, village.gauge_id) }
+export query heading(user: User?, db: State, id: Text) -> VillageHeading by anyone {
+  (village, caller) = (find(db, id), access.reader(user))
+  VillageHeading {
+    id,
+    name: village.name,
+    gauge: gauges.find(db, village.gauge_id),
+    may_see_names: caller.may_in(db, id, :see_names),
+  }
 }
 
 export query by_gauge(_: Staff, db: State) -> List<GaugeVillages> {

@@ -8,6 +8,7 @@ import ./people_screen
 import ./places_screen
 import ./reset_screens
 import ./sign_in { SignInForm }
+import ./team_screen
 
 const config = site.Config {}
 

@@ -1,15 +1,18 @@
 // The coordinators' list of accounts. For anyone else the query is refused, and they get the error
 // page.
+import calls
 import icons { Icon }
 import extra/data_table { DataTable }
 import widgets/menus
 import widgets/toasts
 import ../../src/people { Person }
 import ../../src/roles { Role }
+import ../../src/team { Offer }
 import ./layout { Field, FormButtons, FormDialog, Shell }
 
 view PeopleScreen() at "/people" in Shell {
   live everyone = await Server.people.list()
+  live offers = await Server.team.offers()
   live columns = [
     data_table.column("name", "Name"),
     data_table.column("email", "Email"),
@@ -30,6 +33,16 @@ view PeopleScreen() at "/people" in Shell {
       "Invite someone"
     </button>
   </header>
+  if not @offers.is_empty() {
+    <article class="card stack offers">
+      <h2>"Offers to volunteer"</h2>
+      <ul class="list">
+        for offer in @offers key "{offer.place.village_id} {offer.place.user_id}" {
+          <OfferRow offer={offer}/>
+        }
+      </ul>
+    </article>
+  }
   <DataTable table={@table} label="People">
     view cell(person, field) {
       match field {
@@ -40,6 +53,27 @@ view PeopleScreen() at "/people" in Shell {
     }
   </DataTable>
   if @is_inviting { <Invitation on.close={@is_inviting = false}/> }
+}
+
+view OfferRow(offer: Offer) {
+  live decision = calls.deciding_on(offer.place)
+
+  <li>
+    <div>"{offer.name}, for {offer.village}"<small>{offer.email}</small></div>
+    <button
+      aria-label="Approve {offer.name} for {offer.village}"
+      on.click={await Server.team.approve(offer.place.village_id, offer.place.user_id)}
+    >
+      "Approve"
+    </button>
+    <button
+      class="ghost"
+      aria-label="Decline {offer.name} for {offer.village}"
+      on.click={await Server.team.remove(@decision.seen)}
+    >
+      "Decline"
+    </button>
+  </li>
 }
 
 view RoleCell(person: Person) {

@@ -1,0 +1,24 @@
+// The top of each of a village's screens: its name, and links to the others.
+import router
+import ../../src/villages { VillageHeading }
+
+pub view VillageHeader(village: VillageHeading, children: view()) {
+  live gauge = village.gauge.details
+
+  <title>"{village.name} · Flood Board"</title>
+  <header>
+    <hgroup><h1>{village.name}</h1><p>"{@gauge.river}, by the gauge at {@gauge.name}"</p></hgroup>
+    children()
+  </header>
+  <nav class="sections" aria-label="About {village.name}">
+    <SectionLink village_id={village.id} section="volunteers" label="Volunteers"/>
+  </nav>
+}
+
+view SectionLink(village_id: Str, section: Str, label: Str) {
+  live is_current = (router.segments().get(2) else "") == section
+
+  <a href="/villages/{village_id}/{section}" aria-current={if @is_current { "page" }}>
+    {label}
+  </a>
+}
