@@ -38,3 +38,4 @@ The brief leaves these open. Each has been decided on the cautious side.
 - Gauges and villages can be renamed but not removed. No two gauges share a name, and no two villages do.
 - A gauge with no villages isn't on the board.
 - Someone whose account is disabled stops being a volunteer, and has to be added again if they come back.
+- A village shows up to 100 landmarks, each with its own name. One that's taken off the board keeps its name and its reports, and can be put back.

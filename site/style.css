@@ -31,3 +31,5 @@ fieldset[name=code] { display: contents }
 .sections a:is(:hover, [aria-current]) { color: var(--foreground) }
 .sections a[aria-current] { border-color: var(--primary) }
 .add-volunteer { max-width: 38rem }
+.kind { display: grid; flex: none; place-items: center; width: 2.5rem; height: 2.5rem; border-radius: var(--radius); background: var(--muted); color: var(--muted-foreground) }
+.kind svg { width: 1.25rem; height: 1.25rem }

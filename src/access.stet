@@ -17,6 +17,7 @@ pub fn writer(tx: Tx) -> Caller { Caller { id: tx.user_id, role: roles.with_rank
 
 pub table Action | refusal: Str {
   see_names      | "Only this village's volunteers can see that."
+  survey         | "Only this village's volunteers can change its landmarks and reports."
   forecast       | "Only a forecaster can do that."
   coordinate     | "Only a coordinator can do that."
 }
@@ -25,7 +26,7 @@ pub table Action | refusal: Str {
 table permits(action: Action, role: Role, is_volunteer: Bool) -> Bool {
   _                       | :coordinator | _    => true
   :forecast or :see_names | :forecaster  | _    => true
-  :see_names              | _            | true => true
+  :see_names or :survey   | _            | true => true
   _                       | _            | _    => false
 }
 

@@ -16,6 +16,8 @@ test "each route keeps villages apart" with scenarios {
     :shared("/_calls/account/join"),
     :shared("/_calls/reset/*"),
     :shared("/_calls/team/offer"),
+    :shared("/_calls/landmarks/list"),
+    :shared("/_calls/landmarks/one"),
     :shared("/_calls/board/*"),
     :shared("/_calls/villages/heading"),
   ])

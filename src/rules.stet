@@ -10,7 +10,7 @@ pub State is saved_state.Stored {
 
   fn rules(before: State, after: State, edit tx: saved_state.Tx) {
     // A new table won't compile until it's listed here, as a reminder to give it a rule.
-    State { names, gauges, villages, volunteers } = after
+    State { names, gauges, villages, volunteers, landmarks } = after
     is_coordinator = tx.role >= Role.coordinator.rank()
 
     own_name = names.all_changes(before.names, (id, _, _) => id == tx.user_id)
@@ -43,5 +43,13 @@ pub State is saved_state.Stored {
     kept_volunteers =
       tx.keeps_rule("only a coordinator approves a volunteer, or removes another", only_offers)
     proved require kept_volunteers
+
+    local_landmarks = landmarks.all_changes(before.landmarks, (key, _, landmark) => {
+      landmark is not none and (is_coordinator or before.is_volunteer(key.0, tx.user_id))
+    })
+
+    kept_landmarks =
+      tx.keeps_rule("only a village's own people list its landmarks", local_landmarks)
+    proved require kept_landmarks
   }
 }

@@ -15,6 +15,8 @@ pub type UserName = Text
 pub type PlaceName = Text
   where not it.is_blank() and it.char_count() <= 60, "Enter a name of up to 60 characters."
 
+pub type Note = Text where it.char_count() <= 300, "Keep this to 300 characters."
+
 // `top` is the highest reading on the gauge's scale, which catches a slip such as 85 for 8.5.
 pub data Gauge { name: PlaceName, river: PlaceName, top: Height }
 
@@ -34,6 +36,25 @@ pub VolunteerIndexes is store.Indexes<(Text, Text), Standing> {
   fn add_keys(edit self, key: (Text, Text), _standing: Standing) { @user.add(key.1) }
 }
 
+pub type LandmarkKind =
+  | road
+  | bridge
+  | school
+  | clinic
+  | market
+  | worship
+  | well
+  | homes
+  | field
+  | other
+
+pub data Landmark {
+  name: PlaceName,
+  kind: LandmarkKind,
+  directions: Note,
+  is_retired: Bool = false,
+}
+
 pub type State {
   pub names: store.Table<Text, UserName> = store.Table(),  // by user id
   pub gauges: store.Table<Text, Gauge> = store.Table(),    // by id
@@ -43,6 +64,9 @@ pub type State {
   // By village and user.
   pub volunteers: store.Table<(Text, Text), Standing, store.InMemory, VolunteerIndexes> =
     store.Table(),
+
+  // By village and id.
+  pub landmarks: store.Table<(Text, Text), Landmark> = store.Table(),
 }
 
 pub State is store.Tables

@@ -11,12 +11,15 @@ table role_of(user_id: Str) -> Role {
 
 fn bridge() -> Gauge { Gauge { name: "Bridge", river: "Tana", top: 12 } }
 
+fn road() -> Landmark { Landmark { name: "Road", kind: :road, directions: "" } }
+
 fn sample_state() -> State {
   var sample = State {}
   sample.gauges.insert("bridge", bridge())
   sample.villages.insert("ozi", Village { name: "Ozi", gauge_id: "bridge" })
   sample.volunteers.insert(("ozi", "ann"), :approved)
   sample.volunteers.insert(("ozi", "bo"), :offered)
+  sample.landmarks.insert(("ozi", "road"), road())
   sample
 }
 
@@ -60,4 +63,12 @@ test "only a coordinator approves a volunteer, or removes another" {
   expect broken_by(each("bo", "ann", "femi"), db => db.volunteers.put(("ozi", "bo"), :approved))
     .contains("approves a volunteer")
   expect broken_by("bo", db => db.volunteers.remove(("ozi", "ann"))).contains("removes another")
+}
+
+test "only a village's own people list its landmarks" {
+  rule = "list its landmarks"
+  expect broken_by(each("ann", "cora"), db => db.landmarks.put(("ozi", "2"), road())) == ""
+  expect broken_by(each("bo", "femi"), db => db.landmarks.put(("ozi", "2"), road())).contains(rule)
+  expect broken_by("ann", db => db.landmarks.put(("kipini", "2"), road())).contains(rule)
+  expect broken_by("cora", db => db.landmarks.remove(("ozi", "road"))).contains(rule)
 }

@@ -2,6 +2,7 @@
 import server/scenarios { TestClient }
 import ./account { joined, signed_in }
 import ./gauges { GaugeDetails }
+import ./landmarks { Details }
 import ./people { id_of }
 import ./team
 import ./villages
@@ -30,4 +31,8 @@ pub fn add_volunteer(admin: TestClient, name: Str, village_id: Str) -> TestClien
   person = joined(name)
   admin.send(Server.team.approve(village_id, id_of(admin, name)))
   person
+}
+
+pub fn add_landmark(volunteer: TestClient, village_id: Str, name: Str) -> Text {
+  volunteer.send(Server.landmarks.add(village_id, Details { name }))
 }

@@ -12,7 +12,13 @@ pub data Village { key id: Text, name: VillageName }
 pub data GaugeVillages { gauge: Gauge, villages: List<Village> }
 
 // What each of a village's screens begins with.
-pub data VillageHeading { id: Text, name: Text, gauge: Gauge, may_see_names: Bool }
+pub data VillageHeading {
+  id: Text,
+  name: Text,
+  gauge: Gauge,
+  may_see_names: Bool,
+  may_survey: Bool,
+}
 
 pub fn find(db: State, id: Str) -> state.Village {
   db.villages.get(id) else fail calls.not_found("There's no such village on this board.")
@@ -33,6 +39,7 @@ export query heading(user: User?, db: State, id: Text) -> VillageHeading by anyo
     name: village.name,
     gauge: gauges.find(db, village.gauge_id),
     may_see_names: caller.may_in(db, id, :see_names),
+    may_survey: caller.may_in(db, id, :survey),
   }
 }
 

@@ -4,6 +4,8 @@ import site
 import ./layout { Narrow }
 import ./account_screen
 import ./board_screen
+import ./landmark_screen
+import ./landmarks_screen
 import ./people_screen
 import ./places_screen
 import ./reset_screens

@@ -11,6 +11,7 @@ pub view VillageHeader(village: VillageHeading, children: view()) {
     children()
   </header>
   <nav class="sections" aria-label="About {village.name}">
+    <SectionLink village_id={village.id} section="landmarks" label="Landmarks"/>
     <SectionLink village_id={village.id} section="volunteers" label="Volunteers"/>
   </nav>
 }

@@ -1,0 +1,94 @@
+// The places that everyone in a village knows, such as the market road or the school steps.
+import calls { Edit }
+import unicode
+import server/backend { Tx }
+import ./access
+import ./state { Note, PlaceName, State }
+import ./villages
+
+pub type Kind = state.LandmarkKind
+pub data Details { name: PlaceName, kind: Kind = :road, directions: Note = "" }
+pub data Landmark { key id: Text, details: Details, is_retired: Bool }
+
+// A warning has to be short enough to read out, and each revision saves a mark for every landmark.
+const max_on_board = 100
+
+fn Details.new(saved: state.Landmark) -> Details {
+  Details { name: saved.name, kind: saved.kind, directions: saved.directions }
+}
+
+fn Landmark.new(id: Str, saved: state.Landmark) -> Landmark {
+  Landmark { id, details: Details(saved), is_retired: saved.is_retired }
+}
+
+pub fn find(db: State, village_id: Str, id: Str) -> state.Landmark {
+  db.landmarks.get((village_id, id)) else fail calls.not_found("There's no such landmark.")
+}
+
+// This has the ones that have been taken off the board too.
+export query list(db: State, village_id: Text) -> List<Landmark> by anyone {
+  db.landmarks.all()
+    .under(village_id)
+    .map(row => Landmark(row.key().1, row.value()))
+    .sorted_by(landmark => unicode.name_key(landmark.details.name))
+}
+
+export query one(db: State, village_id: Text, id: Text) -> Landmark by anyone {
+  Landmark(id, find(db, village_id, id))
+}
+
+export mutation add(edit db: State, edit tx: Tx, village_id: Text, details: Details) -> Text {
+  _ = villages.find(db, village_id)
+  access.writer(tx).check_in(db, village_id, :survey)
+  id = tx.new_id()
+  check_name_is_free(db, village_id, id, details.name)
+  check_has_room(db, village_id)
+  Details { name, kind, directions } = details
+  db.landmarks.insert((village_id, id), state.Landmark { name, kind, directions })
+  id
+}
+
+export mutation update(
+  edit db: State,
+  edit tx: Tx,
+  village_id: Text,
+  id: Text,
+  change: Edit<Details>,
+) -> Details {
+  access.writer(tx).check_in(db, village_id, :survey)
+  saved = find(db, village_id, id)
+  details = change.over(Details(saved))
+  check_name_is_free(db, village_id, id, details.name)
+  Details { name, kind, directions } = details
+  db.landmarks.put((village_id, id), state.Landmark { ..saved, name, kind, directions })
+  details
+}
+
+// A retired landmark is left out of warnings. It keeps its reports, and can be put back.
+export mutation set_retired(
+  edit db: State,
+  edit tx: Tx,
+  village_id: Text,
+  id: Text,
+  is_retired: Bool,
+) {
+  access.writer(tx).check_in(db, village_id, :survey)
+  saved = find(db, village_id, id)
+  if saved.is_retired == is_retired { return }
+  if not is_retired { check_has_room(db, village_id) }
+  db.landmarks.put((village_id, id), state.Landmark { ..saved, is_retired })
+}
+
+fn check_name_is_free(db: State, village_id: Str, id: Str, name: Str) {
+  for row in db.landmarks.all().under(village_id) {
+    if row.key().1 != id and unicode.name_key(row.value().name) == unicode.name_key(name) {
+      fail calls.invalid("This village already has a landmark with that name.", field: "name")
+    }
+  }
+}
+
+fn check_has_room(db: State, village_id: Str) {
+  if db.landmarks.all().under(village_id).values().count(it => not it.is_retired) >= max_on_board {
+    fail calls.invalid("A village can show {max_on_board} landmarks. Take one off the board first.")
+  }
+}

@@ -1,0 +1,72 @@
+import test_tabs { css, open_tab }
+import server/scenarios { anonymous }
+import ./account { joined }
+import ./main { play }
+import ./people { invited }
+import ./team
+import ./valley { add_landmark, new_valley }
+
+test "a volunteer adds a landmark, corrects it, takes it off the board and puts it back"
+    with scenarios, test_tabs {
+  play(() => {
+    valley = new_valley()
+    tab = valley.volunteer("ann", valley.ozi).open_tab("/villages/{valley.ozi}/landmarks")
+    tab.click("Add a landmark")
+    tab.type("Name", "School step")
+    tab.type("Kind", "school")
+    tab.click("Save")
+    tab.click("School step")
+    tab.click("Edit")
+    tab.type("Name", "School steps")
+    tab.type("Where to look", "The bottom step")
+    tab.click("Save")
+    expect tab.is_visible("School steps") and tab.is_visible("The bottom step")
+
+    tab.click("Take off the board")
+    tab.click("Take it off")
+    visitor = open_tab("/villages/{valley.ozi}/landmarks", browser: "visitor")
+    expect visitor.texts(css(".retired li")) == ["School steps"]
+    expect not visitor.is_visible("Add a landmark")
+    tab.click("Put back on the board")
+    visitor.reload()
+    expect visitor.is_visible("School steps") and visitor.count(css(".retired")) == 0
+  })
+}
+
+test "nobody from outside the village changes its landmarks" with scenarios {
+  play(() => {
+    valley = new_valley()
+    (ozi, road) = (valley.ozi, add_landmark(valley.admin, valley.ozi, "Road"))
+    (neighbor, hopeful) = (valley.volunteer("ann", valley.kipini), joined("bo"))
+    hopeful.send(Server.team.offer(ozi))
+    change = Edit.of(Details { name: "Road" }, Details { name: "Path" })
+    for outsider in [copy neighbor, hopeful, invited("femi", :forecaster).0] {
+      expect add_landmark(outsider, ozi, "Well") fails e and e.kind is :forbidden
+      expect outsider.send(Server.landmarks.update(ozi, road, change)) fails e
+        and e.kind is :forbidden
+      expect outsider.send(Server.landmarks.set_retired(ozi, road, true)) fails e
+        and e.kind is :forbidden
+    }
+
+    expect neighbor.send(Server.landmarks.set_retired(valley.kipini, road, true)) fails e
+      and e.kind is :not_found
+    expect add_landmark(anonymous(), ozi, "Well") fails e and e.kind is :signed_out
+  })
+}
+
+test "names differ within a village, and it has room for 100" with scenarios {
+  play(() => {
+    valley = new_valley()
+    (admin, ozi) = (copy valley.admin, valley.ozi)
+    road = add_landmark(admin, ozi, "Road")
+    _ = add_landmark(admin, valley.kipini, "Road")
+    expect add_landmark(admin, ozi, "road ") fails e and e.field == "name"
+
+    for number in 2..=100 { _ = add_landmark(admin, ozi, "House {number}") }
+    expect add_landmark(admin, ozi, "Well") fails e and e.message.contains("100 landmarks")
+    admin.send(Server.landmarks.set_retired(ozi, road, true))
+    _ = add_landmark(admin, ozi, "Well")
+    expect admin.send(Server.landmarks.set_retired(ozi, road, false)) fails e
+      and e.message.contains("100 landmarks")
+  })
+}
