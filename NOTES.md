@@ -39,3 +39,4 @@ The brief leaves these open. Each has been decided on the cautious side.
 - A gauge with no villages isn't on the board.
 - Someone whose account is disabled stops being a volunteer, and has to be added again if they come back.
 - A village shows up to 100 landmarks, each with its own name. One that's taken off the board keeps its name and its reports, and can be put back.
+- A report is refused if its reading is above the top of the gauge's scale, or if its day hasn't begun anywhere yet. An old report counts as much as a new one.

@@ -33,3 +33,9 @@ fieldset[name=code] { display: contents }
 .add-volunteer { max-width: 38rem }
 .kind { display: grid; flex: none; place-items: center; width: 2.5rem; height: 2.5rem; border-radius: var(--radius); background: var(--muted); color: var(--muted-foreground) }
 .kind svg { width: 1.25rem; height: 1.25rem }
+
+.round { max-width: 46rem }
+.pair { display: grid; grid-template-columns: repeat(auto-fit, minmax(13rem, 1fr)); gap: 1rem; align-items: start }
+.choices { display: flex; gap: .4rem }
+.choices button { min-height: 2.75rem; text-transform: capitalize }
+.choices button[aria-pressed=true] { border-color: var(--primary); background: var(--primary); color: var(--primary-foreground) }

@@ -4,7 +4,7 @@ import server/two_worlds
 import ./account { joined, signed_in }
 import ./main { play }
 import ./people { invited }
-import ./valley { add_gauge, add_volunteer }
+import ./valley { add_gauge, add_landmark, add_volunteer, report }
 import ./villages
 import ./team
 
@@ -51,6 +51,7 @@ fn set_up_village(name: Str) -> Customer {
   village = admin.send(Server.villages.add(gauge, "Village {name.size}"))
   volunteer = add_volunteer(admin, name, village)
   volunteer.send(Server.team.offer(village))
+  report(volunteer, village, add_landmark(volunteer, village, "Road"), :wet, 8)
   signed_out = joined("old-{name}")
   expect signed_out.post("/_calls/sign_out", "").status() == 204
   ((forecaster, _), (leaver, leaver_id)) =

@@ -2,13 +2,14 @@
 import calls { Edit }
 import unicode
 import server/backend { Tx }
+import ../share/outlook { Evidence }
 import ./access
 import ./state { Note, PlaceName, State }
 import ./villages
 
 pub type Kind = state.LandmarkKind
 pub data Details { name: PlaceName, kind: Kind = :road, directions: Note = "" }
-pub data Landmark { key id: Text, details: Details, is_retired: Bool }
+pub data Landmark { key id: Text, details: Details, is_retired: Bool, evidence: Evidence }
 
 // A warning has to be short enough to read out, and each revision saves a mark for every landmark.
 const max_on_board = 100
@@ -17,8 +18,13 @@ fn Details.new(saved: state.Landmark) -> Details {
   Details { name: saved.name, kind: saved.kind, directions: saved.directions }
 }
 
-fn Landmark.new(id: Str, saved: state.Landmark) -> Landmark {
-  Landmark { id, details: Details(saved), is_retired: saved.is_retired }
+fn Landmark.new(db: State, village_id: Str, id: Str, saved: state.Landmark) -> Landmark {
+  Landmark {
+    id,
+    details: Details(saved),
+    is_retired: saved.is_retired,
+    evidence: db.evidence(village_id, id),
+  }
 }
 
 pub fn find(db: State, village_id: Str, id: Str) -> state.Landmark {
@@ -29,12 +35,12 @@ pub fn find(db: State, village_id: Str, id: Str) -> state.Landmark {
 export query list(db: State, village_id: Text) -> List<Landmark> by anyone {
   db.landmarks.all()
     .under(village_id)
-    .map(row => Landmark(row.key().1, row.value()))
+    .map(row => Landmark(db, village_id, row.key().1, row.value()))
     .sorted_by(landmark => unicode.name_key(landmark.details.name))
 }
 
 export query one(db: State, village_id: Text, id: Text) -> Landmark by anyone {
-  Landmark(id, find(db, village_id, id))
+  Landmark(db, village_id, id, find(db, village_id, id))
 }
 
 export mutation add(edit db: State, edit tx: Tx, village_id: Text, details: Details) -> Text {

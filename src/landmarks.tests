@@ -25,7 +25,7 @@ test "a volunteer adds a landmark, corrects it, takes it off the board and puts 
     tab.click("Take off the board")
     tab.click("Take it off")
     visitor = open_tab("/villages/{valley.ozi}/landmarks", browser: "visitor")
-    expect visitor.texts(css(".retired li")) == ["School steps"]
+    expect visitor.texts(css(".retired a")) == ["School steps"]
     expect not visitor.is_visible("Add a landmark")
     tab.click("Put back on the board")
     visitor.reload()

@@ -7,6 +7,7 @@ import ./board
 import ./gauges
 import ./landmarks
 import ./people
+import ./reports
 import ./reset
 import ./state { database }
 import ./team
@@ -26,6 +27,7 @@ pub fn add(edit router: backend.Router) {
   gauges.add_routes(edit router)
   landmarks.add_routes(edit router)
   people.add_routes(edit router)
+  reports.add_routes(edit router)
   reset.add_routes(edit router)
   team.add_routes(edit router)
   villages.add_routes(edit router)

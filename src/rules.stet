@@ -10,7 +10,7 @@ pub State is saved_state.Stored {
 
   fn rules(before: State, after: State, edit tx: saved_state.Tx) {
     // A new table won't compile until it's listed here, as a reminder to give it a rule.
-    State { names, gauges, villages, volunteers, landmarks } = after
+    State { names, gauges, villages, volunteers, landmarks, reports } = after
     is_coordinator = tx.role >= Role.coordinator.rank()
 
     own_name = names.all_changes(before.names, (id, _, _) => id == tx.user_id)
@@ -51,5 +51,14 @@ pub State is saved_state.Stored {
     kept_landmarks =
       tx.keeps_rule("only a village's own people list its landmarks", local_landmarks)
     proved require kept_landmarks
+
+    local_reports = reports.all_changes(before.reports, (key, was, now) => {
+      was is none
+        and now?.author_id == tx.user_id
+        and (is_coordinator or before.is_volunteer(key.0, tx.user_id))
+    })
+
+    kept_reports = tx.keeps_rule("a village's own people report, in their own names", local_reports)
+    proved require kept_reports
   }
 }

@@ -2,10 +2,12 @@
 // the reply is sent. rules.stet has the rules that every change has to follow.
 part rules
 
+import time
 import server/members
 import server/saved_state
 import server/store
 import ../share/heights { Height }
+import ../share/outlook { Evidence, Sighting }
 import ./roles { Role }
 
 // A form shows the message that follows each `where`.
@@ -55,6 +57,8 @@ pub data Landmark {
   is_retired: Bool = false,
 }
 
+pub data Report { sighting: Sighting, day: time.Date, note: Note, author_id: Text }
+
 pub type State {
   pub names: store.Table<Text, UserName> = store.Table(),  // by user id
   pub gauges: store.Table<Text, Gauge> = store.Table(),    // by id
@@ -67,6 +71,9 @@ pub type State {
 
   // By village and id.
   pub landmarks: store.Table<(Text, Text), Landmark> = store.Table(),
+
+  // By village, landmark and id.
+  pub reports: store.Table<(Text, Text, Text), Report> = store.Table(),
 }
 
 pub State is store.Tables
@@ -76,6 +83,10 @@ pub fn State.is_volunteer(self, village_id: Str, user_id: Str) -> Bool {
   claim result == (@volunteers.row((village_id, user_id)) == some(:approved))
 
   @volunteers.get((village_id, user_id)) is some(:approved)
+}
+
+pub fn State.evidence(self, village_id: Str, landmark_id: Str) -> Evidence {
+  Evidence(@reports.all().under((village_id, landmark_id)).values().map(report => report.sighting))
 }
 
 pub const database = saved_state.Database<State>.new()

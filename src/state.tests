@@ -13,6 +13,11 @@ fn bridge() -> Gauge { Gauge { name: "Bridge", river: "Tana", top: 12 } }
 
 fn road() -> Landmark { Landmark { name: "Road", kind: :road, directions: "" } }
 
+fn report_by(author_id: Str) -> Report {
+  sighting = Sighting { height: 8, condition: :wet }
+  Report { sighting, day: time.date(Moment.epoch()), note: "", author_id }
+}
+
 fn sample_state() -> State {
   var sample = State {}
   sample.gauges.insert("bridge", bridge())
@@ -20,6 +25,7 @@ fn sample_state() -> State {
   sample.volunteers.insert(("ozi", "ann"), :approved)
   sample.volunteers.insert(("ozi", "bo"), :offered)
   sample.landmarks.insert(("ozi", "road"), road())
+  sample.reports.insert(("ozi", "road", "1"), report_by("ann"))
   sample
 }
 
@@ -71,4 +77,13 @@ test "only a village's own people list its landmarks" {
   expect broken_by(each("bo", "femi"), db => db.landmarks.put(("ozi", "2"), road())).contains(rule)
   expect broken_by("ann", db => db.landmarks.put(("kipini", "2"), road())).contains(rule)
   expect broken_by("cora", db => db.landmarks.remove(("ozi", "road"))).contains(rule)
+}
+
+test "a village's own people report, in their own names" {
+  key: (Text, Text, Text) = ("ozi", "road", "2")
+  rule = "in their own names"
+  (insider, outsider) = (each("ann", "cora"), each("bo", "femi"))
+  expect broken_by(insider, db => db.reports.put(key, report_by(insider))) == ""
+  expect broken_by(outsider, db => db.reports.put(key, report_by(outsider))).contains(rule)
+  expect broken_by(insider, db => db.reports.put(key, report_by(outsider))).contains(rule)
 }

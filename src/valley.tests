@@ -1,9 +1,13 @@
 // The places and people that most scenes begin with.
+import time
 import server/scenarios { TestClient }
+import ../share/heights { Height }
+import ../share/outlook { Condition }
 import ./account { joined, signed_in }
 import ./gauges { GaugeDetails }
 import ./landmarks { Details }
 import ./people { id_of }
+import ./reports { Observation, Round }
 import ./team
 import ./villages
 
@@ -35,4 +39,16 @@ pub fn add_volunteer(admin: TestClient, name: Str, village_id: Str) -> TestClien
 
 pub fn add_landmark(volunteer: TestClient, village_id: Str, name: Str) -> Text {
   volunteer.send(Server.landmarks.add(village_id, Details { name }))
+}
+
+pub fn report(
+  volunteer: TestClient,
+  village_id: Str,
+  landmark_id: Str,
+  condition: Condition,
+  height: Height,
+) {
+  day = time.Date.of(2023, 11, 20) else panic("that's a date")
+  seen = Observation { landmark_id, condition }
+  volunteer.send(Server.reports.add(village_id, [seen], Round { height, day }))
 }

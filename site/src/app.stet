@@ -8,6 +8,7 @@ import ./landmark_screen
 import ./landmarks_screen
 import ./people_screen
 import ./places_screen
+import ./report_screen
 import ./reset_screens
 import ./sign_in { SignInForm }
 import ./team_screen

@@ -1,5 +1,6 @@
 // All of a village's landmarks.
 import icons { Icon }
+import ../../share/wording
 import ../../src/landmarks { Landmark }
 import ../../src/villages
 import ./landmark_forms { KindIcon, NewLandmark }
@@ -43,6 +44,7 @@ view LandmarkLinks(village_id: Text, listed: List<Landmark>) {
         <KindIcon kind={landmark.details.kind}/>
         <div>
           <a href="/villages/{village_id}/landmarks/{landmark.id}">{landmark.details.name}</a>
+          <small class="evidence">{wording.summary(landmark.evidence)}</small>
         </div>
       </li>
     }

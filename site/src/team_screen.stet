@@ -59,6 +59,7 @@ view VolunteerRow(volunteer: Volunteer) {
         class="ghost small"
         aria-label={if volunteer.is_me { "Step down" } else { "Remove {volunteer.name}" }}
         on.click={
+          // allow(unchecked-edit): They confirm by name, whether or not the offer has been approved.
           seen = calls.Seen.of(volunteer.place)
           question = if volunteer.is_me {
             "Stop volunteering here?"

@@ -12,6 +12,9 @@ pub view VillageHeader(village: VillageHeading, children: view()) {
   </header>
   <nav class="sections" aria-label="About {village.name}">
     <SectionLink village_id={village.id} section="landmarks" label="Landmarks"/>
+    if village.may_survey {
+      <SectionLink village_id={village.id} section="report" label="Report"/>
+    }
     <SectionLink village_id={village.id} section="volunteers" label="Volunteers"/>
   </nav>
 }

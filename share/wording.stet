@@ -1,0 +1,25 @@
+// The words for outlooks and evidence, which are the same wherever they're shown.
+import ./heights { meters }
+import ./outlook { Evidence }
+
+// Says what the reports show about the height at which a landmark floods.
+pub fn summary(evidence: Evidence) -> Text {
+  match (evidence.highest_dry, evidence.lowest_wet) {
+    (none, none) => "No reports yet."
+    (some(dry), none) => "Seen dry up to {meters(dry)}. No reports above that."
+    (none, some(wet)) => "Seen wet at {meters(wet)}. No reports below that."
+    (some(dry), some(wet)) if evidence.is_conflicting() =>
+      "Reports conflict: wet at {meters(wet)}, but dry at {meters(dry)}."
+    (some(dry), some(wet)) => "Seen dry at {meters(dry)}, and wet at {meters(wet)}."
+  }
+}
+
+expect summary(Evidence {}) == "No reports yet."
+expect summary(Evidence { highest_dry: 7 }) == "Seen dry up to 7.00 m. No reports above that."
+expect summary(Evidence { lowest_wet: 8.5 }) == "Seen wet at 8.50 m. No reports below that."
+
+expect summary(Evidence { highest_dry: 7, lowest_wet: 8 })
+  == "Seen dry at 7.00 m, and wet at 8.00 m."
+
+expect summary(Evidence { highest_dry: 9, lowest_wet: 8 })
+  == "Reports conflict: wet at 8.00 m, but dry at 9.00 m."

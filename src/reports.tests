@@ -1,0 +1,98 @@
+import test_tabs { css }
+import server/scenarios { becomes_true, wait }
+import ./main { play }
+import ./people { invited }
+import ./valley { add_landmark, new_valley, report }
+
+test "each round of reports narrows what's known" with scenarios, test_tabs {
+  play(() => {
+    valley = new_valley()
+    ann = valley.volunteer("ann", valley.ozi)
+    for name in ["Road", "School", "Well"] { _ = add_landmark(ann, valley.ozi, name) }
+    tab = ann.open_tab("/villages/{valley.ozi}/report")
+    tab.type("Gauge reading, in meters", "8.4")
+    tab.click("Save the reports")
+    expect tab.is_visible("Mark at least one landmark as wet or dry.")
+    tab.click("Road was wet")
+    tab.click("School was dry")
+    tab.click("Well was dry")
+    tab.click("Well was dry")
+    tab.click("Save the reports")
+    expect tab.is_visible("Thank you. 2 reports saved.")
+
+    tab.click("Report")
+    tab.type("Gauge reading, in meters", "7")
+    tab.type("Day", "2018-04-22")
+    tab.click("Road was dry")
+    tab.click("Save the reports")
+    expect tab.texts(css(".evidence")) == [
+      "Seen dry at 7.00 m, and wet at 8.40 m.",
+      "Seen dry up to 8.40 m. No reports above that.",
+      "No reports yet.",
+    ]
+  })
+}
+
+test "a slipped decimal point and a day in the future are explained" with scenarios, test_tabs {
+  play(() => {
+    valley = new_valley()
+    _ = add_landmark(valley.admin, valley.ozi, "Road")
+    tab = valley.admin.open_tab("/villages/{valley.ozi}/report")
+    tab.type("Gauge reading, in meters", "84")
+    tab.type("Day", "2027-03-02")
+    tab.click("Road was dry")
+    tab.click("Save the reports")
+    expect tab.has_text(css(".field-error"), "This gauge only reads up to 12.00 m.")
+    tab.type("Gauge reading, in meters", "12")
+    tab.click("Save the reports")
+    expect tab.has_text(css(".field-error"), "That day hasn't come yet.")
+    tab.type("Day", "2027-03-01")
+    tab.click("Save the reports")
+    expect tab.texts(css(".evidence")) == ["Seen dry up to 12.00 m. No reports above that."]
+  })
+}
+
+test "a tick stays with its landmark when another is added above it" with scenarios, test_tabs {
+  play(() => {
+    valley = new_valley()
+    _ = add_landmark(valley.admin, valley.ozi, "Road")
+    _ = add_landmark(valley.admin, valley.ozi, "Well")
+    tab = valley.volunteer("ann", valley.ozi).open_tab("/villages/{valley.ozi}/report")
+    tab.type("Gauge reading, in meters", "8")
+    tab.click("Road was dry")
+    tab.click("Well was wet")
+    _ = add_landmark(valley.admin, valley.ozi, "Clinic")
+    expect becomes_true(5s, () => tab.is_visible("Clinic"))
+    wait(2s)
+    tab.click("Save the reports")
+    expect tab.texts(css(".evidence")) == [
+      "No reports yet.",
+      "Seen dry up to 8.00 m. No reports above that.",
+      "Seen wet at 8.00 m. No reports below that.",
+    ]
+  })
+}
+
+test "nobody reports on another village's landmark" with scenarios, test_tabs {
+  play(() => {
+    valley = new_valley()
+    road = add_landmark(valley.admin, valley.ozi, "Road")
+    (neighbor, (femi, _)) = (valley.volunteer("ann", valley.kipini), invited("femi", :forecaster))
+    expect report(each(neighbor, femi), valley.ozi, road, :dry, 9) fails e and e.kind is :forbidden
+    expect report(neighbor, valley.kipini, road, :dry, 9) fails e and e.kind is :not_found
+    expect neighbor.open_tab("/villages/{valley.ozi}/report")
+      .is_visible("Only Ozi's volunteers can report on its landmarks.")
+  })
+}
+
+test "a round that names a landmark twice saves nothing" with scenarios {
+  play(() => {
+    valley = new_valley()
+    road = add_landmark(valley.admin, valley.ozi, "Road")
+    seen = Observation { landmark_id: road, condition: :dry }
+    round = Round { height: 8, day: time.date(Moment.epoch()) }
+    expect valley.admin.send(Server.reports.add(valley.ozi, [seen, seen], round)) fails e
+      and e.kind is :invalid
+    expect valley.admin.send(Server.landmarks.one(valley.ozi, road)).evidence.highest_dry is none
+  })
+}
