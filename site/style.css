@@ -39,3 +39,4 @@ fieldset[name=code] { display: contents }
 .choices { display: flex; gap: .4rem }
 .choices button { min-height: 2.75rem; text-transform: capitalize }
 .choices button[aria-pressed=true] { border-color: var(--primary); background: var(--primary); color: var(--primary-foreground) }
+.withdrawn { color: var(--muted-foreground); text-decoration: line-through }

@@ -49,3 +49,7 @@ pub fn Caller.check_in(self, db: State, village_id: Str, action: Action) {
 pub fn Caller.may_remove_volunteer(self, user_id: Str) -> Bool {
   user_id == @id or @may(:coordinate)
 }
+
+pub fn Caller.may_withdraw(self, db: State, village_id: Str, report: state.Report) -> Bool {
+  @may(:coordinate) or (report.author_id == @id and @may_in(db, village_id, :survey))
+}

@@ -1,10 +1,12 @@
 // What volunteers saw: whether a landmark was wet or dry at a given gauge reading.
 import calls
+import fields
 import time
-import server/backend { Tx }
+import server/backend { Tx, User }
 import ../share/heights { Height, meters }
 import ../share/outlook { Condition, Sighting }
 import ./access
+import ./account
 import ./gauges
 import ./landmarks
 import ./state { Note, State }
@@ -14,6 +16,51 @@ pub data Observation { landmark_id: Text, condition: Condition }
 
 // One walk around the village, or one memory of it, at a single gauge reading.
 pub data Round { height: Height, day: time.Date, note: Note = "" }
+
+pub type Reason = state.Reason
+
+// `author` and `note` are empty for someone who may not see the village's names.
+pub data Report {
+  key id: Text,
+  height: Height,
+  condition: Condition,
+  day: time.Date,
+  is_withdrawn: Bool,
+  author: Text,
+  note: Text,
+  may_withdraw: Bool,
+}
+
+pub Report is fields.Fields
+
+export query list(
+  user: User?,
+  db: State,
+  village_id: Text,
+  landmark_id: Text,
+) -> List<Report> by anyone {
+  caller = access.reader(user)
+  sees_names = caller.may_in(db, village_id, :see_names)
+  db.reports.all().under((village_id, landmark_id)).map(row => {
+    saved = row.value()
+    Report {
+      id: row.key().2,
+      height: saved.sighting.height,
+      condition: saved.sighting.condition,
+      day: saved.day,
+      is_withdrawn: saved.withdrawal is not none,
+      author: if sees_names { account.name_of(db, saved.author_id) } else { "" },
+      note: if sees_names { full_note(db, saved) } else { "" },
+      may_withdraw: saved.withdrawal is none and caller.may_withdraw(db, village_id, saved),
+    }
+  })
+}
+
+fn full_note(db: State, saved: state.Report) -> Text {
+  withdrawal = saved.withdrawal else return saved.note
+  why = "Withdrawn by {account.name_of(db, withdrawal.user_id)}: {withdrawal.reason}"
+  if saved.note.is_blank() { why } else { "{saved.note} ({why})" }
+}
 
 export mutation add(
   edit db: State,
@@ -39,6 +86,29 @@ export mutation add(
     report = state.Report { sighting, day: round.day, note: round.note, author_id: tx.user_id }
     db.reports.insert((village_id, id, tx.new_id()), report)
   }
+}
+
+// A report is never edited, so its id is enough to say what the person saw.
+export mutation withdraw(
+  edit db: State,
+  edit tx: Tx,
+  village_id: Text,
+  landmark_id: Text,
+  id: Text,
+  reason: Reason,
+) {
+  saved = db.reports.get((village_id, landmark_id, id))
+    else fail calls.not_found("There's no such report.")
+  if not access.writer(tx).may_withdraw(db, village_id, saved) {
+    fail calls.forbidden("Only the volunteer who made a report, or a coordinator, can withdraw it.")
+  }
+
+  if saved.withdrawal is not none {
+    fail calls.invalid("That report has already been withdrawn.")
+  }
+
+  withdrawal = state.Withdrawal { user_id: tx.user_id, reason }
+  db.reports.put((village_id, landmark_id, id), state.Report { ..saved, withdrawal })
 }
 
 // The server doesn't know a volunteer's time zone, and no zone is further ahead of UTC than this.

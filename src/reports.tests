@@ -1,4 +1,4 @@
-import test_tabs { css }
+import test_tabs { css, open_tab }
 import server/scenarios { becomes_true, wait }
 import ./main { play }
 import ./people { invited }
@@ -94,5 +94,47 @@ test "a round that names a landmark twice saves nothing" with scenarios {
     expect valley.admin.send(Server.reports.add(valley.ozi, [seen, seen], round)) fails e
       and e.kind is :invalid
     expect valley.admin.send(Server.landmarks.one(valley.ozi, road)).evidence.highest_dry is none
+  })
+}
+
+test "withdrawing a mistaken report ends a conflict, and leaves it on record"
+    with scenarios, test_tabs {
+  play(() => {
+    valley = new_valley()
+    (ann, bo) = (valley.volunteer("ann", valley.ozi), valley.volunteer("bo", valley.ozi))
+    road = add_landmark(ann, valley.ozi, "Road")
+    report(bo, valley.ozi, road, :wet, 8)
+    report(ann, valley.ozi, road, :dry, 10)
+    report(bo, valley.ozi, road, :dry, 7)
+    tab = ann.open_tab("/villages/{valley.ozi}/landmarks/{road}")
+    expect tab.is_visible("Reports conflict: wet at 8.00 m, but dry at 10.00 m.")
+    expect tab.texts(css("tbody button")) == ["Withdraw"]
+
+    tab.click("Withdraw dry at 10.00 m")
+    tab.type("Why is it wrong?", "That was the other road")
+    tab.click("Withdraw it")
+    expect tab.is_visible("Seen dry at 7.00 m, and wet at 8.00 m.")
+    expect tab.texts(css("tbody tr")) == [
+      "10.00 m dry, withdrawn Nov 20, 2023 ann Withdrawn by ann: That was the other road",
+      "8.00 m wet Nov 20, 2023 bo",
+      "7.00 m dry Nov 20, 2023 bo",
+    ]
+
+    visitor = open_tab(tab.address(), browser: "visitor")
+    expect visitor.texts(css("tbody tr"))[0] == "10.00 m dry, withdrawn Nov 20, 2023"
+  })
+}
+
+test "only its author or a coordinator withdraws a report, and only once" with scenarios {
+  play(() => {
+    valley = new_valley()
+    (ann, bo) = (valley.volunteer("ann", valley.ozi), valley.volunteer("bo", valley.ozi))
+    road = add_landmark(ann, valley.ozi, "Road")
+    report(ann, valley.ozi, road, :wet, 8)
+    id = copy ann.send(Server.reports.list(valley.ozi, road))[0].id
+    withdrawing = Server.reports.withdraw(valley.ozi, road, id, "A slip")
+    expect bo.send(withdrawing) fails e and e.kind is :forbidden
+    valley.admin.send(withdrawing)
+    expect ann.send(withdrawing) fails e and e.message == "That report has already been withdrawn."
   })
 }

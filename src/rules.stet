@@ -53,12 +53,26 @@ pub State is saved_state.Stored {
     proved require kept_landmarks
 
     local_reports = reports.all_changes(before.reports, (key, was, now) => {
-      was is none
-        and now?.author_id == tx.user_id
+      (was is not none or now?.author_id == tx.user_id)
         and (is_coordinator or before.is_volunteer(key.0, tx.user_id))
     })
 
     kept_reports = tx.keeps_rule("a village's own people report, in their own names", local_reports)
     proved require kept_reports
+
+    only_withdrawn = reports.all_changes(before.reports, (_, was, now) => {
+      saved = was else return true
+      withdrawal = now?.withdrawal else return false
+      saved.withdrawal is none
+        and now == Report { ..saved, withdrawal }
+        and withdrawal.user_id == tx.user_id
+        and (is_coordinator or saved.author_id == tx.user_id)
+    })
+
+    kept_record = tx.keeps_rule(
+      "a report is only ever withdrawn, by its author or a coordinator",
+      only_withdrawn,
+    )
+    proved require kept_record
   }
 }

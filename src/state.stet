@@ -57,7 +57,18 @@ pub data Landmark {
   is_retired: Bool = false,
 }
 
-pub data Report { sighting: Sighting, day: time.Date, note: Note, author_id: Text }
+pub type Reason = Text
+  where not it.is_blank() and it.char_count() <= 300, "Say why, in up to 300 characters."
+
+pub data Withdrawal { user_id: Text, reason: Reason }
+
+pub data Report {
+  sighting: Sighting,
+  day: time.Date,
+  note: Note,
+  author_id: Text,
+  withdrawal: Withdrawal? = none,
+}
 
 pub type State {
   pub names: store.Table<Text, UserName> = store.Table(),  // by user id
@@ -86,7 +97,8 @@ pub fn State.is_volunteer(self, village_id: Str, user_id: Str) -> Bool {
 }
 
 pub fn State.evidence(self, village_id: Str, landmark_id: Str) -> Evidence {
-  Evidence(@reports.all().under((village_id, landmark_id)).values().map(report => report.sighting))
+  reports = @reports.all().under((village_id, landmark_id)).values()
+  Evidence(reports.filter(report => report.withdrawal is none).map(report => report.sighting))
 }
 
 pub const database = saved_state.Database<State>.new()

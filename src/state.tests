@@ -1,8 +1,8 @@
 // These tests break each rule in rules.stet on purpose. The mutations never do, so nothing else
 // would notice if a rule were weakened or removed.
 
-// Cora coordinates, Femi forecasts, and everyone else is a member. Ann volunteers in Ozi, and Bo
-// has only offered to.
+// Cora coordinates, Femi forecasts, and everyone else is a member. Ann and Di volunteer in Ozi, and
+// Bo has only offered to.
 table role_of(user_id: Str) -> Role {
   "cora" => :coordinator
   "femi" => :forecaster
@@ -23,6 +23,7 @@ fn sample_state() -> State {
   sample.gauges.insert("bridge", bridge())
   sample.villages.insert("ozi", Village { name: "Ozi", gauge_id: "bridge" })
   sample.volunteers.insert(("ozi", "ann"), :approved)
+  sample.volunteers.insert(("ozi", "di"), :approved)
   sample.volunteers.insert(("ozi", "bo"), :offered)
   sample.landmarks.insert(("ozi", "road"), road())
   sample.reports.insert(("ozi", "road", "1"), report_by("ann"))
@@ -86,4 +87,20 @@ test "a village's own people report, in their own names" {
   expect broken_by(insider, db => db.reports.put(key, report_by(insider))) == ""
   expect broken_by(outsider, db => db.reports.put(key, report_by(outsider))).contains(rule)
   expect broken_by(insider, db => db.reports.put(key, report_by(outsider))).contains(rule)
+}
+
+fn withdrawn_by(user_id: Str) -> Report {
+  Report { ..report_by("ann"), withdrawal: Withdrawal { user_id, reason: "A slip" } }
+}
+
+test "a report is only ever withdrawn, by its author or a coordinator" {
+  key: (Text, Text, Text) = ("ozi", "road", "1")
+  (allowed, rule) = (each("ann", "cora"), "only ever withdrawn")
+  expect broken_by(allowed, db => db.reports.put(key, withdrawn_by(allowed))) == ""
+  expect broken_by("di", db => db.reports.put(key, withdrawn_by("di"))).contains(rule)
+  expect broken_by("cora", db => db.reports.put(key, withdrawn_by("ann"))).contains(rule)
+  expect broken_by(allowed, db => db.reports.remove(key)).contains(rule)
+
+  reworded = Report { ..withdrawn_by(allowed), note: "It was only damp" }
+  expect broken_by(allowed, db => db.reports.put(key, reworded)).contains(rule)
 }

@@ -1,9 +1,12 @@
-// One landmark.
+// One landmark, and the reports on it.
 import widgets/dialog
+import ../../share/wording
 import ../../src/landmarks { Landmark }
+import ../../src/reports
 import ../../src/villages
 import ./landmark_forms { KindIcon, LandmarkEditor }
 import ./layout { Shell }
+import ./report_table { ReportTable }
 import ./village_header { VillageHeader }
 
 view LandmarkScreen(
@@ -12,6 +15,7 @@ view LandmarkScreen(
 ) at "/villages/{village_id}/landmarks/{id}" in Shell {
   live village = await Server.villages.heading(village_id)
   live landmark = await Server.landmarks.one(village_id, id)
+  live listed = await Server.reports.list(village_id, id)
 
   <VillageHeader village={@village}/>
   <title>"{@landmark.details.name}, {@village.name}"</title>
@@ -25,6 +29,18 @@ view LandmarkScreen(
   if @landmark.is_retired {
     <p class="alert">"This landmark has been taken off the board, so warnings leave it out."</p>
   }
+  <p class="evidence">{wording.summary(@landmark.evidence)}</p>
+  if @landmark.evidence.is_conflicting() {
+    <p class="alert warning">
+      "While its reports conflict, it's never shown as dry. If one of them is a mistake, or the ground has been raised or worn away since, its author or a coordinator can withdraw it."
+    </p>
+  }
+  <ReportTable
+    village_id={village_id}
+    landmark_id={id}
+    listed={@listed}
+    shows_names={@village.may_see_names}
+  />
 }
 
 view LandmarkButtons(village_id: Text, landmark: Landmark) {

@@ -1,0 +1,83 @@
+// The reports on one landmark, and the form for withdrawing one.
+import locale
+import extra/data_table
+import ../../share/heights { meters }
+import ../../src/reports { Report }
+import ./layout { Field, FormButtons, FormDialog }
+
+pub view ReportTable(village_id: Text, landmark_id: Text, listed: List<Report>, shows_names: Bool) {
+  live columns = [
+    data_table.column("height", "Gauge read"),
+    data_table.column("condition", "It was"),
+    data_table.column("day", "Day"),
+    data_table.column("author", "Reported by", hidden: not shows_names),
+    data_table.column("note", "Note", sortable: false, hidden: not shows_names, cell_class: "wrap"),
+    data_table.actions_column("Withdraw", width: 120),
+  ]
+  live table = data_table.table(listed, report => report.id, @columns, default_sort: "-height")
+  var withdrawing: Report? = none
+
+  <data_table.Table
+    table={@table}
+    label="Reports"
+    empty="Nobody has reported on this landmark yet."
+  >
+    view cell(report, field) {
+      match field {
+        "height" => <span class.withdrawn={report.is_withdrawn}>{meters(report.height)}</span>
+        "condition" => <ConditionBadge report={report}/>
+        "day" => "{locale.date(report.day)}"
+        "actions" => if report.may_withdraw {
+          <button
+            class="ghost small"
+            aria-label="Withdraw {describe(report)}"
+            on.click={@withdrawing = report}
+          >
+            "Withdraw"
+          </button>
+        }
+        else => "{@table.cell_text(report, field)}"
+      }
+    }
+  </data_table.Table>
+  if @table.page_count > 1 { <data_table.Footer table={@table}/> }
+  if @withdrawing is some(report) {
+    <Withdrawal
+      village_id={village_id}
+      landmark_id={landmark_id}
+      report={report}
+      on.close={@withdrawing = none}
+    />
+  }
+}
+
+fn describe(report: Report) -> Text { "{report.condition.name} at {meters(report.height)}" }
+
+view ConditionBadge(report: Report) {
+  if report.is_withdrawn {
+    <span class="badge">"{report.condition.name}, withdrawn"</span>
+  } else {
+    <span
+      class="badge"
+      class.primary={report.condition is :wet}
+      class.success={report.condition is :dry}
+    >
+      {report.condition.name}
+    </span>
+  }
+}
+
+view Withdrawal(village_id: Text, landmark_id: Text, report: Report, on.close) {
+  <FormDialog heading="Withdraw “{describe(report)}”?" on.close={on.close()}>
+    <form
+      on.submit={
+        await Server.reports.withdraw(village_id, landmark_id, report.id, form)
+        on.close()
+      }
+    >
+      <p>"It stays on record, but warnings will no longer count it. This can't be undone."</p>
+      <Field label="Why is it wrong?" name="reason" required autocomplete="off"/>
+      <FormButtons label="Withdraw it" on.cancel={on.close()}/>
+    </form>
+  </FormDialog>
+}
