@@ -4,7 +4,7 @@ part rules
 
 import time
 import server/members
-import server/saved_state
+import server/saved_state { Tx }
 import server/store
 import ../share/heights { Height }
 import ../share/outlook { Evidence, Sighting }
