@@ -78,6 +78,14 @@ export mutation add(
 
   var reported = Set<Text>()
   for observation in observations {
+    // The loop only adds reports, in this village and in this person's name.
+    invariant every key: (Text, Text, Text) {
+      db.reports.row(key) == (old db).reports.row(key)
+        or ((old db).reports.row(key) is none
+          and key.0 == village_id
+          and db.reports.row(key)?.author_id == tx.user_id)
+    }
+
     id = observation.landmark_id
     _ = landmarks.find(db, village_id, id)
     if reported.has(id) { fail calls.invalid("Report on each landmark only once.") }
