@@ -40,3 +40,5 @@ The brief leaves these open. Each has been decided on the cautious side.
 - Someone whose account is disabled stops being a volunteer, and has to be added again if they come back.
 - A village shows up to 100 landmarks, each with its own name. One that's taken off the board keeps its name and its reports, and can be put back.
 - A report is refused if its reading is above the top of the gauge's scale, or if its day hasn't begun anywhere yet. An old report counts as much as a new one.
+- A forecast stands until it's revised or the all clear is given, even after the time of its peak. That time is optional, and has to be within the next 30 days.
+- A forecast may be above the top of the gauge's scale. A forecast or an all clear is refused if another has been posted since its author looked.

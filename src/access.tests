@@ -62,6 +62,8 @@ fn set_up_village(name: Str) -> Customer {
     staff: [copy admin, copy forecaster],
     staff_only: [
       "/_calls/people/*",
+      "/_calls/desk/*",
+      "/_calls/forecasts/*",
       "/_calls/gauges/*",
       "/_calls/villages/add",
       "/_calls/villages/rename",

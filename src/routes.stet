@@ -4,6 +4,8 @@ import server/http
 import ./account
 import ./account_mail
 import ./board
+import ./desk
+import ./forecasts
 import ./gauges
 import ./landmarks
 import ./people
@@ -24,6 +26,8 @@ pub fn config() -> http.Config {
 pub fn add(edit router: backend.Router) {
   account.add_routes(edit router)
   board.add_routes(edit router)
+  desk.add_routes(edit router)
+  forecasts.add_routes(edit router)
   gauges.add_routes(edit router)
   landmarks.add_routes(edit router)
   people.add_routes(edit router)

@@ -10,7 +10,15 @@ pub State is saved_state.Stored {
 
   fn rules(before: State, after: State, edit tx: Tx) {
     // A new table won't compile until it's listed here, as a reminder to give it a rule.
-    State { names: _, gauges: _, villages: _, volunteers: _, landmarks: _, reports: _ } = after
+    State {
+      names: _,
+      gauges: _,
+      villages: _,
+      volunteers: _,
+      landmarks: _,
+      reports: _,
+      bulletins: _,
+    } = after
 
     tx.guard_rule("only a coordinator sets someone else's name", names_are_own(before, after, tx))
 
@@ -52,6 +60,12 @@ pub State is saved_state.Stored {
       reports_stay(before, after, tx),
     )
     proved require kept_record
+
+    kept_bulletins = tx.keeps_rule(
+      "only a forecaster posts a bulletin, and it stays",
+      bulletins_are_posted(before, after, tx),
+    )
+    proved require kept_bulletins
   }
 }
 
@@ -106,5 +120,16 @@ fn reports_stay(before: State, after: State, tx: Tx) -> Bool {
       and now == Report { ..saved, withdrawal }
       and withdrawal.user_id == tx.user_id
       and (is_coordinator(tx) or saved.author_id == tx.user_id)
+  })
+}
+
+// ## Forecasts and warnings
+
+fn bulletins_are_posted(before: State, after: State, tx: Tx) -> Bool {
+  after.bulletins.all_changes(before.bulletins, (key, was, now) => {
+    was is none
+      and key.1 - 1 == before.bulletins.count_under(key.0)
+      and now?.author_id == tx.user_id
+      and tx.role >= Role.forecaster.rank()
   })
 }

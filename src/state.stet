@@ -70,6 +70,15 @@ pub data Report {
   withdrawal: Withdrawal? = none,
 }
 
+// `height` is the forecast peak, or none for an all clear.
+pub data Bulletin {
+  height: Height?,
+  expected: Moment? = none,
+  message: Note = "",
+  author_id: Text,
+  posted: Moment,
+}
+
 pub type State {
   pub names: store.Table<Text, UserName> = store.Table(),  // by user id
   pub gauges: store.Table<Text, Gauge> = store.Table(),    // by id
@@ -85,6 +94,9 @@ pub type State {
 
   // By village, landmark and id.
   pub reports: store.Table<(Text, Text, Text), Report> = store.Table(),
+
+  // By gauge and number, which counts from 1.
+  pub bulletins: store.Table<(Text, Int), Bulletin> = store.Table(),
 }
 
 pub State is store.Tables
@@ -99,6 +111,11 @@ pub fn State.is_volunteer(self, village_id: Str, user_id: Str) -> Bool {
 pub fn State.evidence(self, village_id: Str, landmark_id: Str) -> Evidence {
   reports = @reports.all().under((village_id, landmark_id)).values()
   Evidence(reports.filter(report => report.withdrawal is none).map(report => report.sighting))
+}
+
+// This is none unless a forecast is in force.
+pub fn State.forecast_height(self, gauge_id: Str) -> Height? {
+  @bulletins.get((gauge_id, @bulletins.count_under(gauge_id)))?.height
 }
 
 pub const database = saved_state.Database<State>.new()

@@ -18,6 +18,10 @@ fn report_by(author_id: Str) -> Report {
   Report { sighting, day: time.date(Moment.epoch()), note: "", author_id }
 }
 
+fn bulletin_by(author_id: Str) -> Bulletin {
+  Bulletin { height: 9, author_id, posted: Moment.epoch() }
+}
+
 fn sample_state() -> State {
   var sample = State {}
   sample.gauges.insert("bridge", bridge())
@@ -27,6 +31,8 @@ fn sample_state() -> State {
   sample.volunteers.insert(("ozi", "bo"), :offered)
   sample.landmarks.insert(("ozi", "road"), road())
   sample.reports.insert(("ozi", "road", "1"), report_by("ann"))
+  sample.gauges.insert("weir", bridge())
+  sample.bulletins.insert(("weir", 1), bulletin_by("femi"))
   sample
 }
 
@@ -46,8 +52,8 @@ test "only a coordinator sets someone else's name" {
 }
 
 test "only a coordinator sets up a gauge, and it stays" {
-  expect broken_by("cora", db => db.gauges.put("weir", bridge())) == ""
-  expect broken_by("femi", db => db.gauges.put("weir", bridge())).contains("sets up a gauge")
+  expect broken_by("cora", db => db.gauges.put("dam", bridge())) == ""
+  expect broken_by("femi", db => db.gauges.put("dam", bridge())).contains("sets up a gauge")
   expect broken_by("cora", db => db.gauges.remove("bridge")).contains("sets up a gauge")
 }
 
@@ -103,4 +109,14 @@ test "a report is only ever withdrawn, by its author or a coordinator" {
 
   reworded = Report { ..withdrawn_by(allowed), note: "It was only damp" }
   expect broken_by(allowed, db => db.reports.put(key, reworded)).contains(rule)
+}
+
+test "only a forecaster posts a bulletin, and it stays" {
+  rule = "posts a bulletin"
+  expect broken_by("femi", db => db.bulletins.put(("weir", 2), bulletin_by("femi"))) == ""
+  expect broken_by("ann", db => db.bulletins.put(("weir", 2), bulletin_by("ann"))).contains(rule)
+  expect broken_by("cora", db => db.bulletins.put(("weir", 2), bulletin_by("femi"))).contains(rule)
+  expect broken_by("cora", db => db.bulletins.put(("weir", each(1, 3)), bulletin_by("cora")))
+    .contains(rule)
+  expect broken_by("femi", db => db.bulletins.remove(("weir", 1))).contains(rule)
 }

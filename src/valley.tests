@@ -1,9 +1,12 @@
 // The places and people that most scenes begin with.
+import calls { Seen }
 import time
 import server/scenarios { TestClient }
 import ../share/heights { Height }
 import ../share/outlook { Condition }
 import ./account { joined, signed_in }
+import ./desk
+import ./forecasts { Forecast }
 import ./gauges { GaugeDetails }
 import ./landmarks { Details }
 import ./people { id_of }
@@ -51,4 +54,16 @@ pub fn report(
   day = time.Date.of(2023, 11, 20) else panic("that's a date")
   seen = Observation { landmark_id, condition }
   volunteer.send(Server.reports.add(village_id, [seen], Round { height, day }))
+}
+
+pub fn Valley.forecast(self, height: Height) {
+  @admin.send(Server.forecasts.post(@gauge, @last_bulletin(), Forecast { height }))
+}
+
+pub fn Valley.all_clear(self) {
+  @admin.send(Server.forecasts.give_all_clear(@gauge, @last_bulletin()))
+}
+
+pub fn Valley.last_bulletin(self) -> Seen<Int> {
+  Seen.of(@admin.send(Server.desk.of_gauge(@gauge)).bulletin?.number else 0)
 }

@@ -4,6 +4,7 @@ import site
 import ./layout { Narrow }
 import ./account_screen
 import ./board_screen
+import ./desk_screen
 import ./landmark_screen
 import ./landmarks_screen
 import ./people_screen

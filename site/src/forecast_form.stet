@@ -1,0 +1,72 @@
+// The form that posts a forecast or revises one, and the button for the all clear.
+import calls
+import widgets/dialog
+import widgets/toasts
+import ../../share/heights { Height, meters }
+import ../../src/desk { Desk }
+import ../../src/forecasts { Forecast }
+import ./layout { Field }
+
+pub view ForecastForm(at_gauge: Desk) {
+  live gauge = at_gauge.gauge
+  live in_force = at_gauge.bulletin?.height
+  live decision = calls.deciding_on(at_gauge.bulletin?.number else 0)
+
+  fn confirm_and_post(forecast: Forecast) -> Bool {
+    question = "Warn every village of {meters(forecast.height)}?"
+    detail = comparison(forecast.height, @in_force, @gauge.details.top)
+    if not await dialog.confirm(question, detail, accept: "Post it") { return false }
+    await Server.forecasts.post(@gauge.id, @decision.seen, forecast)
+    toasts.show("The forecast has been posted.", kind: :success)
+    true
+  }
+
+  action give_all_clear() {
+    skip if running
+
+    detail = "This ends the warning in every village that goes by {@gauge.details.name}."
+    if await dialog.confirm(
+      "Is the danger over?",
+      detail,
+      accept: "End the warning",
+      is_destructive: true,
+    ) {
+      await Server.forecasts.give_all_clear(@gauge.id, @decision.seen)
+    }
+  }
+
+  <form class="card" on.submit={if await confirm_and_post(form) { form.reset() }}>
+    <h2>
+      if @in_force is none { "Post a forecast" } else { "Revise the forecast" }
+    </h2>
+    <div class="pair">
+      <Field
+        label="Peak height, in meters"
+        name="height"
+        inputmode="decimal"
+        autocomplete="off"
+        required
+      />
+      <Field label="When it's expected (optional)" name="expected" type="datetime-local"/>
+    </div>
+    <Field label="Advice for the villages (optional)" name="message" autocomplete="off"/>
+    <footer>
+      <button class="primary">"Post"</button>
+      if @in_force is not none {
+        <button type="button" on.click={give_all_clear()}>"Give the all clear"</button>
+      }
+    </footer>
+  </form>
+}
+
+// Says what would make a forecaster look again at a height that they've mistyped.
+fn comparison(height: Height, in_force: Height?, top: Height) -> Text {
+  change = match in_force {
+    none => "This begins a new warning."
+    some(last) if height > last => "That's {meters(height - last)} higher than the last forecast."
+    some(last) if height < last => "That's {meters(last - height)} lower than the last forecast."
+    some(_) => "That's the same height as the last forecast."
+  }
+
+  if height > top { "{change} It's above the top of this gauge, {meters(top)}." } else { change }
+}
