@@ -51,6 +51,7 @@ export mutation add(edit db: State, edit tx: Tx, village_id: Text, details: Deta
   check_has_room(db, village_id)
   Details { name, kind, directions } = details
   db.landmarks.insert((village_id, id), state.Landmark { name, kind, directions })
+  db.revise(village_id, tx.now)
   id
 }
 
@@ -81,8 +82,13 @@ export mutation set_retired(
   access.writer(tx).check_in(db, village_id, :survey)
   saved = find(db, village_id, id)
   if saved.is_retired == is_retired { return }
+  if is_retired and db.warning(village_id) is not none {
+    fail calls.invalid("A landmark can't be taken off the board until the all clear.")
+  }
+
   if not is_retired { check_has_room(db, village_id) }
   db.landmarks.put((village_id, id), state.Landmark { ..saved, is_retired })
+  db.revise(village_id, tx.now)
 }
 
 fn check_name_is_free(db: State, village_id: Str, id: Str, name: Str) {

@@ -70,3 +70,15 @@ test "names differ within a village, and it has room for 100" with scenarios {
       and e.message.contains("100 landmarks")
   })
 }
+
+test "a landmark stays on the board until the all clear" with scenarios {
+  play(() => {
+    valley = new_valley()
+    road = add_landmark(valley.admin, valley.ozi, "Road")
+    retiring = Server.landmarks.set_retired(valley.ozi, road, true)
+    valley.forecast(9)
+    expect valley.admin.send(retiring) fails e and e.message.contains("until the all clear")
+    valley.all_clear()
+    valley.admin.send(retiring)
+  })
+}

@@ -94,6 +94,8 @@ export mutation add(
     report = state.Report { sighting, day: round.day, note: round.note, author_id: tx.user_id }
     db.reports.insert((village_id, id, tx.new_id()), report)
   }
+
+  db.revise(village_id, tx.now)
 }
 
 // A report is never edited, so its id is enough to say what the person saw.
@@ -117,6 +119,7 @@ export mutation withdraw(
 
   withdrawal = state.Withdrawal { user_id: tx.user_id, reason }
   db.reports.put((village_id, landmark_id, id), state.Report { ..saved, withdrawal })
+  db.revise(village_id, tx.now)
 }
 
 // The server doesn't know a volunteer's time zone, and no zone is further ahead of UTC than this.

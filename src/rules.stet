@@ -18,6 +18,7 @@ pub State is saved_state.Stored {
       landmarks: _,
       reports: _,
       bulletins: _,
+      revisions: _,
     } = after
 
     tx.guard_rule("only a coordinator sets someone else's name", names_are_own(before, after, tx))
@@ -66,6 +67,20 @@ pub State is saved_state.Stored {
       bulletins_are_posted(before, after, tx),
     )
     proved require kept_bulletins
+
+    kept_revisions = tx.keeps_rule(
+      "a revision is only ever added, and a worse one asks afresh",
+      revisions_follow(before, after),
+    )
+    proved require kept_revisions
+
+    kept_on_board = tx.keeps_rule(
+      "no landmark is taken off the board during a warning",
+      landmarks_stay(before, after),
+    )
+    proved require kept_on_board
+
+    tx.guard_rule("a warning matches the forecast and the reports", warnings_are_due(before, after))
   }
 }
 
@@ -132,4 +147,37 @@ fn bulletins_are_posted(before: State, after: State, tx: Tx) -> Bool {
       and now?.author_id == tx.user_id
       and tx.role >= Role.forecaster.rank()
   })
+}
+
+fn revisions_follow(before: State, after: State) -> Bool {
+  after.revisions.all_changes(before.revisions, (key, was, now) => {
+    (village_id, number) = key
+    revision = now else return false
+    last = before.latest_revision(village_id)
+    is_fresh =
+      revision.warning is some(next) and warning.needs_fresh_acknowledgment(last?.warning, next)
+    was is none
+      and number - 1 == before.revisions.count_under(village_id)
+      and revision.counts_from == (if is_fresh { number } else { last?.counts_from else number })
+  })
+}
+
+fn landmarks_stay(before: State, after: State) -> Bool {
+  after.landmarks.all_changes(before.landmarks, (key, was, now) => {
+    was?.is_retired != false or now?.is_retired == false or before.warning(key.0) is none
+  })
+}
+
+fn warnings_are_due(before: State, after: State) -> Bool {
+  after.villages.all_changes(before.villages, (id, _, _) => is_due(after, id))
+    and after.landmarks.all_changes(before.landmarks, (key, _, _) => is_due(after, key.0))
+    and after.reports.all_changes(before.reports, (key, _, _) => is_due(after, key.0))
+    and after.revisions.all_changes(before.revisions, (key, _, _) => is_due(after, key.0))
+    and after.bulletins.all_changes(before.bulletins, (key, _, _) => {
+      after.villages.all_with_key(it => it.gauge, key.0).keys().all(id => is_due(after, id))
+    })
+}
+
+fn is_due(db: State, village_id: Str) -> Bool {
+  db.warning(village_id) == db.due_warning(village_id)
 }

@@ -1,5 +1,6 @@
 // What the server saves. Rows are held in memory, and each change is synced to a log on disk before
 // the reply is sent. rules.stet has the rules that every change has to follow.
+part revisions
 part rules
 
 import time
@@ -7,8 +8,10 @@ import server/members
 import server/saved_state { Tx }
 import server/store
 import ../share/heights { Height }
-import ../share/outlook { Evidence, Sighting }
+import ../share/outlook { Evidence, Outlook, Sighting }
 import ./roles { Role }
+import ./warning
+import ./warning { Warning }
 
 // A form shows the message that follows each `where`.
 pub type UserName = Text
@@ -97,6 +100,9 @@ pub type State {
 
   // By gauge and number, which counts from 1.
   pub bulletins: store.Table<(Text, Int), Bulletin> = store.Table(),
+
+  // By village and number, which counts from 1.
+  pub revisions: store.Table<(Text, Int), Revision> = store.Table(),
 }
 
 pub State is store.Tables

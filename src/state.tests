@@ -22,6 +22,7 @@ fn bulletin_by(author_id: Str) -> Bulletin {
   Bulletin { height: 9, author_id, posted: Moment.epoch() }
 }
 
+// Ozi is dry, and Wenje is under a warning.
 fn sample_state() -> State {
   var sample = State {}
   sample.gauges.insert("bridge", bridge())
@@ -33,6 +34,9 @@ fn sample_state() -> State {
   sample.reports.insert(("ozi", "road", "1"), report_by("ann"))
   sample.gauges.insert("weir", bridge())
   sample.bulletins.insert(("weir", 1), bulletin_by("femi"))
+  sample.villages.insert("wenje", Village { name: "Wenje", gauge_id: "weir" })
+  sample.landmarks.insert(("wenje", "road"), road())
+  sample.revise("wenje", Moment.epoch())
   sample
 }
 
@@ -113,10 +117,58 @@ test "a report is only ever withdrawn, by its author or a coordinator" {
 
 test "only a forecaster posts a bulletin, and it stays" {
   rule = "posts a bulletin"
-  expect broken_by("femi", db => db.bulletins.put(("weir", 2), bulletin_by("femi"))) == ""
+  expect broken_by("femi", db => {
+    db.bulletins.put(("weir", 2), bulletin_by("femi"))
+    db.revise("wenje", Moment.epoch())
+  }) == ""
+
   expect broken_by("ann", db => db.bulletins.put(("weir", 2), bulletin_by("ann"))).contains(rule)
   expect broken_by("cora", db => db.bulletins.put(("weir", 2), bulletin_by("femi"))).contains(rule)
   expect broken_by("cora", db => db.bulletins.put(("weir", each(1, 3)), bulletin_by("cora")))
     .contains(rule)
   expect broken_by("femi", db => db.bulletins.remove(("weir", 1))).contains(rule)
+}
+
+// Wenje's road goes from unknown to likely flooded.
+fn report_flooded_road(edit db: State) { db.reports.put(("wenje", "road", "1"), report_by("cora")) }
+
+fn add_revision(edit db: State, number: Int, counts_from: Int) {
+  revision = Revision { warning: db.due_warning("wenje"), issued: Moment.epoch(), counts_from }
+  db.revisions.put(("wenje", number), revision)
+}
+
+test "a revision is only ever added, and a worse one asks afresh" {
+  (number, counts_from) = (each(1, 2, 3), each(1, 2, 3))
+  broken = broken_by("cora", db => {
+    report_flooded_road(edit db)
+    add_revision(edit db, number, counts_from)
+  })
+
+  expect if number == 2 and counts_from == 2 {
+    broken == ""
+  } else {
+    broken.contains("asks afresh")
+  }
+
+  expect broken_by("cora", db => db.revisions.remove(("wenje", 1))).contains("only ever added")
+}
+
+test "no landmark is taken off the board during a warning" {
+  retired = Landmark { ..road(), is_retired: true }
+  expect broken_by("cora", db => db.landmarks.put(("ozi", "road"), retired)) == ""
+  expect broken_by("cora", db => db.landmarks.put(("wenje", "road"), retired))
+    .contains("during a warning")
+}
+
+test "a warning matches the forecast and the reports" {
+  rule = "matches the forecast"
+  (village, all_clear) = (
+    Village { name: "New", gauge_id: "weir" },
+    Revision { warning: none, issued: Moment.epoch(), counts_from: 1 },
+  )
+  expect broken_by("cora", db => report_flooded_road(edit db)).contains(rule)
+  expect broken_by("cora", db => db.landmarks.put(("wenje", "2"), road())).contains(rule)
+  expect broken_by("cora", db => db.villages.put("new", village)).contains(rule)
+  expect broken_by("cora", db => db.bulletins.put(("weir", 2), bulletin_by("cora"))).contains(rule)
+  expect broken_by("cora", db => db.revisions.put(("wenje", 2), all_clear)).contains(rule)
 }

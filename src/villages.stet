@@ -58,6 +58,7 @@ export mutation add(
   id = tx.new_id()
   check_name_is_free(db, id, name)
   db.villages.insert(id, state.Village { name, gauge_id })
+  db.revise(id, tx.now)
   id
 }
 
