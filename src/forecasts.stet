@@ -97,7 +97,5 @@ fn check_peak(peak: Moment, now: Moment) {
 
 fn publish(edit db: State, edit tx: Tx, gauge_id: Str, take bulletin: state.Bulletin) {
   db.bulletins.insert((gauge_id, db.bulletins.count_under(gauge_id) + 1), bulletin)
-  for village_id in db.villages.all_with_key(it => it.gauge, gauge_id).keys() {
-    db.revise(village_id, tx.now)
-  }
+  db.revise_all(gauge_id, tx.now)
 }

@@ -6,6 +6,9 @@ part of state
 // numbered `counts_from`, or a later one.
 pub data Revision { warning: Warning?, issued: Moment, counts_from: Int }
 
+// By village and number, which counts from 1.
+pub type Revisions = store.Table<(Text, Int), Revision>
+
 pub fn State.latest_revision(self, village_id: Str) -> Revision? {
   @revisions.get((village_id, @revisions.count_under(village_id)))
 }
@@ -26,14 +29,44 @@ fn State.due_warning(self, village_id: Str) -> Warning? {
   Warning { bulletin: @bulletins.count_under(gauge_id), height, marks }
 }
 
-// Adds a revision if the village's warning is no longer the one that's due.
-pub fn State.revise(edit self, village_id: Str, now: Moment) {
+data Addition { village_id: Text, number: Int, revision: Revision }
+
+// This is none if the village's warning is already the one that's due.
+fn State.next_revision(self, village_id: Str, now: Moment) -> Addition? {
+  claim if result is some(added) {
+    follows(@revisions, (added.village_id, added.number), added.revision)
+  }
+
   due = @due_warning(village_id)
   last = @latest_revision(village_id)
-  if due == last?.warning { return }
+  if due == last?.warning { return none }
 
   number = @revisions.count_under(village_id) + 1
   is_fresh = due is some(next) and warning.needs_fresh_acknowledgment(last?.warning, next)
   counts_from = if is_fresh { number } else { last?.counts_from else number }
-  @revisions.insert((village_id, number), Revision { warning: due, issued: now, counts_from })
+  Addition { village_id, number, revision: Revision { warning: due, issued: now, counts_from } }
+}
+
+pub fn State.revise(edit self, village_id: Str, now: Moment) {
+  added = @next_revision(village_id, now) else return
+  @revisions.insert((added.village_id, added.number), added.revision)
+}
+
+// Revises the warning of every village that goes by a gauge.
+pub fn State.revise_all(edit self, gauge_id: Str, now: Moment) {
+  claim only_grows(old @revisions, @revisions)
+
+  ids = @villages.all_with_key(it => it.gauge, gauge_id).keys()
+  for added in ids.filter_map(id => @next_revision(id, now)) {
+    invariant only_grows(old @revisions, @revisions)
+
+    @revisions.insert((added.village_id, added.number), added.revision)
+  }
+}
+
+spec fn only_grows(earlier: Revisions, later: Revisions) -> Bool {
+  every key: (Text, Int) {
+    identical(later.row(key), earlier.row(key))
+      or (earlier.row(key) is none and follows(earlier, key, later.row(key)))
+  }
 }

@@ -150,16 +150,21 @@ fn bulletins_are_posted(before: State, after: State, tx: Tx) -> Bool {
 }
 
 fn revisions_follow(before: State, after: State) -> Bool {
-  after.revisions.all_changes(before.revisions, (key, was, now) => {
-    (village_id, number) = key
-    revision = now else return false
-    last = before.latest_revision(village_id)
-    is_fresh =
-      revision.warning is some(next) and warning.needs_fresh_acknowledgment(last?.warning, next)
-    was is none
-      and number - 1 == before.revisions.count_under(village_id)
-      and revision.counts_from == (if is_fresh { number } else { last?.counts_from else number })
-  })
+  after.revisions.all_changes(
+    before.revisions,
+    (key, was, now) => was is none and follows(before.revisions, key, now),
+  )
+}
+
+fn follows(earlier: Revisions, key: (Text, Int), added: Revision?) -> Bool {
+  (village_id, number) = key
+  revision = added else return false
+  count = earlier.count_under(village_id)
+  last = earlier.get((village_id, count))
+  is_fresh =
+    revision.warning is some(next) and warning.needs_fresh_acknowledgment(last?.warning, next)
+  number - 1 == count
+    and revision.counts_from == (if is_fresh { number } else { last?.counts_from else number })
 }
 
 fn landmarks_stay(before: State, after: State) -> Bool {
