@@ -1,6 +1,22 @@
 // The words for outlooks and evidence, which are the same wherever they're shown.
 import ./heights { meters }
-import ./outlook { Evidence }
+import ./outlook { Evidence, Outlook }
+
+pub fn worst_first() -> List<Outlook> { Outlook.all.reversed() }
+
+pub table label(outlook: Outlook) -> Str {
+  :likely_flooded   => "Likely flooded"
+  :possibly_flooded => "Possibly flooded"
+  :unknown          => "Unknown"
+  :previously_dry   => "Previously dry"
+}
+
+pub table meaning(outlook: Outlook) -> Str {
+  :likely_flooded   => "These have been under water with the river this high, or lower."
+  :possibly_flooded => "These flood, and the reports can't rule it out at this height."
+  :unknown          => "Nobody has reported on these with the river this high. Don't take them as safe."
+  :previously_dry   => "These stayed dry with the river at least this high. No two floods are the same."
+}
 
 // Says what the reports show about the height at which a landmark floods.
 pub fn summary(evidence: Evidence) -> Text {

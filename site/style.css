@@ -62,3 +62,28 @@ fieldset[name=code] { display: contents }
 .peak strong { font-size: 2.75rem; line-height: 1.1; font-variant-numeric: tabular-nums; white-space: nowrap }
 .when { font-size: 1.1rem; font-weight: 600 }
 .message { overflow-wrap: anywhere }
+
+/* Each outlook has a color for fills, one for text, and a tint to go behind that text. */
+.is-likely_flooded { --fill: #cf2e2e; --ink: light-dark(#a31919, #ffa6a0) }
+.is-possibly_flooded { --fill: #f0a81c; --ink: light-dark(#7d4b00, #ffcf70) }
+.is-unknown { --fill: #8b94a3; --ink: light-dark(#414a58, #c6cdd8) }
+.is-previously_dry { --fill: #3a9a63; --ink: light-dark(#17613a, #8fdcae) }
+[class*=is-] { --tint: color-mix(in srgb, var(--fill) 13%, var(--card)) }
+
+.tally { display: grid; gap: .5rem }
+.blocks { display: flex; gap: 2px; height: .7rem; overflow: hidden; border-radius: 1rem }
+.blocks span { flex: 1; background: var(--fill) }
+.tally ul { display: flex; flex-wrap: wrap; gap: .1rem .9rem; margin: 0; padding: 0; font-size: .85rem }
+.tally li { display: flex; align-items: center; gap: .3rem; margin: 0; color: var(--ink); white-space: nowrap }
+
+.group { overflow: hidden; border: 1px solid var(--border); border-inline-start: 6px solid var(--fill); border-radius: var(--radius); background: var(--card) }
+.group > header { display: flex; flex-wrap: wrap; align-items: center; gap: .15rem 1.25rem; padding: .7rem 1.1rem; background: var(--tint); color: var(--ink) }
+.group h2 { display: flex; align-items: center; gap: .5rem; font-size: 1.2rem; color: inherit }
+.group > header p { font-size: .9rem }
+.group ul { display: grid; grid-template-columns: repeat(auto-fill, minmax(min(20rem, 100%), 1fr)); gap: 1rem 1.5rem; margin: 0; padding: 1.1rem }
+.group li { display: flex; align-items: center; gap: .8rem; margin: 0 }
+.group li div { display: grid; overflow-wrap: anywhere }
+.group a { color: inherit; font-size: 1.1rem; font-weight: 600; text-decoration: none }
+.group a:hover { text-decoration: underline }
+.group small { color: var(--muted-foreground) }
+.group .kind { background: var(--tint); color: var(--ink) }

@@ -19,6 +19,7 @@ test "each route keeps villages apart" with scenarios {
     :shared("/_calls/landmarks/list"),
     :shared("/_calls/landmarks/one"),
     :shared("/_calls/reports/list"),
+    :shared("/_calls/warnings/*"),
     :shared("/_calls/board/*"),
     :shared("/_calls/villages/heading"),
   ])

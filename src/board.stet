@@ -5,16 +5,28 @@ import ./gauges
 import ./gauges { Gauge }
 import ./state { State }
 import ./villages
-import ./villages { Village }
+import ./warnings
+import ./warnings { MarkedLandmark }
 
-pub data River { gauge: Gauge, bulletin: Bulletin?, villages: List<Village> }
+pub data Tile { key id: Text, name: Text, marked: List<MarkedLandmark> }
+pub data River { gauge: Gauge, bulletin: Bulletin?, tiles: List<Tile> }
 
+// The rivers that are under a forecast come first.
 export query rivers(db: State) -> List<River> by anyone {
   gauges.all(db)
     .map(gauge => River {
       gauge,
       bulletin: forecasts.latest(db, gauge.id),
-      villages: villages.on_gauge(db, gauge.id),
+      tiles: tiles(db, gauge.id),
     })
-    .filter(river => not river.villages.is_empty())
+    .filter(river => not river.tiles.is_empty())
+    .sorted_by(river => river.bulletin?.height is none)
+}
+
+fn tiles(db: State, gauge_id: Str) -> List<Tile> {
+  villages.on_gauge(db, gauge_id).map(village => Tile {
+    id: village.id,
+    name: village.name,
+    marked: warnings.marked_landmarks(db, village.id),
+  })
 }

@@ -31,12 +31,24 @@ pub fn find(db: State, village_id: Str, id: Str) -> state.Landmark {
   db.landmarks.get((village_id, id)) else fail calls.not_found("There's no such landmark.")
 }
 
-// This has the ones that have been taken off the board too.
-export query list(db: State, village_id: Text) -> List<Landmark> by anyone {
+// They come in the order that the water is known to reach them, and then by name.
+fn in_village(db: State, village_id: Str) -> List<Landmark> {
   db.landmarks.all()
     .under(village_id)
     .map(row => Landmark(db, village_id, row.key().1, row.value()))
-    .sorted_by(landmark => unicode.name_key(landmark.details.name))
+    .sorted_by(landmark => {
+      wet = landmark.evidence.lowest_wet
+      (wet is none, wet?.units else 0, unicode.name_key(landmark.details.name))
+    })
+}
+
+pub fn on_board(db: State, village_id: Str) -> List<Landmark> {
+  in_village(db, village_id).filter(landmark => not landmark.is_retired)
+}
+
+// This has the ones that have been taken off the board too.
+export query list(db: State, village_id: Text) -> List<Landmark> by anyone {
+  in_village(db, village_id)
 }
 
 export query one(db: State, village_id: Text, id: Text) -> Landmark by anyone {

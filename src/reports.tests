@@ -66,9 +66,9 @@ test "a tick stays with its landmark when another is added above it" with scenar
     wait(2s)
     tab.click("Save the reports")
     expect tab.texts(css(".evidence")) == [
+      "Seen wet at 8.00 m. No reports below that.",
       "No reports yet.",
       "Seen dry up to 8.00 m. No reports above that.",
-      "Seen wet at 8.00 m. No reports below that.",
     ]
   })
 }

@@ -67,3 +67,20 @@ pub fn Valley.all_clear(self) {
 pub fn Valley.last_bulletin(self) -> Seen<Int> {
   Seen.of(@admin.send(Server.desk.of_gauge(@gauge)).bulletin?.number else 0)
 }
+
+// Gives Ozi a landmark with each kind of evidence.
+pub fn Valley.survey_ozi(self) {
+  surveyed: [(Str, Height?, Height?)] = [
+    ("Market road", some(7), some(8)),
+    ("School steps", some(8.2), some(9)),
+    ("Clinic gate", some(10), some(9.5)),
+    ("Mosque", some(10), none),
+    ("Well", none, none),
+  ]
+
+  for (name, dry, wet) in surveyed {
+    id = add_landmark(@admin, @ozi, name)
+    if dry is some(height) { report(@admin, @ozi, id, :dry, height) }
+    if wet is some(height) { report(@admin, @ozi, id, :wet, height) }
+  }
+}

@@ -13,6 +13,7 @@ import ./report_screen
 import ./reset_screens
 import ./sign_in { SignInForm }
 import ./team_screen
+import ./warning_screen
 
 const config = site.Config {}
 

@@ -1,9 +1,9 @@
 // The first screen, which anyone can read.
 import ../../src/account
-import ../../src/board { River }
-import ../../src/villages { Village }
+import ../../src/board { River, Tile }
 import ./forecast_banner { ForecastBanner }
 import ./layout { Shell }
+import ./outlook_views { Tally }
 
 view BoardScreen() at "/" in Shell {
   live rivers = await Server.board.rivers()
@@ -34,13 +34,35 @@ view RiverSection(river: River, may_forecast: Bool) {
     </div>
     <ForecastBanner gauge_name={@gauge.name} bulletin={river.bulletin}/>
     <div class="tiles">
-      for village in river.villages { <VillageTile village={village}/> }
+      for tile in river.tiles {
+        <VillageTile tile={tile} is_warned={river.bulletin?.height is not none}/>
+      }
     </div>
   </section>
 }
 
-view VillageTile(village: Village) {
+view VillageTile(tile: Tile, is_warned: Bool) {
+  live flooded =
+    tile.marked.filter(it => it.outlook is :likely_flooded).map(it => copy it.landmark.details.name)
+
   <article class="card stack tile">
-    <h3><a href="/villages/{village.id}">{village.name}</a></h3>
+    <h3><a href="/villages/{tile.id}">{tile.name}</a></h3>
+    if not is_warned {
+      <p class="muted">"No warning"</p>
+    } else if tile.marked.is_empty() {
+      <p class="muted">"No landmarks are listed, so the risk is unknown."</p>
+    } else {
+      if not @flooded.is_empty() {
+        <p><strong class="danger">"Likely flooded: "</strong>{first_few(@flooded)}</p>
+      }
+      <Tally outlooks={tile.marked.map(it => it.outlook)}/>
+    }
   </article>
 }
+
+fn first_few(names: [Text]) -> Text {
+  if names.size <= 4 { return names.join(", ") }
+  "{names[..3].join(", ")}, and {names.size - 3} more"
+}
+
+expect first_few(["A", "B", "C", "D", "E"]) == "A, B, C, and 2 more"

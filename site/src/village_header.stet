@@ -11,6 +11,7 @@ pub view VillageHeader(village: VillageHeading, children: view()) {
     children()
   </header>
   <nav class="sections" aria-label="About {village.name}">
+    <SectionLink village_id={village.id} section="" label="Warning"/>
     <SectionLink village_id={village.id} section="landmarks" label="Landmarks"/>
     if village.may_survey {
       <SectionLink village_id={village.id} section="report" label="Report"/>
@@ -21,8 +22,13 @@ pub view VillageHeader(village: VillageHeading, children: view()) {
 
 view SectionLink(village_id: Str, section: Str, label: Str) {
   live is_current = (router.segments().get(2) else "") == section
+  live address: Href = if section == "" {
+    "/villages/{village_id}"
+  } else {
+    "/villages/{village_id}/{section}"
+  }
 
-  <a href="/villages/{village_id}/{section}" aria-current={if @is_current { "page" }}>
+  <a href={@address} aria-current={if @is_current { "page" }}>
     {label}
   </a>
 }

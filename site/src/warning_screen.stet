@@ -1,0 +1,55 @@
+// A village's first screen: the forecast, in terms of its own landmarks.
+import ../../share/outlook { Outlook }
+import ../../share/wording
+import ../../src/villages
+import ../../src/warnings { MarkedLandmark }
+import ./forecast_banner { ForecastBanner }
+import ./landmark_forms { KindIcon }
+import ./layout { Shell }
+import ./outlook_views { OutlookIcon }
+import ./village_header { VillageHeader }
+
+view WarningScreen(id: Text) at "/villages/{id}" in Shell {
+  live village = await Server.villages.heading(id)
+  live warning = await Server.warnings.current(id)
+
+  <VillageHeader village={@village}/>
+  <ForecastBanner gauge_name={@village.gauge.details.name} bulletin={@warning.bulletin}/>
+  if @warning.bulletin?.height is none {
+    <p>
+      "When a flood is forecast, this screen shows what it means for each of "
+      <a href="/villages/{id}/landmarks">"{@village.name}'s landmarks"</a>
+      "."
+    </p>
+  } else if @warning.marked.is_empty() {
+    <p class="alert warning">
+      "{@village.name} has no landmarks listed, so this board can't say how far the water will come. That doesn't mean that it's safe."
+    </p>
+  }
+  for outlook in wording.worst_first() key outlook {
+    marked = @warning.marked.filter(it => it.outlook == outlook)
+    if not marked.is_empty() {
+      <OutlookGroup village_id={id} outlook={outlook} marked={marked}/>
+    }
+  }
+}
+
+view OutlookGroup(village_id: Text, outlook: Outlook, marked: List<MarkedLandmark>) {
+  <article class="group is-{outlook.name}">
+    <header>
+      <h2><OutlookIcon outlook={outlook}/>{wording.label(outlook)}</h2>
+      <p>{wording.meaning(outlook)}</p>
+    </header>
+    <ul>
+      for MarkedLandmark { landmark, .. } in marked key landmark.id {
+        <li>
+          <KindIcon kind={landmark.details.kind}/>
+          <div>
+            <a href="/villages/{village_id}/landmarks/{landmark.id}">{landmark.details.name}</a>
+            <small>{wording.summary(landmark.evidence)}</small>
+          </div>
+        </li>
+      }
+    </ul>
+  </article>
+}

@@ -1,0 +1,70 @@
+import test_tabs { BrowserTab, css, open_tab }
+import server/scenarios { becomes_true }
+import ./landmarks
+import ./main { play }
+import ./valley { add_gauge, add_landmark, new_valley, report }
+
+// Each heading on a village's warning, followed by its landmarks.
+fn groups(tab: BrowserTab) -> List<Text> { tab.texts(css(".group h2, .group a")) }
+
+test "a visitor reads a forecast in terms of landmarks, and follows it as it rises"
+    with scenarios, test_tabs {
+  play(() => {
+    valley = new_valley()
+    valley.survey_ozi()
+    tab = open_tab("/")
+    tab.click("Ozi")
+    expect tab.is_visible("No flood is forecast at Garsen Bridge.") and groups(tab).is_empty()
+
+    valley.forecast(8.5)
+    expect becomes_true(5s, () => not groups(tab).is_empty())
+    expect groups(tab) == [
+      "Likely flooded", "Market road",
+      "Possibly flooded", "School steps", "Clinic gate",
+      "Unknown", "Well",
+      "Previously dry", "Mosque",
+    ]
+    expect tab.is_visible("Reports conflict: wet at 9.50 m, but dry at 10.00 m.")
+
+    valley.forecast(10.5)
+    expect becomes_true(5s, () => tab.texts(css(".peak strong")) == ["10.50 m"])
+    expect groups(tab) == [
+      "Likely flooded", "Market road", "School steps", "Clinic gate", "Unknown", "Mosque", "Well",
+    ]
+  })
+}
+
+test "the board counts each village's landmarks, and puts a flood first" with scenarios, test_tabs {
+  play(() => {
+    valley = new_valley()
+    valley.survey_ozi()
+    upstream = valley.admin.send(Server.villages.add(add_gauge(valley.admin, "Bura"), "Wenje"))
+    _ = add_landmark(valley.admin, upstream, "Ferry")
+    pump = add_landmark(valley.admin, valley.ozi, "Old pump")
+    valley.admin.send(Server.landmarks.set_retired(valley.ozi, pump, true))
+    valley.forecast(9)
+
+    tab = open_tab("/")
+    expect tab.texts(css(".tile")) == [
+      "Kipini No landmarks are listed, so the risk is unknown.",
+      "Ozi Likely flooded: Market road, School steps 2 likely flooded 1 possibly flooded 1 unknown 1 previously dry",
+      "Wenje No warning",
+    ]
+    expect tab.count(css(".blocks span")) == 5 and tab.count(css(".blocks .is-likely_flooded")) == 2
+    tab.click("Kipini")
+    expect tab.has_text(css(".alert"), "That doesn't mean that it's safe.")
+  })
+}
+
+test "a report during a flood changes the warning at once" with scenarios, test_tabs {
+  play(() => {
+    valley = new_valley()
+    road = add_landmark(valley.admin, valley.ozi, "Road")
+    report(valley.admin, valley.ozi, road, :dry, 10)
+    valley.forecast(9)
+    tab = open_tab("/villages/{valley.ozi}")
+    expect groups(tab) == ["Previously dry", "Road"]
+    report(valley.admin, valley.ozi, road, :wet, 8)
+    expect becomes_true(5s, () => groups(tab) == ["Likely flooded", "Road"])
+  })
+}
