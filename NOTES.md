@@ -42,3 +42,5 @@ The brief leaves these open. Each has been decided on the cautious side.
 - A report is refused if its reading is above the top of the gauge's scale, or if its day hasn't begun anywhere yet. An old report counts as much as a new one.
 - A forecast stands until it's revised or the all clear is given, even after the time of its peak. That time is optional, and has to be within the next 30 days.
 - A forecast may be above the top of the gauge's scale. A forecast or an all clear is refused if another has been posted since its author looked.
+- A village counts as having acknowledged once any of its volunteers has, and each of the others is still asked.
+- A new report or landmark during a flood revises the warning, just as a new forecast does.

@@ -87,3 +87,12 @@ fieldset[name=code] { display: contents }
 .group a:hover { text-decoration: underline }
 .group small { color: var(--muted-foreground) }
 .group .kind { background: var(--tint); color: var(--ink) }
+.tile .badge { margin-inline-start: auto }
+
+.prompt { display: flex; flex-wrap: wrap; align-items: center; gap: .75rem 1rem; padding: 1rem 1.25rem; border: 2px solid var(--primary); border-radius: var(--radius); background: color-mix(in srgb, var(--primary) 7%, var(--card)) }
+.prompt > svg { width: 1.5rem; height: 1.5rem; color: var(--primary-text) }
+.prompt > div { flex: 1 1 14rem }
+.prompt > .primary { min-height: 2.9rem; padding-inline: 1.5rem; font-size: 1rem }
+.given { margin: 0; padding: 0; list-style: none; font-size: .9rem }
+.given li { display: flex; align-items: center; gap: .5rem }
+.given svg { flex: none; color: light-dark(#17613a, #8fdcae) }

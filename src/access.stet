@@ -18,12 +18,14 @@ pub fn writer(tx: Tx) -> Caller { Caller { id: tx.user_id, role: roles.with_rank
 pub table Action | refusal: Str {
   see_names      | "Only this village's volunteers can see that."
   survey         | "Only this village's volunteers can change its landmarks and reports."
+  acknowledge    | "Only this village's volunteers can acknowledge its warning."
   forecast       | "Only a forecaster can do that."
   coordinate     | "Only a coordinator can do that."
 }
 
 // The first row that matches wins.
 table permits(action: Action, role: Role, is_volunteer: Bool) -> Bool {
+  :acknowledge            | _            | _    => is_volunteer
   _                       | :coordinator | _    => true
   :forecast or :see_names | :forecaster  | _    => true
   :see_names or :survey   | _            | true => true

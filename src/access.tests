@@ -1,10 +1,12 @@
+import calls { Seen }
 import server/access_test { Customer }
 import server/scenarios { anonymous }
 import server/two_worlds
 import ./account { joined, signed_in }
+import ./forecasts { Forecast }
 import ./main { play }
 import ./people { invited }
-import ./valley { add_gauge, add_landmark, add_volunteer, report }
+import ./valley { acknowledge, add_gauge, add_landmark, add_volunteer, report }
 import ./villages
 import ./team
 
@@ -54,6 +56,8 @@ fn set_up_village(name: Str) -> Customer {
   volunteer = add_volunteer(admin, name, village)
   volunteer.send(Server.team.offer(village))
   report(volunteer, village, add_landmark(volunteer, village, "Road"), :wet, 8)
+  admin.send(Server.forecasts.post(gauge, Seen.of(0), Forecast { height: 9 }))
+  acknowledge(volunteer, village)
   signed_out = joined("old-{name}")
   expect signed_out.post("/_calls/sign_out", "").status() == 204
   ((forecaster, _), (leaver, leaver_id)) =

@@ -19,6 +19,7 @@ pub State is saved_state.Stored {
       reports: _,
       bulletins: _,
       revisions: _,
+      acknowledgments: _,
     } = after
 
     tx.guard_rule("only a coordinator sets someone else's name", names_are_own(before, after, tx))
@@ -79,6 +80,12 @@ pub State is saved_state.Stored {
       landmarks_stay(before, after),
     )
     proved require kept_on_board
+
+    kept_acknowledgments = tx.keeps_rule(
+      "only its village's volunteers acknowledge a warning, and only the latest",
+      acknowledgments_are_fresh(before, after, tx),
+    )
+    proved require kept_acknowledgments
 
     tx.guard_rule("a warning matches the forecast and the reports", warnings_are_due(before, after))
   }
@@ -170,6 +177,17 @@ fn follows(earlier: Revisions, key: (Text, Int), added: Revision?) -> Bool {
 fn landmarks_stay(before: State, after: State) -> Bool {
   after.landmarks.all_changes(before.landmarks, (key, was, now) => {
     was?.is_retired != false or now?.is_retired == false or before.warning(key.0) is none
+  })
+}
+
+fn acknowledgments_are_fresh(before: State, after: State, tx: Tx) -> Bool {
+  after.acknowledgments.all_changes(before.acknowledgments, (key, was, _) => {
+    (village_id, revision, user_id) = key
+    was is none
+      and user_id == tx.user_id
+      and before.is_volunteer(village_id, user_id)
+      and revision == after.revisions.count_under(village_id)
+      and after.warning(village_id) is not none
   })
 }
 

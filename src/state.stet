@@ -103,6 +103,9 @@ pub type State {
 
   // By village and number, which counts from 1.
   pub revisions: store.Table<(Text, Int), Revision> = store.Table(),
+
+  // When each was given, by village, revision and user.
+  pub acknowledgments: store.Table<(Text, Int, Text), Moment> = store.Table(),
 }
 
 pub State is store.Tables

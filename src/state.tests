@@ -22,7 +22,8 @@ fn bulletin_by(author_id: Str) -> Bulletin {
   Bulletin { height: 9, author_id, posted: Moment.epoch() }
 }
 
-// Ozi is dry, and Wenje is under a warning.
+// Ozi is dry, and Wenje is under a warning. Eve and Flo volunteer there, and Flo has
+// acknowledged it.
 fn sample_state() -> State {
   var sample = State {}
   sample.gauges.insert("bridge", bridge())
@@ -37,6 +38,8 @@ fn sample_state() -> State {
   sample.villages.insert("wenje", Village { name: "Wenje", gauge_id: "weir" })
   sample.landmarks.insert(("wenje", "road"), road())
   sample.revise("wenje", Moment.epoch())
+  for user_id in ["eve", "flo"] { sample.volunteers.insert(("wenje", user_id), :approved) }
+  sample.acknowledgments.insert(("wenje", 1, "flo"), Moment.epoch())
   sample
 }
 
@@ -171,4 +174,18 @@ test "a warning matches the forecast and the reports" {
   expect broken_by("cora", db => db.villages.put("new", village)).contains(rule)
   expect broken_by("cora", db => db.bulletins.put(("weir", 2), bulletin_by("cora"))).contains(rule)
   expect broken_by("cora", db => db.revisions.put(("wenje", 2), all_clear)).contains(rule)
+}
+
+fn acknowledging(user_id: Str, village_id: Str, revision: Int, name: Str) -> Text {
+  broken_by(user_id, db => db.acknowledgments.put((village_id, revision, name), Moment.epoch()))
+}
+
+test "only its village's volunteers acknowledge a warning, and only the latest" {
+  (outsider, rule) = (each("ann", "cora"), "acknowledge a warning")
+  expect acknowledging("eve", "wenje", 1, "eve") == ""
+  expect acknowledging("eve", "wenje", each(0, 2), "eve").contains(rule)
+  expect acknowledging(outsider, "wenje", 1, outsider).contains(rule)
+  expect acknowledging("flo", "wenje", 1, "eve").contains(rule)
+  expect acknowledging("ann", "ozi", 0, "ann").contains(rule)
+  expect broken_by("flo", db => db.acknowledgments.remove(("wenje", 1, "flo"))).contains(rule)
 }

@@ -5,6 +5,7 @@ import server/scenarios { TestClient }
 import ../share/heights { Height }
 import ../share/outlook { Condition }
 import ./account { joined, signed_in }
+import ./acknowledgments { Status }
 import ./desk
 import ./forecasts { Forecast }
 import ./gauges { GaugeDetails }
@@ -13,6 +14,7 @@ import ./people { id_of }
 import ./reports { Observation, Round }
 import ./team
 import ./villages
+import ./warnings
 
 // Kipini and Ozi go by the gauge at Garsen Bridge.
 pub data Valley { admin: TestClient, gauge: Text, kipini: Text, ozi: Text }
@@ -83,4 +85,14 @@ pub fn Valley.survey_ozi(self) {
     if dry is some(height) { report(@admin, @ozi, id, :dry, height) }
     if wet is some(height) { report(@admin, @ozi, id, :wet, height) }
   }
+}
+
+pub fn status_of(reader: TestClient, village_id: Str) -> Status {
+  reader.send(Server.warnings.current(village_id)).status else panic("there's no warning")
+}
+
+// Reads the village's warning as it is now, and acknowledges it.
+pub fn acknowledge(volunteer: TestClient, village_id: Str) {
+  seen = Seen.of(status_of(volunteer, village_id).revision)
+  volunteer.send(Server.acknowledgments.give(village_id, seen))
 }

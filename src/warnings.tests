@@ -46,8 +46,8 @@ test "the board counts each village's landmarks, and puts a flood first" with sc
 
     tab = open_tab("/")
     expect tab.texts(css(".tile")) == [
-      "Kipini No landmarks are listed, so the risk is unknown.",
-      "Ozi Likely flooded: Market road, School steps 2 likely flooded 1 possibly flooded 1 unknown 1 previously dry",
+      "Kipini Not acknowledged No landmarks are listed, so the risk is unknown.",
+      "Ozi Not acknowledged Likely flooded: Market road, School steps 2 likely flooded 1 possibly flooded 1 unknown 1 previously dry",
       "Wenje No warning",
     ]
     expect tab.count(css(".blocks span")) == 5 and tab.count(css(".blocks .is-likely_flooded")) == 2

@@ -1,6 +1,8 @@
 // The first screen, which anyone can read.
+import icons { Icon }
 import ../../src/account
 import ../../src/board { River, Tile }
+import ./acknowledging { StatusBadge }
 import ./forecast_banner { ForecastBanner }
 import ./layout { Shell }
 import ./outlook_views { Tally }
@@ -10,6 +12,13 @@ view BoardScreen() at "/" in Shell {
   live me = await Server.account.me()
 
   <h1>"What the river means for your village"</h1>
+  for tile in @rivers.flat_map(river => copy river.tiles) if tile.status?.awaits_me == true {
+    <div class="prompt">
+      <Icon name={icons.bell_ring}/>
+      <div><strong>"{tile.name}'s warning needs your acknowledgment."</strong></div>
+      <a class="button primary" href="/villages/{tile.id}">"Read {tile.name}'s warning"</a>
+    </div>
+  }
   if @rivers.is_empty() { <p class="empty">"This board hasn't been set up yet."</p> }
   for river in @rivers key river.gauge.id {
     <RiverSection river={river} may_forecast={@me?.may_forecast == true}/>
@@ -35,19 +44,22 @@ view RiverSection(river: River, may_forecast: Bool) {
     <ForecastBanner gauge_name={@gauge.name} bulletin={river.bulletin}/>
     <div class="tiles">
       for tile in river.tiles {
-        <VillageTile tile={tile} is_warned={river.bulletin?.height is not none}/>
+        <VillageTile tile={tile}/>
       }
     </div>
   </section>
 }
 
-view VillageTile(tile: Tile, is_warned: Bool) {
+view VillageTile(tile: Tile) {
   live flooded =
     tile.marked.filter(it => it.outlook is :likely_flooded).map(it => copy it.landmark.details.name)
 
   <article class="card stack tile">
-    <h3><a href="/villages/{tile.id}">{tile.name}</a></h3>
-    if not is_warned {
+    <div class="row">
+      <h3><a href="/villages/{tile.id}">{tile.name}</a></h3>
+      if tile.status is some(status) { <StatusBadge status={status}/> }
+    </div>
+    if tile.status is none {
       <p class="muted">"No warning"</p>
     } else if tile.marked.is_empty() {
       <p class="muted">"No landmarks are listed, so the risk is unknown."</p>

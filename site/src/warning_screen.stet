@@ -3,6 +3,7 @@ import ../../share/outlook { Outlook }
 import ../../share/wording
 import ../../src/villages
 import ../../src/warnings { MarkedLandmark }
+import ./acknowledging { AcknowledgePrompt, AcknowledgmentList }
 import ./forecast_banner { ForecastBanner }
 import ./landmark_forms { KindIcon }
 import ./layout { Shell }
@@ -15,7 +16,21 @@ view WarningScreen(id: Text) at "/villages/{id}" in Shell {
 
   <VillageHeader village={@village}/>
   <ForecastBanner gauge_name={@village.gauge.details.name} bulletin={@warning.bulletin}/>
-  if @warning.bulletin?.height is none {
+  if @warning.status is some(status) {
+    if status.awaits_me {
+      <AcknowledgePrompt
+        village_id={id}
+        revision={status.revision}
+        worse_since_read={@warning.worse_since_read}
+      />
+    }
+    if not status.standing.is_empty() {
+      <AcknowledgmentList given={status.standing}/>
+    } else if not status.awaits_me {
+      <p class="status danger">"No volunteer has acknowledged this warning yet."</p>
+    }
+  }
+  if @warning.status is none {
     <p>
       "When a flood is forecast, this screen shows what it means for each of "
       <a href="/villages/{id}/landmarks">"{@village.name}'s landmarks"</a>

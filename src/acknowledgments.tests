@@ -1,0 +1,127 @@
+import test_tabs { css, open_tab }
+import server/scenarios { TestClient, becomes_true, wait }
+import ./account { joined }
+import ./main { play }
+import ./people { invited }
+import ./team
+import ./valley { Valley, acknowledge, add_landmark, new_valley, report, status_of }
+
+// Ozi is under a warning of 8.10 m, at which its school steps are still dry. Ann volunteers there.
+fn warned_valley() -> (Valley, TestClient) {
+  valley = new_valley()
+  valley.survey_ozi()
+  ann = valley.volunteer("ann", valley.ozi)
+  valley.forecast(8.1)
+  (valley, ann)
+}
+
+fn is_acknowledged(valley: Valley) -> Bool {
+  not status_of(valley.admin, valley.ozi).standing.is_empty()
+}
+
+test "a volunteer acknowledges, and is asked again only when a landmark is worse"
+    with scenarios, test_tabs {
+  play(() => {
+    (valley, ann) = warned_valley()
+    tab = ann.open_tab("/")
+    expect tab.texts(css(".tile .badge")) == ["Not acknowledged", "Not acknowledged"]
+    tab.click("Read Ozi's warning")
+    tab.click("Acknowledge")
+    expect tab.has_text(css(".given"), "You acknowledged the 8.10 m warning on Mar 1, 2027")
+
+    valley.forecast(8.2)
+    expect becomes_true(5s, () => tab.texts(css(".peak strong")) == ["8.20 m"])
+    expect not tab.is_visible("Acknowledge")
+    visitor = open_tab("/", browser: "visitor")
+    expect visitor.texts(css(".tile .badge")) == ["Not acknowledged", "Acknowledged at 8.10 m"]
+    visitor.click("Ozi")
+    expect visitor.has_text(css(".given"), "A volunteer acknowledged the 8.10 m warning")
+
+    valley.forecast(8.5)
+    valley.forecast(10.5)
+    expect becomes_true(5s, () => tab.texts(css(".peak strong")) == ["10.50 m"])
+    expect tab.is_visible(
+      "Worse since you last acknowledged it: School steps, Clinic gate, and Mosque."
+    )
+    expect tab.count(css(".given li")) == 0 and not is_acknowledged(valley)
+  })
+}
+
+test "an acknowledgment that's overtaken by a revision is refused" with scenarios, test_tabs {
+  play(() => {
+    (valley, ann) = warned_valley()
+    tab = ann.open_tab("/villages/{valley.ozi}")
+    tab.set_network(:late_request(3s))
+    tab.click("Acknowledge")
+    valley.forecast(8.5)
+    wait(15s)
+    expect tab.has_text(css("body"), "This warning has changed since you saw it.")
+    expect not is_acknowledged(valley)
+    tab.set_network(:ok)
+    tab.click("Acknowledge")
+    expect status_of(ann, valley.ozi).standing.map(it => it.height) == [8.5]
+  })
+}
+
+test "a revision that slips onto the screen stops the next press" with scenarios, test_tabs {
+  play(() => {
+    (valley, ann) = warned_valley()
+    tab = ann.open_tab("/villages/{valley.ozi}")
+    valley.forecast(8.5)
+    wait(5s)
+    tab.click("Acknowledge")
+    expect tab.has_text(css("body"), "has changed since") and not is_acknowledged(valley)
+    tab.click("Acknowledge")
+    expect is_acknowledged(valley)
+  })
+}
+
+test "a landmark that's dropped and then added again needs a fresh acknowledgment" with scenarios {
+  play(() => {
+    (valley, ann) = warned_valley()
+    old_screen = Seen.of(status_of(ann, valley.ozi).revision)
+    acknowledge(ann, valley.ozi)
+    valley.forecast(7)
+    expect is_acknowledged(valley)
+    valley.forecast(8.1)
+    expect ann.send(Server.acknowledgments.give(valley.ozi, old_screen)) fails e
+      and e.code == "changed_elsewhere"
+    expect not is_acknowledged(valley)
+  })
+}
+
+test "a new landmark, a worrying report and a new flood each ask again" with scenarios {
+  play(() => {
+    (valley, ann) = warned_valley()
+    acknowledge(ann, valley.ozi)
+    ferry = add_landmark(ann, valley.ozi, "Ferry")
+    expect not is_acknowledged(valley)
+
+    acknowledge(ann, valley.ozi)
+    report(ann, valley.ozi, ferry, :dry, 9)
+    expect is_acknowledged(valley)
+    report(ann, valley.ozi, ferry, :wet, 9)
+    expect not is_acknowledged(valley)
+
+    acknowledge(ann, valley.ozi)
+    last = Seen.of(status_of(ann, valley.ozi).revision)
+    valley.all_clear()
+    expect ann.send(Server.acknowledgments.give(valley.ozi, last)) fails e
+      and e.message == "There's no warning in force now."
+    valley.forecast(2)
+    expect not is_acknowledged(valley)
+  })
+}
+
+test "only the village's own volunteers can acknowledge" with scenarios, test_tabs {
+  play(() => {
+    (valley, _) = warned_valley()
+    hopeful = joined("bo")
+    hopeful.send(Server.team.offer(valley.ozi))
+    neighbor = valley.volunteer("cy", valley.kipini)
+    for outsider in [hopeful, neighbor, invited("femi", :forecaster).0, copy valley.admin] {
+      expect acknowledge(outsider, valley.ozi) fails e and e.kind is :forbidden
+      expect not outsider.open_tab("/villages/{valley.ozi}").is_visible("Acknowledge")
+    }
+  })
+}
