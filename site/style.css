@@ -35,6 +35,8 @@ fieldset[name=code] { display: contents }
 .kind svg { width: 1.25rem; height: 1.25rem }
 
 .round { max-width: 46rem }
+.round .list small { white-space: normal }
+.round .list li { align-items: center }
 .pair { display: grid; grid-template-columns: repeat(auto-fit, minmax(13rem, 1fr)); gap: 1rem; align-items: start }
 .choices { display: flex; gap: .4rem }
 .choices button { min-height: 2.75rem; text-transform: capitalize }
@@ -43,6 +45,7 @@ fieldset[name=code] { display: contents }
 
 .banner { display: flex; flex-wrap: wrap; align-items: center; gap: .75rem 2rem; padding: 1.1rem 1.5rem; border-radius: calc(var(--radius) * 1.5) }
 .banner > div { display: grid; flex: 1 1 14rem; gap: .2rem }
+.banner p, .tile p, .prompt p { margin: 0 }
 .banner small { font-size: .85rem }
 .banner.calm { column-gap: 1rem; background: var(--muted) }
 .banner.calm small { color: var(--muted-foreground) }
@@ -77,11 +80,11 @@ fieldset[name=code] { display: contents }
 .tally li { display: flex; align-items: center; gap: .3rem; margin: 0; color: var(--ink); white-space: nowrap }
 
 .group { overflow: hidden; border: 1px solid var(--border); border-inline-start: 6px solid var(--fill); border-radius: var(--radius); background: var(--card) }
-.group > header { display: flex; flex-wrap: wrap; align-items: center; gap: .15rem 1.25rem; padding: .7rem 1.1rem; background: var(--tint); color: var(--ink) }
+.group > header { display: flex; margin: 0; flex-wrap: wrap; align-items: center; gap: .15rem 1.25rem; padding: .7rem 1.1rem; background: var(--tint); color: var(--ink) }
 .group h2 { display: flex; align-items: center; gap: .5rem; font-size: 1.2rem; color: inherit }
 .group > header p { font-size: .9rem }
 .group ul { display: grid; grid-template-columns: repeat(auto-fill, minmax(min(20rem, 100%), 1fr)); gap: 1rem 1.5rem; margin: 0; padding: 1.1rem }
-.group li { display: flex; align-items: center; gap: .8rem; margin: 0 }
+.group li { display: flex; align-items: start; gap: .8rem; margin: 0 }
 .group li div { display: grid; overflow-wrap: anywhere }
 .group a { color: inherit; font-size: 1.1rem; font-weight: 600; text-decoration: none }
 .group a:hover { text-decoration: underline }
@@ -96,3 +99,30 @@ fieldset[name=code] { display: contents }
 .given { margin: 0; padding: 0; list-style: none; font-size: .9rem }
 .given li { display: flex; align-items: center; gap: .5rem }
 .given svg { flex: none; color: light-dark(#17613a, #8fdcae) }
+
+.chart { padding-block: .5rem }
+.chart-row { display: grid; grid-template-columns: minmax(14rem, 23rem) 1fr 10rem; align-items: center; column-gap: 1.75rem; padding-block: .55rem }
+.chart-row + .chart-row { border-top: 1px solid var(--border) }
+.chart-row small { display: block; color: var(--muted-foreground) }
+.chart-top { padding-block: .8rem }
+.chart-top h2 { margin: 0; font-size: 1.25rem; font-variant-numeric: tabular-nums }
+.chart-name { display: flex; align-items: center; gap: .75rem; overflow-wrap: anywhere }
+.chart-name a { color: inherit; font-weight: 600; text-decoration: none }
+.chart-name a:hover { text-decoration: underline }
+
+/* The slider overhangs by half its thumb, so that the thumb's middle lines up with the bars. */
+.axis input { display: block; width: calc(100% + 1rem); max-width: none; margin-inline: -.5rem }
+.ticks { position: relative; height: 1.2rem; color: var(--muted-foreground); font-size: .75rem }
+.ticks span { position: absolute; translate: -50%; white-space: nowrap }
+.bar { position: relative; display: flex; height: 1rem }
+.bar span { background: var(--fill) }
+.bar .is-unknown { background: repeating-linear-gradient(135deg, var(--fill) 0 2px, var(--tint) 0 6px) }
+.bar i { position: absolute; inset-block: -.5rem; width: 3px; border-radius: 2px; outline: 2px solid var(--card); background: var(--foreground); translate: -50% }
+.verdict { display: inline-flex; align-items: center; gap: .4rem; color: var(--ink); font-size: .9rem; font-weight: 600; white-space: nowrap }
+
+@media (max-width: 56rem) {
+  .chart-row { grid-template-columns: 1fr; row-gap: .6rem; padding-block: .8rem }
+  .chart-row .verdict { order: 1 }
+  .chart-row .kind { display: none }
+  .chart-top { position: sticky; top: var(--look-top, 0); z-index: 1; background: var(--card) }
+}

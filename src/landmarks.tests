@@ -1,5 +1,5 @@
 import test_tabs { css, open_tab }
-import server/scenarios { anonymous }
+import server/scenarios { anonymous, becomes_true }
 import ./account { joined }
 import ./main { play }
 import ./people { invited }
@@ -71,14 +71,44 @@ test "names differ within a village, and it has room for 100" with scenarios {
   })
 }
 
-test "a landmark stays on the board until the all clear" with scenarios {
+test "a landmark stays on the board until the all clear" with scenarios, test_tabs {
   play(() => {
     valley = new_valley()
     road = add_landmark(valley.admin, valley.ozi, "Road")
     retiring = Server.landmarks.set_retired(valley.ozi, road, true)
     valley.forecast(9)
     expect valley.admin.send(retiring) fails e and e.message.contains("until the all clear")
+    expect not valley.admin.open_tab("/villages/{valley.ozi}/landmarks/{road}")
+      .is_visible("Take off the board")
     valley.all_clear()
     valley.admin.send(retiring)
+  })
+}
+
+test "the chart draws each landmark's range, and tries other heights" with scenarios, test_tabs {
+  play(() => {
+    valley = new_valley()
+    valley.survey_ozi()
+    tab = open_tab("/villages/{valley.ozi}/landmarks")
+    expect tab.is_visible("This isn't a forecast. Slide to try any height.")
+    valley.forecast(9)
+    expect becomes_true(5s, () => tab.is_visible("If the river reaches 9.00 m"))
+    expect tab.texts(css(".chart-name a"))
+      == ["Market road", "School steps", "Clinic gate", "Mosque", "Well"]
+    expect tab.texts(css(".verdict"))
+      == ["Likely flooded", "Likely flooded", "Possibly flooded", "Previously dry", "Unknown"]
+
+    // The scale runs from 6 m to 11 m, and the market road is wet from 8 m.
+    expect tab.texts(css(".ticks span")) == ["6 m", "7 m", "8 m", "9 m", "10 m", "11 m"]
+    road = ".chart-row:nth-child(2) .bar"
+    expect tab.attribute(css("{road} .is-likely_flooded"), "style") == "width: 60%;"
+    expect tab.attribute(css("{road} i"), "style") == "left: 60%;"
+    expect tab.count(css(".chart-row:nth-child(4) .bar .is-previously_dry")) == 0
+
+    tab.type("River height to try", "700")
+    expect tab.texts(css(".verdict"))
+      == ["Previously dry", "Previously dry", "Possibly flooded", "Previously dry", "Unknown"]
+    tab.click("Go back to 9.00 m")
+    expect tab.is_visible("That's the forecast. Slide to try another height.")
   })
 }

@@ -2,6 +2,7 @@
 import calls { Edit }
 import unicode
 import server/backend { Staff, Tx, User }
+import ../share/heights { Height }
 import ./access
 import ./gauges
 import ./gauges { Gauge }
@@ -16,6 +17,7 @@ pub data VillageHeading {
   id: Text,
   name: Text,
   gauge: Gauge,
+  forecast: Height?,
   may_see_names: Bool,
   may_survey: Bool,
 }
@@ -38,6 +40,7 @@ export query heading(user: User?, db: State, id: Text) -> VillageHeading by anyo
     id,
     name: village.name,
     gauge: gauges.find(db, village.gauge_id),
+    forecast: db.forecast_height(village.gauge_id),
     may_see_names: caller.may_in(db, id, :see_names),
     may_survey: caller.may_in(db, id, :survey),
   }

@@ -23,7 +23,11 @@ view LandmarkScreen(
     <KindIcon kind={@landmark.details.kind}/>
     <hgroup><h2>{@landmark.details.name}</h2><p>{@landmark.details.directions}</p></hgroup>
     if @village.may_survey {
-      <LandmarkButtons village_id={village_id} landmark={@landmark}/>
+      <LandmarkButtons
+        village_id={village_id}
+        landmark={@landmark}
+        is_warned={@village.forecast is not none}
+      />
     }
   </div>
   if @landmark.is_retired {
@@ -43,7 +47,7 @@ view LandmarkScreen(
   />
 }
 
-view LandmarkButtons(village_id: Text, landmark: Landmark) {
+view LandmarkButtons(village_id: Text, landmark: Landmark, is_warned: Bool) {
   var is_editing = false
 
   <div class="row end">
@@ -52,7 +56,7 @@ view LandmarkButtons(village_id: Text, landmark: Landmark) {
       <button on.click={await Server.landmarks.set_retired(village_id, landmark.id, false)}>
         "Put back on the board"
       </button>
-    } else {
+    } else if not is_warned {
       <button
         class="ghost"
         on.click={

@@ -1,9 +1,9 @@
-// All of a village's landmarks.
+// All of a village's landmarks, and the heights at which they flood.
 import icons { Icon }
-import ../../share/wording
-import ../../src/landmarks { Landmark }
+import ../../src/landmarks
 import ../../src/villages
-import ./landmark_forms { KindIcon, NewLandmark }
+import ./height_chart { HeightChart }
+import ./landmark_forms { NewLandmark }
 import ./layout { Shell }
 import ./village_header { VillageHeader }
 
@@ -24,29 +24,19 @@ view LandmarksScreen(id: Text) at "/villages/{id}/landmarks" in Shell {
       "{@village.name} has no landmarks yet. Good ones are known to everyone, and range from the first place that floods to the last."
     </p>
   } else {
-    <LandmarkLinks village_id={id} listed={@on_board}/>
+    <HeightChart village_id={id} listed={@on_board} forecast={@village.forecast}/>
   }
   if not @retired.is_empty() {
     <section class="retired">
       <h2>"Taken off the board"</h2>
-      <LandmarkLinks village_id={id} listed={@retired}/>
+      <ul class="list">
+        for landmark in @retired {
+          <li><a href="/villages/{id}/landmarks/{landmark.id}">{landmark.details.name}</a></li>
+        }
+      </ul>
     </section>
   }
   if @is_adding {
     <NewLandmark village_id={id} on.close={@is_adding = false}/>
   }
-}
-
-view LandmarkLinks(village_id: Text, listed: List<Landmark>) {
-  <ul class="list">
-    for landmark in listed {
-      <li>
-        <KindIcon kind={landmark.details.kind}/>
-        <div>
-          <a href="/villages/{village_id}/landmarks/{landmark.id}">{landmark.details.name}</a>
-          <small class="evidence">{wording.summary(landmark.evidence)}</small>
-        </div>
-      </li>
-    }
-  </ul>
 }
