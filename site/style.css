@@ -41,6 +41,8 @@ fieldset[name=code] { display: contents }
 .choices { display: flex; gap: .4rem }
 .choices button { min-height: 2.75rem; text-transform: capitalize }
 .choices button[aria-pressed=true] { border-color: var(--primary); background: var(--primary); color: var(--primary-foreground) }
+.contacts { display: grid; white-space: nowrap }
+td .tally { padding-block: .4rem }
 .withdrawn { color: var(--muted-foreground); text-decoration: line-through }
 
 .banner { display: flex; flex-wrap: wrap; align-items: center; gap: .75rem 2rem; padding: 1.1rem 1.5rem; border-radius: calc(var(--radius) * 1.5) }
@@ -88,7 +90,7 @@ fieldset[name=code] { display: contents }
 .group li div { display: grid; overflow-wrap: anywhere }
 .group a { color: inherit; font-size: 1.1rem; font-weight: 600; text-decoration: none }
 .group a:hover { text-decoration: underline }
-.group small { color: var(--muted-foreground) }
+.group small { text-wrap: balance; color: var(--muted-foreground) }
 .group .kind { background: var(--tint); color: var(--ink) }
 .tile .badge { margin-inline-start: auto }
 
@@ -103,7 +105,7 @@ fieldset[name=code] { display: contents }
 .chart { padding-block: .5rem }
 .chart-row { display: grid; grid-template-columns: minmax(14rem, 23rem) 1fr 10rem; align-items: center; column-gap: 1.75rem; padding-block: .55rem }
 .chart-row + .chart-row { border-top: 1px solid var(--border) }
-.chart-row small { display: block; color: var(--muted-foreground) }
+.chart-row small { display: block; text-wrap: balance; color: var(--muted-foreground) }
 .chart-top { padding-block: .8rem }
 .chart-top h2 { margin: 0; font-size: 1.25rem; font-variant-numeric: tabular-nums }
 .chart-name { display: flex; align-items: center; gap: .75rem; overflow-wrap: anywhere }
@@ -124,5 +126,4 @@ fieldset[name=code] { display: contents }
   .chart-row { grid-template-columns: 1fr; row-gap: .6rem; padding-block: .8rem }
   .chart-row .verdict { order: 1 }
   .chart-row .kind { display: none }
-  .chart-top { position: sticky; top: var(--look-top, 0); z-index: 1; background: var(--card) }
 }

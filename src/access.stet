@@ -2,8 +2,9 @@
 // themselves. An export that takes `Staff` is only for coordinators, and needs nothing from here.
 import calls
 import server/backend { Tx, User }
+import server/private_rows { Private }
 import ./roles { Role }
-import ./state { State }
+import ./state { Phone, State }
 
 // Whoever is asking. A visitor's id is empty.
 pub data Caller { id: Text, role: Role }
@@ -54,4 +55,12 @@ pub fn Caller.may_remove_volunteer(self, user_id: Str) -> Bool {
 
 pub fn Caller.may_withdraw(self, db: State, village_id: Str, report: state.Report) -> Bool {
   @may(:coordinate) or (report.author_id == @id and @may_in(db, village_id, :survey))
+}
+
+// This is the only way to look inside a saved phone number, as main.stet claims.
+pub fn phone(caller: Caller, stored: Private<Phone>) -> Phone? {
+  claim if result is not none { stored.owner == caller.id or caller.role != :member }
+
+  if stored.owner != caller.id and not caller.may(:forecast) { return none }
+  copy (try stored.read(private_rows.read_as(stored.owner)))
 }

@@ -1,14 +1,18 @@
-import calls { Seen }
+import calls { Edit, Seen }
+import time
 import server/access_test { Customer }
-import server/scenarios { anonymous }
+import server/scenarios { Reply, TestClient, anonymous }
 import server/two_worlds
 import ./account { joined, signed_in }
 import ./forecasts { Forecast }
 import ./main { play }
 import ./people { invited }
-import ./valley { acknowledge, add_gauge, add_landmark, add_volunteer, report }
+import ./valley { acknowledge, add_gauge, add_landmark, add_volunteer, new_valley, report }
+import ./reports { Observation, Round }
 import ./villages
 import ./team
+import ./phones
+import ./acknowledgments
 
 // This fails if a user can see or change what's another's, or use what's only for coordinators.
 // It finds each export by itself. The board is public, so what reads it is listed as shared.
@@ -42,6 +46,47 @@ test "only a coordinator can tell what a member's email address is" with scenari
   })
 }
 
+test "only forecasters and coordinators can tell a volunteer's phone number" with scenarios {
+  set_time_limit(5m)
+  two_worlds.run(play, worlds => {
+    valley = new_valley()
+    (ann, bo) = (valley.volunteer("ann", valley.ozi), valley.volunteer("bo", valley.ozi))
+    _ = worlds.secretly(
+      owner: ann,
+      outsiders: [bo, anonymous()],
+      () => ann.post_call(Server.phones.set_mine(Edit.of(none, some("0712 345678")))),
+    )
+  })
+}
+
+test "outsiders can't tell who reported and acknowledged, or what their note says" with scenarios {
+  set_time_limit(5m)
+  two_worlds.run(play, worlds => {
+    valley = new_valley()
+    (ann, bo) = (valley.volunteer("ann", valley.ozi), valley.volunteer("bo", valley.ozi))
+    neighbor = valley.volunteer("cy", valley.kipini)
+    seen = Observation { landmark_id: add_landmark(ann, valley.ozi, "Road"), condition: :wet }
+    round = Round { height: 8, day: time.date(Moment.epoch()), note: "By my house" }
+    valley.forecast(9)
+    _ = worlds.secretly_either(
+      owner: ann,
+      outsiders: [neighbor, anonymous()],
+      () => report_and_acknowledge(ann, valley.ozi, seen, round),
+      () => report_and_acknowledge(bo, valley.ozi, seen, Round { ..round, note: "By the shop" }),
+    )
+  })
+}
+
+fn report_and_acknowledge(
+  volunteer: TestClient,
+  village_id: Str,
+  seen: Observation,
+  round: Round,
+) -> Reply {
+  volunteer.send(Server.reports.add(village_id, [seen], round))
+  volunteer.post_call(Server.acknowledgments.give(village_id, Seen.of(2)))
+}
+
 // What a role may use is listed after `except`, so that a route that's added later is refused too.
 const only_for_coordinators = """
   /_calls/people/* /_calls/gauges/* /_calls/villages/* /_calls/team/approve /_calls/team/offers
@@ -58,6 +103,7 @@ fn set_up_village(name: Str) -> Customer {
   report(volunteer, village, add_landmark(volunteer, village, "Road"), :wet, 8)
   admin.send(Server.forecasts.post(gauge, Seen.of(0), Forecast { height: 9 }))
   acknowledge(volunteer, village)
+  _ = volunteer.send(Server.phones.set_mine(Edit.of(none, some("0712 34567{name.size}"))))
   signed_out = joined("old-{name}")
   expect signed_out.post("/_calls/sign_out", "").status() == 204
   ((forecaster, _), (leaver, leaver_id)) =

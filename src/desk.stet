@@ -1,15 +1,58 @@
 // What a forecaster has in front of them for one gauge.
+import fields
 import server/backend { User }
+import ../share/outlook { Evidence }
 import ./access
+import ./access { Caller }
+import ./account
+import ./acknowledgments
+import ./acknowledgments { Status }
 import ./forecasts
 import ./forecasts { Bulletin }
 import ./gauges
 import ./gauges { Gauge }
+import ./landmarks
+import ./phones
 import ./state { State }
+import ./team
+import ./villages
+import ./villages { Village }
 
-pub data Desk { gauge: Gauge, bulletin: Bulletin? }
+pub data Contact { name: Text, phone: Text? }
+
+// The page has each landmark's evidence so that it can preview a height before that's posted.
+pub data DeskVillage {
+  id: Text,
+  name: Text,
+  evidence: List<Evidence>,
+  status: Status?,
+  is_acknowledged: Bool,
+  contacts: List<Contact>,
+}
+
+pub DeskVillage is fields.Fields
+
+pub data Desk { gauge: Gauge, bulletin: Bulletin?, villages: List<DeskVillage> }
 
 export query of_gauge(user: User, db: State, gauge_id: Text) -> Desk {
-  access.reader(user).check(:forecast)
-  Desk { gauge: gauges.find(db, gauge_id), bulletin: forecasts.latest(db, gauge_id) }
+  caller = access.reader(user)
+  caller.check(:forecast)
+  Desk {
+    gauge: gauges.find(db, gauge_id),
+    bulletin: forecasts.latest(db, gauge_id),
+    villages: villages.on_gauge(db, gauge_id).map(village => describe(db, caller, village)),
+  }
+}
+
+fn describe(db: State, caller: Caller, village: Village) -> DeskVillage {
+  status = acknowledgments.status(db, caller, village.id)
+  DeskVillage {
+    id: village.id,
+    name: village.name,
+    evidence: landmarks.on_board(db, village.id).map(landmark => landmark.evidence),
+    status,
+    is_acknowledged: status is some(known) and not known.standing.is_empty(),
+    contacts: team.approved_ids(db, village.id)
+      .map(id => Contact { name: account.name_of(db, id), phone: phones.of_user(db, caller, id) }),
+  }
 }

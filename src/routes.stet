@@ -10,6 +10,7 @@ import ./forecasts
 import ./gauges
 import ./landmarks
 import ./people
+import ./phones
 import ./reports
 import ./reset
 import ./state { database }
@@ -34,6 +35,7 @@ pub fn add(edit router: backend.Router) {
   gauges.add_routes(edit router)
   landmarks.add_routes(edit router)
   people.add_routes(edit router)
+  phones.add_routes(edit router)
   reports.add_routes(edit router)
   reset.add_routes(edit router)
   team.add_routes(edit router)

@@ -12,6 +12,7 @@ pub State is saved_state.Stored {
     // A new table won't compile until it's listed here, as a reminder to give it a rule.
     State {
       names: _,
+      phones: _,
       gauges: _,
       villages: _,
       volunteers: _,
@@ -23,6 +24,10 @@ pub State is saved_state.Stored {
     } = after
 
     tx.guard_rule("only a coordinator sets someone else's name", names_are_own(before, after, tx))
+
+    kept_phones =
+      tx.keeps_rule("only its owner changes a phone number", phones_are_own(before, after, tx))
+    proved require kept_phones
 
     kept_volunteers = tx.keeps_rule(
       "only a coordinator approves a volunteer, or removes another",
@@ -97,6 +102,13 @@ fn is_coordinator(tx: Tx) -> Bool { tx.role >= Role.coordinator.rank() }
 
 fn names_are_own(before: State, after: State, tx: Tx) -> Bool {
   is_coordinator(tx) or after.names.all_changes(before.names, (id, _, _) => id == tx.user_id)
+}
+
+fn phones_are_own(before: State, after: State, tx: Tx) -> Bool {
+  after.phones.all_changes(
+    before.phones,
+    (id, _, now) => id == tx.user_id and (now is none or now?.owner == id),
+  )
 }
 
 fn volunteers_are_chosen(before: State, after: State, tx: Tx) -> Bool {

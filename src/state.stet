@@ -5,10 +5,12 @@ part rules
 
 import time
 import server/members
+import server/private_rows { Private }
 import server/saved_state { Tx }
 import server/store
 import ../share/heights { Height }
 import ../share/outlook { Evidence, Outlook, Sighting }
+import ../share/phone_numbers { is_phone_number }
 import ./roles { Role }
 import ./warning
 import ./warning { Warning }
@@ -16,6 +18,8 @@ import ./warning { Warning }
 // A form shows the message that follows each `where`.
 pub type UserName = Text
   where not it.is_blank() and it.char_count() <= 100, "Enter a name of up to 100 characters."
+
+pub type Phone = Text where is_phone_number(it), "Enter a phone number, such as +254 712 345678."
 
 pub type PlaceName = Text
   where not it.is_blank() and it.char_count() <= 60, "Enter a name of up to 60 characters."
@@ -83,8 +87,9 @@ pub data Bulletin {
 }
 
 pub type State {
-  pub names: store.Table<Text, UserName> = store.Table(),  // by user id
-  pub gauges: store.Table<Text, Gauge> = store.Table(),    // by id
+  pub names: store.Table<Text, UserName> = store.Table(),         // by user id
+  pub phones: store.Table<Text, Private<Phone>> = store.Table(),  // by user id
+  pub gauges: store.Table<Text, Gauge> = store.Table(),           // by id
   // by id
   pub villages: store.Table<Text, Village, store.InMemory, VillageIndexes> = store.Table(),
 

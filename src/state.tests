@@ -189,3 +189,9 @@ test "only its village's volunteers acknowledge a warning, and only the latest" 
   expect acknowledging("ann", "ozi", 0, "ann").contains(rule)
   expect broken_by("flo", db => db.acknowledgments.remove(("wenje", 1, "flo"))).contains(rule)
 }
+
+test "only its owner changes a phone number" {
+  (anns, rule) = (Private<Phone>.new("ann", "0712 345678"), "changes a phone number")
+  expect broken_by("ann", db => db.phones.put("ann", anns)) == ""
+  expect broken_by("cora", db => db.phones.put(each("ann", "cora"), anns)).contains(rule)
+}

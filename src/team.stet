@@ -14,6 +14,14 @@ pub data Place { village_id: Text, user_id: Text, standing: Standing }
 pub data Volunteer { place: Place, name: Text, is_me: Bool, may_remove: Bool }
 pub data Offer { place: Place, name: Text, email: Text, village: Text }
 
+pub fn approved_ids(db: State, village_id: Str) -> List<Text> {
+  db.volunteers.all()
+    .under(village_id)
+    .keys()
+    .map(key => copy key.1)
+    .filter(id => db.is_volunteer(village_id, id))
+}
+
 // Someone who may not see a village's names gets only their own offer.
 export query list(user: User, db: State, village_id: Text) -> List<Volunteer> {
   caller = access.reader(user)

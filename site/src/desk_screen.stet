@@ -1,8 +1,9 @@
 // The forecaster's screen for one gauge.
 import locale
-import ../../share/heights { meters }
+import ../../share/heights { Height, meters }
 import ../../src/desk
 import ../../src/forecasts { SignedBulletin }
+import ./desk_table { DeskTable }
 import ./forecast_banner { ForecastBanner }
 import ./forecast_form { ForecastForm }
 import ./layout { Shell }
@@ -11,11 +12,28 @@ view DeskScreen(id: Text) at "/gauges/{id}" in Shell {
   live at_gauge = await Server.desk.of_gauge(id)
   live history = await Server.forecasts.history(id)
   live gauge = @at_gauge.gauge.details
+  live in_force = @at_gauge.bulletin?.height
+  live villages = @at_gauge.villages
+  var typed: Height? = none
 
   <title>"Forecast desk, {@gauge.name}"</title>
   <hgroup><h1>{@gauge.name}</h1><p>"Forecast desk for {@gauge.river}"</p></hgroup>
   <ForecastBanner gauge_name={@gauge.name} bulletin={@at_gauge.bulletin}/>
-  <ForecastForm at_gauge={@at_gauge}/>
+  <ForecastForm at_gauge={@at_gauge} typed={edit @typed}/>
+  <section>
+    <hgroup>
+      <h2>"Villages"</h2>
+      if @in_force is not none {
+        <p>"{@villages.count(it => it.is_acknowledged)} of {@villages.size} have acknowledged."</p>
+      }
+    </hgroup>
+    if @typed is some(height) and @typed != @in_force {
+      <p class="alert primary">
+        "This is a preview of {meters(height)}, which hasn't been posted."
+      </p>
+    }
+    <DeskTable villages={@villages} height={if @typed is none { @in_force } else { @typed }}/>
+  </section>
   if not @history.is_empty() {
     <section>
       <h2>"Recent bulletins"</h2>

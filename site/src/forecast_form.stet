@@ -2,12 +2,13 @@
 import calls
 import widgets/dialog
 import widgets/toasts
-import ../../share/heights { Height, meters }
+import ../../share/heights { Height, Meters, meters }
 import ../../src/desk { Desk }
 import ../../src/forecasts { Forecast }
 import ./layout { Field }
 
-pub view ForecastForm(at_gauge: Desk) {
+// `typed` follows the field for the height, so that the screen can preview it.
+pub view ForecastForm(at_gauge: Desk, edit typed: Height?) {
   live gauge = at_gauge.gauge
   live in_force = at_gauge.bulletin?.height
   live decision = calls.deciding_on(at_gauge.bulletin?.number else 0)
@@ -35,7 +36,15 @@ pub view ForecastForm(at_gauge: Desk) {
     }
   }
 
-  <form class="card" on.submit={if await confirm_and_post(form) { form.reset() }}>
+  <form
+    class="card"
+    on.submit={
+      if await confirm_and_post(form) {
+        form.reset()
+        @typed = none
+      }
+    }
+  >
     <h2>
       if @in_force is none { "Post a forecast" } else { "Revise the forecast" }
     </h2>
@@ -43,6 +52,7 @@ pub view ForecastForm(at_gauge: Desk) {
       <Field
         label="Peak height, in meters"
         name="height"
+        on.input={@typed = read_height(value)}
         inputmode="decimal"
         autocomplete="off"
         required
@@ -58,6 +68,8 @@ pub view ForecastForm(at_gauge: Desk) {
     </footer>
   </form>
 }
+
+fn read_height(text: Str) -> Height? { Height.of(try Meters.read(text.trim())) }
 
 // Says what would make a forecaster look again at a height that they've mistyped.
 fn comparison(height: Height, in_force: Height?, top: Height) -> Text {
