@@ -127,3 +127,12 @@ td .tally { padding-block: .4rem }
   .chart-row .verdict { order: 1 }
   .chart-row .kind { display: none }
 }
+
+/* A printed warning goes on a notice board, and most printers leave backgrounds out. */
+@media screen { .paper-only { display: none } }
+@media print {
+  .screen-only, .prompt, .account, .sections { display: none }
+  .banner.flood { padding-bottom: 1.1rem; border: 3px solid; background: none }
+  .banner.flood, .banner.flood small { color: black }
+  .group { break-inside: avoid }
+}

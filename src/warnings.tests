@@ -1,5 +1,7 @@
 import test_tabs { BrowserTab, css, open_tab }
+import time
 import server/scenarios { becomes_true }
+import ./forecasts { Forecast }
 import ./landmarks
 import ./main { play }
 import ./valley { add_gauge, add_landmark, new_valley, report }
@@ -66,5 +68,34 @@ test "a report during a flood changes the warning at once" with scenarios, test_
     expect groups(tab) == ["Previously dry", "Road"]
     report(valley.admin, valley.ozi, road, :wet, 8)
     expect becomes_true(5s, () => groups(tab) == ["Likely flooded", "Road"])
+  })
+}
+
+test "a warning can be copied as a message" with scenarios, test_tabs {
+  play(() => {
+    valley = new_valley()
+    valley.survey_ozi()
+    tab = open_tab("/villages/{valley.ozi}")
+    expect not tab.is_visible("Copy as a message")
+
+    forecast = Forecast {
+      height: 8.5,
+      expected: time.parse("2027-03-02T18:00:00Z"),
+      message: "Move the goats.",
+    }
+
+    valley.admin.send(Server.forecasts.post(valley.gauge, valley.last_bulletin(), forecast))
+    tab.reload()
+    tab.click("Copy as a message")
+    expect tab.copied() == """
+      FLOOD WARNING for Ozi
+      The river is forecast to reach 8.50 m at Garsen Bridge, around Mar 2, 2027, 6:00 PM.
+      Move the goats.
+
+      Likely flooded: Market road
+      Possibly flooded: School steps, Clinic gate
+      Unknown, so take care: Well
+      Previously dry: Mosque
+      """
   })
 }

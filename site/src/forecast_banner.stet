@@ -29,7 +29,12 @@ view InForce(gauge_name: Str, bulletin: Bulletin, height: Height) {
     <div>
       if bulletin.expected is some(expected) { <PeakTime expected={expected}/> }
       if not bulletin.message.is_blank() { <p class="message">"“{bulletin.message}”"</p> }
-      <small>"Posted " <RelativeTime at={bulletin.posted} is_past={true}/></small>
+      <small class="screen-only">
+        "Posted " <RelativeTime at={bulletin.posted} is_past={true}/>
+      </small>
+      <small class="paper-only">
+        "Posted {locale.date_time(bulletin.posted)}. It may since have been revised."
+      </small>
     </div>
   </div>
 }

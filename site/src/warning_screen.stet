@@ -8,13 +8,16 @@ import ./forecast_banner { ForecastBanner }
 import ./landmark_forms { KindIcon }
 import ./layout { Shell }
 import ./outlook_views { OutlookIcon }
+import ./passing_on { PassOnButtons }
 import ./village_header { VillageHeader }
 
 view WarningScreen(id: Text) at "/villages/{id}" in Shell {
   live village = await Server.villages.heading(id)
   live warning = await Server.warnings.current(id)
 
-  <VillageHeader village={@village}/>
+  <VillageHeader village={@village}>
+    if @warning.status is not none { <PassOnButtons village={@village} warning={@warning}/> }
+  </VillageHeader>
   <ForecastBanner gauge_name={@village.gauge.details.name} bulletin={@warning.bulletin}/>
   if @warning.status is some(status) {
     if status.awaits_me {

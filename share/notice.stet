@@ -1,0 +1,40 @@
+// A village's warning as plain text, to send as a message or to read out.
+import ./heights { Height, meters }
+import ./outlook { Outlook }
+import ./wording
+
+// `expected` is already in words, since only the page knows the reader's time zone.
+pub data Notice {
+  village: Text,
+  gauge: Text,
+  height: Height,
+  expected: Text?,
+  message: Text,
+  landmarks: List<(Text, Outlook)>,
+}
+
+pub fn Notice.text(self) -> Text {
+  when = @expected.map(time => ", around {time}") else ""
+  var lines: List<Text> = [
+    "FLOOD WARNING for {@village}",
+    "The river is forecast to reach {meters(@height)} at {@gauge}{when}.",
+  ]
+
+  if not @message.is_blank() { lines.push(@message) }
+  lines.push("")
+  if @landmarks.is_empty() {
+    lines.push("No landmarks are listed, so the risk is unknown.")
+  }
+
+  for outlook in wording.worst_first() {
+    names = @landmarks.filter(it => it.1 == outlook).map(it => copy it.0)
+    if not names.is_empty() { lines.push("{heading(outlook)}: {names.join(", ")}") }
+  }
+
+  lines.join("\n")
+}
+
+// A message travels without the screen's explanations, and "unknown" alone can sound harmless.
+fn heading(outlook: Outlook) -> Text {
+  if outlook is :unknown { "Unknown, so take care" } else { wording.label(outlook) }
+}

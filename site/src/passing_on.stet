@@ -1,0 +1,39 @@
+// The buttons for passing a warning on to people who aren't looking at this board.
+import icons { Icon }
+import locale
+import widgets/toasts
+import ../../share/notice { Notice }
+import ../../src/villages { VillageHeading }
+import ../../src/warnings { VillageWarning }
+
+pub view PassOnButtons(village: VillageHeading, warning: VillageWarning) {
+  action copy_notice() {
+    skip if running
+
+    notice = notice_for(village, warning) else return
+    if await Clipboard.write(notice.text()) {
+      toasts.show("Copied. Paste it into a text or a group chat.", kind: :success)
+    } else {
+      toasts.show("Your browser wouldn't let this page copy it.", kind: :error)
+    }
+  }
+
+  <div class="row screen-only">
+    <button on.click={copy_notice()}>
+      <Icon name={icons.message_square_text}/>"Copy as a message"
+    </button>
+    <button class="ghost" on.click={Window.print()}><Icon name={icons.printer}/>"Print"</button>
+  </div>
+}
+
+fn notice_for(village: VillageHeading, warning: VillageWarning) -> Notice? {
+  bulletin = try warning.bulletin
+  Notice {
+    village: village.name,
+    gauge: village.gauge.details.name,
+    height: try bulletin.height,
+    expected: bulletin.expected.map(time => locale.date_time(time)),
+    message: bulletin.message,
+    landmarks: warning.marked.map(it => (Text(it.landmark.details.name), it.outlook)),
+  }
+}
