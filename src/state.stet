@@ -11,6 +11,7 @@ import server/store
 import ../share/heights { Height }
 import ../share/outlook { Evidence, Outlook, Sighting }
 import ../share/phone_numbers { is_phone_number }
+import ./alerts
 import ./roles { Role }
 import ./warning
 import ./warning { Warning }

@@ -1,0 +1,105 @@
+// Emails a village's volunteers when its warning needs acknowledging, and at the all clear.
+import error
+import json { Json }
+import smtp
+import zone
+import server/jobs
+import server/mail
+import server/saved_state { Tx }
+import ../share/notice { Notice }
+import ./access { Caller }
+import ./acknowledgments
+import ./forecasts
+import ./mail_settings { Mailer }
+import ./state { database, State }
+import ./team
+import ./warnings
+
+// The words are chosen when it's sent, so that an alert that was held up is never out of date.
+data Alert { village_id: Text, revision: Int, user_id: Text }
+Alert is Json { is_saved = true }
+
+data Alerts {}
+
+Alerts is jobs.Queue {
+  name = "alerts"
+  Value = Alert
+}
+
+// This runs in every change, so an alert is saved along with the revision that calls for it.
+pub fn queue(before: State, after: State, edit tx: Tx) {
+  _ = after.revisions.all_changes(before.revisions, ((village_id, number), _, _) => {
+    if calls_for_alert(after, village_id, number) {
+      for user_id in team.approved_ids(after, village_id) {
+        Alerts {}.add(edit tx, village_id, Alert { village_id, revision: number, user_id })
+      }
+    }
+
+    true
+  })
+}
+
+// This stops being true once a later revision has called for an alert of its own.
+fn calls_for_alert(db: State, village_id: Str, number: Int) -> Bool {
+  latest = db.latest_revision(village_id) else return false
+  number
+    == (if latest.warning is none {
+      db.revisions.count_under(village_id)
+    } else {
+      latest.counts_from
+    })
+}
+
+// Sends alerts until the server stops. account_mail.stet logs what's wrong with the settings.
+pub fn send_all() {
+  (mailer, site_url) = (mail_settings.mailer(), mail_settings.site_url()) catch _ { return }
+  Alerts {}.run_calls(database, :one_peer, job => send(mailer, site_url, job.value))
+}
+
+// If this fails, it's called again later.
+fn send(mailer: Mailer, site_url: Href, alert: Alert) {
+  (subject, body) = compose(database.state(), alert) else return
+  member = database.members().get(alert.user_id) else return
+  address = smtp.Address.parse_international(member.name)
+    else fail jobs.give_up(error.other("a volunteer's address can't be mailed"))
+  link: Href = "{site_url}/villages/{alert.village_id}"
+  message = smtp.Mail {
+    sender: smtp.Mailbox { name: "Flood Board", address: mailer.sender },
+    to: [smtp.Mailbox { name: "", address }],
+    subject,
+    text: "{body}\n{link}\n",
+  }
+
+  with mail.Transport = mailer.relay { jobs.require_sent(mail.try_send("", message)) }
+}
+
+// Returns the subject and the body, or none if the alert is no longer wanted.
+fn compose(db: State, alert: Alert) -> (Text, Text)? {
+  Alert { village_id, revision, user_id } = alert
+  if not db.is_volunteer(village_id, user_id) or not calls_for_alert(db, village_id, revision) {
+    return none
+  }
+
+  village = try db.villages.get(village_id)
+  status = acknowledgments.status(db, Caller { id: user_id, role: :member }, village_id)
+    else return ("All clear for {village.name}", "The flood warning for {village.name} has ended.")
+  if not status.awaits_me { return none }
+  notice = try notice_for(db, village_id, village)
+  (
+    "Flood warning for {village.name}",
+    "{notice.text()}\n\nPlease acknowledge this, and pass it on:",
+  )
+}
+
+fn notice_for(db: State, village_id: Str, village: state.Village) -> Notice? {
+  bulletin = try forecasts.latest(db, village.gauge_id)
+  Notice {
+    village: village.name,
+    gauge: (try db.gauges.get(village.gauge_id)).name,
+    height: try bulletin.height,
+    expected: bulletin.expected.map(time => zone.format("%b %-d, %H:%M UTC", time)),
+    message: bulletin.message,
+    landmarks: warnings.marked_landmarks(db, village_id)
+      .map(it => (Text(it.landmark.details.name), it.outlook)),
+  }
+}

@@ -1,0 +1,56 @@
+import server/scenarios { Checkpoint, checkpoint, wait }
+import ../share/heights { Height }
+import ./account { joined }
+import ./main { play }
+import ./valley { new_valley }
+
+fn mails_to(name: Str, since: Checkpoint) -> List<Text> {
+  wait(30s)
+  since.outgoing_calls("MAIL {name}@example.com").map(call => Text(call.body))
+}
+
+test "volunteers are mailed a new warning, a worse one and the all clear, and no others"
+    with scenarios {
+  play(() => {
+    valley = new_valley()
+    valley.survey_ozi()
+    _ = valley.volunteer("ann", valley.ozi)
+    joined("bo").send(Server.team.offer(valley.ozi))
+    since = checkpoint()
+    valley.forecast(8)
+    first = mails_to("ann", since)
+    expect first.size == 1 and first[0].contains("Likely flooded: Market road\n")
+    expect first[0].contains("https://app.example/villages/{valley.ozi}")
+
+    valley.forecast(8.1)
+    expect mails_to("ann", since).size == 1
+    valley.forecast(9)
+    expect mails_to("ann", since)[1].contains("Likely flooded: Market road, School steps\n")
+    valley.all_clear()
+    expect mails_to("ann", since)[2].contains("The flood warning for Ozi has ended.")
+    expect mails_to("bo", since).is_empty()
+  })
+}
+
+test "an alert that was held up gives the latest warning, to those who haven't acknowledged it" {
+  var db = State {}
+  db.gauges.put("weir", state.Gauge { name: "Weir", river: "Tana", top: 12 })
+  db.villages.put("ozi", state.Village { name: "Ozi", gauge_id: "weir" })
+  for name in ["ann", "bo"] { db.volunteers.put(("ozi", name), :approved) }
+  heights: [Height?] = [some(8), none, some(9), some(9.5)]
+  for i, height in heights {
+    db.bulletins.put(("weir", i + 1), state.Bulletin {
+      height,
+      author_id: "femi",
+      posted: Moment.epoch(),
+    })
+
+    db.revise("ozi", Moment.epoch())
+  }
+
+  db.acknowledgments.put(("ozi", 4, "bo"), Moment.epoch())
+  expect compose(db, Alert { village_id: "ozi", revision: each(1, 2), user_id: "ann" }) is none
+  expect compose(db, Alert { village_id: "ozi", revision: 3, user_id: each("bo", "gone") }) is none
+  expect compose(db, Alert { village_id: "ozi", revision: 3, user_id: "ann" }) is some((_, body))
+    and body.contains("reach 9.50 m")
+}
