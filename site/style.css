@@ -30,6 +30,7 @@ fieldset[name=code] { display: contents }
 .sections a { padding-block: .6rem; border-bottom: 3px solid transparent; color: var(--muted-foreground); font-weight: 550; text-decoration: none; white-space: nowrap }
 .sections a:is(:hover, [aria-current]) { color: var(--foreground) }
 .sections a[aria-current] { border-color: var(--primary) }
+@media (max-width: 30rem) { .sections { justify-content: space-between; gap: .6rem; font-size: .875rem } }
 .add-volunteer { max-width: 38rem }
 .kind { display: grid; flex: none; place-items: center; width: 2.5rem; height: 2.5rem; border-radius: var(--radius); background: var(--muted); color: var(--muted-foreground) }
 .kind svg { width: 1.25rem; height: 1.25rem }
@@ -127,6 +128,14 @@ td .tally { padding-block: .4rem }
   .chart-row .verdict { order: 1 }
   .chart-row .kind { display: none }
 }
+
+.timeline { margin: 0; margin-top: 1.5rem; padding: 0; list-style: none }
+.timeline > li { position: relative; display: grid; gap: .3rem; margin: 0 0 0 .4rem; padding: 0 0 1.5rem 1.5rem; border-left: 2px solid var(--border) }
+.timeline > li:last-child { border-color: transparent }
+.timeline > li::before { content: ""; position: absolute; top: 0; left: calc(-.45rem - 1px); width: .9rem; height: .9rem; border-radius: 50%; background: var(--primary) }
+.timeline > li > .row { margin-top: -.35rem }
+.timeline p { margin: 0 }
+.change { display: grid; grid-template-columns: 9.5rem 1fr; align-items: start }
 
 /* A printed warning goes on a notice board, and most printers leave backgrounds out. */
 @media screen { .paper-only { display: none } }

@@ -26,6 +26,7 @@ test "each route keeps villages apart" with scenarios {
     :shared("/_calls/landmarks/one"),
     :shared("/_calls/reports/list"),
     :shared("/_calls/warnings/*"),
+    :shared("/_calls/history/*"),
     :shared("/_calls/board/*"),
     :shared("/_calls/villages/heading"),
   ])

@@ -9,6 +9,7 @@ import ./board
 import ./desk
 import ./forecasts
 import ./gauges
+import ./history
 import ./landmarks
 import ./people
 import ./phones
@@ -34,6 +35,7 @@ pub fn add(edit router: backend.Router) {
   desk.add_routes(edit router)
   forecasts.add_routes(edit router)
   gauges.add_routes(edit router)
+  history.add_routes(edit router)
   landmarks.add_routes(edit router)
   people.add_routes(edit router)
   phones.add_routes(edit router)

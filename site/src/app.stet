@@ -5,6 +5,7 @@ import ./layout { Narrow }
 import ./account_screen
 import ./board_screen
 import ./desk_screen
+import ./history_screen
 import ./landmark_screen
 import ./landmarks_screen
 import ./people_screen

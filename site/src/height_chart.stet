@@ -3,7 +3,7 @@ import ../../share/heights { Height, meters }
 import ../../share/wording
 import ../../src/landmarks { Landmark }
 import ./landmark_forms { KindIcon }
-import ./outlook_views { OutlookIcon }
+import ./outlook_views { OutlookLabel }
 import ./scale
 import ./scale { Scale, height_at }
 
@@ -60,8 +60,6 @@ view Caption(forecast: Height?, height: Height, on.reset) {
 }
 
 view ChartRow(village_id: Text, landmark: Landmark, axis: Scale, height: Height) {
-  live outlook = landmark.evidence.outlook_at(height)
-
   <div class="chart-row">
     <div class="chart-name">
       <KindIcon kind={landmark.details.kind}/>
@@ -79,8 +77,6 @@ view ChartRow(village_id: Text, landmark: Landmark, axis: Scale, height: Height)
       }
       <i style.left="{axis.percent(height.units)}%"></i>
     </div>
-    <span class="verdict is-{@outlook.name}">
-      <OutlookIcon outlook={@outlook}/>{wording.label(@outlook)}
-    </span>
+    <OutlookLabel outlook={landmark.evidence.outlook_at(height)}/>
   </div>
 }

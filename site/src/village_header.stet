@@ -16,6 +16,7 @@ pub view VillageHeader(village: VillageHeading, children: view()) {
     if village.may_survey {
       <SectionLink village_id={village.id} section="report" label="Report"/>
     }
+    <SectionLink village_id={village.id} section="history" label="History"/>
     <SectionLink village_id={village.id} section="volunteers" label="Volunteers"/>
   </nav>
 }

@@ -1,0 +1,74 @@
+// What a village has been told, revision by revision, and who acknowledged it.
+import server/backend { User }
+import ../share/heights { Height }
+import ../share/outlook { Outlook }
+import ./access
+import ./acknowledgments
+import ./acknowledgments { Acknowledgment }
+import ./landmarks
+import ./state { State }
+import ./warning { Warning }
+
+pub type Event = warned(Height) | forecast_revised(Height) | evidence_changed(Height) | all_clear
+
+// `was` is none for a landmark that the revision before didn't have.
+pub data Change { landmark: Text, was: Outlook?, now: Outlook }
+
+pub data Entry {
+  key number: Int,
+  event: Event,
+  issued: Moment,
+  asked_afresh: Bool,
+  changes: List<Change>,
+  given: List<Acknowledgment>,
+}
+
+// `next` is what to pass as `before` for the older entries, if there are any.
+pub data HistoryPage { entries: List<Entry>, next: Text? }
+
+const page_size = 20
+
+export query page(
+  user: User?,
+  db: State,
+  village_id: Text,
+  before: Text?,
+) -> HistoryPage by anyone {
+  caller = access.reader(user)
+  newest_first = db.revisions.all().under(village_id).reversed()
+  found = newest_first.page(before else "", page_size, ((_, number), revision) => {
+    last = db.revisions.get((village_id, number - 1))?.warning
+    Entry {
+      number,
+      event: event_of(last, revision.warning),
+      issued: revision.issued,
+      asked_afresh: revision.counts_from == number,
+      changes: revision.warning.map(next => changes(db, village_id, last, next)) else [],
+      given: acknowledgments.given_for(db, caller, village_id, number),
+    }
+  })
+
+  HistoryPage { entries: found.items, next: found.next }
+}
+
+fn event_of(last: Warning?, next: Warning?) -> Event {
+  warning = next else return :all_clear
+  earlier = last else return :warned(warning.height)
+  if earlier.bulletin == warning.bulletin {
+    :evidence_changed(warning.height)
+  } else {
+    :forecast_revised(warning.height)
+  }
+}
+
+// The worst come first.
+fn changes(db: State, village_id: Str, last: Warning?, next: Warning) -> List<Change> {
+  next.marks
+    .map((id, now) => Change {
+      landmark: landmarks.find(db, village_id, id).name,
+      was: last?.marks.get(id),
+      now,
+    })
+    .filter(change => change.was != change.now)
+    .sorted_by(change => -Int(change.now))
+}

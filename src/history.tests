@@ -1,0 +1,50 @@
+import test_tabs { css, open_tab }
+import server/scenarios
+import ./main { play }
+import ./valley { acknowledge, add_landmark, new_valley, report }
+
+test "the history says what each revision changed, and who acknowledged it"
+    with scenarios, test_tabs {
+  play(() => {
+    valley = new_valley()
+    ann = valley.volunteer("ann", valley.ozi)
+    (road, _) = (add_landmark(ann, valley.ozi, "Road"), add_landmark(ann, valley.ozi, "Well"))
+    report(ann, valley.ozi, road, :dry, 8)
+    valley.forecast(7)
+    acknowledge(ann, valley.ozi)
+    valley.forecast(7.5)
+    report(ann, valley.ozi, road, :wet, 7.5)
+    report(ann, valley.ozi, road, :wet, 7)
+    valley.all_clear()
+
+    tab = valley.admin.open_tab("/villages/{valley.ozi}/history")
+    expect tab.texts(css(".timeline :is(h2, .badge, p)")) == [
+      "All clear",
+      "Landmarks or reports changed, at 7.50 m",
+      "Needed acknowledging",
+      "Likely flooded Road, which was previously dry",
+      "Forecast revised to 7.50 m",
+      "No landmark changed.",
+      "Warning of 7.00 m",
+      "Needed acknowledging",
+      "Unknown Well",
+      "Previously dry Road",
+    ]
+    expect tab.texts(css(".given li"))
+      == ["ann acknowledged the 7.00 m warning on Mar 1, 2027, 9:00 AM."]
+  })
+}
+
+test "older revisions are on a second page" with scenarios, test_tabs {
+  play(() => {
+    valley = new_valley()
+    tab = open_tab("/villages/{valley.ozi}/history")
+    expect tab.is_visible("Ozi hasn't had a warning yet.")
+    valley.forecast(5)
+    for _ in 0..20 { valley.forecast(6) }
+    tab.reload()
+    expect tab.count(css(".timeline h2")) == 20
+    tab.click("Older")
+    expect tab.texts(css(".timeline h2")) == ["Warning of 5.00 m"]
+  })
+}
