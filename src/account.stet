@@ -5,12 +5,21 @@ import ../share/joining { anyone_may_join }
 import ./access
 import ./account_mail
 import ./state { database, State }
+import ./team
+import ./villages { Village }
 
 pub type UserName = state.UserName
 
 pub fn name_of(db: State, user_id: Str) -> Text { db.names.get(user_id) else "" }
 
-pub data Me { name: Text, may_forecast: Bool, may_coordinate: Bool }
+// `villages` are those that they volunteer in, and `has_offered` is for an offer that's waiting.
+pub data Me {
+  name: Text,
+  may_forecast: Bool,
+  may_coordinate: Bool,
+  villages: List<Village>,
+  has_offered: Bool,
+}
 
 // This is none for a visitor.
 export query me(user: User?, db: State) -> Me? by anyone {
@@ -20,6 +29,8 @@ export query me(user: User?, db: State) -> Me? by anyone {
     name: name_of(db, caller.id),
     may_forecast: caller.may(:forecast),
     may_coordinate: caller.may(:coordinate),
+    villages: team.villages_of(db, caller.id, :approved),
+    has_offered: not team.villages_of(db, caller.id, :offered).is_empty(),
   }
 }
 

@@ -22,6 +22,14 @@ pub fn approved_ids(db: State, village_id: Str) -> List<Text> {
     .filter(id => db.is_volunteer(village_id, id))
 }
 
+pub fn villages_of(db: State, user_id: Str, standing: Standing) -> List<villages.Village> {
+  db.volunteers
+    .all_with_key(it => it.user, user_id)
+    .keys()
+    .filter(key => db.volunteers.get(key) == standing)
+    .map(((id, _)) => villages.Village { id, name: villages.find(db, id).name })
+}
+
 // Someone who may not see a village's names gets only their own offer.
 export query list(user: User, db: State, village_id: Text) -> List<Volunteer> {
   caller = access.reader(user)

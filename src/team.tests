@@ -79,3 +79,22 @@ test "someone whose account is disabled is no longer a volunteer" with scenarios
     expect valley.admin.send(Server.team.approve(valley.ozi, ann_id)) fails e and e.kind is :invalid
   })
 }
+
+test "a newcomer is shown the way, and then gets a link to their village"
+    with scenarios, test_tabs {
+  play(() => {
+    valley = new_valley()
+    tab = joined("ann").open_tab("/")
+    expect tab.is_visible("To volunteer, open your village below, and then choose Volunteers.")
+    tab.click("Ozi")
+    tab.click("Volunteers")
+    tab.click("Offer to volunteer")
+    tab.click("Board")
+    expect tab.has_text(css(".alert"), "Thank you for offering")
+    expect tab.texts(css("header nav a")) == ["Board"]
+
+    valley.admin.send(Server.team.approve(valley.ozi, id_of(valley.admin, "ann")))
+    expect becomes_true(5s, () => tab.texts(css("header nav a")) == ["Board", "Ozi"])
+    expect tab.count(css(".alert")) == 0
+  })
+}

@@ -1,6 +1,6 @@
 // The first screen, which anyone can read.
 import icons { Icon }
-import ../../src/account
+import ../../src/account { Me }
 import ../../src/board { River, Tile }
 import ./acknowledging { StatusBadge }
 import ./forecast_banner { ForecastBanner }
@@ -11,7 +11,12 @@ view BoardScreen() at "/" in Shell {
   live rivers = await Server.board.rivers()
   live me = await Server.account.me()
 
-  <h1>"What the river means for your village"</h1>
+  <hgroup>
+    <h1>"What the river means for your village"</h1>
+    <p>
+      "Each forecast is put in terms of places that you know, from what volunteers saw in earlier floods."
+    </p>
+  </hgroup>
   for tile in @rivers.flat_map(river => copy river.tiles) if tile.status?.awaits_me == true {
     <div class="prompt">
       <Icon name={icons.bell_ring}/>
@@ -19,10 +24,30 @@ view BoardScreen() at "/" in Shell {
       <a class="button primary" href="/villages/{tile.id}">"Read {tile.name}'s warning"</a>
     </div>
   }
-  if @rivers.is_empty() { <p class="empty">"This board hasn't been set up yet."</p> }
+  if @rivers.is_empty() {
+    <div class="empty">
+      <Icon name={icons.waves}/>
+      <p>"This board hasn't been set up yet."</p>
+      if @me?.may_coordinate == true {
+        <a class="button primary" href="/places">"Add a gauge and its villages"</a>
+      }
+    </div>
+  } else if @me is some(person) and person.villages.is_empty() and not person.may_forecast {
+    <NewcomerHint me={person}/>
+  }
   for river in @rivers key river.gauge.id {
     <RiverSection river={river} may_forecast={@me?.may_forecast == true}/>
   }
+}
+
+view NewcomerHint(me: Me) {
+  <p class="alert primary">
+    if me.has_offered {
+      "Thank you for offering to volunteer. A coordinator will look at it."
+    } else {
+      "To volunteer, open your village below, and then choose Volunteers."
+    }
+  </p>
 }
 
 view RiverSection(river: River, may_forecast: Bool) {

@@ -14,13 +14,17 @@ view HistoryScreen(id: Text, before: Text? = none) at "/villages/{id}/history" i
   live page = await Server.history.page(id, before)
 
   <VillageHeader village={@village}/>
-  if @page.entries.is_empty() { <p class="empty">"{@village.name} hasn't had a warning yet."</p> }
+  if @page.entries.is_empty() {
+    <p class="empty">"{@village.name} hasn't had a warning yet."</p>
+  }
   <ol class="timeline">
     for entry in @page.entries { <EntryItem entry={entry}/> }
   </ol>
   <nav class="row" aria-label="Pages">
     if before is not none { <a href="/villages/{id}/history">"Newest"</a> }
-    if @page.next is some(next) { <a class="end" href="/villages/{id}/history?before={next}">"Older"</a> }
+    if @page.next is some(next) {
+      <a class="end" href="/villages/{id}/history?before={next}">"Older"</a>
+    }
   </nav>
 }
 
@@ -40,7 +44,9 @@ view EntryItem(entry: Entry) {
       if entry.asked_afresh { <span class="badge primary">"Needed acknowledging"</span> }
     </div>
     <small class="muted">{locale.date_time(entry.issued)}</small>
-    if entry.changes.is_empty() and entry.event is :forecast_revised(_) { <p class="muted">"No landmark changed."</p> }
+    if entry.changes.is_empty() and entry.event is :forecast_revised(_) {
+      <p class="muted">"No landmark changed."</p>
+    }
     for i, change in entry.changes key i { <ChangeLine change={change}/> }
     <AcknowledgmentList given={entry.given}/>
   </li>
@@ -51,7 +57,9 @@ view ChangeLine(change: Change) {
     <OutlookLabel outlook={change.now}/>
     <span>
       {change.landmark}
-      if change.was is some(was) { <span class="muted">", which was {wording.label(was).lower_ascii()}"</span> }
+      if change.was is some(was) {
+        <span class="muted">", which was {wording.label(was).lower_ascii()}"</span>
+      }
     </span>
   </p>
 }

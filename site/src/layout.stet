@@ -30,13 +30,7 @@ pub view Shell(children: view()) in Layout {
   <div class="shell">
     <header>
       <Brand/>
-      <nav>
-        <NavLink section="" label="Board" icon={icons.map_pinned}/>
-        if @me?.may_coordinate == true {
-          <NavLink section="places" label="Places" icon={icons.milestone}/>
-          <NavLink section="people" label="People" icon={icons.users}/>
-        }
-      </nav>
+      if @me is some(person) { <MainLinks me={person}/> }
       <AccountCorner me={@me}/>
     </header>
     <main class="flow">children()</main>
@@ -52,10 +46,36 @@ view Brand() {
   <a class="brand" href="/"><Icon name={icons.waves}/>"Flood Board"</a>
 }
 
-view NavLink(section: Str, label: Str, icon: icons.Drawing) {
-  live is_current = (router.segments().first() else "") == section
+// The bar has room for this many. The board has the rest.
+const max_village_links = 2
 
-  <a href="/{section}" aria-current={if @is_current { "page" }}>
+view MainLinks(me: Me) {
+  live section = router.segments().first() else ""
+
+  <nav>
+    <NavLink to="/" label="Board" icon={icons.map_pinned} is_current={@section == ""}/>
+    for i, village in me.villages if i < max_village_links {
+      <NavLink
+        to="/villages/{village.id}"
+        label={village.name}
+        icon={icons.house}
+        is_current={router.segments().has(village.id)}
+      />
+    }
+    if me.may_coordinate {
+      <NavLink
+        to="/places"
+        label="Places"
+        icon={icons.milestone}
+        is_current={@section == "places"}
+      />
+      <NavLink to="/people" label="People" icon={icons.users} is_current={@section == "people"}/>
+    }
+  </nav>
+}
+
+view NavLink(to: Href, label: Str, icon: icons.Drawing, is_current: Bool) {
+  <a href={to} aria-current={if is_current { "page" }}>
     <Icon name={icon}/>{label}
   </a>
 }

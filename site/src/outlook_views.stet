@@ -13,7 +13,9 @@ table icon_for(outlook: Outlook) -> icons.Drawing {
 pub view OutlookIcon(outlook: Outlook) { <Icon name={icon_for(outlook)}/> }
 
 pub view OutlookLabel(outlook: Outlook) {
-  <span class="verdict is-{outlook.name}"><OutlookIcon outlook={outlook}/>{wording.label(outlook)}</span>
+  <span class="verdict is-{outlook.name}">
+    <OutlookIcon outlook={outlook}/>{wording.label(outlook)}
+  </span>
 }
 
 // A bar with a block for each landmark, and the count of each outlook.
