@@ -35,7 +35,7 @@ The brief leaves these open. Each has been decided on the cautious side.
 12. A phone number is seen only by its owner, forecasters and coordinators, and only its owner changes it.
 
 ## Other rules
-- Gauges and villages can be renamed but not removed. No two gauges share a name, and no two villages do.
+- Gauges and villages can be renamed. A village can be removed until it has a landmark, and a gauge can't be. No two gauges share a name, and no two villages do.
 - A gauge with no villages isn't on the board.
 - Someone whose account is disabled stops being a volunteer, and has to be added again if they come back.
 - A village shows up to 100 landmarks, each with its own name. One that's taken off the board keeps its name and its reports, and can be put back.

@@ -119,6 +119,7 @@ fn set_up_village(name: Str) -> Customer {
       "/_calls/gauges/*",
       "/_calls/villages/add",
       "/_calls/villages/rename",
+      "/_calls/villages/remove",
       "/_calls/villages/by_gauge",
       "/_calls/team/approve",
       "/_calls/team/offers",

@@ -46,7 +46,7 @@ pub State is saved_state.Stored {
     proved require kept_gauges
 
     kept_villages = tx.keeps_rule(
-      "only a coordinator sets up a village, and it stays",
+      "only a coordinator sets up a village, and one with landmarks stays",
       villages_are_set_up(before, after, tx),
     )
     proved require kept_villages
@@ -126,12 +126,14 @@ fn gauges_are_set_up(before: State, after: State, tx: Tx) -> Bool {
 }
 
 fn villages_are_set_up(before: State, after: State, tx: Tx) -> Bool {
-  after.villages.all_changes(before.villages, (_, _, now) => is_coordinator(tx) and now is not none)
+  after.villages.all_changes(before.villages, (id, _, now) => {
+    is_coordinator(tx) and (now is not none or after.landmarks.count_under(id) == 0)
+  })
 }
 
 fn gauges_stay(before: State, after: State) -> Bool {
   after.villages.all_changes(before.villages, (_, was, now) => {
-    was is none or was?.gauge_id == now?.gauge_id
+    was is none or now is none or was?.gauge_id == now?.gauge_id
   })
 }
 

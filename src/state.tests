@@ -64,7 +64,7 @@ test "only a coordinator sets up a gauge, and it stays" {
   expect broken_by("cora", db => db.gauges.remove("bridge")).contains("sets up a gauge")
 }
 
-test "only a coordinator sets up a village, and it stays" {
+test "only a coordinator sets up a village, and one with landmarks stays" {
   village = Village { name: "Kipini", gauge_id: "bridge" }
   expect broken_by("cora", db => db.villages.put(each("ozi", "kipini"), village)) == ""
   expect broken_by("ann", db => db.villages.put("ozi", village)).contains("sets up a village")

@@ -27,7 +27,7 @@ pub fn villages_of(db: State, user_id: Str, standing: Standing) -> List<villages
     .all_with_key(it => it.user, user_id)
     .keys()
     .filter(key => db.volunteers.get(key) == standing)
-    .map(((id, _)) => villages.Village { id, name: villages.find(db, id).name })
+    .filter_map(((id, _)) => villages.listed(db, id, try db.villages.get(id)))
 }
 
 // Someone who may not see a village's names gets only their own offer.

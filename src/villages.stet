@@ -9,7 +9,7 @@ import ./gauges { Gauge }
 import ./state { State }
 
 pub type VillageName = state.PlaceName
-pub data Village { key id: Text, name: VillageName }
+pub data Village { key id: Text, name: VillageName, has_landmarks: Bool }
 pub data GaugeVillages { gauge: Gauge, villages: List<Village> }
 
 // What each of a village's screens begins with.
@@ -26,11 +26,15 @@ pub fn find(db: State, id: Str) -> state.Village {
   db.villages.get(id) else fail calls.not_found("There's no such village on this board.")
 }
 
+pub fn listed(db: State, id: Str, saved: state.Village) -> Village {
+  Village { id, name: saved.name, has_landmarks: db.landmarks.count_under(id) > 0 }
+}
+
 // The villages that go by one gauge, in the order of their names.
 pub fn on_gauge(db: State, gauge_id: Str) -> List<Village> {
   db.villages
     .all_with_key(it => it.gauge, gauge_id)
-    .map(row => Village { id: row.key(), name: row.value().name })
+    .map(row => listed(db, row.key(), row.value()))
     .sorted_by(village => unicode.name_key(village.name))
 }
 
@@ -71,6 +75,17 @@ export mutation rename(_: Staff, edit db: State, id: Text, name: Edit<VillageNam
   check_name_is_free(db, id, new_name)
   db.villages.put(id, state.Village { ..saved, name: new_name })
   new_name
+}
+
+// This is for a village that was added by mistake, as under the wrong gauge.
+export mutation remove(_: Staff, edit db: State, edit tx: Tx, id: Text) {
+  if db.landmarks.count_under(id) > 0 {
+    fail calls.invalid("This village has landmarks, so it can't be removed.")
+  }
+
+  for key in db.volunteers.all().under(id).keys() { db.volunteers.remove(key) }
+  db.villages.remove(id)
+  db.revise(id, tx.now)
 }
 
 // Someone could act on the wrong village's warning if two had the same name.

@@ -1,8 +1,9 @@
 import test_tabs { css, open_tab }
 import server/scenarios
 import ./account { joined }
+import ./board
 import ./main { play }
-import ./valley { add_gauge, new_valley }
+import ./valley { add_gauge, add_landmark, new_valley }
 
 test "a visitor sees each village under its own gauge" with scenarios, test_tabs {
   play(() => {
@@ -40,5 +41,23 @@ test "a member can't open the coordinator's screen of places" with scenarios, te
   play(() => {
     tab = joined("ann").open_tab("/places")
     expect tab.is_visible("Go to the board") and not tab.is_visible("Add a gauge")
+  })
+}
+
+test "a village can be removed only until it has a landmark" with scenarios, test_tabs {
+  play(() => {
+    valley = new_valley()
+    ann = valley.volunteer("ann", valley.kipini)
+    _ = add_landmark(valley.admin, valley.ozi, "Road")
+    valley.forecast(9)
+    tab = valley.admin.open_tab("/places")
+    expect not tab.is_visible("Remove Ozi")
+    expect valley.admin.send(Server.villages.remove(valley.ozi)) fails e and e.kind is :invalid
+
+    tab.click("Remove Kipini")
+    tab.click("Remove it")
+    expect ann.send(Server.board.rivers())[0].tiles.map(tile => copy tile.name) == ["Ozi"]
+    expect ann.open_tab("/villages/{valley.kipini}", browser: "phone")
+      .is_visible("There's no such village on this board.")
   })
 }

@@ -1,5 +1,6 @@
 // Where a coordinator sets up the gauges and the villages.
 import icons { Icon }
+import widgets/dialog
 import ../../share/heights { meters }
 import ../../src/gauges { Gauge }
 import ../../src/villages { Village }
@@ -65,6 +66,25 @@ view VillageRow(village: Village) {
 
   <li>
     <div><a href="/villages/{village.id}">{village.name}</a></div>
+    if not village.has_landmarks {
+      <button
+        class="ghost small"
+        aria-label="Remove {village.name}"
+        on.click={
+          detail = "It will no longer get warnings."
+          if await dialog.confirm(
+            "Remove {village.name} from the board?",
+            detail,
+            accept: "Remove it",
+            is_destructive: true,
+          ) {
+            await Server.villages.remove(village.id)
+          }
+        }
+      >
+        "Remove"
+      </button>
+    }
     <button class="ghost small" aria-label="Rename {village.name}" on.click={@is_renaming = true}>
       "Rename"
     </button>
