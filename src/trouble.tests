@@ -1,0 +1,112 @@
+// What happens in a bad night: people acting at once, a weak signal, and a server that crashes.
+import calls { Seen }
+import tasks
+import test_tabs { css }
+import server/scenarios { kill, start, wait }
+import ./acknowledgments
+import ./forecasts { Forecast }
+import ./main { play }
+import ./reports
+import ./valley { acknowledge, add_landmark, new_valley, status_of }
+
+test "acknowledgments that race a worse forecast never count for it" with scenarios {
+  play(() => {
+    simulate(only: [], () => {
+      valley = new_valley()
+      valley.survey_ozi()
+      volunteers = ["ann", "bo", "cy"].map(name => valley.volunteer(name, valley.ozi))
+      valley.forecast(8)
+      giving = Server.acknowledgments.give(valley.ozi, Seen.of(1))
+      posting = Server.forecasts.post(valley.gauge, Seen.of(1), Forecast { height: 9 })
+      replies = tasks.map_index(4, i => {
+        if i == 1 { valley.admin.post_call(posting) } else { volunteers[i % 3].post_call(giving) }
+      })
+
+      expect replies.all(
+        reply => reply.status() == 200 or reply.contains("This warning has changed")
+      )
+      status = status_of(valley.admin, valley.ozi)
+      expect status.revision == 2 and status.standing.is_empty()
+    })
+  })
+}
+
+test "a forecast reaches every village once, even if the server crashes or its disk fails"
+    with scenarios {
+  play(() => {
+    valley = new_valley()
+    same_call = valley.admin.with_header("idempotency-key", "first-forecast")
+    posting = Server.forecasts.post(valley.gauge, Seen.of(0), Forecast { height: 9 })
+    _ = simulate(() => same_call.post_call(posting))
+    same_call.send(posting)
+    for village in [copy valley.ozi, copy valley.kipini] {
+      expect status_of(valley.admin, village).revision == 1
+    }
+  })
+}
+
+test "after a restart, an acknowledgment stands and an old screen is still old" with scenarios {
+  play(() => {
+    valley = new_valley()
+    valley.survey_ozi()
+    (ann, bo) = (valley.volunteer("ann", valley.ozi), valley.volunteer("bo", valley.ozi))
+    valley.forecast(8)
+    valley.forecast(9)
+    acknowledge(ann, valley.ozi)
+    kill()
+    start([])
+    expect bo.send(Server.acknowledgments.give(valley.ozi, Seen.of(1))) fails e
+      and e.code == "changed_elsewhere"
+    expect status_of(bo, valley.ozi).standing.map(it => copy it.name) == [some("ann")]
+    expect status_of(bo, valley.ozi).awaits_me and not status_of(ann, valley.ozi).awaits_me
+  })
+}
+
+test "a report and an acknowledgment are each saved once, whatever the network does"
+    with scenarios, test_tabs {
+  play(() => {
+    valley = new_valley()
+    ann = valley.volunteer("ann", valley.ozi)
+    road = add_landmark(ann, valley.ozi, "Road")
+    valley.forecast(9)
+    fault = each(0, 1, 2)
+    tab = ann.open_tab("/villages/{valley.ozi}/report")
+    tab.type("Gauge reading, in meters", "8")
+    tab.click("Road was wet")
+    for button in ["Save the reports", "Acknowledge"] {
+      tab.set_network(match fault {
+        0 => :lost_request(1)
+        1 => :lost_reply(1)
+        else => :repeat(5s)
+      })
+
+      tab.click(button)
+      wait(45s)
+      tab.set_network(:ok)
+      tab.click("Warning")
+    }
+
+    expect ann.send(Server.reports.list(valley.ozi, road)).size == 1
+    expect tab.count(css(".given li")) == 1
+  })
+}
+
+test "a screen that has lost its signal says so, and can't acknowledge what it missed"
+    with scenarios, test_tabs {
+  play(() => {
+    valley = new_valley()
+    valley.survey_ozi()
+    ann = valley.volunteer("ann", valley.ozi)
+    valley.forecast(8)
+    tab = ann.open_tab("/villages/{valley.ozi}")
+    tab.set_network(:offline)
+    valley.forecast(9)
+    wait(1m)
+    expect tab.has_text(css("body"), "up to date")
+    tab.click("Acknowledge")
+    tab.set_network(:ok)
+    wait(1m)
+    expect tab.texts(css(".peak strong")) == ["9.00 m"]
+    expect status_of(ann, valley.ozi).standing.is_empty()
+  })
+}
