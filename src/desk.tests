@@ -18,7 +18,7 @@ test "the desk previews a height, and puts the villages to ring first" with scen
 
     tab = invited("femi", :forecaster).0.open_tab("/gauges/{valley.gauge}")
     expect tab.texts(css("tbody tr"))
-      == ["Kipini 0 listed None bo", "Ozi 5 listed None ann 0712 345678"]
+      == ["Kipini 0 landmarks None bo", "Ozi 5 landmarks None ann 0712 345678"]
     expect tab.attribute("0712 345678", "href") == "tel:0712345678"
     tab.type("Peak height, in meters", "9.5")
     expect tab.texts(css(".tally li")) == ["3 likely flooded", "1 unknown", "1 previously dry"]
@@ -32,7 +32,7 @@ test "the desk previews a height, and puts the villages to ring first" with scen
     expect becomes_true(5s, () => tab.is_visible("1 of 2 have acknowledged."))
     expect tab.texts(css("tbody tr")) == [
       "Ozi 1 likely flooded 1 possibly flooded 1 unknown 2 previously dry Not acknowledged ann 0712 345678",
-      "Kipini 0 listed Acknowledged at 8.00 m bo",
+      "Kipini 0 landmarks Acknowledged at 8.00 m bo",
     ]
   })
 }

@@ -50,8 +50,8 @@ view BulletinRow(signed: SignedBulletin) {
   <li>
     <div>
       <strong>{@bulletin.height.map(height => meters(height)) else "All clear"}</strong>
-      <small>{@bulletin.message}</small>
+      <span class="message">" {@bulletin.message}"</span>
+      <small>"{signed.author}, {locale.date_time(@bulletin.posted)}"</small>
     </div>
-    <span class="muted">"{signed.author}, {locale.date_time(@bulletin.posted)}"</span>
   </li>
 }

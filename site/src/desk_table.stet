@@ -11,19 +11,15 @@ pub view DeskTable(villages: List<DeskVillage>, height: Height?) {
     data_table.column("name", "Village"),
     data_table.column(
       "landmarks",
-      height.map(it => "Landmarks at {meters(it)}") else "Landmarks",
+      height.map(it => "At {meters(it)}") else "Landmarks",
       cell_class: "wrap",
       has_data: false,
     ),
     data_table.column("is_acknowledged", "Warning in force"),
     data_table.column("volunteers", "Volunteers", cell_class: "wrap", has_data: false),
   ]
-  live table = data_table.table(
-    villages,
-    village => village.id,
-    @columns,
-    default_sort: "is_acknowledged,name",
-  )
+  live table =
+    data_table.table(villages, village => village.id, @columns, default_sort: "is_acknowledged")
 
   <data_table.Table table={@table} label="Villages" empty="No village goes by this gauge yet.">
     view cell(village, field) {
@@ -32,7 +28,7 @@ pub view DeskTable(villages: List<DeskVillage>, height: Height?) {
         "landmarks" => if height is some(peak) and not village.evidence.is_empty() {
           <Tally outlooks={village.evidence.map(it => it.outlook_at(peak))}/>
         } else {
-          "{village.evidence.size} listed"
+          "{village.evidence.size.with_noun("landmark", "landmarks")}"
         }
         "volunteers" => <Contacts contacts={village.contacts}/>
         else => if village.status is some(status) { <StatusBadge status={status}/> } else { "None" }

@@ -37,7 +37,7 @@ pub view ForecastForm(at_gauge: Desk, edit typed: Height?) {
   }
 
   <form
-    class="card"
+    class="card forecast"
     on.submit={
       if await confirm_and_post(form) {
         form.reset()
@@ -48,7 +48,7 @@ pub view ForecastForm(at_gauge: Desk, edit typed: Height?) {
     <h2>
       if @in_force is none { "Post a forecast" } else { "Revise the forecast" }
     </h2>
-    <div class="pair">
+    <div class="forecast-fields">
       <Field
         label="Peak height, in meters"
         name="height"
@@ -58,9 +58,14 @@ pub view ForecastForm(at_gauge: Desk, edit typed: Height?) {
         required
       />
       <Field label="When it's expected (optional)" name="expected" type="datetime-local"/>
+      <Field label="Advice for the villages (optional)" name="message" autocomplete="off"/>
     </div>
-    <Field label="Advice for the villages (optional)" name="message" autocomplete="off"/>
     <footer>
+      if @in_force is not none {
+        <small class="muted">
+          "A revision replaces the whole forecast, so repeat any time or advice that still holds."
+        </small>
+      }
       <button class="primary">"Post"</button>
       if @in_force is not none {
         <button type="button" on.click={give_all_clear()}>"Give the all clear"</button>

@@ -36,7 +36,7 @@ view GaugeCard(gauge: Gauge, its_villages: List<Village>) {
   var is_adding = false
 
   <article class="card stack">
-    <header class="row">
+    <div class="row">
       <hgroup>
         <h2>{@details.name}</h2>
         <p>"{@details.river} · reads up to {meters(@details.top)}"</p>
@@ -47,7 +47,7 @@ view GaugeCard(gauge: Gauge, its_villages: List<Village>) {
       <button aria-label="Add a village to {@details.name}" on.click={@is_adding = true}>
         "Add a village"
       </button>
-    </header>
+    </div>
     if its_villages.is_empty() { <p class="muted">"No village goes by this gauge yet."</p> }
     <ul class="list">
       for village in its_villages { <VillageRow village={village}/> }

@@ -10,7 +10,7 @@ pub view VillageHeader(village: VillageHeading, children: view()) {
     <hgroup><h1>{village.name}</h1><p>"{@gauge.river}, by the gauge at {@gauge.name}"</p></hgroup>
     children()
   </header>
-  <nav class="sections" aria-label="About {village.name}">
+  <nav class="sections screen-only" aria-label="About {village.name}">
     <SectionLink village_id={village.id} section="" label="Warning"/>
     <SectionLink village_id={village.id} section="landmarks" label="Landmarks"/>
     if village.may_survey {
