@@ -3,12 +3,13 @@ import ./heights { Height, meters }
 import ./outlook { Outlook }
 import ./wording
 
-// `expected` is already in words, since only the page knows the reader's time zone.
+// The times are already in words, since only the page knows the reader's time zone.
 pub data Notice {
   village: Text,
   gauge: Text,
   height: Height,
   expected: Text?,
+  posted: Text,
   message: Text,
   landmarks: List<(Text, Outlook)>,
 }
@@ -31,6 +32,8 @@ pub fn Notice.text(self) -> Text {
     if not names.is_empty() { lines.push("{heading(outlook)}: {names.join(", ")}") }
   }
 
+  // A message may be forwarded long after it has been revised.
+  lines.push("\nForecast posted {@posted}.")
   lines.join("\n")
 }
 

@@ -97,9 +97,12 @@ fn notice_for(db: State, village_id: Str, village: state.Village) -> Notice? {
     village: village.name,
     gauge: (try db.gauges.get(village.gauge_id)).name,
     height: try bulletin.height,
-    expected: bulletin.expected.map(time => zone.format("%b %-d, %H:%M UTC", time)),
+    expected: bulletin.expected.map(time => in_utc(time)),
+    posted: in_utc(bulletin.posted),
     message: bulletin.message,
     landmarks: warnings.marked_landmarks(db, village_id)
       .map(it => (Text(it.landmark.details.name), it.outlook)),
   }
 }
+
+fn in_utc(time: Moment) -> Text { zone.format("%b %-d, %H:%M UTC", time) }

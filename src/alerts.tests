@@ -20,6 +20,7 @@ test "volunteers are mailed a new warning, a worse one and the all clear, and no
     valley.forecast(8)
     first = mails_to("ann", since)
     expect first.size == 1 and first[0].contains("Likely flooded: Market road\n")
+    expect first[0].contains("Forecast posted Mar 1, 09:00 UTC.")
     expect first[0].contains("https://app.example/villages/{valley.ozi}")
 
     valley.forecast(8.1)

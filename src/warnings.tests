@@ -96,6 +96,8 @@ test "a warning can be copied as a message" with scenarios, test_tabs {
       Possibly flooded: School steps, Clinic gate
       Unknown, so take care: Well
       Previously dry: Mosque
+
+      Forecast posted Mar 1, 2027, 9:00 AM.
       """
   })
 }

@@ -33,6 +33,7 @@ fn notice_for(village: VillageHeading, warning: VillageWarning) -> Notice? {
     gauge: village.gauge.details.name,
     height: try bulletin.height,
     expected: bulletin.expected.map(time => locale.date_time(time)),
+    posted: locale.date_time(bulletin.posted),
     message: bulletin.message,
     landmarks: warning.marked.map(it => (Text(it.landmark.details.name), it.outlook)),
   }
