@@ -85,5 +85,5 @@ td .tally { padding-block: .4rem }
 @media screen { .paper-only { display: none } }
 
 @media print {
-  .screen-only, .prompt, .account { display: none !important }
+  .screen-only, .prompt { display: none !important }
 }

@@ -35,5 +35,5 @@
 /* Most printers leave backgrounds out. */
 @media print {
   .banner.flood { padding-bottom: 1.1rem; border: 3px solid; background: none }
-  .banner.flood, .banner.flood small { color: black }
+  .banner.flood, .banner.flood small { color: inherit }
 }

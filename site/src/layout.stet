@@ -81,7 +81,7 @@ view NavLink(to: Href, label: Str, icon: icons.Drawing, is_current: Bool) {
 }
 
 view AccountCorner(me: Me?) {
-  <div class="row">
+  <div class="row screen-only">
     if me is some(person) {
       <a class="account" href="/account" aria-label="Your account">
         <Avatar name={person.name}/>
