@@ -1,5 +1,6 @@
 // The first screen: every village, under its gauge.
 import server/backend { User }
+import ../share/outlook { Outlook }
 import ./access
 import ./access { Caller }
 import ./acknowledgments
@@ -11,9 +12,16 @@ import ./gauges { Gauge }
 import ./state { State }
 import ./villages
 import ./warnings
-import ./warnings { MarkedLandmark }
 
-pub data Tile { key id: Text, name: Text, marked: List<MarkedLandmark>, status: Status? }
+// Many people read the board on a weak signal, so a tile has only what's drawn.
+pub data Tile {
+  key id: Text,
+  name: Text,
+  outlooks: List<Outlook>,
+  likely_flooded: List<Text>,
+  status: Status?,
+}
+
 pub data River { gauge: Gauge, bulletin: Bulletin?, tiles: List<Tile> }
 
 // The rivers that are under a forecast come first.
@@ -30,10 +38,16 @@ export query rivers(user: User?, db: State) -> List<River> by anyone {
 }
 
 fn tiles(db: State, caller: Caller, gauge_id: Str) -> List<Tile> {
-  villages.on_gauge(db, gauge_id).map(village => Tile {
-    id: village.id,
-    name: village.name,
-    marked: warnings.marked_landmarks(db, village.id),
-    status: acknowledgments.status(db, caller, village.id),
+  villages.on_gauge(db, gauge_id).map(village => {
+    marked = warnings.marked_landmarks(db, village.id)
+    Tile {
+      id: village.id,
+      name: village.name,
+      outlooks: marked.map(it => it.outlook),
+      likely_flooded: marked
+        .filter(it => it.outlook is :likely_flooded)
+        .map(it => Text(it.landmark.details.name)),
+      status: acknowledgments.status(db, caller, village.id),
+    }
   })
 }

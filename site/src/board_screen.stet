@@ -76,9 +76,6 @@ view RiverSection(river: River, may_forecast: Bool) {
 }
 
 view VillageTile(tile: Tile) {
-  live flooded =
-    tile.marked.filter(it => it.outlook is :likely_flooded).map(it => copy it.landmark.details.name)
-
   <article class="card stack tile">
     <div class="row">
       <h3><a href="/villages/{tile.id}">{tile.name}</a></h3>
@@ -86,13 +83,13 @@ view VillageTile(tile: Tile) {
     </div>
     if tile.status is none {
       <p class="muted">"No warning"</p>
-    } else if tile.marked.is_empty() {
+    } else if tile.outlooks.is_empty() {
       <p class="muted">"No landmarks are listed, so the risk is unknown."</p>
     } else {
-      if not @flooded.is_empty() {
-        <p><strong class="danger">"Likely flooded: "</strong>{first_few(@flooded)}</p>
+      if not tile.likely_flooded.is_empty() {
+        <p><strong class="danger">"Likely flooded: "</strong>{first_few(tile.likely_flooded)}</p>
       }
-      <Tally outlooks={tile.marked.map(it => it.outlook)}/>
+      <Tally outlooks={tile.outlooks}/>
     }
   </article>
 }
