@@ -33,6 +33,9 @@ table permits(action: Action, role: Role, is_volunteer: Bool) -> Bool {
   _                       | _            | _    => false
 }
 
+// Anyone can join, so joining alone has to allow nothing.
+claim every action: Action { not permits(action, :member, is_volunteer: false) }
+
 // Whether their role alone lets them do this.
 pub fn Caller.may(self, action: Action) -> Bool { permits(action, @role, is_volunteer: false) }
 

@@ -6,7 +6,6 @@ part of state
 // numbered `counts_from`, or a later one.
 pub data Revision { warning: Warning?, issued: Moment, counts_from: Int }
 
-// By village and number, which counts from 1.
 pub type Revisions = store.Table<(Text, Int), Revision>
 
 pub fn State.latest_revision(self, village_id: Str) -> Revision? {
@@ -64,6 +63,7 @@ pub fn State.revise_all(edit self, gauge_id: Str, now: Moment) {
   }
 }
 
+// This is what the rule about revisions needs of a change that adds several.
 spec fn only_grows(earlier: Revisions, later: Revisions) -> Bool {
   every key: (Text, Int) {
     identical(later.row(key), earlier.row(key))

@@ -181,6 +181,8 @@ fn revisions_follow(before: State, after: State) -> Bool {
   )
 }
 
+// Whether this can be a village's next revision. It has the next number, and the acknowledgments
+// before it stop counting exactly when it needs a fresh one.
 fn follows(earlier: Revisions, key: (Text, Int), added: Revision?) -> Bool {
   (village_id, number) = key
   revision = added else return false
@@ -209,6 +211,7 @@ fn acknowledgments_are_fresh(before: State, after: State, tx: Tx) -> Bool {
   })
 }
 
+// This is only guarded, for each village that a change touches.
 fn warnings_are_due(before: State, after: State) -> Bool {
   after.villages.all_changes(before.villages, (id, _, _) => is_due(after, id))
     and after.landmarks.all_changes(before.landmarks, (key, _, _) => is_due(after, key.0))

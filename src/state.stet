@@ -88,10 +88,12 @@ pub data Bulletin {
 }
 
 pub type State {
-  pub names: store.Table<Text, UserName> = store.Table(),         // by user id
-  pub phones: store.Table<Text, Private<Phone>> = store.Table(),  // by user id
-  pub gauges: store.Table<Text, Gauge> = store.Table(),           // by id
-  // by id
+  // By user.
+  pub names: store.Table<Text, UserName> = store.Table(),
+  pub phones: store.Table<Text, Private<Phone>> = store.Table(),
+
+  // By id.
+  pub gauges: store.Table<Text, Gauge> = store.Table(),
   pub villages: store.Table<Text, Village, store.InMemory, VillageIndexes> = store.Table(),
 
   // By village and user.
@@ -108,7 +110,7 @@ pub type State {
   pub bulletins: store.Table<(Text, Int), Bulletin> = store.Table(),
 
   // By village and number, which counts from 1.
-  pub revisions: store.Table<(Text, Int), Revision> = store.Table(),
+  pub revisions: Revisions = store.Table(),
 
   // When each was given, by village, revision and user.
   pub acknowledgments: store.Table<(Text, Int, Text), Moment> = store.Table(),
@@ -140,7 +142,7 @@ pub const store_options: saved_state.Options = saved_state.Options {
   members: members.Options {
     token_transport: :cookie,
     names: :confirmed_emails,
-    // so that a coordinator who leaves can be removed by another
+    // This lets a coordinator remove another who has left.
     top_role: Role.coordinator.rank(),
   },
 }
