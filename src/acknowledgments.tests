@@ -5,6 +5,7 @@ import ./main { play }
 import ./people { invited }
 import ./team
 import ./valley { Valley, acknowledge, add_landmark, new_valley, report, status_of }
+import ./landmarks
 
 // Ozi is under a warning of 8.10 m, at which its school steps are still dry. Ann volunteers there.
 fn warned_valley() -> (Valley, TestClient) {
@@ -123,5 +124,54 @@ test "only the village's own volunteers can acknowledge" with scenarios, test_ta
       expect acknowledge(outsider, valley.ozi) fails e and e.kind is :forbidden
       expect not outsider.open_tab("/villages/{valley.ozi}").is_visible("Acknowledge")
     }
+  })
+}
+
+test "each volunteer is listed in turn, and the board gives the latest height"
+    with scenarios, test_tabs {
+  play(() => {
+    (valley, ann) = warned_valley()
+    (bo, cy) = (valley.volunteer("bo", valley.ozi), valley.volunteer("cy", valley.ozi))
+    for volunteer in [ann, cy] {
+      acknowledge(volunteer, valley.ozi)
+      wait(1m)
+    }
+
+    valley.forecast(8.2)
+    acknowledge(bo, valley.ozi)
+    tab = valley.admin.open_tab("/")
+    expect tab.is_visible("Acknowledged at 8.20 m")
+    tab.click("Ozi")
+    expect tab.texts(css(".given li")) == [
+      "ann acknowledged the 8.10 m warning on Mar 1, 2027, 9:00 AM.",
+      "cy acknowledged the 8.10 m warning on Mar 1, 2027, 9:01 AM.",
+      "bo acknowledged the 8.20 m warning on Mar 1, 2027, 9:02 AM.",
+    ]
+  })
+}
+
+test "a new flood isn't shown as a revision of the last one" with scenarios, test_tabs {
+  play(() => {
+    (valley, ann) = warned_valley()
+    acknowledge(ann, valley.ozi)
+    valley.all_clear()
+    valley.forecast(10)
+    expect ann.open_tab("/villages/{valley.ozi}")
+      .is_visible("Please read this warning, and acknowledge it.")
+  })
+}
+
+test "a landmark that's off the board asks for nothing until it's put back" with scenarios {
+  play(() => {
+    valley = new_valley()
+    ann = valley.volunteer("ann", valley.ozi)
+    pump = add_landmark(ann, valley.ozi, "Old pump")
+    ann.send(Server.landmarks.set_retired(valley.ozi, pump, true))
+    valley.forecast(9)
+    acknowledge(ann, valley.ozi)
+    report(ann, valley.ozi, pump, :wet, 8)
+    expect is_acknowledged(valley)
+    ann.send(Server.landmarks.set_retired(valley.ozi, pump, false))
+    expect not is_acknowledged(valley)
   })
 }

@@ -28,6 +28,10 @@ test "a forecaster posts, revises and ends a forecast, and a visitor follows"
     expect becomes_true(5s, () => visitor.texts(css(".peak strong")) == ["9.00 m"])
     expect visitor.is_visible("“Move the goats”")
 
+    tab.type("Peak height, in meters", "10.2")
+    tab.click("Post")
+    expect tab.is_visible("That's 1.20 m higher than the last forecast.")
+    tab.click("Cancel")
     tab.type("Peak height, in meters", "8.75")
     tab.click("Post")
     expect tab.is_visible("That's 0.25 m lower than the last forecast.")

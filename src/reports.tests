@@ -3,6 +3,7 @@ import server/scenarios { becomes_true, wait }
 import ./main { play }
 import ./people { invited }
 import ./valley { add_landmark, new_valley, report }
+import ./team
 
 test "each round of reports narrows what's known" with scenarios, test_tabs {
   play(() => {
@@ -136,5 +137,19 @@ test "only its author or a coordinator withdraws a report, and only once" with s
     expect bo.send(withdrawing) fails e and e.kind is :forbidden
     valley.admin.send(withdrawing)
     expect ann.send(withdrawing) fails e and e.message == "That report has already been withdrawn."
+  })
+}
+
+test "someone who has stepped down can no longer withdraw their reports" with scenarios {
+  play(() => {
+    valley = new_valley()
+    ann = valley.volunteer("ann", valley.ozi)
+    road = add_landmark(ann, valley.ozi, "Road")
+    report(ann, valley.ozi, road, :wet, 8)
+    ann.send(Server.team.remove(calls.Seen.of(ann.send(Server.team.list(valley.ozi))[0].place)))
+    listed = copy ann.send(Server.reports.list(valley.ozi, road))[0]
+    expect not listed.may_withdraw
+    expect ann.send(Server.reports.withdraw(valley.ozi, road, listed.id, "Spite")) fails e
+      and e.kind is :forbidden
   })
 }
