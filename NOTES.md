@@ -7,6 +7,7 @@ The brief leaves these open. Each has been decided on the cautious side.
 - **Should a higher forecast that changes no landmark ask again?** Here it doesn't, as the brief ties that to landmarks. Each acknowledgment shows the height that it was given for.
 - **Is "unknown" milder than "possibly flooded"?** The order here is previously dry, unknown, possibly flooded, likely flooded.
 - **Are a landmark's reports "missing" if it has only ever been seen dry?** Here it's previously dry up to the highest of those readings, and unknown above that.
+- **May a landmark be renamed during a warning?** Here it can't, even to mend a spelling, since the warning that people read and passed on goes by its name. Its kind and directions can still change.
 
 ## Rules that must always hold
 
@@ -19,7 +20,7 @@ The brief leaves these open. Each has been decided on the cautious side.
 6. Only the latest revision can be acknowledged, so an old screen can't do it.
 7. Forecasts, warnings and acknowledgments are never changed or removed. A report can be withdrawn, and stays on record.
 8. A village never changes its gauge, since its reports are readings of that one.
-9. A landmark can't be taken off the board while its village is under a warning.
+9. A landmark can't be taken off the board or renamed while its village is under a warning.
 
 ### Who may see and do what
 | Who | Sees | Does |

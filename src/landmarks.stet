@@ -77,6 +77,10 @@ export mutation update(
   access.writer(tx).check_in(db, village_id, :survey)
   saved = find(db, village_id, id)
   details = change.over(Details(saved))
+  if details.name != saved.name and db.warning(village_id) is not none {
+    fail calls.invalid("A landmark can't be renamed until the all clear.", field: "name")
+  }
+
   check_name_is_free(db, village_id, id, details.name)
   Details { name, kind, directions } = details
   db.landmarks.put((village_id, id), state.Landmark { ..saved, name, kind, directions })

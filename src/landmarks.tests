@@ -4,7 +4,7 @@ import ./account { joined }
 import ./main { play }
 import ./people { invited }
 import ./team
-import ./valley { add_landmark, new_valley }
+import ./valley { add_landmark, new_valley, rename }
 
 test "a volunteer adds a landmark, corrects it, takes it off the board and puts it back"
     with scenarios, test_tabs {
@@ -82,6 +82,33 @@ test "a landmark stays on the board until the all clear" with scenarios, test_ta
       .is_visible("Take off the board")
     valley.all_clear()
     valley.admin.send(retiring)
+  })
+}
+
+test "a landmark keeps its name until the all clear, but its directions can change"
+    with scenarios, test_tabs {
+  play(() => {
+    valley = new_valley()
+    ann = valley.volunteer("ann", valley.ozi)
+    steps = add_landmark(ann, valley.ozi, "School steps")
+    valley.forecast(9)
+    expect rename(each(ann, valley.admin), valley.ozi, steps, "Clinic") fails e
+      and e.field == "name"
+
+    tab = ann.open_tab("/villages/{valley.ozi}/landmarks/{steps}")
+    tab.click("Edit")
+    tab.type("Name", "Clinic")
+    tab.type("Where to look", "The bottom step")
+    tab.click("Save")
+    expect tab.is_visible("A landmark can't be renamed until the all clear.")
+    tab.type("Name", "School steps")
+    tab.click("Save")
+    expect tab.texts(css("main hgroup h2, main hgroup h2 + p"))
+      == ["School steps", "The bottom step"]
+
+    valley.all_clear()
+    rename(ann, valley.ozi, steps, "Clinic")
+    expect ann.send(Server.landmarks.one(valley.ozi, steps)).details.name == "Clinic"
   })
 }
 

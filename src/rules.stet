@@ -90,6 +90,9 @@ pub State is saved_state.Stored {
     )
     proved require kept_on_board
 
+    kept_names = tx.keeps_rule("no landmark is renamed during a warning", names_stay(before, after))
+    proved require kept_names
+
     kept_acknowledgments = tx.keeps_rule(
       "only its village's volunteers acknowledge a warning, and only the latest",
       acknowledgments_are_fresh(before, after, tx),
@@ -197,6 +200,13 @@ fn follows(earlier: Revisions, key: (Text, Int), added: Revision?) -> Bool {
 fn landmarks_stay(before: State, after: State) -> Bool {
   after.landmarks.all_changes(before.landmarks, (key, was, now) => {
     was?.is_retired != false or now?.is_retired == false or before.warning(key.0) is none
+  })
+}
+
+// A warning marks landmarks by their ids, but people read their names.
+fn names_stay(before: State, after: State) -> Bool {
+  after.landmarks.all_changes(before.landmarks, (key, was, now) => {
+    was is none or now?.name == was?.name or before.warning(key.0) is none
   })
 }
 

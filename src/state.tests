@@ -163,6 +163,15 @@ test "no landmark is taken off the board during a warning" {
     .contains("during a warning")
 }
 
+test "no landmark is renamed during a warning" {
+  (renamed, redirected) =
+    (Landmark { ..road(), name: "Path" }, Landmark { ..road(), directions: "Up" })
+  expect broken_by("cora", db => db.landmarks.put(("ozi", "road"), renamed)) == ""
+  expect broken_by("cora", db => db.landmarks.put(("wenje", "road"), redirected)) == ""
+  expect broken_by("cora", db => db.landmarks.put(("wenje", "road"), renamed))
+    .contains("renamed during a warning")
+}
+
 test "a warning matches the forecast and the reports" {
   rule = "matches the forecast"
   (village, all_clear) = (

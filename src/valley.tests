@@ -1,5 +1,5 @@
 // The places and people that most scenes begin with.
-import calls { Seen }
+import calls { Edit, Seen }
 import time
 import server/scenarios { TestClient }
 import ../share/heights { Height }
@@ -44,6 +44,12 @@ pub fn add_volunteer(admin: TestClient, name: Str, village_id: Str) -> TestClien
 
 pub fn add_landmark(volunteer: TestClient, village_id: Str, name: Str) -> Text {
   volunteer.send(Server.landmarks.add(village_id, Details { name }))
+}
+
+pub fn rename(volunteer: TestClient, village_id: Str, landmark_id: Str, name: Str) {
+  saved = volunteer.send(Server.landmarks.one(village_id, landmark_id)).details
+  change = Edit.of(saved, Details { ..saved, name })
+  _ = volunteer.send(Server.landmarks.update(village_id, landmark_id, change))
 }
 
 pub fn report(
