@@ -18,7 +18,7 @@ The brief leaves these open. Each has been decided on the cautious side.
 4. A village's warning always matches the latest forecast for its gauge, and the reports as they stand.
 5. A revision that adds an affected landmark, or makes one worse, needs a fresh acknowledgment. So does the first forecast after an all clear.
 6. Only the latest revision can be acknowledged, so an old screen can't do it.
-7. Forecasts, warnings and acknowledgments are never changed or removed. A report can be withdrawn, and stays on record.
+7. Forecasts, warnings and acknowledgments are never changed or removed, and an earlier warning keeps the names that its landmarks had then. A report can be withdrawn, and stays on record.
 8. A village never changes its gauge, since its reports are readings of that one.
 9. A landmark can't be taken off the board or renamed while its village is under a warning.
 

@@ -43,7 +43,7 @@ export query page(
       event: event_of(last, revision.warning),
       issued: revision.issued,
       asked_afresh: revision.counts_from == number,
-      changes: revision.warning.map(next => changes(db, village_id, last, next)) else [],
+      changes: revision.warning.map(next => changes(db, village_id, number, last, next)) else [],
       given: acknowledgments.given_for(db, caller, village_id, number),
     }
   })
@@ -62,10 +62,10 @@ fn event_of(last: Warning?, next: Warning?) -> Event {
 }
 
 // The worst come first.
-fn changes(db: State, village_id: Str, last: Warning?, next: Warning) -> List<Change> {
+fn changes(db: State, village_id: Str, number: Int, last: Warning?, next: Warning) -> List<Change> {
   next.marks
     .map((id, now) => Change {
-      landmark: landmarks.find(db, village_id, id).name,
+      landmark: landmarks.find(db, village_id, id).name_in(number),
       was: last?.marks.get(id),
       now,
     })

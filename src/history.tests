@@ -1,7 +1,7 @@
 import test_tabs { css, open_tab }
 import server/scenarios
 import ./main { play }
-import ./valley { acknowledge, add_landmark, new_valley, report }
+import ./valley { acknowledge, add_landmark, new_valley, rename, report }
 
 test "the history says what each revision changed, and who acknowledged it"
     with scenarios, test_tabs {
@@ -46,5 +46,21 @@ test "older revisions are on a second page" with scenarios, test_tabs {
     expect tab.count(css(".timeline h2")) == 20
     tab.click("Older")
     expect tab.texts(css(".timeline h2")) == ["Warning of 5.00 m"]
+  })
+}
+
+test "each warning keeps the names that it was issued with" with scenarios, test_tabs {
+  play(() => {
+    valley = new_valley()
+    road = add_landmark(valley.admin, valley.ozi, "Rood")
+    for (slip, name) in [("Rode", "Road"), ("Markit road", "Market road"), ("Hi", "High street")] {
+      rename(valley.admin, valley.ozi, road, slip)
+      rename(valley.admin, valley.ozi, road, name)
+      valley.forecast(9)
+      valley.all_clear()
+    }
+
+    expect open_tab("/villages/{valley.ozi}/history").texts(css(".change"))
+      == ["Unknown High street", "Unknown Market road", "Unknown Road"]
   })
 }

@@ -83,8 +83,19 @@ export mutation update(
 
   check_name_is_free(db, village_id, id, details.name)
   Details { name, kind, directions } = details
-  db.landmarks.put((village_id, id), state.Landmark { ..saved, name, kind, directions })
+  kept = renamed(saved, name, last_revision: db.revisions.count_under(village_id))
+  db.landmarks.put((village_id, id), state.Landmark { ..kept, kind, directions })
   details
+}
+
+// The revisions up to `last_revision` go on using the names that they were issued with.
+fn renamed(saved: state.Landmark, name: PlaceName, last_revision: Int) -> state.Landmark {
+  var former_names = copy saved.former_names
+  if name != saved.name and former_names.all(former => former.last_revision < last_revision) {
+    former_names.push(state.FormerName { name: saved.name, last_revision })
+  }
+
+  state.Landmark { ..saved, name, former_names }
 }
 
 // A retired landmark is left out of warnings. It keeps its reports, and can be put back.

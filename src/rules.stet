@@ -93,6 +93,10 @@ pub State is saved_state.Stored {
     kept_names = tx.keeps_rule("no landmark is renamed during a warning", names_stay(before, after))
     proved require kept_names
 
+    kept_history =
+      tx.keeps_rule("an earlier warning keeps its names", history_keeps_names(before, after))
+    proved require kept_history
+
     kept_acknowledgments = tx.keeps_rule(
       "only its village's volunteers acknowledge a warning, and only the latest",
       acknowledgments_are_fresh(before, after, tx),
@@ -207,6 +211,15 @@ fn landmarks_stay(before: State, after: State) -> Bool {
 fn names_stay(before: State, after: State) -> Bool {
   after.landmarks.all_changes(before.landmarks, (key, was, now) => {
     was is none or now?.name == was?.name or before.warning(key.0) is none
+  })
+}
+
+fn history_keeps_names(before: State, after: State) -> Bool {
+  after.landmarks.all_changes(before.landmarks, (key, was, now) => {
+    (some(saved), some(edited)) = (was, now) else return true
+    every number in 1..=before.revisions.count_under(key.0) {
+      edited.name_in(number) == saved.name_in(number)
+    }
   })
 }
 

@@ -63,6 +63,15 @@ pub data Landmark {
   kind: LandmarkKind,
   directions: Note,
   is_retired: Bool = false,
+  former_names: List<FormerName> = [],  // The oldest comes first.
+}
+
+// `last_revision` is the village's latest revision at the time that the name was given up.
+pub data FormerName { name: PlaceName, last_revision: Int }
+
+// What it was called in one of its village's revisions.
+pub fn Landmark.name_in(self, revision: Int) -> PlaceName {
+  @former_names.first_where(former => revision <= former.last_revision)?.name else @name
 }
 
 pub type Reason = Text

@@ -172,6 +172,15 @@ test "no landmark is renamed during a warning" {
     .contains("renamed during a warning")
 }
 
+test "an earlier warning keeps its names" {
+  former = FormerName { name: "Path", last_revision: each(0, 1, 2) }
+  broken = broken_by("cora", db => {
+    db.landmarks.put(("wenje", "road"), Landmark { ..road(), former_names: [former] })
+  })
+
+  expect if former.last_revision == 0 { broken == "" } else { broken.contains("keeps its names") }
+}
+
 test "a warning matches the forecast and the reports" {
   rule = "matches the forecast"
   (village, all_clear) = (
