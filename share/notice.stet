@@ -1,5 +1,6 @@
 // A village's warning as plain text, to send as a message or to read out.
 import ./heights { Height, meters }
+import ./lines { one_line }
 import ./outlook { Outlook }
 import ./wording
 
@@ -33,8 +34,9 @@ pub fn Notice.text(self) -> Text {
   }
 
   // A message may be forwarded long after it has been revised.
-  lines.push("\nForecast posted {@posted}.")
-  lines.join("\n")
+  lines.push("")
+  lines.push("Forecast posted {@posted}.")
+  lines.map(line => one_line(line)).join("\n")
 }
 
 // A message travels without the screen's explanations, and "unknown" alone can sound harmless.

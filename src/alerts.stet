@@ -6,6 +6,7 @@ import zone
 import server/jobs
 import server/mail
 import server/saved_state { Tx }
+import ../share/lines { one_line }
 import ../share/notice { Notice }
 import ./access { Caller }
 import ./acknowledgments
@@ -81,14 +82,12 @@ fn compose(db: State, alert: Alert) -> (Text, Text)? {
   }
 
   village = try db.villages.get(village_id)
+  name = one_line(village.name)
   status = acknowledgments.status(db, Caller { id: user_id, role: :member }, village_id)
-    else return ("All clear for {village.name}", "The flood warning for {village.name} has ended.")
+    else return ("All clear for {name}", "The flood warning for {name} has ended.")
   if not status.awaits_me { return none }
   notice = try notice_for(db, village_id, village)
-  (
-    "Flood warning for {village.name}",
-    "{notice.text()}\n\nPlease acknowledge this, and pass it on:",
-  )
+  ("Flood warning for {name}", "{notice.text()}\n\nPlease acknowledge this, and pass it on:")
 }
 
 fn notice_for(db: State, village_id: Str, village: state.Village) -> Notice? {

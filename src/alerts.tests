@@ -33,25 +33,36 @@ test "volunteers are mailed a new warning, a worse one and the all clear, and no
   })
 }
 
+fn post(edit db: State, height: Height?) {
+  bulletin = state.Bulletin { height, author_id: "femi", posted: Moment.epoch() }
+  db.bulletins.put(("weir", db.bulletins.size() + 1), bulletin)
+  db.revise("ozi", Moment.epoch())
+}
+
 test "an alert that was held up gives the latest warning, to those who haven't acknowledged it" {
   var db = State {}
   db.gauges.put("weir", state.Gauge { name: "Weir", river: "Tana", top: 12 })
   db.villages.put("ozi", state.Village { name: "Ozi", gauge_id: "weir" })
   for name in ["ann", "bo"] { db.volunteers.put(("ozi", name), :approved) }
   heights: [Height?] = [some(8), none, some(9), some(9.5)]
-  for i, height in heights {
-    db.bulletins.put(("weir", i + 1), state.Bulletin {
-      height,
-      author_id: "femi",
-      posted: Moment.epoch(),
-    })
-
-    db.revise("ozi", Moment.epoch())
-  }
-
+  for height in heights { post(edit db, height) }
   db.acknowledgments.put(("ozi", 4, "bo"), Moment.epoch())
   expect compose(db, Alert { village_id: "ozi", revision: each(1, 2), user_id: "ann" }) is none
   expect compose(db, Alert { village_id: "ozi", revision: 3, user_id: each("bo", "gone") }) is none
   expect compose(db, Alert { village_id: "ozi", revision: 3, user_id: "ann" }) is some((_, body))
     and body.contains("reach 9.50 m")
+}
+
+// Names like this could be saved before they were refused, and mail can't have one in its subject.
+test "a line break in a saved name stays out of the mail" {
+  var db = State {}
+  db.gauges.put("weir", state.Gauge { name: "Weir", river: "Tana", top: 12 })
+  db.villages.put("ozi", state.Village { name: "Ozi\nHill", gauge_id: "weir" })
+  db.volunteers.put(("ozi", "ann"), :approved)
+  alert = Alert { village_id: "ozi", revision: 1, user_id: "ann" }
+  post(edit db, 9)
+  expect compose(db, alert)?.0 == "Flood warning for Ozi Hill"
+  post(edit db, none)
+  expect compose(db, Alert { ..alert, revision: 2 })
+    == some(("All clear for Ozi Hill", "The flood warning for Ozi Hill has ended."))
 }
