@@ -3,6 +3,7 @@ import calls { Edit }
 import unicode
 import server/backend { Staff, Tx }
 import ../share/heights { Height }
+import ./place_names
 import ./state { PlaceName, State }
 
 pub data GaugeDetails { name: PlaceName, river: PlaceName, top: Height }
@@ -42,8 +43,11 @@ export mutation update(
 
 fn save(edit db: State, id: Str, details: GaugeDetails) {
   GaugeDetails { name, river, top } = details
+  place_names.check(river, field: "river")
+  place_names.check(name)
+  wanted = place_names.as_read(name)
   for row in db.gauges.all() {
-    if row.key() != id and unicode.name_key(row.value().name) == unicode.name_key(name) {
+    if row.key() != id and place_names.as_read(row.value().name) == wanted {
       fail calls.invalid("There's already a gauge with that name.", field: "name")
     }
   }

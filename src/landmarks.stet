@@ -4,6 +4,7 @@ import unicode
 import server/backend { Tx }
 import ../share/outlook { Evidence }
 import ./access
+import ./place_names
 import ./state { Note, PlaceName, State }
 import ./villages
 
@@ -59,7 +60,7 @@ export mutation add(edit db: State, edit tx: Tx, village_id: Text, details: Deta
   _ = villages.find(db, village_id)
   access.writer(tx).check_in(db, village_id, :survey)
   id = tx.new_id()
-  check_name_is_free(db, village_id, id, details.name)
+  check_name(db, village_id, id, details.name)
   check_has_room(db, village_id)
   Details { name, kind, directions } = details
   db.landmarks.insert((village_id, id), state.Landmark { name, kind, directions })
@@ -77,11 +78,14 @@ export mutation update(
   access.writer(tx).check_in(db, village_id, :survey)
   saved = find(db, village_id, id)
   details = change.over(Details(saved))
-  if details.name != saved.name and db.warning(village_id) is not none {
-    fail calls.invalid("A landmark can't be renamed until the all clear.", field: "name")
+  if details.name != saved.name {
+    if db.warning(village_id) is not none {
+      fail calls.invalid("A landmark can't be renamed until the all clear.", field: "name")
+    }
+
+    check_name(db, village_id, id, details.name)
   }
 
-  check_name_is_free(db, village_id, id, details.name)
   Details { name, kind, directions } = details
   kept = renamed(saved, name, last_revision: db.revisions.count_under(village_id))
   db.landmarks.put((village_id, id), state.Landmark { ..kept, kind, directions })
@@ -118,9 +122,11 @@ export mutation set_retired(
   db.revise(village_id, tx.now)
 }
 
-fn check_name_is_free(db: State, village_id: Str, id: Str, name: Str) {
+fn check_name(db: State, village_id: Str, id: Str, name: Str) {
+  place_names.check(name)
+  wanted = place_names.as_read(name)
   for row in db.landmarks.all().under(village_id) {
-    if row.key().1 != id and unicode.name_key(row.value().name) == unicode.name_key(name) {
+    if row.key().1 != id and place_names.as_read(row.value().name) == wanted {
       fail calls.invalid("This village already has a landmark with that name.", field: "name")
     }
   }

@@ -54,6 +54,9 @@ pub State is saved_state.Stored {
     kept_same_gauge = tx.keeps_rule("a village never changes its gauge", gauges_stay(before, after))
     proved require kept_same_gauge
 
+    kept_lines = tx.keeps_rule("a place's name is on one line", names_are_lines(before, after))
+    proved require kept_lines
+
     kept_landmarks = tx.keeps_rule(
       "only a village's own people list its landmarks",
       landmarks_are_local(before, after, tx),
@@ -142,6 +145,12 @@ fn gauges_stay(before: State, after: State) -> Bool {
   after.villages.all_changes(before.villages, (_, was, now) => {
     was is none or now is none or was?.gauge_id == now?.gauge_id
   })
+}
+
+fn names_are_lines(before: State, after: State) -> Bool {
+  after.gauges.all_new_values(before.gauges, it => it.name, name => is_one_line(name))
+    and after.villages.all_new_values(before.villages, it => it.name, name => is_one_line(name))
+    and after.landmarks.all_new_values(before.landmarks, it => it.name, name => is_one_line(name))
 }
 
 // ## Evidence

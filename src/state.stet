@@ -9,6 +9,7 @@ import server/private_rows { Private }
 import server/saved_state { Tx }
 import server/store
 import ../share/heights { Height }
+import ../share/lines { is_one_line }
 import ../share/outlook { Evidence, Outlook, Sighting }
 import ../share/phone_numbers { is_phone_number }
 import ./alerts

@@ -76,6 +76,15 @@ test "a village never changes its gauge" {
   expect broken_by("cora", db => db.villages.put("ozi", moved)).contains("changes its gauge")
 }
 
+test "a place's name is on one line" {
+  (name, rule) = ("A\nB", "on one line")
+  village = Village { name, gauge_id: "bridge" }
+  expect broken_by("cora", db => db.gauges.put("dam", Gauge { ..bridge(), name })).contains(rule)
+  expect broken_by("cora", db => db.villages.put("ozi", village)).contains(rule)
+  expect broken_by("cora", db => db.landmarks.put(("ozi", "road"), Landmark { ..road(), name }))
+    .contains(rule)
+}
+
 test "only a coordinator approves a volunteer, or removes another" {
   expect broken_by("cy", db => db.volunteers.put(("ozi", "cy"), :offered)) == ""
   expect broken_by(each("ann", "cora"), db => db.volunteers.remove(("ozi", "ann"))) == ""

@@ -6,6 +6,7 @@ import ../share/heights { Height }
 import ./access
 import ./gauges
 import ./gauges { Gauge }
+import ./place_names
 import ./state { State }
 
 pub type VillageName = state.PlaceName
@@ -63,7 +64,7 @@ export mutation add(
 ) -> Text {
   _ = gauges.find(db, gauge_id)
   id = tx.new_id()
-  check_name_is_free(db, id, name)
+  check_name(db, id, name)
   db.villages.insert(id, state.Village { name, gauge_id })
   db.revise(id, tx.now)
   id
@@ -72,7 +73,7 @@ export mutation add(
 export mutation rename(_: Staff, edit db: State, id: Text, name: Edit<VillageName>) -> VillageName {
   saved = find(db, id)
   new_name = name.over(saved.name)
-  check_name_is_free(db, id, new_name)
+  check_name(db, id, new_name)
   db.villages.put(id, state.Village { ..saved, name: new_name })
   new_name
 }
@@ -89,9 +90,11 @@ export mutation remove(_: Staff, edit db: State, edit tx: Tx, id: Text) {
 }
 
 // Someone could act on the wrong village's warning if two had the same name.
-fn check_name_is_free(db: State, id: Str, name: Str) {
+fn check_name(db: State, id: Str, name: Str) {
+  place_names.check(name)
+  wanted = place_names.as_read(name)
   for row in db.villages.all() {
-    if row.key() != id and unicode.name_key(row.value().name) == unicode.name_key(name) {
+    if row.key() != id and place_names.as_read(row.value().name) == wanted {
       fail calls.invalid(
         "There's already a village with that name. Add its district.",
         field: "name",
