@@ -47,4 +47,4 @@ The brief leaves these open. Each has been decided on the cautious side.
 - A forecast may be above the top of the gauge's scale. A forecast or an all clear is refused if another has been posted since its author looked.
 - A village counts as having acknowledged once any of its volunteers has, and each of the others is still asked.
 - A new report or landmark during a flood revises the warning, just as a new forecast does.
-- Volunteers are emailed whenever a fresh acknowledgment is needed, and at the all clear. A mail that was held up gives the warning as it is by then, or isn't sent if it's no longer needed. Its times are in UTC.
+- Volunteers are emailed whenever a fresh acknowledgment is needed, when they're approved during a warning, and at the all clear. A mail that was held up gives the warning as it is by then, or isn't sent if it's no longer needed. Its times are in UTC.

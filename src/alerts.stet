@@ -27,13 +27,24 @@ Alerts is jobs.Queue {
   Value = Alert
 }
 
-// This runs in every change, so an alert is saved along with the revision that calls for it.
+// This runs in every change, so an alert is saved along with whatever calls for it.
 pub fn queue(before: State, after: State, edit tx: Tx) {
   _ = after.revisions.all_changes(before.revisions, ((village_id, number), _, _) => {
     if calls_for_alert(after, village_id, number) {
       for user_id in team.approved_ids(after, village_id) {
         Alerts {}.add(edit tx, village_id, Alert { village_id, revision: number, user_id })
       }
+    }
+
+    true
+  })
+
+  // Someone who's approved during a warning has yet to acknowledge it.
+  _ = after.volunteers.all_changes(before.volunteers, ((village_id, user_id), _, standing) => {
+    latest = after.latest_revision(village_id) else return true
+    if standing == some(:approved) and latest.warning is not none {
+      alert = Alert { village_id, revision: latest.counts_from, user_id }
+      Alerts {}.add(edit tx, village_id, alert)
     }
 
     true

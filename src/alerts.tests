@@ -1,8 +1,9 @@
-import server/scenarios { Checkpoint, checkpoint, wait }
+import server/scenarios { Checkpoint, checkpoint, kill, start, wait }
 import ../share/heights { Height }
 import ./account { joined }
 import ./main { play }
-import ./valley { new_valley }
+import ./people { id_of }
+import ./valley { acknowledge, new_valley }
 
 fn mails_to(name: Str, since: Checkpoint) -> List<Text> {
   wait(30s)
@@ -30,6 +31,49 @@ test "volunteers are mailed a new warning, a worse one and the all clear, and no
     valley.all_clear()
     expect mails_to("ann", since)[2].contains("The flood warning for Ozi has ended.")
     expect mails_to("bo", since).is_empty()
+  })
+}
+
+test "someone who's approved during a warning is mailed it, once" with scenarios {
+  play(() => {
+    valley = new_valley()
+    valley.survey_ozi()
+    ann = valley.volunteer("ann", valley.ozi)
+    since = checkpoint()
+    valley.forecast(8)
+    valley.forecast(8.1)
+    if each(false, true) { acknowledge(ann, valley.ozi) }
+    joined("bo").send(Server.team.offer(valley.ozi))
+    (anns, bo_id) = (mails_to("ann", since), id_of(valley.admin, "bo"))
+    approval = checkpoint()
+    for _ in 0..2 { valley.admin.send(Server.team.approve(valley.ozi, bo_id)) }
+    bos = mails_to("bo", approval)
+    expect bos.size == 1 and bos[0].contains("reach 8.10 m")
+    expect mails_to("ann", since) == anns
+  })
+}
+
+test "someone who's approved after the all clear isn't mailed" with scenarios {
+  play(() => {
+    valley = new_valley()
+    valley.forecast(8)
+    valley.all_clear()
+    _ = joined("ann")
+    since = checkpoint()
+    valley.admin.send(Server.team.approve(valley.ozi, id_of(valley.admin, "ann")))
+    expect mails_to("ann", since).is_empty()
+  })
+}
+
+test "an alert outlasts a crash" with scenarios {
+  play(() => {
+    valley = new_valley()
+    _ = valley.volunteer("ann", valley.ozi)
+    since = checkpoint()
+    valley.forecast(8)
+    kill()
+    start([])
+    expect mails_to("ann", since).any(body => body.contains("FLOOD WARNING for Ozi"))
   })
 }
 
