@@ -1,43 +1,78 @@
-// Plays generated floods against the real server, and compares what a village is told with a slow,
-// plain model. The model shares no code with the app, so that one slip can't change both.
+// Plays generated floods against the real server, and compares what each village is told with a
+// slow, plain model. The model shares no code with the app, so that one slip can't change both.
+// Like a reader, it knows the landmarks in a warning by their names.
 import calls { Seen }
-import server/scenarios { TestClient, anonymous }
+import server/scenarios { Checkpoint, TestClient, anonymous, checkpoint, wait }
 import ../share/heights { Meters }
 import ../share/outlook { Outlook }
+import ./account { joined }
 import ./acknowledgments
+import ./board
+import ./desk
+import ./forecasts { Forecast }
+import ./history
+import ./landmarks
 import ./main { play }
+import ./people { id_of }
 import ./reports
-import ./valley { Valley, add_landmark, new_valley, report, status_of }
+import ./team { Place }
+import ./valley { add_gauge, add_landmark, new_valley, rename, report, status_of }
+import ./villages
 import ./warnings
 
-// There are few heights, so that ties and conflicts are common.
+// There are few heights and names, so that ties and conflicts are common.
 type Level = Int where 1 <= it <= 5
 type Pick = Int where 0 <= it <= 11
+type Name = road | steps | well | clinic
+type Person = ann | bo
 
-type Step =
+// Ozi and Kipini go by one gauge, and Wenje by another.
+type Site = ozi | kipini | wenje
+
+type Action =
   | forecast(Level)
   | all_clear
-  | add_landmark
+  | add_landmark(Name)
+  | rename(Pick, Name)
+  | take_off_or_put_back(Pick)
   | report(landmark: Pick, is_wet: Bool, level: Level)
   | withdraw(Pick)
-  | open_screen
-  | acknowledge_that_screen
-  | read_and_acknowledge
+  | approve_or_remove(Person)
+  | open_screen(Person)
+  | acknowledge_that_screen(Person)
+  | read_and_acknowledge(Person)
 
-type Steps = List<Step> where it.size <= 40
+type Steps = List<(Site, Action)> where it.size <= 40
 
+// Each landmark's name and outlook, in the order of the names.
+type Marks = List<(Text, Outlook)>
+
+data Spot { id: Text, name: Text, is_off: Bool = false }
 data Heard { landmark: Int, is_wet: Bool, level: Int, id: Text }
+data Screen { revision: Int, marks: Marks, is_old: Bool = false }
 
-data Model {
-  landmarks: List<Text> = [],
+data Village {
+  id: Text,
+  gauge: Text,
+  landmarks: List<Spot> = [],
   heard: List<Heard> = [],
   level: Int? = none,
-  is_acknowledged: Bool = false,
-  screen: Int? = none,  // The revision on the volunteer's screen.
-  is_screen_old: Bool = false,
+  volunteers: Set<Person> = Set(),
+  screens: Map<Person, Screen> = Map(),
+  acknowledged: Map<Person, Marks> = Map(),  // What each read, while their word stands.
+  first_warnings: List<Marks> = [],          // How each flood began.
 }
 
-fn Model.outlook(self, landmark: Int, level: Int) -> Outlook {
+data Model {
+  admin: TestClient,
+  people: List<TestClient>,
+  villages: List<Village>,
+  mails_due: List<(Person, Text)> = [],  // Who should be mailed in this step, and about where.
+}
+
+// ## The rules
+
+fn Village.outlook(self, landmark: Int, level: Int) -> Outlook {
   wet = @heard.filter(it => it.landmark == landmark and it.is_wet).map(it => it.level)
   dry = @heard.filter(it => it.landmark == landmark and not it.is_wet).map(it => it.level)
   if wet.any(w => w <= level) { return :likely_flooded }
@@ -45,10 +80,17 @@ fn Model.outlook(self, landmark: Int, level: Int) -> Outlook {
   if wet.is_empty() { :unknown } else { :possibly_flooded }
 }
 
-fn Model.outlooks(self) -> List<Outlook> {
+fn Village.marks(self) -> Marks {
   level = @level else return []
-  List.filled_by(@landmarks.size, landmark => @outlook(landmark, level))
+  var marks: Marks = []
+  for i, spot in @landmarks {
+    if not spot.is_off { marks.push((spot.name, @outlook(i, level))) }
+  }
+
+  by_name(marks)
 }
+
+fn by_name(marks: Marks) -> Marks { marks.sorted_by(it => copy it.0) }
 
 table severity(outlook: Outlook) -> Int {
   :previously_dry   => 0
@@ -57,82 +99,264 @@ table severity(outlook: Outlook) -> Int {
   :likely_flooded   => 3
 }
 
-fn Model.take_step(edit self, valley: Valley, ann: TestClient, step: Step) {
-  was = @outlooks()
-  match step {
-    :forecast(level) => {
-      valley.forecast(Meters.units(level * 100))
-      (@level, @is_screen_old) = (level, true)
+fn is_worse(now: Marks, than: Marks) -> Bool {
+  now.any(((name, outlook)) => {
+    severity(outlook) > severity(than.first_where(it => it.0 == name)?.1 else :previously_dry)
+  })
+}
+
+// ## Taking a step, on the server and in the model
+
+fn Model.take_step(edit self, site: Site, action: Action) {
+  (before, since) = (copy @villages, checkpoint())
+  @act(Int(site), action)
+  for i, was in before {
+    edit village = @villages[i]
+    if village.marks() != was.marks() { village.age_screens() }
+    if was.level is none and village.level is not none {
+      village.first_warnings.push(village.marks())
     }
-    :all_clear => if @level is not none {
-      valley.all_clear()
-      (@level, @is_acknowledged, @is_screen_old) = (none, false, true)
-    }
-    :add_landmark => @landmarks.push(add_landmark(ann, valley.ozi, "Place {@landmarks.size}"))
-    :report(pick, is_wet, level) => @report(valley, ann, pick % @landmarks.size, is_wet, level)
-    :withdraw(pick) => if not @heard.is_empty() {
-      heard = @heard.remove(pick % @heard.size)
-      ann.send(Server.reports.withdraw(valley.ozi, @landmarks[heard.landmark], heard.id, "A slip"))
-    }
-    :open_screen => @open_screen(valley, ann)
-    :acknowledge_that_screen => @acknowledge(valley, ann)
-    :read_and_acknowledge => {
-      @open_screen(valley, ann)
-      @acknowledge(valley, ann)
+
+    if (was.level is none) != (village.level is none) or is_worse(village.marks(), was.marks()) {
+      village.acknowledged.clear()
+      for person in village.volunteers { @mails_due.push((person, village.id)) }
     }
   }
 
-  now = @outlooks()
-  if now != was { @is_screen_old = true }
-  for i, outlook in now {
-    if severity(outlook) > severity(was.get(i) else :previously_dry) { @is_acknowledged = false }
+  @compare_mails(since)
+  for village in @villages { village.compare(@admin, @people) }
+}
+
+fn Model.act(edit self, site: Int, action: Action) {
+  match action {
+    :forecast(level) => @post(copy @villages[site].gauge, level)
+    :all_clear => if @villages[site].level is not none { @post(copy @villages[site].gauge, none) }
+    :add_landmark(name) => @villages[site].add(@admin, name.name)
+    :rename(pick, name) => @villages[site].rename(@admin, pick, name.name)
+    :take_off_or_put_back(pick) => @villages[site].take_off_or_put_back(@admin, pick)
+    :report(pick, is_wet, level) => @villages[site].report(@admin, pick, is_wet, level)
+    :withdraw(pick) => @villages[site].withdraw(@admin, pick)
+    :approve_or_remove(person) => @approve_or_remove(site, person)
+    :open_screen(person) => @villages[site].open_screen(person, @people[Int(person)])
+    :acknowledge_that_screen(person) => @villages[site].acknowledge(person, @people[Int(person)])
+    :read_and_acknowledge(person) => {
+      @act(site, :open_screen(person))
+      @act(site, :acknowledge_that_screen(person))
+    }
   }
 }
 
-fn Model.report(
-  edit self,
-  valley: Valley,
-  ann: TestClient,
-  landmark: Int,
-  is_wet: Bool,
-  level: Level,
-) {
-  id = copy @landmarks[landmark]
-  report(ann, valley.ozi, id, if is_wet { :wet } else { :dry }, Meters.units(level * 100))
-  newest = ann.send(Server.reports.list(valley.ozi, id)).last() else panic("it was just saved")
+fn Model.post(edit self, gauge: Str, level: Int?) {
+  seen = Seen.of(@admin.send(Server.desk.of_gauge(gauge)).bulletin?.number else 0)
+  if level is some(meters) {
+    @admin.send(Server.forecasts.post(gauge, seen, Forecast { height: Meters.units(meters * 100) }))
+  } else {
+    @admin.send(Server.forecasts.give_all_clear(gauge, seen))
+  }
+
+  for edit village in @villages {
+    if village.gauge != gauge { continue }
+    village.level = level
+    village.age_screens()
+  }
+}
+
+fn Model.approve_or_remove(edit self, site: Int, person: Person) {
+  edit village = @villages[site]
+  place = Place { village_id: village.id, user_id: id_of(@admin, person.name), standing: :approved }
+  if village.volunteers.has(person) {
+    @admin.send(Server.team.remove(Seen.of(place)))
+    _ = village.volunteers.swap_remove(person)
+    return
+  }
+
+  @admin.send(Server.team.approve(village.id, place.user_id))
+  village.volunteers.add(person)
+  if village.level is not none and not village.acknowledged.has(person) {
+    @mails_due.push((person, village.id))
+  }
+}
+
+fn Village.add(edit self, admin: TestClient, name: Str) {
+  id = add_landmark(admin, @id, name) catch _ { "" }
+  expect (id == "") == @landmarks.any(it => it.name == name)
+  if id != "" { @landmarks.push(Spot { id, name }) }
+}
+
+fn Village.rename(edit self, admin: TestClient, pick: Pick, name: Str) {
+  i = pick % @landmarks.size
+  is_refused = rename(admin, @id, @landmarks[i].id, name) fails _
+  is_taken = @landmarks.any(it => it.name == name)
+  expect is_refused == (@landmarks[i].name != name and (is_taken or @level is not none))
+  if not is_refused { @landmarks[i].name = name }
+}
+
+fn Village.take_off_or_put_back(edit self, admin: TestClient, pick: Pick) {
+  edit spot = @landmarks[pick % @landmarks.size]
+  is_refused = admin.send(Server.landmarks.set_retired(@id, spot.id, not spot.is_off)) fails _
+  expect is_refused == (not spot.is_off and @level is not none)
+  if not is_refused { spot.is_off = not spot.is_off }
+}
+
+fn Village.report(edit self, admin: TestClient, pick: Pick, is_wet: Bool, level: Level) {
+  landmark = pick % @landmarks.size
+  id = copy @landmarks[landmark].id
+  report(admin, @id, id, if is_wet { :wet } else { :dry }, Meters.units(level * 100))
+  newest = admin.send(Server.reports.list(@id, id)).last() else panic("it was just saved")
   @heard.push(Heard { landmark, is_wet, level, id: newest.id })
 }
 
-fn Model.open_screen(edit self, valley: Valley, ann: TestClient) {
+fn Village.withdraw(edit self, admin: TestClient, pick: Pick) {
+  if @heard.is_empty() { return }
+  heard = @heard.remove(pick % @heard.size)
+  admin.send(Server.reports.withdraw(@id, @landmarks[heard.landmark].id, heard.id, "A slip"))
+}
+
+fn Village.open_screen(edit self, person: Person, client: TestClient) {
   if @level is none { return }
-  (@screen, @is_screen_old) = (status_of(ann, valley.ozi).revision, false)
+  @screens[person] = Screen { revision: status_of(client, @id).revision, marks: @marks() }
 }
 
-fn Model.acknowledge(edit self, valley: Valley, ann: TestClient) {
-  revision = @screen else return
-  is_refused = ann.send(Server.acknowledgments.give(valley.ozi, Seen.of(revision))) fails _
-  expect is_refused == @is_screen_old
-  if not is_refused { @is_acknowledged = true }
+fn Village.age_screens(edit self) {
+  for person in Person.all {
+    if edit @screens.get(person) is some(screen) { screen.is_old = true }
+  }
 }
 
-fn Model.compare(self, valley: Valley) {
-  shown = anonymous().send(Server.warnings.current(valley.ozi))
-  in_order = shown.marked.sorted_by(it => @landmarks.find(it.landmark.id) else panic("it's ours"))
-  expect in_order.map(it => it.outlook) == @outlooks()
+fn Village.acknowledge(edit self, person: Person, client: TestClient) {
+  screen = @screens.get(person) else return
+  is_refused = client.send(Server.acknowledgments.give(@id, Seen.of(screen.revision))) fails _
+  expect is_refused == (screen.is_old or not @volunteers.has(person))
+  if not is_refused { @acknowledged[person] = screen.marks }
+}
+
+// ## Comparing
+
+fn Model.compare_mails(edit self, since: Checkpoint) {
+  wait(5s)
+  for person in Person.all {
+    mails = since.outgoing_calls("MAIL {person.name}@example.com")
+    for village in @villages {
+      sent = mails.filter(mail => mail.body.contains(village.id))
+      expect sent.size == @mails_due.count(it => it.0 == person and it.1 == village.id)
+      expect sent.all(mail => mail.body.contains("has ended") == (village.level is none))
+      expect sent.all(mail => village.marks().all(it => mail.body.contains(it.0)))
+    }
+  }
+
+  @mails_due.clear()
+}
+
+fn Village.compare(self, admin: TestClient, people: [TestClient]) {
+  shown = anonymous().send(Server.warnings.current(@id))
+  marks = by_name(shown.marked.map(it => (Text(it.landmark.details.name), it.outlook)))
+  expect marks == @marks()
+  expect shown.bulletin?.height == @level.map(level => Meters.units(level * 100))
   expect (shown.status is none) == (@level is none)
-  expect (shown.status is some(status) and not status.standing.is_empty()) == @is_acknowledged
+  expect (shown.status is some(status) and not status.standing.is_empty())
+    == not @acknowledged.is_empty()
+
+  // The harm would be for someone's word to stand for more than they read.
+  expect @acknowledged.all((_, read) => not is_worse(marks, read))
+
+  for person in Person.all {
+    status = people[Int(person)].send(Server.warnings.current(@id)).status else continue
+    expect status.standing.any(it => it.is_mine) == @acknowledged.has(person)
+    expect status.awaits_me == (@volunteers.has(person) and not @acknowledged.has(person))
+  }
+
+  tiles = anonymous().send(Server.board.rivers()).flat_map(river => copy river.tiles)
+  tile = tiles.first_where(it => it.id == @id) else panic("every village is on the board")
+  expect tile.status == shown.status and tile.outlooks == shown.marked.map(it => it.outlook)
+  expect tile.likely_flooded.sorted()
+    == marks.filter(it => it.1 is :likely_flooded).map(it => copy it.0)
+
+  at_desk = admin.send(Server.desk.of_gauge(@gauge)).villages.filter(it => it.id == @id)
+  expect at_desk.map(it => it.is_acknowledged) == [not @acknowledged.is_empty()]
 }
 
-test "a village is told just what a plain model says" (first: Level, steps: Steps) with scenarios {
-  set_time_limit(5m)
+fn Village.compare_history(self) {
+  var firsts = List<Marks>(), before: Text? = none
+  loop {
+    page = anonymous().send(Server.history.page(@id, before))
+    for entry in page.entries {
+      if entry.event is not :warned(_) { continue }
+      firsts.push(by_name(entry.changes.map(it => (copy it.landmark, it.now))))
+    }
+
+    before = page.next else break
+  }
+
+  expect firsts.reversed() == @first_warnings
+}
+
+// ## The tests
+
+// Each village begins with Ann and a road, and under a warning that she has acknowledged.
+fn play_floods(first: Level, steps: [(Site, Action)]) {
   play(() => {
     valley = new_valley()
-    ann = valley.volunteer("ann", valley.ozi)
-    var model = Model {}
-    opening: List<Step> = [:add_landmark, :forecast(first), :read_and_acknowledge]
-    for step in opening + steps {
-      model.take_step(valley, ann, step)
-      model.compare(valley)
+    (admin, bura) = (copy valley.admin, add_gauge(valley.admin, "Bura"))
+    var model = Model {
+      admin,
+      people: [joined("ann"), joined("bo")],
+      villages: [
+        Village { id: valley.ozi, gauge: valley.gauge },
+        Village { id: valley.kipini, gauge: valley.gauge },
+        Village { id: admin.send(Server.villages.add(bura, "Wenje")), gauge: bura },
+      ],
     }
+
+    opening: [Action] = [
+      :approve_or_remove(:ann),
+      :add_landmark(:road),
+      :forecast(first),
+      :read_and_acknowledge(:ann),
+    ]
+    for action in opening {
+      for site in Site.all { model.take_step(site, action) }
+    }
+
+    for (site, action) in steps { model.take_step(site, action) }
+    for village in model.villages { village.compare_history() }
   })
+}
+
+test "each village is told just what a plain model says" (first: Level, steps: Steps)
+    with scenarios {
+  set_time_limit(5m)
+  play_floods(first, steps)
+}
+
+// Steps that are spread over three villages seldom build on each other.
+type Actions = List<Action> where it.size <= 40
+
+test "and so is one village, where everything happens" (first: Level, actions: Actions)
+    with scenarios {
+  set_time_limit(5m)
+  play_floods(first, actions.map(action => (Site.ozi, action)))
+}
+
+test "two landmarks swap names between floods, and one is put back during the second"
+    with scenarios {
+  actions: [Action] = [
+    :add_landmark(:steps),
+    :report(0, true, 2),
+    :report(1, false, 4),
+    :read_and_acknowledge(:ann),
+    :rename(1, :clinic),
+    :rename(0, :steps),
+    :all_clear,
+    :rename(1, :clinic),
+    :rename(0, :steps),
+    :take_off_or_put_back(0),
+    :forecast(3),
+    :approve_or_remove(:bo),
+    :read_and_acknowledge(:bo),
+    :open_screen(:ann),
+    :take_off_or_put_back(0),
+    :acknowledge_that_screen(:ann),
+  ]
+
+  play_floods(3, actions.map(action => (Site.ozi, action)))
 }
