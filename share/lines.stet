@@ -10,6 +10,8 @@ pub fn is_one_line(text: Str) -> Bool { text.chars.all(c => not breaks_line(c)) 
 
 // Puts a space in place of each character that could break the line.
 pub fn one_line(text: Str) -> Text {
+  claim is_one_line(result)
+
   var line = ""
   for c in text.chars {
     line.push_char(if breaks_line(c) { ' ' } else { c })

@@ -16,10 +16,17 @@ pub fn State.warning(self, village_id: Str) -> Warning? { @latest_revision(villa
 
 // The warning that a village should be under, going by the forecast and the reports as they stand.
 fn State.due_warning(self, village_id: Str) -> Warning? {
+  claim @facts().is_right(village_id, result)
+
   gauge_id = (try @villages.get(village_id)).gauge_id
   height = try @forecast_height(gauge_id)
   var marks = Map<Text, Outlook>()
   for row in @landmarks.all().under(village_id) {
+    invariant every id: Text {
+      is_done = not _rest.rows_left().has((village_id, id))
+      marks.get(id) == if is_done { @facts().right_mark(village_id, id, height) } else { none }
+    }
+
     if row.value().is_retired { continue }
     id = row.key().1
     marks[id] = @evidence(village_id, id).outlook_at(height)
@@ -33,7 +40,13 @@ data Addition { village_id: Text, number: Int, revision: Revision }
 // This is none if the village's warning is already the one that's due.
 fn State.next_revision(self, village_id: Str, now: Moment) -> Addition? {
   claim if result is some(added) {
-    follows(@revisions, (added.village_id, added.number), added.revision)
+    is_next(@revisions, (added.village_id, added.number), added.revision)
+  }
+
+  claim match result {
+    some(added) =>
+      added.village_id == village_id and @facts().is_right(village_id, added.revision.warning)
+    none => @facts().is_right(village_id, told(@revisions, village_id))
   }
 
   due = @due_warning(village_id)
@@ -47,19 +60,42 @@ fn State.next_revision(self, village_id: Str, now: Moment) -> Addition? {
 }
 
 pub fn State.revise(edit self, village_id: Str, now: Moment) {
+  claim identical(self, State { ..old self, revisions: @revisions })
+  claim only_grows(old @revisions, @revisions)
+  claim @facts().is_right(village_id, told(@revisions, village_id))
+  claim every other: Text {
+    other == village_id or is_same_series(old @revisions, @revisions, other)
+  }
+
   added = @next_revision(village_id, now) else return
   @revisions.insert((added.village_id, added.number), added.revision)
 }
 
 // Revises the warning of every village that goes by a gauge.
 pub fn State.revise_all(edit self, gauge_id: Str, now: Moment) {
+  claim identical(self, State { ..old self, revisions: @revisions })
   claim only_grows(old @revisions, @revisions)
+  claim every id: Text {
+    if @villages.row(id)?.gauge_id == gauge_id {
+      @facts().is_right(id, told(@revisions, id))
+    } else {
+      is_same_series(old @revisions, @revisions, id)
+    }
+  }
 
   ids = @villages.all_with_key(it => it.gauge, gauge_id).keys()
-  for added in ids.filter_map(id => @next_revision(id, now)) {
+  for done, village_id in ids {
+    invariant identical(self, State { ..old self, revisions: @revisions })
     invariant only_grows(old @revisions, @revisions)
+    invariant every id: Text {
+      if ids[..done].has(id) {
+        @facts().is_right(id, told(@revisions, id))
+      } else {
+        is_same_series(old @revisions, @revisions, id)
+      }
+    }
 
-    @revisions.insert((added.village_id, added.number), added.revision)
+    @revise(village_id, now)
   }
 }
 
@@ -67,6 +103,6 @@ pub fn State.revise_all(edit self, gauge_id: Str, now: Moment) {
 spec fn only_grows(earlier: Revisions, later: Revisions) -> Bool {
   every key: (Text, Int) {
     identical(later.row(key), earlier.row(key))
-      or (earlier.row(key) is none and follows(earlier, key, later.row(key)))
+      or (earlier.row(key) is none and is_next(earlier, key, later.row(key)))
   }
 }

@@ -107,6 +107,9 @@ pub State is saved_state.Stored {
     proved require kept_acknowledgments
 
     tx.guard_rule("a warning matches the forecast and the reports", warnings_are_due(before, after))
+    if not tx.skips_proof {
+      proved require revises_what_it_touches(before, after)
+    }
   }
 }
 
@@ -200,13 +203,15 @@ fn revisions_follow(before: State, after: State) -> Bool {
 // Whether this can be a village's next revision. It has the next number, and the acknowledgments
 // before it stop counting exactly when it needs a fresh one.
 fn follows(earlier: Revisions, key: (Text, Int), added: Revision?) -> Bool {
+  claim result == is_next(earlier, key, added)
+
   (village_id, number) = key
   revision = added else return false
   count = earlier.count_under(village_id)
   last = earlier.get((village_id, count))
   is_fresh =
     revision.warning is some(next) and warning.needs_fresh_acknowledgment(last?.warning, next)
-  number - 1 == count
+  number == count + 1
     and revision.counts_from == (if is_fresh { number } else { last?.counts_from else number })
 }
 

@@ -1,5 +1,6 @@
 // What the server saves. Rows are held in memory, and each change is synced to a log on disk before
 // the reply is sent. rules.stet has the rules that every change has to follow.
+part promises
 part revisions
 part rules
 
@@ -136,8 +137,25 @@ pub fn State.is_volunteer(self, village_id: Str, user_id: Str) -> Bool {
 }
 
 pub fn State.evidence(self, village_id: Str, landmark_id: Str) -> Evidence {
+  claim every height: Height {
+    result.outlook_at(height) == right_outlook(@reports, village_id, landmark_id, height)
+  }
+
   reports = @reports.all().under((village_id, landmark_id)).values()
-  Evidence(reports.filter(report => report.withdrawal is none).map(report => report.sighting))
+  sightings = reports.filter(report => report.withdrawal is none).map(report => report.sighting)
+  prove every seen in sightings { is_reported(@reports, village_id, landmark_id, seen) }
+  prove every seen: Sighting {
+    if is_reported(@reports, village_id, landmark_id, seen) { sightings.has(seen) }
+  }
+
+  prove every height: Height {
+    Evidence(sightings).outlook_at(height)
+      == right_outlook(@reports, village_id, landmark_id, height)
+  } by {
+    outlook.each_outlook_has_its_meaning(sightings, height)
+  }
+
+  Evidence(sightings)
 }
 
 // This is none unless a forecast is in force.

@@ -21,7 +21,7 @@ pub fn needs_fresh_acknowledgment(last: Warning?, next: Warning) -> Bool {
 // ## What's proved
 
 // Someone who has read `known` would find nothing worse in `next`.
-spec fn is_covered(next: Warning, known: Warning) -> Bool {
+pub spec fn is_covered(next: Warning, known: Warning) -> Bool {
   every id, outlook in next.marks {
     outlook == :previously_dry or (known.marks.get(id) is some(told) and Int(told) >= Int(outlook))
   }

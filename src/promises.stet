@@ -1,0 +1,197 @@
+// What a village should be told, written from the brief and in terms of the saved rows alone.
+// Nothing here runs. It calls none of the code that it judges, so that one slip can't change both.
+part of state
+
+pub type Reports = store.Table<(Text, Text, Text), Report>
+
+// Whether a report that hasn't been withdrawn says this of a landmark.
+pub spec fn is_reported(
+  reports: Reports,
+  village_id: Text,
+  landmark_id: Text,
+  seen: Sighting,
+) -> Bool {
+  any key: (Text, Text, Text) {
+    key.0 == village_id
+      and key.1 == landmark_id
+      and reports.row(key) is some(report)
+      and report.withdrawal is none
+      and report.sighting == seen
+  }
+}
+
+pub spec fn right_outlook(
+  reports: Reports,
+  village_id: Text,
+  landmark_id: Text,
+  height: Height,
+) -> Outlook {
+  opaque
+  was_wet = any seen: Sighting {
+    is_reported(reports, village_id, landmark_id, seen) and seen.condition == :wet
+  }
+
+  was_wet_this_low = any seen: Sighting {
+    is_reported(reports, village_id, landmark_id, seen)
+      and seen.condition == :wet
+      and seen.height <= height
+  }
+
+  was_dry_this_high = any seen: Sighting {
+    is_reported(reports, village_id, landmark_id, seen)
+      and seen.condition == :dry
+      and seen.height >= height
+  }
+
+  conflict = any dry: Sighting {
+    any wet: Sighting {
+      is_reported(reports, village_id, landmark_id, dry)
+        and is_reported(reports, village_id, landmark_id, wet)
+        and dry.condition == :dry
+        and wet.condition == :wet
+        and dry.height >= wet.height
+    }
+  }
+
+  if was_wet_this_low { return :likely_flooded }
+  if was_dry_this_high and not conflict { return :previously_dry }
+  if was_wet { :possibly_flooded } else { :unknown }
+}
+
+// A gauge's latest bulletin, or a village's latest revision. The rules number each from 1.
+pub spec fn latest<V: Copy + Owned>(series: store.Table<(Text, Int), V>, id: Text) -> V? {
+  number = series.count_in(:under(id))
+  if number <= Int.max_value() { series.row((id, number)) } else { none }
+}
+
+// The warning in a village's latest revision.
+pub spec fn told(revisions: Revisions, village_id: Text) -> Warning? {
+  latest(revisions, village_id)?.warning
+}
+
+// The tables that a warning is worked out from.
+pub spec data Facts {
+  villages: store.Table<Text, Village, store.InMemory, VillageIndexes>,
+  bulletins: store.Table<(Text, Int), Bulletin>,
+  landmarks: store.Table<(Text, Text), Landmark>,
+  reports: Reports,
+}
+
+pub spec fn State.facts(self) -> Facts {
+  Facts { villages: @villages, bulletins: @bulletins, landmarks: @landmarks, reports: @reports }
+}
+
+// This is none for a landmark that isn't on the village's board.
+pub spec fn Facts.right_mark(self, village_id: Text, id: Text, height: Height) -> Outlook? {
+  if @landmarks.row((village_id, id))?.is_retired != false { return none }
+  right_outlook(@reports, village_id, id, height)
+}
+
+// Whether this has the latest forecast for the village's own gauge, and the right mark for every
+// landmark. With no forecast in force, it has to be none.
+pub spec fn Facts.is_right(self, village_id: Text, warning: Warning?) -> Bool {
+  opaque
+  village = @villages.row(village_id) else return warning is none
+  height = latest(@bulletins, village.gauge_id)?.height else return warning is none
+  given = warning else return false
+  given.height == height
+    and given.bulletin == @bulletins.count_in(:under(village.gauge_id))
+    and every id: Text { given.marks.get(id) == @right_mark(village_id, id, height) }
+}
+
+pub spec fn State.warnings_are_right(self) -> Bool {
+  opaque
+  every id: Text { @facts().is_right(id, told(@revisions, id)) }
+}
+
+pub proof fn a_new_server_is_right() { claim State {}.warnings_are_right() }
+
+// Whether this can be a village's next revision. It has the next number, and the acknowledgments
+// before it stop counting exactly when it begins a warning or has something worse.
+spec fn is_next(earlier: Revisions, key: (Text, Int), added: Revision?) -> Bool {
+  revision = added else return false
+  last = latest(earlier, key.0)
+  is_fresh = revision.warning is some(next)
+    and not (last?.warning is some(known) and warning.is_covered(next, known))
+  key.1 == earlier.count_in(:under(key.0)) + 1
+    and revision.counts_from == (if is_fresh { key.1 } else { last?.counts_from else key.1 })
+}
+
+// Whether a change has left alone everything that a village's warning is worked out from.
+pub spec fn Facts.are_same_for(self, earlier: Facts, village_id: Text) -> Bool {
+  gauge_id = @villages.row(village_id)?.gauge_id
+  gauge_id == earlier.villages.row(village_id)?.gauge_id
+    and (if gauge_id is some(id) { is_same_series(earlier.bulletins, @bulletins, id) })
+    and (every id: Text {
+      @landmarks.row((village_id, id))?.is_retired
+        == earlier.landmarks.row((village_id, id))?.is_retired
+    })
+    and every key: (Text, Text, Text) {
+      key.0 != village_id or identical(@reports.row(key), earlier.reports.row(key))
+    }
+}
+
+proof fn outlook_stays(
+  earlier: Reports,
+  later: Reports,
+  village_id: Text,
+  id: Text,
+  height: Height,
+) {
+  require every key: (Text, Text, Text) {
+    key.0 != village_id or identical(later.row(key), earlier.row(key))
+  }
+
+  claim right_outlook(later, village_id, id, height)
+    == right_outlook(earlier, village_id, id, height)
+
+  prove every seen: Sighting {
+    is_reported(later, village_id, id, seen) == is_reported(earlier, village_id, id, seen)
+  }
+}
+
+proof fn stays_right(earlier: Facts, later: Facts, village_id: Text, warning: Warning?) {
+  require later.are_same_for(earlier, village_id), earlier.is_right(village_id, warning)
+  claim later.is_right(village_id, warning)
+
+  if warning is some(given) {
+    prove every id: Text {
+      later.right_mark(village_id, id, given.height)
+        == earlier.right_mark(village_id, id, given.height)
+    } by {
+      outlook_stays(earlier.reports, later.reports, village_id, id, given.height)
+    }
+  }
+}
+
+// Whether a change ends with the right warning for each village that it could have affected.
+spec fn revises_what_it_touches(before: State, after: State) -> Bool {
+  every id: Text {
+    after.facts().is_right(id, told(after.revisions, id))
+      or (after.facts().are_same_for(before.facts(), id)
+        and identical(told(after.revisions, id), told(before.revisions, id)))
+  }
+}
+
+pub proof fn warnings_stay_right(before: State, after: State) {
+  require revises_what_it_touches(before, after)
+  claim if before.warnings_are_right() { after.warnings_are_right() }
+
+  if before.warnings_are_right() {
+    prove every id: Text { after.facts().is_right(id, told(after.revisions, id)) } by {
+      if not after.facts().is_right(id, told(after.revisions, id)) {
+        stays_right(before.facts(), after.facts(), id, told(before.revisions, id))
+      }
+    }
+  }
+}
+
+spec fn is_same_series<V: Copy + Owned>(
+  earlier: store.Table<(Text, Int), V>,
+  later: store.Table<(Text, Int), V>,
+  id: Text,
+) -> Bool {
+  later.count_in(:under(id)) == earlier.count_in(:under(id)) and every number: Int {
+    identical(later.row((id, number)), earlier.row((id, number)))
+  }
+}
