@@ -104,7 +104,24 @@ pub spec fn State.warnings_are_right(self) -> Bool {
   every id: Text { @facts().is_right(id, told(@revisions, id)) }
 }
 
-pub proof fn a_new_server_is_right() { claim State {}.warnings_are_right() }
+// Whether a revision asks afresh, or else has nothing worse than the one before it.
+spec fn carries_over_safely(revisions: Revisions, key: (Text, Int)) -> Bool {
+  (village_id, number) = key
+  revision = revisions.row(key) else return true
+  next = revision.warning else return true
+  if revision.counts_from >= number { return revision.counts_from == number }
+  last = revisions.row((village_id, number - 1)) else return false
+  last.counts_from == revision.counts_from
+    and last.warning is some(known)
+    and warning.is_covered(next, known)
+}
+
+// This is true of the saved data whenever a server is running, as `State.invariants` proves.
+pub spec fn State.is_valid(self) -> Bool {
+  @warnings_are_right() and every key: (Text, Int) { carries_over_safely(@revisions, key) }
+}
+
+pub proof fn a_new_server_is_valid() { claim State {}.is_valid() }
 
 // Whether this can be a village's next revision. It has the next number, and the acknowledgments
 // before it stop counting exactly when it begins a warning or has something worse.
@@ -174,10 +191,10 @@ spec fn revises_what_it_touches(before: State, after: State) -> Bool {
 }
 
 pub proof fn warnings_stay_right(before: State, after: State) {
-  require revises_what_it_touches(before, after)
-  claim if before.warnings_are_right() { after.warnings_are_right() }
+  spec is_kept = before.warnings_are_right() and revises_what_it_touches(before, after)
+  claim if is_kept { after.warnings_are_right() }
 
-  if before.warnings_are_right() {
+  if is_kept {
     prove every id: Text { after.facts().is_right(id, told(after.revisions, id)) } by {
       if not after.facts().is_right(id, told(after.revisions, id)) {
         stays_right(before.facts(), after.facts(), id, told(before.revisions, id))

@@ -111,6 +111,19 @@ pub State is saved_state.Stored {
       proved require revises_what_it_touches(before, after)
     }
   }
+
+  // A start runs this with an empty `before`, and that's when it tests every row, since another
+  // release may have saved them. The last line proves that each change then keeps them valid.
+  fn invariants(before: State, after: State, edit checks: saved_state.Checks) {
+    is_sound = before.gauges.size() > 0 or has_sound_warnings(after)
+    checks.guard_rule(
+      "every saved warning is the right one, and asks afresh if it's worse",
+      is_sound,
+    )
+
+    proof warnings_stay_right(before, after)
+    proved require if before.is_valid() and is_sound and checks.have_passed() { after.is_valid() }
+  }
 }
 
 fn is_coordinator(tx: Tx) -> Bool { tx.role >= Role.coordinator.rank() }
@@ -215,6 +228,18 @@ fn follows(earlier: Revisions, key: (Text, Int), added: Revision?) -> Bool {
     and revision.counts_from == (if is_fresh { number } else { last?.counts_from else number })
 }
 
+fn is_linked(revisions: Revisions, key: (Text, Int)) -> Bool {
+  claim result == carries_over_safely(revisions, key)
+
+  (village_id, number) = key
+  revision = revisions.get(key) else return true
+  next = revision.warning else return true
+  if revision.counts_from >= number { return revision.counts_from == number }
+  last = revisions.get((village_id, number - 1))
+  last?.counts_from == revision.counts_from
+    and not warning.needs_fresh_acknowledgment(last?.warning, next)
+}
+
 fn landmarks_stay(before: State, after: State) -> Bool {
   after.landmarks.all_changes(before.landmarks, (key, was, now) => {
     was?.is_retired != false or now?.is_retired == false or before.warning(key.0) is none
@@ -259,6 +284,20 @@ fn warnings_are_due(before: State, after: State) -> Bool {
     })
 }
 
+fn has_sound_warnings(db: State) -> Bool {
+  claim if result { db.is_valid() }
+
+  // A village that has been removed still has its revisions.
+  db.villages.all().keys().all(id => is_due(db, id))
+    and db.revisions.all()
+      .keys()
+      .all(key => is_linked(db.revisions, key) and (db.villages.has(key.0) or is_due(db, key.0)))
+}
+
 fn is_due(db: State, village_id: Str) -> Bool {
+  claim if result {
+    db.facts().is_right(village_id, told(db.revisions, village_id))
+  }
+
   db.warning(village_id) == db.due_warning(village_id)
 }

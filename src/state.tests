@@ -222,3 +222,23 @@ test "only its owner changes a phone number" {
   expect broken_by("ann", db => db.phones.put("ann", anns)) == ""
   expect broken_by("cora", db => db.phones.put(each("ann", "cora"), anns)).contains(rule)
 }
+
+// Wenje's second revision has its road as likely flooded, and this says which acknowledgments
+// count.
+fn is_sound_counting_from(counts_from: Int) -> Bool {
+  var db = sample_state()
+  report_flooded_road(edit db)
+  add_revision(edit db, 2, counts_from)
+  has_sound_warnings(db)
+}
+
+test "a start refuses a saved warning that's out of date, or that should have asked afresh" {
+  expect is_sound_counting_from(2) and not is_sound_counting_from(each(1, 3))
+
+  var stale = sample_state(), orphaned = sample_state()
+  report_flooded_road(edit stale)
+  orphaned.villages.remove("wenje")
+  expect not has_sound_warnings(stale) and not has_sound_warnings(orphaned)
+  orphaned.revise("wenje", Moment.epoch())
+  expect has_sound_warnings(orphaned)
+}
