@@ -8,6 +8,7 @@ import server/mail
 import server/saved_state { Tx }
 import ../share/lines { one_line }
 import ../share/notice { Notice }
+import ../share/outlook { Outlook }
 import ./access { Caller }
 import ./acknowledgments
 import ./forecasts
@@ -102,6 +103,17 @@ fn compose(db: State, alert: Alert) -> (Text, Text)? {
 }
 
 fn notice_for(db: State, village_id: Str, village: state.Village) -> Notice? {
+  spec is_sound = db.is_valid() and db.villages.row(village_id) == some(village)
+  claim if is_sound and result is some(notice) {
+    notice.height == state.told(db.revisions, village_id)?.height and every line: (Text, Outlook) {
+      notice.landmarks.has(line) == warnings.is_marked(db, village_id, line.0, line.1)
+    }
+  }
+
+  prove if db.is_valid() {
+    db.facts().is_right(village_id, state.told(db.revisions, village_id))
+  }
+
   bulletin = try forecasts.latest(db, village.gauge_id)
   Notice {
     village: village.name,

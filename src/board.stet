@@ -11,7 +11,9 @@ import ./gauges
 import ./gauges { Gauge }
 import ./state { State }
 import ./villages
+import ./villages { Village }
 import ./warnings
+import ./warnings { MarkedLandmark }
 
 // Many people read the board on a weak signal, so a tile has only what's drawn.
 pub data Tile {
@@ -38,16 +40,39 @@ export query rivers(user: User?, db: State) -> List<River> by anyone {
 }
 
 fn tiles(db: State, caller: Caller, gauge_id: Str) -> List<Tile> {
-  villages.on_gauge(db, gauge_id).map(village => {
-    marked = warnings.marked_landmarks(db, village.id)
-    Tile {
-      id: village.id,
-      name: village.name,
-      outlooks: marked.map(it => it.outlook),
-      likely_flooded: marked
-        .filter(it => it.outlook is :likely_flooded)
-        .map(it => Text(it.landmark.details.name)),
-      status: acknowledgments.status(db, caller, village.id),
+  villages.on_gauge(db, gauge_id).map(village => tile(db, caller, village))
+}
+
+fn tile(db: State, caller: Caller, village: Village) -> Tile {
+  claim result.id == village.id and result.name == village.name
+  claim if db.is_valid() and state.told(db.revisions, village.id) is some(warning) {
+    every outlook in Outlook.all {
+      result.outlooks.has(outlook) == any _, mark in warning.marks { mark == outlook }
     }
-  })
+  }
+
+  claim every name: Text {
+    if db.is_valid() {
+      result.likely_flooded.has(name) == warnings.is_marked(db, village.id, name, :likely_flooded)
+    }
+  }
+
+  marked = warnings.marked_landmarks(db, village.id)
+  Tile {
+    id: village.id,
+    name: village.name,
+    outlooks: marked.map(it => it.outlook),
+    likely_flooded: likely_flooded(marked),
+    status: acknowledgments.status(db, caller, village.id),
+  }
+}
+
+fn likely_flooded(marked: [MarkedLandmark]) -> List<Text> {
+  claim every name: Text {
+    result.has(name) == any it in marked {
+      it.outlook == :likely_flooded and it.landmark.details.name == name
+    }
+  }
+
+  marked.filter(it => it.outlook is :likely_flooded).map(it => Text(it.landmark.details.name))
 }

@@ -2,6 +2,7 @@
 import calls { Edit }
 import unicode
 import server/backend { Tx }
+import ../share/heights { Height }
 import ../share/outlook { Evidence }
 import ./access
 import ./place_names
@@ -19,7 +20,18 @@ fn Details.new(saved: state.Landmark) -> Details {
   Details { name: saved.name, kind: saved.kind, directions: saved.directions }
 }
 
+// Whether this is one of the village's own landmarks, with its own name and its own evidence.
+pub spec fn Landmark.is_true_to(self, db: State, village_id: Text) -> Bool {
+  saved = db.landmarks.row((village_id, @id)) else return false
+  @details.name == saved.name and @is_retired == saved.is_retired and every height: Height {
+    @evidence.outlook_at(height) == state.right_outlook(db.reports, village_id, @id, height)
+  }
+}
+
 fn Landmark.new(db: State, village_id: Str, id: Str, saved: state.Landmark) -> Landmark {
+  claim result.id == id
+  claim if db.landmarks.row((village_id, id)) == some(saved) { result.is_true_to(db, village_id) }
+
   Landmark {
     id,
     details: Details(saved),
@@ -34,21 +46,53 @@ pub fn find(db: State, village_id: Str, id: Str) -> state.Landmark {
 
 // They come in the order that the water is known to reach them, and then by name.
 fn in_village(db: State, village_id: Str) -> List<Landmark> {
-  db.landmarks.all()
-    .under(village_id)
-    .map(row => Landmark(db, village_id, row.key().1, row.value()))
-    .sorted_by(landmark => {
-      wet = landmark.evidence.lowest_wet
-      (wet is none, wet?.units else 0, unicode.name_key(landmark.details.name))
-    })
+  claim every landmark in result { landmark.is_true_to(db, village_id) }
+  claim every id: Text {
+    if db.landmarks.row((village_id, id)) is not none {
+      any landmark in result { landmark.id == id }
+    }
+  }
+
+  rows = db.landmarks.all().under(village_id).to_list()
+  listed = rows.map(row => Landmark(db, village_id, row.0.1, row.1))
+  prove every id: Text {
+    if db.landmarks.row((village_id, id)) is not none {
+      rows.map(row => row.0).has((village_id, id))
+    }
+  }
+
+  prove every id: Text {
+    if db.landmarks.row((village_id, id)) is not none {
+      any landmark in listed { landmark.id == id }
+    }
+  }
+
+  listed.sorted_by(landmark => {
+    wet = landmark.evidence.lowest_wet
+    (wet is none, wet?.units else 0, unicode.name_key(landmark.details.name))
+  })
 }
 
 pub fn on_board(db: State, village_id: Str) -> List<Landmark> {
+  claim every landmark in result {
+    landmark.is_true_to(db, village_id) and not landmark.is_retired
+  }
+
+  claim every id: Text {
+    if db.landmarks.row((village_id, id))?.is_retired == false {
+      any landmark in result { landmark.id == id }
+    }
+  }
+
   in_village(db, village_id).filter(landmark => not landmark.is_retired)
 }
 
 // This has the ones that have been taken off the board too.
 export query list(db: State, village_id: Text) -> List<Landmark> by anyone {
+  claim if succeeds {
+    every landmark in result { landmark.is_true_to(db, village_id) }
+  }
+
   in_village(db, village_id)
 }
 

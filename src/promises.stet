@@ -81,6 +81,11 @@ pub spec fn State.facts(self) -> Facts {
   Facts { villages: @villages, bulletins: @bulletins, landmarks: @landmarks, reports: @reports }
 }
 
+// The height in the latest bulletin for the village's own gauge.
+pub spec fn Facts.forecast_for(self, village_id: Text) -> Height? {
+  latest(@bulletins, (try @villages.row(village_id)).gauge_id)?.height
+}
+
 // This is none for a landmark that isn't on the village's board.
 pub spec fn Facts.right_mark(self, village_id: Text, id: Text, height: Height) -> Outlook? {
   if @landmarks.row((village_id, id))?.is_retired != false { return none }
@@ -92,7 +97,7 @@ pub spec fn Facts.right_mark(self, village_id: Text, id: Text, height: Height) -
 pub spec fn Facts.is_right(self, village_id: Text, warning: Warning?) -> Bool {
   opaque
   village = @villages.row(village_id) else return warning is none
-  height = latest(@bulletins, village.gauge_id)?.height else return warning is none
+  height = @forecast_for(village_id) else return warning is none
   given = warning else return false
   given.height == height
     and given.bulletin == @bulletins.count_in(:under(village.gauge_id))

@@ -12,7 +12,11 @@ pub fn State.latest_revision(self, village_id: Str) -> Revision? {
   @revisions.get((village_id, @revisions.count_under(village_id)))
 }
 
-pub fn State.warning(self, village_id: Str) -> Warning? { @latest_revision(village_id)?.warning }
+pub fn State.warning(self, village_id: Str) -> Warning? {
+  claim identical(result, told(@revisions, village_id))
+
+  @latest_revision(village_id)?.warning
+}
 
 // The warning that a village should be under, going by the forecast and the reports as they stand.
 fn State.due_warning(self, village_id: Str) -> Warning? {

@@ -22,6 +22,11 @@ pub data VillageWarning {
 }
 
 export query current(user: User?, db: State, village_id: Text) -> VillageWarning by anyone {
+  claim if succeeds and db.is_valid() {
+    is_warning_of(db, village_id, result.marked)
+      and result.bulletin?.height == state.told(db.revisions, village_id)?.height
+  }
+
   caller = access.reader(user)
   bulletin = forecasts.latest(db, villages.find(db, village_id).gauge_id)
   marked = marked_landmarks(db, village_id)
@@ -37,10 +42,86 @@ export query current(user: User?, db: State, village_id: Text) -> VillageWarning
   }
 }
 
+// Whether these are just the landmarks in the village's saved warning, each under its own name and
+// with the mark that decides whether to ask afresh. In a valid state, that's the right outlook.
+pub spec fn is_warning_of(db: State, village_id: Text, marked: [MarkedLandmark]) -> Bool {
+  warning = state.told(db.revisions, village_id) else return marked.is_empty()
+  (every it in marked {
+    warning.marks.get(it.landmark.id) == some(it.outlook) and it.landmark.is_true_to(db, village_id)
+  })
+    and every id, _ in warning.marks {
+      any it in marked { it.landmark.id == id }
+    }
+}
+
+// Whether the village's saved warning has this mark for a landmark of this name.
+pub spec fn is_marked(db: State, village_id: Text, name: Text, outlook: Outlook) -> Bool {
+  warning = state.told(db.revisions, village_id) else return false
+  any id, mark in warning.marks {
+    mark == outlook and db.landmarks.row((village_id, id))?.name == name
+  }
+}
+
 pub fn marked_landmarks(db: State, village_id: Str) -> List<MarkedLandmark> {
+  claim if db.is_valid() { is_warning_of(db, village_id, result) }
+
+  prove if db.is_valid() {
+    db.facts().is_right(village_id, state.told(db.revisions, village_id))
+  }
+
   warning = db.warning(village_id) else return []
   landmarks.on_board(db, village_id).map(landmark => MarkedLandmark {
     landmark,
     outlook: landmark.evidence.outlook_at(warning.height),
   })
+}
+
+// ## What that means for a reader
+
+// Under a forecast for the village's gauge, each landmark on its board is shown, with the outlook
+// that its own standing reports call for.
+pub proof fn every_landmark_is_shown_rightly(
+  db: State,
+  village_id: Text,
+  marked: [MarkedLandmark],
+) {
+  require db.is_valid(), is_warning_of(db, village_id, marked)
+
+  spec forecast = db.facts().forecast_for(village_id)
+  claim if forecast is none { marked.is_empty() }
+  claim if forecast is some(height) {
+    every it in marked {
+      db.facts().right_mark(village_id, it.landmark.id, height) == some(it.outlook)
+    }
+  }
+
+  claim every id: Text {
+    if forecast is not none and db.landmarks.row((village_id, id))?.is_retired == false {
+      any it in marked { it.landmark.id == id }
+    }
+  }
+
+  prove db.facts().is_right(village_id, state.told(db.revisions, village_id))
+}
+
+// The harm would be to call a place dry when someone has reported water there with the river no
+// higher than the forecast.
+pub proof fn reported_water_is_never_shown_dry(
+  db: State,
+  marked: [MarkedLandmark],
+  key: (Text, Text, Text),
+) {
+  require db.is_valid(), is_warning_of(db, key.0, marked)
+  claim if db.reports.row(key) is some(report)
+      and report.withdrawal is none
+      and report.sighting.condition == :wet
+      and db.facts().forecast_for(key.0) is some(height)
+      and report.sighting.height <= height {
+    every it in marked { it.landmark.id != key.1 or it.outlook == :likely_flooded }
+  }
+
+  every_landmark_is_shown_rightly(db, key.0, marked)
+  if db.reports.row(key) is some(report) and report.withdrawal is none {
+    prove state.is_reported(db.reports, key.0, key.1, report.sighting)
+  }
 }
