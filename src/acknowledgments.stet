@@ -14,14 +14,80 @@ pub data Acknowledgment { name: Text?, height: Height, given: Moment, is_mine: B
 // `standing` has the acknowledgments that still count, oldest first.
 pub data Status { revision: Int, standing: List<Acknowledgment>, awaits_me: Bool }
 
+// Whether someone acknowledged this revision of the village's warning, at this height and time.
+spec fn Acknowledgment.was_given_for(
+  self,
+  db: State,
+  caller: Caller,
+  village_id: Text,
+  revision: Int,
+) -> Bool {
+  db.revisions.row((village_id, revision))?.warning?.height == @height and any user_id: Text {
+    db.acknowledgments.row((village_id, revision, user_id)) == @given
+      and @is_mine == (user_id == caller.id)
+  }
+}
+
 // This is none unless the village is under a warning.
 pub fn status(db: State, caller: Caller, village_id: Str) -> Status? {
+  claim (result is none) == (state.told(db.revisions, village_id) is none)
+  claim if result is some(status) { status.revision == db.revisions.count_in(:under(village_id)) }
+
+  // An acknowledgment is shown only while nothing is worse than its giver read.
+  claim if db.is_valid() and result is some(status) {
+    every given in status.standing {
+      any number: Int {
+        given.was_given_for(db, caller, village_id, number)
+          and state.still_covers(db.revisions, village_id, number, status.revision)
+      }
+    }
+  }
+
+  // And one for the latest revision always is.
+  claim every user_id: Text {
+    if db.is_valid()
+        and result is some(status)
+        and db.acknowledgments.row((village_id, status.revision, user_id)) is not none {
+      not status.standing.is_empty() and (user_id != caller.id or not status.awaits_me)
+    }
+  }
+
+  claim if result is some(status) {
+    status.awaits_me
+      == (db.volunteers.row((village_id, caller.id)) == some(:approved)
+        and not status.standing.any(it => it.is_mine))
+  }
+
   latest = try db.latest_revision(village_id)
   if latest.warning is none { return none }
   revision = db.revisions.count_under(village_id)
   var standing = List<Acknowledgment>()
-  for number in latest.counts_from..=revision {
+  for number in latest.counts_from..revision + 1 {
+    invariant every given in standing {
+      any earlier: Int {
+        latest.counts_from <= earlier <= revision
+          and given.was_given_for(db, caller, village_id, earlier)
+      }
+    }
+
+    invariant every user_id: Text {
+      if number > revision
+          and latest.counts_from <= revision
+          and db.acknowledgments.row((village_id, revision, user_id)) is not none {
+        any given in standing { given.is_mine == (user_id == caller.id) }
+      }
+    }
+
     standing.append(given_for(db, caller, village_id, number))
+  }
+
+  prove if db.is_valid() { latest.counts_from <= revision }
+  prove every number in latest.counts_from..=revision {
+    if db.is_valid() {
+      state.still_covers(db.revisions, village_id, number, revision)
+    }
+  } by {
+    state.what_counts_still_covers(db, village_id, number, revision)
   }
 
   awaits_me = caller.may_in(db, village_id, :acknowledge) and not standing.any(it => it.is_mine)
@@ -34,17 +100,48 @@ pub fn given_for(
   village_id: Str,
   revision: Int,
 ) -> List<Acknowledgment> {
+  claim every given in result { given.was_given_for(db, caller, village_id, revision) }
+  claim every user_id: Text {
+    if db.revisions.row((village_id, revision))?.warning is not none
+        and db.acknowledgments.row((village_id, revision, user_id)) is not none {
+      any given in result { given.is_mine == (user_id == caller.id) }
+    }
+  }
+
   warning = db.revisions.get((village_id, revision))?.warning else return []
   sees_names = caller.may_in(db, village_id, :see_names)
-  db.acknowledgments.all()
-    .under((village_id, revision))
-    .map(row => Acknowledgment {
-      name: if sees_names { account.name_of(db, row.key().2) } else { none },
-      height: warning.height,
-      given: row.value(),
-      is_mine: row.key().2 == caller.id,
-    })
-    .sorted_by(it => it.given)
+  rows = db.acknowledgments.all().under((village_id, revision)).to_list()
+  listed = rows.map(row => Acknowledgment {
+    name: if sees_names { account.name_of(db, row.0.2) } else { none },
+    height: warning.height,
+    given: row.1,
+    is_mine: row.0.2 == caller.id,
+  })
+
+  prove every user_id: Text {
+    if db.acknowledgments.row((village_id, revision, user_id)) is not none {
+      rows.map(row => row.0).has((village_id, revision, user_id))
+    }
+  }
+
+  prove every user_id: Text {
+    if db.acknowledgments.row((village_id, revision, user_id)) is not none {
+      any given in listed { given.is_mine == (user_id == caller.id) }
+    }
+  }
+
+  prove every row in rows {
+    db.acknowledgments.row((village_id, revision, row.0.2)) == some(row.1)
+  }
+
+  prove every i in 0..listed.size {
+    listed[i].given == rows[i].1
+      and listed[i].is_mine == (rows[i].0.2 == caller.id)
+      and listed[i].height == warning.height
+  }
+
+  prove every given in listed { given.was_given_for(db, caller, village_id, revision) }
+  listed.sorted_by(it => it.given)
 }
 
 // The last warning that the caller acknowledged, if they've done so since the last all clear.

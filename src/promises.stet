@@ -217,3 +217,29 @@ spec fn is_same_series<V: Copy + Owned>(
     identical(later.row((id, number)), earlier.row((id, number)))
   }
 }
+
+// Whether someone who read one revision would find nothing worse in a later one, and there was no
+// all clear between them.
+pub spec fn still_covers(revisions: Revisions, village_id: Text, read: Int, later: Int) -> Bool {
+  opaque
+  known = revisions.row((village_id, read))?.warning else return false
+  now = revisions.row((village_id, later))?.warning else return false
+  read <= later and warning.is_covered(now, known) and every number: Int {
+    if read <= number <= later { revisions.row((village_id, number))?.warning is not none }
+  }
+}
+
+pub proof fn what_counts_still_covers(db: State, village_id: Text, read: Int, later: Int) {
+  decreases later - read
+
+  spec counts = db.is_valid()
+    and db.revisions.row((village_id, later)) is some(revision)
+    and revision.warning is not none
+    and revision.counts_from <= read <= later
+  claim if counts { still_covers(db.revisions, village_id, read, later) }
+
+  if counts and read < later {
+    prove carries_over_safely(db.revisions, (village_id, later))
+    what_counts_still_covers(db, village_id, read, later - 1)
+  }
+}
