@@ -157,6 +157,15 @@ pub fn last_read(db: State, caller: Caller, village_id: Str) -> Warning? {
 // `seen` is the number of the revision that was on their screen.
 export mutation give(edit db: State, edit tx: Tx, village_id: Text, seen: Seen<Int>) {
   claim if succeeds { seen.value == db.revisions.count_under(village_id) }
+  claim if succeeds {
+    db.acknowledgments.row((village_id, seen.value, tx.user_id)) is not none
+  }
+
+  claim if (old db).volunteers.row((village_id, tx.user_id)) == some(:approved)
+      and state.told((old db).revisions, village_id) is not none
+      and seen.value == (old db).revisions.count_in(:under(village_id)) {
+    succeeds
+  }
 
   access.writer(tx).check_in(db, village_id, :acknowledge)
   if db.warning(village_id) is none { fail calls.invalid("There's no warning in force now.") }

@@ -6,6 +6,7 @@ import ../share/heights { Height }
 import ./access
 import ./account
 import ./gauges
+import ./roles { Role }
 import ./state { Note, State }
 
 pub data Forecast { height: Height, expected: Moment? = none, message: Note = "" }
@@ -50,6 +51,9 @@ export mutation post(
   seen: Seen<Int>,
   forecast: Forecast,
 ) {
+  claim if succeeds { is_posted(old db, db, gauge_id, seen.value, forecast.height) }
+  claim if may_post(old db, tx, gauge_id, seen.value) and forecast.expected is none { succeeds }
+
   check_may_replace(db, tx, gauge_id, seen)
   Forecast { height, expected, message } = forecast
   if expected is some(peak) { check_peak(peak, tx.now) }
@@ -63,6 +67,8 @@ export mutation post(
 }
 
 export mutation give_all_clear(edit db: State, edit tx: Tx, gauge_id: Text, seen: Seen<Int>) {
+  claim if succeeds { is_posted(old db, db, gauge_id, seen.value, none) }
+
   check_may_replace(db, tx, gauge_id, seen)
   if db.forecast_height(gauge_id) is none { fail calls.invalid("There's no forecast to end.") }
   publish(edit db, edit tx, gauge_id, state.Bulletin {
@@ -70,6 +76,19 @@ export mutation give_all_clear(edit db: State, edit tx: Tx, gauge_id: Text, seen
     author_id: tx.user_id,
     posted: tx.now,
   })
+}
+
+// Whether the gauge's latest bulletin now has this height, in place of the one that was seen.
+spec fn is_posted(before: State, after: State, gauge_id: Text, seen: Int, height: Height?) -> Bool {
+  seen == before.bulletins.count_in(:under(gauge_id))
+    and state.latest(after.bulletins, gauge_id) is some(bulletin)
+    and bulletin.height == height
+}
+
+spec fn may_post(db: State, tx: Tx, gauge_id: Text, seen: Int) -> Bool {
+  tx.role >= Role.forecaster.rank()
+    and db.gauges.row(gauge_id) is not none
+    and seen == db.bulletins.count_in(:under(gauge_id))
 }
 
 // A late or stale bulletin could otherwise lower or end a forecast that its author never saw.

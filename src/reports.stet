@@ -69,6 +69,15 @@ export mutation add(
   observations: List<Observation>,
   round: Round,
 ) {
+  claim if succeeds {
+    every seen in observations {
+      state.is_reported(db.reports, village_id, seen.landmark_id, Sighting {
+        height: round.height,
+        condition: seen.condition,
+      })
+    }
+  }
+
   village = villages.find(db, village_id)
   access.writer(tx).check_in(db, village_id, :survey)
   check_round(round, gauges.find(db, village.gauge_id).details.top, tx.now)
@@ -77,7 +86,14 @@ export mutation add(
   }
 
   var reported = Set<Text>()
-  for observation in observations {
+  for done, observation in observations {
+    invariant every seen in observations[..done] {
+      state.is_reported(db.reports, village_id, seen.landmark_id, Sighting {
+        height: round.height,
+        condition: seen.condition,
+      })
+    }
+
     // The loop only adds reports, in this village and in this person's name.
     invariant every key: (Text, Text, Text) {
       db.reports.row(key) == (old db).reports.row(key)
@@ -107,6 +123,12 @@ export mutation withdraw(
   id: Text,
   reason: Reason,
 ) {
+  spec key = (village_id, landmark_id, id)
+  claim if succeeds {
+    db.reports.row(key)?.withdrawal is not none
+      and db.reports.differs_only_at((old db).reports, key)
+  }
+
   saved = db.reports.get((village_id, landmark_id, id))
     else fail calls.not_found("There's no such report.")
   if not access.writer(tx).may_withdraw(db, village_id, saved) {
