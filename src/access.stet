@@ -51,6 +51,12 @@ pub fn Caller.check_in(self, db: State, village_id: Str, action: Action) {
   if not @may_in(db, village_id, action) { fail calls.forbidden(action.refusal) }
 }
 
+// Whether this is someone who mustn't learn who volunteers in a village, or what they've noted.
+pub spec fn is_outsider(db: State, user: User?, village_id: Text) -> Bool {
+  (user?.role else 0) < Role.forecaster.rank()
+    and db.volunteers.row((village_id, user?.id else "")) != some(:approved)
+}
+
 // People can step down, and a coordinator can remove anyone.
 pub fn Caller.may_remove_volunteer(self, user_id: Str) -> Bool {
   user_id == @id or @may(:coordinate)

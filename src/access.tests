@@ -1,14 +1,15 @@
 import calls { Edit, Seen }
 import time
 import server/access_test { Customer }
-import server/scenarios { Reply, TestClient, anonymous }
+import server/scenarios { Reply, TestClient, anonymous, checkpoint }
 import server/two_worlds
-import ./account { joined, signed_in }
+import ./account { joined, mailed_code, signed_in }
 import ./forecasts { Forecast }
 import ./main { play }
 import ./people { invited }
 import ./valley { acknowledge, add_gauge, add_landmark, add_volunteer, new_valley, report }
 import ./reports { Observation, Round }
+import ./reset
 import ./villages
 import ./team
 import ./phones
@@ -57,6 +58,8 @@ test "only forecasters and coordinators can tell a volunteer's phone number" wit
       outsiders: [bo, anonymous()],
       () => ann.post_call(Server.phones.set_mine(Edit.of(none, some("0712 345678")))),
     )
+
+    reset_a_password(bo)
   })
 }
 
@@ -75,7 +78,17 @@ test "outsiders can't tell who reported and acknowledged, or what their note say
       () => report_and_acknowledge(ann, valley.ozi, seen, round),
       () => report_and_acknowledge(bo, valley.ozi, seen, Round { ..round, note: "By the shop" }),
     )
+
+    reset_a_password(neighbor)
   })
+}
+
+// two_worlds can't make up a call that needs a mailed code, so the scene has to show it one.
+fn reset_a_password(outsider: TestClient) {
+  _ = joined("di")
+  since = checkpoint()
+  outsider.send(Server.reset.send_link("di@example.com"))
+  outsider.send(Server.reset.set_password(mailed_code("di", since), "a-new-password"))
 }
 
 fn report_and_acknowledge(

@@ -28,10 +28,18 @@ spec fn Acknowledgment.was_given_for(
   }
 }
 
+pub spec fn are_unnamed(given: [Acknowledgment]) -> Bool {
+  every one in given { one.name is none }
+}
+
 // This is none unless the village is under a warning.
 pub fn status(db: State, caller: Caller, village_id: Str) -> Status? {
   claim (result is none) == (state.told(db.revisions, village_id) is none)
   claim if result is some(status) { status.revision == db.revisions.count_in(:under(village_id)) }
+
+  claim if result is some(status) {
+    caller.may_in(db, village_id, :see_names) or are_unnamed(status.standing)
+  }
 
   // An acknowledgment is shown only while nothing is worse than its giver read.
   claim if db.is_valid() and result is some(status) {
@@ -63,6 +71,7 @@ pub fn status(db: State, caller: Caller, village_id: Str) -> Status? {
   revision = db.revisions.count_under(village_id)
   var standing = List<Acknowledgment>()
   for number in latest.counts_from..revision + 1 {
+    invariant caller.may_in(db, village_id, :see_names) or are_unnamed(standing)
     invariant every given in standing {
       any earlier: Int {
         latest.counts_from <= earlier <= revision
@@ -100,6 +109,7 @@ pub fn given_for(
   village_id: Str,
   revision: Int,
 ) -> List<Acknowledgment> {
+  claim caller.may_in(db, village_id, :see_names) or are_unnamed(result)
   claim every given in result { given.was_given_for(db, caller, village_id, revision) }
   claim every user_id: Text {
     if db.revisions.row((village_id, revision))?.warning is not none

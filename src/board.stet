@@ -28,22 +28,41 @@ pub data River { gauge: Gauge, bulletin: Bulletin?, tiles: List<Tile> }
 
 // The rivers that are under a forecast come first.
 export query rivers(user: User?, db: State) -> List<River> by anyone {
-  caller = access.reader(user)
+  claim if succeeds {
+    every river in result { keeps_names_private(db, user, river.tiles) }
+  }
+
   gauges.all(db)
     .map(gauge => River {
       gauge,
       bulletin: forecasts.latest(db, gauge.id),
-      tiles: tiles(db, caller, gauge.id),
+      tiles: tiles(db, user, gauge.id),
     })
     .filter(river => not river.tiles.is_empty())
     .sorted_by(river => river.bulletin?.height is none)
 }
 
-fn tiles(db: State, caller: Caller, gauge_id: Str) -> List<Tile> {
+spec fn keeps_names_private(db: State, user: User?, tiles: [Tile]) -> Bool {
+  opaque
+  every shown in tiles {
+    if access.is_outsider(db, user, shown.id) and shown.status is some(status) {
+      acknowledgments.are_unnamed(status.standing)
+    }
+  }
+}
+
+fn tiles(db: State, user: User?, gauge_id: Str) -> List<Tile> {
+  claim keeps_names_private(db, user, result)
+
+  caller = access.reader(user)
   villages.on_gauge(db, gauge_id).map(village => tile(db, caller, village))
 }
 
 fn tile(db: State, caller: Caller, village: Village) -> Tile {
+  claim if result.status is some(status) {
+    caller.may_in(db, village.id, :see_names) or acknowledgments.are_unnamed(status.standing)
+  }
+
   claim result.id == village.id and result.name == village.name
   claim if db.is_valid() and state.told(db.revisions, village.id) is some(warning) {
     every outlook in Outlook.all {

@@ -13,6 +13,7 @@ import ./gauges
 import ./gauges { Gauge }
 import ./landmarks
 import ./phones
+import ./roles { Role }
 import ./state { State }
 import ./team
 import ./villages
@@ -35,6 +36,8 @@ pub DeskVillage is fields.Fields
 pub data Desk { gauge: Gauge, bulletin: Bulletin?, villages: List<DeskVillage> }
 
 export query of_gauge(user: User, db: State, gauge_id: Text) -> Desk {
+  claim if succeeds { user.role >= Role.forecaster.rank() }
+
   caller = access.reader(user)
   caller.check(:forecast)
   Desk {

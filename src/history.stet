@@ -34,6 +34,10 @@ export query page(
   village_id: Text,
   before: Text?,
 ) -> HistoryPage by anyone {
+  claim if succeeds and access.is_outsider(db, user, village_id) {
+    every entry in result.entries { acknowledgments.are_unnamed(entry.given) }
+  }
+
   caller = access.reader(user)
   newest_first = db.revisions.all().under(village_id).reversed()
   found = newest_first.page(before else "", page_size, ((_, number), revision) => {

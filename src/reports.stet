@@ -39,6 +39,10 @@ export query list(
   village_id: Text,
   landmark_id: Text,
 ) -> List<Report> by anyone {
+  claim if succeeds and access.is_outsider(db, user, village_id) {
+    every report in result { report.author == "" and report.note == "" }
+  }
+
   caller = access.reader(user)
   sees_names = caller.may_in(db, village_id, :see_names)
   db.reports.all().under((village_id, landmark_id)).map(row => {

@@ -32,6 +32,10 @@ pub fn villages_of(db: State, user_id: Str, standing: Standing) -> List<villages
 
 // Someone who may not see a village's names gets only their own offer.
 export query list(user: User, db: State, village_id: Text) -> List<Volunteer> {
+  claim if succeeds and access.is_outsider(db, user, village_id) {
+    every volunteer in result { volunteer.place.user_id == user.id }
+  }
+
   caller = access.reader(user)
   sees_all = caller.may_in(db, village_id, :see_names)
   db.volunteers.all()

@@ -27,6 +27,10 @@ export query current(user: User?, db: State, village_id: Text) -> VillageWarning
       and result.bulletin?.height == state.told(db.revisions, village_id)?.height
   }
 
+  claim if succeeds and access.is_outsider(db, user, village_id) and result.status is some(status) {
+    acknowledgments.are_unnamed(status.standing)
+  }
+
   caller = access.reader(user)
   bulletin = forecasts.latest(db, villages.find(db, village_id).gauge_id)
   marked = marked_landmarks(db, village_id)
