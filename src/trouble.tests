@@ -1,12 +1,17 @@
 // What happens in a bad night: people acting at once, a weak signal, and a server that crashes.
-import calls { Seen }
+import calls { Edit, Seen }
 import tasks
 import test_tabs { css }
-import server/scenarios { kill, start, wait }
+import server/scenarios { checkpoint, kill, start, wait }
+import ./account { joined }
 import ./acknowledgments
 import ./forecasts { Forecast }
+import ./history
+import ./landmarks { Details }
 import ./main { play }
+import ./people { id_of }
 import ./reports
+import ./team
 import ./valley { acknowledge, add_landmark, new_valley, status_of }
 
 test "acknowledgments that race a worse forecast never count for it" with scenarios {
@@ -28,6 +33,34 @@ test "acknowledgments that race a worse forecast never count for it" with scenar
       status = status_of(valley.admin, valley.ozi)
       expect status.revision == 2 and status.standing.is_empty()
     })
+  })
+}
+
+test "a rename and an approval that race a forecast leave one name, and one mail" with scenarios {
+  play(() => {
+    (valley, _) = (new_valley(), joined("ann"))
+    road = add_landmark(valley.admin, valley.ozi, "Road")
+    change = Edit.of(Details { name: "Road" }, Details { name: "Path" })
+    renaming = Server.landmarks.update(valley.ozi, road, change)
+    approving = Server.team.approve(valley.ozi, id_of(valley.admin, "ann"))
+    posting = Server.forecasts.post(valley.gauge, Seen.of(0), Forecast { height: 9 })
+    since = checkpoint()
+    replies = simulate(only: [], () => {
+      tasks.map_index(3, i => match i {
+        0 => valley.admin.post_call(renaming)
+        1 => valley.admin.post_call(posting)
+        else => valley.admin.post_call(approving)
+      })
+    })
+
+    expect replies[1..].all(reply => reply.status() == 200)
+    name = if replies[0].status() == 200 { "Path" } else { "Road" }
+    expect name == "Path" or replies[0].contains("until the all clear")
+    entries = valley.admin.send(Server.history.page(valley.ozi, none)).entries
+    expect entries.size == 1 and entries[0].changes.map(it => copy it.landmark) == [name]
+    wait(30s)
+    mails = since.outgoing_calls("MAIL ann@example.com")
+    expect mails.size == 1 and mails[0].body.contains("take care: {name}\n")
   })
 }
 
