@@ -58,6 +58,19 @@ pub spec fn right_outlook(
   if was_wet { :possibly_flooded } else { :unknown }
 }
 
+pub proof fn a_higher_forecast_is_never_milder(
+  reports: Reports,
+  village_id: Text,
+  id: Text,
+  lower: Height,
+  higher: Height,
+) {
+  claim if lower <= higher {
+    Int(right_outlook(reports, village_id, id, lower))
+      <= Int(right_outlook(reports, village_id, id, higher))
+  }
+}
+
 // A gauge's latest bulletin, or a village's latest revision. The rules number each from 1.
 pub spec fn latest<V: Copy + Owned>(series: store.Table<(Text, Int), V>, id: Text) -> V? {
   number = series.count_in(:under(id))
