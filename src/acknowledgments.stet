@@ -71,14 +71,6 @@ pub fn status(db: State, caller: Caller, village_id: Str) -> Status? {
   revision = db.revisions.count_under(village_id)
   var standing = List<Acknowledgment>()
   for number in latest.counts_from..revision + 1 {
-    invariant caller.may_in(db, village_id, :see_names) or are_unnamed(standing)
-    invariant every given in standing {
-      any earlier: Int {
-        latest.counts_from <= earlier <= revision
-          and given.was_given_for(db, caller, village_id, earlier)
-      }
-    }
-
     invariant every user_id: Text {
       if number > revision
           and latest.counts_from <= revision
@@ -90,7 +82,6 @@ pub fn status(db: State, caller: Caller, village_id: Str) -> Status? {
     standing.append(given_for(db, caller, village_id, number))
   }
 
-  prove if db.is_valid() { latest.counts_from <= revision }
   prove every number in latest.counts_from..=revision {
     if db.is_valid() {
       state.still_covers(db.revisions, village_id, number, revision)

@@ -179,10 +179,6 @@ proof fn outlook_stays(
 
   claim right_outlook(later, village_id, id, height)
     == right_outlook(earlier, village_id, id, height)
-
-  prove every seen: Sighting {
-    is_reported(later, village_id, id, seen) == is_reported(earlier, village_id, id, seen)
-  }
 }
 
 proof fn stays_right(earlier: Facts, later: Facts, village_id: Text, warning: Warning?) {
@@ -251,8 +247,5 @@ pub proof fn what_counts_still_covers(db: State, village_id: Text, read: Int, la
     and revision.counts_from <= read <= later
   claim if counts { still_covers(db.revisions, village_id, read, later) }
 
-  if counts and read < later {
-    prove carries_over_safely(db.revisions, (village_id, later))
-    what_counts_still_covers(db, village_id, read, later - 1)
-  }
+  if counts and read < later { what_counts_still_covers(db, village_id, read, later - 1) }
 }

@@ -89,7 +89,6 @@ pub fn State.revise_all(edit self, gauge_id: Str, now: Moment) {
 
   ids = @villages.all_with_key(it => it.gauge, gauge_id).keys()
   for done, village_id in ids {
-    invariant identical(self, State { ..old self, revisions: @revisions })
     invariant only_grows(old @revisions, @revisions)
     invariant every id: Text {
       if ids[..done].has(id) {

@@ -125,7 +125,4 @@ pub proof fn reported_water_is_never_shown_dry(
   }
 
   every_landmark_is_shown_rightly(db, key.0, marked)
-  if db.reports.row(key) is some(report) and report.withdrawal is none {
-    prove state.is_reported(db.reports, key.0, key.1, report.sighting)
-  }
 }
