@@ -273,7 +273,8 @@ fn acknowledgments_are_fresh(before: State, after: State, tx: Tx) -> Bool {
   })
 }
 
-// This is only guarded, for each village that a change touches.
+// This tests each village that a change touches. It shares `due_warning` with the mutations, so the
+// proof goes by promises.stet instead.
 fn warnings_are_due(before: State, after: State) -> Bool {
   after.villages.all_changes(before.villages, (id, _, _) => is_due(after, id))
     and after.landmarks.all_changes(before.landmarks, (key, _, _) => is_due(after, key.0))

@@ -108,9 +108,9 @@ pub proof fn every_landmark_is_shown_rightly(
   prove db.facts().is_right(village_id, state.told(db.revisions, village_id))
 }
 
-// The harm would be to call a place dry when someone has reported water there with the river no
-// higher than the forecast.
-pub proof fn reported_water_is_never_shown_dry(
+// The harm would be to reassure people about a place where someone has reported water, with the
+// river no higher than the forecast.
+pub proof fn reported_water_is_always_shown(
   db: State,
   marked: [MarkedLandmark],
   key: (Text, Text, Text),

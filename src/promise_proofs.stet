@@ -1,0 +1,90 @@
+// The lemmas that take promises.stet from one village to all of them, and from one revision to a
+// run of them.
+part of state
+
+spec fn is_same_series<V: Copy + Owned>(
+  earlier: store.Table<(Text, Int), V>,
+  later: store.Table<(Text, Int), V>,
+  id: Text,
+) -> Bool {
+  later.count_in(:under(id)) == earlier.count_in(:under(id)) and every number: Int {
+    identical(later.row((id, number)), earlier.row((id, number)))
+  }
+}
+
+// Whether a change has left alone everything that a village's warning is worked out from.
+pub spec fn Facts.are_same_for(self, earlier: Facts, village_id: Text) -> Bool {
+  gauge_id = @villages.row(village_id)?.gauge_id
+  gauge_id == earlier.villages.row(village_id)?.gauge_id
+    and (if gauge_id is some(id) { is_same_series(earlier.bulletins, @bulletins, id) })
+    and (every id: Text {
+      @landmarks.row((village_id, id))?.is_retired
+        == earlier.landmarks.row((village_id, id))?.is_retired
+    })
+    and every key: (Text, Text, Text) {
+      key.0 != village_id or identical(@reports.row(key), earlier.reports.row(key))
+    }
+}
+
+proof fn outlook_stays(
+  earlier: Reports,
+  later: Reports,
+  village_id: Text,
+  id: Text,
+  height: Height,
+) {
+  require every key: (Text, Text, Text) {
+    key.0 != village_id or identical(later.row(key), earlier.row(key))
+  }
+
+  claim right_outlook(later, village_id, id, height)
+    == right_outlook(earlier, village_id, id, height)
+}
+
+proof fn stays_right(earlier: Facts, later: Facts, village_id: Text, warning: Warning?) {
+  require later.are_same_for(earlier, village_id), earlier.is_right(village_id, warning)
+  claim later.is_right(village_id, warning)
+
+  if warning is some(given) {
+    prove every id: Text {
+      later.right_mark(village_id, id, given.height)
+        == earlier.right_mark(village_id, id, given.height)
+    } by {
+      outlook_stays(earlier.reports, later.reports, village_id, id, given.height)
+    }
+  }
+}
+
+// Whether a change ends with the right warning for each village that it could have affected.
+spec fn revises_what_it_touches(before: State, after: State) -> Bool {
+  every id: Text {
+    after.facts().is_right(id, told(after.revisions, id))
+      or (after.facts().are_same_for(before.facts(), id)
+        and identical(told(after.revisions, id), told(before.revisions, id)))
+  }
+}
+
+pub proof fn warnings_stay_right(before: State, after: State) {
+  spec is_kept = before.warnings_are_right() and revises_what_it_touches(before, after)
+  claim if is_kept { after.warnings_are_right() }
+
+  if is_kept {
+    prove every id: Text { after.facts().is_right(id, told(after.revisions, id)) } by {
+      if not after.facts().is_right(id, told(after.revisions, id)) {
+        stays_right(before.facts(), after.facts(), id, told(before.revisions, id))
+      }
+    }
+  }
+}
+
+pub proof fn what_counts_still_covers(db: State, village_id: Text, read: Int, later: Int) {
+  decreases later - read
+
+  spec counts = db.is_valid()
+    and db.revisions.row((village_id, later)) is some(revision)
+    and revision.warning is not none
+    and revision.counts_from <= read <= later
+  claim if counts { still_covers(db.revisions, village_id, read, later) }
+
+  if counts and read < later { what_counts_still_covers(db, village_id, read, later - 1) }
+}
