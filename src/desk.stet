@@ -1,6 +1,7 @@
 // What a forecaster has in front of them for one gauge.
 import fields
 import server/backend { User }
+import ../share/heights { Height }
 import ../share/outlook { Evidence }
 import ./access
 import ./access { Caller }
@@ -48,6 +49,17 @@ export query of_gauge(user: User, db: State, gauge_id: Text) -> Desk {
 }
 
 fn describe(db: State, caller: Caller, village: Village) -> DeskVillage {
+  // A preview leaves out no landmark, and gives each the outlook that posting it would.
+  claim every id: Text {
+    if db.landmarks.row((village.id, id))?.is_retired == false {
+      any evidence in result.evidence {
+        every height: Height {
+          evidence.outlook_at(height) == state.right_outlook(db.reports, village.id, id, height)
+        }
+      }
+    }
+  }
+
   status = acknowledgments.status(db, caller, village.id)
   DeskVillage {
     id: village.id,

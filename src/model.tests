@@ -60,6 +60,7 @@ data Village {
   volunteers: Set<Person> = Set(),
   screens: Map<Person, Screen> = Map(),
   acknowledged: Map<Person, Marks> = Map(),  // What each read, while their word stands.
+  last_read: Map<Person, Marks> = Map(),     // What each last acknowledged in this flood.
   first_warnings: List<Marks> = [],          // How each flood began.
 }
 
@@ -99,11 +100,15 @@ table severity(outlook: Outlook) -> Int {
   :likely_flooded   => 3
 }
 
-fn is_worse(now: Marks, than: Marks) -> Bool {
-  now.any(((name, outlook)) => {
-    severity(outlook) > severity(than.first_where(it => it.0 == name)?.1 else :previously_dry)
-  })
+fn worse_names(now: Marks, than: Marks) -> List<Text> {
+  now
+    .filter(((name, outlook)) => {
+      severity(outlook) > severity(than.first_where(it => it.0 == name)?.1 else :previously_dry)
+    })
+    .map(it => copy it.0)
 }
+
+fn is_worse(now: Marks, than: Marks) -> Bool { not worse_names(now, than).is_empty() }
 
 // ## Taking a step, on the server and in the model
 
@@ -157,6 +162,7 @@ fn Model.post(edit self, gauge: Str, level: Int?) {
   for edit village in @villages {
     if village.gauge != gauge { continue }
     village.level = level
+    if level is none { village.last_read.clear() }
     village.age_screens()
   }
 }
@@ -227,7 +233,9 @@ fn Village.acknowledge(edit self, person: Person, client: TestClient) {
   screen = @screens.get(person) else return
   is_refused = client.send(Server.acknowledgments.give(@id, Seen.of(screen.revision))) fails _
   expect is_refused == (screen.is_old or not @volunteers.has(person))
-  if not is_refused { @acknowledged[person] = screen.marks }
+  if is_refused { return }
+  @acknowledged[person] = screen.marks
+  @last_read[person] = screen.marks
 }
 
 // ## Comparing
@@ -260,7 +268,10 @@ fn Village.compare(self, admin: TestClient, people: [TestClient]) {
   expect @acknowledged.all((_, read) => not is_worse(marks, read))
 
   for person in Person.all {
-    status = people[Int(person)].send(Server.warnings.current(@id)).status else continue
+    theirs = people[Int(person)].send(Server.warnings.current(@id))
+    worse = @last_read.get(person).map(read => worse_names(marks, read)) else []
+    expect theirs.worse_since_read.sorted() == worse
+    status = theirs.status else continue
     expect status.standing.any(it => it.is_mine) == @acknowledged.has(person)
     expect status.awaits_me == (@volunteers.has(person) and not @acknowledged.has(person))
   }
