@@ -1,13 +1,15 @@
 # Notes
 
 ## Open questions
-The brief leaves these open. Each has been decided on the cautious side.
+The brief leaves these open. Each says what the program does for now.
 
 - **Which landmarks are "affected"?** Here it's every one that isn't marked previously dry, so unknown ones count. A landmark that goes from possibly to likely flooded also asks for a fresh acknowledgment.
 - **Should a higher forecast that changes no landmark ask again?** Here it doesn't, as the brief ties that to landmarks. Each acknowledgment shows the height that it was given for.
 - **Is "unknown" milder than "possibly flooded"?** The order here is previously dry, unknown, possibly flooded, likely flooded.
 - **Are a landmark's reports "missing" if it has only ever been seen dry?** Here it's previously dry up to the highest of those readings, and unknown above that.
 - **May a landmark be renamed during a warning?** Here it can't, even to mend a spelling, since the warning that people read and passed on goes by its name. Its kind and directions can still change.
+- **May a village or a gauge be renamed during a warning?** Here a coordinator can, and it doesn't ask for a fresh acknowledgment.
+- **Does an acknowledgment stand once its giver has stepped down or been removed?** Here it does, until the warning gets worse or ends.
 
 ## Rules that must always hold
 
@@ -16,7 +18,7 @@ The brief leaves these open. Each has been decided on the cautious side.
 2. A landmark is shown as previously dry only if someone saw it dry with the river at least that high, and none of its reports conflict. With no reports, it's unknown.
 3. If someone saw a landmark wet with the river no higher than the forecast, it's shown as likely flooded, whatever anyone else reported.
 4. A village's warning always matches the latest forecast for its gauge, and the reports as they stand.
-5. A revision that adds an affected landmark, or makes one worse, needs a fresh acknowledgment. So does the first forecast after an all clear.
+5. A revision that adds an affected landmark, or makes one worse, needs a fresh acknowledgment. So does the first forecast after an all clear. A village shows as acknowledged only while nothing is worse than its volunteer read.
 6. Only the latest revision can be acknowledged, so an old screen can't do it.
 7. Forecasts, warnings and acknowledgments are never changed or removed, and an earlier warning keeps the names that its landmarks had then. A report can be withdrawn, and stays on record.
 8. A village never changes its gauge, since its reports are readings of that one.

@@ -25,21 +25,43 @@ For any list of sightings (share/outlook.stet):
 - A landmark is previously dry exactly when someone saw it dry with the river at least that high, and no two sightings conflict. With none, it's unknown.
 - It's likely flooded exactly when someone saw it wet with the river no higher than that.
 
-For every change to the saved data (src/rules.stet and src/warning.stet):
+For every change to the saved data (src/rules.stet, against src/promises.stet):
+- Each village's saved warning has the latest forecast for its own gauge. It marks just the landmarks on its board, each as above by its own reports that haven't been withdrawn. With no forecast in force, there's no warning.
 - A revision asks for a fresh acknowledgment exactly when it begins a warning, adds an affected landmark or makes one worse.
-- An acknowledgment is saved only for the latest revision, and only in the name of the volunteer of that village who gives it. The call for it refuses a screen that names any other revision.
+- An acknowledgment is saved only for the latest revision, and only in the name of the volunteer of that village who gives it.
 - Forecasts, revisions and acknowledgments are never changed or removed. A report can only be withdrawn, by its author or a coordinator.
-- Only forecasters and coordinators post forecasts. Only a village's volunteers and the coordinators change its landmarks and reports, and no landmark is taken off the board during a warning.
+- No landmark is renamed or taken off the board during a warning, and the name that's kept for an earlier revision never changes.
+- A gauge, village or landmark is never given a name with a line break.
+- Only forecasters and coordinators post forecasts. Only a village's volunteers and the coordinators change its landmarks and reports.
 - Only coordinators set up places and approve volunteers, and a village never changes its gauge.
-- Only its owner changes a phone number. The one function that can read a number gives it only to its owner, a forecaster or a coordinator.
+- Only its owner changes a phone number.
 
-**Checked on every change, and not proved:** that each village's latest revision matches its forecast and its reports.
+For what the server works out to show:
+- The reply for a village's screen has the forecast's height and every landmark in the saved warning, with its saved name and mark, and no others. So does the notice that a mail is written from.
+- A tile on the board names just the likely flooded landmarks, and has just the outlooks that the warning has. The desk's preview has the right evidence for every landmark on the board.
+- An acknowledgment counts as standing only if nothing is worse than in the revision that it was given for, and there's been no all clear since. One for the latest revision always makes the village acknowledged.
+- The warning, the board, the history and the lists of reports give outsiders no person's name and no note. The list of volunteers gives them only their own offer.
+- The one function that can read a phone number gives it only to its owner, a forecaster or a coordinator, and only those last two can open the desk.
+
+For single calls:
+- An acknowledgment from a screen that names any revision but the latest is refused. A volunteer's for the latest one, during a warning, is accepted.
+- A forecast or an all clear is saved with the height that was sent, and only in place of the bulletin that its author saw. A forecaster's forecast that gives no time of peak is then accepted.
+- Each observation in a round is saved at that round's reading, and a withdrawal changes only the report that it names.
+
+The proofs take the word of Stet's store and sign-in for what they do, and say nothing of a call that panics. They stop at the server's replies, before the page and the text of a mail.
+
+## What's checked as it runs, and not proved
+
+- At a start, that the warnings which another release saved match their forecasts and reports, and ask afresh where they're worse. If not, the server doesn't start. The proofs about what's shown rest on this.
+- On every change, that only a coordinator sets someone else's name.
 
 ## What's only tested
 
-- Gathering a landmark's sightings from its saved reports, and working out which acknowledgments still stand. src/model.tests compares both with a plain model, over generated floods.
-- That people who may do something are let through, that each query asks as the right person, and that outsiders can't learn names, notes or numbers.
-- The emails, and what happens in a race, a crash, a restart or a lost connection.
+- That an acknowledgment goes on standing through a revision that's no worse, what a volunteer is told has got worse, the board's counts, and the names that the history shows. src/model.tests compares these and most of the above with a plain model, over generated floods in three villages.
+- That the screen, the board and the desk pass on the right village's acknowledgments.
+- That no two places have names that look alike, and that nothing typed can begin a line of a mailed or copied warning. Only the helper that removes line breaks is proved to leave none.
+- That the other calls let through people who may make them, and that outsiders can't learn names, notes or numbers in a roundabout way, as from a count or a refusal.
+- Who is emailed and when, and what happens in a race, a crash, a restart or a lost connection. The gate tries each race in only about ten orders, and `stet test --for 1m` tries thousands.
 - Everything that the page shows, including the chart.
 - A basin of 60 villages and 45,000 reports, in test/large_basin.py. Many readers at once haven't been tried.
 
@@ -47,7 +69,7 @@ Nothing can show that a report is true, or that the next flood will be like the 
 
 ## Finding your way
 
-Start with share/outlook.stet, and then src/warning.stet and src/revisions.stet. src/state.stet has the saved data, src/rules.stet its rules, and src/access.stet who may do what. Most other files in src/ export what the screens in site/src/ call.
+Start with share/outlook.stet, and then src/warning.stet and src/revisions.stet. src/state.stet has the saved data, src/rules.stet its rules, src/promises.stet what each village should be told, and src/access.stet who may do what. Most other files in src/ export what the screens in site/src/ call.
 
 The page uses Stet's look, data tables, dialogs, menus, toasts and combobox. It leaves out widgets/tabs, since a village's tabs are links to screens with addresses of their own, which can be sent to someone. Stet has no part for charts, so that one is drawn by hand.
 
