@@ -40,7 +40,7 @@ For what the server works out to show:
 - The reply for a village's screen has the forecast's height and every landmark in the saved warning, with its saved name and mark, and no others. So does the notice that a mail is written from.
 - A tile on the board names just the likely flooded landmarks, and has just the outlooks that the warning has. The desk's preview has the right evidence for every landmark on the board.
 - An acknowledgment counts as standing only if nothing is worse than in the revision that it was given for, and there's been no all clear since. One for the latest revision always makes the village acknowledged.
-- The warning, the board, the history and the lists of reports give outsiders no person's name and no note. The list of volunteers gives them only their own offer.
+- The warning, the board, the history and the lists of reports leave the fields for names and notes empty for an outsider. The list of volunteers gives them only their own offer.
 - The one function that can read a phone number gives it only to its owner, a forecaster or a coordinator, and only those last two can open the desk.
 
 For single calls:
