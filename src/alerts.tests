@@ -1,4 +1,4 @@
-import server/scenarios { Checkpoint, checkpoint, kill, start, wait }
+import server/scenarios { Checkpoint, checkpoint, kill, set_peer, start, wait }
 import ../share/heights { Height }
 import ./account { joined }
 import ./main { play }
@@ -109,4 +109,18 @@ test "a line break in a saved name stays out of the mail" {
   post(edit db, none)
   expect compose(db, Alert { ..alert, revision: 2 })
     == some(("All clear for Ozi Hill", "The flood warning for Ozi Hill has ended."))
+}
+
+test "a warning that the relay refuses, as at its sending limit, is sent again" with scenarios {
+  play(() => {
+    valley = new_valley()
+    _ = valley.volunteer("ann", valley.ozi)
+    set_peer("smtp", :status(550))
+    valley.forecast(9)
+    wait(1m)
+    set_peer("smtp", :ok)
+    since = checkpoint()
+    wait(15m)
+    expect mails_to("ann", since).count(body => body.contains("FLOOD WARNING for Ozi")) == 1
+  })
 }
