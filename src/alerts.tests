@@ -1,4 +1,4 @@
-import server/scenarios { Checkpoint, checkpoint, kill, set_peer, start, wait }
+import server/scenarios { Checkpoint, PeerResponse, checkpoint, kill, set_peer, start, wait }
 import ../share/heights { Height }
 import ./account { joined }
 import ./main { play }
@@ -122,5 +122,29 @@ test "a warning that the relay refuses, as at its sending limit, is sent again" 
     since = checkpoint()
     wait(15m)
     expect mails_to("ann", since).count(body => body.contains("FLOOD WARNING for Ozi")) == 1
+  })
+}
+
+test "whatever the relay does, each volunteer gets the latest news once it works again"
+    with scenarios {
+  set_time_limit(5m)
+  play(() => {
+    valley = new_valley()
+    _ = (valley.volunteer("ann", valley.ozi), valley.volunteer("bo", valley.kipini))
+    var troubles: List<PeerResponse> = [:down, :stall, :drop]
+    for code in [421, 450, 451, 452, 550, 551, 552, 553, 554] { troubles.push(:status(code)) }
+    set_peer("smtp", troubles[each(0..12)])
+    valley.forecast(9)
+    wait(3h)
+    has_ended = each(false, true)
+    if has_ended { valley.all_clear() }
+    wait(1m)
+    since = checkpoint()
+    set_peer("smtp", :ok)
+    wait(30m)
+    news = if has_ended { "has ended" } else { "reach 9.00 m" }
+    for name in ["ann", "bo"] {
+      expect mails_to(name, since).map(body => body.contains(news)) == [true]
+    }
   })
 }
