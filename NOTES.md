@@ -50,3 +50,4 @@ The brief leaves these open. Each says what the program does for now.
 - A village counts as having acknowledged once any of its volunteers has, and each of the others is still asked.
 - A new report or landmark during a flood revises the warning, just as a new forecast does.
 - Volunteers are emailed whenever a fresh acknowledgment is needed, when they're approved during a warning, and at the all clear. A mail that was held up gives the warning as it is by then, or isn't sent if it's no longer needed. Its times are in UTC.
+- A mail that the relay doesn't take is tried again for some days, even if the relay says that the address is bad.

@@ -63,10 +63,19 @@ fn calls_for_alert(db: State, village_id: Str, number: Int) -> Bool {
     })
 }
 
+// A relay refuses a mail at its sending limit just as it does for a bad address, so a refused alert
+// is tried again too. The tries are up to ten minutes apart, so this many take some days.
+const retrying = jobs.Options { give_up: :after_tries(1_000) }
+
 // Sends alerts until the server stops. account_mail.stet logs what's wrong with the settings.
 pub fn send_all() {
   (mailer, site_url) = (mail_settings.mailer(), mail_settings.site_url()) catch _ { return }
-  Alerts {}.run_calls(database, :one_peer, job => send(mailer, site_url, job.value))
+  Alerts {}.run_calls(
+    database,
+    :one_peer,
+    job => send(mailer, site_url, job.value),
+    options: retrying,
+  )
 }
 
 // If this fails, it's called again later.
