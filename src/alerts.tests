@@ -148,3 +148,20 @@ test "whatever the relay does, each volunteer gets the latest news once it works
     }
   })
 }
+
+// Mail can arrive late, or out of order.
+test "an all clear says when it was given, even if it's sent later" with scenarios {
+  play(() => {
+    valley = new_valley()
+    _ = valley.volunteer("ann", valley.ozi)
+    valley.forecast(9)
+    wait(2h)
+    set_peer("smtp", :down)
+    valley.all_clear()
+    wait(1h)
+    since = checkpoint()
+    set_peer("smtp", :ok)
+    wait(15m)
+    expect mails_to("ann", since)[0].contains("The all clear was given Mar 1, 11:00 UTC.")
+  })
+}

@@ -1,6 +1,6 @@
 import test_tabs { BrowserTab, css, open_tab }
 import time
-import server/scenarios { becomes_true }
+import server/scenarios { becomes_true, wait }
 import ./forecasts { Forecast }
 import ./landmarks
 import ./main { play }
@@ -99,5 +99,21 @@ test "a warning can be copied as a message" with scenarios, test_tabs {
 
       Forecast posted Mar 1, 2027, 9:00 AM.
       """
+  })
+}
+
+test "a copy or a print says when a report changed it" with scenarios, test_tabs {
+  play(() => {
+    valley = new_valley()
+    road = add_landmark(valley.admin, valley.ozi, "Road")
+    report(valley.admin, valley.ozi, road, :dry, 10)
+    valley.forecast(9)
+    wait(2h)
+    report(valley.admin, valley.ozi, road, :wet, 8)
+    tab = open_tab("/villages/{valley.ozi}")
+    tab.click("Copy as a message")
+    expect tab.copied()?.lines().last()
+      == "Forecast posted Mar 1, 2027, 9:00 AM. Landmarks updated Mar 1, 2027, 11:00 AM."
+    expect tab.is_visible("Landmarks updated Mar 1, 2027, 11:00 AM.")
   })
 }
