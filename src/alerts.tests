@@ -1,9 +1,10 @@
+import test_tabs { open_tab }
 import server/scenarios { Checkpoint, PeerResponse, checkpoint, kill, set_peer, start, wait }
-import ../share/heights { Height }
+import ../share/heights { Height, Meters }
 import ./account { joined }
 import ./main { play }
 import ./people { id_of }
-import ./valley { acknowledge, new_valley }
+import ./valley { Valley, acknowledge, add_landmark, new_valley, report }
 
 fn mails_to(name: Str, since: Checkpoint) -> List<Text> {
   wait(30s)
@@ -163,5 +164,47 @@ test "an all clear says when it was given, even if it's sent later" with scenari
     set_peer("smtp", :ok)
     wait(15m)
     expect mails_to("ann", since)[0].contains("The all clear was given Mar 1, 11:00 UTC.")
+  })
+}
+
+type Level = Int where 7 <= it <= 10
+type News = forecast(Level) | all_clear | seen_wet(Level) | seen_dry(Level) | new_landmark
+type Day = List<News> where it.size <= 12
+
+fn hear(valley: Valley, news: News, road: Str, hour: Int) {
+  match news {
+    :forecast(level) => valley.forecast(Meters.units(level * 100))
+    :all_clear => _ = valley.all_clear() catch _ {}
+    :seen_wet(level) => report(valley.admin, valley.ozi, road, :wet, Meters.units(level * 100))
+    :seen_dry(level) => report(valley.admin, valley.ozi, road, :dry, Meters.units(level * 100))
+    :new_landmark => _ = add_landmark(valley.admin, valley.ozi, "House {hour}")
+  }
+}
+
+// One thing happens each hour, so a message that's new has to have that hour in it.
+test "each mail and copy says when it became true" (day: Day) with scenarios, test_tabs {
+  set_time_limit(5m)
+  play(() => {
+    valley = new_valley()
+    _ = valley.volunteer("ann", valley.ozi)
+    road = add_landmark(valley.admin, valley.ozi, "Road")
+    var last_copy: Text? = none
+    opening: List<News> = [:forecast(9), :new_landmark]
+    for i, news in opening + day {
+      (hour, since) = (9 + i, checkpoint())
+      hear(valley, news, road, hour)
+      expect mails_to("ann", since).all(body => body.contains(" {hour.zero_pad(2)}:"))
+
+      tab = open_tab("/villages/{valley.ozi}")
+      if tab.is_visible("Copy as a message") {
+        tab.click("Copy as a message")
+        expect tab.copied() == last_copy
+          or tab.copied()?.contains(" {(hour - 1) % 12 + 1}:") == true
+        last_copy = tab.copied()
+      }
+
+      tab.close()
+      wait(1h)
+    }
   })
 }
