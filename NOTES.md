@@ -41,6 +41,7 @@ The brief leaves these open. Each says what the program does for now.
 - Gauges and villages can be renamed. A village can be removed until it has a landmark, and a gauge can't be. No two gauges share a name, and no two villages do.
 - A place's name is refused if it has a line break or another control character. Names that differ only in case, spacing or invisible characters count as the same.
 - In a mailed or copied warning, a line break in the advice, or in a name that was saved earlier, becomes a space.
+- A warning that's shown, mailed, copied or printed says when its forecast was posted, and when a report or a landmark last changed it. An all clear says when it was given.
 - A gauge with no villages isn't on the board.
 - Someone whose account is disabled stops being a volunteer, and has to be added again if they come back.
 - A village shows up to 100 landmarks, each with its own name. One that's taken off the board keeps its name and its reports, and can be put back.

@@ -11,6 +11,7 @@ pub data Notice {
   height: Height,
   expected: Text?,
   posted: Text,
+  updated: Text?,  // When its landmarks last changed, if that was after the forecast.
   message: Text,
   landmarks: List<(Text, Outlook)>,
 }
@@ -35,7 +36,8 @@ pub fn Notice.text(self) -> Text {
 
   // A message may be forwarded long after it has been revised.
   lines.push("")
-  lines.push("Forecast posted {@posted}.")
+  update = @updated.map(time => " {wording.update(time)}") else ""
+  lines.push("Forecast posted {@posted}.{update}")
   lines.map(line => one_line(line)).join("\n")
 }
 

@@ -5,6 +5,7 @@ fn notice_with(typed: Str) -> Notice {
     height: 9,
     expected: none,
     posted: "today",
+    updated: none,
     message: "Move the goats.{typed}",
     landmarks: [("Market road", :likely_flooded), ("A{typed}", :likely_flooded)],
   }

@@ -18,6 +18,8 @@ pub table meaning(outlook: Outlook) -> Str {
   :previously_dry   => "These stayed dry with the river at least this high. No two floods are the same."
 }
 
+pub fn update(time: Str) -> Text { "Landmarks updated {time}." }
+
 // Says what the reports show about the height at which a landmark floods.
 pub fn summary(evidence: Evidence) -> Text {
   match (evidence.highest_dry, evidence.lowest_wet) {

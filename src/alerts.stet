@@ -104,8 +104,12 @@ fn compose(db: State, alert: Alert) -> (Text, Text)? {
 
   village = try db.villages.get(village_id)
   name = one_line(village.name)
-  status = acknowledgments.status(db, Caller { id: user_id, role: :member }, village_id)
-    else return ("All clear for {name}", "The flood warning for {name} has ended.")
+  status = acknowledgments.status(db, Caller { id: user_id, role: :member }, village_id) else {
+    given = in_utc((try db.latest_revision(village_id)).issued)
+    body = "The flood warning for {name} has ended. The all clear was given {given}."
+    return ("All clear for {name}", body)
+  }
+
   if not status.awaits_me { return none }
   notice = try notice_for(db, village_id, village)
   ("Flood warning for {name}", "{notice.text()}\n\nPlease acknowledge this, and pass it on:")
@@ -130,6 +134,7 @@ fn notice_for(db: State, village_id: Str, village: state.Village) -> Notice? {
     height: try bulletin.height,
     expected: bulletin.expected.map(time => in_utc(time)),
     posted: in_utc(bulletin.posted),
+    updated: warnings.last_update(db, village_id, bulletin).map(time => in_utc(time)),
     message: bulletin.message,
     landmarks: warnings.marked_landmarks(db, village_id)
       .map(it => (Text(it.landmark.details.name), it.outlook)),

@@ -108,8 +108,12 @@ test "a line break in a saved name stays out of the mail" {
   post(edit db, 9)
   expect compose(db, alert)?.0 == "Flood warning for Ozi Hill"
   post(edit db, none)
-  expect compose(db, Alert { ..alert, revision: 2 })
-    == some(("All clear for Ozi Hill", "The flood warning for Ozi Hill has ended."))
+  expect compose(db, Alert { ..alert, revision: 2 }) == some(
+    (
+      "All clear for Ozi Hill",
+      "The flood warning for Ozi Hill has ended. The all clear was given Jan 1, 00:00 UTC.",
+    )
+  )
 }
 
 test "a warning that the relay refuses, as at its sending limit, is sent again" with scenarios {

@@ -17,6 +17,7 @@ pub data MarkedLandmark { landmark: Landmark, outlook: Outlook }
 pub data VillageWarning {
   bulletin: Bulletin?,
   marked: List<MarkedLandmark>,  // This is empty unless a forecast is in force.
+  updated: Moment?,
   status: Status?,
   worse_since_read: List<Text>,  // The landmarks that are worse than the caller last acknowledged.
 }
@@ -41,9 +42,17 @@ export query current(user: User?, db: State, village_id: Text) -> VillageWarning
   VillageWarning {
     bulletin,
     marked,
+    updated: last_update(db, village_id, bulletin),
     status: acknowledgments.status(db, caller, village_id),
     worse_since_read,
   }
+}
+
+// When a report or a landmark last changed the warning, if one has since its forecast was posted.
+pub fn last_update(db: State, village_id: Str, bulletin: Bulletin?) -> Moment? {
+  latest = try db.latest_revision(village_id)
+  if latest.warning is none or latest.issued == bulletin?.posted { return none }
+  latest.issued
 }
 
 // Whether these are just the landmarks in the village's saved warning, each under its own name and

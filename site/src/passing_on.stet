@@ -34,6 +34,7 @@ fn notice_for(village: VillageHeading, warning: VillageWarning) -> Notice? {
     height: try bulletin.height,
     expected: bulletin.expected.map(time => locale.date_time(time)),
     posted: locale.date_time(bulletin.posted),
+    updated: warning.updated.map(time => locale.date_time(time)),
     message: bulletin.message,
     landmarks: warning.marked.map(it => (Text(it.landmark.details.name), it.outlook)),
   }

@@ -1,4 +1,5 @@
 // A village's first screen: the forecast, in terms of its own landmarks.
+import locale
 import ../../share/outlook { Outlook }
 import ../../share/wording
 import ../../src/villages
@@ -43,6 +44,9 @@ view WarningScreen(id: Text) at "/villages/{id}" in Shell {
     <p class="alert warning">
       "{@village.name} has no landmarks listed, so this board can't say how far the water will come. That doesn't mean that it's safe."
     </p>
+  }
+  if @warning.updated is some(time) {
+    <p class="muted">{wording.update(locale.date_time(time))}</p>
   }
   for outlook in wording.worst_first() key outlook {
     marked = @warning.marked.filter(it => it.outlook == outlook)
