@@ -153,3 +153,17 @@ test "someone who has stepped down can no longer withdraw their reports" with sc
       and e.kind is :forbidden
   })
 }
+
+test "a round's marks are still there after a reload" with scenarios, test_tabs {
+  play(() => {
+    valley = new_valley()
+    _ = add_landmark(valley.admin, valley.ozi, "Road")
+    tab = valley.volunteer("ann", valley.ozi).open_tab("/villages/{valley.ozi}/report")
+    tab.type("Gauge reading, in meters", "8.4")
+    tab.click("Road was wet")
+    wait(3s)
+    tab.reload()
+    expect tab.attribute("Road was wet", "aria-pressed") == "true"
+    expect tab.value("Gauge reading, in meters") == "8.4"
+  })
+}
