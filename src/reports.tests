@@ -1,5 +1,6 @@
 import test_tabs { css, open_tab }
 import server/scenarios { becomes_true, wait }
+import ./account { sign_in_by_form }
 import ./main { play }
 import ./people { invited }
 import ./valley { add_landmark, new_valley, report }
@@ -165,5 +166,71 @@ test "a round's marks are still there after a reload" with scenarios, test_tabs 
     tab.reload()
     expect tab.attribute("Road was wet", "aria-pressed") == "true"
     expect tab.value("Gauge reading, in meters") == "8.4"
+  })
+}
+
+type Interruption = reload | link_and_back | link_and_link | closed_tab | session_ends
+
+// Each mark is for one of three landmarks, and pressing the same one again clears it.
+type Spot = road | school | well
+type Presses = List<(Spot, Condition)> where it.size <= 8
+
+test "whatever interrupts a round, it's saved as it was entered" (presses: Presses)
+    with scenarios, test_tabs {
+  set_time_limit(5m)
+  play(() => {
+    valley = new_valley()
+    (ann, address) = (valley.volunteer("ann", valley.ozi), "/villages/{valley.ozi}/report")
+    ids = Spot.all.map(spot => add_landmark(ann, valley.ozi, spot.name))
+    _ = add_landmark(ann, valley.ozi, "Ferry")
+    var tab = ann.open_tab(address), marks = Map<Spot, Condition>()
+    tab.type("Gauge reading, in meters", "8.4")
+    tab.type("Day", "2018-04-22")
+    tab.type("Note", "At dawn")
+    tab.click("Ferry was wet")
+    for (spot, condition) in presses {
+      tab.click("{spot.name} was {condition.name}")
+      if marks.get(spot) == condition {
+        _ = marks.swap_remove(spot)
+      } else {
+        marks[spot] = condition
+      }
+    }
+
+    wait(3s)
+    _ = add_landmark(valley.admin, valley.ozi, "Clinic")
+    match Interruption.all[each(0..5)] {
+      :reload => tab.reload()
+      :link_and_back => {
+        tab.click("Warning")
+        tab.back()
+      }
+      :link_and_link => {
+        tab.click("Warning")
+        tab.click("Report")
+      }
+      :closed_tab => {
+        tab.close()
+        tab = ann.open_tab(address)
+      }
+      :session_ends => {
+        expect ann.post("/_calls/sign_out", "").status() == 204
+        wait(1m)
+        sign_in_by_form(tab, "ann", "a-password")
+      }
+    }
+
+    wait(3s)
+    tab.click("Save the reports")
+    for spot in Spot.all {
+      saved = valley.admin.send(Server.reports.list(valley.ozi, ids[Int(spot)]))
+      expect saved.map(it => "{it.condition.name} {it.height} {it.day} {it.note}").join("; ")
+        == (marks.get(spot).map(mark => "{mark.name} 8.40 2018-04-22 At dawn") else "")
+    }
+
+    // What has been saved doesn't come back in the next round.
+    expect tab.address() == "/villages/{valley.ozi}/landmarks"
+    tab.click("Report")
+    expect tab.count(css("[aria-pressed=true]")) == 0
   })
 }
