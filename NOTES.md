@@ -46,6 +46,7 @@ The brief leaves these open. Each says what the program does for now.
 - Someone whose account is disabled stops being a volunteer, and has to be added again if they come back.
 - A village shows up to 100 landmarks, each with its own name. One that's taken off the board keeps its name and its reports, and can be put back.
 - A report is refused if its reading is above the top of the gauge's scale, or if its day hasn't begun anywhere yet. An old report counts as much as a new one.
+- A round of reports that hasn't been saved is kept on the volunteer's device, for their account alone, until they save or cancel it.
 - A forecast stands until it's revised or the all clear is given, even after the time of its peak. That time is optional, and has to be within the next 30 days.
 - A forecast may be above the top of the gauge's scale. A forecast or an all clear is refused if another has been posted since its author looked.
 - A village counts as having acknowledged once any of its volunteers has, and each of the others is still asked.

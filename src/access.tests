@@ -70,13 +70,19 @@ test "outsiders can't tell who reported and acknowledged, or what their note say
     (ann, bo) = (valley.volunteer("ann", valley.ozi), valley.volunteer("bo", valley.ozi))
     neighbor = valley.volunteer("cy", valley.kipini)
     seen = Observation { landmark_id: add_landmark(ann, valley.ozi, "Road"), condition: :wet }
-    round = Round { height: 8, day: time.date(Moment.epoch()), note: "By my house" }
+    round = Round {
+      height: 8,
+      day: time.date(Moment.epoch()),
+      observations: [seen],
+      note: "By my house",
+    }
+
     valley.forecast(9)
     _ = worlds.secretly_either(
       owner: ann,
       outsiders: [neighbor, anonymous()],
-      () => report_and_acknowledge(ann, valley.ozi, seen, round),
-      () => report_and_acknowledge(bo, valley.ozi, seen, Round { ..round, note: "By the shop" }),
+      () => report_and_acknowledge(ann, valley.ozi, round),
+      () => report_and_acknowledge(bo, valley.ozi, Round { ..round, note: "By the shop" }),
     )
 
     reset_a_password(neighbor)
@@ -91,13 +97,8 @@ fn reset_a_password(outsider: TestClient) {
   outsider.send(Server.reset.set_password(mailed_code("di", since), "a-new-password"))
 }
 
-fn report_and_acknowledge(
-  volunteer: TestClient,
-  village_id: Str,
-  seen: Observation,
-  round: Round,
-) -> Reply {
-  volunteer.send(Server.reports.add(village_id, [seen], round))
+fn report_and_acknowledge(volunteer: TestClient, village_id: Str, round: Round) -> Reply {
+  volunteer.send(Server.reports.add(village_id, round))
   volunteer.post_call(Server.acknowledgments.give(village_id, Seen.of(2)))
 }
 

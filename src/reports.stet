@@ -12,10 +12,10 @@ import ./landmarks
 import ./state { Note, State }
 import ./villages
 
-pub data Observation { landmark_id: Text, condition: Condition }
+pub data Observation { key landmark_id: Text, condition: Condition }
 
 // One walk around the village, or one memory of it, at a single gauge reading.
-pub data Round { height: Height, day: time.Date, note: Note = "" }
+pub data Round { height: Height, day: time.Date, observations: List<Observation>, note: Note = "" }
 
 pub type Reason = state.Reason
 
@@ -66,15 +66,9 @@ fn full_note(db: State, saved: state.Report) -> Text {
   if saved.note.is_blank() { why } else { "{saved.note} ({why})" }
 }
 
-export mutation add(
-  edit db: State,
-  edit tx: Tx,
-  village_id: Text,
-  observations: List<Observation>,
-  round: Round,
-) {
+export mutation add(edit db: State, edit tx: Tx, village_id: Text, round: Round) {
   claim if succeeds {
-    every seen in observations {
+    every seen in round.observations {
       state.is_reported(db.reports, village_id, seen.landmark_id, Sighting {
         height: round.height,
         condition: seen.condition,
@@ -85,13 +79,13 @@ export mutation add(
   village = villages.find(db, village_id)
   access.writer(tx).check_in(db, village_id, :survey)
   check_round(round, gauges.find(db, village.gauge_id).details.top, tx.now)
-  if observations.is_empty() {
+  if round.observations.is_empty() {
     fail calls.invalid("Mark at least one landmark as wet or dry.")
   }
 
   var reported = Set<Text>()
-  for done, observation in observations {
-    invariant every seen in observations[..done] {
+  for done, observation in round.observations {
+    invariant every seen in round.observations[..done] {
       state.is_reported(db.reports, village_id, seen.landmark_id, Sighting {
         height: round.height,
         condition: seen.condition,

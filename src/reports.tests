@@ -92,9 +92,8 @@ test "a round that names a landmark twice saves nothing" with scenarios {
     valley = new_valley()
     road = add_landmark(valley.admin, valley.ozi, "Road")
     seen = Observation { landmark_id: road, condition: :dry }
-    round = Round { height: 8, day: time.date(Moment.epoch()) }
-    expect valley.admin.send(Server.reports.add(valley.ozi, [seen, seen], round)) fails e
-      and e.kind is :invalid
+    round = Round { height: 8, day: time.date(Moment.epoch()), observations: [seen, seen] }
+    expect valley.admin.send(Server.reports.add(valley.ozi, round)) fails e and e.kind is :invalid
     expect valley.admin.send(Server.landmarks.one(valley.ozi, road)).evidence.highest_dry is none
   })
 }
@@ -232,5 +231,38 @@ test "whatever interrupts a round, it's saved as it was entered" (presses: Press
     expect tab.address() == "/villages/{valley.ozi}/landmarks"
     tab.click("Report")
     expect tab.count(css("[aria-pressed=true]")) == 0
+  })
+}
+
+test "a round that's canceled doesn't come back" with scenarios, test_tabs {
+  play(() => {
+    valley = new_valley()
+    _ = add_landmark(valley.admin, valley.ozi, "Road")
+    tab = valley.admin.open_tab("/villages/{valley.ozi}/report")
+    tab.click("Road was wet")
+    wait(3s)
+    tab.click("Cancel")
+    expect tab.address() == "/villages/{valley.ozi}/landmarks"
+    tab.click("Report")
+    expect tab.attribute("Road was wet", "aria-pressed") == "false"
+  })
+}
+
+test "marks that were left on an earlier day keep that day and its reading"
+    with scenarios, test_tabs {
+  play(() => {
+    valley = new_valley()
+    _ = add_landmark(valley.admin, valley.ozi, "Road")
+    earlier = valley.admin.open_tab("/villages/{valley.ozi}/report")
+    earlier.type("Gauge reading, in meters", "3")
+    earlier.click("Road was dry")
+    wait(3s)
+    earlier.close()
+    wait(48h)
+    tab = valley.admin.open_tab("/villages/{valley.ozi}/report")
+    expect tab.attribute("Road was dry", "aria-pressed") == "false"
+    tab.click("Continue here")
+    expect tab.attribute("Road was dry", "aria-pressed") == "true"
+    expect tab.value("Day") == "2027-03-01" and tab.value("Gauge reading, in meters") == "3"
   })
 }

@@ -61,7 +61,7 @@ pub fn report(
 ) {
   day = time.Date.of(2023, 11, 20) else panic("that's a date")
   seen = Observation { landmark_id, condition }
-  volunteer.send(Server.reports.add(village_id, [seen], Round { height, day }))
+  volunteer.send(Server.reports.add(village_id, Round { height, day, observations: [seen] }))
 }
 
 pub fn Valley.forecast(self, height: Height) {

@@ -50,8 +50,8 @@ def survey(village, landmarks, height):
         {"landmark_id": landmark, "condition": "wet" if i % 2 == 0 and height >= 8 else "dry"}
         for i, landmark in enumerate(landmarks)
     ]
-    round_ = {"height": height, "day": "2020-05-01", "note": ""}
-    return {"village_id": village, "observations": observations, "round": round_}
+    round_ = {"height": height, "day": "2020-05-01", "observations": observations, "note": ""}
+    return {"village_id": village, "round": round_}
 
 
 def add_village(gauge, name, landmark_count, rounds):

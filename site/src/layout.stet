@@ -1,5 +1,6 @@
 // What the screens share.
 import avatar { Avatar }
+import drafts
 import icons { Icon }
 import router
 import widgets/dialog
@@ -33,7 +34,7 @@ pub view Shell(children: view()) in Layout {
       if @me is some(person) { <MainLinks me={person}/> }
       <AccountCorner me={@me}/>
     </header>
-    <main class="flow">children()</main>
+    <main class="flow">children()<drafts.UnsavedDrafts/></main>
   </div>
 }
 

@@ -1,14 +1,16 @@
 // The form for reporting which landmarks were wet and which were dry, at one gauge reading.
+import drafts
+import editing { Draft }
 import icons { Icon }
 import locale
 import router
 import widgets/toasts
 import ../../share/outlook { Condition }
 import ../../src/landmarks { Landmark }
-import ../../src/reports { Observation }
+import ../../src/reports { Observation, Round }
 import ../../src/villages { VillageHeading }
 import ./landmark_forms { KindIcon }
-import ./layout { Field, FormButtons, Shell }
+import ./layout { Field, Shell }
 import ./village_header { VillageHeader }
 
 view ReportScreen(id: Text) at "/villages/{id}/report" in Shell {
@@ -26,29 +28,28 @@ view ReportScreen(id: Text) at "/villages/{id}/report" in Shell {
   }
 }
 
+// A round is marked on a walk round the village, so its draft is kept on the device.
 view RoundForm(village: VillageHeading, on_board: List<Landmark>) {
   var today = locale.local_date(Clock.now())
-  var seen = Map<Text, Condition>()  // by landmark id
+  var draft = Draft<Round>.blank().preset((edit new) => if @today is some(day) { new.day.set(day) })
+  live marked = @draft.observations.filter_map(it => it.value())
 
   fn choose(landmark_id: Text, choice: Condition?) {
+    @draft.observations.retain(it => it.landmark_id.value() != landmark_id)
     if choice is some(condition) {
-      @seen[landmark_id] = condition
-    } else {
-      _ = @seen.swap_remove(landmark_id)
+      @draft.observations.add().set(Observation { landmark_id, condition })
     }
   }
 
-  // allow(unchecked-edit): The form only adds reports, and suggests today's date.
   <form
     class="card round"
+    edits={edit @draft}
+    key={village.id}
     on.submit={
-      observations = @seen.map((landmark_id, condition) => Observation { landmark_id, condition })
-      await Server.reports.add(village.id, observations, form)
+      count = @marked.size
+      await Server.reports.add(village.id, form)
+      toasts.show("Thank you. {count.with_noun("report", "reports")} saved.", kind: :success)
       form.reset()
-      toasts.show(
-        "Thank you. {observations.size.with_noun("report", "reports")} saved.",
-        kind: :success,
-      )
       router.push("/villages/{village.id}/landmarks")
     }
   >
@@ -58,31 +59,44 @@ view RoundForm(village: VillageHeading, on_board: List<Landmark>) {
         "It can be from today or from an earlier flood. Mark only the landmarks that you saw, dry ones included."
       </p>
     </hgroup>
+    <drafts.Autosave name="round"/>
     <div class="pair">
       <Field
         label="Gauge reading, in meters"
         hint="What {village.gauge.details.name} read at the time."
-        name="height"
+        value={edit @draft.height}
         inputmode="decimal"
         autocomplete="off"
         required
       />
-      <Field label="Day" name="day" type="date" value={@today} required/>
+      <Field label="Day" type="date" value={edit @draft.day} required/>
     </div>
     <ul class="list">
       for landmark in on_board {
         <ObservationRow
           landmark={landmark}
-          chosen={@seen.get(landmark.id)}
+          chosen={@marked.first_where(it => it.landmark_id == landmark.id)?.condition}
           on.choose={choose(landmark.id, value)}
         />
       }
     </ul>
-    <Field label="Note" hint="This is optional, and the public can't see it." name="note"/>
-    <FormButtons
-      label="Save the reports"
-      on.cancel={router.push("/villages/{village.id}/landmarks")}
+    <Field
+      label="Note"
+      hint="This is optional, and the public can't see it."
+      value={edit @draft.note}
     />
+    <footer>
+      <button class="primary">"Save the reports"</button>
+      <button
+        type="button"
+        on.click={
+          form.reset()
+          router.push("/villages/{village.id}/landmarks")
+        }
+      >
+        "Cancel"
+      </button>
+    </footer>
   </form>
 }
 
