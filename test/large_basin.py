@@ -2,8 +2,9 @@
 """Runs a flood through the built server, in a basin of 60 villages with years of reports.
 
 One village has the most landmarks that are allowed. The script checks what each village is told,
-and prints how long the slow calls took.
+and that a crowd of readers costs little more than one. It prints how long the slow calls took.
 """
+import concurrent.futures
 import contextlib
 import http.client
 import json
@@ -63,6 +64,53 @@ def add_village(gauge, name, landmark_count, rounds):
     return village, landmarks
 
 
+def cpu_seconds(work):
+    """What this costs the server, which depends less on the machine's load than the time taken."""
+    def so_far():
+        with open(f"/proc/{process.pid}/stat") as stat:
+            return sum(map(int, stat.read().split()[13:15])) / os.sysconf("SC_CLK_TCK")
+
+    began = so_far()
+    work()
+    return so_far() - began
+
+
+class Reader:
+    """A visitor's open board, which follows changes as the page does."""
+
+    def __init__(self, number):
+        self.server = http.client.HTTPConnection("127.0.0.1", PORT, 60, (f"127.0.1.{number + 1}", 0))
+        self.stamp, self.tag = "none", "0" * 48
+
+    def next_board(self):
+        while True:
+            query = f"%2F_calls%2Fboard%2Frivers %7B%7D {self.tag}"
+            headers = {"Prefer": "wait=25", "Stet-Stamp": self.stamp, "Stet-Queries": query}
+            self.server.request("POST", "/_calls/live", headers=headers)
+            self.stamp, result = self.server.getresponse().read().decode().split("\x1e")
+            if result.startswith("200 "):
+                _, self.tag, board = result.split(" ", 2)
+                return json.loads(board)
+
+
+def tell_a_crowd(gauge):
+    readers = [Reader(number) for number in range(200)]
+    with concurrent.futures.ThreadPoolExecutor(len(readers)) as pool:
+        list(pool.map(Reader.next_board, readers))
+        boards = pool.map(Reader.next_board, readers)
+        time.sleep(1)
+
+        def revise():
+            call("forecasts/post", gauge_id=gauge, seen=1, forecast={"height": 9.5, "message": ""})
+            assert [board[0]["bulletin"]["height"] for board in boards] == [9.5] * len(readers)
+
+        together = cpu_seconds(revise)
+
+    apart = cpu_seconds(lambda: [call("board/rivers") for _ in readers])
+    print(f"{len(readers)} readers: {together:.2f} s of CPU together, and {apart:.2f} s one by one")
+    assert together < max(apart / 2, 0.2), "the board is worked out again for each of its readers"
+
+
 def flood():
     call("account/sign_in", **ADMIN)
     gauge = call("gauges/add", details={"name": "Bridge", "river": "Tana", "top": 12})
@@ -78,6 +126,7 @@ def flood():
     tiles = timed("board/rivers")[0]["tiles"]
     assert [len(tile["likely_flooded"]) for tile in tiles] == [50] + [10] * 59
     assert len(json.dumps(tiles)) < 50_000, "the board is too heavy for a weak signal"
+    tell_a_crowd(gauge)
 
 
 settings = {"ADMIN_EMAIL": ADMIN["email"], "ADMIN_PASSWORD": ADMIN["password"], "DATA": "data"}
