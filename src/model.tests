@@ -129,6 +129,7 @@ fn Model.take_step(edit self, site: Site, action: Action) {
   }
 
   @compare_mails(since)
+  @compare_boards()
   for village in @villages { village.compare(@admin, @people) }
 }
 
@@ -253,6 +254,12 @@ fn Model.compare_mails(edit self, since: Checkpoint) {
   }
 
   @mails_due.clear()
+}
+
+// The server can share one board among all its readers only if it's the same for each of them.
+fn Model.compare_boards(self) {
+  public = anonymous().send(Server.board.rivers())
+  for reader in @people + [copy @admin] { expect reader.send(Server.board.rivers()) == public }
 }
 
 fn Village.compare(self, admin: TestClient, people: [TestClient]) {
