@@ -10,6 +10,7 @@ import ./forecasts { Bulletin }
 import ./gauges
 import ./gauges { Gauge }
 import ./state { State }
+import ./team
 import ./villages
 import ./villages { Village }
 import ./warnings
@@ -26,36 +27,44 @@ pub data Tile {
 
 pub data River { gauge: Gauge, bulletin: Bulletin?, tiles: List<Tile> }
 
-// The rivers that are under a forecast come first.
-export query rivers(user: User?, db: State) -> List<River> by anyone {
+// The rivers that are under a forecast come first. This takes no user, so that after a save it's
+// worked out once for all the pages that follow it. Everyone gets what a visitor would.
+export query rivers(db: State) -> List<River> by anyone {
   claim if succeeds {
-    every river in result { keeps_names_private(db, user, river.tiles) }
+    every river in result { keeps_names_private(db, river.tiles) }
   }
 
   gauges.all(db)
     .map(gauge => River {
       gauge,
       bulletin: forecasts.latest(db, gauge.id),
-      tiles: tiles(db, user, gauge.id),
+      tiles: tiles(db, gauge.id),
     })
     .filter(river => not river.tiles.is_empty())
     .sorted_by(river => river.bulletin?.height is none)
 }
 
-spec fn keeps_names_private(db: State, user: User?, tiles: [Tile]) -> Bool {
+// The villages whose warning the caller has yet to acknowledge.
+export query awaiting_me(user: User?, db: State) -> List<Village> by anyone {
+  caller = access.reader(user)
+  team.villages_of(db, caller.id, :approved)
+    .filter(village => acknowledgments.status(db, caller, village.id)?.awaits_me == true)
+}
+
+spec fn keeps_names_private(db: State, tiles: [Tile]) -> Bool {
   opaque
   every shown in tiles {
-    if access.is_outsider(db, user, shown.id) and shown.status is some(status) {
+    if access.is_outsider(db, none, shown.id) and shown.status is some(status) {
       acknowledgments.are_unnamed(status.standing)
     }
   }
 }
 
-fn tiles(db: State, user: User?, gauge_id: Str) -> List<Tile> {
-  claim keeps_names_private(db, user, result)
+fn tiles(db: State, gauge_id: Str) -> List<Tile> {
+  claim keeps_names_private(db, result)
 
-  caller = access.reader(user)
-  villages.on_gauge(db, gauge_id).map(village => tile(db, caller, village))
+  visitor = access.reader(none)
+  villages.on_gauge(db, gauge_id).map(village => tile(db, visitor, village))
 }
 
 fn tile(db: State, caller: Caller, village: Village) -> Tile {

@@ -260,6 +260,15 @@ fn Model.compare_mails(edit self, since: Checkpoint) {
 fn Model.compare_boards(self) {
   public = anonymous().send(Server.board.rivers())
   for reader in @people + [copy @admin] { expect reader.send(Server.board.rivers()) == public }
+
+  for person in Person.all {
+    awaiting = @villages.filter(it => {
+      it.level is not none and it.volunteers.has(person) and not it.acknowledged.has(person)
+    })
+
+    expect @people[Int(person)].send(Server.board.awaiting_me()).map(it => copy it.id).sorted()
+      == awaiting.map(it => copy it.id).sorted()
+  }
 }
 
 fn Village.compare(self, admin: TestClient, people: [TestClient]) {

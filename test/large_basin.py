@@ -106,9 +106,10 @@ def tell_a_crowd(gauge):
 
         together = cpu_seconds(revise)
 
-    apart = cpu_seconds(lambda: [call("board/rivers") for _ in readers])
-    print(f"{len(readers)} readers: {together:.2f} s of CPU together, and {apart:.2f} s one by one")
-    assert together < max(apart / 2, 0.2), "the board is worked out again for each of its readers"
+    # The desk is as much work as a board, and is worked out afresh for each call.
+    desks = cpu_seconds(lambda: [call("desk/of_gauge", gauge_id=gauge) for _ in range(50)])
+    print(f"{len(readers)} readers: {together:.2f} s of CPU, where 50 desks take {desks:.2f} s")
+    assert together < desks, "the board is worked out again for each of its readers"
 
 
 def flood():

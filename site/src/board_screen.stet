@@ -9,6 +9,7 @@ import ./outlook_views { Tally }
 
 view BoardScreen() at "/" in Shell {
   live rivers = await Server.board.rivers()
+  live awaiting = await Server.board.awaiting_me()
   live me = await Server.account.me()
 
   <hgroup>
@@ -17,11 +18,11 @@ view BoardScreen() at "/" in Shell {
       "Each forecast is put in terms of places that you know, from what volunteers saw in earlier floods."
     </p>
   </hgroup>
-  for tile in @rivers.flat_map(river => copy river.tiles) if tile.status?.awaits_me == true {
+  for village in @awaiting {
     <div class="prompt">
       <Icon name={icons.bell_ring}/>
-      <div><strong>"{tile.name}'s warning needs your acknowledgment."</strong></div>
-      <a class="button primary" href="/villages/{tile.id}">"Read {tile.name}'s warning"</a>
+      <div><strong>"{village.name}'s warning needs your acknowledgment."</strong></div>
+      <a class="button primary" href="/villages/{village.id}">"Read {village.name}'s warning"</a>
     </div>
   }
   if @rivers.is_empty() {
