@@ -112,6 +112,14 @@ def tell_a_crowd(gauge):
     assert together < desks, "the board is worked out again for each of its readers"
 
 
+def report_in_rounds(village, landmarks):
+    """Every other save waits for a round, so a long one mustn't redo the warning for each report."""
+    short = cpu_seconds(lambda: [call("reports/add", **survey(village, landmarks[:1], 9)) for _ in range(100)])
+    long = cpu_seconds(lambda: [call("reports/add", **survey(village, landmarks, 9)) for _ in range(10)])
+    print(f"10 rounds of {len(landmarks)}: {long:.2f} s of CPU, where 100 rounds of one take {short:.2f} s")
+    assert long < short, "a round goes over the village's reports once for each landmark in it"
+
+
 def flood():
     call("account/sign_in", **ADMIN)
     gauge = call("gauges/add", details={"name": "Bridge", "river": "Tana", "top": 12})
@@ -128,6 +136,7 @@ def flood():
     assert [len(tile["likely_flooded"]) for tile in tiles] == [50] + [10] * 59
     assert len(json.dumps(tiles)) < 50_000, "the board is too heavy for a weak signal"
     tell_a_crowd(gauge)
+    report_in_rounds(largest, its_landmarks)
 
 
 settings = {"ADMIN_EMAIL": ADMIN["email"], "ADMIN_PASSWORD": ADMIN["password"], "DATA": "data"}
