@@ -273,16 +273,25 @@ fn acknowledgments_are_fresh(before: State, after: State, tx: Tx) -> Bool {
   })
 }
 
-// This tests each village that a change touches. It shares `due_warning` with the mutations, so the
-// proof goes by promises.stet instead.
+// This tests each village that a change touches, once, since that reads all of its reports. It
+// shares `due_warning` with the mutations, so the proof goes by promises.stet instead.
 fn warnings_are_due(before: State, after: State) -> Bool {
-  after.villages.all_changes(before.villages, (id, _, _) => is_due(after, id))
-    and after.landmarks.all_changes(before.landmarks, (key, _, _) => is_due(after, key.0))
-    and after.reports.all_changes(before.reports, (key, _, _) => is_due(after, key.0))
-    and after.revisions.all_changes(before.revisions, (key, _, _) => is_due(after, key.0))
-    and after.bulletins.all_changes(before.bulletins, (key, _, _) => {
-      after.villages.all_with_key(it => it.gauge, key.0).keys().all(id => is_due(after, id))
-    })
+  var touched = Set<Text>()
+  _ = after.villages.all_changes(before.villages, (id, _, _) => note(edit touched, [id]))
+  _ = after.landmarks.all_changes(before.landmarks, (key, _, _) => note(edit touched, [key.0]))
+  _ = after.reports.all_changes(before.reports, (key, _, _) => note(edit touched, [key.0]))
+  _ = after.revisions.all_changes(before.revisions, (key, _, _) => note(edit touched, [key.0]))
+  _ = after.bulletins.all_changes(before.bulletins, (key, _, _) => {
+    note(edit touched, after.villages.all_with_key(it => it.gauge, key.0).keys())
+  })
+
+  touched.all(id => is_due(after, id))
+}
+
+// Returns true, so that `all_changes` goes on to the next row.
+fn note(edit touched: Set<Text>, village_ids: [Text]) -> Bool {
+  for id in village_ids { touched.add(id) }
+  true
 }
 
 fn has_sound_warnings(db: State) -> Bool {
