@@ -98,3 +98,18 @@ test "a newcomer is shown the way, and then gets a link to their village"
     expect tab.count(css(".alert")) == 0
   })
 }
+
+test "a late approval doesn't make a volunteer of someone who has withdrawn"
+    with scenarios, test_tabs {
+  play(() => {
+    (valley, ann) = (new_valley(), joined("ann"))
+    ann.send(Server.team.offer(valley.ozi))
+    office = valley.admin.open_tab("/people")
+    office.set_network(:late_request(5s))
+    office.click("Approve ann for Ozi")
+    ann.send(Server.team.remove(Seen.of(ann.send(Server.team.list(valley.ozi))[0].place)))
+    wait(30s)
+    expect valley.admin.send(Server.team.list(valley.ozi)).is_empty()
+    expect office.has_text(css("body"), "That offer has been")
+  })
+}
