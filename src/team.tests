@@ -2,7 +2,7 @@ import test_tabs { css, role }
 import server/scenarios { becomes_true, wait }
 import ./account { joined }
 import ./main { play }
-import ./people { id_of }
+import ./people { id_of, invited }
 import ./valley { new_valley }
 
 test "a newcomer offers, a coordinator approves, and they later step down"
@@ -111,5 +111,32 @@ test "a late approval doesn't make a volunteer of someone who has withdrawn"
     wait(30s)
     expect valley.admin.send(Server.team.list(valley.ozi)).is_empty()
     expect office.has_text(css("body"), "That offer has been")
+  })
+}
+
+type Meanwhile = withdrawn | declined | approved | approved_and_removed
+
+test "a decision on an offer that's no longer waiting changes nothing" with scenarios, test_tabs {
+  play(() => {
+    (valley, ann) = (new_valley(), joined("ann"))
+    (other, _) = invited("cora", :coordinator)
+    ann.send(Server.team.offer(valley.ozi))
+    offer = copy other.send(Server.team.offers())[0].place
+    office = valley.admin.open_tab("/people")
+    office.set_network(:late_request(5s))
+    office.click("{each("Approve", "Decline")} ann for Ozi")
+    match Meanwhile.all[each(0..4)] {
+      :withdrawn => ann.send(Server.team.remove(Seen.of(offer)))
+      :declined => other.send(Server.team.remove(Seen.of(offer)))
+      :approved => other.send(Server.team.approve(valley.ozi, offer.user_id))
+      :approved_and_removed => {
+        other.send(Server.team.approve(valley.ozi, offer.user_id))
+        other.send(Server.team.remove(Seen.of(Place { ..offer, standing: :approved })))
+      }
+    }
+
+    settled = other.send(Server.team.list(valley.ozi))
+    wait(30s)
+    expect other.send(Server.team.list(valley.ozi)) == settled
   })
 }
