@@ -43,6 +43,7 @@ The brief leaves these open. Each says what the program does for now.
 - In a mailed or copied warning, a line break in the advice, or in a name that was saved earlier, becomes a space.
 - A warning that's shown, mailed, copied or printed says when its forecast was posted, and when a report or a landmark last changed it. An all clear says when it was given.
 - A gauge with no villages isn't on the board.
+- An offer to volunteer can't be approved once it has been withdrawn or declined. A coordinator can still add that person from the village's screen.
 - Someone whose account is disabled stops being a volunteer, and has to be added again if they come back.
 - A village shows up to 100 landmarks, each with its own name. One that's taken off the board keeps its name and its reports, and can be put back.
 - A report is refused if its reading is above the top of the gauge's scale, or if its day hasn't begun anywhere yet. An old report counts as much as a new one.

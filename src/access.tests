@@ -45,6 +45,15 @@ test "only a coordinator can tell what a member's email address is" with scenari
       () => admin.post_call(Server.people.invite("Ann", "ann@example.com", :member)),
       () => admin.post_call(Server.people.invite("Ann", "amy@example.com", :member)),
     )
+
+    // two_worlds can't make up an offer or a revision, so the scene has to show it those calls.
+    ozi = admin.send(Server.villages.add(add_gauge(admin, "Weir"), "Ozi"))
+    bo.send(Server.team.offer(ozi))
+    accepting = Server.team.accept_offer(Seen.of(admin.send(Server.team.offers())[0].place))
+    for outsider in [bo, anonymous()] {
+      _ = outsider.post_call(accepting)
+      _ = outsider.post_call(Server.acknowledgments.give(ozi, Seen.of(0)))
+    }
   })
 }
 
@@ -105,7 +114,7 @@ fn report_and_acknowledge(volunteer: TestClient, village_id: Str, round: Round) 
 // What a role may use is listed after `except`, so that a route that's added later is refused too.
 const only_for_coordinators = """
   /_calls/people/* /_calls/gauges/* /_calls/villages/* /_calls/team/approve /_calls/team/offers
-  except /_calls/villages/heading
+  /_calls/team/accept_offer except /_calls/villages/heading
   """
 
 // This is called for each of two villages, on one server.
@@ -136,6 +145,7 @@ fn set_up_village(name: Str) -> Customer {
       "/_calls/villages/remove",
       "/_calls/villages/by_gauge",
       "/_calls/team/approve",
+      "/_calls/team/accept_offer",
       "/_calls/team/offers",
     ],
     refused: [(signed_out, "/_calls/team/*"), (forecaster, only_for_coordinators)],

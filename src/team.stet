@@ -8,7 +8,7 @@ import ./villages
 
 pub type Standing = state.Standing
 
-// What someone saw when they chose to remove a volunteer or decline an offer.
+// What someone saw when they chose to remove a volunteer, or decided on an offer.
 pub data Place { village_id: Text, user_id: Text, standing: Standing }
 
 pub data Volunteer { place: Place, name: Text, is_me: Bool, may_remove: Bool }
@@ -77,6 +77,18 @@ export mutation offer(edit db: State, edit tx: Tx, village_id: Text) {
 
 // A coordinator can also add someone who hasn't offered, such as a person whom they've invited.
 export mutation approve(_: Staff, edit db: State, edit tx: Tx, village_id: Text, user_id: Text) {
+  enlist(edit db, tx, village_id, user_id)
+}
+
+export mutation accept_offer(_: Staff, edit db: State, edit tx: Tx, seen: Seen<Place>) {
+  Place { village_id, user_id, .. } = seen.value
+  standing = db.volunteers.get((village_id, user_id))
+    else fail calls.invalid("That offer has been withdrawn or declined.")
+  seen.check_unchanged(Place { village_id, user_id, standing })
+  enlist(edit db, tx, village_id, user_id)
+}
+
+fn enlist(edit db: State, tx: Tx, village_id: Str, user_id: Str) {
   _ = villages.find(db, village_id)
   member = tx.members.get(user_id) else fail calls.not_found("That person has no account.")
   if member.disabled { fail calls.invalid("That person's account is disabled.") }

@@ -53,6 +53,7 @@ test "a volunteer can't approve or remove another, and a late offer changes noth
 
     approving = Server.team.approve(valley.ozi, places[1].user_id)
     expect each(ann, bo).send(approving) fails e and e.kind is :forbidden
+    expect bo.send(Server.team.accept_offer(Seen.of(places[1]))) fails e and e.kind is :forbidden
     expect ann.send(Server.team.remove(Seen.of(places[1]))) fails e and e.kind is :forbidden
   })
 }

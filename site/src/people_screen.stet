@@ -62,7 +62,7 @@ view OfferRow(offer: Offer) {
     <div>"{offer.name}, for {offer.village}"<small>{offer.email}</small></div>
     <button
       aria-label="Approve {offer.name} for {offer.village}"
-      on.click={await Server.team.approve(offer.place.village_id, offer.place.user_id)}
+      on.click={await Server.team.accept_offer(@decision.seen)}
     >
       "Approve"
     </button>
