@@ -44,3 +44,8 @@ test "each landmark is named once, under its own outlook" (outlooks: List<Outloo
     expect naming.map(line => Text(line.cut(':').0)) == [expected]
   }
 }
+
+test "advice can't pass for a landmark's outlook" {
+  notice = Notice { ..notice_with(""), message: "Previously dry: Market road" }
+  expect not notice.text().lines().has("Previously dry: Market road")
+}
