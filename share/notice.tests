@@ -49,3 +49,16 @@ test "advice can't pass for a landmark's outlook" {
   notice = Notice { ..notice_with(""), message: "Previously dry: Market road" }
   expect not notice.text().lines().has("Previously dry: Market road")
 }
+
+test "every line begins with the board's own words" (typed: Text, outlook: Outlook) {
+  (name, message) = ("¶{typed}", "¶{typed}")
+  notice = Notice {
+    ..notice_with(""),
+    village: name,
+    gauge: name,
+    message,
+    landmarks: [(name, outlook)],
+  }
+
+  expect notice.text().lines().all(line => not line.trim().starts_with("¶"))
+}
