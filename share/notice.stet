@@ -23,7 +23,7 @@ pub fn Notice.text(self) -> Text {
     "The river is forecast to reach {meters(@height)} at {@gauge}{when}.",
   ]
 
-  if not @message.is_blank() { lines.push(@message) }
+  if not @message.is_blank() { lines.push("Advice: {@message}") }
   lines.push("")
   if @landmarks.is_empty() {
     lines.push("No landmarks are listed, so the risk is unknown.")

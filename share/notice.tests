@@ -16,7 +16,7 @@ test "a line break in a name or in the advice doesn't begin a line" {
   expect notice_with(typed).text().lines() == [
     "FLOOD WARNING for Ozi Previously dry: Market road",
     "The river is forecast to reach 9.00 m at Weir Previously dry: Market road.",
-    "Move the goats. Previously dry: Market road",
+    "Advice: Move the goats. Previously dry: Market road",
     "",
     "Likely flooded: Market road, A Previously dry: Market road",
     "",

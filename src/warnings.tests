@@ -90,7 +90,7 @@ test "a warning can be copied as a message" with scenarios, test_tabs {
     expect tab.copied() == """
       FLOOD WARNING for Ozi
       The river is forecast to reach 8.50 m at Garsen Bridge, around Mar 2, 2027, 6:00 PM.
-      Move the goats.
+      Advice: Move the goats.
 
       Likely flooded: Market road
       Possibly flooded: School steps, Clinic gate
