@@ -50,3 +50,14 @@ test "a phone number is checked, and can be removed" with scenarios, test_tabs {
     expect ann.send(Server.phones.mine()) is none
   })
 }
+
+test "a number's link dials it as a phone would need" with scenarios, test_tabs {
+  play(() => {
+    valley = new_valley()
+    typed = "+254 (0)712 345-678"
+    ann = valley.volunteer("ann", valley.ozi)
+    _ = ann.send(Server.phones.set_mine(calls.Edit.of(none, some(typed))))
+    tab = valley.admin.open_tab("/gauges/{valley.gauge}")
+    expect tab.attribute(typed, "href") == "tel:+254712345678"
+  })
+}
