@@ -61,3 +61,23 @@ test "a number's link dials it as a phone would need" with scenarios, test_tabs 
     expect tab.attribute(typed, "href") == "tel:+254712345678"
   })
 }
+
+test "however a number is written, its link has just what's dialed" with scenarios, test_tabs {
+  play(() => {
+    valley = new_valley()
+    ann = valley.volunteer("ann", valley.ozi)
+    var last: Text? = none
+    for (start, dialed) in [
+      ("0", "0"), ("(0)", "0"), ("+254", "+254"), (" (+254)", "+254"), ("+254 (0)", "+254"),
+      ("00254 (0)", "00254"),
+    ] {
+      for gap in ["", " ", "-", "."] {
+        typed = "{start}{gap}712{gap}305{gap}670"
+        last = ann.send(Server.phones.set_mine(calls.Edit.of(last, some(typed))))
+        tab = valley.admin.open_tab("/gauges/{valley.gauge}")
+        expect tab.attribute(css(".contacts a"), "href") == "tel:{dialed}712305670"
+        tab.close()
+      }
+    }
+  })
+}
