@@ -1,6 +1,7 @@
 // The forecaster's table of villages: what the forecast means in each, and whom to ring.
 import extra/data_table
 import ../../share/heights { Height, meters }
+import ../../share/phone_numbers { dial_link }
 import ../../src/desk { Contact, DeskVillage }
 import ./acknowledging { StatusBadge }
 import ./outlook_views { Tally }
@@ -44,7 +45,7 @@ view Contacts(contacts: List<Contact>) {
     for i, contact in contacts key i {
       <span>
         "{contact.name} "
-        if contact.phone is some(phone) { <a href="tel:{phone.replace(" ", "")}">{phone}</a> }
+        if contact.phone is some(phone) { <a href={dial_link(phone)}>{phone}</a> }
       </span>
     }
   </div>
