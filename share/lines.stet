@@ -6,7 +6,14 @@ fn breaks_line(c: Char) -> Bool {
   c is '\u{0}'..='\u{1f}' | '\u{7f}'..='\u{9f}' | '\u{2028}'..='\u{202e}' | '\u{2066}'..='\u{2069}'
 }
 
-pub fn is_one_line(text: Str) -> Bool { text.chars.all(c => not breaks_line(c)) }
+pub fn is_one_line(text: Str) -> Bool {
+  // The rule about names and the mutations both call this, so it needs a claim of its own.
+  claim if result {
+    every c in text.chars { c != '\n' and c != '\r' }
+  }
+
+  text.chars.all(c => not breaks_line(c))
+}
 
 // Puts a space in place of each character that could break the line.
 pub fn one_line(text: Str) -> Text {

@@ -160,6 +160,10 @@ export mutation give(edit db: State, edit tx: Tx, village_id: Text, seen: Seen<I
   claim if succeeds { seen.value == db.revisions.count_under(village_id) }
   claim if succeeds {
     db.acknowledgments.row((village_id, seen.value, tx.user_id)) is not none
+      and db.acknowledgments.differs_only_at(
+        (old db).acknowledgments,
+        (village_id, seen.value, tx.user_id),
+      )
   }
 
   claim if (old db).volunteers.row((village_id, tx.user_id)) == some(:approved)

@@ -136,9 +136,18 @@ fn notice_for(db: State, village_id: Str, village: state.Village) -> Notice? {
     posted: in_utc(bulletin.posted),
     updated: warnings.last_update(db, village_id, bulletin).map(time => in_utc(time)),
     message: bulletin.message,
-    landmarks: warnings.marked_landmarks(db, village_id)
-      .map(it => (Text(it.landmark.details.name), it.outlook)),
+    landmarks: named_marks(db, village_id),
   }
+}
+
+fn named_marks(db: State, village_id: Str) -> List<(Text, Outlook)> {
+  claim every line: (Text, Outlook) {
+    if db.is_valid() {
+      result.has(line) == warnings.is_marked(db, village_id, line.0, line.1)
+    }
+  }
+
+  warnings.marked_landmarks(db, village_id).map(it => (Text(it.landmark.details.name), it.outlook))
 }
 
 fn in_utc(time: Moment) -> Text { zone.format("%b %-d, %H:%M UTC", time) }

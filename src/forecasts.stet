@@ -78,11 +78,15 @@ export mutation give_all_clear(edit db: State, edit tx: Tx, gauge_id: Text, seen
   })
 }
 
-// Whether the gauge's latest bulletin now has this height, in place of the one that was seen.
+// Whether the gauge's latest bulletin now has this height, in place of the one that was seen, and
+// no other gauge's has changed.
 spec fn is_posted(before: State, after: State, gauge_id: Text, seen: Int, height: Height?) -> Bool {
   seen == before.bulletins.count_in(:under(gauge_id))
     and state.latest(after.bulletins, gauge_id) is some(bulletin)
     and bulletin.height == height
+    and every key: (Text, Int) {
+      key.0 == gauge_id or identical(after.bulletins.row(key), before.bulletins.row(key))
+    }
 }
 
 spec fn may_post(db: State, tx: Tx, gauge_id: Text, seen: Int) -> Bool {

@@ -76,6 +76,9 @@ export mutation add(edit db: State, edit tx: Tx, village_id: Text, round: Round)
     }
   }
 
+  // The harm would be to count a landmark that nobody looked at as dry.
+  claim if succeeds { adds_only((old db).reports, db.reports, village_id, round) }
+
   village = villages.find(db, village_id)
   access.writer(tx).check_in(db, village_id, :survey)
   check_round(round, gauges.find(db, village.gauge_id).details.top, tx.now)
@@ -91,6 +94,8 @@ export mutation add(edit db: State, edit tx: Tx, village_id: Text, round: Round)
         condition: seen.condition,
       })
     }
+
+    invariant adds_only((old db).reports, db.reports, village_id, round)
 
     // The loop only adds reports, in this village and in this person's name.
     invariant every key: (Text, Text, Text) {
@@ -110,6 +115,23 @@ export mutation add(edit db: State, edit tx: Tx, village_id: Text, round: Round)
   }
 
   db.revise(village_id, tx.now)
+}
+
+// Whether each report that's new or changed is one of this round's, at its reading.
+spec fn adds_only(
+  before: state.Reports,
+  after: state.Reports,
+  village_id: Text,
+  round: Round,
+) -> Bool {
+  every key: (Text, Text, Text) {
+    after.row(key) == before.row(key)
+      or (key.0 == village_id and any seen in round.observations {
+        seen.landmark_id == key.1
+          and after.row(key)?.sighting
+            == Sighting { height: round.height, condition: seen.condition }
+      })
+  }
 }
 
 // A report is never edited, so its id is enough to say what the person saw.
