@@ -3,13 +3,20 @@
 ## Open questions
 The brief leaves these open. Each says what the program does for now.
 
+These five can leave a village unwarned or wrongly reassured, so settle them before a release.
+
+- **Should a higher forecast, or new advice, ask again if no landmark changes?** Here it doesn't, as the brief ties that to landmarks. So once every landmark is flooded or unknown, a rise from 11 m to 15 m with "Evacuate now" mails nobody, and the village stays "Acknowledged at 11.00 m". The alternative is to mail, or to ask afresh, at any rise or new advice.
+- **Does an acknowledgment stand once its giver has stepped down or been removed?** Here it does, until the warning gets worse or ends. So the desk can count a village as having acknowledged when it has no volunteer left, and nobody rings it. The alternative is to count only those of its present volunteers.
+- **May a village or a gauge be renamed, or a village removed, during a warning?** Here a coordinator can, and nobody is told. Giving a warned village's name to another has the board say "No warning" under that name. A village with no landmarks can be removed, and its volunteers then get no all clear. The alternative is to refuse these until the all clear.
+- **Do a landmark's reports still count once its name or its directions change?** Here they do. So a volunteer who renames "Mosque" to "Riverside road", or moves "Where to look" down the steps, has a place shown as dry that nobody saw dry. The form warns of that, and directions can change even during a warning. The alternative is to have a coordinator agree, or to start its reports afresh.
+- **Should names that only look alike be refused?** Here "Well" can be listed twice if one has a Cyrillic letter or a blank Braille cell, and a name may have a comma, so that it reads as two in a message. It takes a volunteer or a coordinator. The alternative is to allow fewer characters, which would refuse some real names.
+
+These are matters of meaning.
+
 - **Which landmarks are "affected"?** Here it's every one that isn't marked previously dry, so unknown ones count. A landmark that goes from possibly to likely flooded also asks for a fresh acknowledgment.
-- **Should a higher forecast that changes no landmark ask again?** Here it doesn't, as the brief ties that to landmarks. Each acknowledgment shows the height that it was given for.
 - **Is "unknown" milder than "possibly flooded"?** The order here is previously dry, unknown, possibly flooded, likely flooded.
 - **Are a landmark's reports "missing" if it has only ever been seen dry?** Here it's previously dry up to the highest of those readings, and unknown above that.
-- **May a landmark be renamed during a warning?** Here it can't, even to mend a spelling, since the warning that people read and passed on goes by its name. Its kind and directions can still change.
-- **May a village or a gauge be renamed during a warning?** Here a coordinator can, and it doesn't ask for a fresh acknowledgment.
-- **Does an acknowledgment stand once its giver has stepped down or been removed?** Here it does, until the warning gets worse or ends.
+- **May a landmark be renamed during a warning?** Here it can't, even to mend a spelling, since the warning that people read and passed on goes by its name.
 
 ## Rules that must always hold
 
@@ -40,14 +47,14 @@ The brief leaves these open. Each says what the program does for now.
 ## Other rules
 - Gauges and villages can be renamed. A village can be removed until it has a landmark, and a gauge can't be. No two gauges share a name, and no two villages do.
 - A place's name is refused if it has a line break or another control character. Names that differ only in case, spacing or invisible characters count as the same.
-- In a mailed or copied warning, a line break in the advice, or in a name that was saved earlier, becomes a space.
+- In a mailed or copied warning, the advice follows "Advice:". A line break in it, or in a name that was saved earlier, becomes a space.
 - A warning that's shown, mailed, copied or printed says when its forecast was posted, and when a report or a landmark last changed it. An all clear says when it was given.
 - A gauge with no villages isn't on the board.
 - An offer to volunteer can't be approved once it has been withdrawn or declined. A coordinator can still add that person from the village's screen.
 - Someone whose account is disabled stops being a volunteer, and has to be added again if they come back.
 - A village shows up to 100 landmarks, each with its own name. One that's taken off the board keeps its name and its reports, and can be put back.
 - A report is refused if its reading is above the top of the gauge's scale, or if its day hasn't begun anywhere yet. An old report counts as much as a new one.
-- A round of reports that hasn't been saved is kept on the volunteer's device, for their account alone, until they save or cancel it.
+- A round of reports that hasn't been saved is kept on the volunteer's device, for their account alone, until they save or cancel it. It stays through a sign-out, and is erased after six months.
 - A forecast stands until it's revised or the all clear is given, even after the time of its peak. That time is optional, and has to be within the next 30 days.
 - A forecast may be above the top of the gauge's scale. A forecast or an all clear is refused if another has been posted since its author looked.
 - A village counts as having acknowledged once any of its volunteers has, and each of the others is still asked.

@@ -40,13 +40,13 @@ For what the server works out to show:
 - The reply for a village's screen has the forecast's height and every landmark in the saved warning, with its saved name and mark, and no others. So does the notice that a mail is written from.
 - A tile on the board names just the likely flooded landmarks, and has just the outlooks that the warning has. The desk's preview has the right evidence for every landmark on the board.
 - An acknowledgment counts as standing only if nothing is worse than in the revision that it was given for, and there's been no all clear since. One for the latest revision always makes the village acknowledged.
-- The warning, the board, the history and the lists of reports leave the fields for names and notes empty for an outsider. The list of volunteers gives them only their own offer.
+- The warning, the history and the lists of reports leave the fields for names and notes empty for an outsider. The board gives everyone what it gives a visitor, who is one. The list of volunteers gives an outsider only their own offer.
 - The one function that can read a phone number gives it only to its owner, a forecaster or a coordinator, and only those last two can open the desk.
 
 For single calls:
-- An acknowledgment from a screen that names any revision but the latest is refused. A volunteer's for the latest one, during a warning, is accepted.
-- A forecast or an all clear is saved with the height that was sent, and only in place of the bulletin that its author saw. A forecaster's forecast that gives no time of peak is then accepted.
-- Each observation in a round is saved at that round's reading, and a withdrawal changes only the report that it names.
+- An acknowledgment from a screen that names any revision but the latest is refused. A volunteer's for the latest one, during a warning, is accepted, and no other is saved with it.
+- A forecast or an all clear is saved with the height that was sent, and only in place of the bulletin that its author saw. No other gauge's changes. A forecaster's forecast that gives no time of peak is then accepted.
+- Each observation in a round is saved at that round's reading, and no other sighting is. A withdrawal changes only the report that it names.
 
 The proofs take the word of Stet's store and sign-in for what they do, and say nothing of a call that panics. They stop at the server's replies, before the page and the text of a mail.
 
@@ -58,12 +58,13 @@ The proofs take the word of Stet's store and sign-in for what they do, and say n
 ## What's only tested
 
 - That an acknowledgment goes on standing through a revision that's no worse, what a volunteer is told has got worse, the board's counts, and the names that the history shows. src/model.tests compares these and most of the above with a plain model, over generated floods in three villages.
-- That the screen, the board and the desk pass on the right village's acknowledgments.
-- That no two places have names that look alike, and that nothing typed can begin a line of a mailed or copied warning. Only the helper that removes line breaks is proved to leave none.
+- That the screen, the board and the desk pass on the right village's acknowledgments, that the board has every village, and which warnings it asks a volunteer to read.
+- That only the Acknowledge button saves an acknowledgment. The rule would let another of that volunteer's calls save one for the latest revision.
+- That no two places have names that differ only in case, spacing or invisible characters, and that nothing typed can begin a line of a mailed or copied warning. Only the helper that removes line breaks is proved to leave none.
 - That the other calls let through people who may make them, and that outsiders can't learn names, notes or numbers in a roundabout way, as from a count or a refusal.
-- Who is emailed and when, and what happens in a race, a crash, a restart or a lost connection. The gate tries each race in only about ten orders, and `stet test --for 1m` tries thousands.
+- Who is emailed and when, the times that a message gives, and what happens in a race, a crash, a restart, a lost connection or trouble at the mail relay. The gate tries each race in only about ten orders, and `stet test --for 1m` tries thousands.
 - Everything that the page shows, including the chart.
-- A basin of 60 villages and 45,000 reports, in test/large_basin.py. Many readers at once haven't been tried.
+- A basin of 60 villages and 45,000 reports, in test/large_basin.py, with 200 people following the board. By hand, on one core, a forecast reached 2,000 open boards in 0.3 s. A village's own screen is worked out for each reader after every save, so 2,000 of those took 0.7 s, and 3 s in a flood of 300 revisions.
 
 Nothing can show that a report is true, or that the next flood will be like the last.
 
