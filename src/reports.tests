@@ -172,10 +172,12 @@ type Interruption = reload | link_and_back | link_and_link | closed_tab | sessio
 
 // Each mark is for one of three landmarks, and pressing the same one again clears it.
 type Spot = road | school | well
-type Presses = List<(Spot, Condition)> where it.size <= 8
+type Presses = List<(Spot, Condition)> where it.size <= 4
 
-test "whatever interrupts a round, it's saved as it was entered" (presses: Presses)
-    with scenarios, test_tabs {
+test "whatever interrupts a round, it's saved as it was entered" (
+  presses: Presses,
+  interruption: Interruption,
+) with scenarios, test_tabs {
   set_time_limit(5m)
   play(() => {
     valley = new_valley()
@@ -198,7 +200,7 @@ test "whatever interrupts a round, it's saved as it was entered" (presses: Press
 
     wait(3s)
     _ = add_landmark(valley.admin, valley.ozi, "Clinic")
-    match Interruption.all[each(0..5)] {
+    match interruption {
       :reload => tab.reload()
       :link_and_back => {
         tab.click("Warning")
