@@ -40,12 +40,12 @@ For what the server works out to show:
 - The reply for a village's screen has the forecast's height and every landmark in the saved warning, with its saved name and mark, and no others. So does the notice that a mail is written from.
 - A tile on the board names just the likely flooded landmarks, and has just the outlooks that the warning has. The desk's preview has the right evidence for every landmark on the board.
 - An acknowledgment counts as standing only if nothing is worse than in the revision that it was given for, and there's been no all clear since. One for the latest revision always makes the village acknowledged.
-- The warning, the history and the lists of reports leave the fields for names and notes empty for an outsider. The board gives everyone what it gives a visitor, who is one. The list of volunteers gives an outsider only their own offer.
+- The warning, the history and the lists of reports leave the fields for names and notes empty for an outsider. The board does so for everyone. The list of volunteers gives an outsider only their own offer.
 - The one function that can read a phone number gives it only to its owner, a forecaster or a coordinator, and only those last two can open the desk.
 
 For single calls:
 - An acknowledgment from a screen that names any revision but the latest is refused. A volunteer's for the latest one, during a warning, is accepted, and no other is saved with it.
-- A forecast or an all clear is saved with the height that was sent, and only in place of the bulletin that its author saw. No other gauge's changes. A forecaster's forecast that gives no time of peak is then accepted.
+- A forecast or an all clear is saved with the height that was sent, and only in place of the bulletin that its author saw. It changes no other gauge's forecast. A forecaster's forecast that gives no time of peak is then accepted.
 - Each observation in a round is saved at that round's reading, and no other sighting is. A withdrawal changes only the report that it names.
 
 The proofs take the word of Stet's store and sign-in for what they do, and say nothing of a call that panics. They stop at the server's replies, before the page and the text of a mail.
