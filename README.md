@@ -7,7 +7,9 @@ A forecast of nine meters at a distant gauge means little to a village. This web
 - **Anyone** can read a village's warning with no account. Each landmark is likely flooded, possibly flooded, unknown or previously dry. They can try other heights on a chart, copy the warning as a message, or print it.
 - **Coordinators** set up the gauges and villages, and approve volunteers. Any coordinator can demote or disable another.
 
-Volunteers are emailed when a warning needs acknowledging. There are no text messages or push notices. NOTES.md has the rules, and the open questions.
+Volunteers are emailed when a warning needs acknowledging. There are no text messages or push notices. NOTES.md has the rules.
+
+Names that only look alike are allowed, so "Well" can be listed twice if one has a Cyrillic letter or a blank Braille cell. A name may also have a comma, and then reads as two in a message.
 
 ## Starting it
 
