@@ -14,17 +14,27 @@ pub data Acknowledgment { name: Text?, height: Height, given: Moment, is_mine: B
 // `standing` has the acknowledgments that still count, oldest first.
 pub data Status { revision: Int, standing: List<Acknowledgment>, awaits_me: Bool }
 
-// Whether someone acknowledged this revision of the village's warning, at this height and time.
+// The history has everyone's acknowledgments, but only a present volunteer's can count.
+pub type Givers = everyone | present_volunteers
+
+spec fn is_among(db: State, village_id: Text, user_id: Text, givers: Givers) -> Bool {
+  givers == :everyone or db.volunteers.row((village_id, user_id)) == some(:approved)
+}
+
+// Whether one of `givers` acknowledged this revision of the village's warning, at this height and
+// time.
 spec fn Acknowledgment.was_given_for(
   self,
   db: State,
   caller: Caller,
   village_id: Text,
   revision: Int,
+  givers: Givers,
 ) -> Bool {
   db.revisions.row((village_id, revision))?.warning?.height == @height and any user_id: Text {
     db.acknowledgments.row((village_id, revision, user_id)) == @given
       and @is_mine == (user_id == caller.id)
+      and is_among(db, village_id, user_id, givers)
   }
 }
 
@@ -41,20 +51,24 @@ pub fn status(db: State, caller: Caller, village_id: Str) -> Status? {
     caller.may_in(db, village_id, :see_names) or are_unnamed(status.standing)
   }
 
-  // An acknowledgment is shown only while nothing is worse than its giver read.
+  // An acknowledgment is shown only while its giver volunteers there, no fresh one has been needed
+  // since, and no landmark is worse than they read.
   claim if db.is_valid() and result is some(status) {
     every given in status.standing {
       any number: Int {
-        given.was_given_for(db, caller, village_id, number)
+        given.was_given_for(db, caller, village_id, number, :present_volunteers)
+          and state.latest(db.revisions, village_id) is some(latest)
+          and latest.counts_from <= number
           and state.still_covers(db.revisions, village_id, number, status.revision)
       }
     }
   }
 
-  // And one for the latest revision always is.
+  // And a present volunteer's for the latest revision always is.
   claim every user_id: Text {
     if db.is_valid()
         and result is some(status)
+        and db.volunteers.row((village_id, user_id)) == some(:approved)
         and db.acknowledgments.row((village_id, status.revision, user_id)) is not none {
       not status.standing.is_empty() and (user_id != caller.id or not status.awaits_me)
     }
@@ -74,12 +88,13 @@ pub fn status(db: State, caller: Caller, village_id: Str) -> Status? {
     invariant every user_id: Text {
       if number > revision
           and latest.counts_from <= revision
+          and db.volunteers.row((village_id, user_id)) == some(:approved)
           and db.acknowledgments.row((village_id, revision, user_id)) is not none {
         any given in standing { given.is_mine == (user_id == caller.id) }
       }
     }
 
-    standing.append(given_for(db, caller, village_id, number))
+    standing.append(given_for(db, caller, village_id, number, :present_volunteers))
   }
 
   prove every number in latest.counts_from..=revision {
@@ -99,11 +114,16 @@ pub fn given_for(
   caller: Caller,
   village_id: Str,
   revision: Int,
+  givers: Givers,
 ) -> List<Acknowledgment> {
   claim caller.may_in(db, village_id, :see_names) or are_unnamed(result)
-  claim every given in result { given.was_given_for(db, caller, village_id, revision) }
+  claim every given in result {
+    given.was_given_for(db, caller, village_id, revision, givers)
+  }
+
   claim every user_id: Text {
     if db.revisions.row((village_id, revision))?.warning is not none
+        and is_among(db, village_id, user_id, givers)
         and db.acknowledgments.row((village_id, revision, user_id)) is not none {
       any given in result { given.is_mine == (user_id == caller.id) }
     }
@@ -111,7 +131,8 @@ pub fn given_for(
 
   warning = db.revisions.get((village_id, revision))?.warning else return []
   sees_names = caller.may_in(db, village_id, :see_names)
-  rows = db.acknowledgments.all().under((village_id, revision)).to_list()
+  saved = db.acknowledgments.all().under((village_id, revision)).to_list()
+  rows = saved.filter(row => givers is :everyone or db.is_volunteer(village_id, row.0.2))
   listed = rows.map(row => Acknowledgment {
     name: if sees_names { account.name_of(db, row.0.2) } else { none },
     height: warning.height,
@@ -121,18 +142,20 @@ pub fn given_for(
 
   prove every user_id: Text {
     if db.acknowledgments.row((village_id, revision, user_id)) is not none {
-      rows.map(row => row.0).has((village_id, revision, user_id))
+      saved.map(row => row.0).has((village_id, revision, user_id))
     }
   }
 
   prove every user_id: Text {
-    if db.acknowledgments.row((village_id, revision, user_id)) is not none {
+    if is_among(db, village_id, user_id, givers)
+        and db.acknowledgments.row((village_id, revision, user_id)) is not none {
       any given in listed { given.is_mine == (user_id == caller.id) }
     }
   }
 
   prove every row in rows {
     db.acknowledgments.row((village_id, revision, row.0.2)) == some(row.1)
+      and is_among(db, village_id, row.0.2, givers)
   }
 
   prove every i in 0..listed.size {
@@ -141,7 +164,10 @@ pub fn given_for(
       and listed[i].height == warning.height
   }
 
-  prove every given in listed { given.was_given_for(db, caller, village_id, revision) }
+  prove every given in listed {
+    given.was_given_for(db, caller, village_id, revision, givers)
+  }
+
   listed.sorted_by(it => it.given)
 }
 

@@ -1,10 +1,11 @@
 import test_tabs { css, open_tab }
-import server/scenarios { TestClient, becomes_true, wait }
+import server/scenarios { TestClient, becomes_true, checkpoint, wait }
 import ./account { joined }
+import ./history
 import ./main { play }
-import ./people { invited }
-import ./team
-import ./valley { Valley, acknowledge, add_landmark, new_valley, report, status_of }
+import ./people { id_of, invited }
+import ./team { Place }
+import ./valley { Valley, acknowledge, add_landmark, new_valley, report, staffed_valley, status_of }
 import ./landmarks
 
 // Ozi is under a warning of 8.10 m, at which its school steps are still dry. Ann volunteers there.
@@ -173,5 +174,58 @@ test "a landmark that's off the board asks for nothing until it's put back" with
     expect is_acknowledged(valley)
     ann.send(Server.landmarks.set_retired(valley.ozi, pump, false))
     expect not is_acknowledged(valley)
+  })
+}
+
+fn leave_ozi(valley: Valley, name: Str, remover: TestClient) {
+  place = Place { village_id: valley.ozi, user_id: id_of(valley.admin, name), standing: :approved }
+  remover.send(Server.team.remove(Seen.of(place)))
+}
+
+test "an acknowledgment counts only while its giver volunteers there" with scenarios, test_tabs {
+  play(() => {
+    (valley, crew) = staffed_valley()
+    (admin, ozi) = (copy valley.admin, valley.ozi)
+    valley.forecast(9)
+    acknowledge(crew.ann, ozi)
+    acknowledge(crew.cy, ozi)
+    leave_ozi(valley, "ann", remover: each(crew.ann, admin))
+    expect status_of(admin, ozi).standing.map(it => copy it.name) == [some("cy")]
+
+    admin.send(Server.people.set_disabled(id_of(admin, "cy"), true))
+    expect admin.open_tab("/gauges/{valley.gauge}").texts(css("tbody tr"))[1]
+      == "Ozi 1 likely flooded 1 previously dry Not acknowledged No volunteers"
+    visitor = open_tab("/", browser: "visitor")
+    expect visitor.texts(css(".tile .badge")) == ["Not acknowledged", "Not acknowledged"]
+    visitor.click("Ozi")
+    expect visitor.is_visible("No volunteer has acknowledged this warning yet.")
+    expect admin.send(Server.history.page(ozi, none)).entries[0].given.map(it => copy it.name)
+      == [some("ann"), some("cy")]
+
+    crew.ann.send(Server.team.offer(ozi))
+    admin.send(Server.team.approve(valley.kipini, id_of(admin, "ann")))
+    expect not is_acknowledged(valley)
+
+    wait(30s)
+    since = checkpoint()
+    admin.send(Server.team.approve(ozi, id_of(admin, "ann")))
+    wait(30s)
+    expect is_acknowledged(valley) and not status_of(crew.ann, ozi).awaits_me
+    expect since.outgoing_calls("MAIL ann@example.com").is_empty()
+  })
+}
+
+test "it doesn't count again if a fresh one was needed while they were away" with scenarios {
+  play(() => {
+    (valley, ann) = warned_valley()
+    acknowledge(ann, valley.ozi)
+    leave_ozi(valley, "ann", remover: ann)
+    valley.forecast(9)
+    wait(30s)
+    since = checkpoint()
+    valley.admin.send(Server.team.approve(valley.ozi, id_of(valley.admin, "ann")))
+    wait(30s)
+    expect not is_acknowledged(valley) and status_of(ann, valley.ozi).awaits_me
+    expect since.outgoing_calls("MAIL ann@example.com").size == 1
   })
 }

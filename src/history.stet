@@ -48,7 +48,7 @@ export query page(
       issued: revision.issued,
       asked_afresh: revision.counts_from == number,
       changes: revision.warning.map(next => changes(db, village_id, number, last, next)) else [],
-      given: acknowledgments.given_for(db, caller, village_id, number),
+      given: acknowledgments.given_for(db, caller, village_id, number, :everyone),
     }
   })
 

@@ -59,7 +59,7 @@ data Village {
   level: Int? = none,
   volunteers: Set<Person> = Set(),
   screens: Map<Person, Screen> = Map(),
-  acknowledged: Map<Person, Marks> = Map(),  // What each read, while their word stands.
+  acknowledged: Map<Person, Marks> = Map(),  // What each read, until a fresh one is needed.
   last_read: Map<Person, Marks> = Map(),     // What each last acknowledged in this flood.
   first_warnings: List<Marks> = [],          // How each flood began.
 }
@@ -109,6 +109,10 @@ fn worse_names(now: Marks, than: Marks) -> List<Text> {
 }
 
 fn is_worse(now: Marks, than: Marks) -> Bool { not worse_names(now, than).is_empty() }
+
+fn Village.word_counts(self, person: Person) -> Bool {
+  @volunteers.has(person) and @acknowledged.has(person)
+}
 
 // ## Taking a step, on the server and in the model
 
@@ -277,8 +281,8 @@ fn Village.compare(self, admin: TestClient, people: [TestClient]) {
   expect marks == @marks()
   expect shown.bulletin?.height == @level.map(level => Meters.units(level * 100))
   expect (shown.status is none) == (@level is none)
-  expect (shown.status is some(status) and not status.standing.is_empty())
-    == not @acknowledged.is_empty()
+  is_acknowledged = Person.all.any(person => @word_counts(person))
+  expect (shown.status is some(status) and not status.standing.is_empty()) == is_acknowledged
 
   // The harm would be for someone's word to stand for more than they read.
   expect @acknowledged.all((_, read) => not is_worse(marks, read))
@@ -288,7 +292,7 @@ fn Village.compare(self, admin: TestClient, people: [TestClient]) {
     worse = @last_read.get(person).map(read => worse_names(marks, read)) else []
     expect theirs.worse_since_read.sorted() == worse
     status = theirs.status else continue
-    expect status.standing.any(it => it.is_mine) == @acknowledged.has(person)
+    expect status.standing.any(it => it.is_mine) == @word_counts(person)
     expect status.awaits_me == (@volunteers.has(person) and not @acknowledged.has(person))
   }
 
@@ -299,7 +303,7 @@ fn Village.compare(self, admin: TestClient, people: [TestClient]) {
     == marks.filter(it => it.1 is :likely_flooded).map(it => copy it.0)
 
   at_desk = admin.send(Server.desk.of_gauge(@gauge)).villages.filter(it => it.id == @id)
-  expect at_desk.map(it => it.is_acknowledged) == [not @acknowledged.is_empty()]
+  expect at_desk.map(it => it.is_acknowledged) == [is_acknowledged]
 }
 
 fn Village.compare_history(self) {

@@ -93,6 +93,20 @@ pub fn Valley.survey_ozi(self) {
   }
 }
 
+// Ozi's market road was wet at 7 m and its school steps were dry at 11 m, so no forecast between
+// those changes a landmark. Kipini has none. Ann and Cy volunteer in Ozi, and Bo in Kipini.
+pub data Crew { ann: TestClient, bo: TestClient, cy: TestClient, steps: Text }
+
+pub fn staffed_valley() -> (Valley, Crew) {
+  valley = new_valley()
+  (ann, cy) = (valley.volunteer("ann", valley.ozi), valley.volunteer("cy", valley.ozi))
+  bo = valley.volunteer("bo", valley.kipini)
+  report(ann, valley.ozi, add_landmark(ann, valley.ozi, "Market road"), :wet, 7)
+  steps = add_landmark(ann, valley.ozi, "School steps")
+  report(ann, valley.ozi, steps, :dry, 11)
+  (valley, Crew { ann, bo, cy, steps })
+}
+
 pub fn status_of(reader: TestClient, village_id: Str) -> Status {
   reader.send(Server.warnings.current(village_id)).status else panic("there's no warning")
 }
