@@ -36,8 +36,23 @@ export mutation update(
   id: Text,
   change: Edit<GaugeDetails>,
 ) -> GaugeDetails {
-  details = change.over(find(db, id).details)
-  save(edit db, id, details)
+  saved = find(db, id).details
+  details = change.over(saved)
+  if db.forecast_height(id) is none {
+    save(edit db, id, details)
+    return details
+  }
+
+  if details.name != saved.name {
+    fail calls.invalid("A gauge can't be renamed until the all clear.", field: "name")
+  }
+
+  if details.river != saved.river {
+    fail calls.invalid("A river can't be renamed until the all clear.", field: "river")
+  }
+
+  // `save` could refuse a name that an earlier release allowed, and that can't be mended yet.
+  db.gauges.put(id, state.Gauge { name: saved.name, river: saved.river, top: details.top })
   details
 }
 

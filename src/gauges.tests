@@ -2,6 +2,7 @@ import test_tabs
 import server/scenarios
 import ./account { signed_in }
 import ./main { play }
+import ./valley { new_valley }
 
 test "a coordinator adds a gauge and corrects it" with scenarios, test_tabs {
   play(() => {
@@ -27,5 +28,32 @@ test "two gauges can't have the same name" with scenarios {
     _ = admin.send(Server.gauges.add(GaugeDetails { name: "Weir", river: "Tana", top: 9 }))
     again = GaugeDetails { name: " weir", river: "Athi", top: 5 }
     expect admin.send(Server.gauges.add(again)) fails e and e.field == "name"
+  })
+}
+
+test "during a warning, only the top of a gauge's scale can change" with scenarios, test_tabs {
+  play(() => {
+    valley = new_valley()
+    valley.forecast(9)
+    tab = valley.admin.open_tab("/places")
+    tab.click("Edit Garsen Bridge")
+    tab.type("Gauge name", "Garsen")
+    tab.click("Save")
+    expect tab.is_visible("A gauge can't be renamed until the all clear.")
+    tab.type("Gauge name", "Garsen Bridge")
+    tab.type("River", "Tana")
+    tab.click("Save")
+    expect tab.is_visible("A river can't be renamed until the all clear.")
+    tab.type("River", "Tana River")
+    tab.type("Top of its scale, in meters", "15")
+    tab.click("Save")
+    expect tab.is_visible("Tana River · reads up to 15.00 m")
+
+    valley.all_clear()
+    tab.click("Edit Garsen Bridge")
+    tab.type("Gauge name", "Garsen")
+    tab.type("River", "Tana")
+    tab.click("Save")
+    expect tab.is_visible("Garsen") and tab.is_visible("Tana · reads up to 15.00 m")
   })
 }

@@ -54,6 +54,12 @@ pub State is saved_state.Stored {
     kept_same_gauge = tx.keeps_rule("a village never changes its gauge", gauges_stay(before, after))
     proved require kept_same_gauge
 
+    kept_places = tx.keeps_rule(
+      "no gauge, river or village is renamed or removed during a warning",
+      warned_places_stay(before, after),
+    )
+    proved require kept_places
+
     kept_lines = tx.keeps_rule("a place's name is on one line", names_are_lines(before, after))
     proved require kept_lines
 
@@ -160,6 +166,18 @@ fn villages_are_set_up(before: State, after: State, tx: Tx) -> Bool {
 fn gauges_stay(before: State, after: State) -> Bool {
   after.villages.all_changes(before.villages, (_, was, now) => {
     was is none or now is none or was?.gauge_id == now?.gauge_id
+  })
+}
+
+fn warned_places_stay(before: State, after: State) -> Bool {
+  keeps_gauges = after.gauges.all_changes(before.gauges, (id, was, now) => {
+    saved = was else return true
+    (now?.name == saved.name and now?.river == saved.river) or before.forecast_height(id) is none
+  })
+
+  keeps_gauges and after.villages.all_changes(before.villages, (_, was, now) => {
+    saved = was else return true
+    now?.name == saved.name or before.forecast_height(saved.gauge_id) is none
   })
 }
 

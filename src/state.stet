@@ -161,6 +161,8 @@ pub fn State.evidence(self, village_id: Str, landmark_id: Str) -> Evidence {
 
 // This is none unless a forecast is in force.
 pub fn State.forecast_height(self, gauge_id: Str) -> Height? {
+  claim result == latest(@bulletins, gauge_id)?.height
+
   @bulletins.get((gauge_id, @bulletins.count_under(gauge_id)))?.height
 }
 

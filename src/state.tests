@@ -76,6 +76,21 @@ test "a village never changes its gauge" {
   expect broken_by("cora", db => db.villages.put("ozi", moved)).contains("changes its gauge")
 }
 
+test "no gauge, river or village is renamed or removed during a warning" {
+  rule = "renamed or removed during a warning"
+  gauge = each(Gauge { ..bridge(), name: "Dam" }, Gauge { ..bridge(), river: "Athi" })
+  expect broken_by("cora", db => db.gauges.put("bridge", gauge)) == ""
+  expect broken_by("cora", db => db.gauges.put("weir", gauge)).contains(rule)
+  expect broken_by("cora", db => db.gauges.put("weir", Gauge { ..bridge(), top: 15 })) == ""
+  expect broken_by("cora", db => db.villages.put("wenje", Village { name: "W", gauge_id: "weir" }))
+    .contains(rule)
+
+  expect broken_by("cora", db => {
+    db.villages.remove("wenje")
+    db.landmarks.remove(("wenje", "road"))
+  }).contains(rule)
+}
+
 test "a place's name is on one line" {
   (name, rule) = ("A\nB", "on one line")
   village = Village { name, gauge_id: "bridge" }

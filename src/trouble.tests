@@ -12,6 +12,7 @@ import ./main { play }
 import ./people { id_of }
 import ./reports
 import ./team
+import ./villages
 import ./valley { acknowledge, add_landmark, new_valley, status_of }
 
 test "acknowledgments that race a worse forecast never count for it" with scenarios {
@@ -61,6 +62,29 @@ test "a rename and an approval that race a forecast leave one name, and one mail
     wait(30s)
     mails = since.outgoing_calls("MAIL ann@example.com")
     expect mails.size == 1 and mails[0].body.contains("take care: {name}\n")
+  })
+}
+
+test "a village whose removal races a forecast is either gone or warned" with scenarios {
+  play(() => {
+    valley = new_valley()
+    _ = valley.volunteer("bo", valley.kipini)
+    posting = Server.forecasts.post(valley.gauge, Seen.of(0), Forecast { height: 9 })
+    replies = simulate(only: [], () => {
+      tasks.map_index(2, i => match i {
+        0 => valley.admin.post_call(Server.villages.remove(valley.kipini))
+        else => valley.admin.post_call(posting)
+      })
+    })
+
+    expect replies[1].status() == 200
+    entries = valley.admin.send(Server.history.page(valley.kipini, none)).entries
+    if replies[0].status() == 200 {
+      expect entries.is_empty()
+    } else {
+      expect replies[0].contains("until the all clear")
+      expect entries.map(it => it.event) == [:warned(9)]
+    }
   })
 }
 

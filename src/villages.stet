@@ -73,6 +73,10 @@ export mutation add(
 export mutation rename(_: Staff, edit db: State, id: Text, name: Edit<VillageName>) -> VillageName {
   saved = find(db, id)
   new_name = name.over(saved.name)
+  if new_name != saved.name and db.forecast_height(saved.gauge_id) is not none {
+    fail calls.invalid("A village can't be renamed until the all clear.", field: "name")
+  }
+
   check_name(db, id, new_name)
   db.villages.put(id, state.Village { ..saved, name: new_name })
   new_name
@@ -82,6 +86,10 @@ export mutation rename(_: Staff, edit db: State, id: Text, name: Edit<VillageNam
 export mutation remove(_: Staff, edit db: State, edit tx: Tx, id: Text) {
   if db.landmarks.count_under(id) > 0 {
     fail calls.invalid("This village has landmarks, so it can't be removed.")
+  }
+
+  if db.villages.get(id) is some(saved) and db.forecast_height(saved.gauge_id) is not none {
+    fail calls.invalid("A village can't be removed until the all clear.")
   }
 
   for key in db.volunteers.all().under(id).keys() { db.volunteers.remove(key) }

@@ -3,7 +3,7 @@ import server/scenarios
 import ./account { joined }
 import ./board
 import ./main { play }
-import ./valley { add_gauge, add_landmark, new_valley }
+import ./valley { add_gauge, add_landmark, new_valley, status_of }
 
 test "a visitor sees each village under its own gauge" with scenarios, test_tabs {
   play(() => {
@@ -50,6 +50,7 @@ test "a village can be removed only until it has a landmark" with scenarios, tes
     ann = valley.volunteer("ann", valley.kipini)
     _ = add_landmark(valley.admin, valley.ozi, "Road")
     valley.forecast(9)
+    valley.all_clear()
     tab = valley.admin.open_tab("/places")
     expect not tab.is_visible("Remove Ozi")
     expect valley.admin.send(Server.villages.remove(valley.ozi)) fails e and e.kind is :invalid
@@ -59,5 +60,32 @@ test "a village can be removed only until it has a landmark" with scenarios, tes
     expect ann.send(Server.board.rivers())[0].tiles.map(tile => copy tile.name) == ["Ozi"]
     expect ann.open_tab("/villages/{valley.kipini}", browser: "phone")
       .is_visible("There's no such village on this board.")
+  })
+}
+
+test "a village keeps its name and its place until the all clear" with scenarios, test_tabs {
+  play(() => {
+    valley = new_valley()
+    admin = copy valley.admin
+    wenje = admin.send(Server.villages.add(add_gauge(admin, "Bura"), "Wenge"))
+    valley.forecast(9)
+    tab = admin.open_tab("/places")
+    tab.click("Remove Kipini")
+    tab.click("Remove it")
+    expect tab.has_text(css("body"), "A village can't be removed until the all clear.")
+    tab.click("Rename Ozi")
+    tab.type("Village name", "Ozi Hill")
+    tab.click("Save")
+    expect tab.is_visible("A village can't be renamed until the all clear.")
+
+    _ = admin.send(Server.villages.rename(wenje, Edit.of("Wenge", "Wenje")))
+    added = admin.send(Server.villages.add(valley.gauge, "Mnazini"))
+    expect status_of(admin, added).standing.is_empty()
+
+    valley.all_clear()
+    tab.click("Save")
+    admin.send(Server.villages.remove(valley.kipini))
+    expect open_tab("/", browser: "visitor").texts(css(".river h3"))
+      == ["Wenje", "Mnazini", "Ozi Hill"]
   })
 }
