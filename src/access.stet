@@ -66,6 +66,12 @@ pub fn Caller.may_withdraw(self, db: State, village_id: Str, report: state.Repor
   @may(:coordinate) or (report.author_id == @id and @may_in(db, village_id, :survey))
 }
 
+// Whether they may change the name and the directions, which say what place a landmark is.
+pub fn Caller.may_redefine(self, db: State, village_id: Str, landmark_id: Str) -> Bool {
+  @may(:coordinate)
+    or (@may_in(db, village_id, :survey) and not db.has_reports(village_id, landmark_id))
+}
+
 // This is the only way to look inside a saved phone number, as main.stet claims.
 pub fn phone(caller: Caller, stored: Private<Phone>) -> Phone? {
   claim if result is not none { stored.owner == caller.id or caller.role != :member }

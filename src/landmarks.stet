@@ -127,13 +127,30 @@ export mutation update(
       fail calls.invalid("A landmark can't be renamed until the all clear.", field: "name")
     }
 
+    check_may_redefine(db, tx, village_id, id)
     check_name(db, village_id, id, details.name)
+  }
+
+  if details.directions != saved.directions {
+    if db.warning(village_id) is not none {
+      fail calls.invalid("Where to look can't be changed until the all clear.", field: "directions")
+    }
+
+    check_may_redefine(db, tx, village_id, id)
   }
 
   Details { name, kind, directions } = details
   kept = renamed(saved, name, last_revision: db.revisions.count_under(village_id))
   db.landmarks.put((village_id, id), state.Landmark { ..kept, kind, directions })
   details
+}
+
+fn check_may_redefine(db: State, tx: Tx, village_id: Str, id: Str) {
+  if not access.writer(tx).may_redefine(db, village_id, id) {
+    fail calls.forbidden(
+      "This landmark has reports, so only a coordinator can change its name or where to look. Ask one, or list the other place as a new landmark."
+    )
+  }
 }
 
 // The revisions up to `last_revision` go on using the names that they were issued with.

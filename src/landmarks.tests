@@ -3,8 +3,9 @@ import server/scenarios { anonymous, becomes_true }
 import ./account { joined }
 import ./main { play }
 import ./people { invited }
+import ./reports
 import ./team
-import ./valley { add_landmark, new_valley, rename }
+import ./valley { add_landmark, new_valley, redirect, rename, report, staffed_valley }
 
 test "a volunteer adds a landmark, corrects it, takes it off the board and puts it back"
     with scenarios, test_tabs {
@@ -85,7 +86,7 @@ test "a landmark stays on the board until the all clear" with scenarios, test_ta
   })
 }
 
-test "a landmark keeps its name until the all clear, but its directions can change"
+test "a landmark keeps its name and its directions until the all clear, but its kind can change"
     with scenarios, test_tabs {
   play(() => {
     valley = new_valley()
@@ -94,6 +95,8 @@ test "a landmark keeps its name until the all clear, but its directions can chan
     valley.forecast(9)
     expect rename(each(ann, valley.admin), valley.ozi, steps, "Clinic") fails e
       and e.field == "name"
+    expect redirect(each(ann, valley.admin), valley.ozi, steps, "The top step") fails e
+      and e.field == "directions"
 
     tab = ann.open_tab("/villages/{valley.ozi}/landmarks/{steps}")
     tab.click("Edit")
@@ -103,12 +106,60 @@ test "a landmark keeps its name until the all clear, but its directions can chan
     expect tab.is_visible("A landmark can't be renamed until the all clear.")
     tab.type("Name", "School steps")
     tab.click("Save")
-    expect tab.texts(css("main hgroup h2, main hgroup h2 + p"))
-      == ["School steps", "The bottom step"]
+    expect tab.is_visible("Where to look can't be changed until the all clear.")
+    tab.type("Where to look", "")
+    tab.type("Kind", "school")
+    tab.click("Save")
+    expect ann.send(Server.landmarks.one(valley.ozi, steps)).details
+      == Details { name: "School steps", kind: :school }
 
     valley.all_clear()
     rename(ann, valley.ozi, steps, "Clinic")
-    expect ann.send(Server.landmarks.one(valley.ozi, steps)).details.name == "Clinic"
+    redirect(ann, valley.ozi, steps, "The gate")
+    expect ann.send(Server.landmarks.one(valley.ozi, steps)).details
+      == Details { name: "Clinic", kind: :school, directions: "The gate" }
+  })
+}
+
+test "only a coordinator renames or moves a landmark that has a report" with scenarios, test_tabs {
+  play(() => {
+    (valley, crew) = staffed_valley()
+    tab = crew.ann.open_tab("/villages/{valley.ozi}/landmarks/{crew.steps}")
+    (field, saved) = each(("Name", "School steps"), ("Where to look", ""))
+    tab.click("Edit")
+    tab.type(field, "Down the bank")
+    tab.click("Save")
+    expect tab.has_text(css("dialog"), "Ask one, or list the other place as a new landmark.")
+    tab.type(field, saved)
+    tab.type("Kind", "school")
+    tab.click("Save")
+    anns = crew.ann.send(Server.landmarks.one(valley.ozi, crew.steps)).details
+    expect anns == Details { name: "School steps", kind: :school }
+
+    mended = Details { name: "Clinic steps", kind: :clinic, directions: "The bottom step" }
+    _ = valley.admin.send(Server.landmarks.update(valley.ozi, crew.steps, Edit.of(anns, mended)))
+    tab.reload()
+    expect tab.texts(css("main hgroup h2, main hgroup h2 + p, .evidence"))
+      == ["Clinic steps", "The bottom step", "Seen dry up to 11.00 m. No reports above that."]
+  })
+}
+
+test "a volunteer renames a landmark until it's reported on, and again once that's withdrawn"
+    with scenarios {
+  play(() => {
+    (valley, crew) = staffed_valley()
+    (ann, ozi) = (copy crew.ann, valley.ozi)
+    well = add_landmark(ann, ozi, "Wel")
+    rename(ann, ozi, well, "Well")
+    report(ann, ozi, well, :dry, 9)
+    expect rename(ann, ozi, well, "Pump") fails e and e.kind is :forbidden
+    id = copy ann.send(Server.reports.list(ozi, well))[0].id
+    ann.send(Server.reports.withdraw(ozi, well, id, "A slip"))
+    rename(ann, ozi, well, "Pump")
+
+    valley.forecast(9)
+    expect redirect(each(ann, valley.admin), ozi, each(well, crew.steps), "Down the bank") fails e
+      and e.message.contains("until the all clear")
   })
 }
 

@@ -16,7 +16,7 @@ import ./main { play }
 import ./people { id_of }
 import ./reports
 import ./team { Place }
-import ./valley { add_gauge, add_landmark, new_valley, rename, report, status_of }
+import ./valley { add_gauge, add_landmark, new_valley, redirect, rename, report, status_of }
 import ./villages
 import ./warnings
 
@@ -34,6 +34,8 @@ type Action =
   | all_clear
   | add_landmark(Name)
   | rename(Pick, Name)
+  | volunteer_renames(Person, Pick, Name)
+  | volunteer_redirects(Person, Pick, Name)
   | take_off_or_put_back(Pick)
   | report(landmark: Pick, is_wet: Bool, level: Level)
   | withdraw(Pick)
@@ -47,7 +49,7 @@ type Steps = List<(Site, Action)> where it.size <= 40
 // Each landmark's name and outlook, in the order of the names.
 type Marks = List<(Text, Outlook)>
 
-data Spot { id: Text, name: Text, is_off: Bool = false }
+data Spot { id: Text, name: Text, directions: Text = "", is_off: Bool = false }
 data Heard { landmark: Int, is_wet: Bool, level: Int, id: Text }
 data Screen { revision: Int, marks: Marks, is_old: Bool = false }
 
@@ -114,6 +116,15 @@ fn Village.word_counts(self, person: Person) -> Bool {
   @volunteers.has(person) and @acknowledged.has(person)
 }
 
+// `person` is none for the coordinator.
+fn Village.is_outsider(self, person: Person?) -> Bool {
+  person is some(member) and not @volunteers.has(member)
+}
+
+fn Village.is_fixed_for(self, person: Person?, landmark: Int) -> Bool {
+  @level is not none or (person is not none and @heard.any(it => it.landmark == landmark))
+}
+
 // ## Taking a step, on the server and in the model
 
 fn Model.take_step(edit self, site: Site, action: Action) {
@@ -142,7 +153,11 @@ fn Model.act(edit self, site: Int, action: Action) {
     :forecast(level) => @post(copy @villages[site].gauge, level)
     :all_clear => if @villages[site].level is not none { @post(copy @villages[site].gauge, none) }
     :add_landmark(name) => @villages[site].add(@admin, name.name)
-    :rename(pick, name) => @villages[site].rename(@admin, pick, name.name)
+    :rename(pick, name) => @villages[site].rename(@admin, none, pick, name.name)
+    :volunteer_renames(person, pick, name) =>
+      @villages[site].rename(@people[Int(person)], person, pick, name.name)
+    :volunteer_redirects(person, pick, name) =>
+      @villages[site].redirect(@people[Int(person)], person, pick, name.name)
     :take_off_or_put_back(pick) => @villages[site].take_off_or_put_back(@admin, pick)
     :report(pick, is_wet, level) => @villages[site].report(@admin, pick, is_wet, level)
     :withdraw(pick) => @villages[site].withdraw(@admin, pick)
@@ -194,12 +209,23 @@ fn Village.add(edit self, admin: TestClient, name: Str) {
   if id != "" { @landmarks.push(Spot { id, name }) }
 }
 
-fn Village.rename(edit self, admin: TestClient, pick: Pick, name: Str) {
+fn Village.rename(edit self, client: TestClient, person: Person?, pick: Pick, name: Str) {
   i = pick % @landmarks.size
-  is_refused = rename(admin, @id, @landmarks[i].id, name) fails _
+  is_refused = rename(client, @id, @landmarks[i].id, name) fails _
   is_taken = @landmarks.any(it => it.name == name)
-  expect is_refused == (@landmarks[i].name != name and (is_taken or @level is not none))
+  expect is_refused
+    == (@is_outsider(person)
+      or (@landmarks[i].name != name and (is_taken or @is_fixed_for(person, i))))
   if not is_refused { @landmarks[i].name = name }
+}
+
+fn Village.redirect(edit self, client: TestClient, person: Person, pick: Pick, directions: Str) {
+  i = pick % @landmarks.size
+  is_refused = redirect(client, @id, @landmarks[i].id, directions) fails _
+  expect is_refused
+    == (@is_outsider(person)
+      or (@landmarks[i].directions != directions and @is_fixed_for(person, i)))
+  if not is_refused { @landmarks[i].directions = directions }
 }
 
 fn Village.take_off_or_put_back(edit self, admin: TestClient, pick: Pick) {

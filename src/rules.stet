@@ -99,8 +99,17 @@ pub State is saved_state.Stored {
     )
     proved require kept_on_board
 
-    kept_names = tx.keeps_rule("no landmark is renamed during a warning", names_stay(before, after))
+    kept_names = tx.keeps_rule(
+      "no landmark is moved or renamed during a warning",
+      warned_spots_stay(before, after),
+    )
     proved require kept_names
+
+    kept_seen = tx.keeps_rule(
+      "only a coordinator moves or renames a landmark that has reports",
+      seen_spots_stay(before, after, tx),
+    )
+    proved require kept_seen
 
     kept_history =
       tx.keeps_rule("an earlier warning keeps its names", history_keeps_names(before, after))
@@ -264,10 +273,20 @@ fn landmarks_stay(before: State, after: State) -> Bool {
   })
 }
 
-// A warning marks landmarks by their ids, but people read their names.
-fn names_stay(before: State, after: State) -> Bool {
+// Warnings and reports go by a landmark's id, but people go by its name and its directions.
+fn keeps_its_spot(was: Landmark?, now: Landmark?) -> Bool {
+  was is none or (now?.name == was?.name and now?.directions == was?.directions)
+}
+
+fn warned_spots_stay(before: State, after: State) -> Bool {
   after.landmarks.all_changes(before.landmarks, (key, was, now) => {
-    was is none or now?.name == was?.name or before.warning(key.0) is none
+    keeps_its_spot(was, now) or before.warning(key.0) is none
+  })
+}
+
+fn seen_spots_stay(before: State, after: State, tx: Tx) -> Bool {
+  after.landmarks.all_changes(before.landmarks, (key, was, now) => {
+    keeps_its_spot(was, now) or is_coordinator(tx) or not before.has_reports(key.0, key.1)
   })
 }
 

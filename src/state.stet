@@ -159,6 +159,13 @@ pub fn State.evidence(self, village_id: Str, landmark_id: Str) -> Evidence {
   Evidence(sightings)
 }
 
+// Whether a landmark has a report that isn't withdrawn.
+pub fn State.has_reports(self, village_id: Str, landmark_id: Str) -> Bool {
+  claim result == any seen: Sighting { is_reported(@reports, village_id, landmark_id, seen) }
+
+  @reports.all().under((village_id, landmark_id)).values().any(report => report.withdrawal is none)
+}
+
 // This is none unless a forecast is in force.
 pub fn State.forecast_height(self, gauge_id: Str) -> Height? {
   claim result == latest(@bulletins, gauge_id)?.height

@@ -187,13 +187,23 @@ test "no landmark is taken off the board during a warning" {
     .contains("during a warning")
 }
 
-test "no landmark is renamed during a warning" {
-  (renamed, redirected) =
-    (Landmark { ..road(), name: "Path" }, Landmark { ..road(), directions: "Up" })
-  expect broken_by("cora", db => db.landmarks.put(("ozi", "road"), renamed)) == ""
-  expect broken_by("cora", db => db.landmarks.put(("wenje", "road"), redirected)) == ""
-  expect broken_by("cora", db => db.landmarks.put(("wenje", "road"), renamed))
+fn another_spot() -> Landmark {
+  each(Landmark { ..road(), name: "Path" }, Landmark { ..road(), directions: "Up" })
+}
+
+test "no landmark is moved or renamed during a warning" {
+  (moved, bridged) = (another_spot(), Landmark { ..road(), kind: :bridge })
+  expect broken_by("cora", db => db.landmarks.put(("ozi", "road"), moved)) == ""
+  expect broken_by("eve", db => db.landmarks.put(("wenje", "road"), bridged)) == ""
+  expect broken_by(each("cora", "eve"), db => db.landmarks.put(("wenje", "road"), moved))
     .contains("renamed during a warning")
+}
+
+test "only a coordinator moves or renames a landmark that has reports" {
+  (moved, bridged) = (another_spot(), Landmark { ..road(), kind: :bridge })
+  expect broken_by("ann", db => db.landmarks.put(("ozi", "road"), bridged)) == ""
+  expect broken_by(each("ann", "di"), db => db.landmarks.put(("ozi", "road"), moved))
+    .contains("that has reports")
 }
 
 test "an earlier warning keeps its names" {

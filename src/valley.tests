@@ -52,6 +52,12 @@ pub fn rename(volunteer: TestClient, village_id: Str, landmark_id: Str, name: St
   _ = volunteer.send(Server.landmarks.update(village_id, landmark_id, change))
 }
 
+pub fn redirect(volunteer: TestClient, village_id: Str, landmark_id: Str, directions: Str) {
+  saved = volunteer.send(Server.landmarks.one(village_id, landmark_id)).details
+  change = Edit.of(saved, Details { ..saved, directions })
+  _ = volunteer.send(Server.landmarks.update(village_id, landmark_id, change))
+}
+
 pub fn report(
   volunteer: TestClient,
   village_id: Str,
