@@ -21,7 +21,7 @@ fn is_acknowledged(valley: Valley) -> Bool {
   not status_of(valley.admin, valley.ozi).standing.is_empty()
 }
 
-test "a volunteer acknowledges, and is asked again only when a landmark is worse"
+test "a volunteer acknowledges, and is asked again only when the warning is worse"
     with scenarios, test_tabs {
   play(() => {
     (valley, ann) = warned_valley()
@@ -31,8 +31,8 @@ test "a volunteer acknowledges, and is asked again only when a landmark is worse
     tab.click("Acknowledge")
     expect tab.has_text(css(".given"), "You acknowledged the 8.10 m warning on Mar 1, 2027")
 
-    valley.forecast(8.2)
-    expect becomes_true(5s, () => tab.texts(css(".peak strong")) == ["8.20 m"])
+    valley.forecast(8)
+    expect becomes_true(5s, () => tab.texts(css(".peak strong")) == ["8.00 m"])
     expect not tab.is_visible("Acknowledge")
     visitor = open_tab("/", browser: "visitor")
     expect visitor.texts(css(".tile .badge")) == ["Not acknowledged", "Acknowledged at 8.10 m"]
@@ -138,15 +138,15 @@ test "each volunteer is listed in turn, and the board gives the latest height"
       wait(1m)
     }
 
-    valley.forecast(8.2)
+    valley.forecast(8)
     acknowledge(bo, valley.ozi)
     tab = valley.admin.open_tab("/")
-    expect tab.is_visible("Acknowledged at 8.20 m")
+    expect tab.is_visible("Acknowledged at 8.00 m")
     tab.click("Ozi")
     expect tab.texts(css(".given li")) == [
       "ann acknowledged the 8.10 m warning on Mar 1, 2027, 9:00 AM.",
       "cy acknowledged the 8.10 m warning on Mar 1, 2027, 9:01 AM.",
-      "bo acknowledged the 8.20 m warning on Mar 1, 2027, 9:02 AM.",
+      "bo acknowledged the 8.00 m warning on Mar 1, 2027, 9:02 AM.",
     ]
   })
 }

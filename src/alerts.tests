@@ -25,7 +25,7 @@ test "volunteers are mailed a new warning, a worse one and the all clear, and no
     expect first[0].contains("Forecast posted Mar 1, 09:00 UTC.")
     expect first[0].contains("https://app.example/villages/{valley.ozi}")
 
-    valley.forecast(8.1)
+    valley.forecast(7.9)
     expect mails_to("ann", since).size == 1
     valley.forecast(9)
     expect mails_to("ann", since)[1].contains("Likely flooded: Market road, School steps\n")
@@ -41,7 +41,7 @@ test "someone who's approved during a warning is mailed it, once" with scenarios
     valley.survey_ozi()
     ann = valley.volunteer("ann", valley.ozi)
     since = checkpoint()
-    valley.forecast(8)
+    valley.forecast(8.2)
     valley.forecast(8.1)
     if each(false, true) { acknowledge(ann, valley.ozi) }
     joined("bo").send(Server.team.offer(valley.ozi))
@@ -89,7 +89,7 @@ test "an alert that was held up gives the latest warning, to those who haven't a
   db.gauges.put("weir", state.Gauge { name: "Weir", river: "Tana", top: 12 })
   db.villages.put("ozi", state.Village { name: "Ozi", gauge_id: "weir" })
   for name in ["ann", "bo"] { db.volunteers.put(("ozi", name), :approved) }
-  heights: [Height?] = [some(8), none, some(9), some(9.5)]
+  heights: [Height?] = [some(8), none, some(10), some(9.5)]
   for height in heights { post(edit db, height) }
   db.acknowledgments.put(("ozi", 4, "bo"), Moment.epoch())
   expect compose(db, Alert { village_id: "ozi", revision: each(1, 2), user_id: "ann" }) is none

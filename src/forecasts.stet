@@ -52,6 +52,24 @@ export mutation post(
   forecast: Forecast,
 ) {
   claim if succeeds { is_posted(old db, db, gauge_id, seen.value, forecast.height) }
+  claim if succeeds {
+    state.latest(db.bulletins, gauge_id) is some(saved)
+      and saved.message == forecast.message
+      and saved.expected == forecast.expected
+  }
+
+  // The harm would be for a village's word on a lower forecast to stand for this one. After a rise,
+  // only a revision that nobody has yet seen can be acknowledged.
+  claim every id: Text {
+    if succeeds
+        and (old db).is_valid()
+        and (old db).villages.row(id)?.gauge_id == gauge_id
+        and (old db).facts().forecast_for(id) is some(lower)
+        and lower < forecast.height {
+      state.latest(db.revisions, id)?.counts_from == (old db).revisions.count_in(:under(id)) + 1
+    }
+  }
+
   claim if may_post(old db, tx, gauge_id, seen.value) and forecast.expected is none { succeeds }
 
   check_may_replace(db, tx, gauge_id, seen)

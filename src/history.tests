@@ -12,6 +12,7 @@ test "the history says what each revision changed, and who acknowledged it"
     report(ann, valley.ozi, road, :dry, 8)
     valley.forecast(7)
     acknowledge(ann, valley.ozi)
+    valley.forecast(7.6)
     valley.forecast(7.5)
     report(ann, valley.ozi, road, :wet, 7.5)
     report(ann, valley.ozi, road, :wet, 7)
@@ -24,6 +25,9 @@ test "the history says what each revision changed, and who acknowledged it"
       "Needed acknowledging",
       "Likely flooded Road, which was previously dry",
       "Forecast revised to 7.50 m",
+      "No landmark changed.",
+      "Forecast revised to 7.60 m",
+      "Needed acknowledging",
       "No landmark changed.",
       "Warning of 7.00 m",
       "Needed acknowledging",

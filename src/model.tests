@@ -2,6 +2,7 @@
 // slow, plain model. The model shares no code with the app, so that one slip can't change both.
 // Like a reader, it knows the landmarks in a warning by their names.
 import calls { Seen }
+import time
 import server/scenarios { Checkpoint, TestClient, anonymous, checkpoint, wait }
 import ../share/heights { Meters }
 import ../share/outlook { Outlook }
@@ -26,11 +27,19 @@ type Pick = Int where 0 <= it <= 11
 type Name = road | steps | well | clinic
 type Person = ann | bo
 
+table Advice  | typed: Str     | meant: Str {
+  blank       | " "            | ""
+  move        | "Move goats"   | "Move goats"
+  padded_move | " Move goats " | "Move goats"
+  leave       | "Leave now"    | "Leave now"
+}
+
 // Ozi and Kipini go by one gauge, and Wenje by another.
 type Site = ozi | kipini | wenje
 
 type Action =
   | forecast(Level)
+  | full_forecast(level: Level, advice: Advice, day: Level?)
   | all_clear
   | add_landmark(Name)
   | rename(Pick, Name)
@@ -51,6 +60,7 @@ type Marks = List<(Text, Outlook)>
 
 data Spot { id: Text, name: Text, directions: Text = "", is_off: Bool = false }
 data Heard { landmark: Int, is_wet: Bool, level: Int, id: Text }
+data Issued { level: Int, advice: Advice = :blank, day: Int? = none }
 data Screen { revision: Int, marks: Marks, is_old: Bool = false }
 
 data Village {
@@ -58,7 +68,7 @@ data Village {
   gauge: Text,
   landmarks: List<Spot> = [],
   heard: List<Heard> = [],
-  level: Int? = none,
+  issued: Issued? = none,
   volunteers: Set<Person> = Set(),
   screens: Map<Person, Screen> = Map(),
   acknowledged: Map<Person, Marks> = Map(),  // What each read, until a fresh one is needed.
@@ -84,7 +94,7 @@ fn Village.outlook(self, landmark: Int, level: Int) -> Outlook {
 }
 
 fn Village.marks(self) -> Marks {
-  level = @level else return []
+  level = @issued?.level else return []
   var marks: Marks = []
   for i, spot in @landmarks {
     if not spot.is_off { marks.push((spot.name, @outlook(i, level))) }
@@ -112,6 +122,14 @@ fn worse_names(now: Marks, than: Marks) -> List<Text> {
 
 fn is_worse(now: Marks, than: Marks) -> Bool { not worse_names(now, than).is_empty() }
 
+fn Issued.ways_worse_than(self, other: Issued) -> List<Text> {
+  var ways = List<Text>()
+  if @level > other.level { ways.push("from {other.level}.00 to {@level}.00") }
+  if @advice.meant != "" and @advice.meant != other.advice.meant { ways.push("advice") }
+  if (@day else 99) < (other.day else 99) { ways.push("time") }
+  ways
+}
+
 fn Village.word_counts(self, person: Person) -> Bool {
   @volunteers.has(person) and @acknowledged.has(person)
 }
@@ -122,7 +140,7 @@ fn Village.is_outsider(self, person: Person?) -> Bool {
 }
 
 fn Village.is_fixed_for(self, person: Person?, landmark: Int) -> Bool {
-  @level is not none or (person is not none and @heard.any(it => it.landmark == landmark))
+  @issued is not none or (person is not none and @heard.any(it => it.landmark == landmark))
 }
 
 // ## Taking a step, on the server and in the model
@@ -133,11 +151,16 @@ fn Model.take_step(edit self, site: Site, action: Action) {
   for i, was in before {
     edit village = @villages[i]
     if village.marks() != was.marks() { village.age_screens() }
-    if was.level is none and village.level is not none {
+    if was.issued is none and village.issued is not none {
       village.first_warnings.push(village.marks())
     }
 
-    if (was.level is none) != (village.level is none) or is_worse(village.marks(), was.marks()) {
+    has_worse_forecast = was.issued is some(last)
+      and village.issued is some(next)
+      and not next.ways_worse_than(last).is_empty()
+    if (was.issued is none) != (village.issued is none)
+        or is_worse(village.marks(), was.marks())
+        or has_worse_forecast {
       village.acknowledged.clear()
       for person in village.volunteers { @mails_due.push((person, village.id)) }
     }
@@ -150,8 +173,10 @@ fn Model.take_step(edit self, site: Site, action: Action) {
 
 fn Model.act(edit self, site: Int, action: Action) {
   match action {
-    :forecast(level) => @post(copy @villages[site].gauge, level)
-    :all_clear => if @villages[site].level is not none { @post(copy @villages[site].gauge, none) }
+    :forecast(level) => @post(copy @villages[site].gauge, Issued { level })
+    :full_forecast(level, advice, day) =>
+      @post(copy @villages[site].gauge, Issued { level, advice, day: day.map(it => Int(it)) })
+    :all_clear => if @villages[site].issued is not none { @post(copy @villages[site].gauge, none) }
     :add_landmark(name) => @villages[site].add(@admin, name.name)
     :rename(pick, name) => @villages[site].rename(@admin, none, pick, name.name)
     :volunteer_renames(person, pick, name) =>
@@ -171,18 +196,21 @@ fn Model.act(edit self, site: Int, action: Action) {
   }
 }
 
-fn Model.post(edit self, gauge: Str, level: Int?) {
+fn Model.post(edit self, gauge: Str, issued: Issued?) {
   seen = Seen.of(@admin.send(Server.desk.of_gauge(gauge)).bulletin?.number else 0)
-  if level is some(meters) {
-    @admin.send(Server.forecasts.post(gauge, seen, Forecast { height: Meters.units(meters * 100) }))
+  if issued is some(Issued { level, advice, day }) {
+    start = time.parse("2027-03-02T00:00:00Z") else panic("that's a time")
+    expected = day.map(days => start + 24h * days)
+    forecast = Forecast { height: Meters.units(level * 100), expected, message: advice.typed }
+    @admin.send(Server.forecasts.post(gauge, seen, forecast))
   } else {
     @admin.send(Server.forecasts.give_all_clear(gauge, seen))
   }
 
   for edit village in @villages {
     if village.gauge != gauge { continue }
-    village.level = level
-    if level is none { village.last_read.clear() }
+    village.issued = issued
+    if issued is none { village.last_read.clear() }
     village.age_screens()
   }
 }
@@ -198,7 +226,7 @@ fn Model.approve_or_remove(edit self, site: Int, person: Person) {
 
   @admin.send(Server.team.approve(village.id, place.user_id))
   village.volunteers.add(person)
-  if village.level is not none and not village.acknowledged.has(person) {
+  if village.issued is not none and not village.acknowledged.has(person) {
     @mails_due.push((person, village.id))
   }
 }
@@ -231,7 +259,7 @@ fn Village.redirect(edit self, client: TestClient, person: Person, pick: Pick, d
 fn Village.take_off_or_put_back(edit self, admin: TestClient, pick: Pick) {
   edit spot = @landmarks[pick % @landmarks.size]
   is_refused = admin.send(Server.landmarks.set_retired(@id, spot.id, not spot.is_off)) fails _
-  expect is_refused == (not spot.is_off and @level is not none)
+  expect is_refused == (not spot.is_off and @issued is not none)
   if not is_refused { spot.is_off = not spot.is_off }
 }
 
@@ -250,7 +278,7 @@ fn Village.withdraw(edit self, admin: TestClient, pick: Pick) {
 }
 
 fn Village.open_screen(edit self, person: Person, client: TestClient) {
-  if @level is none { return }
+  if @issued is none { return }
   @screens[person] = Screen { revision: status_of(client, @id).revision, marks: @marks() }
 }
 
@@ -278,7 +306,7 @@ fn Model.compare_mails(edit self, since: Checkpoint) {
     for village in @villages {
       sent = mails.filter(mail => mail.body.contains(village.id))
       expect sent.size == @mails_due.count(it => it.0 == person and it.1 == village.id)
-      expect sent.all(mail => mail.body.contains("has ended") == (village.level is none))
+      expect sent.all(mail => mail.body.contains("has ended") == (village.issued is none))
       expect sent.all(mail => village.marks().all(it => mail.body.contains(it.0)))
     }
   }
@@ -293,7 +321,7 @@ fn Model.compare_boards(self) {
 
   for person in Person.all {
     awaiting = @villages.filter(it => {
-      it.level is not none and it.volunteers.has(person) and not it.acknowledged.has(person)
+      it.issued is not none and it.volunteers.has(person) and not it.acknowledged.has(person)
     })
 
     expect @people[Int(person)].send(Server.board.awaiting_me()).map(it => copy it.id).sorted()
@@ -305,8 +333,8 @@ fn Village.compare(self, admin: TestClient, people: [TestClient]) {
   shown = anonymous().send(Server.warnings.current(@id))
   marks = by_name(shown.marked.map(it => (Text(it.landmark.details.name), it.outlook)))
   expect marks == @marks()
-  expect shown.bulletin?.height == @level.map(level => Meters.units(level * 100))
-  expect (shown.status is none) == (@level is none)
+  expect shown.bulletin?.height == @issued.map(it => Meters.units(it.level * 100))
+  expect (shown.status is none) == (@issued is none)
   is_acknowledged = Person.all.any(person => @word_counts(person))
   expect (shown.status is some(status) and not status.standing.is_empty()) == is_acknowledged
 

@@ -128,18 +128,31 @@ pub spec fn State.warnings_are_right(self) -> Bool {
 
 // ## Which acknowledgments count
 
+// Whether the forecast in `next` is higher than that in `known`, or has other advice, or has a time
+// of peak where that had none or a later one.
+spec fn Facts.has_worse_forecast(self, village_id: Text, known: Warning, next: Warning) -> Bool {
+  if next.height > known.height { return true }
+  village = @villages.row(village_id) else return false
+  was = @bulletins.row((village.gauge_id, known.bulletin)) else return false
+  now = @bulletins.row((village.gauge_id, next.bulletin)) else return false
+  (not now.message.is_blank() and unicode.trim(now.message) != unicode.trim(was.message))
+    or (now.expected is some(peak) and not (was.expected is some(earlier) and earlier <= peak))
+}
+
 // Whether this can be a village's next revision. It has the next number, and the acknowledgments
-// before it stop counting exactly when it begins a warning or has something worse.
-spec fn is_next(earlier: Revisions, key: (Text, Int), added: Revision?) -> Bool {
+// before it stop counting exactly when it begins a warning, or has a worse landmark or forecast.
+spec fn is_next(earlier: Revisions, facts: Facts, key: (Text, Int), added: Revision?) -> Bool {
   revision = added else return false
   last = latest(earlier, key.0)
   is_fresh = revision.warning is some(next)
-    and not (last?.warning is some(known) and warning.is_covered(next, known))
+    and not (last?.warning is some(known)
+      and warning.is_covered(next, known)
+      and not facts.has_worse_forecast(key.0, known, next))
   key.1 == earlier.count_in(:under(key.0)) + 1
     and revision.counts_from == (if is_fresh { key.1 } else { last?.counts_from else key.1 })
 }
 
-// Whether a revision asks afresh, or else has nothing worse than the one before it.
+// Whether a revision asks afresh, or else has no worse landmark than the one before it.
 spec fn carries_over_safely(revisions: Revisions, key: (Text, Int)) -> Bool {
   (village_id, number) = key
   revision = revisions.row(key) else return true
@@ -151,8 +164,8 @@ spec fn carries_over_safely(revisions: Revisions, key: (Text, Int)) -> Bool {
     and warning.is_covered(next, known)
 }
 
-// Whether someone who read one revision would find nothing worse in a later one, and there was no
-// all clear between them.
+// Whether someone who read one revision would find no worse landmark in a later one, and there was
+// no all clear between them.
 pub spec fn still_covers(revisions: Revisions, village_id: Text, read: Int, later: Int) -> Bool {
   opaque
   known = revisions.row((village_id, read))?.warning else return false

@@ -39,12 +39,33 @@ fn State.due_warning(self, village_id: Str) -> Warning? {
   Warning { bulletin: @bulletins.count_under(gauge_id), height, marks }
 }
 
+// The forecast that one of a village's warnings restates.
+fn State.prediction(self, village_id: Str, warning: Warning) -> Prediction {
+  village = @villages.get(village_id) else panic("a village under a warning is never removed")
+  bulletin =
+    @bulletins.get((village.gauge_id, warning.bulletin)) else panic("a bulletin is never removed")
+  Prediction { height: warning.height, expected: bulletin.expected, advice: bulletin.message }
+}
+
+// How the forecast in one of a village's warnings is worse than that in an earlier one.
+pub fn State.worsening(self, village_id: Str, known: Warning, next: Warning) -> List<Worsening> {
+  claim result.is_empty() == not @facts().has_worse_forecast(village_id, known, next)
+
+  worsening.between(@prediction(village_id, known), @prediction(village_id, next))
+}
+
+// `last` is none if the village wasn't under a warning.
+fn State.asks_afresh(self, village_id: Str, last: Warning?, next: Warning) -> Bool {
+  warning.landmarks_ask_afresh(last, next)
+    or (last is some(known) and not @worsening(village_id, known, next).is_empty())
+}
+
 data Addition { village_id: Text, number: Int, revision: Revision }
 
 // This is none if the village's warning is already the one that's due.
 fn State.next_revision(self, village_id: Str, now: Moment) -> Addition? {
   claim if result is some(added) {
-    is_next(@revisions, (added.village_id, added.number), added.revision)
+    is_next(@revisions, @facts(), (added.village_id, added.number), added.revision)
   }
 
   claim match result {
@@ -58,14 +79,14 @@ fn State.next_revision(self, village_id: Str, now: Moment) -> Addition? {
   if due == last?.warning { return none }
 
   number = @revisions.count_under(village_id) + 1
-  is_fresh = due is some(next) and warning.needs_fresh_acknowledgment(last?.warning, next)
+  is_fresh = due is some(next) and @asks_afresh(village_id, last?.warning, next)
   counts_from = if is_fresh { number } else { last?.counts_from else number }
   Addition { village_id, number, revision: Revision { warning: due, issued: now, counts_from } }
 }
 
 pub fn State.revise(edit self, village_id: Str, now: Moment) {
   claim identical(self, State { ..old self, revisions: @revisions })
-  claim only_grows(old @revisions, @revisions)
+  claim only_grows(old @revisions, @revisions, @facts())
   claim @facts().is_right(village_id, told(@revisions, village_id))
   claim every other: Text {
     other == village_id or is_same_series(old @revisions, @revisions, other)
@@ -78,7 +99,7 @@ pub fn State.revise(edit self, village_id: Str, now: Moment) {
 // Revises the warning of every village that goes by a gauge.
 pub fn State.revise_all(edit self, gauge_id: Str, now: Moment) {
   claim identical(self, State { ..old self, revisions: @revisions })
-  claim only_grows(old @revisions, @revisions)
+  claim only_grows(old @revisions, @revisions, @facts())
   claim every id: Text {
     if @villages.row(id)?.gauge_id == gauge_id {
       @facts().is_right(id, told(@revisions, id))
@@ -89,7 +110,7 @@ pub fn State.revise_all(edit self, gauge_id: Str, now: Moment) {
 
   ids = @villages.all_with_key(it => it.gauge, gauge_id).keys()
   for done, village_id in ids {
-    invariant only_grows(old @revisions, @revisions)
+    invariant only_grows(old @revisions, @revisions, @facts())
     invariant every id: Text {
       if ids[..done].has(id) {
         @facts().is_right(id, told(@revisions, id))
@@ -103,9 +124,9 @@ pub fn State.revise_all(edit self, gauge_id: Str, now: Moment) {
 }
 
 // This is what the rule about revisions needs of a change that adds several.
-spec fn only_grows(earlier: Revisions, later: Revisions) -> Bool {
+spec fn only_grows(earlier: Revisions, later: Revisions, facts: Facts) -> Bool {
   every key: (Text, Int) {
     identical(later.row(key), earlier.row(key))
-      or (earlier.row(key) is none and is_next(earlier, key, later.row(key)))
+      or (earlier.row(key) is none and is_next(earlier, facts, key, later.row(key)))
   }
 }

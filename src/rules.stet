@@ -132,7 +132,7 @@ pub State is saved_state.Stored {
   fn invariants(before: State, after: State, edit checks: saved_state.Checks) {
     is_sound = before.gauges.size() > 0 or has_sound_warnings(after)
     checks.guard_rule(
-      "every saved warning is the right one, and asks afresh if it's worse",
+      "every saved warning is the right one, and asks afresh if a landmark is worse",
       is_sound,
     )
 
@@ -236,25 +236,27 @@ fn bulletins_are_posted(before: State, after: State, tx: Tx) -> Bool {
 fn revisions_follow(before: State, after: State) -> Bool {
   after.revisions.all_changes(
     before.revisions,
-    (key, was, now) => was is none and follows(before.revisions, key, now),
+    (key, was, now) => was is none and follows(before.revisions, after, key, now),
   )
 }
 
 // Whether this can be a village's next revision. It has the next number, and the acknowledgments
 // before it stop counting exactly when it needs a fresh one.
-fn follows(earlier: Revisions, key: (Text, Int), added: Revision?) -> Bool {
-  claim result == is_next(earlier, key, added)
+fn follows(earlier: Revisions, after: State, key: (Text, Int), added: Revision?) -> Bool {
+  claim result == is_next(earlier, after.facts(), key, added)
 
   (village_id, number) = key
   revision = added else return false
   count = earlier.count_under(village_id)
   last = earlier.get((village_id, count))
-  is_fresh =
-    revision.warning is some(next) and warning.needs_fresh_acknowledgment(last?.warning, next)
+  is_fresh = revision.warning is some(next) and after.asks_afresh(village_id, last?.warning, next)
   number == count + 1
     and revision.counts_from == (if is_fresh { number } else { last?.counts_from else number })
 }
 
+// A start tests saved revisions with this, so it goes by their landmarks alone. Earlier releases
+// let an acknowledgment stand through a worse forecast, and those revisions stay as they were
+// issued.
 fn is_linked(revisions: Revisions, key: (Text, Int)) -> Bool {
   claim result == carries_over_safely(revisions, key)
 
@@ -264,7 +266,7 @@ fn is_linked(revisions: Revisions, key: (Text, Int)) -> Bool {
   if revision.counts_from >= number { return revision.counts_from == number }
   last = revisions.get((village_id, number - 1))
   last?.counts_from == revision.counts_from
-    and not warning.needs_fresh_acknowledgment(last?.warning, next)
+    and not warning.landmarks_ask_afresh(last?.warning, next)
 }
 
 fn landmarks_stay(before: State, after: State) -> Bool {

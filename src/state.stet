@@ -6,6 +6,7 @@ part revisions
 part rules
 
 import time
+import unicode
 import server/members
 import server/private_rows { Private }
 import server/saved_state { Tx }
@@ -14,6 +15,7 @@ import ../share/heights { Height }
 import ../share/lines { is_one_line }
 import ../share/outlook { Evidence, Outlook, Sighting }
 import ../share/phone_numbers { is_phone_number }
+import ../share/worsening { Prediction, Worsening }
 import ./alerts
 import ./roles { Role }
 import ./warning

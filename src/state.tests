@@ -180,6 +180,24 @@ test "a revision is only ever added, and a worse one asks afresh" {
   expect broken_by("cora", db => db.revisions.remove(("wenje", 1))).contains("only ever added")
 }
 
+test "a revision asks afresh if its forecast is worse, and not otherwise" {
+  same = bulletin_by("femi")
+  (bulletin, due_from) = each(
+    (Bulletin { ..same, height: 9.01 }, 2),
+    (Bulletin { ..same, message: "Leave now" }, 2),
+    (Bulletin { ..same, expected: Moment.epoch() }, 2),
+    (Bulletin { ..same, height: 8.99 }, 1),
+  )
+
+  counts_from = each(1, 2)
+  broken = broken_by("femi", db => {
+    db.bulletins.put(("weir", 2), bulletin)
+    add_revision(edit db, 2, counts_from)
+  })
+
+  expect if counts_from == due_from { broken == "" } else { broken.contains("asks afresh") }
+}
+
 test "no landmark is taken off the board during a warning" {
   retired = Landmark { ..road(), is_retired: true }
   expect broken_by("cora", db => db.landmarks.put(("ozi", "road"), retired)) == ""
@@ -266,4 +284,21 @@ test "a start refuses a saved warning that's out of date, or that should have as
   expect not has_sound_warnings(stale) and not has_sound_warnings(orphaned)
   orphaned.revise("wenje", Moment.epoch())
   expect has_sound_warnings(orphaned)
+}
+
+// Flo acknowledged 9 m, and an earlier release let that stand through a rise to 10.90 m.
+test "a rise that was saved without asking afresh still starts, and the next one asks" {
+  var db = sample_state()
+  db.bulletins.put(("weir", 2), Bulletin { ..bulletin_by("femi"), height: 10.9 })
+  add_revision(edit db, 2, counts_from: 1)
+  expect has_sound_warnings(db)
+
+  sighting = Sighting { height: 12, condition: :dry }
+  db.reports.put(("wenje", "road", "1"), Report { ..report_by("cora"), sighting })
+  db.revise("wenje", Moment.epoch())
+  expect db.revisions.get(("wenje", 3))?.counts_from == 1
+
+  db.bulletins.put(("weir", 3), Bulletin { ..bulletin_by("femi"), height: 10.95 })
+  db.revise("wenje", Moment.epoch())
+  expect db.revisions.get(("wenje", 4))?.counts_from == 4 and has_sound_warnings(db)
 }

@@ -70,8 +70,9 @@ pub fn report(
   volunteer.send(Server.reports.add(village_id, Round { height, day, observations: [seen] }))
 }
 
-pub fn Valley.forecast(self, height: Height) {
-  @admin.send(Server.forecasts.post(@gauge, @last_bulletin(), Forecast { height }))
+pub fn Valley.forecast(self, height: Height, advice: Str = "", expected: Moment? = none) {
+  forecast = Forecast { height, expected, message: advice }
+  @admin.send(Server.forecasts.post(@gauge, @last_bulletin(), forecast))
 }
 
 pub fn Valley.all_clear(self) {

@@ -1,4 +1,5 @@
-// A forecast as it's restated for one village, and when a new one has to be acknowledged afresh.
+// A forecast as it's restated for one village, and when its landmarks call for a fresh
+// acknowledgment. share/worsening.stet has the other reasons to ask again.
 import ../share/heights { Height }
 import ../share/outlook { Outlook }
 
@@ -11,7 +12,7 @@ pub fn Warning.mark(self, landmark_id: Str) -> Outlook {
 }
 
 // `last` is none if the village wasn't under a warning.
-pub fn needs_fresh_acknowledgment(last: Warning?, next: Warning) -> Bool {
+pub fn landmarks_ask_afresh(last: Warning?, next: Warning) -> Bool {
   claim result == (last is none or (last is some(known) and not is_covered(next, known)))
 
   earlier = last else return true
@@ -20,7 +21,7 @@ pub fn needs_fresh_acknowledgment(last: Warning?, next: Warning) -> Bool {
 
 // ## What's proved
 
-// Someone who has read `known` would find nothing worse in `next`.
+// Someone who has read `known` would find no worse landmark in `next`.
 pub spec fn is_covered(next: Warning, known: Warning) -> Bool {
   every id, outlook in next.marks {
     outlook == :previously_dry or (known.marks.get(id) is some(told) and Int(told) >= Int(outlook))
@@ -30,13 +31,13 @@ pub spec fn is_covered(next: Warning, known: Warning) -> Bool {
 pub proof fn an_added_landmark_asks_again(last: Warning, next: Warning, id: Text) {
   spec is_affected = next.marks.has(id) and next.marks.get(id) != some(:previously_dry)
   spec was_affected = last.marks.has(id) and last.marks.get(id) != some(:previously_dry)
-  claim if is_affected and not was_affected { needs_fresh_acknowledgment(last, next) }
+  claim if is_affected and not was_affected { landmarks_ask_afresh(last, next) }
 }
 
 // Each revision is compared only with the one before. The harm would be for a run of them to leave
 // an acknowledgment standing for something worse than its giver read.
 pub proof fn danger_never_creeps_in(read: Warning, last: Warning, next: Warning) {
-  claim if is_covered(last, read) and not needs_fresh_acknowledgment(last, next) {
+  claim if is_covered(last, read) and not landmarks_ask_afresh(last, next) {
     is_covered(next, read)
   }
 }

@@ -6,7 +6,7 @@ fn warning_for(road: Outlook?, height: Height = 9) -> Warning {
 }
 
 fn asks_again(last: Outlook?, next: Outlook?) -> Bool {
-  needs_fresh_acknowledgment(warning_for(last), warning_for(next))
+  landmarks_ask_afresh(warning_for(last), warning_for(next))
 }
 
 test "a landmark that becomes affected, or worse, asks again" {
@@ -14,12 +14,12 @@ test "a landmark that becomes affected, or worse, asks again" {
   expect asks_again(:unknown, :possibly_flooded) and asks_again(:possibly_flooded, :likely_flooded)
 }
 
-test "a milder revision doesn't, and nor does a higher one that changes no landmark" {
+test "a landmark that's no worse doesn't, whatever the height" {
   expect not asks_again(:likely_flooded, each(:likely_flooded, :possibly_flooded, :previously_dry))
   expect not asks_again(none, :previously_dry)
-  expect not needs_fresh_acknowledgment(warning_for(:unknown), warning_for(:unknown, height: 10))
+  expect not landmarks_ask_afresh(warning_for(:unknown), warning_for(:unknown, height: 10))
 }
 
 test "the first warning of a flood asks, even if it affects nothing" {
-  expect needs_fresh_acknowledgment(none, Warning { bulletin: 1, height: 2, marks: Map() })
+  expect landmarks_ask_afresh(none, Warning { bulletin: 1, height: 2, marks: Map() })
 }

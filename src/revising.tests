@@ -1,0 +1,84 @@
+// Revised forecasts that change no landmark.
+import calls { Seen }
+import time
+import server/scenarios { Checkpoint, checkpoint, wait }
+import ./acknowledgments
+import ./main { play }
+import ./valley { Valley, acknowledge, staffed_valley, status_of }
+
+fn is_acknowledged(valley: Valley, village_id: Str) -> Bool {
+  not status_of(valley.admin, village_id).standing.is_empty()
+}
+
+// Lets the mail that's waiting go first.
+fn from_now() -> Checkpoint {
+  wait(30s)
+  checkpoint()
+}
+
+fn mails_to(name: Str, since: Checkpoint) -> List<Text> {
+  wait(30s)
+  since.outgoing_calls("MAIL {name}@example.com").map(call => Text(call.body))
+}
+
+fn tomorrow_at(clock: Str) -> Moment {
+  time.parse("2027-03-02T{clock}:00Z") else panic("that's a time")
+}
+
+test "a rise asks every village again, even one with no landmarks" with scenarios {
+  play(() => {
+    (valley, crew) = staffed_valley()
+    valley.forecast(7.5)
+    acknowledge(crew.ann, valley.ozi)
+    acknowledge(crew.bo, valley.kipini)
+    (old_screen, since) = (Seen.of(status_of(crew.ann, valley.ozi).revision), from_now())
+    valley.forecast(10.9)
+    expect crew.ann.send(Server.acknowledgments.give(valley.ozi, old_screen)) fails e
+      and e.code == "changed_elsewhere"
+    expect not is_acknowledged(valley, valley.ozi) and not is_acknowledged(valley, valley.kipini)
+    for name in ["ann", "bo", "cy"] {
+      expect mails_to(name, since).map(body => body.contains("reach 10.90 m")) == [true]
+    }
+  })
+}
+
+test "new advice or the least rise asks again, and a fall or dropped advice doesn't"
+    with scenarios {
+  play(() => {
+    (valley, crew) = staffed_valley()
+    valley.forecast(9, advice: "Move livestock")
+    acknowledge(crew.ann, valley.ozi)
+    since = from_now()
+    for advice in ["Move livestock", " Move livestock ", ""] {
+      valley.forecast(8, advice)
+      expect is_acknowledged(valley, valley.ozi)
+    }
+
+    expect ["ann", "bo", "cy"].all(name => mails_to(name, since).is_empty())
+    valley.forecast(8.01)
+    expect not is_acknowledged(valley, valley.ozi)
+    acknowledge(crew.ann, valley.ozi)
+    valley.forecast(7.5, advice: "Leave now")
+    expect not is_acknowledged(valley, valley.ozi)
+  })
+}
+
+test "an earlier or a first time asks again, and a later or a dropped one doesn't" with scenarios {
+  play(() => {
+    (valley, crew) = staffed_valley()
+    valley.forecast(9, expected: tomorrow_at("18:00"))
+    acknowledge(crew.bo, valley.kipini)
+    since = from_now()
+    valley.forecast(9, expected: tomorrow_at("20:00"))
+    expect is_acknowledged(valley, valley.kipini)
+    valley.forecast(9, expected: tomorrow_at("06:00"))
+    expect not is_acknowledged(valley, valley.kipini)
+    expect mails_to("bo", since).map(body => body.contains("Mar 2, 06:00 UTC")) == [true]
+
+    acknowledge(crew.bo, valley.kipini)
+    valley.forecast(9)
+    expect is_acknowledged(valley, valley.kipini)
+    valley.forecast(9, expected: tomorrow_at("06:00"))
+    expect not is_acknowledged(valley, valley.kipini)
+  })
+}
