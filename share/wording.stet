@@ -1,6 +1,7 @@
-// The words for outlooks and evidence, which are the same wherever they're shown.
+// The words for outlooks, evidence and revisions, which are the same wherever they're shown.
 import ./heights { meters }
 import ./outlook { Evidence, Outlook }
+import ./worsening { Worsening }
 
 pub fn worst_first() -> List<Outlook> { Outlook.all.reversed() }
 
@@ -19,6 +20,16 @@ pub table meaning(outlook: Outlook) -> Str {
 }
 
 pub fn update(time: Str) -> Text { "Landmarks updated {time}." }
+
+// This is a clause, so that several can be listed in one sentence.
+pub fn what_changed(way: Worsening) -> Text {
+  match way {
+    :rise(from, to) => "the forecast has risen from {meters(from)} to {meters(to)}"
+    :new_advice => "the advice is new"
+    :first_time => "the peak now has a time"
+    :earlier_time => "the peak is expected earlier"
+  }
+}
 
 // Says what the reports show about the height at which a landmark floods.
 pub fn summary(evidence: Evidence) -> Text {

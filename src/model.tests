@@ -61,7 +61,7 @@ type Marks = List<(Text, Outlook)>
 data Spot { id: Text, name: Text, directions: Text = "", is_off: Bool = false }
 data Heard { landmark: Int, is_wet: Bool, level: Int, id: Text }
 data Issued { level: Int, advice: Advice = :blank, day: Int? = none }
-data Screen { revision: Int, marks: Marks, is_old: Bool = false }
+data Screen { revision: Int, marks: Marks, issued: Issued, is_old: Bool = false }
 
 data Village {
   id: Text,
@@ -72,7 +72,7 @@ data Village {
   volunteers: Set<Person> = Set(),
   screens: Map<Person, Screen> = Map(),
   acknowledged: Map<Person, Marks> = Map(),  // What each read, until a fresh one is needed.
-  last_read: Map<Person, Marks> = Map(),     // What each last acknowledged in this flood.
+  last_read: Map<Person, Screen> = Map(),    // What each last acknowledged in this flood.
   first_warnings: List<Marks> = [],          // How each flood began.
 }
 
@@ -278,8 +278,8 @@ fn Village.withdraw(edit self, admin: TestClient, pick: Pick) {
 }
 
 fn Village.open_screen(edit self, person: Person, client: TestClient) {
-  if @issued is none { return }
-  @screens[person] = Screen { revision: status_of(client, @id).revision, marks: @marks() }
+  issued = @issued else return
+  @screens[person] = Screen { revision: status_of(client, @id).revision, marks: @marks(), issued }
 }
 
 fn Village.age_screens(edit self) {
@@ -294,7 +294,7 @@ fn Village.acknowledge(edit self, person: Person, client: TestClient) {
   expect is_refused == (screen.is_old or not @volunteers.has(person))
   if is_refused { return }
   @acknowledged[person] = screen.marks
-  @last_read[person] = screen.marks
+  @last_read[person] = screen
 }
 
 // ## Comparing
@@ -343,8 +343,21 @@ fn Village.compare(self, admin: TestClient, people: [TestClient]) {
 
   for person in Person.all {
     theirs = people[Int(person)].send(Server.warnings.current(@id))
-    worse = @last_read.get(person).map(read => worse_names(marks, read)) else []
+    worse = @last_read.get(person).map(read => worse_names(marks, read.marks)) else []
     expect theirs.worse_since_read.sorted() == worse
+    ways = theirs.worsening.map(way => match way {
+      :rise(from, to) => "from {from} to {to}"
+      :new_advice => "advice"
+      :first_time | :earlier_time => "time"
+    })
+
+    expect ways == match (@last_read.get(person), @issued) {
+      (some(read), some(issued)) => issued.ways_worse_than(read.issued)
+      else => []
+    }
+
+    // Nor may it stand for a higher river than they read, for sooner water or for other advice.
+    expect ways.is_empty() or not @word_counts(person)
     status = theirs.status else continue
     expect status.standing.any(it => it.is_mine) == @word_counts(person)
     expect status.awaits_me == (@volunteers.has(person) and not @acknowledged.has(person))

@@ -1,7 +1,8 @@
 // Revised forecasts that change no landmark.
 import calls { Seen }
+import test_tabs { css }
 import time
-import server/scenarios { Checkpoint, checkpoint, wait }
+import server/scenarios { Checkpoint, TestClient, checkpoint, wait }
 import ./acknowledgments
 import ./main { play }
 import ./valley { Valley, acknowledge, staffed_valley, status_of }
@@ -80,5 +81,45 @@ test "an earlier or a first time asks again, and a later or a dropped one doesn'
     expect is_acknowledged(valley, valley.kipini)
     valley.forecast(9, expected: tomorrow_at("06:00"))
     expect not is_acknowledged(valley, valley.kipini)
+  })
+}
+
+fn prompt_of(volunteer: TestClient, village_id: Str) -> List<Text> {
+  volunteer.open_tab("/villages/{village_id}").texts(css(".prompt p"))
+}
+
+test "a prompt says how the forecast is worse than the one that its reader acknowledged"
+    with scenarios, test_tabs {
+  play(() => {
+    (valley, crew) = staffed_valley()
+    (ann, ozi) = (copy crew.ann, valley.ozi)
+    valley.forecast(7.5)
+    acknowledge(ann, ozi)
+    valley.forecast(9)
+    valley.forecast(10.9)
+    expect prompt_of(ann, ozi)
+      == ["Since you last acknowledged it, the forecast has risen from 7.50 m to 10.90 m."]
+    plain = "That tells the forecasters that you'll pass it on in the village."
+    expect prompt_of(crew.cy, ozi) == [plain]
+
+    acknowledge(ann, ozi)
+    valley.forecast(7.5, advice: "Leave now")
+    expect prompt_of(ann, ozi) == ["Since you last acknowledged it, the advice is new."]
+
+    acknowledge(ann, ozi)
+    valley.forecast(7.5, advice: "Leave now", expected: tomorrow_at("18:00"))
+    expect prompt_of(ann, ozi) == ["Since you last acknowledged it, the peak now has a time."]
+
+    acknowledge(ann, ozi)
+    valley.forecast(11.5, advice: "Go uphill", expected: tomorrow_at("06:00"))
+    expect prompt_of(ann, ozi) == [
+      "Since you last acknowledged it, the forecast has risen from 7.50 m to 11.50 m, the advice is new, and the peak is expected earlier.",
+      "Worse since you last acknowledged it: School steps.",
+    ]
+
+    acknowledge(ann, ozi)
+    valley.forecast(8)
+    valley.forecast(8.01)
+    expect prompt_of(ann, ozi) == [plain]
   })
 }

@@ -1,6 +1,7 @@
 // A village's warning, as anyone may read it.
 import server/backend { User }
 import ../share/outlook { Outlook }
+import ../share/worsening { Worsening }
 import ./access
 import ./acknowledgments
 import ./acknowledgments { Status }
@@ -20,6 +21,7 @@ pub data VillageWarning {
   updated: Moment?,
   status: Status?,
   worse_since_read: List<Text>,  // The landmarks that are worse than the caller last acknowledged.
+  worsening: List<Worsening>,    // And how the forecast is worse than that one.
 }
 
 export query current(user: User?, db: State, village_id: Text) -> VillageWarning by anyone {
@@ -39,12 +41,19 @@ export query current(user: User?, db: State, village_id: Text) -> VillageWarning
   worse_since_read = marked
     .filter(it => last_read is some(known) and it.outlook.is_worse_than(known.mark(it.landmark.id)))
     .map(it => Text(it.landmark.details.name))
+  worsening = if last_read is some(known) and db.warning(village_id) is some(latest) {
+    db.worsening(village_id, known, latest)
+  } else {
+    []
+  }
+
   VillageWarning {
     bulletin,
     marked,
     updated: last_update(db, village_id, bulletin),
     status: acknowledgments.status(db, caller, village_id),
     worse_since_read,
+    worsening,
   }
 }
 

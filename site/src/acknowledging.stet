@@ -3,6 +3,8 @@ import calls
 import icons { Icon }
 import locale
 import ../../share/heights { meters }
+import ../../share/wording
+import ../../share/worsening { Worsening }
 import ../../src/acknowledgments { Acknowledgment, Status }
 
 pub view StatusBadge(status: Status) {
@@ -15,18 +17,29 @@ pub view StatusBadge(status: Status) {
 
 // This view exists only while an acknowledgment is due. If a revision arrives in that time, the
 // next press is stopped, since the person may not have noticed it.
-pub view AcknowledgePrompt(village_id: Text, revision: Int, worse_since_read: List<Text>) {
+pub view AcknowledgePrompt(
+  village_id: Text,
+  revision: Int,
+  worse_since_read: List<Text>,
+  worsening: List<Worsening>,
+) {
   live decision = calls.deciding_on(revision)
 
   <div class="prompt">
     <Icon name={icons.bell_ring}/>
     <div>
-      if worse_since_read.is_empty() {
+      if worse_since_read.is_empty() and worsening.is_empty() {
         <strong>"Please read this warning, and acknowledge it."</strong>
         <p>"That tells the forecasters that you'll pass it on in the village."</p>
       } else {
         <strong>"This warning has been revised, and needs a fresh acknowledgment."</strong>
-        <p>"Worse since you last acknowledged it: {locale.list(worse_since_read)}."</p>
+        if not worsening.is_empty() {
+          changes = locale.list(worsening.map(wording.what_changed))
+          <p>"Since you last acknowledged it, {changes}."</p>
+        }
+        if not worse_since_read.is_empty() {
+          <p>"Worse since you last acknowledged it: {locale.list(worse_since_read)}."</p>
+        }
       }
     </div>
     <button

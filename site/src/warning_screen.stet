@@ -26,6 +26,7 @@ view WarningScreen(id: Text) at "/villages/{id}" in Shell {
         village_id={id}
         revision={status.revision}
         worse_since_read={@warning.worse_since_read}
+        worsening={@warning.worsening}
       />
     }
     if not status.standing.is_empty() {
