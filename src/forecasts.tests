@@ -30,7 +30,9 @@ test "a forecaster posts, revises and ends a forecast, and a visitor follows"
 
     tab.type("Peak height, in meters", "10.2")
     tab.click("Post")
-    expect tab.is_visible("That's 1.20 m higher than the last forecast.")
+    expect tab.is_visible(
+      "That's 1.20 m higher than the last forecast. Every village will be asked to acknowledge again, as the forecast has risen from 9.00 m to 10.20 m."
+    )
     tab.click("Cancel")
     tab.type("Peak height, in meters", "8.75")
     tab.click("Post")

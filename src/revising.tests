@@ -1,11 +1,13 @@
 // Revised forecasts that change no landmark.
 import calls { Seen }
-import test_tabs { css }
+import test_tabs { css, open_blank_tab }
 import time
 import server/scenarios { Checkpoint, TestClient, checkpoint, wait }
+import ./account { sign_in_by_form }
 import ./acknowledgments
 import ./main { play }
 import ./valley { Valley, acknowledge, staffed_valley, status_of }
+import ./warnings
 
 fn is_acknowledged(valley: Valley, village_id: Str) -> Bool {
   not status_of(valley.admin, village_id).standing.is_empty()
@@ -121,5 +123,82 @@ test "a prompt says how the forecast is worse than the one that its reader ackno
     valley.forecast(8)
     valley.forecast(8.01)
     expect prompt_of(ann, ozi) == [plain]
+  })
+}
+
+const advice_field = "Advice for the villages (optional)"
+const time_field = "When it's expected (optional)"
+
+test "a revision starts with the advice and the time in force, so it asks nobody needlessly"
+    with scenarios, test_tabs {
+  play(() => {
+    (valley, crew) = staffed_valley()
+    tab = open_blank_tab("desk")
+    tab.set_time_zone("Africa/Nairobi")
+    tab.visit("/gauges/{valley.gauge}")
+    sign_in_by_form(tab, "admin", "a-password")
+    tab.type("Peak height, in meters", "9")
+    tab.type(time_field, "2027-03-02T21:00")
+    tab.type(advice_field, "Move livestock")
+    tab.click("Post")
+    expect tab.is_visible("This begins a new warning.")
+    tab.click("Post it")
+    acknowledge(crew.ann, valley.ozi)
+    if each(false, true) { tab.reload() }
+    expect tab.value(advice_field) == "Move livestock"
+    expect tab.value(time_field) == "2027-03-02T21:00"
+
+    tab.type("Peak height, in meters", "8")
+    tab.click("Post")
+    expect tab.is_visible("That's 1.00 m lower than the last forecast.")
+    tab.click("Post it")
+    posted = crew.ann.send(Server.warnings.current(valley.ozi)).bulletin else panic("it was posted")
+    expect posted.height == 8 and posted.message == "Move livestock"
+    expect posted.expected == tomorrow_at("18:00") and is_acknowledged(valley, valley.ozi)
+
+    tab.type("Peak height, in meters", "8")
+    for field in [time_field, advice_field] { tab.type(field, "") }
+    tab.click("Post")
+    expect tab.is_visible("That's the same height as the last forecast.")
+    tab.click("Post it")
+    expect tab.value(advice_field) == "" and tab.value(time_field) == ""
+    expect is_acknowledged(valley, valley.ozi)
+  })
+}
+
+test "the form follows another forecaster, and drops a time that has passed"
+    with scenarios, test_tabs {
+  play(() => {
+    (valley, _) = staffed_valley()
+    tab = valley.admin.open_tab("/gauges/{valley.gauge}")
+    valley.forecast(9, advice: "Move livestock", expected: time.parse("2027-03-01T10:00:00Z"))
+    wait(5s)
+    expect tab.value(advice_field) == "Move livestock"
+    expect tab.value(time_field) == "2027-03-01T10:00"
+    wait(61m)
+    if each(false, true) { tab.reload() }
+    expect tab.value(advice_field) == "Move livestock" and tab.value(time_field) == ""
+    valley.all_clear()
+    wait(5s)
+    expect tab.value(advice_field) == ""
+  })
+}
+
+test "the forecaster is told when new advice or a time will ask again" with scenarios, test_tabs {
+  play(() => {
+    (valley, _) = staffed_valley()
+    valley.forecast(9)
+    tab = valley.admin.open_tab("/gauges/{valley.gauge}")
+    for (field, typed, reason) in [
+      (advice_field, "Leave now", "the advice is new"),
+      (time_field, "2027-03-02T18:00", "the peak now has a time"),
+      (time_field, "2027-03-02T06:00", "the peak is expected earlier"),
+    ] {
+      tab.type("Peak height, in meters", "9")
+      tab.type(field, typed)
+      tab.click("Post")
+      expect tab.has_text(css("dialog"), "will be asked to acknowledge again, as {reason}.")
+      tab.click("Post it")
+    }
   })
 }

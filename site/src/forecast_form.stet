@@ -1,10 +1,13 @@
 // The form that posts a forecast or revises one, and the button for the all clear.
 import calls
+import locale
 import widgets/dialog
 import widgets/toasts
 import ../../share/heights { Height, Meters, meters }
+import ../../share/wording
+import ../../share/worsening { Prediction }
 import ../../src/desk { Desk }
-import ../../src/forecasts { Forecast }
+import ../../src/forecasts { Bulletin, Forecast }
 import ./layout { Field }
 
 // `typed` follows the field for the height, so that the screen can preview it.
@@ -12,10 +15,26 @@ pub view ForecastForm(at_gauge: Desk, edit typed: Height?) {
   live gauge = at_gauge.gauge
   live in_force = at_gauge.bulletin?.height
   live decision = calls.deciding_on(at_gauge.bulletin?.number else 0)
+  var now = Clock.now()
+  live peak_ahead = if at_gauge.bulletin?.expected is some(peak) and @now < peak {
+    some(peak)
+  } else {
+    none
+  }
+
+  // A desk may be left open past the peak, whose time would then be refused.
+  task keep_time {
+    loop {
+      await sleep(10s)
+      @now = Clock.now()
+    }
+  }
 
   fn confirm_and_post(forecast: Forecast) -> Bool {
     question = "Warn every village of {meters(forecast.height)}?"
-    detail = comparison(forecast.height, @in_force, @gauge.details.top)
+    change = comparison(forecast.height, @in_force, @gauge.details.top)
+    detail =
+      asking_again(at_gauge.bulletin, forecast).map(asking => "{change} {asking}") else change
     if not await dialog.confirm(question, detail, accept: "Post it") { return false }
     await Server.forecasts.post(@gauge.id, @decision.seen, forecast)
     toasts.show("The forecast has been posted.", kind: :success)
@@ -57,13 +76,23 @@ pub view ForecastForm(at_gauge: Desk, edit typed: Height?) {
         autocomplete="off"
         required
       />
-      <Field label="When it's expected (optional)" name="expected" type="datetime-local"/>
-      <Field label="Advice for the villages (optional)" name="message" autocomplete="off"/>
+      <Field
+        label="When it's expected (optional)"
+        name="expected"
+        type="datetime-local"
+        value={@peak_ahead}
+      />
+      <Field
+        label="Advice for the villages (optional)"
+        name="message"
+        value={at_gauge.bulletin?.message else ""}
+        autocomplete="off"
+      />
     </div>
     <footer>
       if @in_force is not none {
         <small class="muted">
-          "A revision replaces the whole forecast, so repeat any time or advice that still holds."
+          "A revision replaces the whole forecast, so clear any time or advice that no longer holds."
         </small>
       }
       <button class="primary">"Post"</button>
@@ -75,6 +104,18 @@ pub view ForecastForm(at_gauge: Desk, edit typed: Height?) {
 }
 
 fn read_height(text: Str) -> Height? { Height.of(try Meters.read(text.trim())) }
+
+// This is none unless the forecast is a revision that asks every village again.
+fn asking_again(bulletin: Bulletin?, forecast: Forecast) -> Text? {
+  last = try bulletin
+  ways = worsening.between(
+    Prediction { height: try last.height, expected: last.expected, advice: last.message },
+    Prediction { height: forecast.height, expected: forecast.expected, advice: forecast.message },
+  )
+
+  if ways.is_empty() { return none }
+  "Every village will be asked to acknowledge again, as {locale.list(ways.map(wording.what_changed))}."
+}
 
 // Says what would make a forecaster look again at a height that they've mistyped.
 fn comparison(height: Height, in_force: Height?, top: Height) -> Text {
