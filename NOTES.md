@@ -44,6 +44,7 @@
 - A village shows up to 100 landmarks, each with its own name. One that's taken off the board keeps its name and its reports, and can be put back.
 - A report is refused if its reading is above the top of the gauge's scale, or if its day hasn't begun anywhere yet. An old report counts as much as a new one.
 - A round of reports that hasn't been saved is kept on the volunteer's device, for their account alone, until they save or cancel it. It stays through a sign-out, and is erased after six months.
+- A round is refused if a landmark's name or directions have changed since it was marked, until that mark is cleared or made again. A mark that was made before this rule can't be checked.
 - A forecast stands until it's revised or the all clear is given, even after the time of its peak. That time is optional, and has to be within the next 30 days.
 - A forecast may be above the top of the gauge's scale. A forecast or an all clear is refused if another has been posted since its author looked.
 - The form for a revision starts with the advice in force, and with its time if that's still ahead. Before posting, the forecaster is told if its height, advice or time will ask every village again.

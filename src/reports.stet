@@ -14,8 +14,18 @@ import ./villages
 
 pub data Observation { key landmark_id: Text, condition: Condition }
 
+// A landmark as it was when it was marked. This isn't in Observation, since a round that an earlier
+// release kept on someone's device would lose its marks if that had another field.
+pub data Spot { key landmark_id: Text, name: Text, directions: Text }
+
 // One walk around the village, or one memory of it, at a single gauge reading.
-pub data Round { height: Height, day: time.Date, observations: List<Observation>, note: Note = "" }
+pub data Round {
+  height: Height,
+  day: time.Date,
+  observations: List<Observation>,
+  spots: List<Spot> = [],
+  note: Note = "",
+}
 
 pub type Reason = state.Reason
 
@@ -86,6 +96,7 @@ export mutation add(edit db: State, edit tx: Tx, village_id: Text, round: Round)
     fail calls.invalid("Mark at least one landmark as wet or dry.")
   }
 
+  check_spots(db, village_id, round.spots)
   var reported = Set<Text>()
   for done, observation in round.observations {
     invariant every seen in round.observations[..done] {
@@ -162,6 +173,18 @@ export mutation withdraw(
   withdrawal = state.Withdrawal { user_id: tx.user_id, reason }
   db.reports.put((village_id, landmark_id, id), state.Report { ..saved, withdrawal })
   db.revise(village_id, tx.now)
+}
+
+// A volunteer may rename or move a landmark that has no reports, while someone's round is unsaved.
+fn check_spots(db: State, village_id: Str, spots: [Spot]) {
+  for seen in spots {
+    landmark = landmarks.find(db, village_id, seen.landmark_id)
+    if seen.name != landmark.name or seen.directions != landmark.directions {
+      fail calls.invalid(
+        "A landmark's name or directions have changed since you marked {seen.name}. Clear that mark, and mark {landmark.name} again only if it's the place that you saw."
+      )
+    }
+  }
 }
 
 // The server doesn't know a volunteer's time zone, and no zone is further ahead of UTC than this.

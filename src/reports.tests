@@ -3,7 +3,7 @@ import server/scenarios { becomes_true, wait }
 import ./account { sign_in_by_form }
 import ./main { play }
 import ./people { invited }
-import ./valley { add_landmark, new_valley, report }
+import ./valley { add_landmark, new_valley, redirect, rename, report }
 import ./team
 
 test "each round of reports narrows what's known" with scenarios, test_tabs {
@@ -171,8 +171,8 @@ test "a round's marks are still there after a reload" with scenarios, test_tabs 
 type Interruption = reload | link_and_back | link_and_link | closed_tab | session_ends
 
 // Each mark is for one of three landmarks, and pressing the same one again clears it.
-type Spot = road | school | well
-type Presses = List<(Spot, Condition)> where it.size <= 4
+type Site = road | school | well
+type Presses = List<(Site, Condition)> where it.size <= 4
 
 test "whatever interrupts a round, it's saved as it was entered" (
   presses: Presses,
@@ -182,9 +182,9 @@ test "whatever interrupts a round, it's saved as it was entered" (
   play(() => {
     valley = new_valley()
     (ann, address) = (valley.volunteer("ann", valley.ozi), "/villages/{valley.ozi}/report")
-    ids = Spot.all.map(spot => add_landmark(ann, valley.ozi, spot.name))
+    ids = Site.all.map(spot => add_landmark(ann, valley.ozi, spot.name))
     _ = add_landmark(ann, valley.ozi, "Ferry")
-    var tab = ann.open_tab(address), marks = Map<Spot, Condition>()
+    var tab = ann.open_tab(address), marks = Map<Site, Condition>()
     tab.type("Gauge reading, in meters", "8.4")
     tab.type("Day", "2018-04-22")
     tab.type("Note", "At dawn")
@@ -223,7 +223,7 @@ test "whatever interrupts a round, it's saved as it was entered" (
 
     wait(3s)
     tab.click("Save the reports")
-    for spot in Spot.all {
+    for spot in Site.all {
       saved = valley.admin.send(Server.reports.list(valley.ozi, ids[Int(spot)]))
       expect saved.map(it => "{it.condition.name} {it.height} {it.day} {it.note}").join("; ")
         == (marks.get(spot).map(mark => "{mark.name} 8.40 2018-04-22 At dawn") else "")
@@ -266,5 +266,35 @@ test "marks that were left on an earlier day keep that day and its reading"
     tab.click("Continue here")
     expect tab.attribute("Road was dry", "aria-pressed") == "true"
     expect tab.value("Day") == "2027-03-01" and tab.value("Gauge reading, in meters") == "3"
+  })
+}
+
+// Until the round is saved the landmark has no report, so another volunteer may change it.
+test "a mark isn't saved for a landmark that has since become another place"
+    with scenarios, test_tabs {
+  play(() => {
+    valley = new_valley()
+    (ann, cy) = (valley.volunteer("ann", valley.ozi), valley.volunteer("cy", valley.ozi))
+    id = add_landmark(ann, valley.ozi, "Mosque")
+    tab = cy.open_tab("/villages/{valley.ozi}/report")
+    tab.type("Gauge reading, in meters", "9")
+    tab.click("Mosque was dry")
+    wait(3s)
+    name = each("Riverside road", "Mosque")
+    if name == "Mosque" {
+      redirect(ann, valley.ozi, id, "Down the bank")
+    } else {
+      rename(ann, valley.ozi, id, name)
+    }
+
+    wait(5s)
+    if each(false, true) { tab.reload() }
+    tab.click("Save the reports")
+    expect ann.send(Server.reports.list(valley.ozi, id)).is_empty()
+    expect tab.has_text(css("form"), "have changed since you marked Mosque.")
+
+    tab.click("{name} was wet")
+    tab.click("Save the reports")
+    expect ann.send(Server.reports.list(valley.ozi, id)).map(it => it.condition) == [:wet]
   })
 }

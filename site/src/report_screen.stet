@@ -7,7 +7,7 @@ import router
 import widgets/toasts
 import ../../share/outlook { Condition }
 import ../../src/landmarks { Landmark }
-import ../../src/reports { Observation, Round }
+import ../../src/reports { Observation, Round, Spot }
 import ../../src/villages { VillageHeading }
 import ./landmark_forms { KindIcon }
 import ./layout { Field, Shell }
@@ -34,10 +34,14 @@ view RoundForm(village: VillageHeading, on_board: List<Landmark>) {
   var draft = Draft<Round>.blank().preset((edit new) => if @today is some(day) { new.day.set(day) })
   live marked = @draft.observations.filter_map(it => it.value())
 
-  fn choose(landmark_id: Text, choice: Condition?) {
+  fn choose(landmark: Landmark, choice: Condition?) {
+    (landmark_id, details) = (landmark.id, landmark.details)
     @draft.observations.retain(it => it.landmark_id.value() != landmark_id)
+    @draft.spots.retain(it => it.landmark_id.value() != landmark_id)
     if choice is some(condition) {
       @draft.observations.add().set(Observation { landmark_id, condition })
+      @draft.spots.add()
+        .set(Spot { landmark_id, name: details.name, directions: details.directions })
     }
   }
 
@@ -76,7 +80,7 @@ view RoundForm(village: VillageHeading, on_board: List<Landmark>) {
         <ObservationRow
           landmark={landmark}
           chosen={@marked.first_where(it => it.landmark_id == landmark.id)?.condition}
-          on.choose={choose(landmark.id, value)}
+          on.choose={choose(landmark, value)}
         />
       }
     </ul>
