@@ -58,15 +58,9 @@ export mutation post(
       and saved.expected == forecast.expected
   }
 
-  // The harm would be for a village's word on a lower forecast to stand for this one. After a rise,
-  // only a revision that nobody has yet seen can be acknowledged.
   claim every id: Text {
-    if succeeds
-        and (old db).is_valid()
-        and (old db).villages.row(id)?.gauge_id == gauge_id
-        and (old db).facts().forecast_for(id) is some(lower)
-        and lower < forecast.height {
-      state.latest(db.revisions, id)?.counts_from == (old db).revisions.count_in(:under(id)) + 1
+    if succeeds and db.villages.row(id)?.gauge_id == gauge_id {
+      state.asks_if_risen((old db).revisions, db.revisions, id)
     }
   }
 

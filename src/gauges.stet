@@ -26,6 +26,7 @@ pub fn all(db: State) -> List<Gauge> {
 
 export mutation add(_: Staff, edit db: State, edit tx: Tx, details: GaugeDetails) -> Text {
   id = tx.new_id()
+  if db.gauges.has(id) { panic("a new id is never in use") }
   save(edit db, id, details)
   id
 }

@@ -152,6 +152,16 @@ spec fn is_next(earlier: Revisions, facts: Facts, key: (Text, Int), added: Revis
     and revision.counts_from == (if is_fresh { key.1 } else { last?.counts_from else key.1 })
 }
 
+// The harm would be for a village's word on a lower forecast to stand for a higher one. So after a
+// rise, only an acknowledgment of the revision that has just been added can count.
+pub spec fn asks_if_risen(earlier: Revisions, later: Revisions, village_id: Text) -> Bool {
+  if told(earlier, village_id) is some(last)
+      and told(later, village_id) is some(next)
+      and last.height < next.height {
+    latest(later, village_id)?.counts_from == earlier.count_in(:under(village_id)) + 1
+  }
+}
+
 // Whether a revision asks afresh, or else has no worse landmark than the one before it.
 spec fn carries_over_safely(revisions: Revisions, key: (Text, Int)) -> Bool {
   (village_id, number) = key

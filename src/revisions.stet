@@ -88,6 +88,7 @@ pub fn State.revise(edit self, village_id: Str, now: Moment) {
   claim identical(self, State { ..old self, revisions: @revisions })
   claim only_grows(old @revisions, @revisions, @facts())
   claim @facts().is_right(village_id, told(@revisions, village_id))
+  claim asks_if_risen(old @revisions, @revisions, village_id)
   claim every other: Text {
     other == village_id or is_same_series(old @revisions, @revisions, other)
   }
@@ -102,7 +103,7 @@ pub fn State.revise_all(edit self, gauge_id: Str, now: Moment) {
   claim only_grows(old @revisions, @revisions, @facts())
   claim every id: Text {
     if @villages.row(id)?.gauge_id == gauge_id {
-      @facts().is_right(id, told(@revisions, id))
+      @facts().is_right(id, told(@revisions, id)) and asks_if_risen(old @revisions, @revisions, id)
     } else {
       is_same_series(old @revisions, @revisions, id)
     }
@@ -114,6 +115,7 @@ pub fn State.revise_all(edit self, gauge_id: Str, now: Moment) {
     invariant every id: Text {
       if ids[..done].has(id) {
         @facts().is_right(id, told(@revisions, id))
+          and asks_if_risen(old @revisions, @revisions, id)
       } else {
         is_same_series(old @revisions, @revisions, id)
       }

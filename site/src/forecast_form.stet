@@ -55,6 +55,7 @@ pub view ForecastForm(at_gauge: Desk, edit typed: Height?) {
     }
   }
 
+  // allow(unchecked-edit): `confirm_and_post` sends a Seen of the bulletin that this replaces.
   <form
     class="card forecast"
     on.submit={
