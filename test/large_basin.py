@@ -15,6 +15,7 @@ import uuid
 
 PORT = int(os.environ["PORT"])
 ADMIN = {"email": "admin@example.com", "password": "a-long-password"}
+LONGEST_NOTE = "\N{WATER WAVE}" * 300
 cookie = ""
 
 
@@ -57,7 +58,7 @@ def survey(village, landmarks, height):
 
 def add_village(gauge, name, landmark_count, rounds):
     village = call("villages/add", gauge_id=gauge, name=name)
-    details = [{"name": f"Place {i}", "kind": "road", "directions": ""} for i in range(landmark_count)]
+    details = [{"name": f"Place {i}", "kind": "road", "directions": LONGEST_NOTE} for i in range(landmark_count)]
     landmarks = [call("landmarks/add", village_id=village, details=one) for one in details]
     for i in range(rounds):
         call("reports/add", **survey(village, landmarks, 1 + i % 10))
@@ -120,6 +121,24 @@ def report_in_rounds(village, landmarks):
     assert long < short, "a round goes over the village's reports once for each landmark in it"
 
 
+def revise_at_length(gauge, village, landmarks):
+    """Makes the largest round and the longest revision that the page can send."""
+    longest = survey(village, landmarks, 9)
+    longest["round"]["spots"] = [
+        {"landmark_id": landmark, "name": f"Place {i}", "directions": LONGEST_NOTE}
+        for i, landmark in enumerate(landmarks)
+    ]
+    timed("reports/add", **longest)
+
+    call("team/approve", village_id=village, user_id=call("people/list")[0]["id"])
+    revision = call("warnings/current", village_id=village)["status"]["revision"]
+    call("acknowledgments/give", village_id=village, seen=revision)
+    timed("forecasts/post", gauge_id=gauge, seen=2, forecast={"height": 9.51, "message": LONGEST_NOTE})
+    warning = timed("warnings/current", village_id=village)
+    assert warning["status"]["standing"] == [] and warning["worse_since_read"] == []
+    assert warning["worsening"] == [{"rise": [9.5, 9.51]}, "new_advice"]
+
+
 def flood():
     call("account/sign_in", **ADMIN)
     gauge = call("gauges/add", details={"name": "Bridge", "river": "Tana", "top": 12})
@@ -137,6 +156,7 @@ def flood():
     assert len(json.dumps(tiles)) < 50_000, "the board is too heavy for a weak signal"
     tell_a_crowd(gauge)
     report_in_rounds(largest, its_landmarks)
+    revise_at_length(gauge, largest, its_landmarks)
 
 
 settings = {"ADMIN_EMAIL": ADMIN["email"], "ADMIN_PASSWORD": ADMIN["password"], "DATA": "data"}
