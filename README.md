@@ -29,10 +29,11 @@ For any list of sightings (share/outlook.stet):
 
 For every change to the saved data (src/rules.stet, against src/promises.stet):
 - Each village's saved warning has the latest forecast for its own gauge. It marks just the landmarks on its board, each as above by its own reports that haven't been withdrawn. With no forecast in force, there's no warning.
-- A revision asks for a fresh acknowledgment exactly when it begins a warning, adds an affected landmark or makes one worse.
+- A new revision asks for a fresh acknowledgment exactly when it begins a warning, adds an affected landmark or makes one worse, or when its forecast is higher, has new advice, or has a first or an earlier time of peak.
 - An acknowledgment is saved only for the latest revision, and only in the name of the volunteer of that village who gives it.
 - Forecasts, revisions and acknowledgments are never changed or removed. A report can only be withdrawn, by its author or a coordinator.
-- No landmark is renamed or taken off the board during a warning, and the name that's kept for an earlier revision never changes.
+- During a warning, no gauge, river, village or landmark under it is renamed, removed or taken off the board, and no landmark's directions change. The name that's kept for an earlier revision never changes.
+- Only a coordinator changes the name or the directions of a landmark that has a report that isn't withdrawn.
 - A gauge, village or landmark is never given a name with a line break.
 - Only forecasters and coordinators post forecasts. Only a village's volunteers and the coordinators change its landmarks and reports.
 - Only coordinators set up places and approve volunteers, and a village never changes its gauge.
@@ -41,26 +42,27 @@ For every change to the saved data (src/rules.stet, against src/promises.stet):
 For what the server works out to show:
 - The reply for a village's screen has the forecast's height and every landmark in the saved warning, with its saved name and mark, and no others. So does the notice that a mail is written from.
 - A tile on the board names just the likely flooded landmarks, and has just the outlooks that the warning has. The desk's preview has the right evidence for every landmark on the board.
-- An acknowledgment counts as standing only if nothing is worse than in the revision that it was given for, and there's been no all clear since. One for the latest revision always makes the village acknowledged.
+- An acknowledgment counts as standing only if its giver is now a volunteer of that village, no revision since has asked for a fresh one, no landmark is worse than they read, and there's been no all clear since. A present volunteer's for the latest revision always makes the village acknowledged.
 - The warning, the history and the lists of reports leave the fields for names and notes empty for an outsider. The board does so for everyone. The list of volunteers gives an outsider only their own offer.
 - The one function that can read a phone number gives it only to its owner, a forecaster or a coordinator, and only those last two can open the desk.
 
 For single calls:
 - An acknowledgment from a screen that names any revision but the latest is refused. A volunteer's for the latest one, during a warning, is accepted, and no other is saved with it.
-- A forecast or an all clear is saved with the height that was sent, and only in place of the bulletin that its author saw. It changes no other gauge's forecast. A forecaster's forecast that gives no time of peak is then accepted.
+- A forecast is saved with the height, advice and time that were sent, and a rise asks afresh in every village on its gauge. A forecast or an all clear is saved only in place of the bulletin that its author saw. It changes no other gauge's forecast. A forecaster's forecast that gives no time of peak is then accepted.
 - Each observation in a round is saved at that round's reading, and no other sighting is. A withdrawal changes only the report that it names.
 
 The proofs take the word of Stet's store and sign-in for what they do, and say nothing of a call that panics. They stop at the server's replies, before the page and the text of a mail.
 
 ## What's checked as it runs, and not proved
 
-- At a start, that the warnings which another release saved match their forecasts and reports, and ask afresh where they're worse. If not, the server doesn't start. The proofs about what's shown rest on this.
+- At a start, that the warnings which another release saved match their forecasts and reports, and ask afresh where a landmark is worse. If not, the server doesn't start. The proofs about what's shown rest on this. It doesn't check the reasons of height, advice and time, which earlier releases didn't have.
 - On every change, that only a coordinator sets someone else's name.
 
 ## What's only tested
 
-- That an acknowledgment goes on standing through a revision that's no worse, what a volunteer is told has got worse, the board's counts, and the names that the history shows. src/model.tests compares these and most of the above with a plain model, over generated floods in three villages.
+- That an acknowledgment goes on standing through a revision that's no worse, that the history keeps a former volunteer's, what a volunteer is told has got worse, the board's counts, and the names that the history shows. src/model.tests compares these and most of the above with a plain model, over generated floods in three villages.
 - That the screen, the board and the desk pass on the right village's acknowledgments, that the board has every village, and which warnings it asks a volunteer to read.
+- That disabling an account ends its volunteering, and that an unsaved round is refused if one of its landmarks has since been renamed or moved. That goes by what the page says was marked.
 - That only the Acknowledge button saves an acknowledgment. The rule would let another of that volunteer's calls save one for the latest revision.
 - That no two places have names that differ only in case, spacing or invisible characters, and that nothing typed can begin a line of a mailed or copied warning. Only the helper that removes line breaks is proved to leave none.
 - That the other calls let through people who may make them, and that outsiders can't learn names, notes or numbers in a roundabout way, as from a count or a refusal.
@@ -72,7 +74,7 @@ Nothing can show that a report is true, or that the next flood will be like the 
 
 ## Finding your way
 
-Start with share/outlook.stet, and then src/warning.stet and src/revisions.stet. src/state.stet has the saved data, src/rules.stet its rules, src/promises.stet what each village should be told, and src/access.stet who may do what. Most other files in src/ export what the screens in site/src/ call.
+Start with share/outlook.stet, and then src/warning.stet, share/worsening.stet and src/revisions.stet. src/state.stet has the saved data, src/rules.stet its rules, src/promises.stet what each village should be told, and src/access.stet who may do what. Most other files in src/ export what the screens in site/src/ call.
 
 The page uses Stet's look, data tables, dialogs, menus, toasts and combobox. It leaves out widgets/tabs, since a village's tabs are links to screens with addresses of their own, which can be sent to someone. Stet has no part for charts, so that one is drawn by hand.
 
