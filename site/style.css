@@ -9,6 +9,7 @@
 
 .account { display: flex; align-items: center; gap: .5rem; color: inherit; text-decoration: none }
 .form-dialog { width: 30rem }
+.full-width { max-width: none }
 .alone { max-width: 28rem; padding-top: 8vh }
 .alone > .brand {
   display: flex;

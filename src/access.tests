@@ -7,7 +7,10 @@ import ./account { joined, mailed_code, signed_in }
 import ./forecasts { Forecast }
 import ./main { play }
 import ./people { invited }
-import ./valley { acknowledge, add_gauge, add_landmark, add_volunteer, new_valley, report }
+import ./valley {
+  acknowledge, add_gauge, add_landmark, add_volunteer, last_week, new_basin, new_valley, report,
+}
+import ./readings { Reading }
 import ./reports { Observation, Round }
 import ./reset
 import ./villages
@@ -25,6 +28,7 @@ test "each route keeps villages apart" with scenarios {
     :shared("/_calls/team/offer"),
     :shared("/_calls/landmarks/list"),
     :shared("/_calls/landmarks/one"),
+    :shared("/_calls/readings/page"),
     :shared("/_calls/reports/list"),
     :shared("/_calls/warnings/*"),
     :shared("/_calls/history/*"),
@@ -98,6 +102,23 @@ test "outsiders can't tell who reported and acknowledged, or what their note say
   })
 }
 
+test "outsiders can't tell who withdrew a reading, or why" with scenarios {
+  set_time_limit(5m)
+  two_worlds.run(play, worlds => {
+    basin = new_basin()
+    (gauge, time) = (copy basin.valley.gauge, last_week("06:00"))
+    basin.log(9, time)
+    _ = worlds.secretly_either(
+      owner: basin.fay,
+      outsiders: [copy basin.ann, anonymous()],
+      () => basin.fay.post_call(Server.readings.withdraw(gauge, time, 1, "Misheard")),
+      () => basin.valley.admin.post_call(Server.readings.withdraw(gauge, time, 1, "A slip")),
+    )
+
+    reset_a_password(basin.ann)
+  })
+}
+
 // two_worlds can't make up a call that needs a mailed code, so the scene has to show it one.
 fn reset_a_password(outsider: TestClient) {
   _ = joined("di")
@@ -126,6 +147,11 @@ fn set_up_village(name: Str) -> Customer {
   volunteer.send(Server.team.offer(village))
   report(volunteer, village, add_landmark(volunteer, village, "Road"), :wet, 8)
   admin.send(Server.forecasts.post(gauge, Seen.of(0), Forecast { height: 9 }))
+  for clock in ["06:00", "07:00"] {
+    admin.send(Server.readings.log(gauge, Reading { height: 8, time: last_week(clock) }))
+  }
+
+  admin.send(Server.readings.withdraw(gauge, last_week("07:00"), 1, "A slip"))
   acknowledge(volunteer, village)
   _ = volunteer.send(Server.phones.set_mine(Edit.of(none, some("0712 34567{name.size}"))))
   signed_out = joined("old-{name}")
@@ -140,6 +166,8 @@ fn set_up_village(name: Str) -> Customer {
       "/_calls/desk/*",
       "/_calls/forecasts/*",
       "/_calls/gauges/*",
+      "/_calls/readings/log",
+      "/_calls/readings/withdraw",
       "/_calls/villages/add",
       "/_calls/villages/rename",
       "/_calls/villages/remove",

@@ -68,3 +68,8 @@ export mutation change_password(
 ) {
   backend.change_password(edit session, user, old_password, new_password, database, (_, _) => {})
 }
+
+// Says who withdrew a report or a reading, and why.
+pub fn withdrawn_by(db: State, withdrawal: state.Withdrawal) -> Text {
+  "Withdrawn by {name_of(db, withdrawal.user_id)}: {withdrawal.reason}"
+}

@@ -2,7 +2,7 @@
 import calls { Edit }
 import unicode
 import server/backend { Staff, Tx }
-import ../share/heights { Height }
+import ../share/heights { Height, meters }
 import ./place_names
 import ./state { PlaceName, State }
 
@@ -22,6 +22,14 @@ pub fn all(db: State) -> List<Gauge> {
   db.gauges.all()
     .map(row => Gauge { id: row.key(), details: GaugeDetails(row.value()) })
     .sorted_by(gauge => unicode.name_key(gauge.details.name))
+}
+
+// This is for what a gauge has read. A forecast may be above its scale.
+pub fn Gauge.check_on_scale(self, height: Height) {
+  if height > @details.top {
+    message = "This gauge only reads up to {meters(@details.top)}. Check the reading, or ask a coordinator to extend its scale."
+    fail calls.invalid(message, field: "height")
+  }
 }
 
 export mutation add(_: Staff, edit db: State, edit tx: Tx, details: GaugeDetails) -> Text {

@@ -3,7 +3,7 @@ import calls
 import fields
 import time
 import server/backend { Tx, User }
-import ../share/heights { Height, meters }
+import ../share/heights { Height }
 import ../share/outlook { Condition, Sighting }
 import ./access
 import ./account
@@ -72,7 +72,7 @@ export query list(
 
 fn full_note(db: State, saved: state.Report) -> Text {
   withdrawal = saved.withdrawal else return saved.note
-  why = "Withdrawn by {account.name_of(db, withdrawal.user_id)}: {withdrawal.reason}"
+  why = account.withdrawn_by(db, withdrawal)
   if saved.note.is_blank() { why } else { "{saved.note} ({why})" }
 }
 
@@ -91,7 +91,8 @@ export mutation add(edit db: State, edit tx: Tx, village_id: Text, round: Round)
 
   village = villages.find(db, village_id)
   access.writer(tx).check_in(db, village_id, :survey)
-  check_round(round, gauges.find(db, village.gauge_id).details.top, tx.now)
+  gauges.find(db, village.gauge_id).check_on_scale(round.height)
+  check_day(round.day, tx.now)
   if round.observations.is_empty() {
     fail calls.invalid("Mark at least one landmark as wet or dry.")
   }
@@ -190,13 +191,8 @@ fn check_spots(db: State, village_id: Str, spots: [Spot]) {
 // The server doesn't know a volunteer's time zone, and no zone is further ahead of UTC than this.
 const furthest_ahead = 14h
 
-fn check_round(round: Round, top: Height, now: Moment) {
-  if round.height > top {
-    message = "This gauge only reads up to {meters(top)}. Check the reading, or ask a coordinator to extend its scale."
-    fail calls.invalid(message, field: "height")
-  }
-
-  if round.day > time.date(now + furthest_ahead) {
+fn check_day(day: time.Date, now: Moment) {
+  if day > time.date(now + furthest_ahead) {
     fail calls.invalid("That day hasn't come yet. Report only what was seen.", field: "day")
   }
 }

@@ -13,6 +13,7 @@ import ./history
 import ./landmarks
 import ./people
 import ./phones
+import ./readings
 import ./reports
 import ./reset
 import ./state { database }
@@ -39,6 +40,7 @@ pub fn add(edit router: backend.Router) {
   landmarks.add_routes(edit router)
   people.add_routes(edit router)
   phones.add_routes(edit router)
+  readings.add_routes(edit router)
   reports.add_routes(edit router)
   reset.add_routes(edit router)
   team.add_routes(edit router)

@@ -22,6 +22,7 @@ pub State is saved_state.Stored {
       volunteers: _,
       landmarks: _,
       reports: _,
+      readings: _,
       bulletins: _,
       revisions: _,
       acknowledgments: _,
@@ -80,6 +81,16 @@ pub State is saved_state.Stored {
       reports_stay(before, after, tx),
     )
     proved require kept_record
+
+    kept_readings = tx.keeps_rule(
+      "a forecaster logs a reading in their own name, and it's only ever withdrawn",
+      readings_stay(before, after, tx),
+    )
+    proved require kept_readings
+
+    kept_minutes =
+      tx.keeps_rule("a gauge has one reading for a minute", minutes_are_free(before, after))
+    proved require kept_minutes
 
     kept_bulletins = tx.keeps_rule(
       "only a forecaster posts a bulletin, and it stays",
@@ -219,6 +230,29 @@ fn reports_stay(before: State, after: State, tx: Tx) -> Bool {
       and now == Report { ..saved, withdrawal }
       and withdrawal.user_id == tx.user_id
       and (is_coordinator(tx) or saved.author_id == tx.user_id)
+  })
+}
+
+fn readings_stay(before: State, after: State, tx: Tx) -> Bool {
+  after.readings.all_changes(before.readings, (_, was, now) => {
+    if tx.role < Role.forecaster.rank() { return false }
+    saved = was else return now?.author_id == tx.user_id and now?.withdrawal is none
+    withdrawal = now?.withdrawal else return false
+    saved.withdrawal is none
+      and now == Reading { ..saved, withdrawal }
+      and withdrawal.user_id == tx.user_id
+  })
+}
+
+// A new reading is the next for its minute, and the one before it has been withdrawn.
+fn minutes_are_free(before: State, after: State) -> Bool {
+  after.readings.all_changes(before.readings, (key, was, _) => {
+    (gauge_id, minute, number) = key
+    count = before.readings.count_under((gauge_id, minute))
+    was is not none
+      or (minute == minute.round_down(1m)
+        and number == count + 1
+        and (count == 0 or before.readings.get((gauge_id, minute, count))?.withdrawal is not none))
   })
 }
 

@@ -92,6 +92,11 @@ pub data Report {
   withdrawal: Withdrawal? = none,
 }
 
+// What a gauge read. Its time is in its key.
+pub data Reading { height: Height, author_id: Text, withdrawal: Withdrawal? = none }
+
+pub type Readings = store.Table<(Text, Moment, Int), Reading>
+
 // `height` is the forecast peak, or none for an all clear.
 pub data Bulletin {
   height: Height?,
@@ -119,6 +124,10 @@ pub type State {
 
   // By village, landmark and id.
   pub reports: store.Table<(Text, Text, Text), Report> = store.Table(),
+
+  // By gauge, minute and number. That counts from 1, since a minute can be logged again once its
+  // reading has been withdrawn.
+  pub readings: Readings = store.Table(),
 
   // By gauge and number, which counts from 1.
   pub bulletins: store.Table<(Text, Int), Bulletin> = store.Table(),

@@ -18,6 +18,8 @@ fn report_by(author_id: Str) -> Report {
   Report { sighting, day: time.date(Moment.epoch()), note: "", author_id }
 }
 
+fn reading_by(author_id: Str) -> Reading { Reading { height: 8, author_id } }
+
 fn bulletin_by(author_id: Str) -> Bulletin {
   Bulletin { height: 9, author_id, posted: Moment.epoch() }
 }
@@ -33,6 +35,7 @@ fn sample_state() -> State {
   sample.volunteers.insert(("ozi", "bo"), :offered)
   sample.landmarks.insert(("ozi", "road"), road())
   sample.reports.insert(("ozi", "road", "1"), report_by("ann"))
+  sample.readings.insert(("bridge", Moment.epoch(), 1), reading_by("femi"))
   sample.gauges.insert("weir", bridge())
   sample.bulletins.insert(("weir", 1), bulletin_by("femi"))
   sample.villages.insert("wenje", Village { name: "Wenje", gauge_id: "weir" })
@@ -140,6 +143,37 @@ test "a report is only ever withdrawn, by its author or a coordinator" {
 
   reworded = Report { ..withdrawn_by(allowed), note: "It was only damp" }
   expect broken_by(allowed, db => db.reports.put(key, reworded)).contains(rule)
+}
+
+test "a forecaster logs a reading in their own name" {
+  key: (Text, Moment, Int) = ("bridge", Moment.epoch() + 1m, 1)
+  (allowed, rule) = (each("femi", "cora"), "logs a reading")
+  expect broken_by(allowed, db => db.readings.put(key, reading_by(allowed))) == ""
+  expect broken_by("ann", db => db.readings.put(key, reading_by("ann"))).contains(rule)
+  expect broken_by("cora", db => db.readings.put(key, reading_by("femi"))).contains(rule)
+}
+
+fn reading_withdrawn_by(user_id: Str) -> Reading {
+  Reading { ..reading_by("femi"), withdrawal: Withdrawal { user_id, reason: "A slip" } }
+}
+
+test "a reading is only ever withdrawn" {
+  key: (Text, Moment, Int) = ("bridge", Moment.epoch(), 1)
+  (allowed, rule) = (each("femi", "cora"), "only ever withdrawn")
+  withdrawn = reading_withdrawn_by(allowed)
+  expect broken_by(allowed, db => db.readings.put(key, withdrawn)) == ""
+  expect broken_by("ann", db => db.readings.put(key, reading_withdrawn_by("ann"))).contains(rule)
+  expect broken_by(allowed, db => db.readings.put(key, reading_withdrawn_by("ann"))).contains(rule)
+  expect broken_by(allowed, db => db.readings.remove(key)).contains(rule)
+
+  edited = Reading { ..each(reading_by("femi"), withdrawn), height: 9 }
+  expect broken_by(allowed, db => db.readings.put(key, edited)).contains(rule)
+}
+
+test "a gauge has one reading for a minute" {
+  (after, number) = each((0s, 2), (0s, 3), (30s, 1), (1m, 2))
+  key: (Text, Moment, Int) = ("bridge", Moment.epoch() + after, number)
+  expect broken_by("femi", db => db.readings.put(key, reading_by("femi"))).contains("for a minute")
 }
 
 test "only a forecaster posts a bulletin, and it stays" {

@@ -10,7 +10,8 @@ import ./desk
 import ./forecasts { Forecast }
 import ./gauges { GaugeDetails }
 import ./landmarks { Details }
-import ./people { id_of }
+import ./people { id_of, invited }
+import ./readings { Reading }
 import ./reports { Observation, Round }
 import ./team
 import ./villages
@@ -122,4 +123,55 @@ pub fn status_of(reader: TestClient, village_id: Str) -> Status {
 pub fn acknowledge(volunteer: TestClient, village_id: Str) {
   seen = Seen.of(status_of(volunteer, village_id).revision)
   volunteer.send(Server.acknowledgments.give(village_id, seen))
+}
+
+// Ozi and Bare go by the gauge Bridge. Ann volunteers for Ozi and Bo for Bare, and Fay forecasts.
+// No landmark has a report. The valley's second village is Bare here.
+pub data Basin {
+  valley: Valley,
+  ozi: Text,
+  bare: Text,
+  ann: TestClient,
+  bo: TestClient,
+  fay: TestClient,
+  road: Text,
+  steps: Text,
+  well: Text,
+}
+
+pub fn new_basin() -> Basin {
+  admin = signed_in("admin")
+  gauge = add_gauge(admin, "Bridge")
+  ozi = admin.send(Server.villages.add(gauge, "Ozi"))
+  bare = admin.send(Server.villages.add(gauge, "Bare"))
+  Basin {
+    valley: Valley { admin, gauge, kipini: bare, ozi },
+    ozi,
+    bare,
+    ann: add_volunteer(admin, "ann", ozi),
+    bo: add_volunteer(admin, "bo", bare),
+    fay: invited("fay", :forecaster).0,
+    road: add_landmark(admin, ozi, "Market road"),
+    steps: add_landmark(admin, ozi, "School steps"),
+    well: add_landmark(admin, bare, "Well"),
+  }
+}
+
+// A time such as "06:00", on a day in the week before a scene starts.
+pub fn last_week(clock: Str) -> Moment {
+  time.parse("2027-02-23T{clock}:00Z") else panic("that's a time")
+}
+
+// The same, on the day that a scene starts. That's just after 09:00.
+pub fn today(clock: Str) -> Moment {
+  time.parse("2027-03-01T{clock}:00Z") else panic("that's a time")
+}
+
+pub fn Basin.log(self, height: Height, time: Moment) {
+  @fay.send(Server.readings.log(@valley.gauge, Reading { height, time }))
+}
+
+// Withdraws the first reading that was logged for this minute.
+pub fn Basin.withdraw_reading(self, time: Moment) {
+  @fay.send(Server.readings.withdraw(@valley.gauge, time, 1, "A slip"))
 }

@@ -10,6 +10,7 @@ import ./landmark_screen
 import ./landmarks_screen
 import ./people_screen
 import ./places_screen
+import ./readings_screen
 import ./report_screen
 import ./reset_screens
 import ./sign_in { SignInForm }

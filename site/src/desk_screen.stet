@@ -7,6 +7,7 @@ import ./desk_table { DeskTable }
 import ./forecast_banner { ForecastBanner }
 import ./forecast_form { ForecastForm }
 import ./layout { Shell }
+import ./reading_forms { ReadingForm }
 
 view DeskScreen(id: Text) at "/gauges/{id}" in Shell {
   live at_gauge = await Server.desk.of_gauge(id)
@@ -33,6 +34,13 @@ view DeskScreen(id: Text) at "/gauges/{id}" in Shell {
       </p>
     }
     <DeskTable villages={@villages} height={if @typed is none { @in_force } else { @typed }}/>
+  </section>
+  <section>
+    <header>
+      <h2>"Readings"</h2>
+      <a href="/gauges/{id}/readings">"List or withdraw readings"</a>
+    </header>
+    <ReadingForm gauge_id={id}/>
   </section>
   if not @history.is_empty() {
     <section>

@@ -1,0 +1,120 @@
+import tasks
+import test_tabs { css, open_tab }
+import server/scenarios { anonymous }
+import ./main { play }
+import ./valley { add_gauge, last_week, new_basin, today }
+
+test "readings are logged in any order, and only forecasters see who by" with scenarios, test_tabs {
+  play(() => {
+    basin = new_basin()
+    tab = basin.fay.open_tab("/gauges/{basin.valley.gauge}")
+    for (height, clock) in [("8.2", "10:00"), ("9", "06:00")] {
+      tab.type("What the gauge read, in meters", height)
+      tab.type("When it was read", "2027-02-23T{clock}")
+      tab.click("Log it")
+    }
+
+    elsewhere = Reading { height: 5, time: last_week("06:00") }
+    basin.valley.admin.send(Server.readings.log(add_gauge(basin.valley.admin, "Weir"), elsewhere))
+    tab.click("List or withdraw readings")
+    expect tab.texts(css("tbody tr"))
+      == ["Feb 23, 2027, 10:00 AM 8.20 m fay Withdraw", "Feb 23, 2027, 6:00 AM 9.00 m fay Withdraw"]
+
+    tab.click("Withdraw 9.00 m on Feb 23, 2027, 6:00 AM")
+    tab.type("Why is it wrong?", "Misheard")
+    tab.click("Withdraw it")
+    expect tab.texts(css("tbody tr"))[1]
+      == "Feb 23, 2027, 6:00 AM 9.00 m withdrawn fay Withdrawn by fay: Misheard"
+
+    for outsider in [
+      open_tab(tab.address(), browser: "visitor"),
+      basin.ann.open_tab(tab.address()),
+    ] {
+      expect outsider.texts(css("tbody tr"))
+        == ["Feb 23, 2027, 10:00 AM 8.20 m", "Feb 23, 2027, 6:00 AM 9.00 m withdrawn"]
+      expect not outsider.received_text().contains(each("fay", "Misheard"))
+    }
+  })
+}
+
+test "a reading is refused above the scale, in the future, or for a minute that has one"
+    with scenarios {
+  play(() => {
+    basin = new_basin()
+    basin.log(12, last_week("06:00"))
+    basin.log(0, today("09:00"))
+    expect basin.log(12.01, last_week("07:00")) fails e and e.field == "height"
+    expect basin.log(9, each(today("09:01"), today("10:00"))) fails e
+      and e.message == "That time hasn't come yet."
+    expect basin.log(9, last_week("06:00") + each(0s, 59s)) fails e
+      and e.message.starts_with("That minute already has a reading, of 12.00 m.")
+    expect basin.fay.send(Server.readings.log("nowhere", Reading {
+      height: 9,
+      time: today("06:00"),
+    })) fails e and e.kind is :not_found
+
+    basin.log(9, last_week("06:01") + 30s)
+    expect anonymous()
+        .send(Server.readings.page(basin.valley.gauge, none)).logged
+        .map(it => it.time)
+      == [today("09:00"), last_week("06:01"), last_week("06:00")]
+  })
+}
+
+test "a volunteer can't log or withdraw a reading" with scenarios {
+  play(() => {
+    basin = new_basin()
+    (gauge, time) = (copy basin.valley.gauge, last_week("06:00"))
+    expect basin.ann.send(Server.readings.log(gauge, Reading { height: 9, time })) fails e
+      and e.kind is :forbidden
+    basin.log(9, time)
+    expect basin.ann.send(Server.readings.withdraw(gauge, time, 1, "No")) fails e
+      and e.kind is :forbidden
+    basin.valley.admin.send(Server.readings.withdraw(gauge, time, 1, "A slip"))
+  })
+}
+
+test "a withdrawal frees its minute, and an old screen can't withdraw the next reading"
+    with scenarios {
+  play(() => {
+    basin = new_basin()
+    time = last_week("06:00")
+    basin.log(9.8, time)
+    basin.withdraw_reading(time)
+    basin.log(8.9, time)
+    expect basin.withdraw_reading(time) fails e
+      and e.message == "That reading has already been withdrawn."
+    expect basin.log(8.8, time) fails e and e.field == "time"
+    logged = anonymous().send(Server.readings.page(basin.valley.gauge, none)).logged
+    expect logged.map(it => "{it.height} {it.is_withdrawn}") == ["8.90 false", "9.80 true"]
+  })
+}
+
+test "of several people who log one minute at once, just one does" with scenarios {
+  play(() => {
+    basin = new_basin()
+    logging =
+      Server.readings.log(basin.valley.gauge, Reading { height: 9, time: last_week("06:00") })
+    replies = simulate(only: [], () => {
+      tasks.map_index(3, i => {
+        if i == 0 { basin.valley.admin.post_call(logging) } else { basin.fay.post_call(logging) }
+      })
+    })
+
+    expect replies.count(reply => reply.status() == 200) == 1
+    expect replies.count(reply => reply.contains("already has a reading")) == 2
+  })
+}
+
+test "earlier readings are on a second page" with scenarios, test_tabs {
+  play(() => {
+    basin = new_basin()
+    tab = open_tab("/gauges/{basin.valley.gauge}/readings")
+    expect tab.is_visible("No readings have been logged.")
+    for minutes in 0..26 { basin.log(8, last_week("06:00") + 1m * minutes) }
+    tab.reload()
+    expect tab.count(css("tbody tr")) == 25
+    tab.click("Earlier")
+    expect tab.texts(css("tbody tr")) == ["Feb 23, 2027, 6:00 AM 8.00 m"]
+  })
+}
