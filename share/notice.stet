@@ -11,7 +11,8 @@ pub data Notice {
   height: Height,
   expected: Text?,
   posted: Text,
-  updated: Text?,  // When its landmarks last changed, if that was after the forecast.
+  updated: Text?,            // When its landmarks last changed, if that was after the forecast.
+  reading: (Height, Text)?,  // The gauge's latest and its time, if that's recent.
   message: Text,
   landmarks: List<(Text, Outlook)>,
 }
@@ -23,6 +24,7 @@ pub fn Notice.text(self) -> Text {
     "The river is forecast to reach {meters(@height)} at {@gauge}{when}.",
   ]
 
+  if @reading is some((height, time)) { lines.push(wording.latest_reading(height, time, @height)) }
   if not @message.is_blank() { lines.push("Advice: {@message}") }
   lines.push("")
   if @landmarks.is_empty() {

@@ -6,6 +6,7 @@ fn notice_with(typed: Str) -> Notice {
     expected: none,
     posted: "today",
     updated: none,
+    reading: none,
     message: "Move the goats.{typed}",
     landmarks: [("Market road", :likely_flooded), ("A{typed}", :likely_flooded)],
   }

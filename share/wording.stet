@@ -1,5 +1,5 @@
 // The words for outlooks, evidence and revisions, which are the same wherever they're shown.
-import ./heights { meters }
+import ./heights { Height, meters }
 import ./outlook { Evidence, Outlook }
 import ./worsening { Worsening }
 
@@ -20,6 +20,16 @@ pub table meaning(outlook: Outlook) -> Str {
 }
 
 pub fn update(time: Str) -> Text { "Landmarks updated {time}." }
+
+// `forecast` is the one in force, if any.
+pub fn latest_reading(height: Height, time: Str, forecast: Height?) -> Text {
+  said = "Latest gauge reading: the river was read at {meters(height)} on {time}"
+  if is_above(height, forecast) { "{said}, which is above the forecast." } else { "{said}." }
+}
+
+pub fn is_above(height: Height, forecast: Height?) -> Bool {
+  forecast is some(peak) and height > peak
+}
 
 // This is a clause, so that several can be listed in one sentence.
 pub fn what_changed(way: Worsening) -> Text {

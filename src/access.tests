@@ -3,6 +3,7 @@ import time
 import server/access_test { Customer }
 import server/scenarios { Reply, TestClient, anonymous, checkpoint }
 import server/two_worlds
+import ../share/reading { Reading }
 import ./account { joined, mailed_code, signed_in }
 import ./forecasts { Forecast }
 import ./main { play }
@@ -10,7 +11,7 @@ import ./people { invited }
 import ./valley {
   acknowledge, add_gauge, add_landmark, add_volunteer, last_week, new_basin, new_valley, report,
 }
-import ./readings { Reading }
+import ./readings
 import ./reports { Observation, Round }
 import ./reset
 import ./villages

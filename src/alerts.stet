@@ -13,6 +13,7 @@ import ./access { Caller }
 import ./acknowledgments
 import ./forecasts
 import ./mail_settings { Mailer }
+import ./readings
 import ./state { database, State }
 import ./team
 import ./warnings
@@ -80,7 +81,7 @@ pub fn send_all() {
 
 // If this fails, it's called again later.
 fn send(mailer: Mailer, site_url: Href, alert: Alert) {
-  (subject, body) = compose(database.state(), alert) else return
+  (subject, body) = compose(database.state(), alert, Clock.now()) else return
   member = database.members().get(alert.user_id) else return
   address = smtp.Address.parse_international(member.name)
     else fail jobs.give_up(error.other("a volunteer's address can't be mailed"))
@@ -96,7 +97,7 @@ fn send(mailer: Mailer, site_url: Href, alert: Alert) {
 }
 
 // Returns the subject and the body, or none if the alert is no longer wanted.
-fn compose(db: State, alert: Alert) -> (Text, Text)? {
+fn compose(db: State, alert: Alert, now: Moment) -> (Text, Text)? {
   Alert { village_id, revision, user_id } = alert
   if not db.is_volunteer(village_id, user_id) or not calls_for_alert(db, village_id, revision) {
     return none
@@ -111,11 +112,11 @@ fn compose(db: State, alert: Alert) -> (Text, Text)? {
   }
 
   if not status.awaits_me { return none }
-  notice = try notice_for(db, village_id, village)
+  notice = try notice_for(db, village_id, village, now)
   ("Flood warning for {name}", "{notice.text()}\n\nPlease acknowledge this, and pass it on:")
 }
 
-fn notice_for(db: State, village_id: Str, village: state.Village) -> Notice? {
+fn notice_for(db: State, village_id: Str, village: state.Village, now: Moment) -> Notice? {
   spec is_sound = db.is_valid() and db.villages.row(village_id) == some(village)
   claim if is_sound and result is some(notice) {
     notice.height == state.told(db.revisions, village_id)?.height and every line: (Text, Outlook) {
@@ -128,6 +129,7 @@ fn notice_for(db: State, village_id: Str, village: state.Village) -> Notice? {
   }
 
   bulletin = try forecasts.latest(db, village.gauge_id)
+  latest = readings.latest(db, village.gauge_id)
   Notice {
     village: village.name,
     gauge: (try db.gauges.get(village.gauge_id)).name,
@@ -135,6 +137,11 @@ fn notice_for(db: State, village_id: Str, village: state.Village) -> Notice? {
     expected: bulletin.expected.map(time => in_utc(time)),
     posted: in_utc(bulletin.posted),
     updated: warnings.last_update(db, village_id, bulletin).map(time => in_utc(time)),
+    reading: if latest is some(it) and it.is_recent(now) {
+      (it.height, in_utc(it.time))
+    } else {
+      none
+    },
     message: bulletin.message,
     landmarks: named_marks(db, village_id),
   }

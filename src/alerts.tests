@@ -6,7 +6,7 @@ import ./main { play }
 import ./people { id_of }
 import ./valley { Valley, acknowledge, add_landmark, new_valley, report }
 
-fn mails_to(name: Str, since: Checkpoint) -> List<Text> {
+pub fn mails_to(name: Str, since: Checkpoint) -> List<Text> {
   wait(30s)
   since.outgoing_calls("MAIL {name}@example.com").map(call => Text(call.body))
 }
@@ -92,9 +92,18 @@ test "an alert that was held up gives the latest warning, to those who haven't a
   heights: [Height?] = [some(8), none, some(10), some(9.5)]
   for height in heights { post(edit db, height) }
   db.acknowledgments.put(("ozi", 4, "bo"), Moment.epoch())
-  expect compose(db, Alert { village_id: "ozi", revision: each(1, 2), user_id: "ann" }) is none
-  expect compose(db, Alert { village_id: "ozi", revision: 3, user_id: each("bo", "gone") }) is none
-  expect compose(db, Alert { village_id: "ozi", revision: 3, user_id: "ann" }) is some((_, body))
+  expect compose(
+    db,
+    Alert { village_id: "ozi", revision: each(1, 2), user_id: "ann" },
+    Moment.epoch(),
+  ) is none
+  expect compose(
+    db,
+    Alert { village_id: "ozi", revision: 3, user_id: each("bo", "gone") },
+    Moment.epoch(),
+  ) is none
+  expect compose(db, Alert { village_id: "ozi", revision: 3, user_id: "ann" }, Moment.epoch())
+      is some((_, body))
     and body.contains("reach 9.50 m")
 }
 
@@ -106,9 +115,9 @@ test "a line break in a saved name stays out of the mail" {
   db.volunteers.put(("ozi", "ann"), :approved)
   alert = Alert { village_id: "ozi", revision: 1, user_id: "ann" }
   post(edit db, 9)
-  expect compose(db, alert)?.0 == "Flood warning for Ozi Hill"
+  expect compose(db, alert, Moment.epoch())?.0 == "Flood warning for Ozi Hill"
   post(edit db, none)
-  expect compose(db, Alert { ..alert, revision: 2 }) == some(
+  expect compose(db, Alert { ..alert, revision: 2 }, Moment.epoch()) == some(
     (
       "All clear for Ozi Hill",
       "The flood warning for Ozi Hill has ended. The all clear was given Jan 1, 00:00 UTC.",

@@ -1,6 +1,7 @@
 // The first screen: every village, under its gauge.
 import server/backend { User }
 import ../share/outlook { Outlook }
+import ../share/reading { Reading }
 import ./access
 import ./access { Caller }
 import ./acknowledgments
@@ -9,6 +10,7 @@ import ./forecasts
 import ./forecasts { Bulletin }
 import ./gauges
 import ./gauges { Gauge }
+import ./readings
 import ./state { State }
 import ./team
 import ./villages
@@ -25,7 +27,7 @@ pub data Tile {
   status: Status?,
 }
 
-pub data River { gauge: Gauge, bulletin: Bulletin?, tiles: List<Tile> }
+pub data River { gauge: Gauge, bulletin: Bulletin?, reading: Reading?, tiles: List<Tile> }
 
 // The rivers that are under a forecast come first. This takes no user, so that after a save it's
 // worked out once for all the pages that follow it. Everyone gets what a visitor would.
@@ -38,6 +40,7 @@ export query rivers(db: State) -> List<River> by anyone {
     .map(gauge => River {
       gauge,
       bulletin: forecasts.latest(db, gauge.id),
+      reading: readings.latest(db, gauge.id),
       tiles: tiles(db, gauge.id),
     })
     .filter(river => not river.tiles.is_empty())

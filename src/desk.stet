@@ -3,6 +3,7 @@ import fields
 import server/backend { User }
 import ../share/heights { Height }
 import ../share/outlook { Evidence }
+import ../share/reading { Reading }
 import ./access
 import ./access { Caller }
 import ./account
@@ -14,6 +15,7 @@ import ./gauges
 import ./gauges { Gauge }
 import ./landmarks
 import ./phones
+import ./readings
 import ./roles { Role }
 import ./state { State }
 import ./team
@@ -34,7 +36,7 @@ pub data DeskVillage {
 
 pub DeskVillage is fields.Fields
 
-pub data Desk { gauge: Gauge, bulletin: Bulletin?, villages: List<DeskVillage> }
+pub data Desk { gauge: Gauge, bulletin: Bulletin?, reading: Reading?, villages: List<DeskVillage> }
 
 export query of_gauge(user: User, db: State, gauge_id: Text) -> Desk {
   claim if succeeds { user.role >= Role.forecaster.rank() }
@@ -44,6 +46,7 @@ export query of_gauge(user: User, db: State, gauge_id: Text) -> Desk {
   Desk {
     gauge: gauges.find(db, gauge_id),
     bulletin: forecasts.latest(db, gauge_id),
+    reading: readings.latest(db, gauge_id),
     villages: villages.on_gauge(db, gauge_id).map(village => describe(db, caller, village)),
   }
 }

@@ -3,14 +3,13 @@ import calls
 import fields
 import server/backend { Tx, User }
 import ../share/heights { Height, meters }
+import ../share/reading { Reading }
 import ./access
 import ./account
 import ./gauges
 import ./gauges { Gauge }
 import ./roles { Role }
 import ./state { State }
-
-pub data Reading { height: Height, time: Moment }
 
 pub type Reason = state.Reason
 
@@ -36,7 +35,7 @@ const page_size = 25
 // The latest times come first.
 export query page(user: User?, db: State, gauge_id: Text, before: Text?) -> ReadingsPage by anyone {
   claim if succeeds and (user?.role else 0) < Role.forecaster.rank() {
-    every reading in result.logged { reading.author == "" and reading.note == "" }
+    every it in result.logged { it.author == "" and it.note == "" }
   }
 
   gauge = gauges.find(db, gauge_id)
@@ -52,6 +51,17 @@ export query page(user: User?, db: State, gauge_id: Text, before: Text?) -> Read
   })
 
   ReadingsPage { gauge, may_log, logged: found.items, next: found.next }
+}
+
+// The reading with the latest time, however old. A page tests its age itself, since a query that
+// took the time would be run again every few seconds.
+pub fn latest(db: State, gauge_id: Str) -> Reading? {
+  for row in db.readings.all().under(gauge_id).reversed() {
+    saved = row.value()
+    if saved.withdrawal is none { return Reading { height: saved.height, time: row.key().1 } }
+  }
+
+  none
 }
 
 export mutation log(edit db: State, edit tx: Tx, gauge_id: Text, reading: Reading) {

@@ -1,6 +1,7 @@
 import tasks
 import test_tabs { css, open_tab }
-import server/scenarios { anonymous }
+import server/scenarios { anonymous, becomes_true, checkpoint, wait }
+import ./alerts { mails_to }
 import ./main { play }
 import ./valley { add_gauge, last_week, new_basin, today }
 
@@ -116,5 +117,65 @@ test "earlier readings are on a second page" with scenarios, test_tabs {
     expect tab.count(css("tbody tr")) == 25
     tab.click("Earlier")
     expect tab.texts(css("tbody tr")) == ["Feb 23, 2027, 6:00 AM 8.00 m"]
+  })
+}
+
+test "every screen and message gives the latest reading, until it's a day old"
+    with scenarios, test_tabs {
+  play(() => {
+    basin = new_basin()
+    (valley, since) = (copy basin.valley, checkpoint())
+    basin.log(9.2, today("08:00"))
+    basin.log(9.9, today("06:00"))
+    (board, desk) = (open_tab("/"), basin.fay.open_tab("/gauges/{valley.gauge}"))
+    ozi = basin.ann.open_tab("/villages/{basin.ozi}")
+    said = "Latest gauge reading: the river was read at 9.20 m on Mar 1, 2027, 8:00 AM"
+    mailed = "Latest gauge reading: the river was read at 9.20 m on Mar 1, 08:00 UTC"
+    expect board.texts(css(".reading")) == ["{said}."]
+    expect board.texts(css(".tile")) == ["Bare No warning", "Ozi No warning"]
+    expect mails_to("ann", since).is_empty() and mails_to("bo", since).is_empty()
+
+    endings: [(Height, Str)] = [(9, ", which is above the forecast."), (9.2, ".")]
+    for i, (forecast, ending) in endings {
+      valley.forecast(forecast)
+      expect mails_to("ann", since)[i].contains("at Bridge.\n{mailed}{ending}\n")
+      for tab in [board, desk, ozi] {
+        expect tab.texts(css(".reading")) == ["{said}{ending}"]
+        expect tab.texts(css(".peak strong")) == ["{forecast} m"]
+      }
+
+      ozi.click("Copy as a message")
+      expect ozi.copied()?.lines().get(2) == "{said}{ending}"
+    }
+
+    for tab in [board, desk] { tab.close() }
+    wait(22h + 57m)
+    expect ozi.count(css(".reading")) == 1
+    wait(3m)
+    ozi.click("Copy as a message")
+    expect ozi.count(css(".reading")) == 0 and ozi.copied()?.contains("reading") == false
+    for address in ["/", "/gauges/{valley.gauge}"] {
+      expect basin.fay.open_tab(address).count(css(".reading")) == 0
+    }
+
+    valley.forecast(9.3)
+    expect not mails_to("ann", since)[2].contains("reading")
+    ozi.click("Readings at Bridge")
+    expect ozi.texts(css("tbody tr"))
+      == ["Mar 1, 2027, 8:00 AM 9.20 m", "Mar 1, 2027, 6:00 AM 9.90 m"]
+  })
+}
+
+test "a withdrawn reading isn't the latest, and nor is another gauge's" with scenarios, test_tabs {
+  play(() => {
+    basin = new_basin()
+    elsewhere = Reading { height: 5, time: today("08:30") }
+    basin.fay.send(Server.readings.log(add_gauge(basin.valley.admin, "Weir"), elsewhere))
+    basin.log(8, today("06:00"))
+    basin.log(11, today("08:00"))
+    tab = open_tab("/villages/{basin.ozi}")
+    expect tab.has_text(css(".reading"), "11.00 m")
+    basin.withdraw_reading(today("08:00"))
+    expect becomes_true(5s, () => tab.has_text(css(".reading"), "8.00 m on Mar 1, 2027, 6:00 AM."))
   })
 }

@@ -4,6 +4,7 @@ import time
 import server/scenarios { TestClient }
 import ../share/heights { Height }
 import ../share/outlook { Condition }
+import ../share/reading { Reading }
 import ./account { joined, signed_in }
 import ./acknowledgments { Status }
 import ./desk
@@ -11,7 +12,7 @@ import ./forecasts { Forecast }
 import ./gauges { GaugeDetails }
 import ./landmarks { Details }
 import ./people { id_of, invited }
-import ./readings { Reading }
+import ./readings
 import ./reports { Observation, Round }
 import ./team
 import ./villages

@@ -1,6 +1,7 @@
 // A village's warning, as anyone may read it.
 import server/backend { User }
 import ../share/outlook { Outlook }
+import ../share/reading { Reading }
 import ../share/worsening { Worsening }
 import ./access
 import ./acknowledgments
@@ -9,6 +10,7 @@ import ./forecasts
 import ./forecasts { Bulletin }
 import ./landmarks
 import ./landmarks { Landmark }
+import ./readings
 import ./state { State }
 import ./villages
 
@@ -17,6 +19,7 @@ pub data MarkedLandmark { landmark: Landmark, outlook: Outlook }
 // These all come in one reply, so the revision that's acknowledged is the one that was shown.
 pub data VillageWarning {
   bulletin: Bulletin?,
+  reading: Reading?,
   marked: List<MarkedLandmark>,  // This is empty unless a forecast is in force.
   updated: Moment?,
   status: Status?,
@@ -35,7 +38,8 @@ export query current(user: User?, db: State, village_id: Text) -> VillageWarning
   }
 
   caller = access.reader(user)
-  bulletin = forecasts.latest(db, villages.find(db, village_id).gauge_id)
+  gauge_id = villages.find(db, village_id).gauge_id
+  bulletin = forecasts.latest(db, gauge_id)
   marked = marked_landmarks(db, village_id)
   last_read = acknowledgments.last_read(db, caller, village_id)
   worse_since_read = marked
@@ -49,6 +53,7 @@ export query current(user: User?, db: State, village_id: Text) -> VillageWarning
 
   VillageWarning {
     bulletin,
+    reading: readings.latest(db, gauge_id),
     marked,
     updated: last_update(db, village_id, bulletin),
     status: acknowledgments.status(db, caller, village_id),

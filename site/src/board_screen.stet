@@ -4,6 +4,7 @@ import ../../src/account { Me }
 import ../../src/board { River, Tile }
 import ./acknowledging { StatusBadge }
 import ./forecast_banner { ForecastBanner }
+import ./latest_reading { LatestReading }
 import ./layout { Shell }
 import ./outlook_views { Tally }
 
@@ -68,6 +69,7 @@ view RiverSection(river: River, may_forecast: Bool) {
       }
     </div>
     <ForecastBanner gauge_name={@gauge.name} bulletin={river.bulletin}/>
+    <LatestReading gauge={river.gauge} latest={river.reading} forecast={river.bulletin?.height}/>
     <div class="tiles">
       for tile in river.tiles {
         <VillageTile tile={tile}/>

@@ -6,6 +6,7 @@ import ../../src/forecasts { SignedBulletin }
 import ./desk_table { DeskTable }
 import ./forecast_banner { ForecastBanner }
 import ./forecast_form { ForecastForm }
+import ./latest_reading { LatestReading }
 import ./layout { Shell }
 import ./reading_forms { ReadingForm }
 
@@ -20,6 +21,7 @@ view DeskScreen(id: Text) at "/gauges/{id}" in Shell {
   <title>"Forecast desk, {@gauge.name}"</title>
   <hgroup><h1>{@gauge.name}</h1><p>"Forecast desk for {@gauge.river}"</p></hgroup>
   <ForecastBanner gauge_name={@gauge.name} bulletin={@at_gauge.bulletin}/>
+  <LatestReading gauge={@at_gauge.gauge} latest={@at_gauge.reading} forecast={@in_force}/>
   <ForecastForm at_gauge={@at_gauge} typed={edit @typed}/>
   <section>
     <hgroup>

@@ -10,7 +10,7 @@ pub view PassOnButtons(village: VillageHeading, warning: VillageWarning) {
   action copy_notice() {
     skip if running
 
-    notice = notice_for(village, warning) else return
+    notice = notice_for(village, warning, Clock.now()) else return
     if await Clipboard.write(notice.text()) {
       toasts.show("Copied. Paste it into a text or a group chat.", kind: :success)
     } else {
@@ -26,7 +26,7 @@ pub view PassOnButtons(village: VillageHeading, warning: VillageWarning) {
   </div>
 }
 
-fn notice_for(village: VillageHeading, warning: VillageWarning) -> Notice? {
+fn notice_for(village: VillageHeading, warning: VillageWarning, now: Moment) -> Notice? {
   bulletin = try warning.bulletin
   Notice {
     village: village.name,
@@ -35,6 +35,11 @@ fn notice_for(village: VillageHeading, warning: VillageWarning) -> Notice? {
     expected: bulletin.expected.map(time => locale.date_time(time)),
     posted: locale.date_time(bulletin.posted),
     updated: warning.updated.map(time => locale.date_time(time)),
+    reading: if warning.reading is some(it) and it.is_recent(now) {
+      (it.height, locale.date_time(it.time))
+    } else {
+      none
+    },
     message: bulletin.message,
     landmarks: warning.marked.map(it => (Text(it.landmark.details.name), it.outlook)),
   }

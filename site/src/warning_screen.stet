@@ -7,6 +7,7 @@ import ../../src/warnings { MarkedLandmark }
 import ./acknowledging { AcknowledgePrompt, AcknowledgmentList }
 import ./forecast_banner { ForecastBanner }
 import ./landmark_forms { KindIcon }
+import ./latest_reading { LatestReading }
 import ./layout { Shell }
 import ./outlook_views { OutlookIcon }
 import ./passing_on { PassOnButtons }
@@ -20,6 +21,11 @@ view WarningScreen(id: Text) at "/villages/{id}" in Shell {
     if @warning.status is not none { <PassOnButtons village={@village} warning={@warning}/> }
   </VillageHeader>
   <ForecastBanner gauge_name={@village.gauge.details.name} bulletin={@warning.bulletin}/>
+  <LatestReading
+    gauge={@village.gauge}
+    latest={@warning.reading}
+    forecast={@warning.bulletin?.height}
+  />
   if @warning.status is some(status) {
     if status.awaits_me {
       <AcknowledgePrompt
