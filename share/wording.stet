@@ -21,6 +21,10 @@ pub table meaning(outlook: Outlook) -> Str {
 
 pub fn update(time: Str) -> Text { "Landmarks updated {time}." }
 
+pub fn travel_time(hours: Int) -> Text {
+  "Travel time from the gauge: {hours.with_noun("hour", "hours")}"
+}
+
 // `forecast` is the one in force, if any.
 pub fn latest_reading(height: Height, time: Str, forecast: Height?) -> Text {
   said = "Latest gauge reading: the river was read at {meters(height)} on {time}"

@@ -171,6 +171,7 @@ fn set_up_village(name: Str) -> Customer {
       "/_calls/readings/withdraw",
       "/_calls/villages/add",
       "/_calls/villages/rename",
+      "/_calls/villages/set_travel_time",
       "/_calls/villages/remove",
       "/_calls/villages/by_gauge",
       "/_calls/team/approve",

@@ -61,6 +61,10 @@ pub State is saved_state.Stored {
     )
     proved require kept_places
 
+    kept_travel =
+      tx.keeps_rule("no travel time changes during a warning", travel_times_stay(before, after))
+    proved require kept_travel
+
     kept_lines = tx.keeps_rule("a place's name is on one line", names_are_lines(before, after))
     proved require kept_lines
 
@@ -198,6 +202,13 @@ fn warned_places_stay(before: State, after: State) -> Bool {
   keeps_gauges and after.villages.all_changes(before.villages, (_, was, now) => {
     saved = was else return true
     now?.name == saved.name or before.forecast_height(saved.gauge_id) is none
+  })
+}
+
+fn travel_times_stay(before: State, after: State) -> Bool {
+  after.villages.all_changes(before.villages, (_, was, now) => {
+    saved = was else return true
+    now?.travel_hours == saved.travel_hours or before.forecast_height(saved.gauge_id) is none
   })
 }
 

@@ -35,7 +35,10 @@ pub type Note = Text where it.char_count() <= 300, "Keep this to 300 characters.
 // `top` is the highest reading on the gauge's scale, which catches a slip such as 85 for 8.5.
 pub data Gauge { name: PlaceName, river: PlaceName, top: Height }
 
-pub data Village { name: PlaceName, gauge_id: Text }
+pub type TravelHours = Int where 0 <= it <= 72, "Enter a whole number of hours, from 0 to 72."
+
+// `travel_hours` is how long the water takes to come from the gauge.
+pub data Village { name: PlaceName, gauge_id: Text, travel_hours: TravelHours = 0 }
 
 pub data VillageIndexes { gauge: store.Index<Text> }
 

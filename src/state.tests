@@ -94,6 +94,16 @@ test "no gauge, river or village is renamed or removed during a warning" {
   }).contains(rule)
 }
 
+test "no travel time changes during a warning" {
+  (ozi, wenje) = (
+    Village { name: "Ozi", gauge_id: "bridge", travel_hours: 8 },
+    Village { name: "Wenje", gauge_id: "weir", travel_hours: 8 },
+  )
+  expect broken_by("cora", db => db.villages.put("ozi", ozi)) == ""
+  expect broken_by("femi", db => db.villages.put("ozi", ozi)).contains("sets up a village")
+  expect broken_by("cora", db => db.villages.put("wenje", wenje)).contains("no travel time changes")
+}
+
 test "a place's name is on one line" {
   (name, rule) = ("A\nB", "on one line")
   village = Village { name, gauge_id: "bridge" }

@@ -176,3 +176,8 @@ pub fn Basin.log(self, height: Height, time: Moment) {
 pub fn Basin.withdraw_reading(self, time: Moment) {
   @fay.send(Server.readings.withdraw(@valley.gauge, time, 1, "A slip"))
 }
+
+pub fn set_travel_time(client: TestClient, village_id: Str, hours: villages.TravelHours) {
+  saved = client.send(Server.villages.heading(village_id)).travel_hours
+  _ = client.send(Server.villages.set_travel_time(village_id, Edit.of(saved, hours)))
+}

@@ -10,7 +10,8 @@ import ./place_names
 import ./state { State }
 
 pub type VillageName = state.PlaceName
-pub data Village { key id: Text, name: VillageName, has_landmarks: Bool }
+pub type TravelHours = state.TravelHours
+pub data Village { key id: Text, name: VillageName, travel_hours: TravelHours, has_landmarks: Bool }
 pub data GaugeVillages { gauge: Gauge, villages: List<Village> }
 
 // What each of a village's screens begins with.
@@ -18,6 +19,7 @@ pub data VillageHeading {
   id: Text,
   name: Text,
   gauge: Gauge,
+  travel_hours: TravelHours,
   forecast: Height?,
   may_see_names: Bool,
   may_survey: Bool,
@@ -28,7 +30,12 @@ pub fn find(db: State, id: Str) -> state.Village {
 }
 
 pub fn listed(db: State, id: Str, saved: state.Village) -> Village {
-  Village { id, name: saved.name, has_landmarks: db.landmarks.count_under(id) > 0 }
+  Village {
+    id,
+    name: saved.name,
+    travel_hours: saved.travel_hours,
+    has_landmarks: db.landmarks.count_under(id) > 0,
+  }
 }
 
 // The villages that go by one gauge, in the order of their names.
@@ -45,6 +52,7 @@ export query heading(user: User?, db: State, id: Text) -> VillageHeading by anyo
     id,
     name: village.name,
     gauge: gauges.find(db, village.gauge_id),
+    travel_hours: village.travel_hours,
     forecast: db.forecast_height(village.gauge_id),
     may_see_names: caller.may_in(db, id, :see_names),
     may_survey: caller.may_in(db, id, :survey),
@@ -80,6 +88,24 @@ export mutation rename(_: Staff, edit db: State, id: Text, name: Edit<VillageNam
   check_name(db, id, new_name)
   db.villages.put(id, state.Village { ..saved, name: new_name })
   new_name
+}
+
+export mutation set_travel_time(
+  _: Staff,
+  edit db: State,
+  edit tx: Tx,
+  id: Text,
+  hours: Edit<TravelHours>,
+) -> TravelHours {
+  saved = find(db, id)
+  travel_hours = hours.over(saved.travel_hours)
+  if travel_hours != saved.travel_hours and db.forecast_height(saved.gauge_id) is not none {
+    fail calls.invalid("A travel time can't be changed until the all clear.", field: "hours")
+  }
+
+  db.villages.put(id, state.Village { ..saved, travel_hours })
+  db.revise(id, tx.now)
+  travel_hours
 }
 
 // This is for a village that was added by mistake, as under the wrong gauge.

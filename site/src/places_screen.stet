@@ -2,11 +2,12 @@
 import icons { Icon }
 import widgets/dialog
 import ../../share/heights { meters }
+import ../../share/wording
 import ../../src/gauges { Gauge }
 import ../../src/villages { Village }
 import ./gauge_forms { GaugeEditor, NewGauge }
 import ./layout { Shell }
-import ./village_forms { NewVillage, VillageEditor }
+import ./village_forms { NewVillage, TravelTimeEditor, VillageEditor }
 
 view PlacesScreen() at "/places" in Shell {
   live places = await Server.villages.by_gauge()
@@ -63,9 +64,13 @@ view GaugeCard(gauge: Gauge, its_villages: List<Village>) {
 
 view VillageRow(village: Village) {
   var is_renaming = false
+  var is_timing = false
 
   <li>
-    <div><a href="/villages/{village.id}">{village.name}</a></div>
+    <div>
+      <a href="/villages/{village.id}">{village.name}</a>
+      <small>{wording.travel_time(village.travel_hours)}</small>
+    </div>
     if not village.has_landmarks {
       <button
         class="ghost small"
@@ -88,6 +93,16 @@ view VillageRow(village: Village) {
     <button class="ghost small" aria-label="Rename {village.name}" on.click={@is_renaming = true}>
       "Rename"
     </button>
+    <button
+      class="ghost small"
+      aria-label="Travel time to {village.name}"
+      on.click={@is_timing = true}
+    >
+      "Travel time"
+    </button>
+    if @is_timing {
+      <TravelTimeEditor village={village} on.close={@is_timing = false}/>
+    }
     if @is_renaming {
       <VillageEditor village={village} on.close={@is_renaming = false}/>
     }

@@ -40,3 +40,27 @@ pub view VillageEditor(village: Village, on.close) {
     </form>
   </FormDialog>
 }
+
+pub view TravelTimeEditor(village: Village, on.close) {
+  var draft = Draft.of(village.travel_hours)
+
+  <FormDialog heading="Travel time to {village.name}" on.close={on.close()}>
+    <form
+      edits={edit @draft}
+      key={village.id}
+      on.submit={
+        await Server.villages.set_travel_time(village.id, form)
+        on.close()
+      }
+    >
+      <Field
+        label="Travel time, in hours"
+        hint="How long the water takes to come from the gauge. Every report here that gives a time goes by this, including earlier ones."
+        value={edit @draft}
+        inputmode="numeric"
+        required
+      />
+      <FormButtons on.cancel={on.close()}/>
+    </form>
+  </FormDialog>
+}

@@ -1,5 +1,6 @@
 // The top of each of a village's screens: its name, and links to the others.
 import router
+import ../../share/wording
 import ../../src/villages { VillageHeading }
 
 pub view VillageHeader(village: VillageHeading, children: view()) {
@@ -7,7 +8,11 @@ pub view VillageHeader(village: VillageHeading, children: view()) {
 
   <title>"{village.name} · Flood Board"</title>
   <header>
-    <hgroup><h1>{village.name}</h1><p>"{@gauge.river}, by the gauge at {@gauge.name}"</p></hgroup>
+    <hgroup>
+      <h1>{village.name}</h1>
+      <p>"{@gauge.river}, by the gauge at {@gauge.name}"</p>
+      <p>{wording.travel_time(village.travel_hours)}</p>
+    </hgroup>
     children()
   </header>
   <nav class="sections screen-only" aria-label="About {village.name}">
