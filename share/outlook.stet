@@ -9,22 +9,30 @@ pub fn Outlook.is_worse_than(self, other: Outlook) -> Bool { Int(self) > Int(oth
 
 pub type Condition = wet | dry
 
-// How a landmark was when the gauge read `height`.
-pub data Sighting { height: Height, condition: Condition }
+// How a landmark was when the gauge read `height`. That's none while it's waiting for readings.
+pub data Sighting { height: Height?, condition: Condition }
 
 // A landmark floods somewhere above `highest_dry`, and at or below `lowest_wet`. Each new sighting
-// can only narrow that range.
-pub data Evidence { highest_dry: Height? = none, lowest_wet: Height? = none }
+// can only narrow that range. A wet one that's waiting could have been at any height, and a dry one
+// is only mentioned.
+pub data Evidence {
+  highest_dry: Height? = none,
+  lowest_wet: Height? = none,
+  has_waiting_wet: Bool = false,
+  has_waiting_dry: Bool = false,
+}
 
 pub fn Evidence.new(sightings: [Sighting]) -> Evidence {
   Evidence {
     highest_dry: heights_when(sightings, :dry).max(),
     lowest_wet: heights_when(sightings, :wet).min(),
+    has_waiting_wet: sightings.has(Sighting { height: none, condition: :wet }),
+    has_waiting_dry: sightings.has(Sighting { height: none, condition: :dry }),
   }
 }
 
 fn heights_when(sightings: [Sighting], condition: Condition) -> List<Height> {
-  sightings.filter(seen => seen.condition == condition).map(seen => seen.height)
+  sightings.filter(seen => seen.condition == condition).filter_map(seen => seen.height)
 }
 
 // Whether it has been seen dry with the river at least as high as when it was seen wet.
@@ -34,6 +42,7 @@ pub fn Evidence.is_conflicting(self) -> Bool {
 
 pub fn Evidence.outlook_at(self, height: Height) -> Outlook {
   if @lowest_wet is some(wet) and wet <= height { return :likely_flooded }
+  if @has_waiting_wet { return :possibly_flooded }
   if @highest_dry is some(dry) and height <= dry and not @is_conflicting() {
     return :previously_dry
   }
@@ -54,19 +63,27 @@ pub proof fn higher_is_never_milder(sightings: [Sighting], lower: Height, higher
 pub proof fn each_outlook_has_its_meaning(sightings: [Sighting], height: Height) {
   spec outlook = Evidence(sightings).outlook_at(height)
   spec was_wet = any seen in sightings { seen.condition == :wet }
-  spec was_wet_this_low = any seen in sightings { seen.condition == :wet and seen.height <= height }
+  spec is_wet_waiting = any seen in sightings { seen.condition == :wet and seen.height is none }
+  spec was_wet_this_low = any seen in sightings {
+    seen.condition == :wet and seen.height is some(level) and level <= height
+  }
+
   spec was_dry_this_high = any seen in sightings {
-    seen.condition == :dry and seen.height >= height
+    seen.condition == :dry and seen.height is some(level) and level >= height
   }
 
   spec conflict = any dry in sightings {
     any wet in sightings {
-      dry.condition == :dry and wet.condition == :wet and dry.height >= wet.height
+      dry.condition == :dry
+        and wet.condition == :wet
+        and dry.height is some(high)
+        and wet.height is some(low)
+        and high >= low
     }
   }
 
   claim (outlook == :likely_flooded) == was_wet_this_low
-  claim (outlook == :previously_dry) == (was_dry_this_high and not conflict)
+  claim (outlook == :previously_dry) == (was_dry_this_high and not conflict and not is_wet_waiting)
   claim (outlook == :unknown) == (not was_wet and not was_dry_this_high)
 }
 

@@ -24,3 +24,15 @@ test "conflicting reports are never dry, and a tie is a conflict" {
   expect evidence.outlook_at(each(0, 5, 7.99)) == :possibly_flooded
   expect evidence.outlook_at(each(8, 9, 10)) == :likely_flooded
 }
+
+test "a waiting wet report is possible flooding, wherever others don't make it likely" {
+  waiting = Sighting { height: none, condition: :wet }
+  expect Evidence([waiting, dry(11)]).outlook_at(each(0, 11, 12)) == :possibly_flooded
+  expect Evidence([waiting, dry(7), wet(8)]).outlook_at(each(0, 7.99)) == :possibly_flooded
+  expect Evidence([waiting, dry(7), wet(8)]).outlook_at(8) == :likely_flooded
+}
+
+test "a waiting dry report is no evidence" (others: List<Sighting>, height: Height) {
+  waiting = Sighting { height: none, condition: :dry }
+  expect Evidence(others + [waiting]).outlook_at(height) == Evidence(others).outlook_at(height)
+}

@@ -47,13 +47,32 @@ pub fn what_changed(way: Worsening) -> Text {
 
 // Says what the reports show about the height at which a landmark floods.
 pub fn summary(evidence: Evidence) -> Text {
-  match (evidence.highest_dry, evidence.lowest_wet) {
-    (none, none) => "No reports yet."
-    (some(dry), none) => "Seen dry up to {meters(dry)}. No reports above that."
-    (none, some(wet)) => "Seen wet at {meters(wet)}. No reports below that."
+  known = match (evidence.highest_dry, evidence.lowest_wet) {
+    (none, none) => ""
+    (some(dry), none) => "Seen dry up to {meters(dry)}."
+    (none, some(wet)) => "Seen wet at {meters(wet)}."
     (some(dry), some(wet)) if evidence.is_conflicting() =>
       "Reports conflict: wet at {meters(wet)}, but dry at {meters(dry)}."
     (some(dry), some(wet)) => "Seen dry at {meters(dry)}, and wet at {meters(wet)}."
+  }
+
+  Text("{known} {unknown(evidence)}".trim())
+}
+
+fn unknown(evidence: Evidence) -> Str {
+  if evidence.has_waiting_wet {
+    return "A wet report is waiting for gauge readings, so flooding can't be ruled out at any height."
+  }
+
+  if evidence.has_waiting_dry {
+    return "A dry report is waiting for gauge readings, and doesn't count yet."
+  }
+
+  match (evidence.highest_dry, evidence.lowest_wet) {
+    (none, none) => "No reports yet."
+    (some(_), none) => "No reports above that."
+    (none, some(_)) => "No reports below that."
+    (some(_), some(_)) => ""
   }
 }
 

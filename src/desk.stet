@@ -57,7 +57,7 @@ fn describe(db: State, caller: Caller, village: Village) -> DeskVillage {
     if db.landmarks.row((village.id, id))?.is_retired == false {
       any evidence in result.evidence {
         every height: Height {
-          evidence.outlook_at(height) == state.right_outlook(db.reports, village.id, id, height)
+          evidence.outlook_at(height) == db.facts().right_outlook(village.id, id, height)
         }
       }
     }

@@ -24,7 +24,7 @@ fn Details.new(saved: state.Landmark) -> Details {
 pub spec fn Landmark.is_true_to(self, db: State, village_id: Text) -> Bool {
   saved = db.landmarks.row((village_id, @id)) else return false
   @details.name == saved.name and @is_retired == saved.is_retired and every height: Height {
-    @evidence.outlook_at(height) == state.right_outlook(db.reports, village_id, @id, height)
+    @evidence.outlook_at(height) == db.facts().right_outlook(village_id, @id, height)
   }
 }
 

@@ -12,11 +12,21 @@ spec fn is_same_series<V: Copy + Owned>(
   }
 }
 
+spec fn has_same_readings(earlier: Readings, later: Readings, gauge_id: Text) -> Bool {
+  every key: ReadingKey {
+    key.0 != gauge_id or identical(later.row(key), earlier.row(key))
+  }
+}
+
 // Whether a change has left alone everything that a village's warning is worked out from.
 pub spec fn Facts.are_same_for(self, earlier: Facts, village_id: Text) -> Bool {
   gauge_id = @villages.row(village_id)?.gauge_id
   gauge_id == earlier.villages.row(village_id)?.gauge_id
-    and (if gauge_id is some(id) { is_same_series(earlier.bulletins, @bulletins, id) })
+    and @villages.row(village_id)?.travel_hours == earlier.villages.row(village_id)?.travel_hours
+    and (if gauge_id is some(id) {
+      is_same_series(earlier.bulletins, @bulletins, id)
+        and has_same_readings(earlier.readings, @readings, id)
+    })
     and (every id: Text {
       @landmarks.row((village_id, id))?.is_retired
         == earlier.landmarks.row((village_id, id))?.is_retired
@@ -26,19 +36,9 @@ pub spec fn Facts.are_same_for(self, earlier: Facts, village_id: Text) -> Bool {
     }
 }
 
-proof fn outlook_stays(
-  earlier: Reports,
-  later: Reports,
-  village_id: Text,
-  id: Text,
-  height: Height,
-) {
-  require every key: (Text, Text, Text) {
-    key.0 != village_id or identical(later.row(key), earlier.row(key))
-  }
-
-  claim right_outlook(later, village_id, id, height)
-    == right_outlook(earlier, village_id, id, height)
+proof fn outlook_stays(earlier: Facts, later: Facts, village_id: Text, id: Text, height: Height) {
+  require later.are_same_for(earlier, village_id)
+  claim later.right_outlook(village_id, id, height) == earlier.right_outlook(village_id, id, height)
 }
 
 proof fn stays_right(earlier: Facts, later: Facts, village_id: Text, warning: Warning?) {
@@ -50,7 +50,7 @@ proof fn stays_right(earlier: Facts, later: Facts, village_id: Text, warning: Wa
       later.right_mark(village_id, id, given.height)
         == earlier.right_mark(village_id, id, given.height)
     } by {
-      outlook_stays(earlier.reports, later.reports, village_id, id, given.height)
+      outlook_stays(earlier, later, village_id, id, given.height)
     }
   }
 }

@@ -4,72 +4,161 @@ part of state
 
 pub type Reports = store.Table<(Text, Text, Text), Report>
 
-// ## A landmark's outlook
+// ## What a report counts as
 
-// Whether a report that hasn't been withdrawn says this of a landmark.
-pub spec fn is_reported(
-  reports: Reports,
-  village_id: Text,
-  landmark_id: Text,
-  seen: Sighting,
+pub type ReadingKey = (Text, Moment, Int)
+
+// Whether this is a reading of that gauge, and hasn't been withdrawn.
+pub spec fn stands(readings: Readings, gauge_id: Text, key: ReadingKey) -> Bool {
+  key.0 == gauge_id and readings.row(key) is some(reading) and reading.withdrawal is none
+}
+
+// The numbers would only break a tie, which a rule prevents.
+pub spec fn is_no_later(key: ReadingKey, other: ReadingKey) -> Bool {
+  key.1 < other.1 or (key.1 == other.1 and key.2 <= other.2)
+}
+
+// Whether this is the gauge's last reading at or before a moment.
+pub spec fn is_last_by(
+  readings: Readings,
+  gauge_id: Text,
+  moment: Moment,
+  key: ReadingKey,
 ) -> Bool {
-  any key: (Text, Text, Text) {
-    key.0 == village_id
-      and key.1 == landmark_id
-      and reports.row(key) is some(report)
-      and report.withdrawal is none
-      and report.sighting == seen
+  stands(readings, gauge_id, key) and key.1 <= moment and every other: ReadingKey {
+    if stands(readings, gauge_id, other) and other.1 <= moment { is_no_later(other, key) }
   }
 }
 
-pub spec fn right_outlook(
-  reports: Reports,
-  village_id: Text,
-  landmark_id: Text,
-  height: Height,
-) -> Outlook {
+// Whether it's the first at or after one.
+pub spec fn is_first_from(
+  readings: Readings,
+  gauge_id: Text,
+  moment: Moment,
+  key: ReadingKey,
+) -> Bool {
+  stands(readings, gauge_id, key) and key.1 >= moment and every other: ReadingKey {
+    if stands(readings, gauge_id, other) and other.1 >= moment { is_no_later(key, other) }
+  }
+}
+
+// Whether those two readings exist, are at most 6 hours apart, and have these heights.
+spec fn lies_between(
+  readings: Readings,
+  gauge_id: Text,
+  moment: Moment,
+  first: Height,
+  second: Height,
+) -> Bool {
+  any earlier: ReadingKey {
+    any later: ReadingKey {
+      is_last_by(readings, gauge_id, moment, earlier)
+        and is_first_from(readings, gauge_id, moment, later)
+        and later.1 - earlier.1 <= 6h
+        and readings.row(earlier)?.height == first
+        and readings.row(later)?.height == second
+    }
+  }
+}
+
+// A dry report counts at the lower height and a wet one at the higher, or else it's waiting.
+spec fn is_height_at(
+  readings: Readings,
+  gauge_id: Text,
+  moment: Moment,
+  condition: Condition,
+  height: Height?,
+) -> Bool {
+  opaque
+  (height is not none) == any first: Height {
+    any second: Height {
+      lies_between(readings, gauge_id, moment, first, second)
+        and (height is none
+          or height == (if condition == :dry { min(first, second) } else { max(first, second) }))
+    }
+  }
+}
+
+pub spec fn counts_as(
+  readings: Readings,
+  village: Village,
+  report: Report,
+  seen: Sighting,
+) -> Bool {
+  seen.condition == report.condition and match report.occasion {
+    :at_reading(height, _) => seen.height == height
+    :at_time(time) => is_height_at(
+      readings,
+      village.gauge_id,
+      time - 1h * village.travel_hours,
+      report.condition,
+      seen.height,
+    )
+  }
+}
+
+// ## A landmark's outlook
+
+// Whether a report that hasn't been withdrawn says this of a landmark.
+pub spec fn Facts.is_reported(self, village_id: Text, landmark_id: Text, seen: Sighting) -> Bool {
+  village = @villages.row(village_id) else return false
+  any key: (Text, Text, Text) {
+    key.0 == village_id
+      and key.1 == landmark_id
+      and @reports.row(key) is some(report)
+      and report.withdrawal is none
+      and counts_as(@readings, village, report, seen)
+  }
+}
+
+pub spec fn Facts.right_outlook(self, village_id: Text, id: Text, height: Height) -> Outlook {
   opaque
   was_wet = any seen: Sighting {
-    is_reported(reports, village_id, landmark_id, seen) and seen.condition == :wet
+    @is_reported(village_id, id, seen) and seen.condition == :wet
   }
 
+  is_wet_waiting = @is_reported(village_id, id, Sighting { height: none, condition: :wet })
   was_wet_this_low = any seen: Sighting {
-    is_reported(reports, village_id, landmark_id, seen)
+    @is_reported(village_id, id, seen)
       and seen.condition == :wet
-      and seen.height <= height
+      and seen.height is some(level)
+      and level <= height
   }
 
   was_dry_this_high = any seen: Sighting {
-    is_reported(reports, village_id, landmark_id, seen)
+    @is_reported(village_id, id, seen)
       and seen.condition == :dry
-      and seen.height >= height
+      and seen.height is some(level)
+      and level >= height
   }
 
   conflict = any dry: Sighting {
     any wet: Sighting {
-      is_reported(reports, village_id, landmark_id, dry)
-        and is_reported(reports, village_id, landmark_id, wet)
+      @is_reported(village_id, id, dry)
+        and @is_reported(village_id, id, wet)
         and dry.condition == :dry
         and wet.condition == :wet
-        and dry.height >= wet.height
+        and dry.height is some(high)
+        and wet.height is some(low)
+        and high >= low
     }
   }
 
   if was_wet_this_low { return :likely_flooded }
-  if was_dry_this_high and not conflict { return :previously_dry }
+  if was_dry_this_high and not conflict and not is_wet_waiting { return :previously_dry }
   if was_wet { :possibly_flooded } else { :unknown }
 }
 
 pub proof fn a_higher_forecast_is_never_milder(
-  reports: Reports,
+  facts: Facts,
   village_id: Text,
   id: Text,
   lower: Height,
   higher: Height,
 ) {
   claim if lower <= higher {
-    Int(right_outlook(reports, village_id, id, lower))
-      <= Int(right_outlook(reports, village_id, id, higher))
+    Int(facts.right_outlook(village_id, id, lower))
+      <= Int(facts.right_outlook(village_id, id, higher))
   }
 }
 
@@ -92,10 +181,17 @@ pub spec data Facts {
   bulletins: store.Table<(Text, Int), Bulletin>,
   landmarks: store.Table<(Text, Text), Landmark>,
   reports: Reports,
+  readings: Readings,
 }
 
 pub spec fn State.facts(self) -> Facts {
-  Facts { villages: @villages, bulletins: @bulletins, landmarks: @landmarks, reports: @reports }
+  Facts {
+    villages: @villages,
+    bulletins: @bulletins,
+    landmarks: @landmarks,
+    reports: @reports,
+    readings: @readings,
+  }
 }
 
 // The height in the latest bulletin for the village's own gauge.
@@ -106,7 +202,7 @@ pub spec fn Facts.forecast_for(self, village_id: Text) -> Height? {
 // This is none for a landmark that isn't on the village's board.
 pub spec fn Facts.right_mark(self, village_id: Text, id: Text, height: Height) -> Outlook? {
   if @landmarks.row((village_id, id))?.is_retired != false { return none }
-  right_outlook(@reports, village_id, id, height)
+  @right_outlook(village_id, id, height)
 }
 
 // Whether this has the latest forecast for the village's own gauge, and the right mark for every

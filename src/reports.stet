@@ -1,15 +1,16 @@
-// What volunteers saw: whether a landmark was wet or dry at a given gauge reading.
+// What volunteers saw: whether a landmark was wet or dry at a given time or gauge reading.
 import calls
 import fields
 import time
 import server/backend { Tx, User }
 import ../share/heights { Height }
-import ../share/outlook { Condition, Sighting }
+import ../share/outlook { Condition }
 import ./access
 import ./account
 import ./gauges
 import ./landmarks
-import ./state { Note, State }
+import ./readings
+import ./state { Note, Occasion, Reports, State }
 import ./villages
 
 pub data Observation { key landmark_id: Text, condition: Condition }
@@ -27,14 +28,24 @@ pub data Round {
   note: Note = "",
 }
 
+// The same at a single time. It's a type of its own, since a round that an earlier release kept on
+// someone's device would no longer open if Round's height or day were optional.
+pub data TimedRound {
+  time: Moment,
+  observations: List<Observation>,
+  spots: List<Spot> = [],
+  note: Note = "",
+}
+
 pub type Reason = state.Reason
 
 // `author` and `note` are empty for someone who may not see the village's names.
 pub data Report {
   key id: Text,
-  height: Height,
+  height: Height?,  // This is none while it's waiting.
   condition: Condition,
-  day: time.Date,
+  day: time.Date?,  // This is none for a report by time.
+  time: Moment,     // For the others it's the start of their day, to sort by.
   is_withdrawn: Bool,
   author: Text,
   note: Text,
@@ -55,13 +66,18 @@ export query list(
 
   caller = access.reader(user)
   sees_names = caller.may_in(db, village_id, :see_names)
+  village = db.villages.get(village_id) else return []
   db.reports.all().under((village_id, landmark_id)).map(row => {
     saved = row.value()
     Report {
       id: row.key().2,
-      height: saved.sighting.height,
-      condition: saved.sighting.condition,
-      day: saved.day,
+      height: db.sighting(village, saved).height,
+      condition: saved.condition,
+      day: if saved.occasion is :at_reading(_, day) { day } else { none },
+      time: match saved.occasion {
+        :at_reading(_, day) => day.start_of_day()
+        :at_time(moment) => moment
+      },
       is_withdrawn: saved.withdrawal is not none,
       author: if sees_names { account.name_of(db, saved.author_id) } else { "" },
       note: if sees_names { full_note(db, saved) } else { "" },
@@ -77,37 +93,49 @@ fn full_note(db: State, saved: state.Report) -> Text {
 }
 
 export mutation add(edit db: State, edit tx: Tx, village_id: Text, round: Round) {
+  spec saved = Occasion.at_reading(round.height, round.day)
   claim if succeeds {
-    every seen in round.observations {
-      state.is_reported(db.reports, village_id, seen.landmark_id, Sighting {
-        height: round.height,
-        condition: seen.condition,
-      })
-    }
+    adds_just((old db).reports, db.reports, village_id, saved, round.observations)
   }
 
-  // The harm would be to count a landmark that nobody looked at as dry.
-  claim if succeeds { adds_only((old db).reports, db.reports, village_id, round) }
-
+  Round { height, day, observations, spots, note } = round
   village = villages.find(db, village_id)
   access.writer(tx).check_in(db, village_id, :survey)
-  gauges.find(db, village.gauge_id).check_on_scale(round.height)
-  check_day(round.day, tx.now)
-  if round.observations.is_empty() {
+  gauges.find(db, village.gauge_id).check_on_scale(height)
+  check_day(day, tx.now)
+  save(edit db, edit tx, village_id, :at_reading(height, day), observations, spots, note)
+}
+
+export mutation add_by_time(edit db: State, edit tx: Tx, village_id: Text, round: TimedRound) {
+  spec saved = Occasion.at_time(round.time.round_down(1m))
+  claim if succeeds {
+    adds_just((old db).reports, db.reports, village_id, saved, round.observations)
+  }
+
+  _ = villages.find(db, village_id)
+  access.writer(tx).check_in(db, village_id, :survey)
+  minute = readings.past_minute(round.time, tx.now)
+  save(edit db, edit tx, village_id, :at_time(minute), round.observations, round.spots, round.note)
+}
+
+fn save(
+  edit db: State,
+  edit tx: Tx,
+  village_id: Text,
+  occasion: Occasion,
+  observations: [Observation],
+  spots: [Spot],
+  note: Note,
+) {
+  if observations.is_empty() {
     fail calls.invalid("Mark at least one landmark as wet or dry.")
   }
 
-  check_spots(db, village_id, round.spots)
+  check_spots(db, village_id, spots)
   var reported = Set<Text>()
-  for done, observation in round.observations {
-    invariant every seen in round.observations[..done] {
-      state.is_reported(db.reports, village_id, seen.landmark_id, Sighting {
-        height: round.height,
-        condition: seen.condition,
-      })
-    }
-
-    invariant adds_only((old db).reports, db.reports, village_id, round)
+  for done, observation in observations {
+    invariant adds_each(db.reports, village_id, occasion, observations[..done])
+    invariant adds_only((old db).reports, db.reports, village_id, occasion, observations)
 
     // The loop only adds reports, in this village and in this person's name.
     invariant every key: (Text, Text, Text) {
@@ -117,33 +145,69 @@ export mutation add(edit db: State, edit tx: Tx, village_id: Text, round: Round)
           and db.reports.row(key)?.author_id == tx.user_id)
     }
 
-    id = observation.landmark_id
+    (id, condition) = (observation.landmark_id, observation.condition)
     _ = landmarks.find(db, village_id, id)
     if reported.has(id) { fail calls.invalid("Report on each landmark only once.") }
     reported.add(id)
-    sighting = Sighting { height: round.height, condition: observation.condition }
-    report = state.Report { sighting, day: round.day, note: round.note, author_id: tx.user_id }
+    report = state.Report { condition, occasion, note, author_id: tx.user_id }
     db.reports.insert((village_id, id, tx.new_id()), report)
   }
 
   db.revise(village_id, tx.now)
 }
 
-// Whether each report that's new or changed is one of this round's, at its reading.
-spec fn adds_only(
-  before: state.Reports,
-  after: state.Reports,
+// The harm would be to lose a mark, or to count a landmark that nobody looked at as dry.
+spec fn adds_just(
+  before: Reports,
+  after: Reports,
   village_id: Text,
-  round: Round,
+  occasion: Occasion,
+  observations: [Observation],
+) -> Bool {
+  adds_each(after, village_id, occasion, observations)
+    and adds_only(before, after, village_id, occasion, observations)
+}
+
+// Whether each observation has a report on this occasion, which hasn't been withdrawn.
+spec fn adds_each(
+  after: Reports,
+  village_id: Text,
+  occasion: Occasion,
+  observations: [Observation],
+) -> Bool {
+  every seen in observations {
+    any key: (Text, Text, Text) {
+      key.0 == village_id and is_report_of(after, key, occasion, seen)
+    }
+  }
+}
+
+// Whether each report that's new or changed is one of those.
+spec fn adds_only(
+  before: Reports,
+  after: Reports,
+  village_id: Text,
+  occasion: Occasion,
+  observations: [Observation],
 ) -> Bool {
   every key: (Text, Text, Text) {
     after.row(key) == before.row(key)
-      or (key.0 == village_id and any seen in round.observations {
-        seen.landmark_id == key.1
-          and after.row(key)?.sighting
-            == Sighting { height: round.height, condition: seen.condition }
-      })
+      or (key.0 == village_id
+        and any seen in observations { is_report_of(after, key, occasion, seen) })
   }
+}
+
+spec fn is_report_of(
+  reports: Reports,
+  key: (Text, Text, Text),
+  occasion: Occasion,
+  seen: Observation,
+) -> Bool {
+  key.1 == seen.landmark_id
+    and reports.row(key) is some(report)
+    and report.withdrawal is none
+    and report.occasion == occasion
+    and report.condition == seen.condition
 }
 
 // A report is never edited, so its id is enough to say what the person saw.

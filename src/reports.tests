@@ -225,7 +225,11 @@ test "whatever interrupts a round, it's saved as it was entered" (
     tab.click("Save the reports")
     for spot in Site.all {
       saved = valley.admin.send(Server.reports.list(valley.ozi, ids[Int(spot)]))
-      expect saved.map(it => "{it.condition.name} {it.height} {it.day} {it.note}").join("; ")
+      expect saved
+          .map(
+            it => "{it.condition.name} {it.height else 0} {it.day.map(day => "{day}") else ""} {it.note}"
+          )
+          .join("; ")
         == (marks.get(spot).map(mark => "{mark.name} 8.40 2018-04-22 At dawn") else "")
     }
 

@@ -1,5 +1,5 @@
 // Each village has a numbered series of revisions of its warning. Whatever changes a forecast, a
-// landmark or a report calls `revise` in the same change, and a rule checks that it has.
+// landmark, a report or a reading calls `revise` in the same change, and a rule checks that it has.
 part of state
 
 // `warning` is none for an all clear. An acknowledgment stands if it was given for the revision
@@ -18,7 +18,7 @@ pub fn State.warning(self, village_id: Str) -> Warning? {
   @latest_revision(village_id)?.warning
 }
 
-// The warning that a village should be under, going by the forecast and the reports as they stand.
+// The warning that a village should be under, going by the forecast and the evidence as they stand.
 fn State.due_warning(self, village_id: Str) -> Warning? {
   claim @facts().is_right(village_id, result)
 

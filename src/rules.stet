@@ -369,6 +369,10 @@ fn warnings_are_due(before: State, after: State) -> Bool {
     note(edit touched, after.villages.all_with_key(it => it.gauge, key.0).keys())
   })
 
+  _ = after.readings.all_changes(before.readings, (key, _, _) => {
+    note(edit touched, after.villages.all_with_key(it => it.gauge, key.0).keys())
+  })
+
   touched.all(id => is_due(after, id))
 }
 

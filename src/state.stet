@@ -4,6 +4,7 @@ part promise_proofs
 part promises
 part revisions
 part rules
+part sightings
 
 import time
 import unicode
@@ -13,7 +14,7 @@ import server/saved_state { Tx }
 import server/store
 import ../share/heights { Height }
 import ../share/lines { is_one_line }
-import ../share/outlook { Evidence, Outlook, Sighting }
+import ../share/outlook { Condition, Evidence, Outlook, Sighting }
 import ../share/phone_numbers { is_phone_number }
 import ../share/worsening { Prediction, Worsening }
 import ./alerts
@@ -87,13 +88,43 @@ pub type Reason = Text
 
 pub data Withdrawal { user_id: Text, reason: Reason }
 
+// A report by time has no saved height. sightings.stet works that out whenever it's needed.
+pub type Occasion = at_reading(height: Height, day: time.Date) | at_time(Moment)
+
 pub data Report {
-  sighting: Sighting,
+  condition: Condition,
+  occasion: Occasion,
+  note: Note,
+  author_id: Text,
+  withdrawal: Withdrawal? = none,
+}
+
+pub Report is store.Row {
+  version = 2
+
+  fn upgrade(take old: ReportV1) -> Report {
+    Report {
+      condition: old.sighting.condition,
+      occasion: :at_reading(old.sighting.height, old.day),
+      note: old.note,
+      author_id: old.author_id,
+      withdrawal: old.withdrawal,
+    }
+  }
+}
+
+// A report as it was saved while every one had a typed reading.
+data ReportV1 {
+  sighting: SightingV1,
   day: time.Date,
   note: Note,
   author_id: Text,
   withdrawal: Withdrawal? = none,
 }
+
+pub ReportV1 is store.Row
+
+data SightingV1 { height: Height, condition: Condition }
 
 // What a gauge read. Its time is in its key.
 pub data Reading { height: Height, author_id: Text, withdrawal: Withdrawal? = none }
@@ -151,31 +182,14 @@ pub fn State.is_volunteer(self, village_id: Str, user_id: Str) -> Bool {
   @volunteers.get((village_id, user_id)) is some(:approved)
 }
 
-pub fn State.evidence(self, village_id: Str, landmark_id: Str) -> Evidence {
-  claim every height: Height {
-    result.outlook_at(height) == right_outlook(@reports, village_id, landmark_id, height)
-  }
-
-  reports = @reports.all().under((village_id, landmark_id)).values()
-  sightings = reports.filter(report => report.withdrawal is none).map(report => report.sighting)
-  prove every seen in sightings { is_reported(@reports, village_id, landmark_id, seen) }
-  prove every seen: Sighting {
-    if is_reported(@reports, village_id, landmark_id, seen) { sightings.has(seen) }
-  }
-
-  prove every height: Height {
-    Evidence(sightings).outlook_at(height)
-      == right_outlook(@reports, village_id, landmark_id, height)
-  } by {
-    outlook.each_outlook_has_its_meaning(sightings, height)
-  }
-
-  Evidence(sightings)
-}
-
 // Whether a landmark has a report that isn't withdrawn.
 pub fn State.has_reports(self, village_id: Str, landmark_id: Str) -> Bool {
-  claim result == any seen: Sighting { is_reported(@reports, village_id, landmark_id, seen) }
+  claim result == any key: (Text, Text, Text) {
+    key.0 == village_id
+      and key.1 == landmark_id
+      and @reports.row(key) is some(report)
+      and report.withdrawal is none
+  }
 
   @reports.all().under((village_id, landmark_id)).values().any(report => report.withdrawal is none)
 }

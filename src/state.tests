@@ -13,9 +13,10 @@ fn bridge() -> Gauge { Gauge { name: "Bridge", river: "Tana", top: 12 } }
 
 fn road() -> Landmark { Landmark { name: "Road", kind: :road, directions: "" } }
 
+fn at_reading(height: Height) -> Occasion { :at_reading(height, time.date(Moment.epoch())) }
+
 fn report_by(author_id: Str) -> Report {
-  sighting = Sighting { height: 8, condition: :wet }
-  Report { sighting, day: time.date(Moment.epoch()), note: "", author_id }
+  Report { condition: :wet, occasion: at_reading(8), note: "", author_id }
 }
 
 fn reading_by(author_id: Str) -> Reading { Reading { height: 8, author_id } }
@@ -40,6 +41,8 @@ fn sample_state() -> State {
   sample.bulletins.insert(("weir", 1), bulletin_by("femi"))
   sample.villages.insert("wenje", Village { name: "Wenje", gauge_id: "weir" })
   sample.landmarks.insert(("wenje", "road"), road())
+  waiting = Report { ..report_by("eve"), condition: :dry, occasion: :at_time(Moment.epoch()) }
+  sample.reports.insert(("wenje", "road", "0"), waiting)
   sample.revise("wenje", Moment.epoch())
   for user_id in ["eve", "flo"] { sample.volunteers.insert(("wenje", user_id), :approved) }
   sample.acknowledgments.insert(("wenje", 1, "flo"), Moment.epoch())
@@ -288,6 +291,10 @@ test "a warning matches the forecast and the reports" {
   expect broken_by("cora", db => db.villages.put("new", village)).contains(rule)
   expect broken_by("cora", db => db.bulletins.put(("weir", 2), bulletin_by("cora"))).contains(rule)
   expect broken_by("cora", db => db.revisions.put(("wenje", 2), all_clear)).contains(rule)
+
+  settling = Reading { ..reading_by("femi"), height: 9 }
+  expect broken_by("femi", db => db.readings.put(("weir", Moment.epoch(), 1), settling))
+    .contains(rule)
 }
 
 fn acknowledging(user_id: Str, village_id: Str, revision: Int, name: Str) -> Text {
@@ -337,12 +344,19 @@ test "a rise that was saved without asking afresh still starts, and the next one
   add_revision(edit db, 2, counts_from: 1)
   expect has_sound_warnings(db)
 
-  sighting = Sighting { height: 12, condition: :dry }
-  db.reports.put(("wenje", "road", "1"), Report { ..report_by("cora"), sighting })
+  dry = Report { ..report_by("cora"), condition: :dry, occasion: at_reading(12) }
+  db.reports.put(("wenje", "road", "1"), dry)
   db.revise("wenje", Moment.epoch())
   expect db.revisions.get(("wenje", 3))?.counts_from == 1
 
   db.bulletins.put(("weir", 3), Bulletin { ..bulletin_by("femi"), height: 10.95 })
   db.revise("wenje", Moment.epoch())
   expect db.revisions.get(("wenje", 4))?.counts_from == 4 and has_sound_warnings(db)
+}
+
+test "a report that an earlier release saved keeps all that it said" (saved: ReportV1) {
+  report = Report.upgrade(saved)
+  expect report.occasion == :at_reading(saved.sighting.height, saved.day)
+  expect (report.condition, report.note) == (saved.sighting.condition, saved.note)
+  expect (report.author_id, report.withdrawal) == (saved.author_id, saved.withdrawal)
 }

@@ -13,7 +13,7 @@ import ./gauges { GaugeDetails }
 import ./landmarks { Details }
 import ./people { id_of, invited }
 import ./readings
-import ./reports { Observation, Round }
+import ./reports { Observation, Round, TimedRound }
 import ./team
 import ./villages
 import ./warnings
@@ -70,6 +70,17 @@ pub fn report(
   day = time.Date.of(2023, 11, 20) else panic("that's a date")
   seen = Observation { landmark_id, condition }
   volunteer.send(Server.reports.add(village_id, Round { height, day, observations: [seen] }))
+}
+
+pub fn report_for(
+  volunteer: TestClient,
+  village_id: Str,
+  landmark_id: Str,
+  condition: Condition,
+  time: Moment,
+) {
+  seen = Observation { landmark_id, condition }
+  volunteer.send(Server.reports.add_by_time(village_id, TimedRound { time, observations: [seen] }))
 }
 
 pub fn Valley.forecast(self, height: Height, advice: Str = "", expected: Moment? = none) {

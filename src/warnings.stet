@@ -62,7 +62,8 @@ export query current(user: User?, db: State, village_id: Text) -> VillageWarning
   }
 }
 
-// When a report or a landmark last changed the warning, if one has since its forecast was posted.
+// When a report, a reading or a landmark last changed the warning, if one has since its forecast
+// was posted.
 pub fn last_update(db: State, village_id: Str, bulletin: Bulletin?) -> Moment? {
   latest = try db.latest_revision(village_id)
   if latest.warning is none or latest.issued == bulletin?.posted { return none }
@@ -141,9 +142,10 @@ pub proof fn reported_water_is_always_shown(
   require db.is_valid(), is_warning_of(db, key.0, marked)
   claim if db.reports.row(key) is some(report)
       and report.withdrawal is none
-      and report.sighting.condition == :wet
+      and report.condition == :wet
+      and report.occasion is :at_reading(typed, _)
       and db.facts().forecast_for(key.0) is some(height)
-      and report.sighting.height <= height {
+      and typed <= height {
     every it in marked { it.landmark.id != key.1 or it.outlook == :likely_flooded }
   }
 

@@ -9,7 +9,7 @@ pub view ReportTable(village_id: Text, landmark_id: Text, listed: List<Report>, 
   live columns = [
     data_table.column("height", "Gauge read"),
     data_table.column("condition", "It was"),
-    data_table.column("day", "Day"),
+    data_table.column("time", "When"),
     data_table.column("author", "Reported by", hidden: not shows_names),
     data_table.column("note", "Note", sortable: false, hidden: not shows_names, cell_class: "wrap"),
     data_table.actions_column("Withdraw", width: 120),
@@ -24,9 +24,15 @@ pub view ReportTable(village_id: Text, landmark_id: Text, listed: List<Report>, 
   >
     view cell(report, field) {
       match field {
-        "height" => <span class.withdrawn={report.is_withdrawn}>{meters(report.height)}</span>
+        "height" => if report.height is some(height) {
+          <span class.withdrawn={report.is_withdrawn}>{meters(height)}</span>
+        } else if report.is_withdrawn {
+          <span class="muted">"None"</span>
+        } else {
+          <span class="badge warning">"Waiting for readings"</span>
+        }
         "condition" => <ConditionBadge report={report}/>
-        "day" => "{locale.date(report.day)}"
+        "time" => "{report.day.map(day => locale.date(day)) else locale.date_time(report.time)}"
         "actions" => if report.may_withdraw {
           <button
             class="ghost small"
@@ -51,7 +57,13 @@ pub view ReportTable(village_id: Text, landmark_id: Text, listed: List<Report>, 
   }
 }
 
-fn describe(report: Report) -> Text { "{report.condition.name} at {meters(report.height)}" }
+fn describe(report: Report) -> Text {
+  if report.day is not none and report.height is some(height) {
+    "{report.condition.name} at {meters(height)}"
+  } else {
+    "{report.condition.name} on {locale.date_time(report.time)}"
+  }
+}
 
 view ConditionBadge(report: Report) {
   if report.is_withdrawn {

@@ -1,0 +1,83 @@
+// What each report counts as. One by time is worked out afresh from its gauge's readings, so
+// nothing has to be kept in step with them but the warnings.
+part of state
+
+// Two readings that are further apart than this say too little about the river between them.
+const longest_gap = 6h
+
+pub fn State.evidence(self, village_id: Str, landmark_id: Str) -> Evidence {
+  claim every height: Height {
+    result.outlook_at(height) == @facts().right_outlook(village_id, landmark_id, height)
+  }
+
+  village = @villages.get(village_id) else panic("a village with landmarks is never removed")
+  reports = @reports.all().under((village_id, landmark_id)).values()
+  sightings =
+    reports.filter(report => report.withdrawal is none).map(report => @sighting(village, report))
+  prove every seen in sightings { @facts().is_reported(village_id, landmark_id, seen) }
+  prove every seen: Sighting {
+    if @facts().is_reported(village_id, landmark_id, seen) { sightings.has(seen) }
+  }
+
+  prove every height: Height {
+    Evidence(sightings).outlook_at(height)
+      == @facts().right_outlook(village_id, landmark_id, height)
+  } by {
+    outlook.each_outlook_has_its_meaning(sightings, height)
+  }
+
+  Evidence(sightings)
+}
+
+pub fn State.sighting(self, village: Village, report: Report) -> Sighting {
+  claim every seen: Sighting {
+    counts_as(@readings, village, report, seen) == (seen == result)
+  }
+
+  condition = report.condition
+  match report.occasion {
+    :at_reading(height, _) => Sighting { height, condition }
+    :at_time(time) => {
+      height = @height_at(village.gauge_id, village.moment_at_gauge(time), condition)
+      Sighting { height, condition }
+    }
+  }
+}
+
+// When the water that reached the village at this time was passing its gauge.
+pub fn Village.moment_at_gauge(self, time: Moment) -> Moment { time - 1h * @travel_hours }
+
+// Of the readings around a moment, this is the one that lets a report say less.
+fn State.height_at(self, gauge_id: Str, moment: Moment, condition: Condition) -> Height? {
+  claim every height: Height? {
+    is_height_at(@readings, gauge_id, moment, condition, height) == (height == result)
+  }
+
+  (earlier, first) = try @last_reading_by(gauge_id, moment)
+  (later, second) = try @first_reading_from(gauge_id, moment)
+  if later - earlier > longest_gap { return none }
+  match condition {
+    :dry => min(first, second)
+    :wet => max(first, second)
+  }
+}
+
+fn State.last_reading_by(self, gauge_id: Str, moment: Moment) -> (Moment, Height)? {
+  for row in @readings.all().under(gauge_id).through((gauge_id, moment)).reversed() {
+    if row.read(it => it.standing_height()) is some(height) { return (row.key().1, height) }
+  }
+
+  none
+}
+
+fn State.first_reading_from(self, gauge_id: Str, moment: Moment) -> (Moment, Height)? {
+  for row in @readings.all().under(gauge_id).from((gauge_id, moment)) {
+    if row.read(it => it.standing_height()) is some(height) { return (row.key().1, height) }
+  }
+
+  none
+}
+
+fn Reading.standing_height(self) -> Height? {
+  if @withdrawal is none { @height } else { none }
+}

@@ -1,0 +1,209 @@
+// Reports by time, and how they follow a gauge's readings.
+import calls { Seen }
+import test_tabs { css, open_tab }
+import server/scenarios { anonymous, checkpoint }
+import ../share/reading { Reading }
+import ./acknowledgments
+import ./alerts { mails_to }
+import ./history
+import ./main { play }
+import ./readings
+import ./reports
+import ./valley {
+  Basin, acknowledge, add_gauge, last_week, new_basin, rename, report, report_for, set_travel_time,
+  status_of, today,
+}
+import ./warnings
+
+// What each report on the road, the steps and the well counts at.
+fn counted(basin: Basin) -> List<Text> {
+  [(basin.ozi, basin.road), (basin.ozi, basin.steps), (basin.bare, basin.well)]
+    .flat_map(((village, id)) => anonymous().send(Server.reports.list(village, id)))
+    .map(it => "{it.condition.name} {it.height.map(height => "{height}") else "waiting"}")
+}
+
+fn mark_of(basin: Basin, landmark_id: Str) -> Text {
+  marked = [copy basin.ozi, copy basin.bare].flat_map(
+    village => anonymous().send(Server.warnings.current(village)).marked
+  )
+  Text(marked.first_where(it => it.landmark.id == landmark_id)?.outlook.name else "")
+}
+
+fn is_acknowledged(village_id: Str) -> Bool {
+  not status_of(anonymous(), village_id).standing.is_empty()
+}
+
+fn revision_of(village_id: Str) -> Int { status_of(anonymous(), village_id).revision }
+
+test "a dry report counts at the lower reading around it, and a wet one at the higher"
+    with scenarios {
+  play(() => {
+    basin = new_basin()
+    basin.log(8, last_week("06:00"))
+    basin.log(9, last_week("12:00"))
+    report_for(basin.ann, basin.ozi, basin.road, :wet, last_week("09:00"))
+    report_for(basin.ann, basin.ozi, basin.steps, :dry, last_week("09:00"))
+    report_for(basin.bo, basin.bare, basin.well, :dry, last_week("12:00"))
+    expect counted(basin) == ["wet 9.00", "dry 8.00", "dry 9.00"]
+    basin.valley.forecast(8)
+    expect mark_of(basin, basin.road) == "possibly_flooded"
+    expect mark_of(basin, basin.steps) == "previously_dry"
+    basin.valley.forecast(9)
+    expect mark_of(basin, basin.road) == "likely_flooded"
+      and mark_of(basin, basin.steps) == "unknown"
+    expect mark_of(basin, basin.well) == "previously_dry"
+  })
+}
+
+test "a dry report waits while its readings are over 6 hours apart" with scenarios, test_tabs {
+  play(() => {
+    basin = new_basin()
+    basin.log(8, last_week("06:00"))
+    basin.log(9, last_week("12:01"))
+    report_for(basin.ann, basin.ozi, basin.steps, :dry, last_week("09:00"))
+    tab = open_tab("/villages/{basin.ozi}/landmarks/{basin.steps}")
+    expect tab.texts(css("tbody tr")) == ["Waiting for readings dry Feb 23, 2027, 9:00 AM"]
+    expect tab.is_visible("A dry report is waiting for gauge readings, and doesn't count yet.")
+    expect rename(basin.ann, basin.ozi, basin.steps, "Ferry") fails e and e.kind is :forbidden
+
+    basin.valley.forecast(7)
+    expect mark_of(basin, basin.steps) == "unknown"
+    acknowledge(basin.ann, basin.ozi)
+    basin.log(8.6, last_week("10:00"))
+    tab.reload()
+    expect tab.texts(css("tbody tr")) == ["8.00 m dry Feb 23, 2027, 9:00 AM"]
+    expect mark_of(basin, basin.steps) == "previously_dry" and is_acknowledged(basin.ozi)
+  })
+}
+
+test "a waiting wet report is never dry, and the reading that settles it asks again"
+    with scenarios, test_tabs {
+  play(() => {
+    basin = new_basin()
+    report(basin.ann, basin.ozi, basin.steps, :dry, 11)
+    basin.valley.forecast(9)
+    acknowledge(basin.ann, basin.ozi)
+    acknowledge(basin.bo, basin.bare)
+    basin.log(8.4, last_week("06:00"))
+    expect revision_of(basin.ozi) == 1
+
+    report_for(basin.ann, basin.ozi, basin.steps, :wet, last_week("07:00"))
+    expect counted(basin) == ["dry 11.00", "wet waiting"]
+    expect mark_of(basin, basin.steps) == "possibly_flooded" and not is_acknowledged(basin.ozi)
+    tab = open_tab("/villages/{basin.ozi}")
+    expect tab.is_visible(
+      "Seen dry up to 11.00 m. A wet report is waiting for gauge readings, so flooding can't be ruled out at any height."
+    )
+    tab.click("Landmarks")
+    expect tab.count(css(".bar span")) == 2 and tab.count(css(".bar .is-possibly_flooded")) == 1
+    expect tab.count(css(".bar .is-unknown")) == 1
+
+    acknowledge(basin.ann, basin.ozi)
+    (screen, since) = (Seen.of(revision_of(basin.ozi)), checkpoint())
+    basin.log(8.8, last_week("08:00"))
+    expect counted(basin) == ["dry 11.00", "wet 8.80"]
+    expect mark_of(basin, basin.steps) == "likely_flooded" and not is_acknowledged(basin.ozi)
+    expect mails_to("ann", since).count(it => it.contains("Likely flooded: School steps\n")) == 1
+    expect basin.ann.send(Server.acknowledgments.give(basin.ozi, screen)) fails e
+      and e.code == "changed_elsewhere"
+    expect is_acknowledged(basin.bare) and revision_of(basin.bare) == 1
+  })
+}
+
+test "withdrawing a reading sets its reports waiting, and leaves the history as it was"
+    with scenarios {
+  play(() => {
+    basin = new_basin()
+    both = [(copy basin.ann, copy basin.ozi), (copy basin.bo, copy basin.bare)]
+    basin.log(9.8, last_week("06:00"))
+    basin.log(10, last_week("09:00"))
+    report_for(basin.ann, basin.ozi, basin.steps, :dry, last_week("07:00"))
+    report_for(basin.bo, basin.bare, basin.well, :dry, last_week("08:00"))
+    basin.valley.forecast(9.5)
+    for id in [copy basin.steps, copy basin.well] { expect mark_of(basin, id) == "previously_dry" }
+    for (volunteer, village) in both { acknowledge(volunteer, village) }
+
+    basin.withdraw_reading(last_week("06:00"))
+    expect counted(basin) == ["dry waiting", "dry waiting"]
+    for id in [copy basin.steps, copy basin.well] { expect mark_of(basin, id) == "unknown" }
+    for (volunteer, village) in both {
+      expect not is_acknowledged(village)
+      acknowledge(volunteer, village)
+    }
+
+    basin.log(8.9, last_week("06:00"))
+    expect counted(basin) == ["dry 8.90", "dry 8.90"]
+    for id in [copy basin.steps, copy basin.well] { expect mark_of(basin, id) == "unknown" }
+    for (_, village) in both {
+      expect revision_of(village) == 2 and is_acknowledged(village)
+    }
+
+    logged = anonymous().send(Server.readings.page(basin.valley.gauge, none)).logged
+    expect logged.filter(it => it.is_withdrawn).map(it => it.height) == [9.8]
+    first = copy anonymous().send(Server.history.page(basin.ozi, none)).entries[1]
+    expect first.changes.any(it => it.landmark == "School steps" and it.now is :previously_dry)
+  })
+}
+
+test "a travel time moves its own village's reports by time, and no others" with scenarios {
+  play(() => {
+    basin = new_basin()
+    basin.log(7, last_week("02:00"))
+    basin.log(8, last_week("06:00"))
+    basin.log(9, last_week("10:00"))
+    basin.log(9.5, last_week("14:00"))
+    report(basin.ann, basin.ozi, basin.road, :wet, 10)
+    report_for(basin.ann, basin.ozi, basin.steps, :dry, last_week("12:00"))
+    report_for(basin.bo, basin.bare, basin.well, :dry, last_week("12:00"))
+    expect counted(basin) == ["wet 10.00", "dry 9.00", "dry 9.00"]
+    set_travel_time(basin.valley.admin, basin.ozi, 8)
+    expect counted(basin) == ["wet 10.00", "dry 7.00", "dry 9.00"]
+    basin.valley.forecast(8.5)
+    expect mark_of(basin, basin.steps) == "unknown"
+      and mark_of(basin, basin.well) == "previously_dry"
+    expect set_travel_time(basin.valley.admin, each(basin.ozi, basin.bare), 1) fails e
+      and e.kind is :invalid
+  })
+}
+
+test "a falling river gives the same heights, and another gauge changes nothing" with scenarios {
+  play(() => {
+    basin = new_basin()
+    basin.log(8.2, last_week("10:00"))
+    basin.log(9, last_week("06:00"))
+    report_for(basin.ann, basin.ozi, basin.road, :wet, last_week("08:00"))
+    report_for(basin.ann, basin.ozi, basin.steps, :dry, last_week("08:00"))
+    elsewhere = Reading { height: 5, time: last_week("08:00") }
+    basin.fay.send(Server.readings.log(add_gauge(basin.valley.admin, "Weir"), elsewhere))
+    expect counted(basin) == ["wet 9.00", "dry 8.20"]
+    expect report_for(
+      basin.ann,
+      basin.ozi,
+      basin.road,
+      :dry,
+      each(today("09:01"), today("10:00")),
+    ) fails e and e.message == "That time hasn't come yet."
+    expect report_for(
+      each(basin.bo, basin.fay),
+      basin.ozi,
+      basin.road,
+      :dry,
+      today("08:00"),
+    ) fails e and e.kind is :forbidden
+  })
+}
+
+test "a waiting report can be withdrawn" with scenarios, test_tabs {
+  play(() => {
+    basin = new_basin()
+    report_for(basin.ann, basin.ozi, basin.road, :wet, last_week("08:00"))
+    basin.valley.forecast(9)
+    tab = basin.ann.open_tab("/villages/{basin.ozi}/landmarks/{basin.road}")
+    tab.click("Withdraw wet on Feb 23, 2027, 8:00 AM")
+    tab.type("Why is it wrong?", "A puddle")
+    tab.click("Withdraw it")
+    expect tab.texts(css("tbody tr"))
+      == ["None wet, withdrawn Feb 23, 2027, 8:00 AM ann Withdrawn by ann: A puddle"]
+    expect mark_of(basin, basin.road) == "unknown"
+  })
+}
