@@ -6,10 +6,15 @@ import ./access
 import ./acknowledgments
 import ./acknowledgments { Acknowledgment }
 import ./landmarks
-import ./state { State }
+import ./state { Revision, State }
 import ./warning { Warning }
 
-pub type Event = warned(Height) | forecast_revised(Height) | evidence_changed(Height) | all_clear
+pub type Event =
+  | warned(Height)
+  | forecast_revised(Height)
+  | evidence_changed(Height)
+  | readings_changed(Height)
+  | all_clear
 
 // `was` is none for a landmark that the revision before didn't have.
 pub data Change { landmark: Text, was: Outlook?, now: Outlook }
@@ -44,7 +49,7 @@ export query page(
     last = db.revisions.get((village_id, number - 1))?.warning
     Entry {
       number,
-      event: event_of(last, revision.warning),
+      event: event_of(last, revision),
       issued: revision.issued,
       asked_afresh: revision.counts_from == number,
       changes: revision.warning.map(next => changes(db, village_id, number, last, next)) else [],
@@ -55,10 +60,12 @@ export query page(
   HistoryPage { entries: found.items, next: found.next }
 }
 
-fn event_of(last: Warning?, next: Warning?) -> Event {
-  warning = next else return :all_clear
+fn event_of(last: Warning?, next: Revision) -> Event {
+  warning = next.warning else return :all_clear
   earlier = last else return :warned(warning.height)
-  if earlier.bulletin == warning.bulletin {
+  if next.is_by_reading {
+    :readings_changed(warning.height)
+  } else if earlier.bulletin == warning.bulletin {
     :evidence_changed(warning.height)
   } else {
     :forecast_revised(warning.height)

@@ -1,7 +1,9 @@
 import test_tabs { css, open_tab }
 import server/scenarios
 import ./main { play }
-import ./valley { acknowledge, add_landmark, new_valley, rename, report }
+import ./valley {
+  acknowledge, add_landmark, last_week, new_basin, new_valley, rename, report, report_for,
+}
 
 test "the history says what each revision changed, and who acknowledged it"
     with scenarios, test_tabs {
@@ -66,5 +68,31 @@ test "each warning keeps the names that it was issued with" with scenarios, test
 
     expect open_tab("/villages/{valley.ozi}/history").texts(css(".change"))
       == ["Unknown High street", "Unknown Market road", "Unknown Road"]
+  })
+}
+
+test "the history says when logging or withdrawing a reading changed a landmark"
+    with scenarios, test_tabs {
+  play(() => {
+    basin = new_basin()
+    basin.valley.forecast(9)
+    report_for(basin.bo, basin.bare, basin.well, :wet, last_week("07:00"))
+    basin.log(8.4, last_week("06:00"))
+    basin.log(8.8, last_week("08:00"))
+    basin.withdraw_reading(last_week("06:00"))
+    expect open_tab("/villages/{basin.bare}/history").texts(css(".timeline :is(h2, .badge, p)"))
+      == [
+        "A gauge reading changed the landmarks, at a forecast of 9.00 m",
+        "Possibly flooded Well, which was likely flooded",
+        "A gauge reading changed the landmarks, at a forecast of 9.00 m",
+        "Needed acknowledging",
+        "Likely flooded Well, which was possibly flooded",
+        "Landmarks or reports changed, at 9.00 m",
+        "Needed acknowledging",
+        "Possibly flooded Well, which was unknown",
+        "Warning of 9.00 m",
+        "Needed acknowledging",
+        "Unknown Well",
+      ]
   })
 }

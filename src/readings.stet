@@ -79,7 +79,7 @@ export mutation log(edit db: State, edit tx: Tx, gauge_id: Text, reading: Readin
 
   saved = state.Reading { height: reading.height, author_id: tx.user_id }
   db.readings.insert((gauge_id, minute, count + 1), saved)
-  db.revise_all(gauge_id, tx.now)
+  db.revise_all(gauge_id, tx.now, is_by_reading: true)
 }
 
 // A reading is never edited, so its time and number are enough to say what the person saw.
@@ -100,7 +100,7 @@ export mutation withdraw(
 
   withdrawal = state.Withdrawal { user_id: tx.user_id, reason }
   db.readings.put((gauge_id, time, number), state.Reading { ..saved, withdrawal })
-  db.revise_all(gauge_id, tx.now)
+  db.revise_all(gauge_id, tx.now, is_by_reading: true)
 }
 
 // Drops the seconds, and refuses a minute that hasn't begun.

@@ -3,8 +3,14 @@
 part of state
 
 // `warning` is none for an all clear. An acknowledgment stands if it was given for the revision
-// numbered `counts_from`, or a later one.
-pub data Revision { warning: Warning?, issued: Moment, counts_from: Int }
+// numbered `counts_from`, or a later one. `is_by_reading` says that logging or withdrawing a
+// reading caused it.
+pub data Revision {
+  warning: Warning?,
+  issued: Moment,
+  counts_from: Int,
+  is_by_reading: Bool = false,
+}
 
 pub type Revisions = store.Table<(Text, Int), Revision>
 
@@ -63,7 +69,7 @@ fn State.asks_afresh(self, village_id: Str, last: Warning?, next: Warning) -> Bo
 data Addition { village_id: Text, number: Int, revision: Revision }
 
 // This is none if the village's warning is already the one that's due.
-fn State.next_revision(self, village_id: Str, now: Moment) -> Addition? {
+fn State.next_revision(self, village_id: Str, now: Moment, is_by_reading: Bool) -> Addition? {
   claim if result is some(added) {
     is_next(@revisions, @facts(), (added.village_id, added.number), added.revision)
   }
@@ -81,10 +87,11 @@ fn State.next_revision(self, village_id: Str, now: Moment) -> Addition? {
   number = @revisions.count_under(village_id) + 1
   is_fresh = due is some(next) and @asks_afresh(village_id, last?.warning, next)
   counts_from = if is_fresh { number } else { last?.counts_from else number }
-  Addition { village_id, number, revision: Revision { warning: due, issued: now, counts_from } }
+  revision = Revision { warning: due, issued: now, counts_from, is_by_reading }
+  Addition { village_id, number, revision }
 }
 
-pub fn State.revise(edit self, village_id: Str, now: Moment) {
+pub fn State.revise(edit self, village_id: Str, now: Moment, is_by_reading: Bool = false) {
   claim identical(self, State { ..old self, revisions: @revisions })
   claim only_grows(old @revisions, @revisions, @facts())
   claim @facts().is_right(village_id, told(@revisions, village_id))
@@ -93,12 +100,12 @@ pub fn State.revise(edit self, village_id: Str, now: Moment) {
     other == village_id or is_same_series(old @revisions, @revisions, other)
   }
 
-  added = @next_revision(village_id, now) else return
+  added = @next_revision(village_id, now, is_by_reading) else return
   @revisions.insert((added.village_id, added.number), added.revision)
 }
 
 // Revises the warning of every village that goes by a gauge.
-pub fn State.revise_all(edit self, gauge_id: Str, now: Moment) {
+pub fn State.revise_all(edit self, gauge_id: Str, now: Moment, is_by_reading: Bool = false) {
   claim identical(self, State { ..old self, revisions: @revisions })
   claim only_grows(old @revisions, @revisions, @facts())
   claim every id: Text {
@@ -121,7 +128,7 @@ pub fn State.revise_all(edit self, gauge_id: Str, now: Moment) {
       }
     }
 
-    @revise(village_id, now)
+    @revise(village_id, now, is_by_reading)
   }
 }
 

@@ -33,6 +33,8 @@ fn title(event: Event) -> Text {
     :warned(height) => "Warning of {meters(height)}"
     :forecast_revised(height) => "Forecast revised to {meters(height)}"
     :evidence_changed(height) => "Landmarks or reports changed, at {meters(height)}"
+    :readings_changed(height) =>
+      "A gauge reading changed the landmarks, at a forecast of {meters(height)}"
     :all_clear => "All clear"
   }
 }
