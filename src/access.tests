@@ -12,7 +12,7 @@ import ./valley {
   acknowledge, add_gauge, add_landmark, add_volunteer, last_week, new_basin, new_valley, report,
 }
 import ./readings
-import ./reports { Observation, Round }
+import ./reports { Observation, Round, Spot, TimedRound }
 import ./reset
 import ./villages
 import ./team
@@ -147,6 +147,15 @@ fn set_up_village(name: Str) -> Customer {
   volunteer = add_volunteer(admin, name, village)
   volunteer.send(Server.team.offer(village))
   report(volunteer, village, add_landmark(volunteer, village, "Road"), :wet, 8)
+  spots = ["Well", "Ferry"].map(place => Spot {
+    landmark_id: add_landmark(volunteer, village, place),
+    name: place,
+    directions: "",
+  })
+
+  observations = spots.map(it => Observation { landmark_id: it.landmark_id, condition: :dry })
+  round = TimedRound { time: last_week("06:00"), observations, spots }
+  volunteer.send(Server.reports.add_by_time(village, round))
   admin.send(Server.forecasts.post(gauge, Seen.of(0), Forecast { height: 9 }))
   for clock in ["06:00", "07:00"] {
     admin.send(Server.readings.log(gauge, Reading { height: 8, time: last_week(clock) }))

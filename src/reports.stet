@@ -10,8 +10,10 @@ import ./account
 import ./gauges
 import ./landmarks
 import ./readings
-import ./state { Note, Occasion, Reports, State }
+import ./state { Occasion, Reports, State }
 import ./villages
+
+pub type Note = state.Note
 
 pub data Observation { key landmark_id: Text, condition: Condition }
 

@@ -1,10 +1,11 @@
-import test_tabs { css, open_tab }
+import test_tabs { css, open_blank_tab, open_tab }
 import server/scenarios { becomes_true, wait }
 import ./account { sign_in_by_form }
 import ./main { play }
 import ./people { invited }
 import ./valley { add_landmark, new_valley, redirect, rename, report }
 import ./team
+import ./warnings
 
 test "each round of reports narrows what's known" with scenarios, test_tabs {
   play(() => {
@@ -12,6 +13,7 @@ test "each round of reports narrows what's known" with scenarios, test_tabs {
     ann = valley.volunteer("ann", valley.ozi)
     for name in ["Road", "School", "Well"] { _ = add_landmark(ann, valley.ozi, name) }
     tab = ann.open_tab("/villages/{valley.ozi}/report")
+    tab.click("By gauge reading")
     tab.type("Gauge reading, in meters", "8.4")
     tab.click("Save the reports")
     expect tab.is_visible("Mark at least one landmark as wet or dry.")
@@ -23,6 +25,7 @@ test "each round of reports narrows what's known" with scenarios, test_tabs {
     expect tab.is_visible("Thank you. 2 reports saved.")
 
     tab.click("Report")
+    tab.click("By gauge reading")
     tab.type("Gauge reading, in meters", "7")
     tab.type("Day", "2018-04-22")
     tab.click("Road was dry")
@@ -40,6 +43,7 @@ test "a slipped decimal point and a day in the future are explained" with scenar
     valley = new_valley()
     _ = add_landmark(valley.admin, valley.ozi, "Road")
     tab = valley.admin.open_tab("/villages/{valley.ozi}/report")
+    tab.click("By gauge reading")
     tab.type("Gauge reading, in meters", "84")
     tab.type("Day", "2027-03-02")
     tab.click("Road was dry")
@@ -60,6 +64,7 @@ test "a tick stays with its landmark when another is added above it" with scenar
     _ = add_landmark(valley.admin, valley.ozi, "Road")
     _ = add_landmark(valley.admin, valley.ozi, "Well")
     tab = valley.volunteer("ann", valley.ozi).open_tab("/villages/{valley.ozi}/report")
+    tab.click("By gauge reading")
     tab.type("Gauge reading, in meters", "8")
     tab.click("Road was dry")
     tab.click("Well was wet")
@@ -159,6 +164,7 @@ test "a round's marks are still there after a reload" with scenarios, test_tabs 
     valley = new_valley()
     _ = add_landmark(valley.admin, valley.ozi, "Road")
     tab = valley.volunteer("ann", valley.ozi).open_tab("/villages/{valley.ozi}/report")
+    tab.click("By gauge reading")
     tab.type("Gauge reading, in meters", "8.4")
     tab.click("Road was wet")
     wait(3s)
@@ -166,6 +172,11 @@ test "a round's marks are still there after a reload" with scenarios, test_tabs 
     expect tab.attribute("Road was wet", "aria-pressed") == "true"
     expect tab.value("Gauge reading, in meters") == "8.4"
   })
+}
+
+fn occasion_of(saved: Report) -> Text {
+  (some(height), some(day)) = (saved.height, saved.day) else return "{saved.time}"
+  "{height} {day}"
 }
 
 type Interruption = reload | link_and_back | link_and_link | closed_tab | session_ends
@@ -177,6 +188,7 @@ type Presses = List<(Site, Condition)> where it.size <= 4
 test "whatever interrupts a round, it's saved as it was entered" (
   presses: Presses,
   interruption: Interruption,
+  is_by_time: Bool,
 ) with scenarios, test_tabs {
   set_time_limit(5m)
   play(() => {
@@ -185,8 +197,14 @@ test "whatever interrupts a round, it's saved as it was entered" (
     ids = Site.all.map(spot => add_landmark(ann, valley.ozi, spot.name))
     _ = add_landmark(ann, valley.ozi, "Ferry")
     var tab = ann.open_tab(address), marks = Map<Site, Condition>()
-    tab.type("Gauge reading, in meters", "8.4")
-    tab.type("Day", "2018-04-22")
+    if is_by_time {
+      tab.type("When you saw it", "2018-04-22T06:30")
+    } else {
+      tab.click("By gauge reading")
+      tab.type("Gauge reading, in meters", "8.4")
+      tab.type("Day", "2018-04-22")
+    }
+
     tab.type("Note", "At dawn")
     tab.click("Ferry was wet")
     for (spot, condition) in presses {
@@ -223,20 +241,17 @@ test "whatever interrupts a round, it's saved as it was entered" (
 
     wait(3s)
     tab.click("Save the reports")
+    occasion = if is_by_time { "2018-04-22T06:30:00.000Z" } else { "8.40 2018-04-22" }
     for spot in Site.all {
       saved = valley.admin.send(Server.reports.list(valley.ozi, ids[Int(spot)]))
-      expect saved
-          .map(
-            it => "{it.condition.name} {it.height else 0} {it.day.map(day => "{day}") else ""} {it.note}"
-          )
-          .join("; ")
-        == (marks.get(spot).map(mark => "{mark.name} 8.40 2018-04-22 At dawn") else "")
+      expect saved.map(it => "{it.condition.name} {occasion_of(it)} {it.note}").join("; ")
+        == (marks.get(spot).map(mark => "{mark.name} {occasion} At dawn") else "")
     }
 
     // What has been saved doesn't come back in the next round.
     expect tab.address() == "/villages/{valley.ozi}/landmarks"
     tab.click("Report")
-    expect tab.count(css("[aria-pressed=true]")) == 0
+    expect tab.count(css(".choices [aria-pressed=true]")) == 0
   })
 }
 
@@ -260,6 +275,7 @@ test "marks that were left on an earlier day keep that day and its reading"
     valley = new_valley()
     _ = add_landmark(valley.admin, valley.ozi, "Road")
     earlier = valley.admin.open_tab("/villages/{valley.ozi}/report")
+    earlier.click("By gauge reading")
     earlier.type("Gauge reading, in meters", "3")
     earlier.click("Road was dry")
     wait(3s)
@@ -281,6 +297,7 @@ test "a mark isn't saved for a landmark that has since become another place"
     (ann, cy) = (valley.volunteer("ann", valley.ozi), valley.volunteer("cy", valley.ozi))
     id = add_landmark(ann, valley.ozi, "Mosque")
     tab = cy.open_tab("/villages/{valley.ozi}/report")
+    tab.click("By gauge reading")
     tab.type("Gauge reading, in meters", "9")
     tab.click("Mosque was dry")
     wait(3s)
@@ -300,5 +317,107 @@ test "a mark isn't saved for a landmark that has since become another place"
     tab.click("{name} was wet")
     tab.click("Save the reports")
     expect ann.send(Server.reports.list(valley.ozi, id)).map(it => it.condition) == [:wet]
+  })
+}
+
+test "the form goes by time at first, and starts at now on the volunteer's own clock"
+    with scenarios, test_tabs {
+  play(() => {
+    valley = new_valley()
+    road = add_landmark(valley.admin, valley.ozi, "Road")
+    tab = open_blank_tab(browser: "phone")
+    tab.set_time_zone("Africa/Nairobi")
+    tab.visit("/sign-in")
+    sign_in_by_form(tab, "admin", "a-password")
+    tab.visit("/villages/{valley.ozi}/report")
+    expect tab.value("When you saw it") == "2027-03-01T12:00"
+    expect not tab.is_visible("Gauge reading, in meters")
+    wait(5m + 20s)
+    tab.click("Road was wet")
+    wait(5m)
+    expect tab.value("When you saw it") == "2027-03-01T12:05"
+    tab.type("When you saw it", "2027-03-01T13:00")
+    tab.click("Save the reports")
+    expect tab.has_text(css(".field-error"), "That time hasn't come yet.")
+    tab.type("When you saw it", "2027-03-01T11:45")
+    tab.click("Save the reports")
+    expect tab.is_visible("Thank you. 1 report saved.")
+    expect valley.admin.send(Server.reports.list(valley.ozi, road)).map(occasion_of)
+      == ["2027-03-01T08:45:00.000Z"]
+  })
+}
+
+test "an unsaved round keeps the time that it began with" with scenarios, test_tabs {
+  play(() => {
+    valley = new_valley()
+    road = add_landmark(valley.admin, valley.ozi, "Road")
+    earlier = valley.admin.open_tab("/villages/{valley.ozi}/report")
+    earlier.click("Road was dry")
+    wait(each(3s, 5m))
+    earlier.close()
+    wait(each(5m, 48h))
+    tab = valley.admin.open_tab("/villages/{valley.ozi}/report")
+    expect tab.attribute("Road was dry", "aria-pressed") == "false"
+    tab.click("Continue here")
+    if each(false, true) {
+      tab.click("By gauge reading")
+      tab.click("By time")
+    }
+
+    expect tab.value("When you saw it") == "2027-03-01T09:00"
+    tab.click("Save the reports")
+    expect valley.admin.send(Server.reports.list(valley.ozi, road)).map(occasion_of)
+      == ["2027-03-01T09:00:00.000Z"]
+  })
+}
+
+test "what has been entered goes along from one form to the other" with scenarios, test_tabs {
+  play(() => {
+    valley = new_valley()
+    road = add_landmark(valley.admin, valley.ozi, "Road")
+    tab = valley.admin.open_tab("/villages/{valley.ozi}/report")
+    tab.click("Road was wet")
+    tab.type("Note", "At dawn")
+    wait(3s)
+    tab.click("By gauge reading")
+    tab.type("Gauge reading, in meters", "8.4")
+    tab.type("Day", "2018-04-22")
+    tab.click("By time")
+    tab.click("By gauge reading")
+    wait(3s)
+    tab.reload()
+    tab.click("Save the reports")
+    saved = valley.admin.send(Server.reports.list(valley.ozi, road))
+    expect saved.map(it => "{it.condition.name} {occasion_of(it)} {it.note}")
+      == ["wet 8.40 2018-04-22 At dawn"]
+    expect tab.stored_keys(:unsent).is_empty()
+  })
+}
+
+// The release before reports by time kept this on a device, for a road that was wet at 7 m.
+const earlier_round: Str = embed "earlier_round.json"
+
+test "a round that an earlier release left unsaved opens, and can be saved"
+    with scenarios, test_tabs {
+  play(() => {
+    valley = new_valley()
+    road = add_landmark(valley.admin, valley.ozi, "Road")
+    valley.forecast(9)
+    tab = valley.volunteer("ann", valley.ozi).open_tab("/")
+    kept = earlier_round.replace("VILLAGE", valley.ozi).replace("LANDMARK", road)
+    tab.store(:unsent, "stet-draft/6f8149a2-b9d2-4791-a823-fa283ca921ac", kept)
+    is_days_later = each(false, true)
+    if is_days_later { wait(48h) }
+    tab.visit("/villages/{valley.ozi}/report")
+    if is_days_later {
+      // A look at the other form doesn't lose it.
+      for button in ["By time", "By gauge reading", "Continue here"] { tab.click(button) }
+    }
+
+    expect tab.value("Gauge reading, in meters") == "7" and tab.value("Day") == "2027-03-01"
+    expect tab.attribute("Road was wet", "aria-pressed") == "true"
+    tab.click("Save the reports")
+    expect valley.admin.send(Server.warnings.current(valley.ozi)).marked.map(it => it.outlook)
+      == [:likely_flooded]
   })
 }

@@ -128,7 +128,11 @@ test "a report and an acknowledgment are each saved once, whatever the network d
     valley.forecast(9)
     fault = each(0, 1, 2)
     tab = ann.open_tab("/villages/{valley.ozi}/report")
-    tab.type("Gauge reading, in meters", "8")
+    if each(false, true) {
+      tab.click("By gauge reading")
+      tab.type("Gauge reading, in meters", "8")
+    }
+
     tab.click("Road was wet")
     for button in ["Save the reports", "Acknowledge"] {
       tab.set_network(match fault {
