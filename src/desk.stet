@@ -36,7 +36,18 @@ pub data DeskVillage {
 
 pub DeskVillage is fields.Fields
 
-pub data Desk { gauge: Gauge, bulletin: Bulletin?, reading: Reading?, villages: List<DeskVillage> }
+// A moment at the gauge that lacks readings around it, and how many reports are waiting for those.
+pub data Need { moment: Moment, reports: Int }
+
+pub Need is fields.Fields
+
+pub data Desk {
+  gauge: Gauge,
+  bulletin: Bulletin?,
+  reading: Reading?,
+  villages: List<DeskVillage>,
+  needs: List<Need>,
+}
 
 export query of_gauge(user: User, db: State, gauge_id: Text) -> Desk {
   claim if succeeds { user.role >= Role.forecaster.rank() }
@@ -48,6 +59,7 @@ export query of_gauge(user: User, db: State, gauge_id: Text) -> Desk {
     bulletin: forecasts.latest(db, gauge_id),
     reading: readings.latest(db, gauge_id),
     villages: villages.on_gauge(db, gauge_id).map(village => describe(db, caller, village)),
+    needs: needs(db, gauge_id),
   }
 }
 
@@ -73,4 +85,26 @@ fn describe(db: State, caller: Caller, village: Village) -> DeskVillage {
     contacts: team.approved_ids(db, village.id)
       .map(id => Contact { name: account.name_of(db, id), phone: phones.of_user(db, caller, id) }),
   }
+}
+
+fn needs(db: State, gauge_id: Str) -> List<Need> {
+  var waiting = Map<Moment, Int>()
+  for (id, village) in db.villages.all_with_key(it => it.gauge, gauge_id).to_list() {
+    for row in db.reports.all().under(id) {
+      moment = row.read(report => waits_for(db, village, report)) else continue
+      waiting.get_or_insert(moment, 0) += 1
+    }
+  }
+
+  waiting.map((moment, reports) => Need { moment, reports })
+}
+
+// This is none unless the report is waiting.
+fn waits_for(db: State, village: state.Village, report: state.Report) -> Moment? {
+  :at_time(time) = report.occasion else return none
+  if report.withdrawal is not none or db.sighting(village, report).height is not none {
+    return none
+  }
+
+  village.moment_at_gauge(time)
 }

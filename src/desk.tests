@@ -1,10 +1,15 @@
 import calls
 import test_tabs { css }
+import time
 import server/scenarios { becomes_true }
 import ./account { joined }
 import ./main { play }
 import ./people { invited }
-import ./valley { acknowledge, new_valley }
+import ./reports
+import ./valley {
+  acknowledge, add_gauge, add_landmark, last_week, new_basin, new_valley, report, report_for,
+  set_travel_time,
+}
 
 test "the desk previews a height, and puts the villages to ring first" with scenarios, test_tabs {
   play(() => {
@@ -79,5 +84,47 @@ test "however a number is written, its link has just what's dialed" with scenari
         tab.close()
       }
     }
+  })
+}
+
+test "the desk counts its waiting reports, by the moment at the gauge" with scenarios, test_tabs {
+  play(() => {
+    basin = new_basin()
+    admin = copy basin.valley.admin
+    wenje = admin.send(Server.villages.add(add_gauge(admin, "Weir"), "Wenje"))
+    report_for(admin, wenje, add_landmark(admin, wenje, "Ferry"), :wet, last_week("07:00"))
+    set_travel_time(admin, basin.ozi, 3)
+    report(basin.ann, basin.ozi, basin.road, :wet, 8)
+    report_for(basin.ann, basin.ozi, basin.road, :wet, last_week("10:00"))
+    report_for(basin.ann, basin.ozi, basin.steps, :dry, last_week("10:00"))
+    for clock in ["07:00", "10:00", "20:00"] {
+      report_for(basin.bo, basin.bare, basin.well, :dry, last_week(clock))
+    }
+
+    slip = copy admin.send(Server.reports.list(basin.bare, basin.well))[2].id
+    admin.send(Server.reports.withdraw(basin.bare, basin.well, slip, "A slip"))
+    tab = basin.fay.open_tab("/gauges/{basin.valley.gauge}")
+    expect tab.is_visible("4 reports are waiting for readings.")
+    expect tab.texts(css(".waiting tbody tr"))
+      == ["Feb 23, 2027, 10:00 AM 1", "Feb 23, 2027, 7:00 AM 3"]
+
+    tab.type("What the gauge read, in meters", "8")
+    tab.type("When it was read", "2027-02-23T07:00")
+    tab.click("Log it")
+    expect tab.texts(css(".waiting tbody tr")) == ["Feb 23, 2027, 10:00 AM 1"]
+  })
+}
+
+// Taking the travel time off gives a moment before the first that can be written.
+test "a report for the earliest time that there is can't break the desk" with scenarios, test_tabs {
+  play(() => {
+    basin = new_basin()
+    set_travel_time(basin.valley.admin, basin.ozi, 72)
+    report_for(basin.ann, basin.ozi, basin.road, :wet, Moment.from_ms(time.min_millis))
+    tab = basin.fay.open_tab("/gauges/{basin.valley.gauge}")
+    expect tab.is_visible("1 report is waiting for readings.")
+    expect tab.count(css(".waiting tbody tr")) == 1
+    tab.visit("/villages/{basin.ozi}/landmarks/{basin.road}")
+    expect tab.count(css("tbody tr")) == 1
   })
 }

@@ -64,13 +64,16 @@ test "a dry report waits while its readings are over 6 hours apart" with scenari
     tab = open_tab("/villages/{basin.ozi}/landmarks/{basin.steps}")
     expect tab.texts(css("tbody tr")) == ["Waiting for readings dry Feb 23, 2027, 9:00 AM"]
     expect tab.is_visible("A dry report is waiting for gauge readings, and doesn't count yet.")
+    desk = basin.fay.open_tab("/gauges/{basin.valley.gauge}")
+    expect desk.is_visible("1 report is waiting for readings.")
     expect rename(basin.ann, basin.ozi, basin.steps, "Ferry") fails e and e.kind is :forbidden
 
     basin.valley.forecast(7)
     expect mark_of(basin, basin.steps) == "unknown"
     acknowledge(basin.ann, basin.ozi)
     basin.log(8.6, last_week("10:00"))
-    tab.reload()
+    for screen in [tab, desk] { screen.reload() }
+    expect desk.is_visible("No report is waiting for readings.")
     expect tab.texts(css("tbody tr")) == ["8.00 m dry Feb 23, 2027, 9:00 AM"]
     expect mark_of(basin, basin.steps) == "previously_dry" and is_acknowledged(basin.ozi)
   })

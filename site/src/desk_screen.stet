@@ -9,6 +9,7 @@ import ./forecast_form { ForecastForm }
 import ./latest_reading { LatestReading }
 import ./layout { Shell }
 import ./reading_forms { ReadingForm }
+import ./waiting_reports { WaitingReports }
 
 view DeskScreen(id: Text) at "/gauges/{id}" in Shell {
   live at_gauge = await Server.desk.of_gauge(id)
@@ -43,6 +44,7 @@ view DeskScreen(id: Text) at "/gauges/{id}" in Shell {
       <a href="/gauges/{id}/readings">"List or withdraw readings"</a>
     </header>
     <ReadingForm gauge_id={id}/>
+    <WaitingReports needs={@at_gauge.needs}/>
   </section>
   if not @history.is_empty() {
     <section>
