@@ -87,7 +87,7 @@ test "an earlier or a first time asks again, and a later or a dropped one doesn'
 }
 
 fn prompt_of(volunteer: TestClient, village_id: Str) -> List<Text> {
-  volunteer.open_tab("/villages/{village_id}").texts(css(".prompt p"))
+  volunteer.open_tab("/villages/{village_id}").texts(css(".prompt p:not(.flooded)"))
 }
 
 test "a prompt says how the forecast is worse than the one that its reader acknowledged"

@@ -117,3 +117,17 @@ test "a copy or a print says when a report changed it" with scenarios, test_tabs
     expect tab.is_visible("Landmarks updated Mar 1, 2027, 11:00 AM.")
   })
 }
+
+test "a volunteer is told the likely flooded landmarks above the button" with scenarios, test_tabs {
+  play(() => {
+    valley = new_valley()
+    valley.survey_ozi()
+    valley.forecast(7)
+    tab = valley.volunteer("ann", valley.ozi).open_tab("/villages/{valley.ozi}")
+    expect tab.texts(css(".prompt :is(.flooded, button)")) == ["Acknowledge"]
+    valley.forecast(9)
+    tab.reload()
+    expect tab.texts(css(".prompt :is(.flooded, button)"))
+      == ["Likely flooded: Market road and School steps.", "Acknowledge"]
+  })
+}

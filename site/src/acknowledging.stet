@@ -20,6 +20,7 @@ pub view StatusBadge(status: Status) {
 pub view AcknowledgePrompt(
   village_id: Text,
   revision: Int,
+  likely_flooded: List<Text>,
   worse_since_read: List<Text>,
   worsening: List<Worsening>,
 ) {
@@ -40,6 +41,12 @@ pub view AcknowledgePrompt(
         if not worse_since_read.is_empty() {
           <p>"Worse since you last acknowledged it: {locale.list(worse_since_read)}."</p>
         }
+      }
+      // On a phone, the landmarks themselves are out of sight below the button.
+      if not likely_flooded.is_empty() {
+        <p class="flooded">
+          <strong class="danger">"Likely flooded: "</strong>"{locale.list(likely_flooded)}."
+        </p>
       }
     </div>
     <button

@@ -28,6 +28,8 @@ pub view DeskTable(villages: List<DeskVillage>, height: Height?) {
         "name" => <a href="/villages/{village.id}">{village.name}</a>
         "landmarks" => if height is some(peak) and not village.evidence.is_empty() {
           <Tally outlooks={village.evidence.map(it => it.outlook_at(peak))}/>
+        } else if village.status is not none {
+          "No landmarks are listed, so the risk is unknown."
         } else {
           "{village.evidence.size.with_noun("landmark", "landmarks")}"
         }

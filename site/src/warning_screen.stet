@@ -16,6 +16,9 @@ import ./village_header { VillageHeader }
 view WarningScreen(id: Text) at "/villages/{id}" in Shell {
   live village = await Server.villages.heading(id)
   live warning = await Server.warnings.current(id)
+  live likely_flooded = @warning.marked
+    .filter(it => it.outlook is :likely_flooded)
+    .map(it => Text(it.landmark.details.name))
 
   <VillageHeader village={@village}>
     if @warning.status is not none { <PassOnButtons village={@village} warning={@warning}/> }
@@ -31,6 +34,7 @@ view WarningScreen(id: Text) at "/villages/{id}" in Shell {
       <AcknowledgePrompt
         village_id={id}
         revision={status.revision}
+        likely_flooded={@likely_flooded}
         worse_since_read={@warning.worse_since_read}
         worsening={@warning.worsening}
       />
