@@ -5,7 +5,8 @@ import calls { Seen }
 import time
 import server/scenarios { Checkpoint, TestClient, anonymous, checkpoint, wait }
 import ../share/heights { Meters }
-import ../share/outlook { Outlook }
+import ../share/outlook { Condition, Outlook }
+import ../share/reading { Reading }
 import ./account { joined }
 import ./acknowledgments
 import ./board
@@ -15,15 +16,21 @@ import ./history
 import ./landmarks
 import ./main { play }
 import ./people { id_of }
+import ./readings
 import ./reports
 import ./team { Place }
-import ./valley { add_gauge, add_landmark, new_valley, redirect, rename, report, status_of }
+import ./valley {
+  add_gauge, add_landmark, last_week, new_valley, redirect, rename, report, report_for,
+  set_travel_time, status_of,
+}
 import ./villages
 import ./warnings
 
 // There are few heights and names, so that ties and conflicts are common.
 type Level = Int where 1 <= it <= 5
 type Pick = Int where 0 <= it <= 11
+type Hour = Int where 0 <= it <= 11
+type Lag = Int where 0 <= it <= 3
 type Name = road | steps | well | clinic
 type Person = ann | bo
 
@@ -48,10 +55,17 @@ type Action =
   | take_off_or_put_back(Pick)
   | report(landmark: Pick, is_wet: Bool, level: Level)
   | withdraw(Pick)
+  | by_time(Timed)
   | approve_or_remove(Person)
   | open_screen(Person)
   | acknowledge_that_screen(Person)
   | read_and_acknowledge(Person)
+
+type Timed =
+  | report(landmark: Pick, is_wet: Bool, hour: Hour)
+  | log(hour: Hour, level: Level)
+  | withdraw_reading(Pick)
+  | set_travel_time(Lag)
 
 type Steps = List<(Site, Action)> where it.size <= 40
 
@@ -59,7 +73,9 @@ type Steps = List<(Site, Action)> where it.size <= 40
 type Marks = List<(Text, Outlook)>
 
 data Spot { id: Text, name: Text, directions: Text = "", is_off: Bool = false }
-data Heard { landmark: Int, is_wet: Bool, level: Int, id: Text }
+type When = level(Int) | hour(Int)
+data Heard { landmark: Int, is_wet: Bool, when: When, id: Text }
+data Read { hour: Int, level: Int }
 data Issued { level: Int, advice: Advice = :blank, day: Int? = none }
 data Screen { revision: Int, marks: Marks, issued: Issued, is_old: Bool = false }
 
@@ -68,6 +84,9 @@ data Village {
   gauge: Text,
   landmarks: List<Spot> = [],
   heard: List<Heard> = [],
+  lag: Int = 0,
+  read: List<Read> = [],  // Its gauge's readings that haven't been withdrawn.
+  revised_by_readings: Int = 0,
   issued: Issued? = none,
   volunteers: Set<Person> = Set(),
   screens: Map<Person, Screen> = Map(),
@@ -85,10 +104,25 @@ data Model {
 
 // ## The rules
 
+// This is none while it's waiting.
+fn Village.level_of(self, heard: Heard) -> Int? {
+  hour = match heard.when {
+    :level(typed) => return typed
+    :hour(seen) => seen - @lag
+  }
+
+  before = try @read.filter(it => it.hour <= hour).max_by(it => it.hour)
+  after = try @read.filter(it => it.hour >= hour).min_by(it => it.hour)
+  if after.hour - before.hour > 6 { return none }
+  if heard.is_wet { max(before.level, after.level) } else { min(before.level, after.level) }
+}
+
 fn Village.outlook(self, landmark: Int, level: Int) -> Outlook {
-  wet = @heard.filter(it => it.landmark == landmark and it.is_wet).map(it => it.level)
-  dry = @heard.filter(it => it.landmark == landmark and not it.is_wet).map(it => it.level)
+  its = @heard.filter(it => it.landmark == landmark)
+  wet = its.filter(it => it.is_wet).filter_map(it => @level_of(it))
+  dry = its.filter(it => not it.is_wet).filter_map(it => @level_of(it))
   if wet.any(w => w <= level) { return :likely_flooded }
+  if its.any(it => it.is_wet and @level_of(it) is none) { return :possibly_flooded }
   if dry.any(d => d >= level) and wet.all(w => dry.all(d => d < w)) { return :previously_dry }
   if wet.is_empty() { :unknown } else { :possibly_flooded }
 }
@@ -150,7 +184,11 @@ fn Model.take_step(edit self, site: Site, action: Action) {
   @act(Int(site), action)
   for i, was in before {
     edit village = @villages[i]
-    if village.marks() != was.marks() { village.age_screens() }
+    if village.marks() != was.marks() {
+      village.age_screens()
+      if village.read != was.read { village.revised_by_readings += 1 }
+    }
+
     if was.issued is none and village.issued is not none {
       village.first_warnings.push(village.marks())
     }
@@ -169,6 +207,7 @@ fn Model.take_step(edit self, site: Site, action: Action) {
   @compare_mails(since)
   @compare_boards()
   for village in @villages { village.compare(@admin, @people) }
+  if action is :by_time(_) | :withdraw(_) { @compare_readings(copy @villages[Int(site)].gauge) }
 }
 
 fn Model.act(edit self, site: Int, action: Action) {
@@ -184,8 +223,13 @@ fn Model.act(edit self, site: Int, action: Action) {
     :volunteer_redirects(person, pick, name) =>
       @villages[site].redirect(@people[Int(person)], person, pick, name.name)
     :take_off_or_put_back(pick) => @villages[site].take_off_or_put_back(@admin, pick)
-    :report(pick, is_wet, level) => @villages[site].report(@admin, pick, is_wet, level)
+    :report(pick, is_wet, level) => @villages[site].report(@admin, pick, is_wet, :level(level))
     :withdraw(pick) => @villages[site].withdraw(@admin, pick)
+    :by_time(:report(pick, is_wet, hour)) =>
+      @villages[site].report(@admin, pick, is_wet, :hour(hour))
+    :by_time(:log(hour, level)) => @log(site, Read { hour, level })
+    :by_time(:withdraw_reading(pick)) => @withdraw_reading(site, pick)
+    :by_time(:set_travel_time(lag)) => @villages[site].set_lag(@admin, lag)
     :approve_or_remove(person) => @approve_or_remove(site, person)
     :open_screen(person) => @villages[site].open_screen(person, @people[Int(person)])
     :acknowledge_that_screen(person) => @villages[site].acknowledge(person, @people[Int(person)])
@@ -213,6 +257,37 @@ fn Model.post(edit self, gauge: Str, issued: Issued?) {
     if issued is none { village.last_read.clear() }
     village.age_screens()
   }
+}
+
+fn at_hour(hour: Int) -> Moment { last_week("00:00") + 1h * hour }
+
+fn Model.log(edit self, site: Int, read: Read) {
+  gauge = copy @villages[site].gauge
+  logged = Reading { height: Meters.units(read.level * 100), time: at_hour(read.hour) }
+  is_refused = @admin.send(Server.readings.log(gauge, logged)) fails _
+  expect is_refused == @villages[site].read.any(it => it.hour == read.hour)
+  for edit village in @villages {
+    if village.gauge == gauge and not is_refused { village.read.push(read) }
+  }
+}
+
+fn Model.withdraw_reading(edit self, site: Int, pick: Pick) {
+  (gauge, count) = (copy @villages[site].gauge, @villages[site].read.size)
+  if count == 0 { return }
+  moment = at_hour(@villages[site].read[pick % count].hour)
+  number = @admin.send(Server.readings.page(gauge, none)).logged
+      .first_where(it => it.time == moment)?.number
+    else panic("it's listed")
+  @admin.send(Server.readings.withdraw(gauge, moment, number, "A slip"))
+  for edit village in @villages {
+    if village.gauge == gauge { _ = village.read.remove(pick % count) }
+  }
+}
+
+fn Village.set_lag(edit self, admin: TestClient, lag: Lag) {
+  is_refused = set_travel_time(admin, @id, lag) fails _
+  expect is_refused == (lag != @lag and @issued is not none)
+  if not is_refused { @lag = lag }
 }
 
 fn Model.approve_or_remove(edit self, site: Int, person: Person) {
@@ -263,12 +338,17 @@ fn Village.take_off_or_put_back(edit self, admin: TestClient, pick: Pick) {
   if not is_refused { spot.is_off = not spot.is_off }
 }
 
-fn Village.report(edit self, admin: TestClient, pick: Pick, is_wet: Bool, level: Level) {
+fn Village.report(edit self, admin: TestClient, pick: Pick, is_wet: Bool, when: When) {
   landmark = pick % @landmarks.size
   id = copy @landmarks[landmark].id
-  report(admin, @id, id, if is_wet { :wet } else { :dry }, Meters.units(level * 100))
+  condition: Condition = if is_wet { :wet } else { :dry }
+  match when {
+    :level(level) => report(admin, @id, id, condition, Meters.units(level * 100))
+    :hour(hour) => report_for(admin, @id, id, condition, at_hour(hour))
+  }
+
   newest = admin.send(Server.reports.list(@id, id)).last() else panic("it was just saved")
-  @heard.push(Heard { landmark, is_wet, level, id: newest.id })
+  @heard.push(Heard { landmark, is_wet, when, id: newest.id })
 }
 
 fn Village.withdraw(edit self, admin: TestClient, pick: Pick) {
@@ -329,6 +409,30 @@ fn Model.compare_boards(self) {
   }
 }
 
+// Compares what each of a gauge's reports counts at, and what its desk says.
+fn Model.compare_readings(self, gauge: Str) {
+  at_desk = @admin.send(Server.desk.of_gauge(gauge))
+  var waiting = List<Moment>()
+  for village in @villages.filter(it => it.gauge == gauge) {
+    expect at_desk.reading?.time == village.read.map(it => at_hour(it.hour)).max()
+    for i, spot in village.landmarks {
+      listed = anonymous().send(Server.reports.list(village.id, spot.id))
+      levels = village.heard.filter(it => it.landmark == i).map(it => village.level_of(it))
+      expect listed.filter(it => not it.is_withdrawn).map(it => it.height.map(h => h.units / 100))
+        == levels
+    }
+
+    for heard in village.heard {
+      if heard.when is :hour(hour) and village.level_of(heard) is none {
+        waiting.push(at_hour(hour - village.lag))
+      }
+    }
+  }
+
+  expect at_desk.needs.flat_map(it => List.filled(it.reports, it.moment)).sorted()
+    == waiting.sorted()
+}
+
 fn Village.compare(self, admin: TestClient, people: [TestClient]) {
   shown = anonymous().send(Server.warnings.current(@id))
   marks = by_name(shown.marked.map(it => (Text(it.landmark.details.name), it.outlook)))
@@ -374,10 +478,11 @@ fn Village.compare(self, admin: TestClient, people: [TestClient]) {
 }
 
 fn Village.compare_history(self) {
-  var firsts = List<Marks>(), before: Text? = none
+  var firsts = List<Marks>(), before: Text? = none, by_readings = 0
   loop {
     page = anonymous().send(Server.history.page(@id, before))
     for entry in page.entries {
+      if entry.event is :readings_changed(_) { by_readings += 1 }
       if entry.event is not :warned(_) { continue }
       firsts.push(by_name(entry.changes.map(it => (copy it.landmark, it.now))))
     }
@@ -385,7 +490,7 @@ fn Village.compare_history(self) {
     before = page.next else break
   }
 
-  expect firsts.reversed() == @first_warnings
+  expect firsts.reversed() == @first_warnings and by_readings == @revised_by_readings
 }
 
 // ## The tests
@@ -432,6 +537,25 @@ type Actions = List<Action> where it.size <= 40
 test "and so is one village, where everything happens" (first: Level, actions: Actions)
     with scenarios {
   set_time_limit(5m)
+  play_floods(first, actions.map(action => (Site.ozi, action)))
+}
+
+// Nor do readings often come to lie around a report, among so many other steps.
+type Timeds = List<Timed> where it.size <= 25
+
+test "and so is one whose readings come and go, in a flood and between two" (
+  first: Level,
+  between: Timeds,
+  during: Timeds,
+) with scenarios {
+  set_time_limit(5m)
+  var actions: List<Action> = [:add_landmark(:steps), :all_clear]
+  actions.append(between.map(step => Action.by_time(step)))
+  actions.push(:forecast(first))
+  for step in during {
+    actions.extend([:read_and_acknowledge(:ann), :by_time(step)])
+  }
+
   play_floods(first, actions.map(action => (Site.ozi, action)))
 }
 
