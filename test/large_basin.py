@@ -2,10 +2,12 @@
 """Runs a flood through the built server, in a basin of 60 villages with years of reports.
 
 One village has the most landmarks that are allowed. The script checks what each village is told,
-and that a crowd of readers costs little more than one. It prints how long the slow calls took.
+and that a crowd of readers costs little more than one. It then does the same for a second basin,
+whose reports are all by time. It prints how long the slow calls took.
 """
 import concurrent.futures
 import contextlib
+import datetime
 import http.client
 import json
 import os
@@ -54,6 +56,16 @@ def survey(village, landmarks, height):
     ]
     round_ = {"height": height, "day": "2020-05-01", "observations": observations, "note": ""}
     return {"village_id": village, "round": round_}
+
+
+def hour(number):
+    return (datetime.datetime(2020, 1, 1) + datetime.timedelta(hours=number)).isoformat() + "Z"
+
+
+def survey_by_time(village, landmarks, number):
+    """In the second basin, the river goes from 1 m to 10 m in each ten hours."""
+    observations = survey(village, landmarks, 1 + number % 10)["round"]["observations"]
+    return {"village_id": village, "round": {"time": hour(number), "observations": observations, "note": ""}}
 
 
 def add_village(gauge, name, landmark_count, rounds):
@@ -159,12 +171,53 @@ def flood():
     revise_at_length(gauge, largest, its_landmarks)
 
 
+def flood_by_time():
+    gauge = call("gauges/add", details={"name": "Weir", "river": "Athi", "top": 12})
+    for i in range(60):
+        village, landmarks = add_village(gauge, f"Timed {i}", 100 if i == 59 else 20, rounds=0)
+        for j in range(100 if i == 59 else 30):
+            call("reports/add_by_time", **survey_by_time(village, landmarks, i * 100 + j))
+
+    needs = timed("desk/of_gauge", gauge_id=gauge)["needs"]
+    assert len(needs) == 1_870 and sum(need["reports"] for need in needs) == 45_400
+    for number in range(8_760):
+        call("readings/log", gauge_id=gauge, reading={"height": 1 + number % 10, "time": hour(number)})
+
+    for hours, before in [(72, 0), (0, 72)]:
+        timed("villages/set_travel_time", id=village, hours={"was": before, "now": hours})
+
+    timed("forecasts/post", gauge_id=gauge, seen=0, forecast={"height": 9, "message": ""})
+    longest = survey_by_time(village, landmarks, 9_009)
+    longest["round"]["note"] = LONGEST_NOTE
+    longest["round"]["spots"] = [
+        {"landmark_id": landmark, "name": f"Place {i}", "directions": LONGEST_NOTE}
+        for i, landmark in enumerate(landmarks)
+    ]
+    timed("reports/add_by_time", **longest)
+
+    def outlooks():
+        return [one["outlook"] for one in timed("warnings/current", village_id=village)["marked"]]
+
+    # The last round was wet at half of the landmarks, and this reading puts that at 1 m.
+    timed("forecasts/post", gauge_id=gauge, seen=1, forecast={"height": 5, "message": ""})
+    assert outlooks() == ["possibly_flooded"] * 50 + ["previously_dry"] * 50
+    timed("readings/log", gauge_id=gauge, reading={"height": 1, "time": hour(9_009)})
+    assert outlooks() == ["likely_flooded"] * 50 + ["previously_dry"] * 50
+    timed("readings/withdraw", gauge_id=gauge, time=hour(9_009), number=1, reason=LONGEST_NOTE)
+    assert outlooks() == ["possibly_flooded"] * 50 + ["previously_dry"] * 50
+    assert [need["reports"] for need in timed("desk/of_gauge", gauge_id=gauge)["needs"]] == [100]
+    assert len(timed("readings/page", gauge_id=gauge)["logged"]) == 25
+    assert len(timed("reports/list", village_id=village, landmark_id=landmarks[0])) == 101
+    assert len(timed("board/rivers")) == 2
+
+
 settings = {"ADMIN_EMAIL": ADMIN["email"], "ADMIN_PASSWORD": ADMIN["password"], "DATA": "data"}
 with open("server.log", "w") as log:
     process = subprocess.Popen([os.environ["PROGRAM"]], env=os.environ | settings, stdout=log, stderr=log)
     try:
         wait_for_server()
         flood()
+        flood_by_time()
     finally:
         process.terminate()
         process.wait()
