@@ -13,8 +13,8 @@ spec fn is_same_series<V: Copy + Owned>(
 }
 
 spec fn has_same_readings(earlier: Readings, later: Readings, gauge_id: Text) -> Bool {
-  every key: ReadingKey {
-    key.0 != gauge_id or identical(later.row(key), earlier.row(key))
+  every time: Moment {
+    read_at(later, gauge_id, time) == read_at(earlier, gauge_id, time)
   }
 }
 

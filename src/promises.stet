@@ -6,39 +6,27 @@ pub type Reports = store.Table<(Text, Text, Text), Report>
 
 // ## What a report counts as
 
-pub type ReadingKey = (Text, Moment, Int)
-
-// Whether this is a reading of that gauge, and hasn't been withdrawn.
-pub spec fn stands(readings: Readings, gauge_id: Text, key: ReadingKey) -> Bool {
-  key.0 == gauge_id and readings.row(key) is some(reading) and reading.withdrawal is none
+// What a gauge read at just this time, if that reading hasn't been withdrawn.
+pub spec fn read_at(readings: Readings, gauge_id: Text, time: Moment) -> Height? {
+  readings.row((gauge_id, time))?.standing?.height
 }
 
-// The numbers would only break a tie, which a rule prevents.
-pub spec fn is_no_later(key: ReadingKey, other: ReadingKey) -> Bool {
-  key.1 < other.1 or (key.1 == other.1 and key.2 <= other.2)
-}
-
-// Whether this is the gauge's last reading at or before a moment.
-pub spec fn is_last_by(
-  readings: Readings,
-  gauge_id: Text,
-  moment: Moment,
-  key: ReadingKey,
-) -> Bool {
-  stands(readings, gauge_id, key) and key.1 <= moment and every other: ReadingKey {
-    if stands(readings, gauge_id, other) and other.1 <= moment { is_no_later(other, key) }
+// Whether the gauge's last reading at or before a moment is the one at `time`.
+pub spec fn is_last_by(readings: Readings, gauge_id: Text, moment: Moment, time: Moment) -> Bool {
+  read_at(readings, gauge_id, time) is not none and time <= moment and every other: Moment {
+    if time < other <= moment { read_at(readings, gauge_id, other) is none }
   }
 }
 
-// Whether it's the first at or after one.
+// Whether its first at or after a moment is.
 pub spec fn is_first_from(
   readings: Readings,
   gauge_id: Text,
   moment: Moment,
-  key: ReadingKey,
+  time: Moment,
 ) -> Bool {
-  stands(readings, gauge_id, key) and key.1 >= moment and every other: ReadingKey {
-    if stands(readings, gauge_id, other) and other.1 >= moment { is_no_later(key, other) }
+  read_at(readings, gauge_id, time) is not none and time >= moment and every other: Moment {
+    if moment <= other < time { read_at(readings, gauge_id, other) is none }
   }
 }
 
@@ -50,13 +38,13 @@ spec fn lies_between(
   first: Height,
   second: Height,
 ) -> Bool {
-  any earlier: ReadingKey {
-    any later: ReadingKey {
+  any earlier: Moment {
+    any later: Moment {
       is_last_by(readings, gauge_id, moment, earlier)
         and is_first_from(readings, gauge_id, moment, later)
-        and later.1 - earlier.1 <= 6h
-        and readings.row(earlier)?.height == first
-        and readings.row(later)?.height == second
+        and later - earlier <= 6h
+        and read_at(readings, gauge_id, earlier) == first
+        and read_at(readings, gauge_id, later) == second
     }
   }
 }

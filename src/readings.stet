@@ -9,11 +9,11 @@ import ./account
 import ./gauges
 import ./gauges { Gauge }
 import ./roles { Role }
-import ./state { State }
+import ./state { Minute, State, read_at }
 
 pub type Reason = state.Reason
 
-// `number` tells it from others that were logged for the same minute. `author` and `note` are empty
+// `number` counts from 1 among those logged for the same minute. `author` and `note` are empty
 // for someone who may not see them.
 pub data Logged {
   time: Moment,
@@ -29,8 +29,8 @@ pub Logged is fields.Fields
 // `next` is what to pass as `before` for the earlier readings, if there are any.
 pub data ReadingsPage { gauge: Gauge, may_log: Bool, logged: List<Logged>, next: Text? }
 
-// This is as many as the screen's table shows at once.
-const page_size = 25
+// In minutes. The screen's table has room for a few more rows, for withdrawn readings.
+const page_size = 20
 
 // The latest times come first.
 export query page(user: User?, db: State, gauge_id: Text, before: Text?) -> ReadingsPage by anyone {
@@ -41,44 +41,77 @@ export query page(user: User?, db: State, gauge_id: Text, before: Text?) -> Read
   gauge = gauges.find(db, gauge_id)
   may_log = access.reader(user).may(:forecast)
   latest_first = db.readings.all().under(gauge_id).reversed()
-  found = latest_first.page(before else "", page_size, ((_, time, number), saved) => Logged {
-    time,
-    number,
-    height: saved.height,
-    is_withdrawn: saved.withdrawal is not none,
-    author: if may_log { account.name_of(db, saved.author_id) } else { "" },
-    note: if may_log and saved.withdrawal is some(it) { account.withdrawn_by(db, it) } else { "" },
+  found = latest_first.page(before else "", page_size, ((_, time), minute) => {
+    some(listed(db, time, minute, sees_names: may_log))
   })
 
-  ReadingsPage { gauge, may_log, logged: found.items, next: found.next }
+  ReadingsPage { gauge, may_log, logged: found.items.flat_map(it => copy it), next: found.next }
+}
+
+// The one that was logged last comes first.
+fn listed(db: State, time: Moment, minute: Minute, sees_names: Bool) -> List<Logged> {
+  claim sees_names or every it in result { it.author == "" and it.note == "" }
+
+  var all = minute.withdrawn.map(it => (copy it.reading, some(copy it.withdrawal)))
+  if minute.standing is some(saved) { all.push((saved, none)) }
+  var logged = List<Logged>()
+  for i, (saved, withdrawal) in reverse all {
+    logged.push(Logged {
+      time,
+      number: i + 1,
+      height: saved.height,
+      is_withdrawn: withdrawal is not none,
+      author: if sees_names { account.name_of(db, saved.author_id) } else { "" },
+      note: if sees_names and withdrawal is some(it) { account.withdrawn_by(db, it) } else { "" },
+    })
+  }
+
+  logged
 }
 
 // The reading with the latest time, however old. A page tests its age itself, since a query that
 // took the time would be run again every few seconds.
 pub fn latest(db: State, gauge_id: Str) -> Reading? {
+  claim if result is some(found) { read_at(db.readings, gauge_id, found.time) == found.height }
+  claim every time: Moment {
+    read_at(db.readings, gauge_id, time) is none or (result is some(found) and time <= found.time)
+  }
+
   for row in db.readings.all().under(gauge_id).reversed() {
-    saved = row.value()
-    if saved.withdrawal is none { return Reading { height: saved.height, time: row.key().1 } }
+    invariant every time: Moment {
+      read_at(db.readings, gauge_id, time) is none or _rest.rows_left().has((gauge_id, time))
+    }
+
+    if row.read(it => it.standing?.height) is some(height) {
+      return Reading { height, time: row.key().1 }
+    }
   }
 
   none
 }
 
 export mutation log(edit db: State, edit tx: Tx, gauge_id: Text, reading: Reading) {
-  access.writer(tx).check(:forecast)
-  gauges.find(db, gauge_id).check_on_scale(reading.height)
-  minute = past_minute(reading.time, tx.now)
-  count = db.readings.count_under((gauge_id, minute))
-  if count > 0 {
-    last = db.readings.get((gauge_id, minute, count)) else panic("a reading is never removed")
-    if last.withdrawal is none {
-      message = "That minute already has a reading, of {meters(last.height)}. If it's wrong, withdraw it first."
-      fail calls.invalid(message, field: "time")
-    }
+  spec when = reading.time.round_down(1m)
+  claim if succeeds {
+    when <= tx.now and db.gauges.row(gauge_id) is some(gauge) and reading.height <= gauge.top
   }
 
-  saved = state.Reading { height: reading.height, author_id: tx.user_id }
-  db.readings.insert((gauge_id, minute, count + 1), saved)
+  claim if succeeds {
+    read_at(db.readings, gauge_id, when) == reading.height
+      and db.readings.differs_only_at((old db).readings, (gauge_id, when))
+  }
+
+  access.writer(tx).check(:forecast)
+  gauges.find(db, gauge_id).check_on_scale(reading.height)
+  time = past_minute(reading.time, tx.now)
+  minute = db.readings.get((gauge_id, time)) else Minute {}
+  if minute.standing is some(other) {
+    message = "That minute already has a reading, of {meters(other.height)}. If it's wrong, withdraw it first."
+    fail calls.invalid(message, field: "time")
+  }
+
+  standing = state.Reading { height: reading.height, author_id: tx.user_id }
+  db.readings.put((gauge_id, time), Minute { ..minute, standing })
   db.revise_all(gauge_id, tx.now, is_by_reading: true)
 }
 
@@ -91,15 +124,23 @@ export mutation withdraw(
   number: Int,
   reason: Reason,
 ) {
+  claim if succeeds {
+    read_at(db.readings, gauge_id, time) is none
+      and db.readings.row((gauge_id, time))?.withdrawn.size == number
+      and db.readings.differs_only_at((old db).readings, (gauge_id, time))
+  }
+
   access.writer(tx).check(:forecast)
-  saved =
-    db.readings.get((gauge_id, time, number)) else fail calls.not_found("There's no such reading.")
-  if saved.withdrawal is not none {
+  minute = db.readings.get((gauge_id, time)) else Minute {}
+  if 1 <= number <= minute.withdrawn.size {
     fail calls.invalid("That reading has already been withdrawn.")
   }
 
+  saved = minute.standing else fail calls.not_found("There's no such reading.")
+  if number != minute.withdrawn.size + 1 { fail calls.not_found("There's no such reading.") }
   withdrawal = state.Withdrawal { user_id: tx.user_id, reason }
-  db.readings.put((gauge_id, time, number), state.Reading { ..saved, withdrawal })
+  withdrawn = minute.withdrawn + [state.WithdrawnReading { reading: saved, withdrawal }]
+  db.readings.put((gauge_id, time), Minute { withdrawn })
   db.revise_all(gauge_id, tx.now, is_by_reading: true)
 }
 

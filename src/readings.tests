@@ -112,9 +112,9 @@ test "earlier readings are on a second page" with scenarios, test_tabs {
     basin = new_basin()
     tab = open_tab("/gauges/{basin.valley.gauge}/readings")
     expect tab.is_visible("No readings have been logged.")
-    for minutes in 0..26 { basin.log(8, last_week("06:00") + 1m * minutes) }
+    for minutes in 0..21 { basin.log(8, last_week("06:00") + 1m * minutes) }
     tab.reload()
-    expect tab.count(css("tbody tr")) == 25
+    expect tab.count(css("tbody tr")) == 20
     tab.click("Earlier")
     expect tab.texts(css("tbody tr")) == ["Feb 23, 2027, 6:00 AM 8.00 m"]
   })

@@ -92,10 +92,6 @@ pub State is saved_state.Stored {
     )
     proved require kept_readings
 
-    kept_minutes =
-      tx.keeps_rule("a gauge has one reading for a minute", minutes_are_free(before, after))
-    proved require kept_minutes
-
     kept_bulletins = tx.keeps_rule(
       "only a forecaster posts a bulletin, and it stays",
       bulletins_are_posted(before, after, tx),
@@ -245,26 +241,21 @@ fn reports_stay(before: State, after: State, tx: Tx) -> Bool {
 }
 
 fn readings_stay(before: State, after: State, tx: Tx) -> Bool {
-  after.readings.all_changes(before.readings, (_, was, now) => {
-    if tx.role < Role.forecaster.rank() { return false }
-    saved = was else return now?.author_id == tx.user_id and now?.withdrawal is none
-    withdrawal = now?.withdrawal else return false
-    saved.withdrawal is none
-      and now == Reading { ..saved, withdrawal }
-      and withdrawal.user_id == tx.user_id
+  after.readings.all_changes(before.readings, (key, was, now) => {
+    tx.role >= Role.forecaster.rank()
+      and (was is not none or key.1 == key.1.round_down(1m))
+      and now is some(minute)
+      and is_logged_or_withdrawn(was else Minute {}, minute, tx.user_id)
   })
 }
 
-// A new reading is the next for its minute, and the one before it has been withdrawn.
-fn minutes_are_free(before: State, after: State) -> Bool {
-  after.readings.all_changes(before.readings, (key, was, _) => {
-    (gauge_id, minute, number) = key
-    count = before.readings.count_under((gauge_id, minute))
-    was is not none
-      or (minute == minute.round_down(1m)
-        and number == count + 1
-        and (count == 0 or before.readings.get((gauge_id, minute, count))?.withdrawal is not none))
-  })
+fn is_logged_or_withdrawn(was: Minute, now: Minute, user_id: Str) -> Bool {
+  reading =
+    was.standing else return now.standing?.author_id == user_id and now.withdrawn == was.withdrawn
+  last = now.withdrawn.last() else return false
+  now == Minute { withdrawn: was.withdrawn + [last] }
+    and last.reading == reading
+    and last.withdrawal.user_id == user_id
 }
 
 // ## Forecasts and warnings

@@ -63,21 +63,78 @@ fn State.height_at(self, gauge_id: Str, moment: Moment, condition: Condition) ->
 }
 
 fn State.last_reading_by(self, gauge_id: Str, moment: Moment) -> (Moment, Height)? {
+  claim match result {
+    some((time, height)) =>
+      is_last_by(@readings, gauge_id, moment, time) and read_at(@readings, gauge_id, time) == height
+    none => every time: Moment { time > moment or read_at(@readings, gauge_id, time) is none }
+  }
+
   for row in @readings.all().under(gauge_id).through((gauge_id, moment)).reversed() {
-    if row.read(it => it.standing_height()) is some(height) { return (row.key().1, height) }
+    invariant every time: Moment {
+      if time <= moment and read_at(@readings, gauge_id, time) is not none {
+        _rest.rows_left().has((gauge_id, time))
+      }
+    }
+
+    if row.read(it => it.standing?.height) is some(height) { return (row.key().1, height) }
   }
 
   none
 }
 
 fn State.first_reading_from(self, gauge_id: Str, moment: Moment) -> (Moment, Height)? {
+  claim match result {
+    some((time, height)) => is_first_from(@readings, gauge_id, moment, time)
+      and read_at(@readings, gauge_id, time) == height
+    none => every time: Moment { time < moment or read_at(@readings, gauge_id, time) is none }
+  }
+
   for row in @readings.all().under(gauge_id).from((gauge_id, moment)) {
-    if row.read(it => it.standing_height()) is some(height) { return (row.key().1, height) }
+    invariant every time: Moment {
+      if time >= moment and read_at(@readings, gauge_id, time) is not none {
+        _rest.rows_left().has((gauge_id, time))
+      }
+    }
+
+    if row.read(it => it.standing?.height) is some(height) { return (row.key().1, height) }
   }
 
   none
 }
 
-fn Reading.standing_height(self) -> Height? {
-  if @withdrawal is none { @height } else { none }
+// The harm would be to call a place dry at a height that the river may not have reached just then.
+pub proof fn dry_is_never_above_a_reading_around_it(
+  readings: Readings,
+  village: Village,
+  report: Report,
+  height: Height,
+  read: Moment,
+) {
+  claim if report.occasion is :at_time(seen)
+      and counts_as(readings, village, report, Sighting { height, condition: :dry })
+      and read_at(readings, village.gauge_id, read) is some(level) {
+    moment = seen - 1h * village.travel_hours
+    if is_last_by(readings, village.gauge_id, moment, read)
+        or is_first_from(readings, village.gauge_id, moment, read) {
+      height <= level
+    }
+  }
+}
+
+// Or to give a report any height on the strength of readings that were all long before or after it.
+pub proof fn a_height_has_a_near_reading_on_each_side(
+  readings: Readings,
+  gauge_id: Text,
+  moment: Moment,
+  condition: Condition,
+  height: Height,
+) {
+  claim if is_height_at(readings, gauge_id, moment, condition, height) {
+    (any time: Moment {
+      read_at(readings, gauge_id, time) is not none and 0s <= moment - time <= 6h
+    })
+      and any time: Moment {
+        read_at(readings, gauge_id, time) is not none and 0s <= time - moment <= 6h
+      }
+  }
 }

@@ -126,10 +126,14 @@ pub ReportV1 is store.Row
 
 data SightingV1 { height: Height, condition: Condition }
 
-// What a gauge read. Its time is in its key.
-pub data Reading { height: Height, author_id: Text, withdrawal: Withdrawal? = none }
+pub data Reading { height: Height, author_id: Text }
 
-pub type Readings = store.Table<(Text, Moment, Int), Reading>
+pub data WithdrawnReading { reading: Reading, withdrawal: Withdrawal }
+
+// What has been logged for one minute at a gauge. The oldest withdrawal comes first.
+pub data Minute { standing: Reading? = none, withdrawn: List<WithdrawnReading> = [] }
+
+pub type Readings = store.Table<(Text, Moment), Minute>
 
 // `height` is the forecast peak, or none for an all clear.
 pub data Bulletin {
@@ -159,8 +163,7 @@ pub type State {
   // By village, landmark and id.
   pub reports: store.Table<(Text, Text, Text), Report> = store.Table(),
 
-  // By gauge, minute and number. That counts from 1, since a minute can be logged again once its
-  // reading has been withdrawn.
+  // By gauge and minute.
   pub readings: Readings = store.Table(),
 
   // By gauge and number, which counts from 1.

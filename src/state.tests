@@ -19,7 +19,9 @@ fn report_by(author_id: Str) -> Report {
   Report { condition: :wet, occasion: at_reading(8), note: "", author_id }
 }
 
-fn reading_by(author_id: Str) -> Reading { Reading { height: 8, author_id } }
+fn logged_by(author_id: Str, height: Height = 8) -> Minute {
+  Minute { standing: Reading { height, author_id } }
+}
 
 fn bulletin_by(author_id: Str) -> Bulletin {
   Bulletin { height: 9, author_id, posted: Moment.epoch() }
@@ -36,7 +38,8 @@ fn sample_state() -> State {
   sample.volunteers.insert(("ozi", "bo"), :offered)
   sample.landmarks.insert(("ozi", "road"), road())
   sample.reports.insert(("ozi", "road", "1"), report_by("ann"))
-  sample.readings.insert(("bridge", Moment.epoch(), 1), reading_by("femi"))
+  sample.readings.insert(("bridge", Moment.epoch()), logged_by("femi"))
+  sample.readings.insert(("bridge", Moment.epoch() + 1h), withdrawn_reading("femi"))
   sample.gauges.insert("weir", bridge())
   sample.bulletins.insert(("weir", 1), bulletin_by("femi"))
   sample.villages.insert("wenje", Village { name: "Wenje", gauge_id: "weir" })
@@ -158,35 +161,41 @@ test "a report is only ever withdrawn, by its author or a coordinator" {
   expect broken_by(allowed, db => db.reports.put(key, reworded)).contains(rule)
 }
 
-test "a forecaster logs a reading in their own name" {
-  key: (Text, Moment, Int) = ("bridge", Moment.epoch() + 1m, 1)
+test "a forecaster logs a reading in their own name, for a whole minute" {
+  key: (Text, Moment) = ("bridge", Moment.epoch() + 1m)
   (allowed, rule) = (each("femi", "cora"), "logs a reading")
-  expect broken_by(allowed, db => db.readings.put(key, reading_by(allowed))) == ""
-  expect broken_by("ann", db => db.readings.put(key, reading_by("ann"))).contains(rule)
-  expect broken_by("cora", db => db.readings.put(key, reading_by("femi"))).contains(rule)
+  expect broken_by(allowed, db => db.readings.put(key, logged_by(allowed))) == ""
+  expect broken_by("ann", db => db.readings.put(key, logged_by("ann"))).contains(rule)
+  expect broken_by("cora", db => db.readings.put(key, logged_by("femi"))).contains(rule)
+  expect broken_by(allowed, db => db.readings.put(("bridge", key.1 + 30s), logged_by(allowed)))
+    .contains(rule)
 }
 
-fn reading_withdrawn_by(user_id: Str) -> Reading {
-  Reading { ..reading_by("femi"), withdrawal: Withdrawal { user_id, reason: "A slip" } }
+fn withdrawn_reading(user_id: Str, height: Height = 8) -> Minute {
+  withdrawal = Withdrawal { user_id, reason: "A slip" }
+  Minute {
+    withdrawn: [WithdrawnReading { reading: Reading { height, author_id: "femi" }, withdrawal }],
+  }
 }
 
 test "a reading is only ever withdrawn" {
-  key: (Text, Moment, Int) = ("bridge", Moment.epoch(), 1)
+  key: (Text, Moment) = ("bridge", Moment.epoch())
   (allowed, rule) = (each("femi", "cora"), "only ever withdrawn")
-  withdrawn = reading_withdrawn_by(allowed)
-  expect broken_by(allowed, db => db.readings.put(key, withdrawn)) == ""
-  expect broken_by("ann", db => db.readings.put(key, reading_withdrawn_by("ann"))).contains(rule)
-  expect broken_by(allowed, db => db.readings.put(key, reading_withdrawn_by("ann"))).contains(rule)
+  expect broken_by(allowed, db => db.readings.put(key, withdrawn_reading(allowed))) == ""
+  expect broken_by(each("ann", allowed), db => db.readings.put(key, withdrawn_reading("ann")))
+    .contains(rule)
   expect broken_by(allowed, db => db.readings.remove(key)).contains(rule)
 
-  edited = Reading { ..each(reading_by("femi"), withdrawn), height: 9 }
+  edited = each(logged_by(allowed, height: 9), withdrawn_reading(allowed, height: 9), Minute {})
   expect broken_by(allowed, db => db.readings.put(key, edited)).contains(rule)
 }
 
-test "a gauge has one reading for a minute" {
-  (after, number) = each((0s, 2), (0s, 3), (30s, 1), (1m, 2))
-  key: (Text, Moment, Int) = ("bridge", Moment.epoch() + after, number)
-  expect broken_by("femi", db => db.readings.put(key, reading_by("femi"))).contains("for a minute")
+test "a withdrawn reading stays on record when its minute is logged again" {
+  key: (Text, Moment) = ("bridge", Moment.epoch() + 1h)
+  again = Minute { ..withdrawn_reading("femi"), standing: logged_by("femi").standing }
+  expect broken_by("femi", db => db.readings.put(key, again)) == ""
+  expect broken_by("femi", db => db.readings.put(key, logged_by("femi")))
+    .contains("only ever withdrawn")
 }
 
 test "only a forecaster posts a bulletin, and it stays" {
@@ -292,9 +301,8 @@ test "a warning matches the forecast and the reports" {
   expect broken_by("cora", db => db.bulletins.put(("weir", 2), bulletin_by("cora"))).contains(rule)
   expect broken_by("cora", db => db.revisions.put(("wenje", 2), all_clear)).contains(rule)
 
-  settling = Reading { ..reading_by("femi"), height: 9 }
-  expect broken_by("femi", db => db.readings.put(("weir", Moment.epoch(), 1), settling))
-    .contains(rule)
+  settling = logged_by("femi", height: 9)
+  expect broken_by("femi", db => db.readings.put(("weir", Moment.epoch()), settling)).contains(rule)
 }
 
 fn acknowledging(user_id: Str, village_id: Str, revision: Int, name: Str) -> Text {

@@ -1,6 +1,6 @@
 // A village's warning, as anyone may read it.
 import server/backend { User }
-import ../share/outlook { Outlook }
+import ../share/outlook { Outlook, Sighting }
 import ../share/reading { Reading }
 import ../share/worsening { Worsening }
 import ./access
@@ -133,21 +133,35 @@ pub proof fn every_landmark_is_shown_rightly(
 }
 
 // The harm would be to reassure people about a place where someone has reported water, with the
-// river no higher than the forecast.
+// river no higher than the forecast, or at a height that isn't known yet.
 pub proof fn reported_water_is_always_shown(
   db: State,
   marked: [MarkedLandmark],
   key: (Text, Text, Text),
+  seen: Sighting,
 ) {
   require db.is_valid(), is_warning_of(db, key.0, marked)
-  claim if db.reports.row(key) is some(report)
-      and report.withdrawal is none
-      and report.condition == :wet
-      and report.occasion is :at_reading(typed, _)
-      and db.facts().forecast_for(key.0) is some(height)
-      and typed <= height {
+
+  spec is_wet = db.reports.row(key) is some(report)
+    and report.withdrawal is none
+    and report.condition == :wet
+    and db.villages.row(key.0) is some(village)
+    and state.counts_as(db.readings, village, report, seen)
+  claim if is_wet
+      and db.facts().forecast_for(key.0) is some(forecast)
+      and seen.height is some(height)
+      and height <= forecast {
     every it in marked { it.landmark.id != key.1 or it.outlook == :likely_flooded }
   }
 
+  claim if is_wet and seen.height is none {
+    every it in marked {
+      it.landmark.id != key.1 or it.outlook is :possibly_flooded | :likely_flooded
+    }
+  }
+
   every_landmark_is_shown_rightly(db, key.0, marked)
+  prove if is_wet {
+    seen.condition == :wet and db.facts().is_reported(key.0, key.1, seen)
+  }
 }

@@ -206,7 +206,7 @@ def flood_by_time():
     timed("readings/withdraw", gauge_id=gauge, time=hour(9_009), number=1, reason=LONGEST_NOTE)
     assert outlooks() == ["possibly_flooded"] * 50 + ["previously_dry"] * 50
     assert [need["reports"] for need in timed("desk/of_gauge", gauge_id=gauge)["needs"]] == [100]
-    assert len(timed("readings/page", gauge_id=gauge)["logged"]) == 25
+    assert len(timed("readings/page", gauge_id=gauge)["logged"]) == 20
     assert len(timed("reports/list", village_id=village, landmark_id=landmarks[0])) == 101
     assert len(timed("board/rivers")) == 2
 

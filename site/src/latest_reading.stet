@@ -13,7 +13,7 @@ pub view LatestReading(gauge: Gauge, latest: Reading?, forecast: Height?) {
   live recent = if latest is some(it) and it.is_recent(@now) { some(it) } else { none }
 
   task keep_time {
-    run while @recent is not none
+    run while latest is not none
 
     loop {
       @now = Clock.now()

@@ -63,6 +63,7 @@ view ReadingTable(page: ReadingsPage) {
       }
     }
   </data_table.Table>
+  if @table.page_count > 1 { <data_table.Footer table={@table}/> }
   if @withdrawing is some(reading) {
     <ReadingWithdrawal gauge_id={page.gauge.id} reading={reading} on.close={@withdrawing = none}/>
   }
