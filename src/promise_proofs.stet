@@ -36,9 +36,39 @@ pub spec fn Facts.are_same_for(self, earlier: Facts, village_id: Text) -> Bool {
     }
 }
 
+proof fn counts_the_same(
+  earlier: Readings,
+  later: Readings,
+  was: Village,
+  village: Village,
+  report: Report,
+) {
+  require village.gauge_id == was.gauge_id, village.travel_hours == was.travel_hours
+  require has_same_readings(earlier, later, village.gauge_id)
+  claim every seen: Sighting {
+    counts_as(later, village, report, seen) == counts_as(earlier, was, report, seen)
+  }
+}
+
 proof fn outlook_stays(earlier: Facts, later: Facts, village_id: Text, id: Text, height: Height) {
   require later.are_same_for(earlier, village_id)
   claim later.right_outlook(village_id, id, height) == earlier.right_outlook(village_id, id, height)
+
+  if later.villages.row(village_id) is some(village)
+      and earlier.villages.row(village_id) is some(was) {
+    prove every report: Report {
+      every seen: Sighting {
+        counts_as(later.readings, village, report, seen)
+          == counts_as(earlier.readings, was, report, seen)
+      }
+    } by {
+      counts_the_same(earlier.readings, later.readings, was, village, report)
+    }
+  }
+
+  prove every seen: Sighting {
+    later.is_reported(village_id, id, seen) == earlier.is_reported(village_id, id, seen)
+  }
 }
 
 proof fn stays_right(earlier: Facts, later: Facts, village_id: Text, warning: Warning?) {
