@@ -28,7 +28,8 @@ pub fn travel_time(hours: Int) -> Text {
 // `forecast` is the one in force, if any.
 pub fn latest_reading(height: Height, time: Str, forecast: Height?) -> Text {
   said = "Latest gauge reading: the river was read at {meters(height)} on {time}"
-  if is_above(height, forecast) { "{said}, which is above the forecast." } else { "{said}." }
+  if not is_above(height, forecast) { return "{said}." }
+  "{said}, which is above the forecast. Landmarks are still marked for the forecast's height."
 }
 
 pub fn is_above(height: Height, forecast: Height?) -> Bool {

@@ -10,6 +10,7 @@
 .account { display: flex; align-items: center; gap: .5rem; color: inherit; text-decoration: none }
 .form-dialog { width: 30rem }
 .full-width { max-width: none }
+.travel { white-space: normal }
 .alone { max-width: 28rem; padding-top: 8vh }
 .alone > .brand {
   display: flex;

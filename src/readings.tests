@@ -135,7 +135,10 @@ test "every screen and message gives the latest reading, until it's a day old"
     expect board.texts(css(".tile")) == ["Bare No warning", "Ozi No warning"]
     expect mails_to("ann", since).is_empty() and mails_to("bo", since).is_empty()
 
-    endings: [(Height, Str)] = [(9, ", which is above the forecast."), (9.2, ".")]
+    endings: [(Height, Str)] = [
+      (9, ", which is above the forecast. Landmarks are still marked for the forecast's height."),
+      (9.2, "."),
+    ]
     for i, (forecast, ending) in endings {
       valley.forecast(forecast)
       expect mails_to("ann", since)[i].contains("at Bridge.\n{mailed}{ending}\n")

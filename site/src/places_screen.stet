@@ -69,7 +69,7 @@ view VillageRow(village: Village) {
   <li>
     <div>
       <a href="/villages/{village.id}">{village.name}</a>
-      <small>{wording.travel_time(village.travel_hours)}</small>
+      <small class="travel">{wording.travel_time(village.travel_hours)}</small>
     </div>
     if not village.has_landmarks {
       <button

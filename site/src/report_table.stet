@@ -7,7 +7,7 @@ import ./layout { Field, FormButtons, FormDialog }
 
 pub view ReportTable(village_id: Text, landmark_id: Text, listed: List<Report>, shows_names: Bool) {
   live columns = [
-    data_table.column("height", "Gauge read"),
+    data_table.column("height", "Counts at"),
     data_table.column("condition", "It was"),
     data_table.column("time", "When"),
     data_table.column("author", "Reported by", hidden: not shows_names),
