@@ -115,12 +115,14 @@ test "the desk counts its waiting reports, by the moment at the gauge" with scen
   })
 }
 
-// Taking the travel time off gives a moment before the first that can be written.
+// These are the first date that can be typed, and the first moment that can be sent. A travel time
+// goes back from there.
 test "a report for the earliest time that there is can't break the desk" with scenarios, test_tabs {
   play(() => {
     basin = new_basin()
     set_travel_time(basin.valley.admin, basin.ozi, 72)
-    report_for(basin.ann, basin.ozi, basin.road, :wet, Moment.from_ms(time.min_millis))
+    earliest = Moment.from_ms(each(time.min_millis, -576_460_752_303_423))
+    report_for(basin.ann, basin.ozi, basin.road, :wet, earliest)
     tab = basin.fay.open_tab("/gauges/{basin.valley.gauge}")
     expect tab.is_visible("1 report is waiting for readings.")
     expect tab.count(css(".waiting tbody tr")) == 1
