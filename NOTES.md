@@ -57,6 +57,7 @@
 - A round gives a time, which is the form's first choice and starts at now, or else a reading and a day. It's refused if its time hasn't come, if its reading is above the top of the gauge's scale, or if its day hasn't begun anywhere yet. An old report counts as much as a new one.
 - A round of reports that hasn't been saved is kept on the volunteer's device, for their account alone, until they save or cancel it. It stays through a sign-out, and is erased after six months. It keeps its time, or its reading and day. One by time that's opened again in a later minute waits for "Continue here", as the other kind does on a later day.
 - The form's time follows the clock until the first entry. What has been entered goes along if the volunteer changes between a time and a reading.
+- The form opens on the kind of round that's unsaved, if there is one.
 - The desk counts the waiting reports on all of its gauge's landmarks, even those that are off the board. The moments that it lists are at the gauge, with the travel time taken off.
 - A round is refused if a landmark's name or directions have changed since it was marked, until that mark is cleared or made again. A mark that was made before this rule can't be checked.
 - A forecast stands until it's revised or the all clear is given, even after the time of its peak. That time is optional, and has to be within the next 30 days.

@@ -2,12 +2,14 @@
 
 A forecast of nine meters at a distant gauge means little to a village. This web app restates it in terms of the village's own landmarks.
 
-- **Volunteers** list landmarks, and report which were wet or dry at a gauge reading. Each report narrows the range in which a landmark floods.
-- **Forecasters** post a peak height. They can preview it first, and then see which villages have acknowledged it and whom to ring.
-- **Anyone** can read a village's warning with no account. Each landmark is likely flooded, possibly flooded, unknown or previously dry. They can try other heights on a chart, copy the warning as a message, or print it.
-- **Coordinators** set up the gauges and villages, and approve volunteers. Any coordinator can demote or disable another.
+- **Volunteers** list landmarks, and report which were wet or dry at a time, or at a gauge reading if they know it. Each report narrows the range in which a landmark floods.
+- **Forecasters** post a peak height. They can preview it first, and then see which villages have acknowledged it and whom to ring. They also log what the gauge read, and the desk tells them which reports are waiting for readings.
+- **Anyone** can read a village's warning with no account. Each landmark is likely flooded, possibly flooded, unknown or previously dry. They can try other heights on a chart, copy the warning as a message, print it, or list a gauge's readings.
+- **Coordinators** set up the gauges, the villages and the water's travel time to each, and approve volunteers. Any coordinator can demote or disable another.
 
 Volunteers are emailed when a warning needs acknowledging. There are no text messages or push notices. NOTES.md has the rules.
+
+A report by time counts at one of the two readings around it: the lower if it was dry, and the higher if it was wet. **The river can crest or dip between two readings unseen.** After an unseen dip, a place counts as dry at a height that the river was below just then. After an unseen crest, it counts as wet at a lower height than it took. So log readings often while the river is changing.
 
 Names that only look alike are allowed, so "Well" can be listed twice if one has a Cyrillic letter or a blank Braille cell. A name may also have a comma, and then reads as two in a message.
 
@@ -24,32 +26,40 @@ Open http://127.0.0.1:8081, sign in as that coordinator, and add a gauge and a v
 
 For any list of sightings (share/outlook.stet):
 - A higher forecast never gives a milder outlook, and nor does one more report of water.
-- A landmark is previously dry exactly when someone saw it dry with the river at least that high, and no two sightings conflict. With none, it's unknown.
+- A landmark is previously dry exactly when someone saw it dry with the river at least that high, no two sightings conflict, and no wet one is waiting. With none, it's unknown.
 - It's likely flooded exactly when someone saw it wet with the river no higher than that.
 
+For any readings and any report (src/sightings.stet, against src/promises.stet):
+- A report by time goes by its gauge's last reading at or before its time less the travel time, and the first at or after, leaving out those that are withdrawn. If both exist and are at most 6 hours apart, it counts at the lower if it's dry and the higher if it's wet. Otherwise it's waiting.
+- So it never counts as dry above either of them, and has no height without a reading within 6 hours on each side. A typed report counts at what was typed.
+
 For every change to the saved data (src/rules.stet, against src/promises.stet):
-- Each village's saved warning has the latest forecast for its own gauge. It marks just the landmarks on its board, each as above by its own reports that haven't been withdrawn. With no forecast in force, there's no warning.
+- Each village's saved warning has the latest forecast for its own gauge. It marks just the landmarks on its board, each as above by its own reports that haven't been withdrawn, and the readings as they stand. With no forecast in force, there's no warning.
 - A new revision asks for a fresh acknowledgment exactly when it begins a warning, adds an affected landmark or makes one worse, or when its forecast is higher, has new advice, or has a first or an earlier time of peak.
 - An acknowledgment is saved only for the latest revision, and only in the name of the volunteer of that village who gives it.
 - Forecasts, revisions and acknowledgments are never changed or removed. A report can only be withdrawn, by its author or a coordinator.
-- During a warning, no gauge, river, village or landmark under it is renamed, removed or taken off the board, and no landmark's directions change. The name that's kept for an earlier revision never changes.
+- Only forecasters and coordinators log and withdraw readings, in their own names. A reading is never edited or replaced, and a withdrawn one stays on record.
+- During a warning, no gauge, river, village or landmark under it is renamed, removed or taken off the board, and no landmark's directions or village's travel time change. The name that's kept for an earlier revision never changes.
 - Only a coordinator changes the name or the directions of a landmark that has a report that isn't withdrawn.
 - A gauge, village or landmark is never given a name with a line break.
 - Only forecasters and coordinators post forecasts. Only a village's volunteers and the coordinators change its landmarks and reports.
-- Only coordinators set up places and approve volunteers, and a village never changes its gauge.
+- Only coordinators set up places, set travel times and approve volunteers, and a village never changes its gauge.
 - Only its owner changes a phone number.
 
 For what the server works out to show:
 - The reply for a village's screen has the forecast's height and every landmark in the saved warning, with its saved name and mark, and no others. So does the notice that a mail is written from.
+- In those, a landmark with a waiting wet report is possibly or likely flooded.
+- The function that finds a gauge's latest reading gives the one with the latest time that hasn't been withdrawn.
 - A tile on the board names just the likely flooded landmarks, and has just the outlooks that the warning has. The desk's preview has the right evidence for every landmark on the board.
 - An acknowledgment counts as standing only if its giver is now a volunteer of that village, no revision since has asked for a fresh one, no landmark is worse than they read, and there's been no all clear since. A present volunteer's for the latest revision always makes the village acknowledged.
-- The warning, the history and the lists of reports leave the fields for names and notes empty for an outsider. The board does so for everyone. The list of volunteers gives an outsider only their own offer.
+- The warning, the history and the lists of reports leave the fields for names and notes empty for an outsider. The board does so for everyone, and the list of readings for all but forecasters and coordinators. The list of volunteers gives an outsider only their own offer.
 - The one function that can read a phone number gives it only to its owner, a forecaster or a coordinator, and only those last two can open the desk.
 
 For single calls:
 - An acknowledgment from a screen that names any revision but the latest is refused. A volunteer's for the latest one, during a warning, is accepted, and no other is saved with it.
 - A forecast is saved with the height, advice and time that were sent, and a rise asks afresh in every village on its gauge. A forecast or an all clear is saved only in place of the bulletin that its author saw. It changes no other gauge's forecast. A forecaster's forecast that gives no time of peak is then accepted.
-- Each observation in a round is saved at that round's reading, and no other sighting is. A withdrawal changes only the report that it names.
+- Each observation in a round is saved with that round's minute, or its reading and day, and no other report is. A withdrawal changes only the report or the reading that it names.
+- A reading is saved with the height and the minute that were sent, and only if that minute has begun and the height is on the gauge's scale.
 
 The proofs take the word of Stet's store and sign-in for what they do, and say nothing of a call that panics. They stop at the server's replies, before the page and the text of a mail.
 
@@ -61,6 +71,9 @@ The proofs take the word of Stet's store and sign-in for what they do, and say n
 ## What's only tested
 
 - That an acknowledgment goes on standing through a revision that's no worse, that the history keeps a former volunteer's, what a volunteer is told has got worse, the board's counts, and the names that the history shows. src/model.tests compares these and most of the above with a plain model, over generated floods in three villages.
+- That a reading which changes no mark makes no revision, that the history says when one did, the heights in a landmark's list of reports, and the desk's waiting reports. The model covers these too.
+- That each screen and message gives the latest reading, says if it's above the forecast, and drops it after 24 hours. And that a round is refused for a future time.
+- That reports and unsaved rounds from before there were readings still open.
 - That the screen, the board and the desk pass on the right village's acknowledgments, that the board has every village, and which warnings it asks a volunteer to read.
 - That disabling an account ends its volunteering, and that an unsaved round is refused if one of its landmarks has since been renamed or moved. That goes by what the page says was marked.
 - That only the Acknowledge button saves an acknowledgment. The rule would let another of that volunteer's calls save one for the latest revision.
@@ -68,15 +81,15 @@ The proofs take the word of Stet's store and sign-in for what they do, and say n
 - That the other calls let through people who may make them, and that outsiders can't learn names, notes or numbers in a roundabout way, as from a count or a refusal.
 - Who is emailed and when, the times that a message gives, and what happens in a race, a crash, a restart, a lost connection or trouble at the mail relay. The gate tries each race in only about ten orders, and `stet test --for 1m` tries thousands.
 - Everything that the page shows, including the chart.
-- A basin of 60 villages and 45,000 reports, in test/large_basin.py, with 200 people following the board. By hand, on one core, a forecast reached 2,000 open boards in 0.3 s. A village's own screen is worked out for each reader after every save, so 2,000 of those took 0.7 s, and 3 s in a flood of 300 revisions.
+- A basin of 60 villages and 45,000 reports, in test/large_basin.py, with 200 people following the board. By hand, on one core, a forecast reached 2,000 open boards in 0.3 s. A village's own screen is worked out for each reader after every save, so 2,000 of those took 0.7 s, and 3 s in a flood of 300 revisions. The script also has a basin of that size whose reports are all by time, with a year of hourly readings. There the board takes about 40 ms in place of 8, and a forecast or a reading during a flood about 80 ms.
 
 Nothing can show that a report is true, or that the next flood will be like the last.
 
 ## Finding your way
 
-Start with share/outlook.stet, and then src/warning.stet, share/worsening.stet and src/revisions.stet. src/state.stet has the saved data, src/rules.stet its rules, src/promises.stet what each village should be told, and src/access.stet who may do what. Most other files in src/ export what the screens in site/src/ call.
+Start with share/outlook.stet, and then src/sightings.stet, src/warning.stet, share/worsening.stet and src/revisions.stet. src/state.stet has the saved data, src/rules.stet its rules, src/promises.stet what each village should be told, and src/access.stet who may do what. Most other files in src/ export what the screens in site/src/ call.
 
-The page uses Stet's look, data tables, dialogs, menus, toasts and combobox. It leaves out widgets/tabs, since a village's tabs are links to screens with addresses of their own, which can be sent to someone. Stet has no part for charts, so that one is drawn by hand.
+The page uses Stet's look, data tables, dialogs, menus, toasts and combobox. It leaves out widgets/tabs, since a village's tabs are links to screens with addresses of their own, which can be sent to someone, and the two ways to report are forms with a draft each. Stet has no part for charts, so that one is drawn by hand.
 
 ## Putting it online
 Stet's pages are experimental.
@@ -84,6 +97,6 @@ Stet's pages are experimental.
 For a hosting service, run `stet release --verify --target x86_64-linux-gnu` and then `stet deploy docker`, which adds a Dockerfile and out/backup. Ship everything in out/, and give it these settings. `stet doc DEPLOY BACKUPS` has the rest.
 - HOST=0.0.0.0 serves other machines, and PORT is 8080 by default. HOSTS lists the names that people call it by, separated by commas, such as notes.example.com or a router's nas.lan or nas.fritz.box. The server refuses any other, apart from an address or a local name such as localhost.
 - STET_BEHIND_PROXY=https says that a proxy in front of it handles TLS. With no proxy, as on a local network, set it to `none`. Passwords and cookies then travel unencrypted.
-- DATA is the folder that it saves in, which has to be on a disk that lasts. After the first start, set DATA_THERE=1, so that it won't start empty if that disk is missing. Back it up with `out/backup --from FOLDER --to NEW_FOLDER`, and never with cp.
+- DATA is the folder that it saves in, which has to be on a disk that lasts. After the first start, set DATA_THERE=1, so that it won't start empty if that disk is missing. Back it up with `out/backup --from FOLDER --to NEW_FOLDER`, and never with cp. Do that before upgrading from a release that had no readings, since going back to one takes a backup.
 - ADMIN_EMAIL and ADMIN_PASSWORD add a coordinator. Use an address that's yours, since its mail can reset the password. If no coordinator can sign in, a new address adds another.
 - SMTP is the mail relay's HOST:PORT, and SMTP_LOGIN is user:password@HOST if it needs a login. MAIL_FROM is the sender's address, and SITE_URL is where a mail's links lead. Without these, nobody can join or be invited, and no warning is emailed.
