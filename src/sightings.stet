@@ -14,6 +14,12 @@ pub fn State.evidence(self, village_id: Str, landmark_id: Str) -> Evidence {
   reports = @reports.all().under((village_id, landmark_id)).values()
   sightings =
     reports.filter(report => report.withdrawal is none).map(report => @sighting(village, report))
+  prove every seen in sightings {
+    any report in reports {
+      report.withdrawal is none and counts_as(@readings, village, report, seen)
+    }
+  }
+
   prove every seen in sightings { @facts().is_reported(village_id, landmark_id, seen) }
   prove every seen: Sighting {
     if @facts().is_reported(village_id, landmark_id, seen) { sightings.has(seen) }
