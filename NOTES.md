@@ -1,7 +1,8 @@
 # Notes
 
 ## Open questions
-- **Should a village that's added during a warning be able to get its travel time?** It starts at 0 and can't change until the all clear, as the ticket says, so until then its reports by time go by the gauge at that same moment. On a rising river, that counts a dry report too high.
+- **Should "Told by phone" end when the warning gets worse?** The ticket doesn't say. It ends whenever an acknowledgment would (rule 20), since a village that was told 9 m hasn't been told 10 m.
+- **Should everyone see that calls were made?** The history is public, so it gives anyone a call's time and outcome. The names and the number go only to those who may see them, as the table and rule 17 say.
 
 ## Rules that must always hold
 
@@ -31,15 +32,21 @@
 ### Who may see and do what
 | Who | Sees | Does |
 |-|-|-|
-| Anyone, with no account | Every forecast, warning, landmark, report and reading, and whether a warning has been acknowledged. No person's name or number | Joins |
+| Anyone, with no account | Every forecast, warning, landmark, report and reading, whether a warning has been acknowledged, and each call's time and outcome. No person's name or number | Joins |
 | A member | The same | Offers to volunteer for a village, and gives their own phone number |
-| A village's volunteer | Also who volunteers, reported and acknowledged there, and the notes on its reports | Lists its landmarks, reports on them, withdraws their own reports, acknowledges its warnings, and steps down |
-| A forecaster | What any village's volunteers see, their phone numbers, and who logged or withdrew a reading, and why | Posts forecasts and all clears, logs readings, and withdraws any reading |
+| A village's volunteer | Also who volunteers, reported, acknowledged, rang and was rung there, and the notes on its reports | Lists its landmarks, reports on them, withdraws their own reports, acknowledges its warnings, and steps down |
+| A forecaster | What any village's volunteers see, their phone numbers, and who logged or withdrew a reading, and why | Posts forecasts and all clears, logs readings, withdraws any reading, and notes calls |
 | A coordinator | The same, and everyone's email address | What a forecaster does. Sets up gauges, villages and travel times, approves and removes volunteers, gives roles, lists landmarks and reports for any village, and withdraws any report |
 
 15. Nobody makes themselves a volunteer, unless they're a coordinator.
-16. Only a village's own volunteers acknowledge its warning, and nobody reports, forecasts, logs a reading or acknowledges in another's name.
-17. A phone number is seen only by its owner, forecasters and coordinators, and only its owner changes it.
+16. Only a village's own volunteers acknowledge its warning, and nobody reports, forecasts, logs a reading, notes a call or acknowledges in another's name.
+17. A phone number is seen only by its owner, forecasters and coordinators, and only its owner changes it. That goes for the number that's kept with a call too.
+
+### Phone calls
+18. A noted call is never changed or removed, and is in the name of whoever noted it.
+19. A call that got no answer never takes a village off those still to ring.
+20. A village that hasn't acknowledged is told by phone only if the latest call to one of its present volunteers was "Told them", and no revision since has needed a fresh acknowledgment. Otherwise it's still to ring. An old screen can't note "Told them".
+21. A call is no acknowledgment. Noting one mails nobody, makes no revision, and leaves the board as it is.
 
 ## Other rules
 - While no forecast is in force for a gauge, it, its river and its villages can be renamed, and a village with no landmarks can be removed. A gauge can't be removed. No two gauges share a name, and no two villages do.
@@ -49,7 +56,7 @@
 - A warning that's shown, mailed, copied or printed says when its forecast was posted, and when a report, a reading or a landmark last changed it. An all clear says when it was given.
 - The board, the desk and every warning give the gauge's reading with the latest time, and that time, until it's 24 hours old. A screen goes by its device's clock for that. If the reading is above the forecast in force they say so, but warnings still go by the forecast, and nobody is mailed or asked again for it.
 - Readings come in any order, with or without a forecast. One is refused if its time hasn't come, or if it's above the top of the gauge's scale. Seconds are dropped from the time of a reading or a round.
-- A travel time is a whole number of hours from 0 to 72, and starts at 0. It's used only for reports by time.
+- A travel time is a whole number of hours from 0 to 72. It can be given as a village is added, even during a warning, and is 0 if it's left out. It's used only for reports by time.
 - A gauge with no villages isn't on the board.
 - An offer to volunteer can't be approved once it has been withdrawn or declined. A coordinator can still add that person from the village's screen.
 - Someone whose account is disabled stops being a volunteer, and has to be added again if they come back.
@@ -70,3 +77,9 @@
 - A new report or landmark during a flood revises the warning, just as a new forecast does. So does logging or withdrawing a reading, if that changes a landmark's mark, and the history then says that a reading did it.
 - Volunteers are emailed whenever a fresh acknowledgment is needed, when they're approved during a warning that they have yet to acknowledge, and at the all clear. A mail that was held up gives the warning as it is by then, or isn't sent if it's no longer needed. Its times are in UTC.
 - A mail that the relay doesn't take is tried again for some days, even if the relay says that the address is bad.
+- A call can be noted during a warning, to any of a village's volunteers who has a number, even if the village has acknowledged. It keeps the time and the number as they are when it's saved, even if that number is later changed or removed.
+- A call is for one village. Someone who volunteers for two has a latest call in each.
+- Whoever notes a call is shown the warning in force, worded as its copied message. If that's revised while they have it open, their next "Told them" is refused, and they're asked to read out the new one. "No answer" is still taken.
+- The desk gives each volunteer's latest call until the all clear, and says so if the warning has got worse since they were told. It counts the villages that are still to ring, even those with nobody to ring, and lists those first, then the told ones, and then the rest.
+- A call stops counting when its volunteer steps down, is removed or is disabled, and counts again if they're added again, as an acknowledgment does.
+- The history lists each call under the revision that was in force. A village that's removed has no screens, though its calls stay saved, like its warnings.
