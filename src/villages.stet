@@ -69,11 +69,14 @@ export mutation add(
   edit tx: Tx,
   gauge_id: Text,
   name: VillageName,
+  hours: TravelHours? = none,
 ) -> Text {
+  claim if succeeds { db.villages.row(result)?.travel_hours == some(hours else 0) }
+
   _ = gauges.find(db, gauge_id)
   id = tx.new_id()
   check_name(db, id, name)
-  db.villages.insert(id, state.Village { name, gauge_id })
+  db.villages.insert(id, state.Village { name, gauge_id, travel_hours: hours else 0 })
   db.revise(id, tx.now)
   id
 }

@@ -126,3 +126,40 @@ test "a coordinator sets a travel time of up to 72 hours, but not during a warni
       == ["Travel time from the gauge: 1 hour", "Travel time from the gauge: 72 hours"]
   })
 }
+
+test "a village is given its travel time as it's added, even during a warning"
+    with scenarios, test_tabs {
+  play(() => {
+    basin = new_basin()
+    basin.valley.forecast(9)
+    tab = basin.valley.admin.open_tab("/places")
+    tab.click("Add a village to Bridge")
+    tab.type("Village name", "Kipini")
+    for hours in ["73", "-1"] {
+      tab.type("Travel time, in hours", hours)
+      tab.click("Save")
+      expect tab.is_visible("Enter a whole number of hours, from 0 to 72.")
+    }
+
+    tab.type("Travel time, in hours", "1.5")
+    tab.click("Save")
+    expect tab.is_visible("Enter a whole number.")
+    tab.type("Travel time, in hours", "8")
+    tab.click("Save")
+    tab.click("Add a village to Bridge")
+    tab.type("Village name", "Mnazini")
+    tab.click("Save")
+    expect tab.texts(css("li > div"))[1..3] == [
+      "Kipini Travel time from the gauge: 8 hours",
+      "Mnazini Travel time from the gauge: 0 hours",
+    ]
+
+    tab.click("Travel time to Kipini")
+    tab.type("Travel time, in hours", "9")
+    tab.click("Save")
+    expect tab.is_visible("A travel time can't be changed until the all clear.")
+    tab.click("Cancel")
+    tab.click("Kipini")
+    expect tab.is_visible("Travel time from the gauge: 8 hours")
+  })
+}

@@ -18,6 +18,12 @@ pub view NewVillage(gauge: Gauge, on.close) {
         name="name"
         required
       />
+      <Field
+        label="Travel time, in hours"
+        hint="How long the water takes to come from the gauge. It's 0 if you leave it out, and can't be changed during a warning."
+        name="hours"
+        inputmode="numeric"
+      />
       <FormButtons on.cancel={on.close()}/>
     </form>
   </FormDialog>
