@@ -79,8 +79,9 @@ td .tally { padding-block: .4rem }
 .prompt > div { flex: 1 1 14rem }
 .prompt > .primary { min-height: 2.9rem; padding-inline: 1.5rem; font-size: 1rem }
 
-.given { margin: 0; padding: 0; list-style: none; font-size: .9rem }
-.given li { display: flex; align-items: center; gap: .5rem }
+.given, .calls { margin: 0; padding: 0; list-style: none; font-size: .9rem }
+.given li, .calls li { display: flex; align-items: center; gap: .5rem }
+.calls svg { flex: none; color: var(--muted-foreground) }
 .given svg { flex: none; color: light-dark(#17613a, #8fdcae) }
 
 /* A printed warning goes on a notice board. */

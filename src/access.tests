@@ -7,9 +7,11 @@ import ../share/reading { Reading }
 import ./account { joined, mailed_code, signed_in }
 import ./forecasts { Forecast }
 import ./main { play }
-import ./people { invited }
+import ./people { id_of, invited }
+import ./phone_calls { Outcome }
 import ./valley {
-  acknowledge, add_gauge, add_landmark, add_volunteer, last_week, new_basin, new_valley, report,
+  Switchboard, acknowledge, add_gauge, add_landmark, add_volunteer, last_week, new_basin,
+  new_switchboard, new_valley, note_call, report, set_phone,
 }
 import ./readings
 import ./reports { Observation, Round, Spot, TimedRound }
@@ -58,6 +60,7 @@ test "only a coordinator can tell what a member's email address is" with scenari
     for outsider in [bo, anonymous()] {
       _ = outsider.post_call(accepting)
       _ = outsider.post_call(Server.acknowledgments.give(ozi, Seen.of(0)))
+      try_noting_calls(outsider, ozi, id_of(admin, "bo"))
     }
   })
 }
@@ -117,15 +120,56 @@ test "outsiders can't tell who withdrew a reading, or why" with scenarios {
     )
 
     reset_a_password(basin.ann)
+    try_noting_calls(basin.ann, basin.bare, id_of(basin.valley.admin, "bo"))
   })
+}
+
+test "outsiders can't tell who rang, or who was rung" with scenarios {
+  set_time_limit(5m)
+  two_worlds.run(play, worlds => {
+    it = new_switchboard()
+    _ = worlds.secretly_either(
+      owner: it.fay,
+      outsiders: [copy it.bo.client, anonymous()],
+      () => it.fay.post_call(Server.phone_calls.note_told(it.ozi, it.ann.id, Seen.of(1))),
+      () => it.gus.post_call(Server.phone_calls.note_told(it.ozi, it.cy.id, Seen.of(1))),
+    )
+
+    reset_a_password(it.bo.client)
+  })
+}
+
+test "nor can another of the village's volunteers tell the number that was rung" with scenarios {
+  set_time_limit(5m)
+  two_worlds.run(play, worlds => {
+    it = new_switchboard()
+    _ = worlds.secretly_either(
+      owner: it.fay,
+      outsiders: [copy it.cy.client, anonymous()],
+      () => ring_ann_on(it, "0712 345678"),
+      () => ring_ann_on(it, "0798 765432"),
+    )
+
+    reset_a_password(it.cy.client)
+  })
+}
+
+fn ring_ann_on(it: Switchboard, number: phones.Phone) -> Reply {
+  set_phone(it.ann.client, number)
+  it.fay.post_call(Server.phone_calls.note_told(it.ozi, it.ann.id, Seen.of(1)))
+}
+
+fn try_noting_calls(outsider: TestClient, village_id: Str, user_id: Str) {
+  _ = outsider.post_call(Server.phone_calls.note_told(village_id, user_id, Seen.of(1)))
+  _ = outsider.post_call(Server.phone_calls.note_no_answer(village_id, user_id))
 }
 
 // two_worlds can't make up a call that needs a mailed code, so the scene has to show it one.
 fn reset_a_password(outsider: TestClient) {
-  _ = joined("di")
+  _ = joined("eve")
   since = checkpoint()
-  outsider.send(Server.reset.send_link("di@example.com"))
-  outsider.send(Server.reset.set_password(mailed_code("di", since), "a-new-password"))
+  outsider.send(Server.reset.send_link("eve@example.com"))
+  outsider.send(Server.reset.set_password(mailed_code("eve", since), "a-new-password"))
 }
 
 fn report_and_acknowledge(volunteer: TestClient, village_id: Str, round: Round) -> Reply {
@@ -164,6 +208,7 @@ fn set_up_village(name: Str) -> Customer {
   admin.send(Server.readings.withdraw(gauge, last_week("07:00"), 1, "A slip"))
   acknowledge(volunteer, village)
   _ = volunteer.send(Server.phones.set_mine(Edit.of(none, some("0712 34567{name.size}"))))
+  for outcome in Outcome.all { note_call(admin, village, id_of(admin, name), outcome) }
   signed_out = joined("old-{name}")
   expect signed_out.post("/_calls/sign_out", "").status() == 204
   ((forecaster, _), (leaver, leaver_id)) =
@@ -176,6 +221,7 @@ fn set_up_village(name: Str) -> Customer {
       "/_calls/desk/*",
       "/_calls/forecasts/*",
       "/_calls/gauges/*",
+      "/_calls/phone_calls/*",
       "/_calls/readings/log",
       "/_calls/readings/withdraw",
       "/_calls/villages/add",

@@ -1,4 +1,4 @@
-// What a village has been told, revision by revision, and who acknowledged it.
+// What a village has been told, revision by revision, who was rung, and who acknowledged it.
 import server/backend { User }
 import ../share/heights { Height }
 import ../share/outlook { Outlook }
@@ -6,6 +6,8 @@ import ./access
 import ./acknowledgments
 import ./acknowledgments { Acknowledgment }
 import ./landmarks
+import ./phone_calls
+import ./phone_calls { NotedCall }
 import ./state { Revision, State }
 import ./warning { Warning }
 
@@ -25,6 +27,7 @@ pub data Entry {
   issued: Moment,
   asked_afresh: Bool,
   changes: List<Change>,
+  calls: List<NotedCall>,
   given: List<Acknowledgment>,
 }
 
@@ -53,6 +56,7 @@ export query page(
       issued: revision.issued,
       asked_afresh: revision.counts_from == number,
       changes: revision.warning.map(next => changes(db, village_id, number, last, next)) else [],
+      calls: phone_calls.noted_for(db, caller, village_id, number),
       given: acknowledgments.given_for(db, caller, village_id, number, :everyone),
     }
   })

@@ -12,6 +12,7 @@ import ./gauges
 import ./history
 import ./landmarks
 import ./people
+import ./phone_calls
 import ./phones
 import ./readings
 import ./reports
@@ -39,6 +40,7 @@ pub fn add(edit router: backend.Router) {
   history.add_routes(edit router)
   landmarks.add_routes(edit router)
   people.add_routes(edit router)
+  phone_calls.add_routes(edit router)
   phones.add_routes(edit router)
   readings.add_routes(edit router)
   reports.add_routes(edit router)

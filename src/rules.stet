@@ -26,6 +26,7 @@ pub State is saved_state.Stored {
       bulletins: _,
       revisions: _,
       acknowledgments: _,
+      phone_calls: _,
     } = after
 
     tx.guard_rule("only a coordinator sets someone else's name", names_are_own(before, after, tx))
@@ -131,6 +132,18 @@ pub State is saved_state.Stored {
       acknowledgments_are_fresh(before, after, tx),
     )
     proved require kept_acknowledgments
+
+    kept_calls = tx.keeps_rule(
+      "a forecaster notes a call in their own name, and it stays",
+      calls_stay(before, after, tx),
+    )
+    proved require kept_calls
+
+    kept_call_details = tx.keeps_rule(
+      "a call is to a volunteer's own number, about the warning in force",
+      calls_are_current(before, after, tx),
+    )
+    proved require kept_call_details
 
     tx.guard_rule("a warning matches the forecast and the reports", warnings_are_due(before, after))
     if not tx.skips_proof {
@@ -345,6 +358,27 @@ fn acknowledgments_are_fresh(before: State, after: State, tx: Tx) -> Bool {
       and before.is_volunteer(village_id, user_id)
       and revision == after.revisions.count_under(village_id)
       and after.warning(village_id) is not none
+  })
+}
+
+fn calls_stay(before: State, after: State, tx: Tx) -> Bool {
+  after.phone_calls.all_changes(before.phone_calls, (key, was, now) => {
+    was is none
+      and key.2 - 1 == before.phone_calls.count_under((key.0, key.1))
+      and now?.author_id == tx.user_id
+      and tx.role >= Role.forecaster.rank()
+  })
+}
+
+fn calls_are_current(before: State, after: State, tx: Tx) -> Bool {
+  after.phone_calls.all_changes(before.phone_calls, (key, _, now) => {
+    (village_id, user_id, _) = key
+    now is some(call)
+      and before.is_volunteer(village_id, user_id)
+      and before.phones.get(user_id) == call.phone
+      and before.warning(village_id) is not none
+      and call.revision == before.revisions.count_under(village_id)
+      and call.time == tx.now
   })
 }
 

@@ -144,6 +144,25 @@ pub data Bulletin {
   posted: Moment,
 }
 
+pub type Outcome = told | no_answer
+
+// `revision` is the one that was in force, and `phone` is the volunteer's number at that time.
+pub data PhoneCall {
+  outcome: Outcome,
+  revision: Int,
+  phone: Private<Phone>,
+  author_id: Text,
+  time: Moment,
+}
+
+pub data PhoneCallIndexes { revision: store.Index<(Text, Int)> }
+
+pub PhoneCallIndexes is store.Indexes<(Text, Text, Int), PhoneCall> {
+  fn add_keys(edit self, key: (Text, Text, Int), call: PhoneCall) {
+    @revision.add((key.0, call.revision))
+  }
+}
+
 pub type State {
   // By user.
   pub names: store.Table<Text, UserName> = store.Table(),
@@ -174,6 +193,10 @@ pub type State {
 
   // When each was given, by village, revision and user.
   pub acknowledgments: store.Table<(Text, Int, Text), Moment> = store.Table(),
+
+  // By village, volunteer and number, which counts from 1.
+  pub phone_calls: store.Table<(Text, Text, Int), PhoneCall, store.InMemory, PhoneCallIndexes> =
+    store.Table(),
 }
 
 pub State is store.Tables

@@ -27,8 +27,14 @@ fn bulletin_by(author_id: Str) -> Bulletin {
   Bulletin { height: 9, author_id, posted: Moment.epoch() }
 }
 
+fn phone_of(user_id: Str) -> Private<Phone> { Private<Phone>.new(user_id, "0700 000000") }
+
+fn call_by(author_id: Str, to: Str = "eve") -> PhoneCall {
+  PhoneCall { outcome: :told, revision: 1, phone: phone_of(to), author_id, time: Moment.epoch() }
+}
+
 // Ozi is dry, and Wenje is under a warning. Eve and Flo volunteer there, and Flo has
-// acknowledged it.
+// acknowledged it. Eve has been rung, and Flo has no number.
 fn sample_state() -> State {
   var sample = State {}
   sample.gauges.insert("bridge", bridge())
@@ -49,6 +55,8 @@ fn sample_state() -> State {
   sample.revise("wenje", Moment.epoch())
   for user_id in ["eve", "flo"] { sample.volunteers.insert(("wenje", user_id), :approved) }
   sample.acknowledgments.insert(("wenje", 1, "flo"), Moment.epoch())
+  for user_id in ["ann", "eve"] { sample.phones.insert(user_id, phone_of(user_id)) }
+  sample.phone_calls.insert(("wenje", "eve", 1), call_by("femi"))
   sample
 }
 
@@ -317,6 +325,36 @@ test "only its village's volunteers acknowledge a warning, and only the latest" 
   expect acknowledging("flo", "wenje", 1, "eve").contains(rule)
   expect acknowledging("ann", "ozi", 0, "ann").contains(rule)
   expect broken_by("flo", db => db.acknowledgments.remove(("wenje", 1, "flo"))).contains(rule)
+}
+
+fn noting(user_id: Str, call: PhoneCall, key: (Text, Text, Int) = ("wenje", "eve", 2)) -> Text {
+  broken_by(user_id, db => db.phone_calls.put(key, call))
+}
+
+test "a forecaster notes a call in their own name, and it stays" {
+  (allowed, rule) = (each("femi", "cora"), "notes a call")
+  expect noting(allowed, call_by(allowed)) == ""
+  expect noting("flo", call_by("flo")).contains(rule)
+  expect noting("cora", call_by("femi")).contains(rule)
+
+  corrected = PhoneCall { ..call_by(allowed), outcome: :no_answer }
+  expect noting(allowed, corrected, ("wenje", "eve", each(0, 1, 3))).contains(rule)
+  expect broken_by(allowed, db => db.phone_calls.remove(("wenje", "eve", 1))).contains(rule)
+}
+
+test "a call is to a volunteer's own number, about the warning in force" {
+  (call, to_ann, rule) = (call_by("femi"), call_by("femi", to: "ann"), "volunteer's own number")
+  wrong = each(
+    PhoneCall { ..call, phone: Private<Phone>.new("eve", "0700 000009") },
+    PhoneCall { ..call, revision: 0 },
+    PhoneCall { ..call, revision: 2 },
+    PhoneCall { ..call, time: Moment.epoch() - 1m },
+  )
+
+  expect noting("femi", wrong).contains(rule)
+  expect noting("femi", call_by("femi", to: "flo"), ("wenje", "flo", 1)).contains(rule)
+  expect noting("femi", to_ann, ("wenje", "ann", 1)).contains(rule)
+  expect noting("femi", PhoneCall { ..to_ann, revision: 0 }, ("ozi", "ann", 1)).contains(rule)
 }
 
 test "only its owner changes a phone number" {

@@ -5,6 +5,7 @@ import ../../share/wording
 import ../../src/history { Change, Entry, Event }
 import ../../src/villages
 import ./acknowledging { AcknowledgmentList }
+import ./call_views { CallList }
 import ./layout { Shell }
 import ./outlook_views { OutlookLabel }
 import ./village_header { VillageHeader }
@@ -50,6 +51,7 @@ view EntryItem(entry: Entry) {
       <p class="muted">"No landmark changed."</p>
     }
     for i, change in entry.changes key i { <ChangeLine change={change}/> }
+    if not entry.calls.is_empty() { <CallList noted={entry.calls}/> }
     <AcknowledgmentList given={entry.given}/>
   </li>
 }

@@ -1,0 +1,22 @@
+// Phone calls that have been noted.
+import icons { Icon }
+import locale
+import ../../src/phone_calls { NotedCall, Outcome }
+
+pub table label(outcome: Outcome) -> Str {
+  :told      => "Told them"
+  :no_answer => "No answer"
+}
+
+pub view CallList(noted: List<NotedCall>) {
+  <ul class="calls">
+    for i, call in noted key i {
+      (author, volunteer) = (call.author else "Someone", call.volunteer else "a volunteer")
+      number = call.phone.map(phone => " at {phone}") else ""
+      <li>
+        <Icon name={if call.outcome is :told { icons.phone_call } else { icons.phone_missed }}/>
+        "{author} rang {volunteer}{number} on {locale.date_time(call.time)}. {label(call.outcome)}."
+      </li>
+    }
+  </ul>
+}

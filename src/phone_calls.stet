@@ -1,0 +1,66 @@
+// The calls that forecasters make to a village's volunteers during a warning.
+import calls { Seen }
+import server/backend { Tx }
+import ./access
+import ./access { Caller }
+import ./account
+import ./state { State }
+
+pub type Outcome = state.Outcome
+
+// The names and the number are none for someone who may not see them.
+pub data NotedCall { time: Moment, outcome: Outcome, author: Text?, volunteer: Text?, phone: Text? }
+
+// The calls that were noted while one revision was in force, oldest first.
+pub fn noted_for(db: State, caller: Caller, village_id: Str, revision: Int) -> List<NotedCall> {
+  sees_names = caller.may_in(db, village_id, :see_names)
+  db.phone_calls
+    .all_with_key(it => it.revision, (village_id, revision))
+    .to_list()
+    .map(((key, call)) => NotedCall {
+      time: call.time,
+      outcome: call.outcome,
+      author: if sees_names { account.name_of(db, call.author_id) } else { none },
+      volunteer: if sees_names { account.name_of(db, key.1) } else { none },
+      phone: access.phone(caller, call.phone).map(number => Text(number)),
+    })
+    .sorted_by(it => it.time)
+}
+
+// `seen` is the number of the revision that was read out.
+export mutation note_told(
+  edit db: State,
+  edit tx: Tx,
+  village_id: Text,
+  user_id: Text,
+  seen: Seen<Int>,
+) {
+  call = new_call(db, tx, village_id, user_id, :told)
+  seen.check_unchanged(
+    call.revision,
+    message: "This warning has changed since you saw it. Read them the new one, and then note the call.",
+  )
+  add(edit db, village_id, user_id, call)
+}
+
+// Nothing was read out, so it doesn't matter which revision was on the screen.
+export mutation note_no_answer(edit db: State, edit tx: Tx, village_id: Text, user_id: Text) {
+  add(edit db, village_id, user_id, new_call(db, tx, village_id, user_id, :no_answer))
+}
+
+fn new_call(db: State, tx: Tx, village_id: Str, user_id: Str, outcome: Outcome) -> state.PhoneCall {
+  access.writer(tx).check(:forecast)
+  if db.warning(village_id) is none { fail calls.invalid("There's no warning in force now.") }
+  if not db.is_volunteer(village_id, user_id) {
+    fail calls.invalid("That person isn't one of this village's volunteers.")
+  }
+
+  phone = db.phones.get(user_id) else fail calls.invalid("That volunteer has no phone number.")
+  revision = db.revisions.count_under(village_id)
+  state.PhoneCall { outcome, revision, phone, author_id: tx.user_id, time: tx.now }
+}
+
+fn add(edit db: State, village_id: Str, user_id: Str, take call: state.PhoneCall) {
+  number = db.phone_calls.count_under((village_id, user_id)) + 1
+  db.phone_calls.insert((village_id, user_id, number), call)
+}
