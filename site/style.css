@@ -52,6 +52,7 @@ fieldset[name=code] { display: contents }
 }
 
 .contacts { display: grid; white-space: nowrap }
+.latest-call { display: block; color: var(--muted-foreground); white-space: normal }
 td .tally { padding-block: .4rem }
 .withdrawn { color: var(--muted-foreground); text-decoration: line-through }
 .message { overflow-wrap: anywhere }

@@ -14,6 +14,8 @@ import ./forecasts { Bulletin }
 import ./gauges
 import ./gauges { Gauge }
 import ./landmarks
+import ./phone_calls
+import ./phone_calls { LatestCall }
 import ./phones
 import ./readings
 import ./roles { Role }
@@ -22,7 +24,10 @@ import ./team
 import ./villages
 import ./villages { Village }
 
-pub data Contact { name: Text, phone: Text? }
+pub data Contact { key id: Text, name: Text, phone: Text?, call: LatestCall? }
+
+// How far a village's warning has got. The desk lists the villages in this order.
+pub type Progress = to_ring | told | acknowledged | no_warning
 
 // The page has each landmark's evidence so that it can preview a height before that's posted.
 pub data DeskVillage {
@@ -30,7 +35,7 @@ pub data DeskVillage {
   name: Text,
   evidence: List<Evidence>,
   status: Status?,
-  is_acknowledged: Bool,
+  progress: Progress,
   contacts: List<Contact>,
 }
 
@@ -81,10 +86,20 @@ fn describe(db: State, caller: Caller, village: Village) -> DeskVillage {
     name: village.name,
     evidence: landmarks.on_board(db, village.id).map(landmark => landmark.evidence),
     status,
-    is_acknowledged: status is some(known) and not known.standing.is_empty(),
-    contacts: team.approved_ids(db, village.id)
-      .map(id => Contact { name: account.name_of(db, id), phone: phones.of_user(db, caller, id) }),
+    progress: progress(db, village.id, status),
+    contacts: team.approved_ids(db, village.id).map(id => Contact {
+      id,
+      name: account.name_of(db, id),
+      phone: phones.of_user(db, caller, id),
+      call: phone_calls.latest(db, village.id, id),
+    }),
   }
+}
+
+fn progress(db: State, village_id: Str, status: Status?) -> Progress {
+  known = status else return :no_warning
+  if not known.standing.is_empty() { return :acknowledged }
+  if phone_calls.is_told(db, village_id) { :told } else { :to_ring }
 }
 
 fn needs(db: State, gauge_id: Str) -> List<Need> {

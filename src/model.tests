@@ -474,7 +474,7 @@ fn Village.compare(self, admin: TestClient, people: [TestClient]) {
     == marks.filter(it => it.1 is :likely_flooded).map(it => copy it.0)
 
   at_desk = admin.send(Server.desk.of_gauge(@gauge)).villages.filter(it => it.id == @id)
-  expect at_desk.map(it => it.is_acknowledged) == [is_acknowledged]
+  expect at_desk.map(it => it.progress is :acknowledged) == [is_acknowledged]
 }
 
 fn Village.compare_history(self) {

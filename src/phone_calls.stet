@@ -5,11 +5,41 @@ import ./access
 import ./access { Caller }
 import ./account
 import ./state { State }
+import ./team
 
 pub type Outcome = state.Outcome
 
 // The names and the number are none for someone who may not see them.
 pub data NotedCall { time: Moment, outcome: Outcome, author: Text?, volunteer: Text?, phone: Text? }
+
+// `is_outdated` says that a fresh acknowledgment has been needed since.
+pub data LatestCall { time: Moment, outcome: Outcome, is_outdated: Bool }
+
+// This is none unless the volunteer has been rung for this village in the flood that's under way.
+pub fn latest(db: State, village_id: Str, user_id: Str) -> LatestCall? {
+  number = db.phone_calls.count_under((village_id, user_id))
+  call = try db.phone_calls.get((village_id, user_id, number))
+  in_force = try db.latest_revision(village_id)
+  if in_force.warning is none { return none }
+
+  // An all clear since the call would come before `counts_from`, as every flood asks afresh.
+  for revision in call.revision..in_force.counts_from {
+    if db.revisions.read((village_id, revision), it => it.warning is none) == true { return none }
+  }
+
+  LatestCall {
+    time: call.time,
+    outcome: call.outcome,
+    is_outdated: call.revision < in_force.counts_from,
+  }
+}
+
+// Whether one of the village's volunteers has been told its warning.
+pub fn is_told(db: State, village_id: Str) -> Bool {
+  team.approved_ids(db, village_id).any(id => {
+    latest(db, village_id, id) is some(call) and call.outcome is :told and not call.is_outdated
+  })
+}
 
 // The calls that were noted while one revision was in force, oldest first.
 pub fn noted_for(db: State, caller: Caller, village_id: Str, revision: Int) -> List<NotedCall> {

@@ -1,9 +1,10 @@
-import test_tabs { css, open_tab }
-import server/scenarios { TestClient, anonymous, wait }
+import test_tabs { BrowserTab, css, open_tab }
+import server/scenarios { TestClient, anonymous, checkpoint, kill, start, wait }
 import ./main { play }
-import ./people { invited }
 import ./team { Place }
-import ./valley { new_switchboard, note_call, set_phone }
+import ./valley { Switchboard, acknowledge, add_landmark, new_switchboard, note_call, set_phone }
+import ./people
+import ./villages
 
 fn in_history(reader: TestClient, village_id: Str) -> List<Text> {
   reader.open_tab("/villages/{village_id}/history").texts(css(".calls li"))
@@ -87,5 +88,134 @@ test "a call keeps its number and its place in the history, whatever happens lat
         "Warning of 9.00 m",
         "fay rang bo at +254 700 000002 on Mar 1, 2027, 9:00 AM. No answer.",
       ]
+  })
+}
+
+// ## At the desk
+
+fn open_desk(it: Switchboard) -> BrowserTab { it.gus.open_tab("/gauges/{it.valley.gauge}") }
+
+// The count of those still to ring, and then each village and how far its warning has got.
+fn overview(desk: BrowserTab) -> Text {
+  wait(5s)
+  desk.texts(css(".to-ring, tbody a[href^='/villages'], tbody .badge")).join(" | ")
+}
+
+fn latest_calls(desk: BrowserTab) -> List<Text> { desk.texts(css(".latest-call")) }
+
+const all_to_ring = "3 villages are still to ring. | Bare | Not acknowledged | Ozi | Not acknowledged | Wenje | Not acknowledged"
+const ozi_told = "2 villages are still to ring. | Bare | Not acknowledged | Wenje | Not acknowledged | Ozi | Told by phone"
+
+test "a village is told once one volunteer is, whoever else doesn't answer"
+    with scenarios, test_tabs {
+  play(() => {
+    it = new_switchboard()
+    desk = open_desk(it)
+    note_call(it.fay, it.ozi, it.ann.id, :no_answer)
+    expect overview(desk) == all_to_ring
+    note_call(it.gus, it.ozi, it.cy.id, :told)
+    expect overview(desk) == ozi_told
+    wait(5m)
+    note_call(it.fay, it.ozi, it.ann.id, :no_answer)
+    expect overview(desk) == ozi_told
+    expect latest_calls(desk)
+      == ["No answer, Mar 1, 2027, 9:05 AM", "Told them, Mar 1, 2027, 9:00 AM"]
+  })
+}
+
+test "a slip is put right by noting another call" with scenarios, test_tabs {
+  play(() => {
+    it = new_switchboard()
+    note_call(it.fay, it.bare, it.bo.id, :told)
+    note_call(it.fay, it.bare, it.bo.id, :no_answer)
+    desk = open_desk(it)
+    expect overview(desk) == all_to_ring
+    expect latest_calls(desk) == ["No answer, Mar 1, 2027, 9:00 AM"]
+    expect in_history(it.fay, it.bare) == [
+      "fay rang bo at +254 700 000002 on Mar 1, 2027, 9:00 AM. Told them.",
+      "fay rang bo at +254 700 000002 on Mar 1, 2027, 9:00 AM. No answer.",
+    ]
+  })
+}
+
+test "the desk lists those to ring, the told and the acknowledged, after a restart too"
+    with scenarios, test_tabs {
+  play(() => {
+    it = new_switchboard()
+    note_call(it.fay, it.ozi, it.ann.id, :told)
+    note_call(it.fay, it.bare, it.bo.id, :told)
+    acknowledge(it.bo.client, it.bare)
+    if each(false, true) {
+      kill()
+      start([])
+    }
+
+    expect overview(open_desk(it))
+      == "1 village is still to ring. | Wenje | Not acknowledged | Ozi | Told by phone | Bare | Acknowledged at 9.00 m"
+    expect in_history(it.fay, it.ozi).size == 1
+  })
+}
+
+test "a village is to be rung again when its warning gets worse, and not when it eases"
+    with scenarios, test_tabs {
+  play(() => {
+    it = new_switchboard()
+    desk = open_desk(it)
+    note_call(it.fay, it.ozi, it.ann.id, :told)
+    it.valley.forecast(8)
+    expect overview(desk) == ozi_told
+
+    match each(0, 1, 2) {
+      0 => it.valley.forecast(8.01)
+      1 => it.valley.forecast(8, advice: "Leave now")
+      else => _ = add_landmark(it.ann.client, it.ozi, "Well")
+    }
+
+    expect overview(desk) == all_to_ring
+    expect latest_calls(desk) == ["Told them, Mar 1, 2027, 9:00 AM, before the warning got worse"]
+    note_call(it.fay, it.ozi, it.ann.id, :no_answer)
+    expect overview(desk) == all_to_ring
+    note_call(it.fay, it.ozi, it.ann.id, :told)
+    expect overview(desk) == ozi_told
+  })
+}
+
+test "an earlier flood's calls aren't at the desk" with scenarios, test_tabs {
+  play(() => {
+    it = new_switchboard()
+    desk = open_desk(it)
+    note_call(it.fay, it.ozi, it.ann.id, :told)
+    note_call(it.fay, it.bare, it.bo.id, :no_answer)
+    it.valley.all_clear()
+    expect overview(desk) == "Bare | Ozi | Wenje" and latest_calls(desk).is_empty()
+    it.valley.forecast(9)
+    expect overview(desk) == all_to_ring and latest_calls(desk).is_empty()
+  })
+}
+
+test "a call counts for its own village, and only while its volunteer is one there"
+    with scenarios, test_tabs {
+  play(() => {
+    it = new_switchboard()
+    desk = open_desk(it)
+    it.valley.admin.send(Server.team.approve(it.bare, it.ann.id))
+    note_call(it.fay, it.ozi, it.ann.id, :told)
+    expect overview(desk) == ozi_told and latest_calls(desk).size == 1
+    note_call(it.fay, it.bare, it.ann.id, :no_answer)
+    expect overview(desk) == ozi_told
+
+    place = Place { village_id: it.ozi, user_id: it.ann.id, standing: :approved }
+    it.ann.client.send(Server.team.remove(Seen.of(place)))
+    expect overview(desk) == all_to_ring
+    it.valley.admin.send(Server.team.approve(it.ozi, it.ann.id))
+    expect overview(desk) == ozi_told
+  })
+}
+
+test "a village that's added during a warning is still to ring" with scenarios, test_tabs {
+  play(() => {
+    it = new_switchboard()
+    _ = it.valley.admin.send(Server.villages.add(it.valley.gauge, "Kipini", 8))
+    expect open_desk(it).is_visible("4 villages are still to ring.")
   })
 }

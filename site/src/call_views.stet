@@ -1,11 +1,20 @@
 // Phone calls that have been noted.
 import icons { Icon }
 import locale
-import ../../src/phone_calls { NotedCall, Outcome }
+import ../../src/phone_calls { LatestCall, NotedCall, Outcome }
 
 pub table label(outcome: Outcome) -> Str {
   :told      => "Told them"
   :no_answer => "No answer"
+}
+
+pub view LatestCallLine(call: LatestCall) {
+  <small class="latest-call">
+    "{label(call.outcome)}, {locale.date_time(call.time)}"
+    if call.outcome is :told and call.is_outdated {
+      <span class="danger">", before the warning got worse"</span>
+    }
+  </small>
 }
 
 pub view CallList(noted: List<NotedCall>) {

@@ -28,7 +28,12 @@ view DeskScreen(id: Text) at "/gauges/{id}" in Shell {
     <hgroup>
       <h2>"Villages"</h2>
       if @in_force is not none {
-        <p>"{@villages.count(it => it.is_acknowledged)} of {@villages.size} have acknowledged."</p>
+        acknowledged = @villages.count(it => it.progress is :acknowledged)
+        to_ring = @villages.count(it => it.progress is :to_ring)
+        <p>"{acknowledged} of {@villages.size} have acknowledged."</p>
+        <p class="to-ring">
+          <strong>"{to_ring.with_noun("village is", "villages are")} still to ring."</strong>
+        </p>
       }
     </hgroup>
     if @typed is some(height) and @typed != @in_force {

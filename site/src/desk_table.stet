@@ -4,6 +4,7 @@ import ../../share/heights { Height, meters }
 import ../../share/phone_numbers { dial_link }
 import ../../src/desk { Contact, DeskVillage }
 import ./acknowledging { StatusBadge }
+import ./call_views { LatestCallLine }
 import ./outlook_views { Tally }
 
 // `height` is the one that's being typed, or else the one that's in force.
@@ -16,11 +17,11 @@ pub view DeskTable(villages: List<DeskVillage>, height: Height?) {
       cell_class: "wrap",
       has_data: false,
     ),
-    data_table.column("is_acknowledged", "Warning in force"),
+    data_table.column("progress", "Warning in force"),
     data_table.column("volunteers", "Volunteers", cell_class: "wrap", has_data: false),
   ]
   live table =
-    data_table.table(villages, village => village.id, @columns, default_sort: "is_acknowledged")
+    data_table.table(villages, village => village.id, @columns, default_sort: "progress")
 
   <data_table.Table table={@table} label="Villages" empty="No village goes by this gauge yet.">
     view cell(village, field) {
@@ -34,7 +35,13 @@ pub view DeskTable(villages: List<DeskVillage>, height: Height?) {
           "{village.evidence.size.with_noun("landmark", "landmarks")}"
         }
         "volunteers" => <Contacts contacts={village.contacts}/>
-        else => if village.status is some(status) { <StatusBadge status={status}/> } else { "None" }
+        else => if village.progress is :told {
+          <span class="badge warning">"Told by phone"</span>
+        } else if village.status is some(status) {
+          <StatusBadge status={status}/>
+        } else {
+          "None"
+        }
       }
     }
   </data_table.Table>
@@ -44,10 +51,11 @@ pub view DeskTable(villages: List<DeskVillage>, height: Height?) {
 view Contacts(contacts: List<Contact>) {
   <div class="contacts">
     if contacts.is_empty() { <span class="danger">"No volunteers"</span> }
-    for i, contact in contacts key i {
+    for contact in contacts {
       <span>
         "{contact.name} "
         if contact.phone is some(phone) { <a href={dial_link(phone)}>{phone}</a> }
+        if contact.call is some(call) { <LatestCallLine call={call}/> }
       </span>
     }
   </div>
