@@ -51,8 +51,17 @@ fieldset[name=code] { display: contents }
   align-items: start;
 }
 
-.contacts { display: grid; white-space: nowrap }
-.latest-call { display: block; color: var(--muted-foreground); white-space: normal }
+.contacts { display: grid; gap: .4rem }
+.contacts a { white-space: nowrap }
+.latest-call { display: block; color: var(--muted-foreground) }
+.script {
+  padding: 1rem;
+  border-radius: var(--radius);
+  background: var(--muted);
+  color: var(--foreground);
+  white-space: pre-line;
+  overflow-wrap: anywhere;
+}
 td .tally { padding-block: .4rem }
 .withdrawn { color: var(--muted-foreground); text-decoration: line-through }
 .message { overflow-wrap: anywhere }

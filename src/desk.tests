@@ -36,7 +36,7 @@ test "the desk previews a height, and puts the villages to ring first" with scen
     acknowledge(bo, valley.kipini)
     expect becomes_true(5s, () => tab.is_visible("1 of 2 have acknowledged."))
     expect tab.texts(css("tbody tr")) == [
-      "Ozi 1 likely flooded 1 possibly flooded 1 unknown 2 previously dry Not acknowledged ann 0712 345678",
+      "Ozi 1 likely flooded 1 possibly flooded 1 unknown 2 previously dry Not acknowledged ann 0712 345678 Note a call",
       "Kipini No landmarks are listed, so the risk is unknown. Acknowledged at 8.00 m bo",
     ]
   })

@@ -1,10 +1,15 @@
 import test_tabs { BrowserTab, css, open_tab }
 import server/scenarios { TestClient, anonymous, checkpoint, kill, start, wait }
+import ../share/reading { Reading }
 import ./main { play }
 import ./team { Place }
-import ./valley { Switchboard, acknowledge, add_landmark, new_switchboard, note_call, set_phone }
+import ./valley {
+  Switchboard, acknowledge, add_landmark, status_of, today, new_switchboard, note_call, set_phone,
+}
 import ./people
 import ./villages
+import ./board
+import ./readings
 
 fn in_history(reader: TestClient, village_id: Str) -> List<Text> {
   reader.open_tab("/villages/{village_id}/history").texts(css(".calls li"))
@@ -217,5 +222,151 @@ test "a village that's added during a warning is still to ring" with scenarios, 
     it = new_switchboard()
     _ = it.valley.admin.send(Server.villages.add(it.valley.gauge, "Kipini", 8))
     expect open_desk(it).is_visible("4 villages are still to ring.")
+  })
+}
+
+// ## Noting one
+
+fn ring_ann(it: Switchboard) -> BrowserTab {
+  tab = it.fay.open_tab("/gauges/{it.valley.gauge}")
+  tab.click("Note a call to ann for Ozi")
+  tab
+}
+
+test "a forecaster reads the warning out, and only the desk and the history change"
+    with scenarios, test_tabs {
+  play(() => {
+    it = new_switchboard()
+    desk = open_desk(it)
+    expect overview(desk) == all_to_ring
+    tab = ring_ann(it)
+    expect tab.texts(css(".script")) == [
+      "FLOOD WARNING for Ozi The river is forecast to reach 9.00 m at Bridge. Likely flooded: Market road Forecast posted Mar 1, 2027, 9:00 AM.",
+    ]
+
+    wait(3m)
+    expect tab.count(css("dialog .alert")) == 0
+    (board, since) = (anonymous().send(Server.board.rivers()), checkpoint())
+    tab.click("Told them")
+    expect tab.count(css("dialog")) == 0
+    expect overview(desk) == ozi_told
+    expect desk.texts(css("tbody tr:last-child .contacts > span")) == [
+      "ann +254 700 000001 Note a call Told them, Mar 1, 2027, 9:03 AM",
+      "cy +254 700 000003 Note a call",
+    ]
+
+    wait(1m)
+    expect since.outgoing_calls("MAIL {each("ann", "cy")}@example.com").is_empty()
+    expect anonymous().send(Server.board.rivers()) == board
+    expect status_of(it.ann.client, it.ozi).revision == 1
+    expect it.ann.client.open_tab("/villages/{it.ozi}").is_visible("Acknowledge")
+  })
+}
+
+test "what's read out is the copied message, even while another height is previewed"
+    with scenarios, test_tabs {
+  play(() => {
+    it = new_switchboard()
+    it.valley.forecast(9, advice: "Move the goats.", expected: today("18:00"))
+    reading = Reading { height: 9.2, time: today("08:00") - each(0h, 24h) }
+    it.fay.send(Server.readings.log(it.valley.gauge, reading))
+    _ = add_landmark(it.ann.client, it.ozi, "Well")
+    tab = it.fay.open_tab("/villages/{it.ozi}")
+    tab.click("Copy as a message")
+    copied = tab.copied() else panic("it was just copied")
+
+    tab.visit("/gauges/{it.valley.gauge}")
+    tab.type("Peak height, in meters", "6")
+    tab.click("Note a call to ann for Ozi")
+    expect tab.texts(css(".script")) == [copied.replace("\n\n", " ").replace("\n", " ")]
+  })
+}
+
+test "the desk offers a call only to someone with a number, and only during a warning"
+    with scenarios, test_tabs {
+  play(() => {
+    it = new_switchboard()
+    tab = ring_ann(it)
+    tab.click("Cancel")
+    expect tab.count(css(".contacts button")) == 3
+    expect not tab.is_visible("Note a call to di for Wenje")
+    tab.click("Note a call to bo for Bare")
+    tab.click("No answer")
+    expect overview(tab) == all_to_ring
+    expect latest_calls(tab) == ["No answer, Mar 1, 2027, 9:00 AM"]
+
+    tab.click("Note a call to bo for Bare")
+    it.valley.all_clear()
+    wait(5s)
+    expect tab.is_visible("There's no warning in force now.") and tab.count(css(".script")) == 0
+    expect tab.is_disabled("Told them") and tab.is_disabled("No answer")
+    tab.click("Cancel")
+    expect tab.count(css(".contacts button")) == 0
+  })
+}
+
+test "a revision during a call stops “Told them” once, whether or not the screen has had it"
+    with scenarios, test_tabs {
+  play(() => {
+    it = new_switchboard()
+    (desk, tab) = (open_desk(it), ring_ann(it))
+    if each(false, true) { tab.set_network(:offline) }
+    if each(false, true) { it.valley.all_clear() }
+    wait(5s)
+    it.valley.forecast(10)
+    wait(5s)
+    tab.click("Told them")
+    tab.set_network(:ok)
+    wait(1m)
+    expect overview(desk) == all_to_ring and latest_calls(desk).is_empty()
+    expect tab.has_text(css(".script"), "10.00 m") and tab.has_text(css("body"), "changed")
+    expect tab.has_text(css("dialog .alert.warning"), "Read them the new one.")
+
+    tab.click("Told them")
+    expect overview(desk) == ozi_told
+  })
+}
+
+test "but it doesn't stop “No answer”" with scenarios, test_tabs {
+  play(() => {
+    it = new_switchboard()
+    tab = ring_ann(it)
+    it.valley.forecast(10)
+    wait(5s)
+    tab.click("No answer")
+    expect latest_calls(tab) == ["No answer, Mar 1, 2027, 9:00 AM"]
+  })
+}
+
+test "a call stays open when someone else's moves its village to the next page"
+    with scenarios, test_tabs {
+  play(() => {
+    it = new_switchboard()
+    for i in 0..25 {
+      _ = it.valley.admin.send(Server.villages.add(it.valley.gauge, "Ziwa {i}"))
+    }
+
+    tab = ring_ann(it)
+    note_call(it.gus, it.ozi, it.cy.id, :told)
+    set_phone(it.ann.client, "+254 700 000009")
+    wait(5s)
+    expect tab.count(css("tbody .badge.warning")) == 0
+    expect tab.attribute(css("dialog a"), "href") == "tel:+254700000009"
+    tab.click("Told them")
+    expect in_history(it.fay, it.ozi).last()
+      == "fay rang ann at +254 700 000009 on Mar 1, 2027, 9:00 AM. Told them."
+  })
+}
+
+test "nor does a slow save close the call that was opened after it" with scenarios, test_tabs {
+  play(() => {
+    it = new_switchboard()
+    tab = ring_ann(it)
+    tab.set_network(:late_request(10s))
+    tab.click("No answer")
+    tab.click("Cancel")
+    tab.click("Note a call to cy for Ozi")
+    wait(1m)
+    expect latest_calls(tab).size == 1 and tab.is_visible("Call to cy")
   })
 }

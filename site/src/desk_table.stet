@@ -4,6 +4,7 @@ import ../../share/heights { Height, meters }
 import ../../share/phone_numbers { dial_link }
 import ../../src/desk { Contact, DeskVillage }
 import ./acknowledging { StatusBadge }
+import ./call_dialog { CallDialog }
 import ./call_views { LatestCallLine }
 import ./outlook_views { Tally }
 
@@ -20,8 +21,10 @@ pub view DeskTable(villages: List<DeskVillage>, height: Height?) {
     data_table.column("progress", "Warning in force"),
     data_table.column("volunteers", "Volunteers", cell_class: "wrap", has_data: false),
   ]
-  live table =
-    data_table.table(villages, village => village.id, @columns, default_sort: "progress")
+  live table = data_table.table(villages, village => village.id, @columns, default_sort: "progress")
+
+  // This isn't kept in a row, since someone else's call can move that to another page.
+  var ringing: (Text, Contact)? = none
 
   <data_table.Table table={@table} label="Villages" empty="No village goes by this gauge yet.">
     view cell(village, field) {
@@ -34,7 +37,7 @@ pub view DeskTable(villages: List<DeskVillage>, height: Height?) {
         } else {
           "{village.evidence.size.with_noun("landmark", "landmarks")}"
         }
-        "volunteers" => <Contacts contacts={village.contacts}/>
+        "volunteers" => <Contacts village={village} on.ring={@ringing = (village.id, value)}/>
         else => if village.progress is :told {
           <span class="badge warning">"Told by phone"</span>
         } else if village.status is some(status) {
@@ -46,15 +49,31 @@ pub view DeskTable(villages: List<DeskVillage>, height: Height?) {
     }
   </data_table.Table>
   if @table.page_count > 1 { <data_table.Footer table={@table}/> }
+  if @ringing is some((village_id, chosen)) {
+    listed = villages
+      .first_where(it => it.id == village_id)?.contacts
+      .first_where(it => it.id == chosen.id)
+    <CallDialog village_id={village_id} contact={listed else chosen} on.close={@ringing = none}/>
+  }
 }
 
-view Contacts(contacts: List<Contact>) {
+view Contacts(village: DeskVillage, on.ring: Contact) {
   <div class="contacts">
-    if contacts.is_empty() { <span class="danger">"No volunteers"</span> }
-    for contact in contacts {
+    if village.contacts.is_empty() { <span class="danger">"No volunteers"</span> }
+    for contact in village.contacts {
       <span>
         "{contact.name} "
         if contact.phone is some(phone) { <a href={dial_link(phone)}>{phone}</a> }
+        if contact.phone is not none and village.status is not none {
+          " "
+          <button
+            class="small"
+            aria-label="Note a call to {contact.name} for {village.name}"
+            on.click={on.ring(contact)}
+          >
+            "Note a call"
+          </button>
+        }
         if contact.call is some(call) { <LatestCallLine call={call}/> }
       </span>
     }

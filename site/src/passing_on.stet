@@ -26,7 +26,7 @@ pub view PassOnButtons(village: VillageHeading, warning: VillageWarning) {
   </div>
 }
 
-fn notice_for(village: VillageHeading, warning: VillageWarning, now: Moment) -> Notice? {
+pub fn notice_for(village: VillageHeading, warning: VillageWarning, now: Moment) -> Notice? {
   bulletin = try warning.bulletin
   Notice {
     village: village.name,
