@@ -16,11 +16,12 @@ import ./history
 import ./landmarks
 import ./main { play }
 import ./people { id_of }
+import ./phone_calls { Outcome }
 import ./readings
 import ./reports
 import ./team { Place }
 import ./valley {
-  add_gauge, add_landmark, last_week, new_valley, redirect, rename, report, report_for,
+  add_gauge, add_landmark, last_week, new_valley, redirect, rename, report, report_for, set_phone,
   set_travel_time, status_of,
 }
 import ./villages
@@ -60,6 +61,12 @@ type Action =
   | open_screen(Person)
   | acknowledge_that_screen(Person)
   | read_and_acknowledge(Person)
+  | by_phone(Phoned)
+
+type Phoned =
+  | ring(Person, Outcome)
+  | ring_from_that_screen(Person, Outcome)
+  | set_number(Person, Level?)
 
 type Timed =
   | report(landmark: Pick, is_wet: Bool, hour: Hour)
@@ -78,6 +85,7 @@ data Heard { landmark: Int, is_wet: Bool, when: When, id: Text }
 data Read { hour: Int, level: Int }
 data Issued { level: Int, advice: Advice = :blank, day: Int? = none }
 data Screen { revision: Int, marks: Marks, issued: Issued, is_old: Bool = false }
+data Rung { person: Person, outcome: Outcome, number: Text }
 
 data Village {
   id: Text,
@@ -93,12 +101,16 @@ data Village {
   acknowledged: Map<Person, Marks> = Map(),  // What each read, until a fresh one is needed.
   last_read: Map<Person, Screen> = Map(),    // What each last acknowledged in this flood.
   first_warnings: List<Marks> = [],          // How each flood began.
+  rung: List<Rung> = [],
+  rung_in_flood: Map<Person, Outcome> = Map(),  // The latest call to each.
+  told: Map<Person, Screen> = Map(),  // What that call told them, until a fresh word is needed.
 }
 
 data Model {
   admin: TestClient,
   people: List<TestClient>,
   villages: List<Village>,
+  numbers: Map<Person, Text> = Map(),
   mails_due: List<(Person, Text)> = [],  // Who should be mailed in this step, and about where.
 }
 
@@ -168,6 +180,12 @@ fn Village.word_counts(self, person: Person) -> Bool {
   @volunteers.has(person) and @acknowledged.has(person)
 }
 
+fn Village.progress(self) -> desk.Progress {
+  if @issued is none { return :no_warning }
+  if Person.all.any(person => @word_counts(person)) { return :acknowledged }
+  if @volunteers.any(person => @told.has(person)) { :told } else { :to_ring }
+}
+
 // `person` is none for the coordinator.
 fn Village.is_outsider(self, person: Person?) -> Bool {
   person is some(member) and not @volunteers.has(member)
@@ -200,6 +218,7 @@ fn Model.take_step(edit self, site: Site, action: Action) {
         or is_worse(village.marks(), was.marks())
         or has_worse_forecast {
       village.acknowledged.clear()
+      village.told.clear()
       for person in village.volunteers { @mails_due.push((person, village.id)) }
     }
   }
@@ -237,6 +256,12 @@ fn Model.act(edit self, site: Int, action: Action) {
       @act(site, :open_screen(person))
       @act(site, :acknowledge_that_screen(person))
     }
+    :by_phone(:ring(person, outcome)) => {
+      @act(site, :open_screen(person))
+      @ring(site, person, outcome)
+    }
+    :by_phone(:ring_from_that_screen(person, outcome)) => @ring(site, person, outcome)
+    :by_phone(:set_number(person, digit)) => @set_number(person, digit)
   }
 }
 
@@ -254,7 +279,11 @@ fn Model.post(edit self, gauge: Str, issued: Issued?) {
   for edit village in @villages {
     if village.gauge != gauge { continue }
     village.issued = issued
-    if issued is none { village.last_read.clear() }
+    if issued is none {
+      village.last_read.clear()
+      village.rung_in_flood.clear()
+    }
+
     village.age_screens()
   }
 }
@@ -377,6 +406,36 @@ fn Village.acknowledge(edit self, person: Person, client: TestClient) {
   @last_read[person] = screen
 }
 
+fn Model.set_number(edit self, person: Person, digit: Level?) {
+  _ = @numbers.swap_remove(person)
+  if digit is some(last) { @numbers[person] = "0700 000{Int(person)}0{last}" }
+  set_phone(@people[Int(person)], @numbers.get(person).map(it => copy it))
+}
+
+// The coordinator reads out the warning as it was when this person's screen was last opened.
+fn Model.ring(edit self, site: Int, person: Person, outcome: Outcome) {
+  user_id = id_of(@admin, person.name)
+  edit village = @villages[site]
+  screen = village.screens.get(person) else return
+  is_refused = match outcome {
+    :told => @admin.send(
+      Server.phone_calls.note_told(village.id, user_id, Seen.of(screen.revision))
+    ) fails _
+    :no_answer => @admin.send(Server.phone_calls.note_no_answer(village.id, user_id)) fails _
+  }
+
+  can_ring = village.issued is not none and village.volunteers.has(person) and @numbers.has(person)
+  expect is_refused == (not can_ring or (outcome is :told and screen.is_old))
+  if is_refused { return }
+  village.rung.push(Rung { person, outcome, number: @numbers.get(person) else "" })
+  village.rung_in_flood[person] = outcome
+  if outcome is :told {
+    village.told[person] = screen
+  } else {
+    _ = village.told.swap_remove(person)
+  }
+}
+
 // ## Comparing
 
 fn Model.compare_mails(edit self, since: Checkpoint) {
@@ -474,7 +533,22 @@ fn Village.compare(self, admin: TestClient, people: [TestClient]) {
     == marks.filter(it => it.1 is :likely_flooded).map(it => copy it.0)
 
   at_desk = admin.send(Server.desk.of_gauge(@gauge)).villages.filter(it => it.id == @id)
-  expect at_desk.map(it => it.progress is :acknowledged) == [is_acknowledged]
+  expect at_desk.map(it => it.progress) == [@progress()]
+  expect at_desk[0].contacts.size == @volunteers.size
+  for person in @volunteers {
+    contact =
+      at_desk[0].contacts.first_where(it => it.name == person.name) else panic("it's listed")
+    expect contact.call?.outcome == @rung_in_flood.get(person)
+    expect (contact.call is some(call) and call.outcome is :told and not call.is_outdated)
+      == @told.has(person)
+  }
+
+  // The harm would be to leave a village unrung that was told less than is now forecast.
+  expect @told.all((_, heard) => {
+    not is_worse(marks, heard.marks)
+      and @issued is some(issued)
+      and issued.ways_worse_than(heard.issued).is_empty()
+  })
 }
 
 fn Village.compare_history(self) {
@@ -491,6 +565,18 @@ fn Village.compare_history(self) {
   }
 
   expect firsts.reversed() == @first_warnings and by_readings == @revised_by_readings
+}
+
+fn Village.compare_calls(self, admin: TestClient) {
+  var listed = List<phone_calls.NotedCall>(), before: Text? = none
+  loop {
+    page = admin.send(Server.history.page(@id, before))
+    for entry in page.entries { listed.append(entry.calls.reversed()) }
+    before = page.next else break
+  }
+
+  expect listed.reversed().map(it => (copy it.volunteer, it.outcome, copy it.phone))
+    == @rung.map(it => (some(Text(it.person.name)), it.outcome, some(copy it.number)))
 }
 
 // ## The tests
@@ -510,6 +596,7 @@ fn play_floods(first: Level, steps: [(Site, Action)]) {
       ],
     }
 
+    for person in Person.all { model.set_number(person, 1) }
     opening: [Action] = [
       :approve_or_remove(:ann),
       :add_landmark(:road),
@@ -521,7 +608,10 @@ fn play_floods(first: Level, steps: [(Site, Action)]) {
     }
 
     for (site, action) in steps { model.take_step(site, action) }
-    for village in model.villages { village.compare_history() }
+    for village in model.villages {
+      village.compare_history()
+      village.compare_calls(admin)
+    }
   })
 }
 
@@ -556,6 +646,17 @@ test "and so is one whose readings come and go, in a flood and between two" (
     actions.extend([:read_and_acknowledge(:ann), :by_time(step)])
   }
 
+  play_floods(first, actions.map(action => (Site.ozi, action)))
+}
+
+// Nor is a village often rung before it has acknowledged.
+type Rounds = List<(Phoned, Action)> where it.size <= 20
+
+test "and so is one that's rung between any two steps" (first: Level, rounds: Rounds)
+    with scenarios {
+  set_time_limit(5m)
+  var actions: List<Action> = [:all_clear, :approve_or_remove(:bo), :forecast(first)]
+  for (call, action) in rounds { actions.extend([:by_phone(call), action]) }
   play_floods(first, actions.map(action => (Site.ozi, action)))
 }
 

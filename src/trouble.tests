@@ -6,16 +6,20 @@ import server/scenarios { checkpoint, kill, start, wait }
 import ../share/reading { Reading }
 import ./account { joined }
 import ./acknowledgments
+import ./desk
 import ./forecasts { Forecast }
 import ./history
 import ./landmarks { Details }
 import ./main { play }
 import ./people { id_of }
+import ./phone_calls
 import ./readings
 import ./reports { Observation, TimedRound }
 import ./team
 import ./villages
-import ./valley { acknowledge, add_landmark, last_week, new_basin, new_valley, status_of }
+import ./valley {
+  acknowledge, add_landmark, last_week, new_basin, new_switchboard, new_valley, status_of,
+}
 
 test "acknowledgments that race a worse forecast never count for it" with scenarios {
   play(() => {
@@ -201,5 +205,42 @@ test "a report, its readings and an acknowledgment that race end in one warning"
     latest = copy basin.ann.send(Server.history.page(basin.ozi, none)).entries[0]
     expect latest.changes.map(it => it.now) == [:likely_flooded]
     expect status_of(basin.ann, basin.ozi).standing.is_empty()
+  })
+}
+
+test "calls that race each other and a worse forecast are all kept, and never count for it"
+    with scenarios {
+  play(() => {
+    it = new_switchboard()
+    posting = Server.forecasts.post(it.valley.gauge, Seen.of(1), Forecast { height: 10 })
+    telling = Server.phone_calls.note_told(it.ozi, it.ann.id, Seen.of(1))
+    replies = simulate(only: [], () => {
+      tasks.map_index(4, i => match i {
+        0 => it.valley.admin.post_call(posting)
+        1 => it.fay.post_call(Server.phone_calls.note_no_answer(it.ozi, it.ann.id))
+        2 => it.gus.post_call(telling)
+        else => it.fay.post_call(telling)
+      })
+    })
+
+    expect replies[..2].all(reply => reply.status() == 200)
+    expect replies.all(reply => reply.status() == 200 or reply.contains("This warning has changed"))
+    entries = it.fay.send(Server.history.page(it.ozi, none)).entries
+    expect entries.sum(entry => entry.calls.size) == replies[1..].count(one => one.status() == 200)
+    expect entries[0].calls.all(call => call.outcome is :no_answer)
+    expect it.fay.send(Server.desk.of_gauge(it.valley.gauge)).villages
+      .all(village => village.progress is :to_ring)
+  })
+}
+
+test "a call is noted once, whatever the network does" with scenarios, test_tabs {
+  play(() => {
+    it = new_switchboard()
+    tab = it.fay.open_tab("/gauges/{it.valley.gauge}")
+    tab.click("Note a call to ann for Ozi")
+    tab.set_network(each(:lost_request(1), :lost_reply(1), :repeat(5s)))
+    tab.click(each("Told them", "No answer"))
+    wait(45s)
+    expect it.fay.send(Server.history.page(it.ozi, none)).entries[0].calls.size == 1
   })
 }

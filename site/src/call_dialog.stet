@@ -25,7 +25,7 @@ pub view CallDialog(village_id: Text, contact: Contact, on.close) {
 }
 
 // If a revision arrives during the call, the next "Told them" is stopped, since they may have been
-// read the one before.
+// read the one before. `on.close` isn't awaited, or a slow save could close the next call's dialog.
 view CallScript(village: VillageHeading, warning: VillageWarning, user_id: Text, on.close) {
   var opened = Clock.now()
   var first_shown = warning.status?.revision
