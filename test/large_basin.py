@@ -151,6 +151,28 @@ def revise_at_length(gauge, village, landmarks):
     assert warning["worsening"] == [{"rise": [9.5, 9.51]}, "new_advice"]
 
 
+def ring_round(gauge, largest):
+    """Rings every village 20 times and the largest 1,000 more, and then revises the forecast 300 times."""
+    def desk():
+        villages = timed("desk/of_gauge", gauge_id=gauge)["villages"]
+        return [(one["progress"], one["contacts"][0]["call"]["outcome"]) for one in villages]
+
+    me = call("people/list")[0]["id"]
+    call("phones/set_mine", change={"was": None, "now": "+254 700 000001"})
+    for village in call("desk/of_gauge", gauge_id=gauge)["villages"]:
+        to = {"village_id": village["id"], "user_id": me}
+        call("team/approve", **to)
+        for _ in range(1_019 if village["id"] == largest else 19):
+            call("phone_calls/note_no_answer", **to)
+        (timed if village["id"] == largest else call)("phone_calls/note_told", **to, seen=village["status"]["revision"])
+
+    assert desk() == [("told", "told")] * 60
+    assert len(timed("history/page", village_id=largest)["entries"][0]["calls"]) == 1_020
+    for i in range(300):
+        call("forecasts/post", gauge_id=gauge, seen=3 + i, forecast={"height": 9, "message": f"Advice {i}"})
+    assert desk() == [("to_ring", "told")] * 60
+
+
 def flood():
     call("account/sign_in", **ADMIN)
     gauge = call("gauges/add", details={"name": "Bridge", "river": "Tana", "top": 12})
@@ -169,6 +191,7 @@ def flood():
     tell_a_crowd(gauge)
     report_in_rounds(largest, its_landmarks)
     revise_at_length(gauge, largest, its_landmarks)
+    ring_round(gauge, largest)
 
 
 def flood_by_time():
