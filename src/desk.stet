@@ -80,6 +80,18 @@ fn describe(db: State, caller: Caller, village: Village) -> DeskVillage {
     }
   }
 
+  // Under a warning, only an acknowledgment or someone who has been told takes it off those to
+  // ring.
+  claim result.progress == match result.status {
+    none => Progress.no_warning
+    some(status) if not status.standing.is_empty() => Progress.acknowledged
+    some(_) => if any id: Text { db.has_been_told(village.id, id) } {
+      Progress.told
+    } else {
+      Progress.to_ring
+    }
+  }
+
   status = acknowledgments.status(db, caller, village.id)
   DeskVillage {
     id: village.id,

@@ -43,7 +43,9 @@ export query page(
   before: Text?,
 ) -> HistoryPage by anyone {
   claim if succeeds and access.is_outsider(db, user, village_id) {
-    every entry in result.entries { acknowledgments.are_unnamed(entry.given) }
+    every entry in result.entries {
+      acknowledgments.are_unnamed(entry.given) and phone_calls.are_unnamed(entry.calls)
+    }
   }
 
   caller = access.reader(user)

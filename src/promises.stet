@@ -269,6 +269,24 @@ pub spec fn still_covers(revisions: Revisions, village_id: Text, read: Int, late
   }
 }
 
+// ## Which villages have been told by phone
+
+pub spec fn State.last_call(self, village_id: Text, user_id: Text) -> PhoneCall? {
+  number = @phone_calls.count_in(:under((village_id, user_id)))
+  if number <= Int.max_value() { @phone_calls.row((village_id, user_id, number)) } else { none }
+}
+
+// Whether this is one of the village's volunteers, the last call to them told them its warning, and
+// no fresh acknowledgment has been needed since.
+pub spec fn State.has_been_told(self, village_id: Text, user_id: Text) -> Bool {
+  @volunteers.row((village_id, user_id)) == some(:approved)
+    and @last_call(village_id, user_id) is some(call)
+    and call.outcome == :told
+    and latest(@revisions, village_id) is some(in_force)
+    and in_force.warning is not none
+    and in_force.counts_from <= call.revision
+}
+
 // ## The saved data as a whole
 
 // This is true of the saved data whenever a server is running, as `State.invariants` proves.

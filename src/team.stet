@@ -15,6 +15,10 @@ pub data Volunteer { place: Place, name: Text, is_me: Bool, may_remove: Bool }
 pub data Offer { place: Place, name: Text, email: Text, village: Text }
 
 pub fn approved_ids(db: State, village_id: Str) -> List<Text> {
+  claim every id: Text {
+    result.has(id) == (db.volunteers.row((village_id, id)) == some(:approved))
+  }
+
   db.volunteers.all()
     .under(village_id)
     .keys()
