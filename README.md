@@ -3,7 +3,7 @@
 A forecast of nine meters at a distant gauge means little to a village. This web app restates it in terms of the village's own landmarks.
 
 - **Volunteers** list landmarks, and report which were wet or dry at a time, or at a gauge reading if they know it. Each report narrows the range in which a landmark floods.
-- **Forecasters** post a peak height. They can preview it first, and then see which villages have acknowledged it and whom to ring. They also log what the gauge read, and the desk tells them which reports are waiting for readings.
+- **Forecasters** post a peak height. They can preview it first, and then see which villages have acknowledged it and which are still to ring. They note each call, with the warning in front of them to read out. They also log what the gauge read, and the desk tells them which reports are waiting for readings.
 - **Anyone** can read a village's warning with no account. Each landmark is likely flooded, possibly flooded, unknown or previously dry. They can try other heights on a chart, copy the warning as a message, print it, or list a gauge's readings.
 - **Coordinators** set up the gauges, the villages and the water's travel time to each, and approve volunteers. Any coordinator can demote or disable another.
 
@@ -45,6 +45,7 @@ For every change to the saved data (src/rules.stet, against src/promises.stet):
 - Only forecasters and coordinators post forecasts. Only a village's volunteers and the coordinators change its landmarks and reports.
 - Only coordinators set up places, set travel times and approve volunteers, and a village never changes its gauge.
 - Only its owner changes a phone number.
+- A noted call is never changed or removed, and is in the name of the forecaster or coordinator who noted it. It's to one of that village's volunteers, during a warning, and has their number, the time and the revision as they are when it's saved.
 
 For what the server works out to show:
 - The reply for a village's screen has the forecast's height and every landmark in the saved warning, with its saved name and mark, and no others. So does the notice that a mail is written from.
@@ -52,14 +53,18 @@ For what the server works out to show:
 - The function that finds a gauge's latest reading gives the one with the latest time that hasn't been withdrawn.
 - A tile on the board names just the likely flooded landmarks, and has just the outlooks that the warning has. The desk's preview has the right evidence for every landmark on the board.
 - An acknowledgment counts as standing only if its giver is now a volunteer of that village, no revision since has asked for a fresh one, no landmark is worse than they read, and there's been no all clear since. A present volunteer's for the latest revision always makes the village acknowledged.
+- At the desk, a village under a warning with no standing acknowledgment is told by phone exactly when the last call to one of its present volunteers told them, and no fresh acknowledgment has been needed since. Otherwise it's still to ring.
 - The warning, the history and the lists of reports leave the fields for names and notes empty for an outsider. The board does so for everyone, and the list of readings for all but forecasters and coordinators. The list of volunteers gives an outsider only their own offer.
-- The one function that can read a phone number gives it only to its owner, a forecaster or a coordinator, and only those last two can open the desk.
+- The one function that can read a phone number, even one that's kept with a call, gives it only to its owner, a forecaster or a coordinator, and only those last two can open the desk.
 
 For single calls:
 - An acknowledgment from a screen that names any revision but the latest is refused. A volunteer's for the latest one, during a warning, is accepted, and no other is saved with it.
 - A forecast is saved with the height, advice and time that were sent, and a rise asks afresh in every village on its gauge. A forecast or an all clear is saved only in place of the bulletin that its author saw. It changes no other gauge's forecast. A forecaster's forecast that gives no time of peak is then accepted.
 - Each observation in a round is saved with that round's minute, or its reading and day, and no other report is. A withdrawal changes only the report or the reading that it names.
 - A reading is saved with the height and the minute that were sent, and only if that minute has begun and the height is on the gauge's scale.
+- A call is accepted exactly when a forecaster or a coordinator notes it during a warning, for one of that village's volunteers who has a number, and for "Told them", from a screen that names the latest revision. It becomes that volunteer's last call, with the outcome that was chosen, and changes no warning, acknowledgment or other table of the app's.
+- "No answer" never makes anyone count as told, in any village. So it takes no village off those still to ring.
+- A village is added with the travel time that was sent, or else 0.
 
 The proofs take the word of Stet's store and sign-in for what they do, and say nothing of a call that panics. They stop at the server's replies, before the page and the text of a mail.
 
@@ -73,6 +78,7 @@ The proofs take the word of Stet's store and sign-in for what they do, and say n
 - That an acknowledgment goes on standing through a revision that's no worse, that the history keeps a former volunteer's, what a volunteer is told has got worse, the board's counts, and the names that the history shows. src/model.tests compares these and most of the above with a plain model, over generated floods in three villages.
 - That a reading which changes no mark makes no revision, that the history says when one did, the heights in a landmark's list of reports, and the desk's waiting reports. The model covers these too.
 - That each screen and message gives the latest reading, says if it's above the forecast, and drops it after 24 hours. And that a round is refused for a future time.
+- That the history lists every call, that the desk shows each volunteer's latest only for this flood, and that a call mails nobody. The model covers these too. Scenes check that what's read out is the copied message, and the desk's count and order.
 - That reports and unsaved rounds from before there were readings still open.
 - That the screen, the board and the desk pass on the right village's acknowledgments, that the board has every village, and which warnings it asks a volunteer to read.
 - That disabling an account ends its volunteering, and that an unsaved round is refused if one of its landmarks has since been renamed or moved. That goes by what the page says was marked.
@@ -81,7 +87,7 @@ The proofs take the word of Stet's store and sign-in for what they do, and say n
 - That the other calls let through people who may make them, and that outsiders can't learn names, notes or numbers in a roundabout way, as from a count or a refusal.
 - Who is emailed and when, the times that a message gives, and what happens in a race, a crash, a restart, a lost connection or trouble at the mail relay. The gate tries each race in only about ten orders, and `stet test --for 1m` tries thousands.
 - Everything that the page shows, including the chart.
-- A basin of 60 villages and 45,000 reports, in test/large_basin.py, with 200 people following the board. By hand, on one core, a forecast reached 2,000 open boards in 0.3 s. A village's own screen is worked out for each reader after every save, so 2,000 of those took 0.7 s, and 3 s in a flood of 300 revisions. The script also has a basin of that size whose reports are all by time, with a year of hourly readings. There the board takes about 40 ms in place of 8, and a forecast or a reading during a flood about 80 ms.
+- A basin of 60 villages and 45,000 reports, in test/large_basin.py, with 200 people following the board. By hand, on one core, a forecast reached 2,000 open boards in 0.3 s. A village's own screen is worked out for each reader after every save, so 2,000 of those took 0.7 s, and 3 s in a flood of 300 revisions. The script also has a basin of that size whose reports are all by time, with a year of hourly readings. There the board takes about 40 ms in place of 8, and a forecast or a reading during a flood about 80 ms. In the first basin it notes 2,200 calls and then revises the forecast 300 times.
 
 Nothing can show that a report is true, or that the next flood will be like the last.
 
@@ -97,6 +103,6 @@ Stet's pages are experimental.
 For a hosting service, run `stet release --verify --target x86_64-linux-gnu` and then `stet deploy docker`, which adds a Dockerfile and out/backup. Ship everything in out/, and give it these settings. `stet doc DEPLOY BACKUPS` has the rest.
 - HOST=0.0.0.0 serves other machines, and PORT is 8080 by default. HOSTS lists the names that people call it by, separated by commas, such as notes.example.com or a router's nas.lan or nas.fritz.box. The server refuses any other, apart from an address or a local name such as localhost.
 - STET_BEHIND_PROXY=https says that a proxy in front of it handles TLS. With no proxy, as on a local network, set it to `none`. Passwords and cookies then travel unencrypted.
-- DATA is the folder that it saves in, which has to be on a disk that lasts. After the first start, set DATA_THERE=1, so that it won't start empty if that disk is missing. Back it up with `out/backup --from FOLDER --to NEW_FOLDER`, and never with cp. Do that before upgrading from a release that had no readings, since going back to one takes a backup.
+- DATA is the folder that it saves in, which has to be on a disk that lasts. After the first start, set DATA_THERE=1, so that it won't start empty if that disk is missing. Back it up with `out/backup --from FOLDER --to NEW_FOLDER`, and never with cp. Do that before upgrading from a release that had no readings or no calls, since going back to one takes a backup.
 - ADMIN_EMAIL and ADMIN_PASSWORD add a coordinator. Use an address that's yours, since its mail can reset the password. If no coordinator can sign in, a new address adds another.
 - SMTP is the mail relay's HOST:PORT, and SMTP_LOGIN is user:password@HOST if it needs a login. MAIL_FROM is the sender's address, and SITE_URL is where a mail's links lead. Without these, nobody can join or be invited, and no warning is emailed.
