@@ -24,14 +24,18 @@ Open http://127.0.0.1:8081, sign in as that coordinator, and add a gauge and a v
 
 ## What's proved
 
-For any list of sightings (share/outlook.stet):
-- A higher forecast never gives a milder outlook, and nor does one more report of water.
-- A landmark is previously dry exactly when someone saw it dry with the river at least that high, no two sightings conflict, and no wet one is waiting. With none, it's unknown.
-- It's likely flooded exactly when someone saw it wet with the river no higher than that.
+The proofs begin with what the page sends, and end with the server's reply. So the forms, the screens and the words of a mail are only tested, and REVIEWS.md has cases in which the report form sends the wrong time. The proofs also take the word of Stet's store and sign-in, and say nothing of a request that crashes.
+
+A *mark* is what a warning says of one landmark, such as likely flooded. A *revision* is one version of a village's warning.
+
+For any landmark's reports (share/outlook.stet):
+- A higher forecast never gives a milder mark, and nor does one more report of water.
+- A landmark is previously dry exactly when someone saw it dry with the river at or above the forecast, no two reports conflict, and no wet one is waiting for readings. With no reports, it's unknown.
+- It's likely flooded exactly when someone saw it wet with the river at or below the forecast.
 
 For any readings and any report (src/sightings.stet, against src/promises.stet):
-- A report by time goes by its gauge's last reading at or before its time less the travel time, and the first at or after, leaving out those that are withdrawn. If both exist and are at most 6 hours apart, it counts at the lower if it's dry and the higher if it's wet. Otherwise it's waiting.
-- So it never counts as dry above either of them, and has no height without a reading within 6 hours on each side. A typed report counts at what was typed.
+- A report by time has its village's travel time taken off. It goes by the gauge's last reading at or before that moment and the first at or after, leaving out those that are withdrawn. If both exist and are at most 6 hours apart, it counts at the lower if it's dry and the higher if it's wet. Otherwise it's waiting.
+- So it never counts as dry above either of them, and has no height without a reading within 6 hours on each side. A report that gives its own reading counts at that.
 
 For every change to the saved data (src/rules.stet, against src/promises.stet):
 - Each village's saved warning has the latest forecast for its own gauge. It marks just the landmarks on its board, each as above by its own reports that haven't been withdrawn, and the readings as they stand. With no forecast in force, there's no warning.
@@ -45,28 +49,30 @@ For every change to the saved data (src/rules.stet, against src/promises.stet):
 - Only forecasters and coordinators post forecasts. Only a village's volunteers and the coordinators change its landmarks and reports.
 - Only coordinators set up places, set travel times and approve volunteers, and a village never changes its gauge.
 - Only its owner changes a phone number.
-- A noted call is never changed or removed, and is in the name of the forecaster or coordinator who noted it. It's to one of that village's volunteers, during a warning, and has their number, the time and the revision as they are when it's saved.
+- A noted call is never changed or removed, and is in the name of the forecaster or coordinator who noted it. But no screen shows it once its village is removed.
+- A call is to one of that village's volunteers, during a warning. It keeps their number, the time and the revision as they are when it's saved.
 
-For what the server works out to show:
-- The reply for a village's screen has the forecast's height and every landmark in the saved warning, with its saved name and mark, and no others. So does the notice that a mail is written from.
-- In those, a landmark with a waiting wet report is possibly or likely flooded.
-- The function that finds a gauge's latest reading gives the one with the latest time that hasn't been withdrawn.
-- A tile on the board names just the likely flooded landmarks, and has just the outlooks that the warning has. The desk's preview has the right evidence for every landmark on the board.
-- An acknowledgment counts as standing only if its giver is now a volunteer of that village, no revision since has asked for a fresh one, no landmark is worse than they read, and there's been no all clear since. A present volunteer's for the latest revision always makes the village acknowledged.
-- At the desk, a village under a warning with no standing acknowledgment is told by phone exactly when the last call to one of its present volunteers told them, and no fresh acknowledgment has been needed since. Otherwise it's still to ring.
-- The warning, the history and the lists of reports leave the fields for names and notes empty for an outsider. The board does so for everyone, and the list of readings for all but forecasters and coordinators. The list of volunteers gives an outsider only their own offer.
-- The one function that can read a phone number, even one that's kept with a call, gives it only to its owner, a forecaster or a coordinator, and only those last two can open the desk.
+For what the server sends:
+- A village's screen gets the forecast's height and just the landmarks in the saved warning, each with its name and mark. A mail is written from the same. That the advice and the time of peak go with them is only tested.
+- In both, a landmark with a waiting wet report is possibly or likely flooded.
+- A gauge's latest reading is the one with the latest time that hasn't been withdrawn.
+- A village's tile on the board names just its likely flooded landmarks, and has just the kinds of mark that its warning has. The desk's preview has every kind of mark that posting that height would give. How many landmarks have each mark is only tested, on both.
+- An acknowledgment counts only if its giver is now a volunteer of that village, no revision since has asked for a fresh one, no landmark is worse than they read, and there's been no all clear since. If a present volunteer has acknowledged the latest revision, the village is acknowledged.
+- At the desk, a warned village that isn't acknowledged is told by phone exactly when the last call to one of its present volunteers was "Told them", and no fresh acknowledgment has been needed since. Otherwise it's still to ring. That the desk lists every village is only tested.
+- In a village's warning, history and reports, the places for people's names and notes are empty for all but its volunteers, forecasters and coordinators. Anyone else finds only their own offer in its list of volunteers.
+- On the board those places are empty for everyone, and in the list of readings for all but forecasters and coordinators.
+- Only forecasters and coordinators can open the desk.
+- A saved phone number, even one that's kept with a call, is read only through one check, which passes its owner, forecasters and coordinators. That each screen gives that check the real reader is only tested, and so is keeping numbers out of the public history.
 
-For single calls:
-- An acknowledgment from a screen that names any revision but the latest is refused. A volunteer's for the latest one, during a warning, is accepted, and no other is saved with it.
-- A forecast is saved with the height, advice and time that were sent, and a rise asks afresh in every village on its gauge. A forecast or an all clear is saved only in place of the bulletin that its author saw. It changes no other gauge's forecast. A forecaster's forecast that gives no time of peak is then accepted.
-- Each observation in a round is saved with that round's minute, or its reading and day, and no other report is. A withdrawal changes only the report or the reading that it names.
+For what one request does:
+- An acknowledgment is refused unless it names the latest revision. A volunteer's that does is accepted during a warning, and no other is saved with it.
+- A forecast is saved with the height, advice and time that were sent, and a rise asks every village on its gauge to acknowledge again.
+- A forecast or an all clear is refused if another has been posted for that gauge since its author looked, and it changes no other gauge's forecast. If none has, a forecaster's forecast with no time of peak is always accepted.
+- Each wet or dry in a round of reports is saved with the minute, or the reading and day, that was sent, and no other report is. Withdrawing a report or a reading leaves the others as they were.
 - A reading is saved with the height and the minute that were sent, and only if that minute has begun and the height is on the gauge's scale.
-- A call is accepted exactly when a forecaster or a coordinator notes it during a warning, for one of that village's volunteers who has a number, and for "Told them", from a screen that names the latest revision. It becomes that volunteer's last call, with the outcome that was chosen, and changes no warning, acknowledgment or other table of the app's.
+- A call is accepted exactly when a forecaster or a coordinator notes it during a warning, for one of that village's volunteers who has a number. "Told them" also has to name the latest revision. The call becomes that volunteer's last, with the outcome that was chosen, and changes no warning or acknowledgment.
 - "No answer" never makes anyone count as told, in any village. So it takes no village off those still to ring.
 - A village is added with the travel time that was sent, or else 0.
-
-The proofs take the word of Stet's store and sign-in for what they do, and say nothing of a call that panics. They stop at the server's replies, before the page and the text of a mail.
 
 ## What's checked as it runs, and not proved
 
@@ -82,9 +88,9 @@ The proofs take the word of Stet's store and sign-in for what they do, and say n
 - That reports and unsaved rounds from before there were readings still open.
 - That the screen, the board and the desk pass on the right village's acknowledgments, that the board has every village, and which warnings it asks a volunteer to read.
 - That disabling an account ends its volunteering, and that an unsaved round is refused if one of its landmarks has since been renamed or moved. That goes by what the page says was marked.
-- That only the Acknowledge button saves an acknowledgment. The rule would let another of that volunteer's calls save one for the latest revision.
+- That only the Acknowledge button saves an acknowledgment. The rule would let another of that volunteer's requests save one for the latest revision.
 - That no two places have names that differ only in case, spacing or invisible characters, and that nothing typed can begin a line of a mailed or copied warning. Only the helper that removes line breaks is proved to leave none.
-- That the other calls let through people who may make them, and that outsiders can't learn names, notes or numbers in a roundabout way, as from a count or a refusal.
+- That the other requests let through people who may make them, and that outsiders can't learn names, notes or numbers in a roundabout way, as from a count or a refusal.
 - Who is emailed and when, the times that a message gives, and what happens in a race, a crash, a restart, a lost connection or trouble at the mail relay. The gate tries each race in only about ten orders, and `stet test --for 1m` tries thousands.
 - Everything that the page shows, including the chart.
 - A basin of 60 villages and 45,000 reports, in test/large_basin.py, with 200 people following the board. By hand, on one core, a forecast reached 2,000 open boards in 0.3 s. A village's own screen is worked out for each reader after every save, so 2,000 of those took 0.7 s, and 3 s in a flood of 300 revisions. The script also has a basin of that size whose reports are all by time, with a year of hourly readings. There the board takes about 40 ms in place of 8, and a forecast or a reading during a flood about 80 ms. In the first basin it notes 2,200 calls and then revises the forecast 300 times.
