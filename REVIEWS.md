@@ -40,3 +40,46 @@ README.md or NOTES.md allows each of these. I tried them, and each could hurt so
 ### Small things
 - A village that's added during a warning, with no landmarks, has "Landmarks updated" and that time in its message.
 - On a phone, the hint beside the forecast form's buttons is squeezed to a word or two a line.
+
+## 2027-01-09, a second review, at 7696b74
+
+Three more bugs: one in the warnings, and two at the desk. I looked where the review above didn't, and didn't try its bugs again.
+
+### What I tried
+- **Evidence:** reports by time that contradict each other or a typed report, before and after their readings come.
+- **Mail, through the built server and a relay:** three forecasts to 180 volunteers, of whom 18 were refused, deferred or slow. The rest had each one within 11 s.
+- **Accounts:** two coordinators who demote each other at once, a demoted first coordinator and a restart, and the links of disabled and withdrawn invitations.
+- **An upgrade** in mid-warning from 4875cbb, with an acknowledgment, a withdrawn report and an unsent mail. All were kept.
+- **The page:** six languages' numbers, the hour that repeats when clocks go back, right-to-left and very long names, and prints of up to 100 landmarks. Also a half-typed forecast that's overtaken, a volunteer in two villages, an unsaved round of each kind at once, and random steps on six screens.
+
+### Bugs
+
+**1. A landmark that's reported both wet and dry for the same minute is shown as previously dry.**
+- **Input:** Ozi's travel time is 0. Bridge read 8.00 m at 06:00 and 9.00 m at 12:00. Ann reports Market road dry for 09:00 that day, and Cy reports it wet for 09:00. Then 8.00 m is forecast.
+- **Right answer:** it isn't shown as dry. SPEC.md says that "a landmark with missing or conflicting reports is never shown as dry", and these two conflict whatever the river's height was. The program says "Reports conflict" itself once a reading is logged for 09:00, as it did for 8.00, 8.01, 8.50 and 9.00 m.
+- **What it did:** the screen and the copied message gave Market road as "Previously dry". The screen added "Seen dry at 8.00 m, and wet at 9.00 m", and no screen spoke of a conflict.
+- This does follow rules 2 and 12 in NOTES.md, which compare only the heights that reports count at. So the notes and the spec disagree here.
+
+**2. The desk shows a phone number in the wrong order if the volunteer's name is in Arabic script.**
+- **Input:** a volunteer joins as أحمد, and saves the number 0722 111 999. A forecaster opens the desk in Chromium.
+- **Right answer:** "0722 111 999", as it's shown beside a name such as Ann. That's what the forecaster dials.
+- **What it did:** the table showed "999 111 0722". It showed +254 700 000002 as "000002 700 254+". The link and the call's dialog have the right number, and so does the page's text, so only a picture shows this.
+- A person's name may also end in U+202E, which a place's name may not. Then 0733 123 456 was shown as "654 321 3370".
+
+**3. A height with a decimal comma can be posted, but isn't previewed.**
+- **Input:** Market road was seen dry at 8.00 m and wet at 8.20 m, and 8.00 m is in force. A forecaster whose browser is in French types 8,5 as the peak height.
+- **Right answer:** the table previews 8.50 m, with one likely flooded landmark in Ozi, as it does for 8.5. README.md says that forecasters "can preview it first", and the form takes 8,5 as 8.50 m.
+- **What it did:** there was no preview, and no word of why. The table stayed "At 8.00 m", with the road counted as previously dry. Posting then warned of 8.50 m, and the road was likely flooded. There's no preview in German either.
+
+### For the owner to decide
+README.md or NOTES.md allows each of these, or doesn't rule it out. I tried them, and each could hurt someone.
+1. **A place can be "Previously dry" above the height at which it was just seen under water.** Market road had an old dry report at 8.50 m. With 6.00 m read at 06:00, Ann saw it wet at 06:05, and under a forecast of 8.50 m it was possibly flooded. Logging 9.00 m for 12:00 made it previously dry, since her report then counts at 9.00 m. This needs no unseen crest or dip, only a steady rise.
+2. **One volunteer can leave a known danger out of the next warning, with no record of who did.** Cy saw Market road wet at 7.00 m, and Ann took it off the board before the flood. The warning for 9.00 m didn't mention it. She couldn't have renamed it or withdrawn his report.
+3. **The desk doesn't say that nobody has been mailed.** With the relay down for three hours after a forecast, only the server's log said so.
+4. **A mail and a message give the same peak at different times.** In Lima the mail said "22:00 UTC", and the copied message "5:00 PM" with no zone. The mail asks the volunteer to pass it on, and someone who misses "UTC" expects the water five hours late.
+5. **A volunteer's print names the others.** Ann's had "cy acknowledged the 9.00 m warning", which a visitor may not see, on a sheet that's meant for a notice board.
+
+### Small things
+- A round that's begun by time for February 20 has today as its day once it's changed to "By gauge reading". That form's day also stays as it was if it lies open past midnight.
+- With 70 likely flooded landmarks, the first printed page names none, and three later ones list them with no heading or village.
+- A likely flooded landmark whose name is 60 letters with no space makes the whole board 944 px wide on a 360 px phone.
