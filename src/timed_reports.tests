@@ -1,7 +1,7 @@
 // Reports by time, and how they follow a gauge's readings.
 import calls { Seen }
 import test_tabs { css, open_tab }
-import server/scenarios { anonymous, checkpoint }
+import server/scenarios { TestClient, anonymous, checkpoint }
 import ../share/reading { Reading }
 import ./acknowledgments
 import ./alerts { mails_to }
@@ -14,6 +14,7 @@ import ./valley {
   status_of, today,
 }
 import ./warnings
+import ../share/heights { Height }
 
 // What each report on the road, the steps and the well counts at.
 fn counted(basin: Basin) -> List<Text> {
@@ -208,5 +209,58 @@ test "a waiting report can be withdrawn" with scenarios, test_tabs {
     expect tab.texts(css("tbody tr"))
       == ["None wet, withdrawn Feb 23, 2027, 8:00 AM ann Withdrawn by ann: A puddle"]
     expect mark_of(basin, basin.road) == "unknown"
+  })
+}
+
+// The river rose from 8 m to 9 m, and Ann saw the road dry halfway through. Returns Cy's client.
+fn report_both_ways(basin: Basin, wet_at: Str) -> TestClient {
+  cy = basin.valley.volunteer("cy", basin.ozi)
+  basin.log(8, last_week("06:00"))
+  basin.log(9, last_week("12:00"))
+  report_for(basin.ann, basin.ozi, basin.road, :dry, last_week("09:00"))
+  report_for(cy, basin.ozi, basin.road, :wet, last_week(wet_at))
+  cy
+}
+
+// Posts each height in turn, and gives the road's mark under it.
+fn road_marks(basin: Basin, forecasts: [Height]) -> List<Text> {
+  forecasts.map(height => {
+    basin.valley.forecast(height)
+    mark_of(basin, basin.road)
+  })
+}
+
+test "wet and dry for the same minute is a conflict, until one is withdrawn"
+    with scenarios, test_tabs {
+  play(() => {
+    basin = new_basin()
+    cy = report_both_ways(basin, wet_at: "09:00")
+    expect road_marks(basin, [5, 8.99, 9, 8])
+      == ["possibly_flooded", "possibly_flooded", "likely_flooded", "possibly_flooded"]
+    conflict = "Reports conflict: wet and dry for the same minute. Seen wet at 9.00 m."
+    tab = cy.open_tab("/villages/{basin.ozi}")
+    expect tab.texts(css(".is-possibly_flooded small")) == [conflict]
+    tab.click("Market road")
+    expect tab.is_visible(conflict) and tab.has_text(css("main"), "While its reports conflict")
+
+    tab.click("Withdraw wet on Feb 23, 2027, 9:00 AM")
+    tab.type("Why is it wrong?", "That was the other road")
+    tab.click("Withdraw it")
+    expect mark_of(basin, basin.road) == "previously_dry"
+    expect not tab.has_text(css("main"), "conflict")
+  })
+}
+
+test "wet and dry for the same minute conflict before there are any readings"
+    with scenarios, test_tabs {
+  play(() => {
+    basin = new_basin()
+    report_for(basin.ann, basin.ozi, basin.road, :wet, last_week("09:00") + 40s)
+    report_for(basin.ann, basin.ozi, basin.road, :dry, last_week("09:00"))
+    report_for(basin.ann, basin.ozi, basin.steps, :dry, last_week("09:00"))
+    expect open_tab("/villages/{basin.ozi}/landmarks").texts(css(".evidence")) == [
+      "Reports conflict: wet and dry for the same minute. A wet report is waiting for gauge readings, so flooding can't be ruled out at any height.",
+      "A dry report is waiting for gauge readings, and doesn't count yet.",
+    ]
   })
 }
