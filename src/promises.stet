@@ -150,6 +150,32 @@ pub proof fn a_higher_forecast_is_never_milder(
   }
 }
 
+// ## The harm of a false "Previously dry"
+// These go by the saved reports and readings, and not by what a report counts as. A warning, a
+// mail, the chart and the desk's preview are each proved to give `right_outlook`, so they cover
+// them all.
+
+// The time of a report by time that says this, and hasn't been withdrawn.
+spec fn Facts.time_seen(self, key: (Text, Text, Text), condition: Condition) -> Moment? {
+  report = try @reports.row(key)
+  :at_time(time) = report.occasion else return none
+  if report.condition == condition and report.withdrawal is none { time } else { none }
+}
+
+pub proof fn wet_and_dry_at_once_is_never_dry(
+  facts: Facts,
+  village_id: Text,
+  id: Text,
+  wet_id: Text,
+  dry_id: Text,
+  height: Height,
+) {
+  claim if facts.time_seen((village_id, id, wet_id), :wet) is some(time)
+      and facts.time_seen((village_id, id, dry_id), :dry) == time {
+    facts.right_outlook(village_id, id, height) != :previously_dry
+  }
+}
+
 // ## A village's warning
 
 // A gauge's latest bulletin, or a village's latest revision. The rules number each from 1.
