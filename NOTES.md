@@ -8,7 +8,7 @@
 
 ### Warnings
 1. A higher forecast never gives a landmark a milder warning on the same reports. From mildest to worst, the order is previously dry, unknown, possibly flooded, likely flooded.
-2. A landmark is shown as previously dry only if someone saw it dry with the river at least that high, and none of its reports conflict. With no reports, it's unknown, and so is one that has only been seen dry at lower readings. Here and in the next rule, a report by time has the height that it counts at.
+2. A landmark is shown as previously dry only if someone saw it dry with the river at least that high, and none of its reports conflict. A wet report and a dry one conflict if the dry one is at least as high, or if both are for the same minute, whatever the readings are. With no reports, it's unknown, and so is one that has only been seen dry at lower readings. Here and in the next rule, a report by time has the height that it counts at.
 3. If someone saw a landmark wet with the river no higher than the forecast, it's shown as likely flooded, whatever anyone else reported.
 4. A village's warning always matches the latest forecast for its gauge, and the reports and readings as they stand.
 5. A village shows as acknowledged only if one of its present volunteers has acknowledged since the last revision that needed it. These need it, and nothing else does:

@@ -10,7 +10,8 @@ pub fn Outlook.is_worse_than(self, other: Outlook) -> Bool { Int(self) > Int(oth
 pub type Condition = wet | dry
 
 // How a landmark was when the gauge read `height`. That's none while it's waiting for readings.
-pub data Sighting { height: Height?, condition: Condition }
+// `minute` is none unless it was reported by time.
+pub data Sighting { height: Height?, condition: Condition, minute: Moment? = none }
 
 // A landmark floods somewhere above `highest_dry`, and at or below `lowest_wet`. Each new sighting
 // can only narrow that range. A wet one that's waiting could have been at any height, and a dry one
@@ -20,14 +21,16 @@ pub data Evidence {
   lowest_wet: Height? = none,
   has_waiting_wet: Bool = false,
   has_waiting_dry: Bool = false,
+  is_wet_and_dry_at_once: Bool = false,
 }
 
 pub fn Evidence.new(sightings: [Sighting]) -> Evidence {
   Evidence {
     highest_dry: heights_when(sightings, :dry).max(),
     lowest_wet: heights_when(sightings, :wet).min(),
-    has_waiting_wet: sightings.has(Sighting { height: none, condition: :wet }),
-    has_waiting_dry: sightings.has(Sighting { height: none, condition: :dry }),
+    has_waiting_wet: sightings.any(seen => seen.condition == :wet and seen.height is none),
+    has_waiting_dry: sightings.any(seen => seen.condition == :dry and seen.height is none),
+    is_wet_and_dry_at_once: share_a_minute(sightings),
   }
 }
 
@@ -35,8 +38,16 @@ fn heights_when(sightings: [Sighting], condition: Condition) -> List<Height> {
   sightings.filter(seen => seen.condition == condition).filter_map(seen => seen.height)
 }
 
+// Whether a wet sighting and a dry one are for the same minute.
+fn share_a_minute(sightings: [Sighting]) -> Bool {
+  wet = Set.of(sightings.filter(seen => seen.condition == :wet).filter_map(seen => seen.minute))
+  sightings.any(seen => seen.condition == :dry and seen.minute is some(minute) and wet.has(minute))
+}
+
+pub fn Evidence.is_conflicting(self) -> Bool { @is_wet_and_dry_at_once or @heights_conflict() }
+
 // Whether it has been seen dry with the river at least as high as when it was seen wet.
-pub fn Evidence.is_conflicting(self) -> Bool {
+pub fn Evidence.heights_conflict(self) -> Bool {
   @highest_dry is some(dry) and @lowest_wet is some(wet) and dry >= wet
 }
 
@@ -76,9 +87,8 @@ pub proof fn each_outlook_has_its_meaning(sightings: [Sighting], height: Height)
     any wet in sightings {
       dry.condition == :dry
         and wet.condition == :wet
-        and dry.height is some(high)
-        and wet.height is some(low)
-        and high >= low
+        and ((dry.height is some(high) and wet.height is some(low) and high >= low)
+          or (dry.minute is not none and dry.minute == wet.minute))
     }
   }
 

@@ -36,3 +36,13 @@ test "a waiting dry report is no evidence" (others: List<Sighting>, height: Heig
   waiting = Sighting { height: none, condition: :dry }
   expect Evidence(others + [waiting]).outlook_at(height) == Evidence(others).outlook_at(height)
 }
+
+test "wet and dry for one minute conflict, and a minute apart they don't" {
+  noon = Moment.epoch() + 12h
+  seen_dry = Sighting { ..dry(8), minute: noon }
+  at_once = Evidence([seen_dry, Sighting { ..wet(9), minute: noon }])
+  expect at_once.is_conflicting() and at_once.outlook_at(each(0, 8, 8.99)) == :possibly_flooded
+  expect at_once.outlook_at(9) == :likely_flooded
+  expect not Evidence([seen_dry, Sighting { ..wet(9), minute: noon + 1m }]).is_conflicting()
+  expect not Evidence([seen_dry, seen_dry, wet(9)]).is_conflicting()
+}

@@ -46,14 +46,18 @@ pub fn what_changed(way: Worsening) -> Text {
   }
 }
 
+const same_minute = "Reports conflict: wet and dry for the same minute."
+
 // Says what the reports show about the height at which a landmark floods.
 pub fn summary(evidence: Evidence) -> Text {
   known = match (evidence.highest_dry, evidence.lowest_wet) {
+    (some(dry), some(wet)) if evidence.heights_conflict() =>
+      "Reports conflict: wet at {meters(wet)}, but dry at {meters(dry)}."
+    (_, none) if evidence.is_wet_and_dry_at_once => same_minute
+    (_, some(wet)) if evidence.is_wet_and_dry_at_once => "{same_minute} Seen wet at {meters(wet)}."
     (none, none) => ""
     (some(dry), none) => "Seen dry up to {meters(dry)}."
     (none, some(wet)) => "Seen wet at {meters(wet)}."
-    (some(dry), some(wet)) if evidence.is_conflicting() =>
-      "Reports conflict: wet at {meters(wet)}, but dry at {meters(dry)}."
     (some(dry), some(wet)) => "Seen dry at {meters(dry)}, and wet at {meters(wet)}."
   }
 

@@ -135,6 +135,10 @@ fn Village.outlook(self, landmark: Int, level: Int) -> Outlook {
   dry = its.filter(it => not it.is_wet).filter_map(it => @level_of(it))
   if wet.any(w => w <= level) { return :likely_flooded }
   if its.any(it => it.is_wet and @level_of(it) is none) { return :possibly_flooded }
+  if its.any(a => a.when is :hour(_) and its.any(b => b.when == a.when and b.is_wet != a.is_wet)) {
+    return :possibly_flooded
+  }
+
   if dry.any(d => d >= level) and wet.all(w => dry.all(d => d < w)) { return :previously_dry }
   if wet.is_empty() { :unknown } else { :possibly_flooded }
 }

@@ -74,8 +74,8 @@ pub spec fn counts_as(
   seen: Sighting,
 ) -> Bool {
   seen.condition == report.condition and match report.occasion {
-    :at_reading(height, _) => seen.height == height
-    :at_time(time) => is_height_at(
+    :at_reading(height, _) => seen.height == height and seen.minute is none
+    :at_time(time) => seen.minute == time and is_height_at(
       readings,
       village.gauge_id,
       time - 1h * village.travel_hours,
@@ -105,7 +105,10 @@ pub spec fn Facts.right_outlook(self, village_id: Text, id: Text, height: Height
     @is_reported(village_id, id, seen) and seen.condition == :wet
   }
 
-  is_wet_waiting = @is_reported(village_id, id, Sighting { height: none, condition: :wet })
+  is_wet_waiting = any seen: Sighting {
+    @is_reported(village_id, id, seen) and seen.condition == :wet and seen.height is none
+  }
+
   was_wet_this_low = any seen: Sighting {
     @is_reported(village_id, id, seen)
       and seen.condition == :wet
@@ -126,9 +129,8 @@ pub spec fn Facts.right_outlook(self, village_id: Text, id: Text, height: Height
         and @is_reported(village_id, id, wet)
         and dry.condition == :dry
         and wet.condition == :wet
-        and dry.height is some(high)
-        and wet.height is some(low)
-        and high >= low
+        and ((dry.height is some(high) and wet.height is some(low) and high >= low)
+          or (dry.minute is not none and dry.minute == wet.minute))
     }
   }
 

@@ -45,7 +45,7 @@ pub fn State.sighting(self, village: Village, report: Report) -> Sighting {
     :at_reading(height, _) => Sighting { height, condition }
     :at_time(time) => {
       height = @height_at(village.gauge_id, village.moment_at_gauge(time), condition)
-      Sighting { height, condition }
+      Sighting { height, condition, minute: time }
     }
   }
 }
@@ -113,13 +113,15 @@ pub proof fn dry_is_never_above_a_reading_around_it(
   readings: Readings,
   village: Village,
   report: Report,
-  height: Height,
+  seen: Sighting,
   read: Moment,
 ) {
-  claim if report.occasion is :at_time(seen)
-      and counts_as(readings, village, report, Sighting { height, condition: :dry })
+  claim if report.occasion is :at_time(time)
+      and report.condition == :dry
+      and counts_as(readings, village, report, seen)
+      and seen.height is some(height)
       and read_at(readings, village.gauge_id, read) is some(level) {
-    moment = seen - 1h * village.travel_hours
+    moment = time - 1h * village.travel_hours
     if is_last_by(readings, village.gauge_id, moment, read)
         or is_first_from(readings, village.gauge_id, moment, read) {
       height <= level
