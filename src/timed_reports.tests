@@ -264,3 +264,71 @@ test "wet and dry for the same minute conflict before there are any readings"
     ]
   })
 }
+
+// What the chart and the desk's preview each make of the road at these heights. The steps, which
+// have no reports, are unknown at all of them.
+fn tried_marks(basin: Basin, tried: [Height]) -> List<Text> {
+  chart = open_tab("/villages/{basin.ozi}/landmarks")
+  desk = basin.fay.open_tab("/gauges/{basin.valley.gauge}")
+  tried.map(height => {
+    chart.type("River height to try", "{height.units}")
+    desk.type("Peak height, in meters", "{height}")
+    mark = copy chart.texts(css(".verdict"))[0]
+    expect desk.texts(css(".tally li")).sorted() == ["1 {mark.lower_ascii()}", "1 unknown"]
+    mark
+  })
+}
+
+test "a wet report a minute after a dry one is no conflict, but isn't dry at its lower reading"
+    with scenarios, test_tabs {
+  play(() => {
+    basin = new_basin()
+    _ = report_both_ways(basin, wet_at: "09:01")
+    expect road_marks(basin, [7.99, 8, 9])
+      == ["previously_dry", "possibly_flooded", "likely_flooded"]
+    expect not open_tab("/villages/{basin.ozi}/landmarks/{basin.road}")
+      .has_text(css("main"), "conflict")
+  })
+}
+
+test "a place isn't dry at or above the lower reading around its wet report"
+    with scenarios, test_tabs {
+  play(() => {
+    basin = new_basin()
+    (first, second): (Height, Height) = each((6, 9), (9, 6))
+    report(basin.ann, basin.ozi, basin.road, :dry, 8.5)
+    basin.log(first, last_week("06:00"))
+    report_for(basin.ann, basin.ozi, basin.road, :wet, last_week("06:05"))
+    expect road_marks(basin, [8.5]) == ["possibly_flooded"]
+    acknowledge(basin.ann, basin.ozi)
+    basin.log(second, last_week("12:00"))
+    expect mark_of(basin, basin.road) == "possibly_flooded"
+    expect revision_of(basin.ozi) == 1 and is_acknowledged(basin.ozi)
+    expect open_tab("/villages/{basin.ozi}").texts(css(".is-possibly_flooded small")) == [
+      "Seen dry at 8.50 m, and wet at 9.00 m. It was wet between two readings, so flooding can't be ruled out from 6.00 m.",
+    ]
+
+    expect tried_marks(basin, [5.99, 6, 8.99, 9])
+      == ["Previously dry", "Possibly flooded", "Possibly flooded", "Likely flooded"]
+  })
+}
+
+test "a nearer reading can make it dry, and withdrawing that asks again" with scenarios {
+  play(() => {
+    basin = new_basin()
+    report(basin.ann, basin.ozi, basin.road, :dry, 8.5)
+    basin.log(6, last_week("06:00"))
+    basin.log(9, last_week("12:00"))
+    report_for(basin.ann, basin.ozi, basin.road, :wet, last_week("11:55"))
+    expect road_marks(basin, [8.5]) == ["possibly_flooded"]
+    basin.log(8.8, last_week("11:00"))
+    expect mark_of(basin, basin.road) == "previously_dry"
+    acknowledge(basin.ann, basin.ozi)
+
+    since = checkpoint()
+    basin.withdraw_reading(last_week("11:00"))
+    expect mark_of(basin, basin.road) == "possibly_flooded"
+    expect status_of(basin.ann, basin.ozi).awaits_me and not is_acknowledged(basin.ozi)
+    expect mails_to("ann", since).count(it => it.contains("Possibly flooded: Market road\n")) == 1
+  })
+}
