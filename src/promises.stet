@@ -75,13 +75,14 @@ pub spec fn counts_as(
 ) -> Bool {
   seen.condition == report.condition and match report.occasion {
     :at_reading(height, _) => seen.height == height and seen.minute is none
-    :at_time(time) => seen.minute == time and is_height_at(
-      readings,
-      village.gauge_id,
-      time - 1h * village.travel_hours,
-      report.condition,
-      seen.height,
-    )
+    :at_time(time) => seen.minute == time
+      and is_height_at(
+        readings,
+        village.gauge_id,
+        time - 1h * village.travel_hours,
+        report.condition,
+        seen.height,
+      )
   }
 }
 
@@ -175,6 +176,24 @@ pub proof fn wet_and_dry_at_once_is_never_dry(
   claim if facts.time_seen((village_id, id, wet_id), :wet) is some(time)
       and facts.time_seen((village_id, id, dry_id), :dry) == time {
     facts.right_outlook(village_id, id, height) != :previously_dry
+  }
+}
+
+pub proof fn never_dry_from_a_reading_around_a_wet_report(
+  facts: Facts,
+  key: (Text, Text, Text),
+  read: Moment,
+  height: Height,
+) {
+  claim if facts.time_seen(key, :wet) is some(time)
+      and facts.villages.row(key.0) is some(village)
+      and read_at(facts.readings, village.gauge_id, read) is some(level)
+      and level <= height {
+    moment = time - 1h * village.travel_hours
+    if is_last_by(facts.readings, village.gauge_id, moment, read)
+        or is_first_from(facts.readings, village.gauge_id, moment, read) {
+      facts.right_outlook(key.0, key.1, height) != :previously_dry
+    }
   }
 }
 
