@@ -26,7 +26,7 @@
 ### Readings and reports by time
 11. A gauge has at most one reading for each minute, apart from those that are withdrawn.
 12. A report by time always goes by the readings as they now stand. Take its village's travel time off its time, and find the gauge's last reading at or before that moment, and the first at or after it. If both exist and are at most 6 hours apart, a dry report counts at the lower height and a wet one at the higher, so it never counts as dry above either. Otherwise it's waiting.
-13. A waiting dry report is no evidence. A landmark with a waiting wet report is never shown as dry: it's possibly flooded wherever it isn't likely flooded.
+13. A waiting dry report is no evidence. A landmark is never shown as dry at or above either reading around a wet report on it, or at any height while one is waiting. There it's possibly flooded wherever it isn't likely flooded. That alone is no conflict.
 14. A report with a typed reading never moves.
 
 ### Who may see and do what

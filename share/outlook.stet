@@ -9,39 +9,48 @@ pub fn Outlook.is_worse_than(self, other: Outlook) -> Bool { Int(self) > Int(oth
 
 pub type Condition = wet | dry
 
-// How a landmark was when the gauge read `height`. That's none while it's waiting for readings.
-// `minute` is none unless it was reported by time.
-pub data Sighting { height: Height?, condition: Condition, minute: Moment? = none }
+// The two readings around a report by time. For a report with its own reading, both are that.
+pub data Span { low: Height, high: Height }
 
-// A landmark floods somewhere above `highest_dry`, and at or below `lowest_wet`. Each new sighting
-// can only narrow that range. A wet one that's waiting could have been at any height, and a dry one
-// is only mentioned.
+// How a landmark was with the river somewhere in `river`, which is none while it's waiting for
+// readings. `minute` is none unless it was reported by time.
+pub data Sighting { river: Span?, condition: Condition, minute: Moment? = none }
+
+// The height that it counts at, which is the one that lets it say less.
+pub fn Sighting.height(self) -> Height? {
+  match @condition {
+    :dry => @river?.low
+    :wet => @river?.high
+  }
+}
+
+// A landmark floods somewhere above `highest_dry`, and at or below `lowest_wet`. But it may have
+// been seen wet with the river as low as `maybe_wet_from`, since nobody knows the height between
+// readings. A wet sighting that's waiting could have been at any height, and a dry one is only
+// mentioned.
 pub data Evidence {
   highest_dry: Height? = none,
   lowest_wet: Height? = none,
+  maybe_wet_from: Height? = none,
   has_waiting_wet: Bool = false,
   has_waiting_dry: Bool = false,
   is_wet_and_dry_at_once: Bool = false,
 }
 
 pub fn Evidence.new(sightings: [Sighting]) -> Evidence {
+  wet = sightings.filter(seen => seen.condition == :wet)
+  dry = sightings.filter(seen => seen.condition == :dry)
+  wet_minutes = Set.of(wet.filter_map(seen => seen.minute))
   Evidence {
-    highest_dry: heights_when(sightings, :dry).max(),
-    lowest_wet: heights_when(sightings, :wet).min(),
-    has_waiting_wet: sightings.any(seen => seen.condition == :wet and seen.height is none),
-    has_waiting_dry: sightings.any(seen => seen.condition == :dry and seen.height is none),
-    is_wet_and_dry_at_once: share_a_minute(sightings),
+    highest_dry: dry.filter_map(seen => seen.height()).max(),
+    lowest_wet: wet.filter_map(seen => seen.height()).min(),
+    maybe_wet_from: wet.filter_map(seen => seen.river?.low).min(),
+    has_waiting_wet: wet.any(seen => seen.river is none),
+    has_waiting_dry: dry.any(seen => seen.river is none),
+    is_wet_and_dry_at_once: dry.any(
+      seen => seen.minute is some(minute) and wet_minutes.has(minute)
+    ),
   }
-}
-
-fn heights_when(sightings: [Sighting], condition: Condition) -> List<Height> {
-  sightings.filter(seen => seen.condition == condition).filter_map(seen => seen.height)
-}
-
-// Whether a wet sighting and a dry one are for the same minute.
-fn share_a_minute(sightings: [Sighting]) -> Bool {
-  wet = Set.of(sightings.filter(seen => seen.condition == :wet).filter_map(seen => seen.minute))
-  sightings.any(seen => seen.condition == :dry and seen.minute is some(minute) and wet.has(minute))
 }
 
 pub fn Evidence.is_conflicting(self) -> Bool { @is_wet_and_dry_at_once or @heights_conflict() }
@@ -51,8 +60,16 @@ pub fn Evidence.heights_conflict(self) -> Bool {
   @highest_dry is some(dry) and @lowest_wet is some(wet) and dry >= wet
 }
 
+// The height from which a wet sighting between readings overrules a dry one, if that's all that
+// keeps it from being previously dry there.
+pub fn Evidence.overruled_from(self) -> Height? {
+  (low, dry) = (try @maybe_wet_from, try @highest_dry)
+  if low <= dry and not @is_conflicting() and not @has_waiting_wet { low } else { none }
+}
+
 pub fn Evidence.outlook_at(self, height: Height) -> Outlook {
   if @lowest_wet is some(wet) and wet <= height { return :likely_flooded }
+  if @maybe_wet_from is some(low) and low <= height { return :possibly_flooded }
   if @has_waiting_wet { return :possibly_flooded }
   if @highest_dry is some(dry) and height <= dry and not @is_conflicting() {
     return :previously_dry
@@ -74,26 +91,33 @@ pub proof fn higher_is_never_milder(sightings: [Sighting], lower: Height, higher
 pub proof fn each_outlook_has_its_meaning(sightings: [Sighting], height: Height) {
   spec outlook = Evidence(sightings).outlook_at(height)
   spec was_wet = any seen in sightings { seen.condition == :wet }
-  spec is_wet_waiting = any seen in sightings { seen.condition == :wet and seen.height is none }
+  spec is_wet_waiting = any seen in sightings { seen.condition == :wet and seen.river is none }
   spec was_wet_this_low = any seen in sightings {
-    seen.condition == :wet and seen.height is some(level) and level <= height
+    seen.condition == :wet and seen.river is some(river) and river.high <= height
+  }
+
+  spec was_maybe_wet_this_low = any seen in sightings {
+    seen.condition == :wet and seen.river is some(river) and river.low <= height
   }
 
   spec was_dry_this_high = any seen in sightings {
-    seen.condition == :dry and seen.height is some(level) and level >= height
+    seen.condition == :dry and seen.river is some(river) and river.low >= height
   }
 
   spec conflict = any dry in sightings {
     any wet in sightings {
       dry.condition == :dry
         and wet.condition == :wet
-        and ((dry.height is some(high) and wet.height is some(low) and high >= low)
+        and ((dry.river is some(when_dry)
+            and wet.river is some(when_wet)
+            and when_dry.low >= when_wet.high)
           or (dry.minute is not none and dry.minute == wet.minute))
     }
   }
 
   claim (outlook == :likely_flooded) == was_wet_this_low
-  claim (outlook == :previously_dry) == (was_dry_this_high and not conflict and not is_wet_waiting)
+  claim (outlook == :previously_dry)
+    == (was_dry_this_high and not conflict and not is_wet_waiting and not was_maybe_wet_this_low)
   claim (outlook == :unknown) == (not was_wet and not was_dry_this_high)
 }
 

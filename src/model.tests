@@ -116,17 +116,21 @@ data Model {
 
 // ## The rules
 
-// This is none while it's waiting.
-fn Village.level_of(self, heard: Heard) -> Int? {
+// The levels that were read before and after it. This is empty while it's waiting.
+fn Village.levels_around(self, heard: Heard) -> List<Int> {
   hour = match heard.when {
-    :level(typed) => return typed
+    :level(typed) => return [typed]
     :hour(seen) => seen - @lag
   }
 
-  before = try @read.filter(it => it.hour <= hour).max_by(it => it.hour)
-  after = try @read.filter(it => it.hour >= hour).min_by(it => it.hour)
-  if after.hour - before.hour > 6 { return none }
-  if heard.is_wet { max(before.level, after.level) } else { min(before.level, after.level) }
+  before = @read.filter(it => it.hour <= hour).max_by(it => it.hour) else return []
+  after = @read.filter(it => it.hour >= hour).min_by(it => it.hour) else return []
+  if after.hour - before.hour > 6 { [] } else { [before.level, after.level] }
+}
+
+// This is none while it's waiting.
+fn Village.level_of(self, heard: Heard) -> Int? {
+  if heard.is_wet { @levels_around(heard).max() } else { @levels_around(heard).min() }
 }
 
 fn Village.outlook(self, landmark: Int, level: Int) -> Outlook {
@@ -135,6 +139,10 @@ fn Village.outlook(self, landmark: Int, level: Int) -> Outlook {
   dry = its.filter(it => not it.is_wet).filter_map(it => @level_of(it))
   if wet.any(w => w <= level) { return :likely_flooded }
   if its.any(it => it.is_wet and @level_of(it) is none) { return :possibly_flooded }
+  if its.any(it => it.is_wet and @levels_around(it).any(read => read <= level)) {
+    return :possibly_flooded
+  }
+
   if its.any(a => a.when is :hour(_) and its.any(b => b.when == a.when and b.is_wet != a.is_wet)) {
     return :possibly_flooded
   }

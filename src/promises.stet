@@ -49,20 +49,13 @@ spec fn lies_between(
   }
 }
 
-// A dry report counts at the lower height and a wet one at the higher, or else it's waiting.
-spec fn is_height_at(
-  readings: Readings,
-  gauge_id: Text,
-  moment: Moment,
-  condition: Condition,
-  height: Height?,
-) -> Bool {
+// Whether this has the lower and the higher of those heights, or is none for want of them.
+spec fn is_river_at(readings: Readings, gauge_id: Text, moment: Moment, river: Span?) -> Bool {
   opaque
-  (height is not none) == any first: Height {
+  (river is not none) == any first: Height {
     any second: Height {
       lies_between(readings, gauge_id, moment, first, second)
-        and (height is none
-          or height == (if condition == :dry { min(first, second) } else { max(first, second) }))
+        and (river is none or river == Span { low: min(first, second), high: max(first, second) })
     }
   }
 }
@@ -74,15 +67,9 @@ pub spec fn counts_as(
   seen: Sighting,
 ) -> Bool {
   seen.condition == report.condition and match report.occasion {
-    :at_reading(height, _) => seen.height == height and seen.minute is none
+    :at_reading(height, _) => seen.river == Span { low: height, high: height } and seen.minute is none
     :at_time(time) => seen.minute == time
-      and is_height_at(
-        readings,
-        village.gauge_id,
-        time - 1h * village.travel_hours,
-        report.condition,
-        seen.height,
-      )
+      and is_river_at(readings, village.gauge_id, time - 1h * village.travel_hours, seen.river)
   }
 }
 
@@ -107,21 +94,28 @@ pub spec fn Facts.right_outlook(self, village_id: Text, id: Text, height: Height
   }
 
   is_wet_waiting = any seen: Sighting {
-    @is_reported(village_id, id, seen) and seen.condition == :wet and seen.height is none
+    @is_reported(village_id, id, seen) and seen.condition == :wet and seen.river is none
   }
 
   was_wet_this_low = any seen: Sighting {
     @is_reported(village_id, id, seen)
       and seen.condition == :wet
-      and seen.height is some(level)
-      and level <= height
+      and seen.river is some(river)
+      and river.high <= height
+  }
+
+  was_maybe_wet_this_low = any seen: Sighting {
+    @is_reported(village_id, id, seen)
+      and seen.condition == :wet
+      and seen.river is some(river)
+      and river.low <= height
   }
 
   was_dry_this_high = any seen: Sighting {
     @is_reported(village_id, id, seen)
       and seen.condition == :dry
-      and seen.height is some(level)
-      and level >= height
+      and seen.river is some(river)
+      and river.low >= height
   }
 
   conflict = any dry: Sighting {
@@ -130,13 +124,14 @@ pub spec fn Facts.right_outlook(self, village_id: Text, id: Text, height: Height
         and @is_reported(village_id, id, wet)
         and dry.condition == :dry
         and wet.condition == :wet
-        and ((dry.height is some(high) and wet.height is some(low) and high >= low)
+        and ((dry.river is some(when_dry) and wet.river is some(when_wet) and when_dry.low >= when_wet.high)
           or (dry.minute is not none and dry.minute == wet.minute))
     }
   }
 
   if was_wet_this_low { return :likely_flooded }
-  if was_dry_this_high and not conflict and not is_wet_waiting { return :previously_dry }
+  if was_maybe_wet_this_low or is_wet_waiting { return :possibly_flooded }
+  if was_dry_this_high and not conflict { return :previously_dry }
   if was_wet { :possibly_flooded } else { :unknown }
 }
 

@@ -73,7 +73,7 @@ export query list(
     saved = row.value()
     Report {
       id: row.key().2,
-      height: db.sighting(village, saved).height,
+      height: db.sighting(village, saved).height(),
       condition: saved.condition,
       day: if saved.occasion is :at_reading(_, day) { day } else { none },
       time: match saved.occasion {

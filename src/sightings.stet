@@ -42,10 +42,10 @@ pub fn State.sighting(self, village: Village, report: Report) -> Sighting {
 
   condition = report.condition
   match report.occasion {
-    :at_reading(height, _) => Sighting { height, condition }
-    :at_time(time) => {
-      height = @height_at(village.gauge_id, village.moment_at_gauge(time), condition)
-      Sighting { height, condition, minute: time }
+    :at_reading(height, _) => Sighting { river: Span { low: height, high: height }, condition }
+    :at_time(minute) => {
+      river = @river_at(village.gauge_id, village.moment_at_gauge(minute))
+      Sighting { river, condition, minute }
     }
   }
 }
@@ -53,19 +53,13 @@ pub fn State.sighting(self, village: Village, report: Report) -> Sighting {
 // When the water that reached the village at this time was passing its gauge.
 pub fn Village.moment_at_gauge(self, time: Moment) -> Moment { time - 1h * @travel_hours }
 
-// Of the readings around a moment, this is the one that lets a report say less.
-fn State.height_at(self, gauge_id: Str, moment: Moment, condition: Condition) -> Height? {
-  claim every height: Height? {
-    is_height_at(@readings, gauge_id, moment, condition, height) == (height == result)
-  }
+fn State.river_at(self, gauge_id: Str, moment: Moment) -> Span? {
+  claim every river: Span? { is_river_at(@readings, gauge_id, moment, river) == (river == result) }
 
   (earlier, first) = try @last_reading_by(gauge_id, moment)
   (later, second) = try @first_reading_from(gauge_id, moment)
   if later - earlier > longest_gap { return none }
-  match condition {
-    :dry => min(first, second)
-    :wet => max(first, second)
-  }
+  Span { low: min(first, second), high: max(first, second) }
 }
 
 fn State.last_reading_by(self, gauge_id: Str, moment: Moment) -> (Moment, Height)? {
@@ -119,7 +113,7 @@ pub proof fn dry_is_never_above_a_reading_around_it(
   claim if report.occasion is :at_time(time)
       and report.condition == :dry
       and counts_as(readings, village, report, seen)
-      and seen.height is some(height)
+      and seen.height() is some(height)
       and read_at(readings, village.gauge_id, read) is some(level) {
     moment = time - 1h * village.travel_hours
     if is_last_by(readings, village.gauge_id, moment, read)
@@ -134,10 +128,9 @@ pub proof fn a_height_has_a_near_reading_on_each_side(
   readings: Readings,
   gauge_id: Text,
   moment: Moment,
-  condition: Condition,
-  height: Height,
+  river: Span,
 ) {
-  claim if is_height_at(readings, gauge_id, moment, condition, height) {
+  claim if is_river_at(readings, gauge_id, moment, river) {
     (any time: Moment {
       read_at(readings, gauge_id, time) is not none and 0s <= moment - time <= 6h
     })

@@ -14,7 +14,7 @@ import server/saved_state { Tx }
 import server/store
 import ../share/heights { Height }
 import ../share/lines { is_one_line }
-import ../share/outlook { Condition, Evidence, Outlook, Sighting }
+import ../share/outlook { Condition, Evidence, Outlook, Sighting, Span }
 import ../share/phone_numbers { is_phone_number }
 import ../share/worsening { Prediction, Worsening }
 import ./alerts

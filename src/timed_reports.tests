@@ -265,8 +265,8 @@ test "wet and dry for the same minute conflict before there are any readings"
   })
 }
 
-// What the chart and the desk's preview each make of the road at these heights. The steps, which
-// have no reports, are unknown at all of them.
+// What the chart and the desk's preview each make of the road at these heights. The other
+// landmarks have no reports, so they're unknown.
 fn tried_marks(basin: Basin, tried: [Height]) -> List<Text> {
   chart = open_tab("/villages/{basin.ozi}/landmarks")
   desk = basin.fay.open_tab("/gauges/{basin.valley.gauge}")
@@ -274,7 +274,7 @@ fn tried_marks(basin: Basin, tried: [Height]) -> List<Text> {
     chart.type("River height to try", "{height.units}")
     desk.type("Peak height, in meters", "{height}")
     mark = copy chart.texts(css(".verdict"))[0]
-    expect desk.texts(css(".tally li")).sorted() == ["1 {mark.lower_ascii()}", "1 unknown"]
+    expect desk.texts(css(".tally li:not(.is-unknown)")) == ["1 {mark.lower_ascii()}"]
     mark
   })
 }
@@ -305,11 +305,15 @@ test "a place isn't dry at or above the lower reading around its wet report"
     expect mark_of(basin, basin.road) == "possibly_flooded"
     expect revision_of(basin.ozi) == 1 and is_acknowledged(basin.ozi)
     expect open_tab("/villages/{basin.ozi}").texts(css(".is-possibly_flooded small")) == [
-      "Seen dry at 8.50 m, and wet at 9.00 m. It was wet between two readings, so flooding can't be ruled out from 6.00 m.",
+      "Seen dry at 8.50 m, and wet at 9.00 m. It was seen wet between two gauge readings, so flooding can't be ruled out from 6.00 m.",
     ]
 
     expect tried_marks(basin, [5.99, 6, 8.99, 9])
       == ["Previously dry", "Possibly flooded", "Possibly flooded", "Likely flooded"]
+
+    // The chart runs from 5 m to 10 m.
+    bar = css(".chart-row:nth-child(2) .bar .is-possibly_flooded")
+    expect open_tab("/villages/{basin.ozi}/landmarks").attribute(bar, "style") == "width: 60%;"
   })
 }
 

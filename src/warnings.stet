@@ -149,12 +149,12 @@ pub proof fn reported_water_is_always_shown(
     and state.counts_as(db.readings, village, report, seen)
   claim if is_wet
       and db.facts().forecast_for(key.0) is some(forecast)
-      and seen.height is some(height)
+      and seen.height() is some(height)
       and height <= forecast {
     every it in marked { it.landmark.id != key.1 or it.outlook == :likely_flooded }
   }
 
-  claim if is_wet and seen.height is none {
+  claim if is_wet and seen.river is none {
     every it in marked {
       it.landmark.id != key.1 or it.outlook is :possibly_flooded | :likely_flooded
     }

@@ -8,8 +8,8 @@ import ./scale
 import ./scale { Scale, height_at }
 
 pub view HeightChart(village_id: Text, listed: List<Landmark>, forecast: Height?) {
-  live readings = listed.flat_map(it => [it.evidence.highest_dry, it.evidence.lowest_wet])
-  live axis = scale.around((@readings + [forecast]).filter_map(reading => reading))
+  live readings = listed.flat_map(it => scale.readings_in(it.evidence))
+  live axis = scale.around(@readings + [forecast].filter_map(it => it))
 
   // Until the slider is moved, it follows the forecast.
   var tried: Int? = none

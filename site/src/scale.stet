@@ -30,11 +30,18 @@ pub fn height_at(position: Int) -> Height { Height.of(Meters.units(position)) el
 // A stretch of the scale that has the same outlook all along.
 pub data Band { key from: Int, to: Int, outlook: Outlook }
 
-// The outlook can only change just above the highest dry reading, or at the lowest wet one.
+// The readings that decide a landmark's outlook, which the scale has to reach.
+pub fn readings_in(evidence: Evidence) -> List<Height> {
+  [evidence.highest_dry, evidence.overruled_from(), evidence.lowest_wet].filter_map(it => it)
+}
+
+// The outlook can only change just above the highest dry reading, or where it was or may have been
+// wet.
 pub fn Scale.bands(self, evidence: Evidence) -> List<Band> {
-  edges = [some(@low), evidence.highest_dry.map(dry => dry.units + 1), evidence.lowest_wet?.units]
+  above_dry = evidence.highest_dry.map(dry => dry.units + 1)
+  edges = [some(@low), above_dry, evidence.maybe_wet_from?.units, evidence.lowest_wet?.units]
   var bands = List<Band>()
-  for from in edges.filter_map(edge => edge).sorted() {
+  for from in edges.filter_map(edge => edge).filter(edge => edge >= @low).sorted() {
     outlook = evidence.outlook_at(height_at(from))
     if bands.last()?.outlook == outlook { continue }
     if not bands.is_empty() { bands[bands.size - 1].to = from }

@@ -6,8 +6,8 @@ test "the band that's drawn at a height has the outlook that a forecast of it wo
   evidence: Evidence,
   height: Height,
 ) {
-  known = [evidence.highest_dry, evidence.lowest_wet].filter_map(reading => reading)
-  for probe in known + [height] {
+  known = readings_in(evidence)
+  for probe in known + [evidence.maybe_wet_from else height, height] {
     bands = around(known + [probe]).bands(evidence)
     drawn = bands.filter(band => band.from <= probe.units < band.to).map(band => band.outlook)
     expect drawn == [evidence.outlook_at(probe)]
