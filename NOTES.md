@@ -75,6 +75,7 @@
 - An acknowledgment stops counting when its giver steps down, is removed or is disabled. If they're added again it counts again, unless a fresh one has been needed since. The history keeps it throughout.
 - A volunteer's prompt compares the warning with the last one that they acknowledged in this flood. It names the landmarks that are worse, gives both heights for a rise, and says if the advice is new, or the peak earlier or newly timed. If nothing is worse than that one, as after 9 m, 8 m and 8.01 m, it only asks them to read the warning. It always names the likely flooded landmarks, above its button.
 - A new report or landmark during a flood revises the warning, just as a new forecast does. So does logging or withdrawing a reading, if that changes a landmark's mark, and the history then says that a reading did it.
+- If an earlier release left a landmark previously dry that these rules don't, the server revises that warning as it starts, which needs a fresh acknowledgment. The history lists it as a change of landmarks or reports.
 - Volunteers are emailed whenever a fresh acknowledgment is needed, when they're approved during a warning that they have yet to acknowledge, and at the all clear. A mail that was held up gives the warning as it is by then, or isn't sent if it's no longer needed. Its times are in UTC.
 - A mail that the relay doesn't take is tried again for some days, even if the relay says that the address is bad.
 - A call can be noted during a warning, to any of a village's volunteers who has a number, even if the village has acknowledged. It keeps the time and the number as they are when it's saved, even if that number is later changed or removed.

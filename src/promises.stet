@@ -67,7 +67,8 @@ pub spec fn counts_as(
   seen: Sighting,
 ) -> Bool {
   seen.condition == report.condition and match report.occasion {
-    :at_reading(height, _) => seen.river == Span { low: height, high: height } and seen.minute is none
+    :at_reading(height, _) =>
+      seen.river == Span { low: height, high: height } and seen.minute is none
     :at_time(time) => seen.minute == time
       and is_river_at(readings, village.gauge_id, time - 1h * village.travel_hours, seen.river)
   }
@@ -124,7 +125,9 @@ pub spec fn Facts.right_outlook(self, village_id: Text, id: Text, height: Height
         and @is_reported(village_id, id, wet)
         and dry.condition == :dry
         and wet.condition == :wet
-        and ((dry.river is some(when_dry) and wet.river is some(when_wet) and when_dry.low >= when_wet.high)
+        and ((dry.river is some(when_dry)
+            and wet.river is some(when_wet)
+            and when_dry.low >= when_wet.high)
           or (dry.minute is not none and dry.minute == wet.minute))
     }
   }
@@ -331,9 +334,15 @@ pub spec fn State.has_been_told(self, village_id: Text, user_id: Text) -> Bool {
 
 // ## The saved data as a whole
 
-// This is true of the saved data whenever a server is running, as `State.invariants` proves.
-pub spec fn State.is_valid(self) -> Bool {
-  @warnings_are_right() and every key: (Text, Int) { carries_over_safely(@revisions, key) }
+// A start refuses data of which this isn't true. A village that has been removed has no warning.
+pub spec fn State.has_sound_history(self) -> Bool {
+  (every key: (Text, Int) { carries_over_safely(@revisions, key) }) and every id: Text {
+    @villages.row(id) is not none or told(@revisions, id) is none
+  }
 }
+
+// This is true of the saved data whenever a server is serving. `revise_saved` makes it so at a
+// start, and rules.stet proves that each change keeps it so.
+pub spec fn State.is_valid(self) -> Bool { @warnings_are_right() and @has_sound_history() }
 
 pub proof fn a_new_server_is_valid() { claim State {}.is_valid() }

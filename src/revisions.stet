@@ -116,7 +116,32 @@ pub fn State.revise_all(edit self, gauge_id: Str, now: Moment, is_by_reading: Bo
     }
   }
 
-  ids = @villages.all_with_key(it => it.gauge, gauge_id).keys()
+  @revise_each(@villages.all_with_key(it => it.gauge, gauge_id).keys(), now, is_by_reading)
+}
+
+// An earlier release may have saved warnings by milder rules, so each start calls this before it
+// serves anyone. It changes nothing if they're all right.
+pub fn State.revise_saved(edit self, now: Moment) {
+  claim identical(self, State { ..old self, revisions: @revisions })
+  claim only_grows(old @revisions, @revisions, @facts())
+  claim revises_what_it_touches(old self, self)
+  claim if (old self).has_sound_history() { @warnings_are_right() }
+
+  @revise_each(@villages.all().keys(), now, false)
+}
+
+fn State.revise_each(edit self, take ids: List<Text>, now: Moment, is_by_reading: Bool) {
+  proved require every i in 0..ids.size { not ids[..i].has(ids[i]) }
+  claim identical(self, State { ..old self, revisions: @revisions })
+  claim only_grows(old @revisions, @revisions, @facts())
+  claim every id: Text {
+    if ids.has(id) {
+      @facts().is_right(id, told(@revisions, id)) and asks_if_risen(old @revisions, @revisions, id)
+    } else {
+      is_same_series(old @revisions, @revisions, id)
+    }
+  }
+
   for done, village_id in ids {
     invariant only_grows(old @revisions, @revisions, @facts())
     invariant every id: Text {

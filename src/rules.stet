@@ -148,20 +148,23 @@ pub State is saved_state.Stored {
     tx.guard_rule("a warning matches the forecast and the reports", warnings_are_due(before, after))
     if not tx.skips_proof {
       proved require revises_what_it_touches(before, after)
+      proof warnings_stay_right(before, after)
+      proved require if before.warnings_are_right() { after.warnings_are_right() }
     }
   }
 
   // A start runs this with an empty `before`, and that's when it tests every row, since another
-  // release may have saved them. The last line proves that each change then keeps them valid.
+  // release may have saved them. The last line proves that each change then keeps them sound.
   fn invariants(before: State, after: State, edit checks: saved_state.Checks) {
     is_sound = before.gauges.size() > 0 or has_sound_warnings(after)
     checks.guard_rule(
-      "every saved warning is the right one, and asks afresh if a landmark is worse",
+      "every saved warning is right or only too dry, and asks afresh if a landmark is worse",
       is_sound,
     )
 
-    proof warnings_stay_right(before, after)
-    proved require if before.is_valid() and is_sound and checks.have_passed() { after.is_valid() }
+    proved require if before.has_sound_history() and is_sound and checks.have_passed() {
+      after.has_sound_history()
+    }
   }
 }
 
@@ -408,13 +411,27 @@ fn note(edit touched: Set<Text>, village_ids: [Text]) -> Bool {
 }
 
 fn has_sound_warnings(db: State) -> Bool {
-  claim if result { db.is_valid() }
+  claim if result { db.has_sound_history() }
 
   // A village that has been removed still has its revisions.
-  db.villages.all().keys().all(id => is_due(db, id))
+  db.villages.all().keys().all(id => is_due_or_too_dry(db, id))
     and db.revisions.all()
       .keys()
       .all(key => is_linked(db.revisions, key) and (db.villages.has(key.0) or is_due(db, key.0)))
+}
+
+// Earlier releases called some landmarks previously dry that are now possibly flooded.
+// `revise_saved` mends those, and a warning that's wrong in any other way is refused.
+fn is_due_or_too_dry(db: State, village_id: Str) -> Bool {
+  var saved = db.warning(village_id) else return is_due(db, village_id)
+  due = db.due_warning(village_id) else return false
+  for id, mark in due.marks {
+    if mark is :possibly_flooded and saved.marks.get(id) is some(:previously_dry) {
+      saved.marks[id] = mark
+    }
+  }
+
+  saved == due
 }
 
 fn is_due(db: State, village_id: Str) -> Bool {

@@ -54,7 +54,9 @@ pub fn State.sighting(self, village: Village, report: Report) -> Sighting {
 pub fn Village.moment_at_gauge(self, time: Moment) -> Moment { time - 1h * @travel_hours }
 
 fn State.river_at(self, gauge_id: Str, moment: Moment) -> Span? {
-  claim every river: Span? { is_river_at(@readings, gauge_id, moment, river) == (river == result) }
+  claim every river: Span? {
+    is_river_at(@readings, gauge_id, moment, river) == (river == result)
+  }
 
   (earlier, first) = try @last_reading_by(gauge_id, moment)
   (later, second) = try @first_reading_from(gauge_id, moment)

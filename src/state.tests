@@ -383,6 +383,26 @@ test "a start refuses a saved warning that's out of date, or that should have as
   expect has_sound_warnings(orphaned)
 }
 
+test "a start takes a warning that's only too dry, and revises it" {
+  var db = sample_state()
+  db.reports.put(("wenje", "road", "1"), Report {
+    ..report_by("cora"),
+    condition: :dry,
+    occasion: at_reading(10),
+  })
+
+  db.revise("wenje", Moment.epoch())
+  var flooded = copy db
+  flooded.reports.put(("wenje", "road", "2"), report_by("cora"))
+  expect not has_sound_warnings(flooded)
+
+  db.reports.put(("wenje", "road", "2"), Report { ..report_by("cora"), occasion: at_reading(10) })
+  expect has_sound_warnings(db) and not is_due(db, "wenje")
+  for _ in 0..2 { db.revise_saved(Moment.epoch()) }
+  expect is_due(db, "wenje") and db.revisions.count_under("wenje") == 3
+  expect db.latest_revision("wenje")?.counts_from == 3 and db.revisions.count_under("ozi") == 0
+}
+
 // Flo acknowledged 9 m, and an earlier release let that stand through a rise to 10.90 m.
 test "a rise that was saved without asking afresh still starts, and the next one asks" {
   var db = sample_state()
