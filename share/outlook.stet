@@ -119,6 +119,32 @@ pub proof fn each_outlook_has_its_meaning(sightings: [Sighting], height: Height)
   claim (outlook == :previously_dry)
     == (was_dry_this_high and not conflict and not is_wet_waiting and not was_maybe_wet_this_low)
   claim (outlook == :unknown) == (not was_wet and not was_dry_this_high)
+
+  spec evidence = Evidence(sightings)
+  prove evidence.is_wet_and_dry_at_once == any dry in sightings {
+    any wet in sightings {
+      dry.condition == :dry
+        and wet.condition == :wet
+        and dry.minute is not none
+        and dry.minute == wet.minute
+    }
+  }
+
+  prove evidence.heights_conflict() == any dry in sightings {
+    any wet in sightings {
+      dry.condition == :dry
+        and wet.condition == :wet
+        and dry.river is some(when_dry)
+        and wet.river is some(when_wet)
+        and when_dry.low >= when_wet.high
+    }
+  }
+
+  prove evidence.is_conflicting() == conflict
+  prove (evidence.maybe_wet_from is some(low) and low <= height) == was_maybe_wet_this_low
+  prove (evidence.highest_dry is some(dry) and dry >= height) == was_dry_this_high
+  prove (evidence.lowest_wet is some(wet) and wet <= height) == was_wet_this_low
+  prove evidence.has_waiting_wet == is_wet_waiting
 }
 
 // The harm to a village is in being reassured wrongly, so hearing of more water never does that.

@@ -58,8 +58,7 @@ pub fn summary(evidence: Evidence) -> Text {
     (none, none) => ""
     (some(dry), none) => "Seen dry up to {meters(dry)}."
     (none, some(wet)) => "Seen wet at {meters(wet)}."
-    (some(dry), some(wet)) if evidence.overruled_from() is some(low) =>
-      "Seen dry at {meters(dry)}, and wet at {meters(wet)}. It was seen wet between two gauge readings, so flooding can't be ruled out from {meters(low)}."
+    (some(dry), some(wet)) if evidence.overruled_from() is some(low) => "Seen dry at {meters(dry)}, and wet at {meters(wet)}. It was seen wet between two gauge readings, so flooding can't be ruled out from {meters(low)}."
     (some(dry), some(wet)) => "Seen dry at {meters(dry)}, and wet at {meters(wet)}."
   }
 

@@ -129,9 +129,7 @@ fn needs(db: State, gauge_id: Str) -> List<Need> {
 // This is none unless the report is waiting.
 fn waits_for(db: State, village: state.Village, report: state.Report) -> Moment? {
   :at_time(time) = report.occasion else return none
-  if report.withdrawal is not none or db.sighting(village, report).river is not none {
-    return none
-  }
+  if report.withdrawal is not none or db.sighting(village, report).river is not none { return none }
 
   village.moment_at_gauge(time)
 }

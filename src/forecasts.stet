@@ -132,5 +132,9 @@ fn check_peak(peak: Moment, now: Moment) {
 
 fn publish(edit db: State, edit tx: Tx, gauge_id: Str, take bulletin: state.Bulletin) {
   db.bulletins.insert((gauge_id, db.bulletins.count_under(gauge_id) + 1), bulletin)
+  prove every id: Text {
+    id == gauge_id or db.bulletins.count_in(:under(id)) == (old db).bulletins.count_in(:under(id))
+  }
+
   db.revise_all(gauge_id, tx.now)
 }

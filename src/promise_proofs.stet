@@ -18,6 +18,69 @@ spec fn has_same_readings(earlier: Readings, later: Readings, gauge_id: Text) ->
   }
 }
 
+proof fn sightings_give_the_right_outlook(
+  facts: Facts,
+  village_id: Text,
+  id: Text,
+  sightings: [Sighting],
+  height: Height,
+) {
+  require every seen in sightings { facts.is_reported(village_id, id, seen) }
+  require every seen: Sighting {
+    if facts.is_reported(village_id, id, seen) { sightings.has(seen) }
+  }
+
+  claim Evidence(sightings).outlook_at(height) == facts.right_outlook(village_id, id, height)
+
+  outlook.each_outlook_has_its_meaning(sightings, height)
+  spec (given, right) =
+    (Evidence(sightings).outlook_at(height), facts.right_outlook(village_id, id, height))
+  prove (given == :likely_flooded) == (right == :likely_flooded)
+  prove (given == :unknown) == (right == :unknown)
+  prove if given == :previously_dry { right == :previously_dry }
+  prove if right == :previously_dry { given == :previously_dry }
+}
+
+// Whatever the readings are, a report by time counts as something.
+proof fn is_reported_by_time(facts: Facts, key: (Text, Text, Text), condition: Condition) {
+  claim if facts.time_seen(key, condition) is some(time)
+      and facts.villages.row(key.0) is some(village) {
+    any seen: Sighting {
+      facts.is_reported(key.0, key.1, seen)
+        and seen.condition == condition
+        and seen.minute == time
+        and is_river_at(
+          facts.readings,
+          village.gauge_id,
+          time - 1h * village.travel_hours,
+          seen.river,
+        )
+    }
+  }
+
+  if facts.time_seen(key, condition) is some(time) and facts.villages.row(key.0) is some(village) {
+    spec moment = time - 1h * village.travel_hours
+    prove every first: Height {
+      every second: Height {
+        if lies_between(facts.readings, village.gauge_id, moment, first, second) {
+          is_river_at(facts.readings, village.gauge_id, moment, Span {
+            low: min(first, second),
+            high: max(first, second),
+          })
+        }
+      }
+    }
+
+    prove is_river_at(facts.readings, village.gauge_id, moment, none)
+      or any river: Span { is_river_at(facts.readings, village.gauge_id, moment, river) }
+    prove every river: Span? {
+      if is_river_at(facts.readings, village.gauge_id, moment, river) {
+        facts.is_reported(key.0, key.1, Sighting { river, condition, minute: time })
+      }
+    }
+  }
+}
+
 // Whether a change has left alone everything that a village's warning is worked out from.
 pub spec fn Facts.are_same_for(self, earlier: Facts, village_id: Text) -> Bool {
   gauge_id = @villages.row(village_id)?.gauge_id

@@ -175,6 +175,9 @@ pub proof fn wet_and_dry_at_once_is_never_dry(
       and facts.time_seen((village_id, id, dry_id), :dry) == time {
     facts.right_outlook(village_id, id, height) != :previously_dry
   }
+
+  is_reported_by_time(facts, (village_id, id, wet_id), :wet)
+  is_reported_by_time(facts, (village_id, id, dry_id), :dry)
 }
 
 pub proof fn never_dry_from_a_reading_around_a_wet_report(
@@ -193,6 +196,8 @@ pub proof fn never_dry_from_a_reading_around_a_wet_report(
       facts.right_outlook(key.0, key.1, height) != :previously_dry
     }
   }
+
+  is_reported_by_time(facts, key, :wet)
 }
 
 // ## A village's warning

@@ -25,14 +25,14 @@ pub fn State.evidence(self, village_id: Str, landmark_id: Str) -> Evidence {
     if @facts().is_reported(village_id, landmark_id, seen) { sightings.has(seen) }
   }
 
+  evidence = Evidence(sightings)
   prove every height: Height {
-    Evidence(sightings).outlook_at(height)
-      == @facts().right_outlook(village_id, landmark_id, height)
+    evidence.outlook_at(height) == @facts().right_outlook(village_id, landmark_id, height)
   } by {
-    outlook.each_outlook_has_its_meaning(sightings, height)
+    sightings_give_the_right_outlook(@facts(), village_id, landmark_id, sightings, height)
   }
 
-  Evidence(sightings)
+  evidence
 }
 
 pub fn State.sighting(self, village: Village, report: Report) -> Sighting {
