@@ -1,6 +1,7 @@
 // What the report form makes of changes of form, reloads and the passing of time.
 import test_tabs { BrowserTab, css }
 import server/scenarios { checkpoint, wait }
+import ../share/outlook { Condition }
 import ./main { play }
 import ./reports
 import ./valley { Basin, new_basin, today }
@@ -82,5 +83,129 @@ test "a round keeps what was typed on both forms through reloads, and the next s
     tab.click("By gauge reading")
     expect tab.value("Gauge reading, in meters") == "" and not speaks_of_unsaved(tab)
     expect tab.count(css(".choices [aria-pressed=true]")) == 0
+  })
+}
+
+// ## Any run of steps, against a plain model
+
+type Minutes = Int where 1 <= it <= 50
+type Place = road | steps
+type Typed = Int where 0 <= it <= 2
+
+type Step =
+  | change_forms
+  | reload
+  | reopen
+  | let_pass(Minutes)
+  | mark(Place, Condition)
+  | type_time_or_reading(Typed)
+  | type_note_or_day(Typed)
+
+type Steps = List<Step> where it.size <= 14
+
+// `began` is the minute of the first entry, and is none while there's no unsaved round.
+data Expected {
+  is_by_time: Bool = true,
+  began: Moment? = none,
+  time: Moment? = none,
+  reading: Text = "",
+  day: Text? = none,
+  note: Text = "",
+  marks: Map<Place, Condition> = Map(),
+}
+
+fn this_minute() -> Moment { scene_time().round_down(1m) }
+
+fn in_field(time: Moment) -> Text { Text("{time}".first_bytes(16)) }
+
+fn button_for(place: Place, condition: Condition) -> Text {
+  "{if place is :road { "Market road" } else { "School steps" }} was {condition.name}"
+}
+
+fn Expected.round_time(self) -> Moment { @time else @began else this_minute() }
+
+fn Expected.take_step(edit self, basin: Basin, edit tab: BrowserTab, step: Step) {
+  match step {
+    :change_forms => {
+      @is_by_time = not @is_by_time
+      tab.click(if @is_by_time { "By time" } else { "By gauge reading" })
+    }
+    :reload | :reopen => {
+      if step is :reopen {
+        wait(3s)
+        tab.close()
+        tab = open_form(basin)
+      } else {
+        tab.reload()
+      }
+
+      expect speaks_of_unsaved(tab) == (@began is not none)
+      if tab.is_visible("Continue here") { tab.click("Continue here") }
+      if @began is none { @is_by_time = true }
+    }
+    :let_pass(minutes) => wait(this_minute() + 1m * minutes + 1s - scene_time())
+    :mark(place, condition) => {
+      tab.click(button_for(place, condition))
+      if @marks.get(place) == condition {
+        _ = @marks.swap_remove(place)
+      } else {
+        @marks[place] = condition
+      }
+    }
+    :type_time_or_reading(choice) if @is_by_time => {
+      @time = this_minute() - 150m * choice
+      tab.type("When you saw it", in_field(@round_time()))
+    }
+    :type_time_or_reading(choice) => {
+      @reading = ["", "8.4", "8.x"][choice]
+      tab.type("Gauge reading, in meters", @reading)
+    }
+    :type_note_or_day(2) if not @is_by_time => {
+      @day = "2018-04-22"
+      tab.type("Day", "2018-04-22")
+    }
+    :type_note_or_day(choice) => {
+      @note = "Mud".repeat(choice)
+      tab.type("Note", @note)
+    }
+  }
+
+  is_empty = @time is none and @day is none and @reading == "" and @note == "" and @marks.is_empty()
+  @began = if is_empty { none } else { @began else this_minute() }
+}
+
+fn Expected.compare(self, tab: BrowserTab) {
+  if @is_by_time {
+    expect tab.value("When you saw it") == in_field(@round_time())
+  } else {
+    expect tab.value("Gauge reading, in meters") == @reading
+    expect tab.value("Day") == (@day else "2027-03-01")
+  }
+
+  expect tab.value("Note") == @note
+  expect tab.count(css(".choices [aria-pressed=true]")) == @marks.size
+  for place, condition in @marks {
+    expect tab.attribute(button_for(place, condition), "aria-pressed") == "true"
+  }
+}
+
+test "a round keeps every entry, and is saved for the time typed or the minute that it began" (
+  steps: Steps,
+) with scenarios, test_tabs {
+  set_time_limit(5m)
+  play(() => {
+    basin = new_basin()
+    var tab = open_form(basin), expected = Expected {}
+    for step in steps {
+      expected.take_step(basin, edit tab, step)
+      expected.compare(tab)
+    }
+
+    if not expected.is_by_time { expected.take_step(basin, edit tab, :change_forms) }
+    if not expected.marks.has(:road) { expected.take_step(basin, edit tab, :mark(:road, :dry)) }
+    wait(2m)
+    tab.click("Save the reports")
+    expect road_times(basin) == [expected.round_time()]
+    expect tab.stored_keys(:unsent).is_empty()
   })
 }
