@@ -27,7 +27,7 @@
 11. A gauge has at most one reading for each minute, apart from those that are withdrawn.
 12. A report by time always goes by the readings as they now stand. Take its village's travel time off its time, and find the gauge's last reading at or before that moment, and the first at or after it. If both exist and are at most 6 hours apart, a dry report counts at the lower height and a wet one at the higher, so it never counts as dry above either. Otherwise it's waiting.
 13. A waiting dry report is no evidence. A landmark is never shown as dry at or above either reading around a wet report on it, or at any height while one is waiting. There it's possibly flooded wherever it isn't likely flooded. That alone is no conflict.
-14. A report with a typed reading never moves.
+14. A report with a typed reading never moves. A round by time is saved for the time that its volunteer typed, or else the minute of its first entry.
 
 ### Who may see and do what
 | Who | Sees | Does |
@@ -63,7 +63,8 @@
 - A village shows up to 100 landmarks, each with its own name. One that's taken off the board keeps its name and its reports, and can be put back.
 - A round gives a time, which is the form's first choice and starts at now, or else a reading and a day. It's refused if its time hasn't come, if its reading is above the top of the gauge's scale, or if its day hasn't begun anywhere yet. An old report counts as much as a new one.
 - A round of reports that hasn't been saved is kept on the volunteer's device, for their account alone, until they save or cancel it. It stays through a sign-out, and is erased after six months. It keeps its time, or its reading and day. One by time that's opened again in a later minute waits for "Continue here", as the other kind does on a later day.
-- The form's time follows the clock until the first entry. What has been entered goes along if the volunteer changes between a time and a reading.
+- The form's time follows the clock until the first entry on either form. Changing forms is no entry. If every entry is taken back, and no time or day was typed, there's no unsaved round and the time follows the clock again.
+- An unsaved round keeps all that was entered on either form, through changes of form and reloads. One with a reading that an earlier release left unsaved doesn't say when it began, so its time is blank under "By time".
 - The form opens on the kind of round that's unsaved, if there is one.
 - The desk counts the waiting reports on all of its gauge's landmarks, even those that are off the board. The moments that it lists are at the gauge, with the travel time taken off.
 - A round is refused if a landmark's name or directions have changed since it was marked, until that mark is cleared or made again. A mark that was made before this rule can't be checked.

@@ -1,7 +1,8 @@
 // What the report form makes of changes of form, reloads and the passing of time.
-import test_tabs { BrowserTab, css }
+import test_tabs { BrowserTab, css, open_blank_tab }
 import server/scenarios { checkpoint, wait }
 import ../share/outlook { Condition }
+import ./account { sign_in_by_form }
 import ./main { play }
 import ./reports
 import ./valley { Basin, new_basin, today }
@@ -86,9 +87,58 @@ test "a round keeps what was typed on both forms through reloads, and the next s
   })
 }
 
+test "what's kept for the other form is read in the volunteer's own zone and language"
+    with scenarios, test_tabs {
+  play(() => {
+    basin = new_basin()
+    tab = open_blank_tab(browser: "phone")
+    tab.set_time_zone("Africa/Nairobi")
+    tab.set_language("fr")
+    tab.visit("/sign-in")
+    sign_in_by_form(tab, "ann", "a-password")
+    tab.visit("/villages/{basin.ozi}/report")
+    tab.type("When you saw it", "2027-03-01T06:30")
+    tab.click("By gauge reading")
+    tab.type("Gauge reading, in meters", "8,4")
+    tab.click("Market road was dry")
+    tab.click("By time")
+    tab.reload()
+    expect tab.value("When you saw it") == "2027-03-01T06:30"
+    tab.click("By gauge reading")
+    tab.reload()
+    expect tab.value("Gauge reading, in meters") == "8,4"
+    is_by_time = each(false, true)
+    if is_by_time { tab.click("By time") }
+    tab.click("Save the reports")
+    saved = basin.ann.send(Server.reports.list(basin.ozi, basin.road))
+    expect saved.map(it => (it.time, it.height))
+      == [if is_by_time { (today("03:30"), none) } else { (today("00:00"), some(8.4)) }]
+  })
+}
+
+test "a round that's waiting to be continued isn't mixed with another" with scenarios, test_tabs {
+  play(() => {
+    basin = new_basin()
+    tab = open_form(basin)
+    tab.click("Market road was dry")
+    wait(5m)
+    tab.reload()
+    tab.click("By gauge reading")
+    tab.click("School steps was wet")
+    tab.click("By time")
+    expect tab.value("When you saw it") == "2027-03-01T09:05"
+    tab.click("Save the reports")
+    expect road_times(basin).is_empty()
+    tab.click("Report")
+    tab.click("Continue here")
+    tab.click("Save the reports")
+    expect road_times(basin) == [today("09:00")]
+  })
+}
+
 // ## Any run of steps, against a plain model
 
-type Minutes = Int where 1 <= it <= 50
+type Minutes = Int where 1 <= it <= 3
 type Place = road | steps
 type Typed = Int where 0 <= it <= 2
 

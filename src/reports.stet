@@ -21,6 +21,19 @@ pub data Observation { key landmark_id: Text, condition: Condition }
 // release kept on someone's device would lose its marks if that had another field.
 pub data Spot { key landmark_id: Text, name: Text, directions: Text }
 
+// What a round's time and day rest on. One that an earlier release left unsaved has `not_yet`.
+pub type Dating = not_yet | first_entry | typed
+
+// What the page keeps in an unsaved round for the form that isn't showing. Nothing here is saved.
+// `height_text` is the reading as it was typed, which may not be a height.
+pub data Aside {
+  dating: Dating = :not_yet,
+  time: Moment? = none,
+  height: Height? = none,
+  height_text: Text = "",
+  day: time.Date? = none,
+}
+
 // One walk around the village, or one memory of it, at a single gauge reading.
 pub data Round {
   height: Height,
@@ -28,6 +41,7 @@ pub data Round {
   observations: List<Observation>,
   spots: List<Spot> = [],
   note: Note = "",
+  aside: Aside = Aside {},
 }
 
 // The same at a single time. It's a type of its own, since a round that an earlier release kept on
@@ -37,6 +51,7 @@ pub data TimedRound {
   observations: List<Observation>,
   spots: List<Spot> = [],
   note: Note = "",
+  aside: Aside = Aside {},
 }
 
 pub type Reason = state.Reason
@@ -100,7 +115,7 @@ export mutation add(edit db: State, edit tx: Tx, village_id: Text, round: Round)
     adds_just((old db).reports, db.reports, village_id, saved, round.observations)
   }
 
-  Round { height, day, observations, spots, note } = round
+  Round { height, day, observations, spots, note, .. } = round
   village = villages.find(db, village_id)
   access.writer(tx).check_in(db, village_id, :survey)
   gauges.find(db, village.gauge_id).check_on_scale(height)

@@ -421,3 +421,49 @@ test "a round that an earlier release left unsaved opens, and can be saved"
       == [:likely_flooded]
   })
 }
+
+// The last release kept this one, for a road that was wet at 06:30, as typed at 09:00.
+const earlier_timed_round: Str = embed "earlier_timed_round.json"
+
+test "a round by time that an earlier release left unsaved keeps its time"
+    with scenarios, test_tabs {
+  play(() => {
+    valley = new_valley()
+    road = add_landmark(valley.admin, valley.ozi, "Road")
+    tab = valley.admin.open_tab("/")
+    kept = earlier_timed_round.replace("VILLAGE", valley.ozi).replace("LANDMARK", road)
+    tab.store(:unsent, "stet-draft/b0a79d9d-ff22-4264-8f1c-414c1f7c8e95", kept)
+    is_later = each(false, true)
+    if is_later { wait(5m) }
+    tab.visit("/villages/{valley.ozi}/report")
+    if is_later { tab.click("Continue here") }
+    if each(false, true) {
+      tab.click("By gauge reading")
+      tab.reload()
+      tab.click("By time")
+    }
+
+    for button in ["Road was wet", "Road was dry"] { tab.click(button) }
+    tab.click("Save the reports")
+    expect valley.admin.send(Server.reports.list(valley.ozi, road)).map(occasion_of)
+      == ["2027-03-01T06:30:00.000Z"]
+  })
+}
+
+test "one with a reading doesn't say when it began, so a time has to be typed for it"
+    with scenarios, test_tabs {
+  play(() => {
+    valley = new_valley()
+    road = add_landmark(valley.admin, valley.ozi, "Road")
+    tab = valley.admin.open_tab("/")
+    kept = earlier_round.replace("VILLAGE", valley.ozi).replace("LANDMARK", road)
+    tab.store(:unsent, "stet-draft/6f8149a2-b9d2-4791-a823-fa283ca921ac", kept)
+    wait(3h)
+    tab.visit("/villages/{valley.ozi}/report")
+    tab.type("Note", "At dawn")
+    tab.click("By time")
+    tab.click("Save the reports")
+    expect tab.value("When you saw it") == "" and tab.count(css(".field-error")) == 1
+    expect tab.attribute("Road was wet", "aria-pressed") == "true"
+  })
+}

@@ -2,15 +2,14 @@
 // reading.
 import drafts
 import editing { Draft }
+import form_state
 import icons { Icon }
 import locale
 import router
-import time
 import widgets/toasts
-import ../../share/heights { Height }
 import ../../share/outlook { Condition }
 import ../../src/landmarks { Landmark }
-import ../../src/reports { Note, Observation, Round, Spot, TimedRound }
+import ../../src/reports { Aside, Note, Observation, Round, Spot, TimedRound }
 import ../../src/villages { VillageHeading }
 import ./landmark_forms { KindIcon }
 import ./layout { Field, Shell }
@@ -31,23 +30,44 @@ view ReportScreen(id: Text) at "/villages/{id}/report" in Shell {
   }
 }
 
-// What has been entered, which goes along when the person changes forms.
-data Entered {
-  time: Moment? = none,
-  height: Height? = none,
-  day: time.Date? = none,
-  observations: List<Observation> = [],
-  spots: List<Spot> = [],
-  note: Text = "",
+// All that a round has, on both forms. It goes along when the person changes forms.
+data Entered { aside: Aside, observations: List<Observation>, spots: List<Spot>, note: Text }
+
+fn Entered.new(
+  aside: Aside,
+  observations: Draft<List<Observation>>,
+  spots: Draft<List<Spot>>,
+  note: Draft<Note>,
+) -> Entered {
+  Entered {
+    aside,
+    observations: observations.filter_map(it => it.value()),
+    spots: spots.filter_map(it => it.value()),
+    note: note.text(),
+  }
 }
 
-// A round is marked on a walk round the village, so each form's draft is kept on the device.
+// Whether every entry has been taken back. The form is then reset, so that the time of the first
+// doesn't stay behind as an unsaved round.
+fn Entered.is_cleared(self) -> Bool {
+  @aside.dating is :first_entry
+    and @aside.height_text.is_empty()
+    and @observations.is_empty()
+    and @note.is_empty()
+}
+
+fn aside_in(draft: Draft<Aside>) -> Aside { draft.value() else panic("no field is tied to it") }
+
+fn this_minute() -> Moment { Clock.now().round_down(1m) }
+
+// A round is marked on a walk round the village, so it's kept on the device. It's all in the draft
+// of the form that's showing, and a change of form moves it to the other's.
 view RoundForms(village: VillageHeading, on_board: List<Landmark>) {
   var is_by_time = drafts.exists("timed round") or not drafts.exists("round")
-  var entered = Entered {}
+  var brought: Entered? = none
 
-  fn change_forms(so_far: Entered) {
-    @entered = so_far
+  fn change_forms(so_far: Entered?) {
+    @brought = so_far
     @is_by_time = not @is_by_time
   }
 
@@ -55,14 +75,14 @@ view RoundForms(village: VillageHeading, on_board: List<Landmark>) {
     <TimeForm
       village={village}
       on_board={on_board}
-      entered={@entered}
+      brought={@brought}
       on.leave={change_forms(value)}
     />
   } else {
     <HeightForm
       village={village}
       on_board={on_board}
-      entered={@entered}
+      brought={@brought}
       on.leave={change_forms(value)}
     />
   }
@@ -71,35 +91,49 @@ view RoundForms(village: VillageHeading, on_board: List<Landmark>) {
 view TimeForm(
   village: VillageHeading,
   on_board: List<Landmark>,
-  entered: Entered,
-  on.leave: Entered,
+  brought: Entered?,
+  on.leave: Entered?,
 ) {
-  var minute = Clock.now().round_down(1m)
+  var minute = this_minute()
   var draft = Draft<TimedRound>.blank().preset((edit new) => new.time.set(@minute))
+  live aside = Aside { ..aside_in(@draft.aside), time: @draft.time.value() }
+  live entered = Entered(@aside, @draft.observations, @draft.spots, @draft.note)
+  live has_begun = @aside.dating is not :not_yet or form_state.is_dirty("round")
 
-  // The form may lie open for hours, so its time follows the clock until the first entry.
+  // The form may lie open for hours, so its time follows the clock until the first entry. A timer
+  // stops while its device sleeps, so the waits are short, and that entry reads the clock itself.
   task keep_time {
     loop {
-      await sleep(10s)
-      @minute = Clock.now().round_down(1m)
+      await sleep(min(10s, this_minute() + 1m - Clock.now()))
+      @minute = this_minute()
     }
   }
 
-  // With nothing entered, this leaves alone any draft that the form has opened with.
-  fn take_over() {
-    if entered.time is some(moment) { @draft.time.set(moment) }
-    if not entered.note.is_empty() { editing.enter(edit @draft.note, entered.note) }
-    if not entered.observations.is_empty() {
-      @draft.observations.set(entered.observations)
-      @draft.spots.set(entered.spots)
-    }
+  // While the first entry's handlers run, the form doesn't yet count as dirty.
+  fn begin() {
+    if @has_begun { return }
+    @draft.time.set(this_minute())
+    @draft.aside.dating.set(:first_entry)
+  }
+
+  fn take_over(so_far: Entered) {
+    @draft.aside.set(so_far.aside)
+    editing.enter(edit @draft.time, so_far.aside.time.map(moment => "{moment}") else "")
+    @draft.observations.set(so_far.observations)
+    @draft.spots.set(so_far.spots)
+    editing.enter(edit @draft.note, so_far.note)
   }
 
   <form
+    id="round"
     class="card round"
     edits={edit @draft}
     key={village.id}
-    on.mount={take_over()}
+    on.mount={if brought is some(so_far) { take_over(so_far) }}
+    on.input={
+      begin()
+      if @entered.is_cleared() { form.reset() }
+    }
     on.submit={
       count = @draft.observations.size
       await Server.reports.add_by_time(village.id, form)
@@ -110,8 +144,7 @@ view TimeForm(
     <RoundHeading
       is_by_time={true}
       on.click={
-        so_far = entered.with_marks(@draft.observations, @draft.spots, @draft.note)
-        on.leave(Entered { ..so_far, time: @draft.time.value() })
+        on.leave(if @has_begun { @entered } else { none })
         form.reset()
       }
     />
@@ -121,14 +154,18 @@ view TimeForm(
       hint="The board works out what {village.gauge.details.name} read."
       type="datetime-local"
       value={edit @draft.time}
+      on.input={@draft.aside.dating.set(:typed)}
       required
     />
-    <Marks
-      on_board={on_board}
-      observations={edit @draft.observations}
-      spots={edit @draft.spots}
-      note={edit @draft.note}
-    />
+    <div role="presentation" on.click={if @entered.is_cleared() { form.reset() }}>
+      <Marks
+        on_board={on_board}
+        observations={edit @draft.observations}
+        spots={edit @draft.spots}
+        on.mark={begin()}
+      />
+    </div>
+    <NoteField note={edit @draft.note}/>
     <RoundButtons
       on.click={
         form.reset()
@@ -141,27 +178,52 @@ view TimeForm(
 view HeightForm(
   village: VillageHeading,
   on_board: List<Landmark>,
-  entered: Entered,
-  on.leave: Entered,
+  brought: Entered?,
+  on.leave: Entered?,
 ) {
   var today = locale.local_date(Clock.now())
   var draft = Draft<Round>.blank().preset((edit new) => if @today is some(day) { new.day.set(day) })
+  live aside = Aside {
+    ..aside_in(@draft.aside),
+    height: @draft.height.value(),
+    height_text: @draft.height.text(),
+    day: @draft.day.value(),
+  }
 
-  fn take_over() {
-    if entered.height is some(height) { @draft.height.set(height) }
-    if entered.day is some(day) { @draft.day.set(day) }
-    if not entered.note.is_empty() { editing.enter(edit @draft.note, entered.note) }
-    if not entered.observations.is_empty() {
-      @draft.observations.set(entered.observations)
-      @draft.spots.set(entered.spots)
+  live entered = Entered(@aside, @draft.observations, @draft.spots, @draft.note)
+  live has_begun = @aside.dating is not :not_yet or form_state.is_dirty("round")
+
+  fn begin() {
+    if @has_begun { return }
+    @draft.aside.time.set(this_minute())
+    @draft.aside.dating.set(:first_entry)
+  }
+
+  fn take_over(so_far: Entered) {
+    Aside { height, height_text, day, .. } = so_far.aside
+    @draft.aside.set(so_far.aside)
+    if height is some(reading) {
+      editing.enter(edit @draft.height, "{reading}", shown: height_text)
+    } else if not height_text.is_empty() {
+      editing.enter_invalid(edit @draft.height, height_text)
     }
+
+    if day is some(chosen) { @draft.day.set(chosen) }
+    @draft.observations.set(so_far.observations)
+    @draft.spots.set(so_far.spots)
+    editing.enter(edit @draft.note, so_far.note)
   }
 
   <form
+    id="round"
     class="card round"
     edits={edit @draft}
     key={village.id}
-    on.mount={take_over()}
+    on.mount={if brought is some(so_far) { take_over(so_far) }}
+    on.input={
+      begin()
+      if @entered.is_cleared() { form.reset() }
+    }
     on.submit={
       count = @draft.observations.size
       await Server.reports.add(village.id, form)
@@ -172,8 +234,7 @@ view HeightForm(
     <RoundHeading
       is_by_time={false}
       on.click={
-        so_far = entered.with_marks(@draft.observations, @draft.spots, @draft.note)
-        on.leave(Entered { ..so_far, height: @draft.height.value(), day: @draft.day.value() })
+        on.leave(if @has_begun { @entered } else { none })
         form.reset()
       }
     />
@@ -187,14 +248,26 @@ view HeightForm(
         autocomplete="off"
         required
       />
-      <Field label="Day" type="date" value={edit @draft.day} required/>
+      <Field
+        label="Day"
+        type="date"
+        value={edit @draft.day}
+        on.input={
+          begin()
+          @draft.aside.dating.set(:typed)
+        }
+        required
+      />
     </div>
-    <Marks
-      on_board={on_board}
-      observations={edit @draft.observations}
-      spots={edit @draft.spots}
-      note={edit @draft.note}
-    />
+    <div role="presentation" on.click={if @entered.is_cleared() { form.reset() }}>
+      <Marks
+        on_board={on_board}
+        observations={edit @draft.observations}
+        spots={edit @draft.spots}
+        on.mark={begin()}
+      />
+    </div>
+    <NoteField note={edit @draft.note}/>
     <RoundButtons
       on.click={
         form.reset()
@@ -202,20 +275,6 @@ view HeightForm(
       }
     />
   </form>
-}
-
-fn Entered.with_marks(
-  self,
-  observations: Draft<List<Observation>>,
-  spots: Draft<List<Spot>>,
-  note: Draft<Note>,
-) -> Entered {
-  Entered {
-    ..self,
-    observations: observations.filter_map(it => it.value()),
-    spots: spots.filter_map(it => it.value()),
-    note: note.text(),
-  }
 }
 
 fn thank(village_id: Str, count: Int) {
@@ -254,7 +313,7 @@ view Marks(
   on_board: List<Landmark>,
   edit observations: Draft<List<Observation>>,
   edit spots: Draft<List<Spot>>,
-  edit note: Draft<Note>,
+  on.mark,
 ) {
   live marked = @observations.filter_map(it => it.value())
 
@@ -266,6 +325,8 @@ view Marks(
       @observations.add().set(Observation { landmark_id, condition })
       @spots.add().set(Spot { landmark_id, name: details.name, directions: details.directions })
     }
+
+    on.mark()
   }
 
   <ul class="list">
@@ -277,6 +338,9 @@ view Marks(
       />
     }
   </ul>
+}
+
+view NoteField(edit note: Draft<Note>) {
   <Field label="Note" hint="This is optional, and the public can't see it." value={edit @note}/>
 }
 
