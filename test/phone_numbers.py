@@ -17,7 +17,13 @@ import uuid
 
 URL = os.environ["URL"].rstrip("/")
 ADMIN = {"email": "admin@example.com", "password": "a-long-password"}
-VOLUNTEERS = [("أحمد", "0722 111 999"), ("Cy\u202e", "+254 700 000002")]
+
+# Each name ends in something that can turn what follows it: a script, a mark, an embedding, an
+# override or an isolate. The last two get out of an isolate, and nest too deeply for another to count.
+ENDINGS = ["שרה", "\u200f", "\u061c", "\u202b", "\u2067", "\u2068א", "\u2029א", "\u2069\u202e", "\u2069" + "\u202e" * 90]
+VOLUNTEERS = [("أحمد", "0722 111 999"), ("Cy\u202e", "+254 700 000002")] + [
+    (f"Di {ending}", f"+254 (0)71{i} 345-6.78") for i, ending in enumerate(ENDINGS)
+]
 
 # Gives each place where a text is shown within an element, with its characters from left to right.
 AS_DRAWN = """(selector, text) => [...document.querySelectorAll(selector)].flatMap(element => {
@@ -35,6 +41,15 @@ AS_DRAWN = """(selector, text) => [...document.querySelectorAll(selector)].flatM
   }
   return found
 })"""
+
+# Gives the middle of the last button in the element that has a text.
+LAST_BUTTON = """(selector, text) => {
+  const element = [...document.querySelectorAll(selector)].find(it => it.textContent.includes(text))
+  const button = [...element.querySelectorAll("button")].at(-1)
+  button.scrollIntoView({block: "center"})
+  const box = button.getBoundingClientRect()
+  return {x: box.x + box.width / 2, y: box.y + box.height / 2}
+}"""
 
 
 def eventually(attempt):
@@ -86,8 +101,16 @@ class Browser:
         expression = f"({function})(...{json.dumps(arguments)})"
         return self.send("Runtime.evaluate", expression=expression, returnByValue=True).get("result", {}).get("value")
 
-    def click(self, selector):
-        eventually(lambda: self.run("selector => (document.querySelector(selector).click(), true)", selector))
+    def click_until(self, condition, selector, text):
+        """A click can miss while the page is still settling, so this tries again."""
+        def attempt():
+            if self.run(condition):
+                return True
+            if point := self.run(LAST_BUTTON, selector, text):
+                for event in ["mousePressed", "mouseReleased"]:
+                    self.send("Input.dispatchMouseEvent", type=event, button="left", clickCount=1, **point)
+
+        eventually(attempt)
 
     def check(self, selector, text):
         drawn = eventually(lambda: self.run(AS_DRAWN, selector, text))
@@ -121,23 +144,35 @@ def check_screens(browser):
     admin.call("forecasts/post", gauge_id=gauge, seen=0, forecast={"height": 9.25, "message": ""})
     for i, (name, number) in enumerate(VOLUNTEERS):
         email = f"volunteer{i}@example.com"
-        join(name, email).call("phones/set_mine", change={"was": None, "now": number})
+        volunteer = join(name, email)
+        volunteer.call("phones/set_mine", change={"was": None, "now": number})
         [user] = [person["id"] for person in admin.call("people/list") if person["email"] == email]
         admin.call("team/approve", village_id=village, user_id=user)
         admin.call("phone_calls/note_no_answer", village_id=village, user_id=user)
+
+        # A name also stands before a number when its owner makes a call, posts or acknowledges.
+        admin.call("people/set_role", id=user, role="forecaster")
+        volunteer.call("phone_calls/note_no_answer", village_id=village, user_id=user)
+        volunteer.call("forecasts/post", gauge_id=gauge, seen=i + 1, forecast={"height": 9.25, "message": ""})
+        volunteer.call("acknowledgments/give", village_id=village, seen=i + 2)
 
     name, value = admin.cookie.split("=", 1)
     browser.send("Network.setCookie", name=name, value=value, url=URL, secure=name.startswith("__"))
     browser.send("Page.navigate", url=f"{URL}/gauges/{gauge}")
     for _, number in VOLUNTEERS:
         browser.check("table", number)
-        browser.click(f'.contacts > :has([href="tel:{re.sub("[^+0-9]", "", number)}"]) button')
+        browser.click_until("() => !!document.querySelector('dialog')", ".contacts > *", number)
         browser.check("dialog", number)
-        browser.click("dialog footer > :last-child")
+        browser.click_until("() => !document.querySelector('dialog')", "dialog footer", "Cancel")
 
+    year = time.strftime("%Y")
+    browser.check(".list small", year)
     browser.send("Page.navigate", url=f"{URL}/villages/{village}/history")
     for _, number in VOLUNTEERS:
         browser.check(".calls", number)
+
+    browser.check(".calls", year)
+    browser.check(".given", "9.25 m")
 
 
 chromium = os.environ.get("CHROME_PATH") or os.environ.get("CHROME") or shutil.which("chromium")
