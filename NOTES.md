@@ -1,8 +1,7 @@
 # Notes
 
 ## Open questions
-- **Should "Told by phone" end when the warning gets worse?** The ticket doesn't say. It ends whenever an acknowledgment would (rule 20), since a village that was told 9 m hasn't been told 10 m.
-- **Should everyone see that calls were made?** The history is public, so it gives anyone a call's time and outcome. The names and the number go only to those who may see them, as the table and rule 17 say.
+None.
 
 ## Rules that must always hold
 
@@ -40,7 +39,7 @@
 
 15. Nobody makes themselves a volunteer, unless they're a coordinator.
 16. Only a village's own volunteers acknowledge its warning, and nobody reports, forecasts, logs a reading, notes a call or acknowledges in another's name.
-17. A phone number is seen only by its owner, forecasters and coordinators, and only its owner changes it. That goes for the number that's kept with a call too.
+17. A phone number is seen only by its owner, forecasters and coordinators, and only its owner changes it. That goes for the number that's kept with a call too. On every screen it reads as it was saved, whatever name is beside it.
 
 ### Phone calls
 18. A noted call is never changed or removed, and is in the name of whoever noted it.

@@ -51,6 +51,9 @@ fieldset[name=code] { display: contents }
   align-items: start;
 }
 
+/* A name can get out of a <bdi> with a control character of its own, but not out of a box. */
+.person { display: inline-block }
+
 .contacts { display: grid; gap: .4rem }
 .contacts a { white-space: nowrap }
 .latest-call { display: block; color: var(--muted-foreground) }

@@ -6,6 +6,7 @@ import ../../share/heights { meters }
 import ../../share/wording
 import ../../share/worsening { Worsening }
 import ../../src/acknowledgments { Acknowledgment, Status }
+import ./layout { PersonName }
 
 pub view StatusBadge(status: Status) {
   if status.standing.last() is some(latest) {
@@ -64,7 +65,10 @@ pub view AcknowledgmentList(given: List<Acknowledgment>) {
       name = if one.is_mine { "You" } else { one.name else "A volunteer" }
       <li>
         <Icon name={icons.circle_check}/>
-        "{name} acknowledged the {meters(one.height)} warning on {locale.date_time(one.given)}."
+        <span>
+          <PersonName name={name}/>
+          " acknowledged the {meters(one.height)} warning on {locale.date_time(one.given)}."
+        </span>
       </li>
     }
   </ul>

@@ -2,6 +2,7 @@
 import icons { Icon }
 import locale
 import ../../src/phone_calls { LatestCall, NotedCall, Outcome }
+import ./layout { PersonName }
 
 pub table label(outcome: Outcome) -> Str {
   :told      => "Told them"
@@ -24,7 +25,10 @@ pub view CallList(noted: List<NotedCall>) {
       number = call.phone.map(phone => " at {phone}") else ""
       <li>
         <Icon name={if call.outcome is :told { icons.phone_call } else { icons.phone_missed }}/>
-        "{author} rang {volunteer}{number} on {locale.date_time(call.time)}. {label(call.outcome)}."
+        <span>
+          <PersonName name={author}/>" rang "<PersonName name={volunteer}/>
+          "{number} on {locale.date_time(call.time)}. {label(call.outcome)}."
+        </span>
       </li>
     }
   </ul>

@@ -7,7 +7,7 @@ import ./desk_table { DeskTable }
 import ./forecast_banner { ForecastBanner }
 import ./forecast_form { ForecastForm }
 import ./latest_reading { LatestReading }
-import ./layout { Shell }
+import ./layout { PersonName, Shell }
 import ./reading_forms { ReadingForm }
 import ./waiting_reports { WaitingReports }
 
@@ -68,7 +68,7 @@ view BulletinRow(signed: SignedBulletin) {
     <div>
       <strong>{@bulletin.height.map(height => meters(height)) else "All clear"}</strong>
       <span class="message">" {@bulletin.message}"</span>
-      <small>"{signed.author}, {locale.date_time(@bulletin.posted)}"</small>
+      <small><PersonName name={signed.author}/>", {locale.date_time(@bulletin.posted)}"</small>
     </div>
   </li>
 }

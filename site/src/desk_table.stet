@@ -6,6 +6,7 @@ import ../../src/desk { Contact, DeskVillage }
 import ./acknowledging { StatusBadge }
 import ./call_dialog { CallDialog }
 import ./call_views { LatestCallLine }
+import ./layout { PersonName }
 import ./outlook_views { Tally }
 
 // `height` is the one that's being typed, or else the one that's in force.
@@ -62,7 +63,7 @@ view Contacts(village: DeskVillage, on.ring: Contact) {
     if village.contacts.is_empty() { <span class="danger">"No volunteers"</span> }
     for contact in village.contacts {
       <span>
-        "{contact.name} "
+        <PersonName name={contact.name}/>" "
         if contact.phone is some(phone) { <a href={dial_link(phone)}>{phone}</a> }
         if contact.phone is not none and village.status is not none {
           " "
