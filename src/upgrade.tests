@@ -1,12 +1,12 @@
 // A start on what the last release saved, in the middle of a warning.
-import server/scenarios { anonymous, checkpoint, kill, start_build, wait }
+import server/scenarios { anonymous, checkpoint, kill, set_disk_fault, start, start_build, wait }
 import ./account { signed_in }
 import ./alerts { mails_to }
 import ./board
 import ./desk
 import ./history
-import ./main { play_on }
-import ./valley { acknowledge, status_of }
+import ./main { play, play_on }
+import ./valley { acknowledge, new_valley, status_of }
 
 // That release saved this with 8 m in force, and 8 m read at 06:00 and 9 m at 12:00.
 // - Ozi's market road is dry for 09:00 by Ann, and wet for 09:00 by Cy. Ann has acknowledged.
@@ -57,5 +57,17 @@ test "a warning that the last release left too mild is revised at the start, onc
     // A scene's usual keys are among those that the saved data has used.
     acknowledge(signed_in("cy").with_header("idempotency-key", "after-the-upgrade"), ozi)
     expect status_of(anonymous(), ozi).standing.size == 1
+  })
+}
+
+test "a start that has nothing to revise needs no room on the disk" with scenarios {
+  play(() => {
+    valley = new_valley()
+    valley.survey_ozi()
+    valley.forecast(9)
+    kill()
+    set_disk_fault(:full, optional: true)
+    start([])
+    expect status_of(anonymous(), valley.ozi).revision == 1
   })
 }
