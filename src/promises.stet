@@ -177,7 +177,6 @@ pub proof fn wet_and_dry_at_once_is_never_dry(
   }
 
   is_reported_by_time(facts, (village_id, id, wet_id), :wet)
-  is_reported_by_time(facts, (village_id, id, dry_id), :dry)
 }
 
 pub proof fn never_dry_from_a_reading_around_a_wet_report(
