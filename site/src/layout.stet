@@ -95,8 +95,8 @@ view AccountCorner(me: Me?) {
   </div>
 }
 
-// A name in a line of text. Its script or its invisible characters could otherwise turn what follows
-// it backward, such as a phone number.
+// A name in a line of text. Its script or its invisible characters could otherwise turn what
+// follows it backward, such as a phone number.
 pub view PersonName(name: Str) { <bdi class="person">{name}</bdi> }
 
 // An input and its label. If what's typed is refused, Stet puts the reason after the label, inside
