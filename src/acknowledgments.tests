@@ -17,10 +17,6 @@ fn warned_valley() -> (Valley, TestClient) {
   (valley, ann)
 }
 
-fn is_acknowledged(valley: Valley) -> Bool {
-  not status_of(valley.admin, valley.ozi).standing.is_empty()
-}
-
 test "a volunteer acknowledges, and is asked again only when the warning is worse"
     with scenarios, test_tabs {
   play(() => {
@@ -45,7 +41,7 @@ test "a volunteer acknowledges, and is asked again only when the warning is wors
     expect tab.is_visible(
       "Worse since you last acknowledged it: School steps, Clinic gate, and Mosque."
     )
-    expect tab.count(css(".given li")) == 0 and not is_acknowledged(valley)
+    expect tab.count(css(".given li")) == 0 and not valley.is_acknowledged(valley.ozi)
   })
 }
 
@@ -58,7 +54,7 @@ test "an acknowledgment that's overtaken by a revision is refused" with scenario
     valley.forecast(8.5)
     wait(15s)
     expect tab.has_text(css("body"), "This warning has changed since you saw it.")
-    expect not is_acknowledged(valley)
+    expect not valley.is_acknowledged(valley.ozi)
     tab.set_network(:ok)
     tab.click("Acknowledge")
     expect status_of(ann, valley.ozi).standing.map(it => it.height) == [8.5]
@@ -72,9 +68,9 @@ test "a revision that slips onto the screen stops the next press" with scenarios
     valley.forecast(8.5)
     wait(5s)
     tab.click("Acknowledge")
-    expect tab.has_text(css("body"), "has changed since") and not is_acknowledged(valley)
+    expect tab.has_text(css("body"), "has changed since") and not valley.is_acknowledged(valley.ozi)
     tab.click("Acknowledge")
-    expect is_acknowledged(valley)
+    expect valley.is_acknowledged(valley.ozi)
   })
 }
 
@@ -84,11 +80,11 @@ test "a landmark that's dropped and then added again needs a fresh acknowledgmen
     old_screen = Seen.of(status_of(ann, valley.ozi).revision)
     acknowledge(ann, valley.ozi)
     valley.forecast(7)
-    expect is_acknowledged(valley)
+    expect valley.is_acknowledged(valley.ozi)
     valley.forecast(8.1)
     expect ann.send(Server.acknowledgments.give(valley.ozi, old_screen)) fails e
       and e.code == "changed_elsewhere"
-    expect not is_acknowledged(valley)
+    expect not valley.is_acknowledged(valley.ozi)
   })
 }
 
@@ -97,13 +93,13 @@ test "a new landmark, a worrying report and a new flood each ask again" with sce
     (valley, ann) = warned_valley()
     acknowledge(ann, valley.ozi)
     ferry = add_landmark(ann, valley.ozi, "Ferry")
-    expect not is_acknowledged(valley)
+    expect not valley.is_acknowledged(valley.ozi)
 
     acknowledge(ann, valley.ozi)
     report(ann, valley.ozi, ferry, :dry, 9)
-    expect is_acknowledged(valley)
+    expect valley.is_acknowledged(valley.ozi)
     report(ann, valley.ozi, ferry, :wet, 9)
-    expect not is_acknowledged(valley)
+    expect not valley.is_acknowledged(valley.ozi)
 
     acknowledge(ann, valley.ozi)
     last = Seen.of(status_of(ann, valley.ozi).revision)
@@ -111,7 +107,7 @@ test "a new landmark, a worrying report and a new flood each ask again" with sce
     expect ann.send(Server.acknowledgments.give(valley.ozi, last)) fails e
       and e.message == "There's no warning in force now."
     valley.forecast(2)
-    expect not is_acknowledged(valley)
+    expect not valley.is_acknowledged(valley.ozi)
   })
 }
 
@@ -171,9 +167,9 @@ test "a landmark that's off the board asks for nothing until it's put back" with
     valley.forecast(9)
     acknowledge(ann, valley.ozi)
     report(ann, valley.ozi, pump, :wet, 8)
-    expect is_acknowledged(valley)
+    expect valley.is_acknowledged(valley.ozi)
     ann.send(Server.landmarks.set_retired(valley.ozi, pump, false))
-    expect not is_acknowledged(valley)
+    expect not valley.is_acknowledged(valley.ozi)
   })
 }
 
@@ -204,13 +200,13 @@ test "an acknowledgment counts only while its giver volunteers there" with scena
 
     crew.ann.send(Server.team.offer(ozi))
     admin.send(Server.team.approve(valley.kipini, id_of(admin, "ann")))
-    expect not is_acknowledged(valley)
+    expect not valley.is_acknowledged(valley.ozi)
 
     wait(30s)
     since = checkpoint()
     admin.send(Server.team.approve(ozi, id_of(admin, "ann")))
     wait(30s)
-    expect is_acknowledged(valley) and not status_of(crew.ann, ozi).awaits_me
+    expect valley.is_acknowledged(valley.ozi) and not status_of(crew.ann, ozi).awaits_me
     expect since.outgoing_calls("MAIL ann@example.com").is_empty()
   })
 }
@@ -225,7 +221,7 @@ test "it doesn't count again if a fresh one was needed while they were away" wit
     since = checkpoint()
     valley.admin.send(Server.team.approve(valley.ozi, id_of(valley.admin, "ann")))
     wait(30s)
-    expect not is_acknowledged(valley) and status_of(ann, valley.ozi).awaits_me
+    expect not valley.is_acknowledged(valley.ozi) and status_of(ann, valley.ozi).awaits_me
     expect since.outgoing_calls("MAIL ann@example.com").size == 1
   })
 }

@@ -4,12 +4,7 @@ import ../share/heights { Height, Meters }
 import ./account { joined }
 import ./main { play }
 import ./people { id_of }
-import ./valley { Valley, acknowledge, add_landmark, new_valley, report }
-
-pub fn mails_to(name: Str, since: Checkpoint) -> List<Text> {
-  wait(30s)
-  since.outgoing_calls("MAIL {name}@example.com").map(call => Text(call.body))
-}
+import ./valley { Valley, acknowledge, add_landmark, mails_to, new_valley, report }
 
 test "volunteers are mailed a new warning, a worse one and the all clear, and no others"
     with scenarios {

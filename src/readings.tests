@@ -1,9 +1,8 @@
 import tasks
 import test_tabs { css, open_tab }
 import server/scenarios { anonymous, becomes_true, checkpoint, wait }
-import ./alerts { mails_to }
 import ./main { play }
-import ./valley { add_gauge, last_week, new_basin, today }
+import ./valley { add_gauge, last_week, mails_to, new_basin, today }
 
 test "readings are logged in any order, and only forecasters see who by" with scenarios, test_tabs {
   play(() => {

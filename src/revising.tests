@@ -6,22 +6,13 @@ import server/scenarios { Checkpoint, TestClient, checkpoint, wait }
 import ./account { sign_in_by_form }
 import ./acknowledgments
 import ./main { play }
-import ./valley { Valley, acknowledge, staffed_valley, status_of }
+import ./valley { Valley, acknowledge, mails_to, staffed_valley, status_of }
 import ./warnings
-
-fn is_acknowledged(valley: Valley, village_id: Str) -> Bool {
-  not status_of(valley.admin, village_id).standing.is_empty()
-}
 
 // Lets the mail that's waiting go first.
 fn from_now() -> Checkpoint {
   wait(30s)
   checkpoint()
-}
-
-fn mails_to(name: Str, since: Checkpoint) -> List<Text> {
-  wait(30s)
-  since.outgoing_calls("MAIL {name}@example.com").map(call => Text(call.body))
 }
 
 fn tomorrow_at(clock: Str) -> Moment {
@@ -38,7 +29,7 @@ test "a rise asks every village again, even one with no landmarks" with scenario
     valley.forecast(10.9)
     expect crew.ann.send(Server.acknowledgments.give(valley.ozi, old_screen)) fails e
       and e.code == "changed_elsewhere"
-    expect not is_acknowledged(valley, valley.ozi) and not is_acknowledged(valley, valley.kipini)
+    expect not valley.is_acknowledged(valley.ozi) and not valley.is_acknowledged(valley.kipini)
     for name in ["ann", "bo", "cy"] {
       expect mails_to(name, since).map(body => body.contains("reach 10.90 m")) == [true]
     }
@@ -54,15 +45,15 @@ test "new advice or the least rise asks again, and a fall or dropped advice does
     since = from_now()
     for advice in ["Move livestock", " Move livestock ", ""] {
       valley.forecast(8, advice)
-      expect is_acknowledged(valley, valley.ozi)
+      expect valley.is_acknowledged(valley.ozi)
     }
 
     expect ["ann", "bo", "cy"].all(name => mails_to(name, since).is_empty())
     valley.forecast(8.01)
-    expect not is_acknowledged(valley, valley.ozi)
+    expect not valley.is_acknowledged(valley.ozi)
     acknowledge(crew.ann, valley.ozi)
     valley.forecast(7.5, advice: "Leave now")
-    expect not is_acknowledged(valley, valley.ozi)
+    expect not valley.is_acknowledged(valley.ozi)
   })
 }
 
@@ -73,16 +64,16 @@ test "an earlier or a first time asks again, and a later or a dropped one doesn'
     acknowledge(crew.bo, valley.kipini)
     since = from_now()
     valley.forecast(9, expected: tomorrow_at("20:00"))
-    expect is_acknowledged(valley, valley.kipini)
+    expect valley.is_acknowledged(valley.kipini)
     valley.forecast(9, expected: tomorrow_at("06:00"))
-    expect not is_acknowledged(valley, valley.kipini)
+    expect not valley.is_acknowledged(valley.kipini)
     expect mails_to("bo", since).map(body => body.contains("Mar 2, 06:00 UTC")) == [true]
 
     acknowledge(crew.bo, valley.kipini)
     valley.forecast(9)
-    expect is_acknowledged(valley, valley.kipini)
+    expect valley.is_acknowledged(valley.kipini)
     valley.forecast(9, expected: tomorrow_at("06:00"))
-    expect not is_acknowledged(valley, valley.kipini)
+    expect not valley.is_acknowledged(valley.kipini)
   })
 }
 
@@ -154,7 +145,7 @@ test "a revision starts with the advice and the time in force, so it asks nobody
     tab.click("Post it")
     posted = crew.ann.send(Server.warnings.current(valley.ozi)).bulletin else panic("it was posted")
     expect posted.height == 8 and posted.message == "Move livestock"
-    expect posted.expected == tomorrow_at("18:00") and is_acknowledged(valley, valley.ozi)
+    expect posted.expected == tomorrow_at("18:00") and valley.is_acknowledged(valley.ozi)
 
     tab.type("Peak height, in meters", "8")
     for field in [time_field, advice_field] { tab.type(field, "") }
@@ -162,7 +153,7 @@ test "a revision starts with the advice and the time in force, so it asks nobody
     expect tab.is_visible("That's the same height as the last forecast.")
     tab.click("Post it")
     expect tab.value(advice_field) == "" and tab.value(time_field) == ""
-    expect is_acknowledged(valley, valley.ozi)
+    expect valley.is_acknowledged(valley.ozi)
   })
 }
 

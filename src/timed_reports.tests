@@ -4,14 +4,13 @@ import test_tabs { css, open_tab }
 import server/scenarios { TestClient, anonymous, checkpoint }
 import ../share/reading { Reading }
 import ./acknowledgments
-import ./alerts { mails_to }
 import ./history
 import ./main { play }
 import ./readings
 import ./reports
 import ./valley {
-  Basin, acknowledge, add_gauge, last_week, new_basin, rename, report, report_for, set_travel_time,
-  status_of, today,
+  Basin, acknowledge, add_gauge, last_week, mails_to, new_basin, rename, report, report_for,
+  set_travel_time, status_of, today,
 }
 import ./warnings
 import ../share/heights { Height }
@@ -28,10 +27,6 @@ fn mark_of(basin: Basin, landmark_id: Str) -> Text {
     village => anonymous().send(Server.warnings.current(village)).marked
   )
   Text(marked.first_where(it => it.landmark.id == landmark_id)?.outlook.name else "")
-}
-
-fn is_acknowledged(village_id: Str) -> Bool {
-  not status_of(anonymous(), village_id).standing.is_empty()
 }
 
 fn revision_of(village_id: Str) -> Int { status_of(anonymous(), village_id).revision }
@@ -76,7 +71,8 @@ test "a dry report waits while its readings are over 6 hours apart" with scenari
     for screen in [tab, desk] { screen.reload() }
     expect desk.is_visible("No report is waiting for readings.")
     expect tab.texts(css("tbody tr")) == ["8.00 m dry Feb 23, 2027, 9:00 AM"]
-    expect mark_of(basin, basin.steps) == "previously_dry" and is_acknowledged(basin.ozi)
+    expect mark_of(basin, basin.steps) == "previously_dry"
+      and basin.valley.is_acknowledged(basin.ozi)
   })
 }
 
@@ -93,7 +89,8 @@ test "a waiting wet report is never dry, and the reading that settles it asks ag
 
     report_for(basin.ann, basin.ozi, basin.steps, :wet, last_week("07:00"))
     expect counted(basin) == ["dry 11.00", "wet waiting"]
-    expect mark_of(basin, basin.steps) == "possibly_flooded" and not is_acknowledged(basin.ozi)
+    expect mark_of(basin, basin.steps) == "possibly_flooded"
+      and not basin.valley.is_acknowledged(basin.ozi)
     tab = open_tab("/villages/{basin.ozi}")
     expect tab.is_visible(
       "Seen dry up to 11.00 m. A wet report is waiting for gauge readings, so flooding can't be ruled out at any height."
@@ -106,11 +103,12 @@ test "a waiting wet report is never dry, and the reading that settles it asks ag
     (screen, since) = (Seen.of(revision_of(basin.ozi)), checkpoint())
     basin.log(8.8, last_week("08:00"))
     expect counted(basin) == ["dry 11.00", "wet 8.80"]
-    expect mark_of(basin, basin.steps) == "likely_flooded" and not is_acknowledged(basin.ozi)
+    expect mark_of(basin, basin.steps) == "likely_flooded"
+      and not basin.valley.is_acknowledged(basin.ozi)
     expect mails_to("ann", since).count(it => it.contains("Likely flooded: School steps\n")) == 1
     expect basin.ann.send(Server.acknowledgments.give(basin.ozi, screen)) fails e
       and e.code == "changed_elsewhere"
-    expect is_acknowledged(basin.bare) and revision_of(basin.bare) == 1
+    expect basin.valley.is_acknowledged(basin.bare) and revision_of(basin.bare) == 1
   })
 }
 
@@ -131,7 +129,7 @@ test "withdrawing a reading sets its reports waiting, and leaves the history as 
     expect counted(basin) == ["dry waiting", "dry waiting"]
     for id in [copy basin.steps, copy basin.well] { expect mark_of(basin, id) == "unknown" }
     for (volunteer, village) in both {
-      expect not is_acknowledged(village)
+      expect not basin.valley.is_acknowledged(village)
       acknowledge(volunteer, village)
     }
 
@@ -139,7 +137,7 @@ test "withdrawing a reading sets its reports waiting, and leaves the history as 
     expect counted(basin) == ["dry 8.90", "dry 8.90"]
     for id in [copy basin.steps, copy basin.well] { expect mark_of(basin, id) == "unknown" }
     for (_, village) in both {
-      expect revision_of(village) == 2 and is_acknowledged(village)
+      expect revision_of(village) == 2 and basin.valley.is_acknowledged(village)
     }
 
     logged = anonymous().send(Server.readings.page(basin.valley.gauge, none)).logged
@@ -303,7 +301,7 @@ test "a place isn't dry at or above the lower reading around its wet report"
     acknowledge(basin.ann, basin.ozi)
     basin.log(second, last_week("12:00"))
     expect mark_of(basin, basin.road) == "possibly_flooded"
-    expect revision_of(basin.ozi) == 1 and is_acknowledged(basin.ozi)
+    expect revision_of(basin.ozi) == 1 and basin.valley.is_acknowledged(basin.ozi)
     expect open_tab("/villages/{basin.ozi}").texts(css(".is-possibly_flooded small")) == [
       "Seen dry at 8.50 m, and wet at 9.00 m. It was seen wet between two gauge readings, so flooding can't be ruled out from 6.00 m.",
     ]
@@ -332,7 +330,7 @@ test "a nearer reading can make it dry, and withdrawing that asks again" with sc
     since = checkpoint()
     basin.withdraw_reading(last_week("11:00"))
     expect mark_of(basin, basin.road) == "possibly_flooded"
-    expect status_of(basin.ann, basin.ozi).awaits_me and not is_acknowledged(basin.ozi)
+    expect status_of(basin.ann, basin.ozi).awaits_me and not basin.valley.is_acknowledged(basin.ozi)
     expect mails_to("ann", since).count(it => it.contains("Possibly flooded: Market road\n")) == 1
   })
 }

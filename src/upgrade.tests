@@ -1,12 +1,11 @@
 // A start on what the last release saved, in the middle of a warning.
 import server/scenarios { anonymous, checkpoint, kill, set_disk_fault, start, start_build, wait }
 import ./account { signed_in }
-import ./alerts { mails_to }
 import ./board
 import ./desk
 import ./history
 import ./main { play, play_on }
-import ./valley { acknowledge, new_valley, status_of }
+import ./valley { acknowledge, mails_to, new_valley, status_of }
 
 // That release saved this with 8 m in force, and 8 m read at 06:00 and 9 m at 12:00.
 // - Ozi's market road is dry for 09:00 by Ann, and wet for 09:00 by Cy. Ann has acknowledged.

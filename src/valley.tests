@@ -1,7 +1,7 @@
 // The places and people that most scenes begin with.
 import calls { Edit, Seen }
 import time
-import server/scenarios { TestClient }
+import server/scenarios { Checkpoint, TestClient, anonymous, wait }
 import ../share/heights { Height }
 import ../share/outlook { Condition }
 import ../share/reading { Reading }
@@ -137,6 +137,18 @@ pub fn status_of(reader: TestClient, village_id: Str) -> Status {
 pub fn acknowledge(volunteer: TestClient, village_id: Str) {
   seen = Seen.of(status_of(volunteer, village_id).revision)
   volunteer.send(Server.acknowledgments.give(village_id, seen))
+}
+
+pub fn Valley.is_acknowledged(self, village_id: Str) -> Bool {
+  count = status_of(@admin, village_id).standing.size
+  expect status_of(anonymous(), village_id).standing.size == count
+  count > 0
+}
+
+// Lets the mail that's waiting go, and gives what this person has been sent.
+pub fn mails_to(name: Str, since: Checkpoint) -> List<Text> {
+  wait(30s)
+  since.outgoing_calls("MAIL {name}@example.com").map(call => Text(call.body))
 }
 
 // Ozi and Bare go by the gauge Bridge. Ann volunteers for Ozi and Bo for Bare, and Fay forecasts.
