@@ -85,7 +85,7 @@ test "outsiders can't tell who reported and acknowledged, or what their note say
   two_worlds.run(play, worlds => {
     valley = new_valley()
     (ann, bo) = (valley.volunteer("ann", valley.ozi), valley.volunteer("bo", valley.ozi))
-    neighbor = valley.volunteer("cy", valley.kipini)
+    neighbor = valley.volunteer("cy", valley.bare)
     seen = Observation { landmark_id: add_landmark(ann, valley.ozi, "Road"), condition: :wet }
     round = Round {
       height: 8,

@@ -116,7 +116,7 @@ test "only the village's own volunteers can acknowledge" with scenarios, test_ta
     (valley, _) = warned_valley()
     hopeful = joined("bo")
     hopeful.send(Server.team.offer(valley.ozi))
-    neighbor = valley.volunteer("cy", valley.kipini)
+    neighbor = valley.volunteer("cy", valley.bare)
     for outsider in [hopeful, neighbor, invited("femi", :forecaster).0, copy valley.admin] {
       expect acknowledge(outsider, valley.ozi) fails e and e.kind is :forbidden
       expect not outsider.open_tab("/villages/{valley.ozi}").is_visible("Acknowledge")
@@ -199,7 +199,7 @@ test "an acknowledgment counts only while its giver volunteers there" with scena
       == [some("ann"), some("cy")]
 
     crew.ann.send(Server.team.offer(ozi))
-    admin.send(Server.team.approve(valley.kipini, id_of(admin, "ann")))
+    admin.send(Server.team.approve(valley.bare, id_of(admin, "ann")))
     expect not valley.is_acknowledged(valley.ozi)
 
     wait(30s)

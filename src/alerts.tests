@@ -139,7 +139,7 @@ test "whatever the relay does, each volunteer gets the latest news once it works
   set_time_limit(5m)
   play(() => {
     valley = new_valley()
-    _ = (valley.volunteer("ann", valley.ozi), valley.volunteer("bo", valley.kipini))
+    _ = (valley.volunteer("ann", valley.ozi), valley.volunteer("bo", valley.bare))
     var troubles: List<PeerResponse> = [:down, :stall, :drop]
     for code in [421, 450, 451, 452, 550, 551, 552, 553, 554] { troubles.push(:status(code)) }
     set_peer("smtp", troubles[each(0..12)])

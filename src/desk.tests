@@ -15,7 +15,7 @@ test "the desk previews a height, and puts the villages to ring first" with scen
   play(() => {
     valley = new_valley()
     valley.survey_ozi()
-    (ann, bo) = (valley.volunteer("ann", valley.ozi), valley.volunteer("bo", valley.kipini))
+    (ann, bo) = (valley.volunteer("ann", valley.ozi), valley.volunteer("bo", valley.bare))
     joined("cy").send(Server.team.offer(valley.ozi))
     account = ann.open_tab("/account")
     account.type("Phone number", "0712 345678")
@@ -23,7 +23,7 @@ test "the desk previews a height, and puts the villages to ring first" with scen
 
     tab = invited("femi", :forecaster).0.open_tab("/gauges/{valley.gauge}")
     expect tab.texts(css("tbody tr"))
-      == ["Kipini 0 landmarks None bo", "Ozi 5 landmarks None ann 0712 345678"]
+      == ["Bare 0 landmarks None bo", "Ozi 5 landmarks None ann 0712 345678"]
     expect tab.attribute("0712 345678", "href") == "tel:0712345678"
     tab.type("Peak height, in meters", "9.5")
     expect tab.texts(css(".tally li")) == ["3 likely flooded", "1 unknown", "1 previously dry"]
@@ -33,11 +33,11 @@ test "the desk previews a height, and puts the villages to ring first" with scen
     tab.click("Post")
     tab.click("Post it")
     expect tab.is_visible("0 of 2 have acknowledged.")
-    acknowledge(bo, valley.kipini)
+    acknowledge(bo, valley.bare)
     expect becomes_true(5s, () => tab.is_visible("1 of 2 have acknowledged."))
     expect tab.texts(css("tbody tr")) == [
       "Ozi 1 likely flooded 1 possibly flooded 1 unknown 2 previously dry Not acknowledged ann 0712 345678 Note a call",
-      "Kipini No landmarks are listed, so the risk is unknown. Acknowledged at 8.00 m bo",
+      "Bare No landmarks are listed, so the risk is unknown. Acknowledged at 8.00 m bo",
     ]
   })
 }

@@ -12,11 +12,11 @@ test "a forecaster posts, revises and ends a forecast, and a visitor follows"
   play(() => {
     _ = new_valley()
     visitor = open_tab("/", browser: "visitor")
-    expect visitor.is_visible("No flood is forecast at Garsen Bridge.")
+    expect visitor.is_visible("No flood is forecast at Bridge.")
     expect not visitor.is_visible("Forecast desk")
 
     tab = invited("femi", :forecaster).0.open_tab("/")
-    tab.click("Forecast desk for Garsen Bridge")
+    tab.click("Forecast desk for Bridge")
     tab.type("Peak height, in meters", "90")
     tab.click("Post")
     expect tab.is_visible("This begins a new warning. It's above the top of this gauge, 12.00 m.")
@@ -41,7 +41,7 @@ test "a forecaster posts, revises and ends a forecast, and a visitor follows"
     tab.click("Give the all clear")
     tab.click("End the warning")
     expect tab.texts(css(".bulletins strong")) == ["All clear", "8.75 m", "9.00 m"]
-    expect becomes_true(5s, () => visitor.is_visible("No flood is forecast at Garsen Bridge."))
+    expect becomes_true(5s, () => visitor.is_visible("No flood is forecast at Bridge."))
   })
 }
 

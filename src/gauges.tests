@@ -36,11 +36,11 @@ test "during a warning, only the top of a gauge's scale can change" with scenari
     valley = new_valley()
     valley.forecast(9)
     tab = valley.admin.open_tab("/places")
-    tab.click("Edit Garsen Bridge")
-    tab.type("Gauge name", "Garsen")
+    tab.click("Edit Bridge")
+    tab.type("Gauge name", "Old bridge")
     tab.click("Save")
     expect tab.is_visible("A gauge can't be renamed until the all clear.")
-    tab.type("Gauge name", "Garsen Bridge")
+    tab.type("Gauge name", "Bridge")
     tab.type("River", "Tana")
     tab.click("Save")
     expect tab.is_visible("A river can't be renamed until the all clear.")
@@ -50,10 +50,10 @@ test "during a warning, only the top of a gauge's scale can change" with scenari
     expect tab.is_visible("Tana River · reads up to 15.00 m")
 
     valley.all_clear()
-    tab.click("Edit Garsen Bridge")
-    tab.type("Gauge name", "Garsen")
+    tab.click("Edit Bridge")
+    tab.type("Gauge name", "Old bridge")
     tab.type("River", "Tana")
     tab.click("Save")
-    expect tab.is_visible("Garsen") and tab.is_visible("Tana · reads up to 15.00 m")
+    expect tab.is_visible("Old bridge") and tab.is_visible("Tana · reads up to 15.00 m")
   })
 }

@@ -38,7 +38,7 @@ test "nobody from outside the village changes its landmarks" with scenarios {
   play(() => {
     valley = new_valley()
     (ozi, road) = (valley.ozi, add_landmark(valley.admin, valley.ozi, "Road"))
-    (neighbor, hopeful) = (valley.volunteer("ann", valley.kipini), joined("bo"))
+    (neighbor, hopeful) = (valley.volunteer("ann", valley.bare), joined("bo"))
     hopeful.send(Server.team.offer(ozi))
     change = Edit.of(Details { name: "Road" }, Details { name: "Path" })
     for outsider in [copy neighbor, hopeful, invited("femi", :forecaster).0] {
@@ -49,7 +49,7 @@ test "nobody from outside the village changes its landmarks" with scenarios {
         and e.kind is :forbidden
     }
 
-    expect neighbor.send(Server.landmarks.set_retired(valley.kipini, road, true)) fails e
+    expect neighbor.send(Server.landmarks.set_retired(valley.bare, road, true)) fails e
       and e.kind is :not_found
     expect add_landmark(anonymous(), ozi, "Well") fails e and e.kind is :signed_out
   })
@@ -60,7 +60,7 @@ test "names differ within a village, and it has room for 100" with scenarios {
     valley = new_valley()
     (admin, ozi) = (copy valley.admin, valley.ozi)
     road = add_landmark(admin, ozi, "Road")
-    _ = add_landmark(admin, valley.kipini, "Road")
+    _ = add_landmark(admin, valley.bare, "Road")
     expect add_landmark(admin, ozi, "road ") fails e and e.field == "name"
 
     for number in 2..=100 { _ = add_landmark(admin, ozi, "House {number}") }

@@ -42,8 +42,8 @@ table Advice  | typed: Str     | meant: Str {
   leave       | "Leave now"    | "Leave now"
 }
 
-// Ozi and Kipini go by one gauge, and Wenje by another.
-type Site = ozi | kipini | wenje
+// Ozi and Bare go by one gauge, and Wenje by another.
+type Site = ozi | bare | wenje
 
 type Action =
   | forecast(Level)
@@ -597,14 +597,14 @@ fn Village.compare_calls(self, admin: TestClient) {
 fn play_floods(first: Level, steps: [(Site, Action)]) {
   play(() => {
     valley = new_valley()
-    (admin, bura) = (copy valley.admin, add_gauge(valley.admin, "Bura"))
+    (admin, adu) = (copy valley.admin, add_gauge(valley.admin, "Adu"))
     var model = Model {
       admin,
       people: [joined("ann"), joined("bo")],
       villages: [
         Village { id: valley.ozi, gauge: valley.gauge },
-        Village { id: valley.kipini, gauge: valley.gauge },
-        Village { id: admin.send(Server.villages.add(bura, "Wenje")), gauge: bura },
+        Village { id: valley.bare, gauge: valley.gauge },
+        Village { id: admin.send(Server.villages.add(adu, "Wenje")), gauge: adu },
       ],
     }
 

@@ -84,9 +84,9 @@ test "nobody reports on another village's landmark" with scenarios, test_tabs {
   play(() => {
     valley = new_valley()
     road = add_landmark(valley.admin, valley.ozi, "Road")
-    (neighbor, (femi, _)) = (valley.volunteer("ann", valley.kipini), invited("femi", :forecaster))
+    (neighbor, (femi, _)) = (valley.volunteer("ann", valley.bare), invited("femi", :forecaster))
     expect report(each(neighbor, femi), valley.ozi, road, :dry, 9) fails e and e.kind is :forbidden
-    expect report(neighbor, valley.kipini, road, :dry, 9) fails e and e.kind is :not_found
+    expect report(neighbor, valley.bare, road, :dry, 9) fails e and e.kind is :not_found
     expect neighbor.open_tab("/villages/{valley.ozi}/report")
       .is_visible("Only Ozi's volunteers can report on its landmarks.")
   })

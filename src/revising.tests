@@ -24,12 +24,12 @@ test "a rise asks every village again, even one with no landmarks" with scenario
     (valley, crew) = staffed_valley()
     valley.forecast(7.5)
     acknowledge(crew.ann, valley.ozi)
-    acknowledge(crew.bo, valley.kipini)
+    acknowledge(crew.bo, valley.bare)
     (old_screen, since) = (Seen.of(status_of(crew.ann, valley.ozi).revision), from_now())
     valley.forecast(10.9)
     expect crew.ann.send(Server.acknowledgments.give(valley.ozi, old_screen)) fails e
       and e.code == "changed_elsewhere"
-    expect not valley.is_acknowledged(valley.ozi) and not valley.is_acknowledged(valley.kipini)
+    expect not valley.is_acknowledged(valley.ozi) and not valley.is_acknowledged(valley.bare)
     for name in ["ann", "bo", "cy"] {
       expect mails_to(name, since).map(body => body.contains("reach 10.90 m")) == [true]
     }
@@ -61,19 +61,19 @@ test "an earlier or a first time asks again, and a later or a dropped one doesn'
   play(() => {
     (valley, crew) = staffed_valley()
     valley.forecast(9, expected: tomorrow_at("18:00"))
-    acknowledge(crew.bo, valley.kipini)
+    acknowledge(crew.bo, valley.bare)
     since = from_now()
     valley.forecast(9, expected: tomorrow_at("20:00"))
-    expect valley.is_acknowledged(valley.kipini)
+    expect valley.is_acknowledged(valley.bare)
     valley.forecast(9, expected: tomorrow_at("06:00"))
-    expect not valley.is_acknowledged(valley.kipini)
+    expect not valley.is_acknowledged(valley.bare)
     expect mails_to("bo", since).map(body => body.contains("Mar 2, 06:00 UTC")) == [true]
 
-    acknowledge(crew.bo, valley.kipini)
+    acknowledge(crew.bo, valley.bare)
     valley.forecast(9)
-    expect valley.is_acknowledged(valley.kipini)
+    expect valley.is_acknowledged(valley.bare)
     valley.forecast(9, expected: tomorrow_at("06:00"))
-    expect not valley.is_acknowledged(valley.kipini)
+    expect not valley.is_acknowledged(valley.bare)
   })
 }
 

@@ -9,16 +9,16 @@ test "a newcomer offers, a coordinator approves, and they later step down"
     with scenarios, test_tabs {
   play(() => {
     valley = new_valley()
-    _ = (valley.volunteer("bo", valley.kipini), valley.volunteer("cy", valley.ozi))
-    tab = joined("ann").open_tab("/villages/{valley.kipini}/volunteers")
+    _ = (valley.volunteer("bo", valley.bare), valley.volunteer("cy", valley.ozi))
+    tab = joined("ann").open_tab("/villages/{valley.bare}/volunteers")
     expect tab.count(css(".list .name")) == 0
     tab.click("Offer to volunteer")
     expect tab.is_visible("Waiting for a coordinator to approve")
     expect tab.texts(css(".list .name")) == ["ann"]
 
     office = valley.admin.open_tab("/people")
-    expect office.texts(css(".offers li > div")) == ["ann, for Kipini ann@example.com"]
-    office.click("Approve ann for Kipini")
+    expect office.texts(css(".offers li > div")) == ["ann, for Bare ann@example.com"]
+    office.click("Approve ann for Bare")
     expect becomes_true(5s, () => tab.texts(css(".list .name")) == ["ann", "bo"])
     expect not tab.is_visible("Remove bo")
 

@@ -74,17 +74,17 @@ test "a rename and an approval that race a forecast leave one name, and one mail
 test "a village whose removal races a forecast is either gone or warned" with scenarios {
   play(() => {
     valley = new_valley()
-    _ = valley.volunteer("bo", valley.kipini)
+    _ = valley.volunteer("bo", valley.bare)
     posting = Server.forecasts.post(valley.gauge, Seen.of(0), Forecast { height: 9 })
     replies = simulate(only: [], () => {
       tasks.map_index(2, i => match i {
-        0 => valley.admin.post_call(Server.villages.remove(valley.kipini))
+        0 => valley.admin.post_call(Server.villages.remove(valley.bare))
         else => valley.admin.post_call(posting)
       })
     })
 
     expect replies[1].status() == 200
-    entries = valley.admin.send(Server.history.page(valley.kipini, none)).entries
+    entries = valley.admin.send(Server.history.page(valley.bare, none)).entries
     if replies[0].status() == 200 {
       expect entries.is_empty()
     } else {
@@ -102,7 +102,7 @@ test "a forecast reaches every village once, even if the server crashes or its d
     posting = Server.forecasts.post(valley.gauge, Seen.of(0), Forecast { height: 9 })
     _ = simulate(() => same_call.post_call(posting))
     same_call.send(posting)
-    for village in [copy valley.ozi, copy valley.kipini] {
+    for village in [copy valley.ozi, copy valley.bare] {
       expect status_of(valley.admin, village).revision == 1
     }
   })

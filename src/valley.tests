@@ -20,15 +20,15 @@ import ./team
 import ./villages
 import ./warnings
 
-// Kipini and Ozi go by the gauge at Garsen Bridge.
-pub data Valley { admin: TestClient, gauge: Text, kipini: Text, ozi: Text }
+// Ozi and Bare go by the gauge Bridge.
+pub data Valley { admin: TestClient, gauge: Text, bare: Text, ozi: Text }
 
 pub fn new_valley() -> Valley {
   admin = signed_in("admin")
-  gauge = add_gauge(admin, "Garsen Bridge")
+  gauge = add_gauge(admin, "Bridge")
   ozi = admin.send(Server.villages.add(gauge, "Ozi"))
-  kipini = admin.send(Server.villages.add(gauge, "Kipini"))
-  Valley { admin, gauge, kipini, ozi }
+  bare = admin.send(Server.villages.add(gauge, "Bare"))
+  Valley { admin, gauge, bare, ozi }
 }
 
 pub fn add_gauge(admin: TestClient, name: Str) -> Text {
@@ -116,13 +116,13 @@ pub fn Valley.survey_ozi(self) {
 }
 
 // Ozi's market road was wet at 7 m and its school steps were dry at 11 m, so no forecast between
-// those changes a landmark. Kipini has none. Ann and Cy volunteer in Ozi, and Bo in Kipini.
+// those changes a landmark. Bare has none. Ann and Cy volunteer in Ozi, and Bo in Bare.
 pub data Crew { ann: TestClient, bo: TestClient, cy: TestClient, steps: Text }
 
 pub fn staffed_valley() -> (Valley, Crew) {
   valley = new_valley()
   (ann, cy) = (valley.volunteer("ann", valley.ozi), valley.volunteer("cy", valley.ozi))
-  bo = valley.volunteer("bo", valley.kipini)
+  bo = valley.volunteer("bo", valley.bare)
   report(ann, valley.ozi, add_landmark(ann, valley.ozi, "Market road"), :wet, 7)
   steps = add_landmark(ann, valley.ozi, "School steps")
   report(ann, valley.ozi, steps, :dry, 11)
@@ -152,7 +152,7 @@ pub fn mails_to(name: Str, since: Checkpoint) -> List<Text> {
 }
 
 // Ozi and Bare go by the gauge Bridge. Ann volunteers for Ozi and Bo for Bare, and Fay forecasts.
-// No landmark has a report. The valley's second village is Bare here.
+// No landmark has a report.
 pub data Basin {
   valley: Valley,
   ozi: Text,
@@ -171,7 +171,7 @@ pub fn new_basin() -> Basin {
   ozi = admin.send(Server.villages.add(gauge, "Ozi"))
   bare = admin.send(Server.villages.add(gauge, "Bare"))
   Basin {
-    valley: Valley { admin, gauge, kipini: bare, ozi },
+    valley: Valley { admin, gauge, bare, ozi },
     ozi,
     bare,
     ann: add_volunteer(admin, "ann", ozi),
@@ -243,7 +243,7 @@ pub fn new_switchboard() -> Switchboard {
   bare = admin.send(Server.villages.add(gauge, "Bare"))
   report(admin, ozi, add_landmark(admin, ozi, "Market road"), :wet, 7)
   made = Switchboard {
-    valley: Valley { admin, gauge, kipini: bare, ozi },
+    valley: Valley { admin, gauge, bare, ozi },
     bare,
     ozi,
     wenje,

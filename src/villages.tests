@@ -21,8 +21,7 @@ test "a visitor sees each village under its own gauge" with scenarios, test_tabs
     tab.click("Save")
 
     visitor.reload()
-    expect visitor.texts(css(".river h2, .river h3"))
-      == ["Garsen Bridge", "Kipini", "Ozi", "Hola", "Wenje"]
+    expect visitor.texts(css(".river h2, .river h3")) == ["Bridge", "Bare", "Ozi", "Hola", "Wenje"]
   })
 }
 
@@ -32,7 +31,7 @@ test "a village needs a real gauge, and a name of its own" with scenarios {
     expect valley.admin.send(Server.villages.add("nowhere", "Mnazini")) fails e
       and e.kind is :not_found
     expect valley.admin.send(Server.villages.add(valley.gauge, "OZI")) fails e and e.field == "name"
-    renaming = Server.villages.rename(valley.kipini, Edit.of("Kipini", "Ozi"))
+    renaming = Server.villages.rename(valley.bare, Edit.of("Bare", "Ozi"))
     expect valley.admin.send(renaming) fails e and e.field == "name"
   })
 }
@@ -47,7 +46,7 @@ test "a member can't open the coordinator's screen of places" with scenarios, te
 test "a village can be removed only until it has a landmark" with scenarios, test_tabs {
   play(() => {
     valley = new_valley()
-    ann = valley.volunteer("ann", valley.kipini)
+    ann = valley.volunteer("ann", valley.bare)
     _ = add_landmark(valley.admin, valley.ozi, "Road")
     valley.forecast(9)
     valley.all_clear()
@@ -55,10 +54,10 @@ test "a village can be removed only until it has a landmark" with scenarios, tes
     expect not tab.is_visible("Remove Ozi")
     expect valley.admin.send(Server.villages.remove(valley.ozi)) fails e and e.kind is :invalid
 
-    tab.click("Remove Kipini")
+    tab.click("Remove Bare")
     tab.click("Remove it")
     expect ann.send(Server.board.rivers())[0].tiles.map(tile => copy tile.name) == ["Ozi"]
-    expect ann.open_tab("/villages/{valley.kipini}", browser: "phone")
+    expect ann.open_tab("/villages/{valley.bare}", browser: "phone")
       .is_visible("There's no such village on this board.")
   })
 }
@@ -67,10 +66,10 @@ test "a village keeps its name and its place until the all clear" with scenarios
   play(() => {
     valley = new_valley()
     admin = copy valley.admin
-    wenje = admin.send(Server.villages.add(add_gauge(admin, "Bura"), "Wenge"))
+    wenje = admin.send(Server.villages.add(add_gauge(admin, "Adu"), "Wenge"))
     valley.forecast(9)
     tab = admin.open_tab("/places")
-    tab.click("Remove Kipini")
+    tab.click("Remove Bare")
     tab.click("Remove it")
     expect tab.has_text(css("body"), "A village can't be removed until the all clear.")
     tab.click("Rename Ozi")
@@ -84,7 +83,7 @@ test "a village keeps its name and its place until the all clear" with scenarios
 
     valley.all_clear()
     tab.click("Save")
-    admin.send(Server.villages.remove(valley.kipini))
+    admin.send(Server.villages.remove(valley.bare))
     expect open_tab("/", browser: "visitor").texts(css(".river h3"))
       == ["Wenje", "Mnazini", "Ozi Hill"]
   })

@@ -16,7 +16,7 @@ test "a visitor reads a forecast in terms of landmarks, and follows it as it ris
     valley.survey_ozi()
     tab = open_tab("/")
     tab.click("Ozi")
-    expect tab.is_visible("No flood is forecast at Garsen Bridge.") and groups(tab).is_empty()
+    expect tab.is_visible("No flood is forecast at Bridge.") and groups(tab).is_empty()
 
     valley.forecast(8.5)
     expect becomes_true(5s, () => not groups(tab).is_empty())
@@ -40,7 +40,7 @@ test "the board counts each village's landmarks, and puts a flood first" with sc
   play(() => {
     valley = new_valley()
     valley.survey_ozi()
-    upstream = valley.admin.send(Server.villages.add(add_gauge(valley.admin, "Bura"), "Wenje"))
+    upstream = valley.admin.send(Server.villages.add(add_gauge(valley.admin, "Adu"), "Wenje"))
     _ = add_landmark(valley.admin, upstream, "Ferry")
     pump = add_landmark(valley.admin, valley.ozi, "Old pump")
     valley.admin.send(Server.landmarks.set_retired(valley.ozi, pump, true))
@@ -48,12 +48,12 @@ test "the board counts each village's landmarks, and puts a flood first" with sc
 
     tab = open_tab("/")
     expect tab.texts(css(".tile")) == [
-      "Kipini Not acknowledged No landmarks are listed, so the risk is unknown.",
+      "Bare Not acknowledged No landmarks are listed, so the risk is unknown.",
       "Ozi Not acknowledged Likely flooded: Market road, School steps 2 likely flooded 1 possibly flooded 1 unknown 1 previously dry",
       "Wenje No warning",
     ]
     expect tab.count(css(".blocks span")) == 5 and tab.count(css(".blocks .is-likely_flooded")) == 2
-    tab.click("Kipini")
+    tab.click("Bare")
     expect tab.has_text(css(".alert"), "That doesn't mean that it's safe.")
   })
 }
@@ -89,7 +89,7 @@ test "a warning can be copied as a message" with scenarios, test_tabs {
     tab.click("Copy as a message")
     expect tab.copied() == """
       FLOOD WARNING for Ozi
-      The river is forecast to reach 8.50 m at Garsen Bridge, around Mar 2, 2027, 6:00 PM.
+      The river is forecast to reach 8.50 m at Bridge, around Mar 2, 2027, 6:00 PM.
       Advice: Move the goats.
 
       Likely flooded: Market road
