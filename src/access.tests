@@ -10,8 +10,8 @@ import ./main { play }
 import ./people { id_of, invited }
 import ./phone_calls { Outcome }
 import ./valley {
-  Switchboard, acknowledge, add_gauge, add_landmark, add_volunteer, last_week, new_basin,
-  new_switchboard, new_valley, note_call, report, set_phone,
+  Switchboard, acknowledge, add_gauge, add_landmark, add_volunteer, last_week, new_switchboard,
+  new_valley, note_call, report, set_phone,
 }
 import ./readings
 import ./reports { Observation, Round, Spot, TimedRound }
@@ -41,7 +41,8 @@ test "each route keeps villages apart" with scenarios {
 }
 
 // The test above lets a `:shared` route send anything. This one plays a scene twice, changing only
-// a secret, and fails if any route then sends an outsider something different.
+// a secret, and fails if any route then sends an outsider something different. These scenes leave
+// out the valley's crew, since two_worlds tries every id with every other, up to a limit.
 test "only a coordinator can tell what a member's email address is" with scenarios {
   set_time_limit(5m)
   two_worlds.run(play, worlds => {
@@ -109,18 +110,21 @@ test "outsiders can't tell who reported and acknowledged, or what their note say
 test "outsiders can't tell who withdrew a reading, or why" with scenarios {
   set_time_limit(5m)
   two_worlds.run(play, worlds => {
-    basin = new_basin()
-    (gauge, time) = (copy basin.valley.gauge, last_week("06:00"))
-    basin.log(9, time)
+    valley = new_valley()
+    (ann, _) = (valley.volunteer("ann", valley.ozi), valley.volunteer("bo", valley.bare))
+    (fay, _) = invited("fay", :forecaster)
+    _ = (add_landmark(ann, valley.ozi, "Road"), add_landmark(valley.admin, valley.bare, "Well"))
+    (gauge, time) = (copy valley.gauge, last_week("06:00"))
+    valley.log(fay, 9, time)
     _ = worlds.secretly_either(
-      owner: basin.fay,
-      outsiders: [copy basin.ann, anonymous()],
-      () => basin.fay.post_call(Server.readings.withdraw(gauge, time, 1, "Misheard")),
-      () => basin.valley.admin.post_call(Server.readings.withdraw(gauge, time, 1, "A slip")),
+      owner: fay,
+      outsiders: [copy ann, anonymous()],
+      () => fay.post_call(Server.readings.withdraw(gauge, time, 1, "Misheard")),
+      () => valley.admin.post_call(Server.readings.withdraw(gauge, time, 1, "A slip")),
     )
 
-    reset_a_password(basin.ann)
-    try_noting_calls(basin.ann, basin.bare, id_of(basin.valley.admin, "bo"))
+    reset_a_password(ann)
+    try_noting_calls(ann, valley.bare, id_of(valley.admin, "bo"))
   })
 }
 

@@ -181,6 +181,7 @@ fn leave_ozi(valley: Valley, name: Str, remover: TestClient) {
 test "an acknowledgment counts only while its giver volunteers there" with scenarios, test_tabs {
   play(() => {
     (valley, crew) = staffed_valley()
+    valley.report_road_and_steps(crew.ann)
     (admin, ozi) = (copy valley.admin, valley.ozi)
     valley.forecast(9)
     acknowledge(crew.ann, ozi)

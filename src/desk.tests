@@ -7,8 +7,8 @@ import ./main { play }
 import ./people { invited }
 import ./reports
 import ./valley {
-  acknowledge, add_gauge, add_landmark, last_week, new_basin, new_valley, report, report_for,
-  set_travel_time,
+  acknowledge, add_gauge, add_landmark, last_week, new_valley, report, report_for, set_travel_time,
+  staffed_valley,
 }
 
 test "the desk previews a height, and puts the villages to ring first" with scenarios, test_tabs {
@@ -89,21 +89,21 @@ test "however a number is written, its link has just what's dialed" with scenari
 
 test "the desk counts its waiting reports, by the moment at the gauge" with scenarios, test_tabs {
   play(() => {
-    basin = new_basin()
-    admin = copy basin.valley.admin
+    (valley, crew) = staffed_valley()
+    admin = copy valley.admin
     wenje = admin.send(Server.villages.add(add_gauge(admin, "Weir"), "Wenje"))
     report_for(admin, wenje, add_landmark(admin, wenje, "Ferry"), :wet, last_week("07:00"))
-    set_travel_time(admin, basin.ozi, 3)
-    report(basin.ann, basin.ozi, basin.road, :wet, 8)
-    report_for(basin.ann, basin.ozi, basin.road, :wet, last_week("10:00"))
-    report_for(basin.ann, basin.ozi, basin.steps, :dry, last_week("10:00"))
+    set_travel_time(admin, valley.ozi, 3)
+    report(crew.ann, valley.ozi, valley.road(), :wet, 8)
+    report_for(crew.ann, valley.ozi, valley.road(), :wet, last_week("10:00"))
+    report_for(crew.ann, valley.ozi, valley.steps(), :dry, last_week("10:00"))
     for clock in ["07:00", "10:00", "20:00"] {
-      report_for(basin.bo, basin.bare, basin.well, :dry, last_week(clock))
+      report_for(crew.bo, valley.bare, valley.well(), :dry, last_week(clock))
     }
 
-    slip = copy admin.send(Server.reports.list(basin.bare, basin.well))[2].id
-    admin.send(Server.reports.withdraw(basin.bare, basin.well, slip, "A slip"))
-    tab = basin.fay.open_tab("/gauges/{basin.valley.gauge}")
+    slip = copy admin.send(Server.reports.list(valley.bare, valley.well()))[2].id
+    admin.send(Server.reports.withdraw(valley.bare, valley.well(), slip, "A slip"))
+    tab = crew.fay.open_tab("/gauges/{valley.gauge}")
     expect tab.is_visible("4 reports are waiting for readings.")
     expect tab.texts(css(".waiting tbody tr"))
       == ["Feb 23, 2027, 10:00 AM 1", "Feb 23, 2027, 7:00 AM 3"]
@@ -119,14 +119,14 @@ test "the desk counts its waiting reports, by the moment at the gauge" with scen
 // goes back from there.
 test "a report for the earliest time that there is can't break the desk" with scenarios, test_tabs {
   play(() => {
-    basin = new_basin()
-    set_travel_time(basin.valley.admin, basin.ozi, 72)
+    (valley, crew) = staffed_valley()
+    set_travel_time(valley.admin, valley.ozi, 72)
     earliest = Moment.from_ms(each(time.min_millis, -576_460_752_303_423))
-    report_for(basin.ann, basin.ozi, basin.road, :wet, earliest)
-    tab = basin.fay.open_tab("/gauges/{basin.valley.gauge}")
+    report_for(crew.ann, valley.ozi, valley.road(), :wet, earliest)
+    tab = crew.fay.open_tab("/gauges/{valley.gauge}")
     expect tab.is_visible("1 report is waiting for readings.")
     expect tab.count(css(".waiting tbody tr")) == 1
-    tab.visit("/villages/{basin.ozi}/landmarks/{basin.road}")
+    tab.visit("/villages/{valley.ozi}/landmarks/{valley.road()}")
     expect tab.count(css("tbody tr")) == 1
   })
 }

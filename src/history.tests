@@ -2,7 +2,7 @@ import test_tabs { css, open_tab }
 import server/scenarios
 import ./main { play }
 import ./valley {
-  acknowledge, add_landmark, last_week, new_basin, new_valley, rename, report, report_for,
+  acknowledge, add_landmark, last_week, new_valley, rename, report, report_for, staffed_valley,
 }
 
 test "the history says what each revision changed, and who acknowledged it"
@@ -74,13 +74,13 @@ test "each warning keeps the names that it was issued with" with scenarios, test
 test "the history says when logging or withdrawing a reading changed a landmark"
     with scenarios, test_tabs {
   play(() => {
-    basin = new_basin()
-    basin.valley.forecast(9)
-    report_for(basin.bo, basin.bare, basin.well, :wet, last_week("07:00"))
-    basin.log(8.4, last_week("06:00"))
-    basin.log(8.8, last_week("08:00"))
-    basin.withdraw_reading(last_week("06:00"))
-    expect open_tab("/villages/{basin.bare}/history").texts(css(".timeline :is(h2, .badge, p)"))
+    (valley, crew) = staffed_valley()
+    valley.forecast(9)
+    report_for(crew.bo, valley.bare, valley.well(), :wet, last_week("07:00"))
+    valley.log(crew.fay, 8.4, last_week("06:00"))
+    valley.log(crew.fay, 8.8, last_week("08:00"))
+    valley.withdraw_reading(crew.fay, last_week("06:00"))
+    expect open_tab("/villages/{valley.bare}/history").texts(css(".timeline :is(h2, .badge, p)"))
       == [
         "A gauge reading changed the landmarks, at a forecast of 9.00 m",
         "Possibly flooded Well, which was likely flooded",

@@ -124,7 +124,9 @@ test "a landmark keeps its name and its directions until the all clear, but its 
 test "only a coordinator renames or moves a landmark that has a report" with scenarios, test_tabs {
   play(() => {
     (valley, crew) = staffed_valley()
-    tab = crew.ann.open_tab("/villages/{valley.ozi}/landmarks/{crew.steps}")
+    valley.report_road_and_steps(crew.ann)
+    steps = valley.steps()
+    tab = crew.ann.open_tab("/villages/{valley.ozi}/landmarks/{steps}")
     (field, saved) = each(("Name", "School steps"), ("Where to look", ""))
     tab.click("Edit")
     tab.type(field, "Down the bank")
@@ -133,11 +135,11 @@ test "only a coordinator renames or moves a landmark that has a report" with sce
     tab.type(field, saved)
     tab.type("Kind", "school")
     tab.click("Save")
-    anns = crew.ann.send(Server.landmarks.one(valley.ozi, crew.steps)).details
+    anns = crew.ann.send(Server.landmarks.one(valley.ozi, steps)).details
     expect anns == Details { name: "School steps", kind: :school }
 
     mended = Details { name: "Clinic steps", kind: :clinic, directions: "The bottom step" }
-    _ = valley.admin.send(Server.landmarks.update(valley.ozi, crew.steps, Edit.of(anns, mended)))
+    _ = valley.admin.send(Server.landmarks.update(valley.ozi, steps, Edit.of(anns, mended)))
     tab.reload()
     expect tab.texts(css("main hgroup h2, main hgroup h2 + p, .evidence"))
       == ["Clinic steps", "The bottom step", "Seen dry up to 11.00 m. No reports above that."]
@@ -148,6 +150,7 @@ test "a volunteer renames a landmark until it's reported on, and again once that
     with scenarios {
   play(() => {
     (valley, crew) = staffed_valley()
+    valley.report_road_and_steps(crew.ann)
     (ann, ozi) = (copy crew.ann, valley.ozi)
     well = add_landmark(ann, ozi, "Wel")
     rename(ann, ozi, well, "Well")
@@ -158,8 +161,12 @@ test "a volunteer renames a landmark until it's reported on, and again once that
     rename(ann, ozi, well, "Pump")
 
     valley.forecast(9)
-    expect redirect(each(ann, valley.admin), ozi, each(well, crew.steps), "Down the bank") fails e
-      and e.message.contains("until the all clear")
+    expect redirect(
+      each(ann, valley.admin),
+      ozi,
+      each(well, valley.steps()),
+      "Down the bank",
+    ) fails e and e.message.contains("until the all clear")
   })
 }
 

@@ -2,12 +2,12 @@ import tasks
 import test_tabs { css, open_tab }
 import server/scenarios { anonymous, becomes_true, checkpoint, wait }
 import ./main { play }
-import ./valley { add_gauge, last_week, mails_to, new_basin, today }
+import ./valley { add_gauge, last_week, mails_to, staffed_valley, today }
 
 test "readings are logged in any order, and only forecasters see who by" with scenarios, test_tabs {
   play(() => {
-    basin = new_basin()
-    tab = basin.fay.open_tab("/gauges/{basin.valley.gauge}")
+    (valley, crew) = staffed_valley()
+    tab = crew.fay.open_tab("/gauges/{valley.gauge}")
     for (height, clock) in [("8.2", "10:00"), ("9", "06:00")] {
       tab.type("What the gauge read, in meters", height)
       tab.type("When it was read", "2027-02-23T{clock}")
@@ -15,7 +15,7 @@ test "readings are logged in any order, and only forecasters see who by" with sc
     }
 
     elsewhere = Reading { height: 5, time: last_week("06:00") }
-    basin.valley.admin.send(Server.readings.log(add_gauge(basin.valley.admin, "Weir"), elsewhere))
+    valley.admin.send(Server.readings.log(add_gauge(valley.admin, "Weir"), elsewhere))
     tab.click("List or withdraw readings")
     expect tab.texts(css("tbody tr"))
       == ["Feb 23, 2027, 10:00 AM 8.20 m fay Withdraw", "Feb 23, 2027, 6:00 AM 9.00 m fay Withdraw"]
@@ -28,7 +28,7 @@ test "readings are logged in any order, and only forecasters see who by" with sc
 
     for outsider in [
       open_tab(tab.address(), browser: "visitor"),
-      basin.ann.open_tab(tab.address()),
+      crew.ann.open_tab(tab.address()),
     ] {
       expect outsider.texts(css("tbody tr"))
         == ["Feb 23, 2027, 10:00 AM 8.20 m", "Feb 23, 2027, 6:00 AM 9.00 m withdrawn"]
@@ -40,64 +40,61 @@ test "readings are logged in any order, and only forecasters see who by" with sc
 test "a reading is refused above the scale, in the future, or for a minute that has one"
     with scenarios {
   play(() => {
-    basin = new_basin()
-    basin.log(12, last_week("06:00"))
-    basin.log(0, today("09:00"))
-    expect basin.log(12.01, last_week("07:00")) fails e and e.field == "height"
-    expect basin.log(9, each(today("09:01"), today("10:00"))) fails e
+    (valley, crew) = staffed_valley()
+    valley.log(crew.fay, 12, last_week("06:00"))
+    valley.log(crew.fay, 0, today("09:00"))
+    expect valley.log(crew.fay, 12.01, last_week("07:00")) fails e and e.field == "height"
+    expect valley.log(crew.fay, 9, each(today("09:01"), today("10:00"))) fails e
       and e.message == "That time hasn't come yet."
-    expect basin.log(9, last_week("06:00") + each(0s, 59s)) fails e
+    expect valley.log(crew.fay, 9, last_week("06:00") + each(0s, 59s)) fails e
       and e.message.starts_with("That minute already has a reading, of 12.00 m.")
-    expect basin.fay.send(Server.readings.log("nowhere", Reading {
+    expect crew.fay.send(Server.readings.log("nowhere", Reading {
       height: 9,
       time: today("06:00"),
     })) fails e and e.kind is :not_found
 
-    basin.log(9, last_week("06:01") + 30s)
-    expect anonymous()
-        .send(Server.readings.page(basin.valley.gauge, none)).logged
-        .map(it => it.time)
+    valley.log(crew.fay, 9, last_week("06:01") + 30s)
+    expect anonymous().send(Server.readings.page(valley.gauge, none)).logged.map(it => it.time)
       == [today("09:00"), last_week("06:01"), last_week("06:00")]
   })
 }
 
 test "a volunteer can't log or withdraw a reading" with scenarios {
   play(() => {
-    basin = new_basin()
-    (gauge, time) = (copy basin.valley.gauge, last_week("06:00"))
-    expect basin.ann.send(Server.readings.log(gauge, Reading { height: 9, time })) fails e
+    (valley, crew) = staffed_valley()
+    (gauge, time) = (copy valley.gauge, last_week("06:00"))
+    expect crew.ann.send(Server.readings.log(gauge, Reading { height: 9, time })) fails e
       and e.kind is :forbidden
-    basin.log(9, time)
-    expect basin.ann.send(Server.readings.withdraw(gauge, time, 1, "No")) fails e
+    valley.log(crew.fay, 9, time)
+    expect crew.ann.send(Server.readings.withdraw(gauge, time, 1, "No")) fails e
       and e.kind is :forbidden
-    basin.valley.admin.send(Server.readings.withdraw(gauge, time, 1, "A slip"))
+    valley.admin.send(Server.readings.withdraw(gauge, time, 1, "A slip"))
   })
 }
 
 test "a withdrawal frees its minute, and an old screen can't withdraw the next reading"
     with scenarios {
   play(() => {
-    basin = new_basin()
+    (valley, crew) = staffed_valley()
     time = last_week("06:00")
-    basin.log(9.8, time)
-    basin.withdraw_reading(time)
-    basin.log(8.9, time)
-    expect basin.withdraw_reading(time) fails e
+    valley.log(crew.fay, 9.8, time)
+    valley.withdraw_reading(crew.fay, time)
+    valley.log(crew.fay, 8.9, time)
+    expect valley.withdraw_reading(crew.fay, time) fails e
       and e.message == "That reading has already been withdrawn."
-    expect basin.log(8.8, time) fails e and e.field == "time"
-    logged = anonymous().send(Server.readings.page(basin.valley.gauge, none)).logged
+    expect valley.log(crew.fay, 8.8, time) fails e and e.field == "time"
+    logged = anonymous().send(Server.readings.page(valley.gauge, none)).logged
     expect logged.map(it => "{it.height} {it.is_withdrawn}") == ["8.90 false", "9.80 true"]
   })
 }
 
 test "of several people who log one minute at once, just one does" with scenarios {
   play(() => {
-    basin = new_basin()
-    logging =
-      Server.readings.log(basin.valley.gauge, Reading { height: 9, time: last_week("06:00") })
+    (valley, crew) = staffed_valley()
+    logging = Server.readings.log(valley.gauge, Reading { height: 9, time: last_week("06:00") })
     replies = simulate(only: [], () => {
       tasks.map_index(3, i => {
-        if i == 0 { basin.valley.admin.post_call(logging) } else { basin.fay.post_call(logging) }
+        if i == 0 { valley.admin.post_call(logging) } else { crew.fay.post_call(logging) }
       })
     })
 
@@ -108,10 +105,10 @@ test "of several people who log one minute at once, just one does" with scenario
 
 test "earlier readings are on a second page" with scenarios, test_tabs {
   play(() => {
-    basin = new_basin()
-    tab = open_tab("/gauges/{basin.valley.gauge}/readings")
+    (valley, crew) = staffed_valley()
+    tab = open_tab("/gauges/{valley.gauge}/readings")
     expect tab.is_visible("No readings have been logged.")
-    for minutes in 0..21 { basin.log(8, last_week("06:00") + 1m * minutes) }
+    for minutes in 0..21 { valley.log(crew.fay, 8, last_week("06:00") + 1m * minutes) }
     tab.reload()
     expect tab.count(css("tbody tr")) == 20
     tab.click("Earlier")
@@ -122,12 +119,12 @@ test "earlier readings are on a second page" with scenarios, test_tabs {
 test "every screen and message gives the latest reading, until it's a day old"
     with scenarios, test_tabs {
   play(() => {
-    basin = new_basin()
-    (valley, since) = (copy basin.valley, checkpoint())
-    basin.log(9.2, today("08:00"))
-    basin.log(9.9, today("06:00"))
-    (board, desk) = (open_tab("/"), basin.fay.open_tab("/gauges/{valley.gauge}"))
-    ozi = basin.ann.open_tab("/villages/{basin.ozi}")
+    (valley, crew) = staffed_valley()
+    since = checkpoint()
+    valley.log(crew.fay, 9.2, today("08:00"))
+    valley.log(crew.fay, 9.9, today("06:00"))
+    (board, desk) = (open_tab("/"), crew.fay.open_tab("/gauges/{valley.gauge}"))
+    ozi = crew.ann.open_tab("/villages/{valley.ozi}")
     said = "Latest gauge reading: the river was read at 9.20 m on Mar 1, 2027, 8:00 AM"
     mailed = "Latest gauge reading: the river was read at 9.20 m on Mar 1, 08:00 UTC"
     expect board.texts(css(".reading")) == ["{said}."]
@@ -157,7 +154,7 @@ test "every screen and message gives the latest reading, until it's a day old"
     ozi.click("Copy as a message")
     expect ozi.count(css(".reading")) == 0 and ozi.copied()?.contains("reading") == false
     for address in ["/", "/gauges/{valley.gauge}"] {
-      expect basin.fay.open_tab(address).count(css(".reading")) == 0
+      expect crew.fay.open_tab(address).count(css(".reading")) == 0
     }
 
     valley.forecast(9.3)
@@ -170,14 +167,14 @@ test "every screen and message gives the latest reading, until it's a day old"
 
 test "a withdrawn reading isn't the latest, and nor is another gauge's" with scenarios, test_tabs {
   play(() => {
-    basin = new_basin()
+    (valley, crew) = staffed_valley()
     elsewhere = Reading { height: 5, time: today("08:30") }
-    basin.fay.send(Server.readings.log(add_gauge(basin.valley.admin, "Weir"), elsewhere))
-    basin.log(8, today("06:00"))
-    basin.log(11, today("08:00"))
-    tab = open_tab("/villages/{basin.ozi}")
+    crew.fay.send(Server.readings.log(add_gauge(valley.admin, "Weir"), elsewhere))
+    valley.log(crew.fay, 8, today("06:00"))
+    valley.log(crew.fay, 11, today("08:00"))
+    tab = open_tab("/villages/{valley.ozi}")
     expect tab.has_text(css(".reading"), "11.00 m")
-    basin.withdraw_reading(today("08:00"))
+    valley.withdraw_reading(crew.fay, today("08:00"))
     expect becomes_true(5s, () => tab.has_text(css(".reading"), "8.00 m on Mar 1, 2027, 6:00 AM."))
   })
 }

@@ -5,14 +5,16 @@ import ../share/outlook { Condition }
 import ./account { sign_in_by_form }
 import ./main { play }
 import ./reports
-import ./valley { Basin, new_basin, today }
+import ./valley { Crew, Valley, staffed_valley, today }
 
-fn open_form(basin: Basin) -> BrowserTab { basin.ann.open_tab("/villages/{basin.ozi}/report") }
+fn open_form(valley: Valley, crew: Crew) -> BrowserTab {
+  crew.ann.open_tab("/villages/{valley.ozi}/report")
+}
 
 fn speaks_of_unsaved(tab: BrowserTab) -> Bool { tab.has_text(css("main"), "hasn't been saved") }
 
-fn road_times(basin: Basin) -> List<Moment> {
-  basin.ann.send(Server.reports.list(basin.ozi, basin.road)).map(it => it.time)
+fn road_times(valley: Valley) -> List<Moment> {
+  valley.admin.send(Server.reports.list(valley.ozi, valley.road())).map(it => it.time)
 }
 
 fn scene_time() -> Moment {
@@ -20,8 +22,8 @@ fn scene_time() -> Moment {
 }
 
 // It's 09:01 after this.
-fn look_at_both_forms(basin: Basin) -> BrowserTab {
-  tab = open_form(basin)
+fn look_at_both_forms(valley: Valley, crew: Crew) -> BrowserTab {
+  tab = open_form(valley, crew)
   tab.click("By gauge reading")
   wait(1m)
   tab.click("By time")
@@ -31,25 +33,25 @@ fn look_at_both_forms(basin: Basin) -> BrowserTab {
 test "after a look at the other form, the time follows the clock until the first entry"
     with scenarios, test_tabs {
   play(() => {
-    basin = new_basin()
-    tab = look_at_both_forms(basin)
+    (valley, crew) = staffed_valley()
+    tab = look_at_both_forms(valley, crew)
     wait(3h)
     tab.click("Market road was dry")
     wait(29m)
     expect tab.value("When you saw it") == "2027-03-01T12:01"
     tab.click("Save the reports")
-    expect road_times(basin) == [today("12:01")]
+    expect road_times(valley) == [today("12:01")]
   })
 }
 
 test "a look at the other form leaves no unsaved round" with scenarios, test_tabs {
   play(() => {
-    basin = new_basin()
-    earlier = look_at_both_forms(basin)
+    (valley, crew) = staffed_valley()
+    earlier = look_at_both_forms(valley, crew)
     wait(179m)
     earlier.close()
     wait(1h)
-    tab = open_form(basin)
+    tab = open_form(valley, crew)
     expect tab.value("When you saw it") == "2027-03-01T13:00" and not speaks_of_unsaved(tab)
     tab.click("Market road was dry")
     tab.reload()
@@ -60,8 +62,8 @@ test "a look at the other form leaves no unsaved round" with scenarios, test_tab
 test "a round keeps what was typed on both forms through reloads, and the next starts empty"
     with scenarios, test_tabs {
   play(() => {
-    basin = new_basin()
-    tab = open_form(basin)
+    (valley, crew) = staffed_valley()
+    tab = open_form(valley, crew)
     tab.type("When you saw it", "2027-03-01T06:30")
     tab.click("Market road was dry")
     tab.click("By gauge reading")
@@ -76,7 +78,7 @@ test "a round keeps what was typed on both forms through reloads, and the next s
     expect tab.value("Gauge reading, in meters") == "8.4"
     tab.click("By time")
     tab.click("Save the reports")
-    expect road_times(basin) == [today("06:30")]
+    expect road_times(valley) == [today("06:30")]
 
     wait(today("09:10") - scene_time())
     tab.click("Report")
@@ -90,13 +92,13 @@ test "a round keeps what was typed on both forms through reloads, and the next s
 test "what's kept for the other form is read in the volunteer's own zone and language"
     with scenarios, test_tabs {
   play(() => {
-    basin = new_basin()
+    (valley, crew) = staffed_valley()
     tab = open_blank_tab(browser: "phone")
     tab.set_time_zone("Africa/Nairobi")
     tab.set_language("fr")
     tab.visit("/sign-in")
     sign_in_by_form(tab, "ann", "a-password")
-    tab.visit("/villages/{basin.ozi}/report")
+    tab.visit("/villages/{valley.ozi}/report")
     tab.type("When you saw it", "2027-03-01T06:30")
     tab.click("By gauge reading")
     tab.type("Gauge reading, in meters", "8,4")
@@ -110,7 +112,7 @@ test "what's kept for the other form is read in the volunteer's own zone and lan
     is_by_time = each(false, true)
     if is_by_time { tab.click("By time") }
     tab.click("Save the reports")
-    saved = basin.ann.send(Server.reports.list(basin.ozi, basin.road))
+    saved = crew.ann.send(Server.reports.list(valley.ozi, valley.road()))
     expect saved.map(it => (it.time, it.height))
       == [if is_by_time { (today("03:30"), none) } else { (today("00:00"), some(8.4)) }]
   })
@@ -118,8 +120,8 @@ test "what's kept for the other form is read in the volunteer's own zone and lan
 
 test "a round that's waiting to be continued isn't mixed with another" with scenarios, test_tabs {
   play(() => {
-    basin = new_basin()
-    tab = open_form(basin)
+    (valley, crew) = staffed_valley()
+    tab = open_form(valley, crew)
     tab.click("Market road was dry")
     wait(5m)
     tab.reload()
@@ -128,11 +130,11 @@ test "a round that's waiting to be continued isn't mixed with another" with scen
     tab.click("By time")
     expect tab.value("When you saw it") == "2027-03-01T09:05"
     tab.click("Save the reports")
-    expect road_times(basin).is_empty()
+    expect road_times(valley).is_empty()
     tab.click("Report")
     tab.click("Continue here")
     tab.click("Save the reports")
-    expect road_times(basin) == [today("09:00")]
+    expect road_times(valley) == [today("09:00")]
   })
 }
 
@@ -174,7 +176,7 @@ fn button_for(place: Place, condition: Condition) -> Text {
 
 fn Expected.round_time(self) -> Moment { @time else @began else this_minute() }
 
-fn Expected.take_step(edit self, basin: Basin, edit tab: BrowserTab, step: Step) {
+fn Expected.take_step(edit self, valley: Valley, crew: Crew, edit tab: BrowserTab, step: Step) {
   match step {
     :change_forms => {
       @is_by_time = not @is_by_time
@@ -184,7 +186,7 @@ fn Expected.take_step(edit self, basin: Basin, edit tab: BrowserTab, step: Step)
       if step is :reopen {
         wait(3s)
         tab.close()
-        tab = open_form(basin)
+        tab = open_form(valley, crew)
       } else {
         tab.reload()
       }
@@ -244,18 +246,21 @@ test "a round keeps every entry, and is saved for the time typed or the minute t
 ) with scenarios, test_tabs {
   set_time_limit(5m)
   play(() => {
-    basin = new_basin()
-    var tab = open_form(basin), expected = Expected {}
+    (valley, crew) = staffed_valley()
+    var tab = open_form(valley, crew), expected = Expected {}
     for step in steps {
-      expected.take_step(basin, edit tab, step)
+      expected.take_step(valley, crew, edit tab, step)
       expected.compare(tab)
     }
 
-    if not expected.is_by_time { expected.take_step(basin, edit tab, :change_forms) }
-    if not expected.marks.has(:road) { expected.take_step(basin, edit tab, :mark(:road, :dry)) }
+    if not expected.is_by_time { expected.take_step(valley, crew, edit tab, :change_forms) }
+    if not expected.marks.has(:road) {
+      expected.take_step(valley, crew, edit tab, :mark(:road, :dry))
+    }
+
     wait(2m)
     tab.click("Save the reports")
-    expect road_times(basin) == [expected.round_time()]
+    expect road_times(valley) == [expected.round_time()]
     expect tab.stored_keys(:unsent).is_empty()
   })
 }

@@ -6,7 +6,8 @@ import server/scenarios { Checkpoint, TestClient, checkpoint, wait }
 import ./account { sign_in_by_form }
 import ./acknowledgments
 import ./main { play }
-import ./valley { Valley, acknowledge, mails_to, staffed_valley, status_of }
+import ./valley { acknowledge, mails_to, staffed_valley, status_of }
+import ./villages
 import ./warnings
 
 // Lets the mail that's waiting go first.
@@ -22,15 +23,18 @@ fn tomorrow_at(clock: Str) -> Moment {
 test "a rise asks every village again, even one with no landmarks" with scenarios {
   play(() => {
     (valley, crew) = staffed_valley()
+    valley.report_road_and_steps(crew.ann)
+    wenje = valley.admin.send(Server.villages.add(valley.gauge, "Wenje"))
+    di = valley.volunteer("di", wenje)
     valley.forecast(7.5)
     acknowledge(crew.ann, valley.ozi)
-    acknowledge(crew.bo, valley.bare)
+    acknowledge(di, wenje)
     (old_screen, since) = (Seen.of(status_of(crew.ann, valley.ozi).revision), from_now())
     valley.forecast(10.9)
     expect crew.ann.send(Server.acknowledgments.give(valley.ozi, old_screen)) fails e
       and e.code == "changed_elsewhere"
-    expect not valley.is_acknowledged(valley.ozi) and not valley.is_acknowledged(valley.bare)
-    for name in ["ann", "bo", "cy"] {
+    expect not valley.is_acknowledged(valley.ozi) and not valley.is_acknowledged(wenje)
+    for name in ["ann", "bo", "cy", "di"] {
       expect mails_to(name, since).map(body => body.contains("reach 10.90 m")) == [true]
     }
   })
@@ -40,6 +44,7 @@ test "new advice or the least rise asks again, and a fall or dropped advice does
     with scenarios {
   play(() => {
     (valley, crew) = staffed_valley()
+    valley.report_road_and_steps(crew.ann)
     valley.forecast(9, advice: "Move livestock")
     acknowledge(crew.ann, valley.ozi)
     since = from_now()
@@ -60,6 +65,7 @@ test "new advice or the least rise asks again, and a fall or dropped advice does
 test "an earlier or a first time asks again, and a later or a dropped one doesn't" with scenarios {
   play(() => {
     (valley, crew) = staffed_valley()
+    valley.report_road_and_steps(crew.ann)
     valley.forecast(9, expected: tomorrow_at("18:00"))
     acknowledge(crew.bo, valley.bare)
     since = from_now()
@@ -85,6 +91,7 @@ test "a prompt says how the forecast is worse than the one that its reader ackno
     with scenarios, test_tabs {
   play(() => {
     (valley, crew) = staffed_valley()
+    valley.report_road_and_steps(crew.ann)
     (ann, ozi) = (copy crew.ann, valley.ozi)
     valley.forecast(7.5)
     acknowledge(ann, ozi)
@@ -124,6 +131,7 @@ test "a revision starts with the advice and the time in force, so it asks nobody
     with scenarios, test_tabs {
   play(() => {
     (valley, crew) = staffed_valley()
+    valley.report_road_and_steps(crew.ann)
     tab = open_blank_tab("desk")
     tab.set_time_zone("Africa/Nairobi")
     tab.visit("/gauges/{valley.gauge}")
@@ -160,7 +168,8 @@ test "a revision starts with the advice and the time in force, so it asks nobody
 test "the form follows another forecaster, and drops a time that has passed"
     with scenarios, test_tabs {
   play(() => {
-    (valley, _) = staffed_valley()
+    (valley, crew) = staffed_valley()
+    valley.report_road_and_steps(crew.ann)
     tab = valley.admin.open_tab("/gauges/{valley.gauge}")
     valley.forecast(9, advice: "Move livestock", expected: time.parse("2027-03-01T10:00:00Z"))
     wait(5s)
@@ -177,7 +186,8 @@ test "the form follows another forecaster, and drops a time that has passed"
 
 test "the forecaster is told when new advice or a time will ask again" with scenarios, test_tabs {
   play(() => {
-    (valley, _) = staffed_valley()
+    (valley, crew) = staffed_valley()
+    valley.report_road_and_steps(crew.ann)
     valley.forecast(9)
     tab = valley.admin.open_tab("/gauges/{valley.gauge}")
     for (field, typed, reason) in [

@@ -9,21 +9,21 @@ import ./main { play }
 import ./readings
 import ./reports
 import ./valley {
-  Basin, acknowledge, add_gauge, last_week, mails_to, new_basin, rename, report, report_for,
-  set_travel_time, status_of, today,
+  Crew, Valley, acknowledge, add_gauge, last_week, mails_to, rename, report, report_for,
+  set_travel_time, staffed_valley, status_of, today,
 }
 import ./warnings
 import ../share/heights { Height }
 
 // What each report on the road, the steps and the well counts at.
-fn counted(basin: Basin) -> List<Text> {
-  [(basin.ozi, basin.road), (basin.ozi, basin.steps), (basin.bare, basin.well)]
+fn counted(valley: Valley) -> List<Text> {
+  [(valley.ozi, valley.road()), (valley.ozi, valley.steps()), (valley.bare, valley.well())]
     .flat_map(((village, id)) => anonymous().send(Server.reports.list(village, id)))
     .map(it => "{it.condition.name} {it.height.map(height => "{height}") else "waiting"}")
 }
 
-fn mark_of(basin: Basin, landmark_id: Str) -> Text {
-  marked = [copy basin.ozi, copy basin.bare].flat_map(
+fn mark_of(valley: Valley, landmark_id: Str) -> Text {
+  marked = [copy valley.ozi, copy valley.bare].flat_map(
     village => anonymous().send(Server.warnings.current(village)).marked
   )
   Text(marked.first_where(it => it.landmark.id == landmark_id)?.outlook.name else "")
@@ -34,64 +34,64 @@ fn revision_of(village_id: Str) -> Int { status_of(anonymous(), village_id).revi
 test "a dry report counts at the lower reading around it, and a wet one at the higher"
     with scenarios {
   play(() => {
-    basin = new_basin()
-    basin.log(8, last_week("06:00"))
-    basin.log(9, last_week("12:00"))
-    report_for(basin.ann, basin.ozi, basin.road, :wet, last_week("09:00"))
-    report_for(basin.ann, basin.ozi, basin.steps, :dry, last_week("09:00"))
-    report_for(basin.bo, basin.bare, basin.well, :dry, last_week("12:00"))
-    expect counted(basin) == ["wet 9.00", "dry 8.00", "dry 9.00"]
-    basin.valley.forecast(8)
-    expect mark_of(basin, basin.road) == "possibly_flooded"
-    expect mark_of(basin, basin.steps) == "previously_dry"
-    basin.valley.forecast(9)
-    expect mark_of(basin, basin.road) == "likely_flooded"
-      and mark_of(basin, basin.steps) == "unknown"
-    expect mark_of(basin, basin.well) == "previously_dry"
+    (valley, crew) = staffed_valley()
+    valley.log(crew.fay, 8, last_week("06:00"))
+    valley.log(crew.fay, 9, last_week("12:00"))
+    report_for(crew.ann, valley.ozi, valley.road(), :wet, last_week("09:00"))
+    report_for(crew.ann, valley.ozi, valley.steps(), :dry, last_week("09:00"))
+    report_for(crew.bo, valley.bare, valley.well(), :dry, last_week("12:00"))
+    expect counted(valley) == ["wet 9.00", "dry 8.00", "dry 9.00"]
+    valley.forecast(8)
+    expect mark_of(valley, valley.road()) == "possibly_flooded"
+    expect mark_of(valley, valley.steps()) == "previously_dry"
+    valley.forecast(9)
+    expect mark_of(valley, valley.road()) == "likely_flooded"
+      and mark_of(valley, valley.steps()) == "unknown"
+    expect mark_of(valley, valley.well()) == "previously_dry"
   })
 }
 
 test "a dry report waits while its readings are over 6 hours apart" with scenarios, test_tabs {
   play(() => {
-    basin = new_basin()
-    basin.log(8, last_week("06:00"))
-    basin.log(9, last_week("12:01"))
-    report_for(basin.ann, basin.ozi, basin.steps, :dry, last_week("09:00"))
-    tab = open_tab("/villages/{basin.ozi}/landmarks/{basin.steps}")
+    (valley, crew) = staffed_valley()
+    valley.log(crew.fay, 8, last_week("06:00"))
+    valley.log(crew.fay, 9, last_week("12:01"))
+    report_for(crew.ann, valley.ozi, valley.steps(), :dry, last_week("09:00"))
+    tab = open_tab("/villages/{valley.ozi}/landmarks/{valley.steps()}")
     expect tab.texts(css("tbody tr")) == ["Waiting for readings dry Feb 23, 2027, 9:00 AM"]
     expect tab.is_visible("A dry report is waiting for gauge readings, and doesn't count yet.")
-    desk = basin.fay.open_tab("/gauges/{basin.valley.gauge}")
+    desk = crew.fay.open_tab("/gauges/{valley.gauge}")
     expect desk.is_visible("1 report is waiting for readings.")
-    expect rename(basin.ann, basin.ozi, basin.steps, "Ferry") fails e and e.kind is :forbidden
+    expect rename(crew.ann, valley.ozi, valley.steps(), "Ferry") fails e and e.kind is :forbidden
 
-    basin.valley.forecast(7)
-    expect mark_of(basin, basin.steps) == "unknown"
-    acknowledge(basin.ann, basin.ozi)
-    basin.log(8.6, last_week("10:00"))
+    valley.forecast(7)
+    expect mark_of(valley, valley.steps()) == "unknown"
+    acknowledge(crew.ann, valley.ozi)
+    valley.log(crew.fay, 8.6, last_week("10:00"))
     for screen in [tab, desk] { screen.reload() }
     expect desk.is_visible("No report is waiting for readings.")
     expect tab.texts(css("tbody tr")) == ["8.00 m dry Feb 23, 2027, 9:00 AM"]
-    expect mark_of(basin, basin.steps) == "previously_dry"
-      and basin.valley.is_acknowledged(basin.ozi)
+    expect mark_of(valley, valley.steps()) == "previously_dry"
+      and valley.is_acknowledged(valley.ozi)
   })
 }
 
 test "a waiting wet report is never dry, and the reading that settles it asks again"
     with scenarios, test_tabs {
   play(() => {
-    basin = new_basin()
-    report(basin.ann, basin.ozi, basin.steps, :dry, 11)
-    basin.valley.forecast(9)
-    acknowledge(basin.ann, basin.ozi)
-    acknowledge(basin.bo, basin.bare)
-    basin.log(8.4, last_week("06:00"))
-    expect revision_of(basin.ozi) == 1
+    (valley, crew) = staffed_valley()
+    report(crew.ann, valley.ozi, valley.steps(), :dry, 11)
+    valley.forecast(9)
+    acknowledge(crew.ann, valley.ozi)
+    acknowledge(crew.bo, valley.bare)
+    valley.log(crew.fay, 8.4, last_week("06:00"))
+    expect revision_of(valley.ozi) == 1
 
-    report_for(basin.ann, basin.ozi, basin.steps, :wet, last_week("07:00"))
-    expect counted(basin) == ["dry 11.00", "wet waiting"]
-    expect mark_of(basin, basin.steps) == "possibly_flooded"
-      and not basin.valley.is_acknowledged(basin.ozi)
-    tab = open_tab("/villages/{basin.ozi}")
+    report_for(crew.ann, valley.ozi, valley.steps(), :wet, last_week("07:00"))
+    expect counted(valley) == ["dry 11.00", "wet waiting"]
+    expect mark_of(valley, valley.steps()) == "possibly_flooded"
+      and not valley.is_acknowledged(valley.ozi)
+    tab = open_tab("/villages/{valley.ozi}")
     expect tab.is_visible(
       "Seen dry up to 11.00 m. A wet report is waiting for gauge readings, so flooding can't be ruled out at any height."
     )
@@ -99,96 +99,96 @@ test "a waiting wet report is never dry, and the reading that settles it asks ag
     expect tab.count(css(".bar span")) == 2 and tab.count(css(".bar .is-possibly_flooded")) == 1
     expect tab.count(css(".bar .is-unknown")) == 1
 
-    acknowledge(basin.ann, basin.ozi)
-    (screen, since) = (Seen.of(revision_of(basin.ozi)), checkpoint())
-    basin.log(8.8, last_week("08:00"))
-    expect counted(basin) == ["dry 11.00", "wet 8.80"]
-    expect mark_of(basin, basin.steps) == "likely_flooded"
-      and not basin.valley.is_acknowledged(basin.ozi)
+    acknowledge(crew.ann, valley.ozi)
+    (screen, since) = (Seen.of(revision_of(valley.ozi)), checkpoint())
+    valley.log(crew.fay, 8.8, last_week("08:00"))
+    expect counted(valley) == ["dry 11.00", "wet 8.80"]
+    expect mark_of(valley, valley.steps()) == "likely_flooded"
+      and not valley.is_acknowledged(valley.ozi)
     expect mails_to("ann", since).count(it => it.contains("Likely flooded: School steps\n")) == 1
-    expect basin.ann.send(Server.acknowledgments.give(basin.ozi, screen)) fails e
+    expect crew.ann.send(Server.acknowledgments.give(valley.ozi, screen)) fails e
       and e.code == "changed_elsewhere"
-    expect basin.valley.is_acknowledged(basin.bare) and revision_of(basin.bare) == 1
+    expect valley.is_acknowledged(valley.bare) and revision_of(valley.bare) == 1
   })
 }
 
 test "withdrawing a reading sets its reports waiting, and leaves the history as it was"
     with scenarios {
   play(() => {
-    basin = new_basin()
-    both = [(copy basin.ann, copy basin.ozi), (copy basin.bo, copy basin.bare)]
-    basin.log(9.8, last_week("06:00"))
-    basin.log(10, last_week("09:00"))
-    report_for(basin.ann, basin.ozi, basin.steps, :dry, last_week("07:00"))
-    report_for(basin.bo, basin.bare, basin.well, :dry, last_week("08:00"))
-    basin.valley.forecast(9.5)
-    for id in [copy basin.steps, copy basin.well] { expect mark_of(basin, id) == "previously_dry" }
+    (valley, crew) = staffed_valley()
+    both = [(copy crew.ann, copy valley.ozi), (copy crew.bo, copy valley.bare)]
+    valley.log(crew.fay, 9.8, last_week("06:00"))
+    valley.log(crew.fay, 10, last_week("09:00"))
+    report_for(crew.ann, valley.ozi, valley.steps(), :dry, last_week("07:00"))
+    report_for(crew.bo, valley.bare, valley.well(), :dry, last_week("08:00"))
+    valley.forecast(9.5)
+    for id in [valley.steps(), valley.well()] { expect mark_of(valley, id) == "previously_dry" }
     for (volunteer, village) in both { acknowledge(volunteer, village) }
 
-    basin.withdraw_reading(last_week("06:00"))
-    expect counted(basin) == ["dry waiting", "dry waiting"]
-    for id in [copy basin.steps, copy basin.well] { expect mark_of(basin, id) == "unknown" }
+    valley.withdraw_reading(crew.fay, last_week("06:00"))
+    expect counted(valley) == ["dry waiting", "dry waiting"]
+    for id in [valley.steps(), valley.well()] { expect mark_of(valley, id) == "unknown" }
     for (volunteer, village) in both {
-      expect not basin.valley.is_acknowledged(village)
+      expect not valley.is_acknowledged(village)
       acknowledge(volunteer, village)
     }
 
-    basin.log(8.9, last_week("06:00"))
-    expect counted(basin) == ["dry 8.90", "dry 8.90"]
-    for id in [copy basin.steps, copy basin.well] { expect mark_of(basin, id) == "unknown" }
+    valley.log(crew.fay, 8.9, last_week("06:00"))
+    expect counted(valley) == ["dry 8.90", "dry 8.90"]
+    for id in [valley.steps(), valley.well()] { expect mark_of(valley, id) == "unknown" }
     for (_, village) in both {
-      expect revision_of(village) == 2 and basin.valley.is_acknowledged(village)
+      expect revision_of(village) == 2 and valley.is_acknowledged(village)
     }
 
-    logged = anonymous().send(Server.readings.page(basin.valley.gauge, none)).logged
+    logged = anonymous().send(Server.readings.page(valley.gauge, none)).logged
     expect logged.filter(it => it.is_withdrawn).map(it => it.height) == [9.8]
-    first = copy anonymous().send(Server.history.page(basin.ozi, none)).entries[1]
+    first = copy anonymous().send(Server.history.page(valley.ozi, none)).entries[1]
     expect first.changes.any(it => it.landmark == "School steps" and it.now is :previously_dry)
   })
 }
 
 test "a travel time moves its own village's reports by time, and no others" with scenarios {
   play(() => {
-    basin = new_basin()
-    basin.log(7, last_week("02:00"))
-    basin.log(8, last_week("06:00"))
-    basin.log(9, last_week("10:00"))
-    basin.log(9.5, last_week("14:00"))
-    report(basin.ann, basin.ozi, basin.road, :wet, 10)
-    report_for(basin.ann, basin.ozi, basin.steps, :dry, last_week("12:00"))
-    report_for(basin.bo, basin.bare, basin.well, :dry, last_week("12:00"))
-    expect counted(basin) == ["wet 10.00", "dry 9.00", "dry 9.00"]
-    set_travel_time(basin.valley.admin, basin.ozi, 8)
-    expect counted(basin) == ["wet 10.00", "dry 7.00", "dry 9.00"]
-    basin.valley.forecast(8.5)
-    expect mark_of(basin, basin.steps) == "unknown"
-      and mark_of(basin, basin.well) == "previously_dry"
-    expect set_travel_time(basin.valley.admin, each(basin.ozi, basin.bare), 1) fails e
+    (valley, crew) = staffed_valley()
+    valley.log(crew.fay, 7, last_week("02:00"))
+    valley.log(crew.fay, 8, last_week("06:00"))
+    valley.log(crew.fay, 9, last_week("10:00"))
+    valley.log(crew.fay, 9.5, last_week("14:00"))
+    report(crew.ann, valley.ozi, valley.road(), :wet, 10)
+    report_for(crew.ann, valley.ozi, valley.steps(), :dry, last_week("12:00"))
+    report_for(crew.bo, valley.bare, valley.well(), :dry, last_week("12:00"))
+    expect counted(valley) == ["wet 10.00", "dry 9.00", "dry 9.00"]
+    set_travel_time(valley.admin, valley.ozi, 8)
+    expect counted(valley) == ["wet 10.00", "dry 7.00", "dry 9.00"]
+    valley.forecast(8.5)
+    expect mark_of(valley, valley.steps()) == "unknown"
+      and mark_of(valley, valley.well()) == "previously_dry"
+    expect set_travel_time(valley.admin, each(valley.ozi, valley.bare), 1) fails e
       and e.kind is :invalid
   })
 }
 
 test "a falling river gives the same heights, and another gauge changes nothing" with scenarios {
   play(() => {
-    basin = new_basin()
-    basin.log(8.2, last_week("10:00"))
-    basin.log(9, last_week("06:00"))
-    report_for(basin.ann, basin.ozi, basin.road, :wet, last_week("08:00"))
-    report_for(basin.ann, basin.ozi, basin.steps, :dry, last_week("08:00"))
+    (valley, crew) = staffed_valley()
+    valley.log(crew.fay, 8.2, last_week("10:00"))
+    valley.log(crew.fay, 9, last_week("06:00"))
+    report_for(crew.ann, valley.ozi, valley.road(), :wet, last_week("08:00"))
+    report_for(crew.ann, valley.ozi, valley.steps(), :dry, last_week("08:00"))
     elsewhere = Reading { height: 5, time: last_week("08:00") }
-    basin.fay.send(Server.readings.log(add_gauge(basin.valley.admin, "Weir"), elsewhere))
-    expect counted(basin) == ["wet 9.00", "dry 8.20"]
+    crew.fay.send(Server.readings.log(add_gauge(valley.admin, "Weir"), elsewhere))
+    expect counted(valley) == ["wet 9.00", "dry 8.20"]
     expect report_for(
-      basin.ann,
-      basin.ozi,
-      basin.road,
+      crew.ann,
+      valley.ozi,
+      valley.road(),
       :dry,
       each(today("09:01"), today("10:00")),
     ) fails e and e.message == "That time hasn't come yet."
     expect report_for(
-      each(basin.bo, basin.fay),
-      basin.ozi,
-      basin.road,
+      each(crew.bo, crew.fay),
+      valley.ozi,
+      valley.road(),
       :dry,
       today("08:00"),
     ) fails e and e.kind is :forbidden
@@ -197,46 +197,44 @@ test "a falling river gives the same heights, and another gauge changes nothing"
 
 test "a waiting report can be withdrawn" with scenarios, test_tabs {
   play(() => {
-    basin = new_basin()
-    report_for(basin.ann, basin.ozi, basin.road, :wet, last_week("08:00"))
-    basin.valley.forecast(9)
-    tab = basin.ann.open_tab("/villages/{basin.ozi}/landmarks/{basin.road}")
+    (valley, crew) = staffed_valley()
+    report_for(crew.ann, valley.ozi, valley.road(), :wet, last_week("08:00"))
+    valley.forecast(9)
+    tab = crew.ann.open_tab("/villages/{valley.ozi}/landmarks/{valley.road()}")
     tab.click("Withdraw wet on Feb 23, 2027, 8:00 AM")
     tab.type("Why is it wrong?", "A puddle")
     tab.click("Withdraw it")
     expect tab.texts(css("tbody tr"))
       == ["None wet, withdrawn Feb 23, 2027, 8:00 AM ann Withdrawn by ann: A puddle"]
-    expect mark_of(basin, basin.road) == "unknown"
+    expect mark_of(valley, valley.road()) == "unknown"
   })
 }
 
-// The river rose from 8 m to 9 m, and Ann saw the road dry halfway through. Returns Cy's client.
-fn report_both_ways(basin: Basin, wet_at: Str) -> TestClient {
-  cy = basin.valley.volunteer("cy", basin.ozi)
-  basin.log(8, last_week("06:00"))
-  basin.log(9, last_week("12:00"))
-  report_for(basin.ann, basin.ozi, basin.road, :dry, last_week("09:00"))
-  report_for(cy, basin.ozi, basin.road, :wet, last_week(wet_at))
-  cy
+// The river rose from 8 m to 9 m, and Ann saw the road dry halfway through.
+fn report_both_ways(valley: Valley, crew: Crew, wet_at: Str) {
+  valley.log(crew.fay, 8, last_week("06:00"))
+  valley.log(crew.fay, 9, last_week("12:00"))
+  report_for(crew.ann, valley.ozi, valley.road(), :dry, last_week("09:00"))
+  report_for(crew.cy, valley.ozi, valley.road(), :wet, last_week(wet_at))
 }
 
 // Posts each height in turn, and gives the road's mark under it.
-fn road_marks(basin: Basin, forecasts: [Height]) -> List<Text> {
+fn road_marks(valley: Valley, forecasts: [Height]) -> List<Text> {
   forecasts.map(height => {
-    basin.valley.forecast(height)
-    mark_of(basin, basin.road)
+    valley.forecast(height)
+    mark_of(valley, valley.road())
   })
 }
 
 test "wet and dry for the same minute is a conflict, until one is withdrawn"
     with scenarios, test_tabs {
   play(() => {
-    basin = new_basin()
-    cy = report_both_ways(basin, wet_at: "09:00")
-    expect road_marks(basin, [5, 8.99, 9, 8])
+    (valley, crew) = staffed_valley()
+    report_both_ways(valley, crew, wet_at: "09:00")
+    expect road_marks(valley, [5, 8.99, 9, 8])
       == ["possibly_flooded", "possibly_flooded", "likely_flooded", "possibly_flooded"]
     conflict = "Reports conflict: wet and dry for the same minute. Seen wet at 9.00 m."
-    tab = cy.open_tab("/villages/{basin.ozi}")
+    tab = crew.cy.open_tab("/villages/{valley.ozi}")
     expect tab.texts(css(".is-possibly_flooded small")) == [conflict]
     tab.click("Market road")
     expect tab.is_visible(conflict) and tab.has_text(css("main"), "While its reports conflict")
@@ -244,7 +242,7 @@ test "wet and dry for the same minute is a conflict, until one is withdrawn"
     tab.click("Withdraw wet on Feb 23, 2027, 9:00 AM")
     tab.type("Why is it wrong?", "That was the other road")
     tab.click("Withdraw it")
-    expect mark_of(basin, basin.road) == "previously_dry"
+    expect mark_of(valley, valley.road()) == "previously_dry"
     expect not tab.has_text(css("main"), "conflict")
   })
 }
@@ -252,11 +250,11 @@ test "wet and dry for the same minute is a conflict, until one is withdrawn"
 test "wet and dry for the same minute conflict before there are any readings"
     with scenarios, test_tabs {
   play(() => {
-    basin = new_basin()
-    report_for(basin.ann, basin.ozi, basin.road, :wet, last_week("09:00") + 40s)
-    report_for(basin.ann, basin.ozi, basin.road, :dry, last_week("09:00"))
-    report_for(basin.ann, basin.ozi, basin.steps, :dry, last_week("09:00"))
-    expect open_tab("/villages/{basin.ozi}/landmarks").texts(css(".evidence")) == [
+    (valley, crew) = staffed_valley()
+    report_for(crew.ann, valley.ozi, valley.road(), :wet, last_week("09:00") + 40s)
+    report_for(crew.ann, valley.ozi, valley.road(), :dry, last_week("09:00"))
+    report_for(crew.ann, valley.ozi, valley.steps(), :dry, last_week("09:00"))
+    expect open_tab("/villages/{valley.ozi}/landmarks").texts(css(".evidence")) == [
       "Reports conflict: wet and dry for the same minute. A wet report is waiting for gauge readings, so flooding can't be ruled out at any height.",
       "A dry report is waiting for gauge readings, and doesn't count yet.",
     ]
@@ -265,9 +263,9 @@ test "wet and dry for the same minute conflict before there are any readings"
 
 // What the chart and the desk's preview each make of the road at these heights. The other
 // landmarks have no reports, so they're unknown.
-fn tried_marks(basin: Basin, tried: [Height]) -> List<Text> {
-  chart = open_tab("/villages/{basin.ozi}/landmarks")
-  desk = basin.fay.open_tab("/gauges/{basin.valley.gauge}")
+fn tried_marks(valley: Valley, crew: Crew, tried: [Height]) -> List<Text> {
+  chart = open_tab("/villages/{valley.ozi}/landmarks")
+  desk = crew.fay.open_tab("/gauges/{valley.gauge}")
   tried.map(height => {
     chart.type("River height to try", "{height.units}")
     desk.type("Peak height, in meters", "{height}")
@@ -280,11 +278,11 @@ fn tried_marks(basin: Basin, tried: [Height]) -> List<Text> {
 test "a wet report a minute after a dry one is no conflict, but isn't dry at its lower reading"
     with scenarios, test_tabs {
   play(() => {
-    basin = new_basin()
-    _ = report_both_ways(basin, wet_at: "09:01")
-    expect road_marks(basin, [7.99, 8, 9])
+    (valley, crew) = staffed_valley()
+    report_both_ways(valley, crew, wet_at: "09:01")
+    expect road_marks(valley, [7.99, 8, 9])
       == ["previously_dry", "possibly_flooded", "likely_flooded"]
-    expect not open_tab("/villages/{basin.ozi}/landmarks/{basin.road}")
+    expect not open_tab("/villages/{valley.ozi}/landmarks/{valley.road()}")
       .has_text(css("main"), "conflict")
   })
 }
@@ -292,45 +290,45 @@ test "a wet report a minute after a dry one is no conflict, but isn't dry at its
 test "a place isn't dry at or above the lower reading around its wet report"
     with scenarios, test_tabs {
   play(() => {
-    basin = new_basin()
+    (valley, crew) = staffed_valley()
     (first, second): (Height, Height) = each((6, 9), (9, 6))
-    report(basin.ann, basin.ozi, basin.road, :dry, 8.5)
-    basin.log(first, last_week("06:00"))
-    report_for(basin.ann, basin.ozi, basin.road, :wet, last_week("06:05"))
-    expect road_marks(basin, [8.5]) == ["possibly_flooded"]
-    acknowledge(basin.ann, basin.ozi)
-    basin.log(second, last_week("12:00"))
-    expect mark_of(basin, basin.road) == "possibly_flooded"
-    expect revision_of(basin.ozi) == 1 and basin.valley.is_acknowledged(basin.ozi)
-    expect open_tab("/villages/{basin.ozi}").texts(css(".is-possibly_flooded small")) == [
+    report(crew.ann, valley.ozi, valley.road(), :dry, 8.5)
+    valley.log(crew.fay, first, last_week("06:00"))
+    report_for(crew.ann, valley.ozi, valley.road(), :wet, last_week("06:05"))
+    expect road_marks(valley, [8.5]) == ["possibly_flooded"]
+    acknowledge(crew.ann, valley.ozi)
+    valley.log(crew.fay, second, last_week("12:00"))
+    expect mark_of(valley, valley.road()) == "possibly_flooded"
+    expect revision_of(valley.ozi) == 1 and valley.is_acknowledged(valley.ozi)
+    expect open_tab("/villages/{valley.ozi}").texts(css(".is-possibly_flooded small")) == [
       "Seen dry at 8.50 m, and wet at 9.00 m. It was seen wet between two gauge readings, so flooding can't be ruled out from 6.00 m.",
     ]
 
-    expect tried_marks(basin, [5.99, 6, 8.99, 9])
+    expect tried_marks(valley, crew, [5.99, 6, 8.99, 9])
       == ["Previously dry", "Possibly flooded", "Possibly flooded", "Likely flooded"]
 
     // The chart runs from 5 m to 10 m.
     bar = css(".chart-row:nth-child(2) .bar .is-possibly_flooded")
-    expect open_tab("/villages/{basin.ozi}/landmarks").attribute(bar, "style") == "width: 60%;"
+    expect open_tab("/villages/{valley.ozi}/landmarks").attribute(bar, "style") == "width: 60%;"
   })
 }
 
 test "a nearer reading can make it dry, and withdrawing that asks again" with scenarios {
   play(() => {
-    basin = new_basin()
-    report(basin.ann, basin.ozi, basin.road, :dry, 8.5)
-    basin.log(6, last_week("06:00"))
-    basin.log(9, last_week("12:00"))
-    report_for(basin.ann, basin.ozi, basin.road, :wet, last_week("11:55"))
-    expect road_marks(basin, [8.5]) == ["possibly_flooded"]
-    basin.log(8.8, last_week("11:00"))
-    expect mark_of(basin, basin.road) == "previously_dry"
-    acknowledge(basin.ann, basin.ozi)
+    (valley, crew) = staffed_valley()
+    report(crew.ann, valley.ozi, valley.road(), :dry, 8.5)
+    valley.log(crew.fay, 6, last_week("06:00"))
+    valley.log(crew.fay, 9, last_week("12:00"))
+    report_for(crew.ann, valley.ozi, valley.road(), :wet, last_week("11:55"))
+    expect road_marks(valley, [8.5]) == ["possibly_flooded"]
+    valley.log(crew.fay, 8.8, last_week("11:00"))
+    expect mark_of(valley, valley.road()) == "previously_dry"
+    acknowledge(crew.ann, valley.ozi)
 
     since = checkpoint()
-    basin.withdraw_reading(last_week("11:00"))
-    expect mark_of(basin, basin.road) == "possibly_flooded"
-    expect status_of(basin.ann, basin.ozi).awaits_me and not basin.valley.is_acknowledged(basin.ozi)
+    valley.withdraw_reading(crew.fay, last_week("11:00"))
+    expect mark_of(valley, valley.road()) == "possibly_flooded"
+    expect status_of(crew.ann, valley.ozi).awaits_me and not valley.is_acknowledged(valley.ozi)
     expect mails_to("ann", since).count(it => it.contains("Possibly flooded: Market road\n")) == 1
   })
 }

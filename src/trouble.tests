@@ -18,7 +18,7 @@ import ./reports { Observation, TimedRound }
 import ./team
 import ./villages
 import ./valley {
-  acknowledge, add_landmark, last_week, new_basin, new_switchboard, new_valley, status_of,
+  acknowledge, add_landmark, last_week, new_switchboard, new_valley, staffed_valley, status_of,
 }
 
 test "acknowledgments that race a worse forecast never count for it" with scenarios {
@@ -180,31 +180,30 @@ test "a screen that has lost its signal says so, and can't acknowledge what it m
 
 test "a report, its readings and an acknowledgment that race end in one warning" with scenarios {
   play(() => {
-    basin = new_basin()
-    basin.log(8, last_week("06:00"))
-    basin.log(11, last_week("09:00"))
-    basin.valley.forecast(9)
-    (gauge, seen) =
-      (copy basin.valley.gauge, Observation { landmark_id: basin.road, condition: :wet })
+    (valley, crew) = staffed_valley()
+    valley.log(crew.fay, 8, last_week("06:00"))
+    valley.log(crew.fay, 11, last_week("09:00"))
+    valley.forecast(9)
+    (gauge, seen) = (copy valley.gauge, Observation { landmark_id: valley.road(), condition: :wet })
     round = TimedRound { time: last_week("07:00"), observations: [seen] }
     settling = Reading { height: 8.8, time: last_week("10:00") }
     replies = simulate(only: [], () => {
       tasks.map_index(4, i => match i {
-        0 => basin.ann.post_call(Server.reports.add_by_time(basin.ozi, round))
-        1 => basin.fay.post_call(Server.readings.withdraw(gauge, last_week("09:00"), 1, "A slip"))
-        2 => basin.valley.admin.post_call(Server.readings.log(gauge, settling))
-        else => basin.ann.post_call(Server.acknowledgments.give(basin.ozi, Seen.of(1)))
+        0 => crew.ann.post_call(Server.reports.add_by_time(valley.ozi, round))
+        1 => crew.fay.post_call(Server.readings.withdraw(gauge, last_week("09:00"), 1, "A slip"))
+        2 => valley.admin.post_call(Server.readings.log(gauge, settling))
+        else => crew.ann.post_call(Server.acknowledgments.give(valley.ozi, Seen.of(1)))
       })
     })
 
     expect replies[..3].all(reply => reply.status() == 200)
     kill()
     start([])
-    expect basin.ann.send(Server.reports.list(basin.ozi, basin.road)).map(it => it.height)
+    expect crew.ann.send(Server.reports.list(valley.ozi, valley.road())).map(it => it.height)
       == [some(8.8)]
-    latest = copy basin.ann.send(Server.history.page(basin.ozi, none)).entries[0]
+    latest = copy crew.ann.send(Server.history.page(valley.ozi, none)).entries[0]
     expect latest.changes.map(it => it.now) == [:likely_flooded]
-    expect status_of(basin.ann, basin.ozi).standing.is_empty()
+    expect status_of(crew.ann, valley.ozi).standing.is_empty()
   })
 }
 

@@ -115,18 +115,40 @@ pub fn Valley.survey_ozi(self) {
   }
 }
 
-// Ozi's market road was wet at 7 m and its school steps were dry at 11 m, so no forecast between
-// those changes a landmark. Bare has none. Ann and Cy volunteer in Ozi, and Bo in Bare.
-pub data Crew { ann: TestClient, bo: TestClient, cy: TestClient, steps: Text }
+// Ann and Cy volunteer for Ozi, and Bo for Bare. Fay and Gus forecast.
+pub data Crew { ann: TestClient, bo: TestClient, cy: TestClient, fay: TestClient, gus: TestClient }
 
+// The valley with its crew and three landmarks, none of which has a report. Ozi has Market road and
+// School steps, and Bare has Well.
 pub fn staffed_valley() -> (Valley, Crew) {
   valley = new_valley()
-  (ann, cy) = (valley.volunteer("ann", valley.ozi), valley.volunteer("cy", valley.ozi))
-  bo = valley.volunteer("bo", valley.bare)
-  report(ann, valley.ozi, add_landmark(ann, valley.ozi, "Market road"), :wet, 7)
-  steps = add_landmark(ann, valley.ozi, "School steps")
-  report(ann, valley.ozi, steps, :dry, 11)
-  (valley, Crew { ann, bo, cy, steps })
+  for name in ["Market road", "School steps"] { _ = add_landmark(valley.admin, valley.ozi, name) }
+  _ = add_landmark(valley.admin, valley.bare, "Well")
+  crew = Crew {
+    ann: valley.volunteer("ann", valley.ozi),
+    bo: valley.volunteer("bo", valley.bare),
+    cy: valley.volunteer("cy", valley.ozi),
+    fay: invited("fay", :forecaster).0,
+    gus: invited("gus", :forecaster).0,
+  }
+
+  (valley, crew)
+}
+
+pub fn Valley.road(self) -> Text { landmark_named(@ozi, "Market road") }
+pub fn Valley.steps(self) -> Text { landmark_named(@ozi, "School steps") }
+pub fn Valley.well(self) -> Text { landmark_named(@bare, "Well") }
+
+fn landmark_named(village_id: Str, name: Str) -> Text {
+  listed = anonymous().send(Server.landmarks.list(village_id))
+  listed.first_where(it => it.details.name == name)?.id else panic("{name} isn't listed")
+}
+
+// The road was wet at 7 m and the steps were dry at 11 m, so no forecast between those changes a
+// landmark.
+pub fn Valley.report_road_and_steps(self, volunteer: TestClient) {
+  report(volunteer, @ozi, @road(), :wet, 7)
+  report(volunteer, @ozi, @steps(), :dry, 11)
 }
 
 pub fn status_of(reader: TestClient, village_id: Str) -> Status {
@@ -151,38 +173,6 @@ pub fn mails_to(name: Str, since: Checkpoint) -> List<Text> {
   since.outgoing_calls("MAIL {name}@example.com").map(call => Text(call.body))
 }
 
-// Ozi and Bare go by the gauge Bridge. Ann volunteers for Ozi and Bo for Bare, and Fay forecasts.
-// No landmark has a report.
-pub data Basin {
-  valley: Valley,
-  ozi: Text,
-  bare: Text,
-  ann: TestClient,
-  bo: TestClient,
-  fay: TestClient,
-  road: Text,
-  steps: Text,
-  well: Text,
-}
-
-pub fn new_basin() -> Basin {
-  admin = signed_in("admin")
-  gauge = add_gauge(admin, "Bridge")
-  ozi = admin.send(Server.villages.add(gauge, "Ozi"))
-  bare = admin.send(Server.villages.add(gauge, "Bare"))
-  Basin {
-    valley: Valley { admin, gauge, bare, ozi },
-    ozi,
-    bare,
-    ann: add_volunteer(admin, "ann", ozi),
-    bo: add_volunteer(admin, "bo", bare),
-    fay: invited("fay", :forecaster).0,
-    road: add_landmark(admin, ozi, "Market road"),
-    steps: add_landmark(admin, ozi, "School steps"),
-    well: add_landmark(admin, bare, "Well"),
-  }
-}
-
 // A time such as "06:00", on a day in the week before a scene starts.
 pub fn last_week(clock: Str) -> Moment {
   time.parse("2027-02-23T{clock}:00Z") else panic("that's a time")
@@ -193,13 +183,13 @@ pub fn today(clock: Str) -> Moment {
   time.parse("2027-03-01T{clock}:00Z") else panic("that's a time")
 }
 
-pub fn Basin.log(self, height: Height, time: Moment) {
-  @fay.send(Server.readings.log(@valley.gauge, Reading { height, time }))
+pub fn Valley.log(self, forecaster: TestClient, height: Height, time: Moment) {
+  forecaster.send(Server.readings.log(@gauge, Reading { height, time }))
 }
 
 // Withdraws the first reading that was logged for this minute.
-pub fn Basin.withdraw_reading(self, time: Moment) {
-  @fay.send(Server.readings.withdraw(@valley.gauge, time, 1, "A slip"))
+pub fn Valley.withdraw_reading(self, forecaster: TestClient, time: Moment) {
+  forecaster.send(Server.readings.withdraw(@gauge, time, 1, "A slip"))
 }
 
 pub fn set_travel_time(client: TestClient, village_id: Str, hours: villages.TravelHours) {

@@ -3,7 +3,7 @@ import server/scenarios
 import ./account { joined }
 import ./board
 import ./main { play }
-import ./valley { add_gauge, add_landmark, new_basin, new_valley, set_travel_time, status_of }
+import ./valley { add_gauge, add_landmark, new_valley, set_travel_time, staffed_valley, status_of }
 
 test "a visitor sees each village under its own gauge" with scenarios, test_tabs {
   play(() => {
@@ -92,12 +92,12 @@ test "a village keeps its name and its place until the all clear" with scenarios
 test "a coordinator sets a travel time of up to 72 hours, but not during a warning"
     with scenarios, test_tabs {
   play(() => {
-    basin = new_basin()
-    admin = copy basin.valley.admin
-    visitor = open_tab("/villages/{basin.ozi}", browser: "visitor")
+    (valley, crew) = staffed_valley()
+    admin = copy valley.admin
+    visitor = open_tab("/villages/{valley.ozi}", browser: "visitor")
     expect visitor.is_visible("Travel time from the gauge: 0 hours")
-    for person in [copy basin.fay, copy basin.ann] {
-      expect set_travel_time(person, basin.ozi, 8) fails e and e.kind is :forbidden
+    for person in [copy crew.fay, copy crew.ann] {
+      expect set_travel_time(person, valley.ozi, 8) fails e and e.kind is :forbidden
     }
 
     tab = admin.open_tab("/places")
@@ -110,16 +110,16 @@ test "a coordinator sets a travel time of up to 72 hours, but not during a warni
 
     tab.type("Travel time, in hours", "72")
     tab.click("Save")
-    _ = admin.send(Server.villages.rename(basin.ozi, Edit.of("Ozi", "Ozi Hill")))
+    _ = admin.send(Server.villages.rename(valley.ozi, Edit.of("Ozi", "Ozi Hill")))
     visitor.reload()
     expect visitor.is_visible("Travel time from the gauge: 72 hours")
 
-    basin.valley.forecast(9)
+    valley.forecast(9)
     tab.click("Travel time to Bare")
     tab.type("Travel time, in hours", "1")
     tab.click("Save")
     expect tab.is_visible("A travel time can't be changed until the all clear.")
-    basin.valley.all_clear()
+    valley.all_clear()
     tab.click("Save")
     expect tab.texts(css("li small"))
       == ["Travel time from the gauge: 1 hour", "Travel time from the gauge: 72 hours"]
@@ -129,9 +129,9 @@ test "a coordinator sets a travel time of up to 72 hours, but not during a warni
 test "a village is given its travel time as it's added, even during a warning"
     with scenarios, test_tabs {
   play(() => {
-    basin = new_basin()
-    basin.valley.forecast(9)
-    tab = basin.valley.admin.open_tab("/places")
+    (valley, crew) = staffed_valley()
+    valley.forecast(9)
+    tab = valley.admin.open_tab("/places")
     tab.click("Add a village to Bridge")
     tab.type("Village name", "Kipini")
     for hours in ["73", "-1"] {
