@@ -10,8 +10,8 @@ import ./main { play }
 import ./people { id_of, invited }
 import ./phone_calls { Outcome }
 import ./valley {
-  Switchboard, acknowledge, add_gauge, add_landmark, add_volunteer, last_week, new_switchboard,
-  new_valley, note_call, report, set_phone,
+  Valley, acknowledge, add_gauge, add_landmark, add_volunteer, last_week, new_valley, note_call,
+  report, set_phone,
 }
 import ./readings
 import ./reports { Observation, Round, Spot, TimedRound }
@@ -124,43 +124,62 @@ test "outsiders can't tell who withdrew a reading, or why" with scenarios {
     )
 
     reset_a_password(ann)
-    try_noting_calls(ann, valley.bare, id_of(valley.admin, "bo"))
+    try_noting_calls(ann, valley.bare, valley.id_of("bo"))
   })
 }
 
 test "outsiders can't tell who rang, or who was rung" with scenarios {
   set_time_limit(5m)
   two_worlds.run(play, worlds => {
-    it = new_switchboard()
+    valley = new_valley()
+    for name in ["ann", "cy"] {
+      set_phone(valley.volunteer(name, valley.ozi), "0712 34567{name.size}")
+    }
+
+    bo = valley.volunteer("bo", valley.bare)
+    ((fay, _), (gus, _)) = (invited("fay", :forecaster), invited("gus", :forecaster))
+    warn_of_a_wet_road(valley)
+    (to_ann, to_cy) = (valley.id_of("ann"), valley.id_of("cy"))
     _ = worlds.secretly_either(
-      owner: it.fay,
-      outsiders: [copy it.bo.client, anonymous()],
-      () => it.fay.post_call(Server.phone_calls.note_told(it.ozi, it.ann.id, Seen.of(1))),
-      () => it.gus.post_call(Server.phone_calls.note_told(it.ozi, it.cy.id, Seen.of(1))),
+      owner: fay,
+      outsiders: [copy bo, anonymous()],
+      () => fay.post_call(Server.phone_calls.note_told(valley.ozi, to_ann, Seen.of(1))),
+      () => gus.post_call(Server.phone_calls.note_told(valley.ozi, to_cy, Seen.of(1))),
     )
 
-    reset_a_password(it.bo.client)
+    reset_a_password(bo)
   })
 }
 
 test "nor can another of the village's volunteers tell the number that was rung" with scenarios {
   set_time_limit(5m)
   two_worlds.run(play, worlds => {
-    it = new_switchboard()
+    valley = new_valley()
+    (ann, cy) = (valley.volunteer("ann", valley.ozi), valley.volunteer("cy", valley.ozi))
+    set_phone(cy, "0700 000003")
+    (fay, _) = invited("fay", :forecaster)
+    warn_of_a_wet_road(valley)
+    telling = Server.phone_calls.note_told(valley.ozi, valley.id_of("ann"), Seen.of(1))
     _ = worlds.secretly_either(
-      owner: it.fay,
-      outsiders: [copy it.cy.client, anonymous()],
-      () => ring_ann_on(it, "0712 345678"),
-      () => ring_ann_on(it, "0798 765432"),
+      owner: fay,
+      outsiders: [copy cy, anonymous()],
+      () => {
+        set_phone(ann, "0712 345678")
+        fay.post_call(telling)
+      },
+      () => {
+        set_phone(ann, "0798 765432")
+        fay.post_call(telling)
+      },
     )
 
-    reset_a_password(it.cy.client)
+    reset_a_password(cy)
   })
 }
 
-fn ring_ann_on(it: Switchboard, number: phones.Phone) -> Reply {
-  set_phone(it.ann.client, number)
-  it.fay.post_call(Server.phone_calls.note_told(it.ozi, it.ann.id, Seen.of(1)))
+fn warn_of_a_wet_road(valley: Valley) {
+  report(valley.admin, valley.ozi, add_landmark(valley.admin, valley.ozi, "Road"), :wet, 7)
+  valley.forecast(9)
 }
 
 fn try_noting_calls(outsider: TestClient, village_id: Str, user_id: Str) {

@@ -174,7 +174,7 @@ test "a landmark that's off the board asks for nothing until it's put back" with
 }
 
 fn leave_ozi(valley: Valley, name: Str, remover: TestClient) {
-  place = Place { village_id: valley.ozi, user_id: id_of(valley.admin, name), standing: :approved }
+  place = Place { village_id: valley.ozi, user_id: valley.id_of(name), standing: :approved }
   remover.send(Server.team.remove(Seen.of(place)))
 }
 
@@ -220,7 +220,7 @@ test "it doesn't count again if a fresh one was needed while they were away" wit
     valley.forecast(9)
     wait(30s)
     since = checkpoint()
-    valley.admin.send(Server.team.approve(valley.ozi, id_of(valley.admin, "ann")))
+    valley.admin.send(Server.team.approve(valley.ozi, valley.id_of("ann")))
     wait(30s)
     expect not valley.is_acknowledged(valley.ozi) and status_of(ann, valley.ozi).awaits_me
     expect since.outgoing_calls("MAIL ann@example.com").size == 1

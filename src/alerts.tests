@@ -3,7 +3,6 @@ import server/scenarios { Checkpoint, PeerResponse, checkpoint, kill, set_peer, 
 import ../share/heights { Height, Meters }
 import ./account { joined }
 import ./main { play }
-import ./people { id_of }
 import ./valley { Valley, acknowledge, add_landmark, mails_to, new_valley, report }
 
 test "volunteers are mailed a new warning, a worse one and the all clear, and no others"
@@ -40,7 +39,7 @@ test "someone who's approved during a warning is mailed it, once" with scenarios
     valley.forecast(8.1)
     if each(false, true) { acknowledge(ann, valley.ozi) }
     joined("bo").send(Server.team.offer(valley.ozi))
-    (anns, bo_id) = (mails_to("ann", since), id_of(valley.admin, "bo"))
+    (anns, bo_id) = (mails_to("ann", since), valley.id_of("bo"))
     approval = checkpoint()
     for _ in 0..2 { valley.admin.send(Server.team.approve(valley.ozi, bo_id)) }
     bos = mails_to("bo", approval)
@@ -56,7 +55,7 @@ test "someone who's approved after the all clear isn't mailed" with scenarios {
     valley.all_clear()
     _ = joined("ann")
     since = checkpoint()
-    valley.admin.send(Server.team.approve(valley.ozi, id_of(valley.admin, "ann")))
+    valley.admin.send(Server.team.approve(valley.ozi, valley.id_of("ann")))
     expect mails_to("ann", since).is_empty()
   })
 }

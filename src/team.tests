@@ -2,7 +2,7 @@ import test_tabs { css, role }
 import server/scenarios { becomes_true, wait }
 import ./account { joined }
 import ./main { play }
-import ./people { id_of, invited }
+import ./people { invited }
 import ./valley { new_valley }
 
 test "a newcomer offers, a coordinator approves, and they later step down"
@@ -74,7 +74,7 @@ test "someone whose account is disabled is no longer a volunteer" with scenarios
   play(() => {
     valley = new_valley()
     _ = valley.volunteer("ann", valley.ozi)
-    ann_id = id_of(valley.admin, "ann")
+    ann_id = valley.id_of("ann")
     valley.admin.send(Server.people.set_disabled(ann_id, true))
     expect valley.admin.send(Server.team.list(valley.ozi)).is_empty()
     expect valley.admin.send(Server.team.approve(valley.ozi, ann_id)) fails e and e.kind is :invalid
@@ -94,7 +94,7 @@ test "a newcomer is shown the way, and then gets a link to their village"
     expect tab.has_text(css(".alert"), "Thank you for offering")
     expect tab.texts(css("header nav a")) == ["Board"]
 
-    valley.admin.send(Server.team.approve(valley.ozi, id_of(valley.admin, "ann")))
+    valley.admin.send(Server.team.approve(valley.ozi, valley.id_of("ann")))
     expect becomes_true(5s, () => tab.texts(css("header nav a")) == ["Board", "Ozi"])
     expect tab.count(css(".alert")) == 0
   })

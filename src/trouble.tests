@@ -11,14 +11,13 @@ import ./forecasts { Forecast }
 import ./history
 import ./landmarks { Details }
 import ./main { play }
-import ./people { id_of }
 import ./phone_calls
 import ./readings
 import ./reports { Observation, TimedRound }
 import ./team
 import ./villages
 import ./valley {
-  acknowledge, add_landmark, last_week, new_switchboard, new_valley, staffed_valley, status_of,
+  acknowledge, add_landmark, last_week, new_valley, set_phone, staffed_valley, status_of,
 }
 
 test "acknowledgments that race a worse forecast never count for it" with scenarios {
@@ -49,7 +48,7 @@ test "a rename and an approval that race a forecast leave one name, and one mail
     road = add_landmark(valley.admin, valley.ozi, "Road")
     change = Edit.of(Details { name: "Road" }, Details { name: "Path" })
     renaming = Server.landmarks.update(valley.ozi, road, change)
-    approving = Server.team.approve(valley.ozi, id_of(valley.admin, "ann"))
+    approving = Server.team.approve(valley.ozi, valley.id_of("ann"))
     posting = Server.forecasts.post(valley.gauge, Seen.of(0), Forecast { height: 9 })
     since = checkpoint()
     replies = simulate(only: [], () => {
@@ -210,36 +209,41 @@ test "a report, its readings and an acknowledgment that race end in one warning"
 test "calls that race each other and a worse forecast are all kept, and never count for it"
     with scenarios {
   play(() => {
-    it = new_switchboard()
-    posting = Server.forecasts.post(it.valley.gauge, Seen.of(1), Forecast { height: 10 })
-    telling = Server.phone_calls.note_told(it.ozi, it.ann.id, Seen.of(1))
+    (valley, crew) = staffed_valley()
+    set_phone(crew.ann, "+254 700 000001")
+    valley.forecast(9)
+    posting = Server.forecasts.post(valley.gauge, Seen.of(1), Forecast { height: 10 })
+    ann_id = valley.id_of("ann")
+    telling = Server.phone_calls.note_told(valley.ozi, ann_id, Seen.of(1))
     replies = simulate(only: [], () => {
       tasks.map_index(4, i => match i {
-        0 => it.valley.admin.post_call(posting)
-        1 => it.fay.post_call(Server.phone_calls.note_no_answer(it.ozi, it.ann.id))
-        2 => it.gus.post_call(telling)
-        else => it.fay.post_call(telling)
+        0 => valley.admin.post_call(posting)
+        1 => crew.fay.post_call(Server.phone_calls.note_no_answer(valley.ozi, ann_id))
+        2 => crew.gus.post_call(telling)
+        else => crew.fay.post_call(telling)
       })
     })
 
     expect replies[..2].all(reply => reply.status() == 200)
     expect replies.all(reply => reply.status() == 200 or reply.contains("This warning has changed"))
-    entries = it.fay.send(Server.history.page(it.ozi, none)).entries
+    entries = crew.fay.send(Server.history.page(valley.ozi, none)).entries
     expect entries.sum(entry => entry.calls.size) == replies[1..].count(one => one.status() == 200)
     expect entries[0].calls.all(call => call.outcome is :no_answer)
-    expect it.fay.send(Server.desk.of_gauge(it.valley.gauge)).villages
+    expect crew.fay.send(Server.desk.of_gauge(valley.gauge)).villages
       .all(village => village.progress is :to_ring)
   })
 }
 
 test "a call is noted once, whatever the network does" with scenarios, test_tabs {
   play(() => {
-    it = new_switchboard()
-    tab = it.fay.open_tab("/gauges/{it.valley.gauge}")
+    (valley, crew) = staffed_valley()
+    set_phone(crew.ann, "+254 700 000001")
+    valley.forecast(9)
+    tab = crew.fay.open_tab("/gauges/{valley.gauge}")
     tab.click("Note a call to ann for Ozi")
     tab.set_network(each(:lost_request(1), :lost_reply(1), :repeat(5s)))
     tab.click(each("Told them", "No answer"))
     wait(45s)
-    expect it.fay.send(Server.history.page(it.ozi, none)).entries[0].calls.size == 1
+    expect crew.fay.send(Server.history.page(valley.ozi, none)).entries[0].calls.size == 1
   })
 }

@@ -40,6 +40,8 @@ pub fn Valley.volunteer(self, name: Str, village_id: Str) -> TestClient {
   add_volunteer(@admin, name, village_id)
 }
 
+pub fn Valley.id_of(self, name: Str) -> Text { id_of(@admin, name) }
+
 pub fn add_volunteer(admin: TestClient, name: Str, village_id: Str) -> TestClient {
   person = joined(name)
   admin.send(Server.team.approve(village_id, id_of(admin, name)))
@@ -199,54 +201,6 @@ pub fn set_travel_time(client: TestClient, village_id: Str, hours: villages.Trav
 
 pub fn set_phone(person: TestClient, number: phones.Phone?) {
   _ = person.send(Server.phones.set_mine(Edit.of(person.send(Server.phones.mine()), number)))
-}
-
-pub data Helper { client: TestClient, id: Text }
-
-fn new_helper(admin: TestClient, name: Str, village_id: Str, number: phones.Phone?) -> Helper {
-  client = add_volunteer(admin, name, village_id)
-  set_phone(client, number)
-  Helper { client, id: id_of(admin, name) }
-}
-
-// Bare, Ozi and Wenje go by the gauge Bridge, where 9 m has just been posted. Ozi's market road was
-// wet at 7 m. Ann and Cy volunteer for Ozi, Bo for Bare, and Di, who has no number, for Wenje. Fay
-// and Gus forecast.
-pub data Switchboard {
-  valley: Valley,
-  bare: Text,
-  ozi: Text,
-  wenje: Text,
-  ann: Helper,
-  bo: Helper,
-  cy: Helper,
-  di: Helper,
-  fay: TestClient,
-  gus: TestClient,
-}
-
-pub fn new_switchboard() -> Switchboard {
-  admin = signed_in("admin")
-  gauge = add_gauge(admin, "Bridge")
-  wenje = admin.send(Server.villages.add(gauge, "Wenje"))
-  ozi = admin.send(Server.villages.add(gauge, "Ozi"))
-  bare = admin.send(Server.villages.add(gauge, "Bare"))
-  report(admin, ozi, add_landmark(admin, ozi, "Market road"), :wet, 7)
-  made = Switchboard {
-    valley: Valley { admin, gauge, bare, ozi },
-    bare,
-    ozi,
-    wenje,
-    ann: new_helper(admin, "ann", ozi, "+254 700 000001"),
-    bo: new_helper(admin, "bo", bare, "+254 700 000002"),
-    cy: new_helper(admin, "cy", ozi, "+254 700 000003"),
-    di: new_helper(admin, "di", wenje, none),
-    fay: invited("fay", :forecaster).0,
-    gus: invited("gus", :forecaster).0,
-  }
-
-  made.valley.forecast(9)
-  made
 }
 
 // Notes a call from a screen that has the village's warning as it is now.
