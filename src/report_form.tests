@@ -27,6 +27,11 @@ fn occasion_of(saved: Report) -> Text {
   "{height} {day}"
 }
 
+fn road_reports(valley: Valley) -> List<Text> {
+  valley.admin.send(Server.reports.list(valley.ozi, valley.road()))
+    .map(it => "{it.condition.name} {occasion_of(it)} {it.note}")
+}
+
 // ## Filling it in
 
 test "each round of reports narrows what's known" with scenarios, test_tabs {
@@ -454,21 +459,37 @@ test "a round that's waiting to be continued isn't mixed with another" with scen
 }
 
 // ## Rounds that earlier releases left unsaved
+// Each folder in samples/ is named for the commit whose program saved its files.
 
-// The release before reports by time kept this on a device, for a road that was wet at 7 m.
-const earlier_round: Str = embed "earlier_round.json"
+// This is from before reports by time. It has the road as wet at 7 m.
+const first_round: Str = embed "samples/4875cbb/round.json"
+
+// This is from before rounds had an `aside`. It has the road as wet at 06:30, as typed at 09:00.
+const first_timed_round: Str = embed "samples/3433f5b/timed_round.json"
+
+// These have an `aside`. Each was begun at 09:10 by gauge reading, with the road wet at 8.4 m. The
+// second was then given the day February 28, the note "At dawn" and the time 06:30.
+const round_with_aside: Str = embed "samples/774bcdc/round.json"
+const timed_round_with_aside: Str = embed "samples/774bcdc/timed_round.json"
+
+// Opens the board on Ann's device, and leaves a sample there as a round for Ozi's market road,
+// which the older samples call Road.
+fn device_with(sample: Str, valley: Valley, crew: Crew) -> BrowserTab {
+  tab = crew.ann.open_tab("/")
+  id = sample.split('"').list()[3]
+  kept = sample.replace("VILLAGE", valley.ozi).replace("LANDMARK", valley.road())
+  tab.store(:unsent, "stet-draft/{id}", kept.replace(`"Road"`, `"Market road"`))
+  tab
+}
 
 test "a round that an earlier release left unsaved opens, and can be saved"
     with scenarios, test_tabs {
   play(() => {
-    valley = new_valley()
-    road = add_landmark(valley.admin, valley.ozi, "Road")
+    (valley, crew) = staffed_valley()
     valley.forecast(9)
-    tab = valley.volunteer("ann", valley.ozi).open_tab("/")
-    kept = earlier_round.replace("VILLAGE", valley.ozi).replace("LANDMARK", road)
-    tab.store(:unsent, "stet-draft/6f8149a2-b9d2-4791-a823-fa283ca921ac", kept)
     is_days_later = each(false, true)
     if is_days_later { wait(48h) }
+    tab = device_with(first_round, valley, crew)
     tab.visit("/villages/{valley.ozi}/report")
     if is_days_later {
       // A look at the other form doesn't lose it.
@@ -476,24 +497,18 @@ test "a round that an earlier release left unsaved opens, and can be saved"
     }
 
     expect tab.value("Gauge reading, in meters") == "7" and tab.value("Day") == "2027-03-01"
-    expect tab.attribute("Road was wet", "aria-pressed") == "true"
+    expect tab.attribute("Market road was wet", "aria-pressed") == "true"
     tab.click("Save the reports")
     expect valley.admin.send(Server.warnings.current(valley.ozi)).marked.map(it => it.outlook)
-      == [:likely_flooded]
+      == [:likely_flooded, :unknown]
   })
 }
-
-// The last release kept this one, for a road that was wet at 06:30, as typed at 09:00.
-const earlier_timed_round: Str = embed "earlier_timed_round.json"
 
 test "a round by time that an earlier release left unsaved keeps its time"
     with scenarios, test_tabs {
   play(() => {
-    valley = new_valley()
-    road = add_landmark(valley.admin, valley.ozi, "Road")
-    tab = valley.admin.open_tab("/")
-    kept = earlier_timed_round.replace("VILLAGE", valley.ozi).replace("LANDMARK", road)
-    tab.store(:unsent, "stet-draft/b0a79d9d-ff22-4264-8f1c-414c1f7c8e95", kept)
+    (valley, crew) = staffed_valley()
+    tab = device_with(first_timed_round, valley, crew)
     is_later = each(false, true)
     if is_later { wait(5m) }
     tab.visit("/villages/{valley.ozi}/report")
@@ -504,28 +519,57 @@ test "a round by time that an earlier release left unsaved keeps its time"
       tab.click("By time")
     }
 
-    for button in ["Road was wet", "Road was dry"] { tab.click(button) }
+    for button in ["Market road was wet", "Market road was dry"] { tab.click(button) }
     tab.click("Save the reports")
-    expect valley.admin.send(Server.reports.list(valley.ozi, road)).map(occasion_of)
-      == ["2027-03-01T06:30:00.000Z"]
+    expect road_reports(valley) == ["dry 2027-03-01T06:30:00.000Z "]
   })
 }
 
-test "one with a reading doesn't say when it began, so a time has to be typed for it"
+test "one with a reading and no aside doesn't say when it began, so a time has to be typed for it"
     with scenarios, test_tabs {
   play(() => {
-    valley = new_valley()
-    road = add_landmark(valley.admin, valley.ozi, "Road")
-    tab = valley.admin.open_tab("/")
-    kept = earlier_round.replace("VILLAGE", valley.ozi).replace("LANDMARK", road)
-    tab.store(:unsent, "stet-draft/6f8149a2-b9d2-4791-a823-fa283ca921ac", kept)
+    (valley, crew) = staffed_valley()
+    tab = device_with(first_round, valley, crew)
     wait(3h)
     tab.visit("/villages/{valley.ozi}/report")
     tab.type("Note", "At dawn")
     tab.click("By time")
     tab.click("Save the reports")
     expect tab.value("When you saw it") == "" and tab.count(css(".field-error")) == 1
-    expect tab.attribute("Road was wet", "aria-pressed") == "true"
+    expect tab.attribute("Market road was wet", "aria-pressed") == "true"
+  })
+}
+
+test "one with an aside keeps its reading and the minute that it began" with scenarios, test_tabs {
+  play(() => {
+    (valley, crew) = staffed_valley()
+    tab = device_with(round_with_aside, valley, crew)
+    wait(3h)
+    tab.visit("/villages/{valley.ozi}/report")
+
+    // With the mark taken back, the reading is its only entry.
+    for button in ["Market road was wet", "Market road was dry"] { tab.click(button) }
+    is_by_time = each(false, true)
+    if is_by_time { tab.click("By time") }
+    tab.click("Save the reports")
+    expect road_reports(valley)
+      == [if is_by_time { "dry 2027-03-01T09:10:00.000Z " } else { "dry 8.40 2027-03-01 " }]
+  })
+}
+
+test "one by time with an aside keeps what was typed on both forms" with scenarios, test_tabs {
+  play(() => {
+    (valley, crew) = staffed_valley()
+    tab = device_with(timed_round_with_aside, valley, crew)
+    is_later = each(false, true)
+    wait(if is_later { 3h } else { 10m })
+    tab.visit("/villages/{valley.ozi}/report")
+    if is_later { tab.click("Continue here") }
+    is_by_time = each(false, true)
+    if not is_by_time { tab.click("By gauge reading") }
+    tab.click("Save the reports")
+    occasion = if is_by_time { "2027-03-01T06:30:00.000Z" } else { "8.40 2027-02-28" }
+    expect road_reports(valley) == ["wet {occasion} At dawn"]
   })
 }
 

@@ -1,4 +1,4 @@
-// A start on what the last release saved, in the middle of a warning.
+// A start on what an earlier release saved, in the middle of a warning.
 import server/scenarios { anonymous, checkpoint, kill, set_disk_fault, start, start_build, wait }
 import ./account { signed_in }
 import ./board
@@ -7,12 +7,13 @@ import ./history
 import ./main { play, play_on }
 import ./valley { acknowledge, mails_to, new_valley, status_of }
 
-// That release saved this with 8 m in force, and 8 m read at 06:00 and 9 m at 12:00.
+// The program at commit 3433f5b saved this, with 8 m in force, and 8 m read at 06:00 and 9 m at
+// 12:00. It went only by the heights that reports count at, so it left two landmarks too dry.
 // - Ozi's market road is dry for 09:00 by Ann, and wet for 09:00 by Cy. Ann has acknowledged.
 // - Wenje's ferry is dry at 8.5 m, and wet for 06:05. Di has been told by phone.
 // - Bare has no landmarks, and Bo has acknowledged.
-const journal: [u8] = embed "earlier_data/state.0"
-const spare_journal: [u8] = embed "earlier_data/state.1"
+const journal: [u8] = embed "samples/3433f5b/state.0"
+const spare_journal: [u8] = embed "samples/3433f5b/state.1"
 
 // The newest revision comes first.
 fn history_of(village_id: Str) -> List<Text> {
@@ -22,7 +23,8 @@ fn history_of(village_id: Str) -> List<Text> {
   })
 }
 
-test "a warning that the last release left too mild is revised at the start, once" with scenarios {
+test "a warning that an earlier release left too mild is revised at the start, once"
+    with scenarios {
   play_on([("data/state.0", journal), ("data/state.1", spare_journal)], () => {
     wait(1h)
     since = checkpoint()
