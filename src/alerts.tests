@@ -1,9 +1,11 @@
-import test_tabs { open_tab }
+import test_tabs { open_blank_tab, open_tab }
 import server/scenarios { Checkpoint, PeerResponse, checkpoint, kill, set_peer, start, wait }
 import ../share/heights { Height, Meters }
 import ./account { joined }
 import ./main { play }
-import ./valley { Valley, acknowledge, add_landmark, mails_to, new_valley, report }
+import ./valley {
+  Valley, acknowledge, add_landmark, mails_to, new_valley, report, staffed_valley, today,
+}
 
 test "volunteers are mailed a new warning, a worse one and the all clear, and no others"
     with scenarios {
@@ -26,6 +28,43 @@ test "volunteers are mailed a new warning, a worse one and the all clear, and no
     valley.all_clear()
     expect mails_to("ann", since)[2].contains("The flood warning for Ozi has ended.")
     expect mails_to("bo", since).is_empty()
+  })
+}
+
+fn goats_notice(peak: Str, read: Str, posted: Str, updated: Str) -> Text {
+  """
+    FLOOD WARNING for Ozi
+    The river is forecast to reach 9.00 m at Bridge, around {peak}.
+    Latest gauge reading: the river was read at 9.20 m on {read}, which is above the forecast. Landmarks are still marked for the forecast's height.
+    Advice: Move the goats
+
+    Likely flooded: Market road
+    Previously dry: School steps
+
+    Forecast posted {posted}. Landmarks updated {updated}.
+    """
+}
+
+test "a mail and a copied message differ only in how they give times" with scenarios, test_tabs {
+  play(() => {
+    (valley, crew) = staffed_valley()
+    report(crew.ann, valley.ozi, valley.steps(), :dry, 11)
+    valley.log(crew.fay, 9.2, today("08:00"))
+    valley.forecast(9, advice: "Move the goats", expected: today("18:00"))
+    wait(30m)
+    since = checkpoint()
+    report(crew.ann, valley.ozi, valley.road(), :wet, 7)
+    mailed =
+      goats_notice("Mar 1, 18:00 UTC", "Mar 1, 08:00 UTC", "Mar 1, 09:00 UTC", "Mar 1, 09:30 UTC")
+    expect mails_to("ann", since).map(body => body.starts_with("{mailed}\n\n")) == [true]
+
+    tab = open_blank_tab(browser: "phone")
+    tab.set_time_zone("Africa/Nairobi")
+    tab.visit("/villages/{valley.ozi}")
+    tab.click("Copy as a message")
+    day = "Mar 1, 2027"
+    expect tab.copied()
+      == goats_notice("{day}, 9:00 PM", "{day}, 11:00 AM", "{day}, 12:00 PM", "{day}, 12:30 PM")
   })
 }
 

@@ -12,6 +12,8 @@ fn open_form(valley: Valley, crew: Crew) -> BrowserTab {
   crew.ann.open_tab("/villages/{valley.ozi}/report")
 }
 
+fn count_marks(tab: BrowserTab) -> Int { tab.count(css(".choices [aria-pressed=true]")) }
+
 fn speaks_of_unsaved(tab: BrowserTab) -> Bool { tab.has_text(css("main"), "hasn't been saved") }
 
 fn road_times(valley: Valley) -> List<Moment> {
@@ -229,7 +231,54 @@ test "a look at the other form leaves no unsaved round" with scenarios, test_tab
   })
 }
 
+test "a round that's refused for its reading can be saved for the minute that it began"
+    with scenarios, test_tabs {
+  play(() => {
+    (valley, crew) = staffed_valley()
+    tab = open_form(valley, crew)
+    tab.click("By gauge reading")
+    wait(10m)
+    tab.type("Gauge reading, in meters", "84")
+    wait(20m)
+    tab.click("Market road was wet")
+    tab.click("Save the reports")
+    expect tab.has_text(css(".field-error"), "This gauge only reads up to 12.00 m.")
+    tab.click("By time")
+    expect tab.value("When you saw it") == "2027-03-01T09:10"
+    tab.click("Save the reports")
+    saved = crew.ann.send(Server.reports.list(valley.ozi, valley.road()))
+    expect saved.map(it => (it.time, it.height)) == [(today("09:10"), none)]
+  })
+}
+
 // ## An unsaved round
+
+test "each village has its own, and Cancel ends it on both forms" with scenarios, test_tabs {
+  play(() => {
+    (valley, _) = staffed_valley()
+    tab = valley.admin.open_tab("/villages/{valley.ozi}/report")
+    tab.click("By gauge reading")
+    tab.type("Gauge reading, in meters", "8.4")
+    tab.click("Market road was wet")
+
+    tab.visit("/villages/{valley.bare}/report")
+    expect tab.is_visible("When you saw it") and count_marks(tab) == 0
+    tab.click("Well was dry")
+    tab.click("Save the reports")
+    expect tab.is_visible("Thank you. 1 report saved.")
+
+    tab.visit("/villages/{valley.ozi}/report")
+    expect tab.value("Gauge reading, in meters") == "8.4"
+    expect tab.attribute("Market road was wet", "aria-pressed") == "true"
+    tab.click("By time")
+    tab.click("Cancel")
+    tab.click("Report")
+    expect tab.is_visible("When you saw it") and count_marks(tab) == 0
+    tab.click("By gauge reading")
+    expect tab.value("Gauge reading, in meters") == "" and count_marks(tab) == 0
+    expect tab.stored_keys(:unsent).is_empty() and road_reports(valley).is_empty()
+  })
+}
 
 test "a round's marks are still there after a reload" with scenarios, test_tabs {
   play(() => {
@@ -318,7 +367,7 @@ test "whatever interrupts a round, it's saved as it was entered" (
     // What has been saved doesn't come back in the next round.
     expect tab.address() == "/villages/{valley.ozi}/landmarks"
     tab.click("Report")
-    expect tab.count(css(".choices [aria-pressed=true]")) == 0
+    expect count_marks(tab) == 0
   })
 }
 
@@ -405,7 +454,7 @@ test "a round keeps what was typed on both forms through reloads, and the next s
     expect tab.value("When you saw it") == "2027-03-01T09:10"
     tab.click("By gauge reading")
     expect tab.value("Gauge reading, in meters") == "" and not speaks_of_unsaved(tab)
-    expect tab.count(css(".choices [aria-pressed=true]")) == 0
+    expect count_marks(tab) == 0
   })
 }
 
@@ -670,7 +719,7 @@ fn Expected.compare(self, tab: BrowserTab) {
   }
 
   expect tab.value("Note") == @note
-  expect tab.count(css(".choices [aria-pressed=true]")) == @marks.size
+  expect count_marks(tab) == @marks.size
   for place, condition in @marks {
     expect tab.attribute(button_for(place, condition), "aria-pressed") == "true"
   }

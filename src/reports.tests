@@ -4,7 +4,7 @@ import server/scenarios
 import ./main { play }
 import ./people { invited }
 import ./team
-import ./valley { add_landmark, new_valley, report }
+import ./valley { add_landmark, new_valley, report, staffed_valley, today }
 
 test "nobody reports on another village's landmark" with scenarios, test_tabs {
   play(() => {
@@ -54,6 +54,30 @@ test "withdrawing a mistaken report ends a conflict, and leaves it on record"
 
     visitor = open_tab(tab.address(), browser: "visitor")
     expect visitor.texts(css("tbody tr"))[0] == "10.00 m dry, withdrawn Nov 20, 2023"
+  })
+}
+
+test "a withdrawal needs a reason, which only the village's own people see"
+    with scenarios, test_tabs {
+  play(() => {
+    (valley, crew) = staffed_valley()
+    seen = Observation { landmark_id: valley.road(), condition: :wet }
+    day = time.date(today("09:00"))
+    round = Round { height: 7, day, observations: [seen], note: "At dawn" }
+    crew.ann.send(Server.reports.add(valley.ozi, round))
+    tab = valley.admin.open_tab("/villages/{valley.ozi}/landmarks/{valley.road()}")
+    tab.click("Withdraw wet at 7.00 m")
+    tab.type("Why is it wrong?", " ")
+    tab.click("Withdraw it")
+    expect tab.texts(css(".field-error")) == ["Say why, in up to 300 characters."]
+    tab.type("Why is it wrong?", "Wrong road")
+    tab.click("Withdraw it")
+    expect tab.count(css("dialog")) == 0
+
+    withdrawn = "7.00 m wet, withdrawn Mar 1, 2027"
+    expect crew.cy.open_tab(tab.address()).texts(css("tbody tr"))
+      == ["{withdrawn} ann At dawn (Withdrawn by Coordinator: Wrong road)"]
+    expect open_tab(tab.address(), browser: "visitor").texts(css("tbody tr")) == [withdrawn]
   })
 }
 

@@ -332,3 +332,39 @@ test "a nearer reading can make it dry, and withdrawing that asks again" with sc
     expect mails_to("ann", since).count(it => it.contains("Possibly flooded: Market road\n")) == 1
   })
 }
+
+fn words_beside(valley: Valley, landmark_id: Str) -> List<Text> {
+  open_tab("/villages/{valley.ozi}/landmarks/{landmark_id}").texts(css(".evidence"))
+}
+
+test "once their minute has a reading, wet and dry are said to conflict by height"
+    with scenarios, test_tabs {
+  play(() => {
+    (valley, crew) = staffed_valley()
+    report_both_ways(valley, crew, wet_at: "09:00")
+    valley.log(crew.fay, 8.5, last_week("09:00"))
+    expect words_beside(valley, valley.road())
+      == ["Reports conflict: wet at 8.50 m, but dry at 8.50 m."]
+  })
+}
+
+test "the words for a waiting wet report replace those for one between readings"
+    with scenarios, test_tabs {
+  play(() => {
+    (valley, crew) = staffed_valley()
+    steps = valley.steps()
+    valley.log(crew.fay, 8.5, last_week("09:00"))
+    valley.log(crew.fay, 9, last_week("12:00"))
+    report(crew.ann, valley.ozi, steps, :dry, 8.6)
+    report_for(crew.ann, valley.ozi, steps, :wet, last_week("10:00"))
+    report_for(crew.ann, valley.ozi, steps, :dry, last_week("20:00"))
+    expect words_beside(valley, steps) == [
+      "Seen dry at 8.60 m, and wet at 9.00 m. It was seen wet between two gauge readings, so flooding can't be ruled out from 8.50 m. A dry report is waiting for gauge readings, and doesn't count yet.",
+    ]
+
+    report_for(crew.ann, valley.ozi, steps, :wet, last_week("21:00"))
+    expect words_beside(valley, steps) == [
+      "Seen dry at 8.60 m, and wet at 9.00 m. A wet report is waiting for gauge readings, so flooding can't be ruled out at any height.",
+    ]
+  })
+}
