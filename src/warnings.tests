@@ -4,7 +4,7 @@ import server/scenarios { becomes_true, wait }
 import ./forecasts { Forecast }
 import ./landmarks
 import ./main { play }
-import ./valley { add_gauge, add_landmark, new_valley, report }
+import ./valley { add_gauge, add_landmark, new_valley, report, today }
 
 // Each heading on a village's warning, followed by its landmarks.
 fn groups(tab: BrowserTab) -> List<Text> { tab.texts(css(".group h2, .group a")) }
@@ -55,6 +55,19 @@ test "the board counts each village's landmarks, and puts a flood first" with sc
     expect tab.count(css(".blocks span")) == 5 and tab.count(css(".blocks .is-likely_flooded")) == 2
     tab.click("Bare")
     expect tab.has_text(css(".alert"), "That doesn't mean that it's safe.")
+  })
+}
+
+test "an open screen says when the time of the peak has passed" with scenarios, test_tabs {
+  play(() => {
+    valley = new_valley()
+    valley.forecast(9, expected: today("09:10"))
+    tab = open_tab("/villages/{valley.ozi}")
+    wait(9m)
+    expect tab.texts(css(".when")) == ["Peak expected Mar 1, 2027, 9:10 AM"]
+    wait(1m + 10s)
+    expect tab.texts(css(".when"))
+      == ["The peak was expected Mar 1, 2027, 9:10 AM. This warning stands until the all clear."]
   })
 }
 

@@ -4,6 +4,7 @@ import locale
 import widgets/relative_time { RelativeTime }
 import ../../share/heights { Height, meters }
 import ../../src/forecasts { Bulletin }
+import ./clock { ticking_clock }
 
 pub view ForecastBanner(gauge_name: Str, bulletin: Bulletin?) {
   if bulletin is some(latest) and latest.height is some(height) {
@@ -41,17 +42,10 @@ view InForce(gauge_name: Str, bulletin: Bulletin, height: Height) {
 
 // A forecast doesn't lapse when its time comes, since the water is highest just then.
 view PeakTime(expected: Moment) {
-  var now = Clock.now()
-
-  task keep_time {
-    loop {
-      await sleep(1m)
-      @now = Clock.now()
-    }
-  }
+  live clock = ticking_clock(1m)
 
   <p class="when">
-    if @now <= expected {
+    if @clock.now <= expected {
       "Peak expected {locale.date_time(expected)}"
     } else {
       "The peak was expected {locale.date_time(expected)}. This warning stands until the all clear."

@@ -8,6 +8,7 @@ import ../../share/wording
 import ../../share/worsening { Prediction }
 import ../../src/desk { Desk }
 import ../../src/forecasts { Bulletin, Forecast }
+import ./clock { ticking_clock }
 import ./layout { Field }
 
 // `typed` follows the field for the height, so that the screen can preview it.
@@ -15,19 +16,13 @@ pub view ForecastForm(at_gauge: Desk, edit typed: Height?) {
   live gauge = at_gauge.gauge
   live in_force = at_gauge.bulletin?.height
   live decision = calls.deciding_on(at_gauge.bulletin?.number else 0)
-  var now = Clock.now()
-  live peak_ahead = if at_gauge.bulletin?.expected is some(peak) and @now < peak {
+
+  // A desk may be left open past the peak, whose time would then be refused.
+  live clock = ticking_clock(10s)
+  live peak_ahead = if at_gauge.bulletin?.expected is some(peak) and @clock.now < peak {
     some(peak)
   } else {
     none
-  }
-
-  // A desk may be left open past the peak, whose time would then be refused.
-  task keep_time {
-    loop {
-      await sleep(10s)
-      @now = Clock.now()
-    }
   }
 
   fn confirm_and_post(forecast: Forecast) -> Bool {

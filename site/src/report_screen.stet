@@ -11,6 +11,7 @@ import ../../share/outlook { Condition }
 import ../../src/landmarks { Landmark }
 import ../../src/reports { Aside, Note, Observation, Round, Spot, TimedRound }
 import ../../src/villages { VillageHeading }
+import ./clock { this_minute, ticking_clock }
 import ./landmark_forms { KindIcon }
 import ./layout { Field, Shell }
 import ./village_header { VillageHeader }
@@ -58,8 +59,6 @@ fn Entered.is_cleared(self) -> Bool {
 
 fn aside_in(draft: Draft<Aside>) -> Aside { draft.value() else panic("no field is tied to it") }
 
-fn this_minute() -> Moment { Clock.now().round_down(1m) }
-
 // A round is marked on a walk round the village, so it's kept on the device. It's all in the draft
 // of the form that's showing, and a change of form moves it to the other's.
 view RoundForms(village: VillageHeading, on_board: List<Landmark>) {
@@ -94,20 +93,14 @@ view TimeForm(
   brought: Entered?,
   on.leave: Entered?,
 ) {
-  var minute = this_minute()
+  // The form may lie open for hours, so its time follows the clock until the first entry. A timer
+  // stops while its device sleeps, so the waits are short, and that entry reads the clock itself.
+  live clock = ticking_clock(10s, on_the_minute: true)
+  live minute = @clock.now.round_down(1m)
   var draft = Draft<TimedRound>.blank().preset((edit new) => new.time.set(@minute))
   live aside = Aside { ..aside_in(@draft.aside), time: @draft.time.value() }
   live entered = Entered(@aside, @draft.observations, @draft.spots, @draft.note)
   live has_begun = @aside.dating is not :not_yet or form_state.is_dirty("round")
-
-  // The form may lie open for hours, so its time follows the clock until the first entry. A timer
-  // stops while its device sleeps, so the waits are short, and that entry reads the clock itself.
-  task keep_time {
-    loop {
-      await sleep(min(10s, this_minute() + 1m - Clock.now()))
-      @minute = this_minute()
-    }
-  }
 
   // While the first entry's handlers run, the form doesn't yet count as dirty.
   fn begin() {
