@@ -193,6 +193,25 @@ test "an unsaved round keeps the time that it began with" with scenarios, test_t
   })
 }
 
+test "the time follows the clock again once every entry is taken back" with scenarios, test_tabs {
+  play(() => {
+    (valley, crew) = staffed_valley()
+    tab = open_form(valley, crew)
+    tab.click("By gauge reading")
+    tab.type("Gauge reading, in meters", "8.4")
+    tab.click("Market road was wet")
+    wait(2m)
+    is_mark_last = each(false, true)
+    if not is_mark_last { tab.click("Market road was wet") }
+    tab.type("Gauge reading, in meters", "")
+    if is_mark_last { tab.click("Market road was wet") }
+    wait(3s)
+    expect tab.stored_keys(:unsent).is_empty()
+    tab.click("By time")
+    expect tab.value("When you saw it") == "2027-03-01T09:02"
+  })
+}
+
 // It's 09:01 after this.
 fn look_at_both_forms(valley: Valley, crew: Crew) -> BrowserTab {
   tab = open_form(valley, crew)

@@ -21,7 +21,8 @@ pub data Observation { key landmark_id: Text, condition: Condition }
 // release kept on someone's device would lose its marks if that had another field.
 pub data Spot { key landmark_id: Text, name: Text, directions: Text }
 
-// What a round's time and day rest on. One that an earlier release left unsaved has `not_yet`.
+// What a round's time and day rest on, by the rule in site/src/unsaved_round.stet. One that was
+// left unsaved before rounds had an `aside` has `not_yet`.
 pub type Dating = not_yet | first_entry | typed
 
 // What the page keeps in an unsaved round for the form that isn't showing. Nothing here is saved.

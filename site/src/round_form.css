@@ -1,4 +1,5 @@
 .round { max-width: 46rem }
+.round .list { margin-bottom: 0 }
 .round .list small { white-space: normal }
 .round .list li { align-items: center }
 .choices { display: flex; gap: .4rem }
