@@ -1,9 +1,7 @@
-// The forecaster's forms for logging a reading, and for withdrawing one.
-import locale
+// The forecaster's form for logging a reading.
 import widgets/toasts
-import ../../share/heights { meters }
-import ../../src/readings { Logged }
-import ./layout { Field, FormButtons, FormDialog }
+import ../../src/readings
+import ./layout { Field }
 
 // The time starts blank, since a reading is often passed on well after it was taken.
 pub view ReadingForm(gauge_id: Text) {
@@ -28,23 +26,4 @@ pub view ReadingForm(gauge_id: Text) {
     </div>
     <footer><button>"Log it"</button></footer>
   </form>
-}
-
-pub fn describe(reading: Logged) -> Text {
-  "{meters(reading.height)} on {locale.date_time(reading.time)}"
-}
-
-pub view ReadingWithdrawal(gauge_id: Text, reading: Logged, on.close) {
-  <FormDialog heading="Withdraw “{describe(reading)}”?" on.close={on.close()}>
-    <form
-      on.submit={
-        await Server.readings.withdraw(gauge_id, reading.time, reading.number, form)
-        on.close()
-      }
-    >
-      <p>"It stays on record, but counts for nothing. Its minute can then be logged again."</p>
-      <Field label="Why is it wrong?" name="reason" required autocomplete="off"/>
-      <FormButtons label="Withdraw it" on.cancel={on.close()}/>
-    </form>
-  </FormDialog>
 }

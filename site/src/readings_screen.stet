@@ -4,7 +4,7 @@ import extra/data_table
 import ../../share/heights { meters }
 import ../../src/readings { Logged, ReadingsPage }
 import ./layout { Shell }
-import ./reading_forms { ReadingWithdrawal, describe }
+import ./withdrawal_dialog { WithdrawalDialog }
 
 view ReadingsScreen(id: Text, before: Text? = none) at "/gauges/{id}/readings" in Shell {
   live page = await Server.readings.page(id, before)
@@ -65,6 +65,18 @@ view ReadingTable(page: ReadingsPage) {
   </data_table.Table>
   if @table.page_count > 1 { <data_table.Footer table={@table}/> }
   if @withdrawing is some(reading) {
-    <ReadingWithdrawal gauge_id={page.gauge.id} reading={reading} on.close={@withdrawing = none}/>
+    <WithdrawalDialog
+      what={describe(reading)}
+      effect="It stays on record, but counts for nothing. Its minute can then be logged again."
+      on.submit={
+        await Server.readings.withdraw(page.gauge.id, reading.time, reading.number, form)
+        @withdrawing = none
+      }
+      on.close={@withdrawing = none}
+    />
   }
+}
+
+fn describe(reading: Logged) -> Text {
+  "{meters(reading.height)} on {locale.date_time(reading.time)}"
 }

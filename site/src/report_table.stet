@@ -3,7 +3,7 @@ import locale
 import extra/data_table
 import ../../share/heights { meters }
 import ../../src/reports { Report }
-import ./layout { Field, FormButtons, FormDialog }
+import ./withdrawal_dialog { WithdrawalDialog }
 
 pub view ReportTable(village_id: Text, landmark_id: Text, listed: List<Report>, shows_names: Bool) {
   live columns = [
@@ -48,10 +48,13 @@ pub view ReportTable(village_id: Text, landmark_id: Text, listed: List<Report>, 
   </data_table.Table>
   if @table.page_count > 1 { <data_table.Footer table={@table}/> }
   if @withdrawing is some(report) {
-    <Withdrawal
-      village_id={village_id}
-      landmark_id={landmark_id}
-      report={report}
+    <WithdrawalDialog
+      what={describe(report)}
+      effect="It stays on record, but warnings will no longer count it. This can't be undone."
+      on.submit={
+        await Server.reports.withdraw(village_id, landmark_id, report.id, form)
+        @withdrawing = none
+      }
       on.close={@withdrawing = none}
     />
   }
@@ -77,19 +80,4 @@ view ConditionBadge(report: Report) {
       {report.condition.name}
     </span>
   }
-}
-
-view Withdrawal(village_id: Text, landmark_id: Text, report: Report, on.close) {
-  <FormDialog heading="Withdraw “{describe(report)}”?" on.close={on.close()}>
-    <form
-      on.submit={
-        await Server.reports.withdraw(village_id, landmark_id, report.id, form)
-        on.close()
-      }
-    >
-      <p>"It stays on record, but warnings will no longer count it. This can't be undone."</p>
-      <Field label="Why is it wrong?" name="reason" required autocomplete="off"/>
-      <FormButtons label="Withdraw it" on.cancel={on.close()}/>
-    </form>
-  </FormDialog>
 }
