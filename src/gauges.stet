@@ -68,13 +68,7 @@ export mutation update(
 fn save(edit db: State, id: Str, details: GaugeDetails) {
   GaugeDetails { name, river, top } = details
   place_names.check(river, field: "river")
-  place_names.check(name)
-  wanted = place_names.as_read(name)
-  for row in db.gauges.all() {
-    if row.key() != id and place_names.as_read(row.value().name) == wanted {
-      fail calls.invalid("There's already a gauge with that name.", field: "name")
-    }
-  }
-
+  places = db.gauges.all().map(row => (row.key(), row.value().name))
+  place_names.check_among(places, id, name, "There's already a gauge with that name.")
   db.gauges.put(id, state.Gauge { name, river, top })
 }

@@ -184,13 +184,9 @@ export mutation set_retired(
 }
 
 fn check_name(db: State, village_id: Str, id: Str, name: Str) {
-  place_names.check(name)
-  wanted = place_names.as_read(name)
-  for row in db.landmarks.all().under(village_id) {
-    if row.key().1 != id and place_names.as_read(row.value().name) == wanted {
-      fail calls.invalid("This village already has a landmark with that name.", field: "name")
-    }
-  }
+  places = db.landmarks.all().under(village_id).map(row => (row.key().1, row.value().name))
+  if_taken = "This village already has a landmark with that name."
+  place_names.check_among(places, id, name, if_taken)
 }
 
 fn check_has_room(db: State, village_id: Str) {

@@ -128,14 +128,7 @@ export mutation remove(_: Staff, edit db: State, edit tx: Tx, id: Text) {
 
 // Someone could act on the wrong village's warning if two had the same name.
 fn check_name(db: State, id: Str, name: Str) {
-  place_names.check(name)
-  wanted = place_names.as_read(name)
-  for row in db.villages.all() {
-    if row.key() != id and place_names.as_read(row.value().name) == wanted {
-      fail calls.invalid(
-        "There's already a village with that name. Add its district.",
-        field: "name",
-      )
-    }
-  }
+  places = db.villages.all().map(row => (row.key(), row.value().name))
+  if_taken = "There's already a village with that name. Add its district."
+  place_names.check_among(places, id, name, if_taken)
 }
