@@ -63,8 +63,9 @@ pub fn Evidence.heights_conflict(self) -> Bool {
 // The height from which a wet sighting between readings overrules a dry one, if that's all that
 // keeps it from being previously dry there.
 pub fn Evidence.overruled_from(self) -> Height? {
-  (low, dry) = (try @maybe_wet_from, try @highest_dry)
-  if low <= dry and not @is_conflicting() and not @has_waiting_wet { low } else { none }
+  low = try @maybe_wet_from
+  without_doubt = Evidence { ..self, maybe_wet_from: none }
+  if without_doubt.outlook_at(low) is :previously_dry { low } else { none }
 }
 
 pub fn Evidence.outlook_at(self, height: Height) -> Outlook {

@@ -46,26 +46,45 @@ pub fn what_changed(way: Worsening) -> Text {
   }
 }
 
-const same_minute = "Reports conflict: wet and dry for the same minute."
+// ## The words beside a landmark
 
-// Says what the reports show about the height at which a landmark floods.
+// Says what the reports show about the height at which a landmark floods. That's what was seen,
+// any doubt about it, and what's missing, each of which is left out if there's nothing to say.
 pub fn summary(evidence: Evidence) -> Text {
-  known = match (evidence.highest_dry, evidence.lowest_wet) {
-    (some(dry), some(wet)) if evidence.heights_conflict() =>
-      "Reports conflict: wet at {meters(wet)}, but dry at {meters(dry)}."
-    (_, none) if evidence.is_wet_and_dry_at_once => same_minute
-    (_, some(wet)) if evidence.is_wet_and_dry_at_once => "{same_minute} Seen wet at {meters(wet)}."
-    (none, none) => ""
-    (some(dry), none) => "Seen dry up to {meters(dry)}."
-    (none, some(wet)) => "Seen wet at {meters(wet)}."
-    (some(dry), some(wet)) if evidence.overruled_from() is some(low) => "Seen dry at {meters(dry)}, and wet at {meters(wet)}. It was seen wet between two gauge readings, so flooding can't be ruled out from {meters(low)}."
-    (some(dry), some(wet)) => "Seen dry at {meters(dry)}, and wet at {meters(wet)}."
-  }
-
-  Text("{known} {unknown(evidence)}".trim())
+  // The range that a landmark floods in would mislead if its reports conflict.
+  seen = if evidence.is_conflicting() { some(conflict(evidence)) } else { range_seen(evidence) }
+  [seen, doubt_between_readings(evidence), what_is_missing(evidence)].filter_map(it => it).join(" ")
 }
 
-fn unknown(evidence: Evidence) -> Str {
+// Reports conflict by their heights or by being for one minute. If it's both, the heights say more.
+fn conflict(evidence: Evidence) -> Text {
+  if evidence.heights_conflict()
+      and evidence.lowest_wet is some(wet)
+      and evidence.highest_dry is some(dry) {
+    return "Reports conflict: wet at {meters(wet)}, but dry at {meters(dry)}."
+  }
+
+  seen_wet = evidence.lowest_wet.map(wet => " Seen wet at {meters(wet)}.") else ""
+  "Reports conflict: wet and dry for the same minute.{seen_wet}"
+}
+
+fn range_seen(evidence: Evidence) -> Text? {
+  match (evidence.highest_dry, evidence.lowest_wet) {
+    (none, none) => none
+    (some(dry), none) => "Seen dry up to {meters(dry)}."
+    (none, some(wet)) => "Seen wet at {meters(wet)}."
+    (some(dry), some(wet)) => "Seen dry at {meters(dry)}, and wet at {meters(wet)}."
+  }
+}
+
+fn doubt_between_readings(evidence: Evidence) -> Text? {
+  low = try evidence.overruled_from()
+  "It was seen wet between two gauge readings, so flooding can't be ruled out from {meters(low)}."
+}
+
+// This names one thing. A waiting wet report comes first, since it changes the mark. And while any
+// report is waiting, it would be untrue to say that there are none.
+fn what_is_missing(evidence: Evidence) -> Text? {
   if evidence.has_waiting_wet {
     return "A wet report is waiting for gauge readings, so flooding can't be ruled out at any height."
   }
@@ -78,7 +97,7 @@ fn unknown(evidence: Evidence) -> Str {
     (none, none) => "No reports yet."
     (some(_), none) => "No reports above that."
     (none, some(_)) => "No reports below that."
-    (some(_), some(_)) => ""
+    (some(_), some(_)) => none
   }
 }
 
