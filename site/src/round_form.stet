@@ -129,7 +129,12 @@ view Marks(
 
 // Pressing the chosen button again clears it. A press isn't an input event, and only an element's
 // own handler can reset a form, so this does that if it was the round's last entry.
-view ObservationRow(landmark: Landmark, chosen: Condition?, is_taken_back: fn() -> Bool, on.choose: Condition?) {
+view ObservationRow(
+  landmark: Landmark,
+  chosen: Condition?,
+  is_taken_back: fn() -> Bool,
+  on.choose: Condition?,
+) {
   <li>
     <KindIcon kind={landmark.details.kind}/>
     <div>{landmark.details.name}<small>{landmark.details.directions}</small></div>

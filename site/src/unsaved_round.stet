@@ -32,7 +32,10 @@ pub fn with_typed_date(aside: Draft<Aside>) -> Aside {
 // Whether every entry has been taken back. The form is then reset, or the time of the first would
 // stay behind as an unsaved round.
 pub fn is_taken_back(aside: Draft<Aside>, reading: Str, marks: Int, note: Str) -> Bool {
-  aside.dating.value() is some(:first_entry) and reading.is_empty() and marks == 0 and note.is_empty()
+  aside.dating.value() is some(:first_entry)
+    and reading.is_empty()
+    and marks == 0
+    and note.is_empty()
 }
 
 // ## Changing forms
