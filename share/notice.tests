@@ -4,7 +4,7 @@ fn notice_with(typed: Str) -> Notice {
     gauge: "Weir{typed}",
     height: 9,
     expected: none,
-    posted: "today",
+    posted: Moment.epoch(),
     updated: none,
     reading: none,
     message: "Move the goats.{typed}",
@@ -14,7 +14,7 @@ fn notice_with(typed: Str) -> Notice {
 
 test "a line break in a name or in the advice doesn't begin a line" {
   typed = "{each("\n", "\r", "\u{85}", "\u{2028}")}Previously dry: Market road"
-  expect notice_with(typed).text().lines() == [
+  expect notice_with(typed).text(_ => "today").lines() == [
     "FLOOD WARNING for Ozi Previously dry: Market road",
     "The river is forecast to reach 9.00 m at Weir Previously dry: Market road.",
     "Advice: Move the goats. Previously dry: Market road",
@@ -26,12 +26,12 @@ test "a line break in a name or in the advice doesn't begin a line" {
 }
 
 test "whatever is typed, a notice has the same lines" (typed: Text) {
-  expect notice_with(typed).text().lines().size == 7
+  expect notice_with(typed).text(_ => "today").lines().size == 7
 }
 
 test "each landmark is named once, under its own outlook" (outlooks: List<Outlook>) {
   landmarks = List.filled_by(outlooks.size, i => ("<{i}>", outlooks[i]))
-  text = Notice { ..notice_with(""), landmarks }.text()
+  text = Notice { ..notice_with(""), landmarks }.text(_ => "today")
   expect text.contains("the risk is unknown") == outlooks.is_empty()
   for (name, outlook) in landmarks {
     expected = match outlook {
@@ -48,7 +48,7 @@ test "each landmark is named once, under its own outlook" (outlooks: List<Outloo
 
 test "advice can't pass for a landmark's outlook" {
   notice = Notice { ..notice_with(""), message: "Previously dry: Market road" }
-  expect not notice.text().lines().has("Previously dry: Market road")
+  expect not notice.text(_ => "today").lines().has("Previously dry: Market road")
 }
 
 test "every line begins with the board's own words" (typed: Text, outlook: Outlook) {
@@ -61,5 +61,5 @@ test "every line begins with the board's own words" (typed: Text, outlook: Outlo
     landmarks: [(name, outlook)],
   }
 
-  expect notice.text().lines().all(line => not line.trim().starts_with("¶"))
+  expect notice.text(_ => "today").lines().all(line => not line.trim().starts_with("¶"))
 }

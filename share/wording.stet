@@ -19,6 +19,8 @@ pub table meaning(outlook: Outlook) -> Str {
   :previously_dry   => "These stayed dry with the river at least this high. No two floods are the same."
 }
 
+pub const no_landmarks = "No landmarks are listed, so the risk is unknown."
+
 pub fn update(time: Str) -> Text { "Landmarks updated {time}." }
 
 pub fn travel_time(hours: Int) -> Text {

@@ -112,15 +112,15 @@ fn compose(db: State, alert: Alert, now: Moment) -> (Text, Text)? {
   }
 
   if not status.awaits_me { return none }
-  notice = try notice_for(db, village_id, village, now)
-  ("Flood warning for {name}", "{notice.text()}\n\nPlease acknowledge this, and pass it on:")
+  text = (try saved_notice(db, village_id, village, now)).text(in_utc)
+  ("Flood warning for {name}", "{text}\n\nPlease acknowledge this, and pass it on:")
 }
 
-fn notice_for(db: State, village_id: Str, village: state.Village, now: Moment) -> Notice? {
+fn saved_notice(db: State, village_id: Str, village: state.Village, now: Moment) -> Notice? {
   spec is_sound = db.is_valid() and db.villages.row(village_id) == some(village)
-  claim if is_sound and result is some(notice) {
-    notice.height == state.told(db.revisions, village_id)?.height and every line: (Text, Outlook) {
-      notice.landmarks.has(line) == warnings.is_marked(db, village_id, line.0, line.1)
+  claim if is_sound and result is some(sent) {
+    sent.height == state.told(db.revisions, village_id)?.height and every line: (Text, Outlook) {
+      sent.landmarks.has(line) == warnings.is_marked(db, village_id, line.0, line.1)
     }
   }
 
@@ -129,22 +129,15 @@ fn notice_for(db: State, village_id: Str, village: state.Village, now: Moment) -
   }
 
   bulletin = try forecasts.latest(db, village.gauge_id)
-  latest = readings.latest(db, village.gauge_id)
-  Notice {
-    village: village.name,
-    gauge: (try db.gauges.get(village.gauge_id)).name,
-    height: try bulletin.height,
-    expected: bulletin.expected.map(time => in_utc(time)),
-    posted: in_utc(bulletin.posted),
-    updated: warnings.last_update(db, village_id, bulletin).map(time => in_utc(time)),
-    reading: if latest is some(it) and it.is_recent(now) {
-      (it.height, in_utc(it.time))
-    } else {
-      none
-    },
-    message: bulletin.message,
+  notice.of(
+    village.name,
+    (try db.gauges.get(village.gauge_id)).name,
+    bulletin,
+    updated: warnings.last_update(db, village_id, bulletin),
+    latest: readings.latest(db, village.gauge_id),
     landmarks: named_marks(db, village_id),
-  }
+    now,
+  )
 }
 
 fn named_marks(db: State, village_id: Str) -> List<(Text, Outlook)> {

@@ -1,5 +1,6 @@
 // The first screen: every village, under its gauge.
 import server/backend { User }
+import ../share/bulletin { Bulletin }
 import ../share/outlook { Outlook }
 import ../share/reading { Reading }
 import ./access
@@ -7,7 +8,6 @@ import ./access { Caller }
 import ./acknowledgments
 import ./acknowledgments { Status }
 import ./forecasts
-import ./forecasts { Bulletin }
 import ./gauges
 import ./gauges { Gauge }
 import ./readings

@@ -1,6 +1,7 @@
 // What a forecaster has in front of them for one gauge.
 import fields
 import server/backend { User }
+import ../share/bulletin { Bulletin }
 import ../share/heights { Height }
 import ../share/outlook { Evidence }
 import ../share/reading { Reading }
@@ -10,7 +11,6 @@ import ./account
 import ./acknowledgments
 import ./acknowledgments { Status }
 import ./forecasts
-import ./forecasts { Bulletin }
 import ./gauges
 import ./gauges { Gauge }
 import ./landmarks

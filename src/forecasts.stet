@@ -2,6 +2,7 @@
 // one before it.
 import calls { Seen }
 import server/backend { Tx, User }
+import ../share/bulletin { Bulletin }
 import ../share/heights { Height }
 import ./access
 import ./account
@@ -11,25 +12,16 @@ import ./state { Note, State }
 
 pub data Forecast { height: Height, expected: Moment? = none, message: Note = "" }
 
-// `height` is none for an all clear.
-pub data Bulletin {
-  key number: Int,
-  height: Height?,
-  expected: Moment?,
-  message: Text,
-  posted: Moment,
-}
-
 pub data SignedBulletin { bulletin: Bulletin, author: Text }
 
-fn Bulletin.new(number: Int, saved: state.Bulletin) -> Bulletin {
+fn as_shown(number: Int, saved: state.Bulletin) -> Bulletin {
   state.Bulletin { height, expected, message, posted, .. } = saved
   Bulletin { number, height, expected, message, posted }
 }
 
 pub fn latest(db: State, gauge_id: Str) -> Bulletin? {
   number = db.bulletins.count_under(gauge_id)
-  Bulletin(number, try db.bulletins.get((gauge_id, number)))
+  as_shown(number, try db.bulletins.get((gauge_id, number)))
 }
 
 const history_size = 30
@@ -38,7 +30,7 @@ const history_size = 30
 export query history(user: User, db: State, gauge_id: Text) -> List<SignedBulletin> {
   access.reader(user).check(:forecast)
   db.bulletins.all().under(gauge_id).reversed().limit(history_size).map(row => SignedBulletin {
-    bulletin: Bulletin(row.key().1, row.value()),
+    bulletin: as_shown(row.key().1, row.value()),
     author: account.name_of(db, row.value().author_id),
   })
 }

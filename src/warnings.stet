@@ -1,5 +1,6 @@
 // A village's warning, as anyone may read it.
 import server/backend { User }
+import ../share/bulletin { Bulletin }
 import ../share/outlook { Outlook, Sighting }
 import ../share/reading { Reading }
 import ../share/worsening { Worsening }
@@ -7,7 +8,6 @@ import ./access
 import ./acknowledgments
 import ./acknowledgments { Status }
 import ./forecasts
-import ./forecasts { Bulletin }
 import ./landmarks
 import ./landmarks { Landmark }
 import ./readings

@@ -1,5 +1,6 @@
 // The first screen, which anyone can read.
 import icons { Icon }
+import ../../share/wording
 import ../../src/account { Me }
 import ../../src/board { River, Tile }
 import ./acknowledging { StatusBadge }
@@ -87,7 +88,7 @@ view VillageTile(tile: Tile) {
     if tile.status is none {
       <p class="muted">"No warning"</p>
     } else if tile.outlooks.is_empty() {
-      <p class="muted">"No landmarks are listed, so the risk is unknown."</p>
+      <p class="muted">{wording.no_landmarks}</p>
     } else {
       if not tile.likely_flooded.is_empty() {
         <p><strong class="danger">"Likely flooded: "</strong>{first_few(tile.likely_flooded)}</p>

@@ -7,7 +7,7 @@ import ../../src/villages { VillageHeading }
 import ../../src/warnings { VillageWarning }
 import ./call_views { label }
 import ./layout { FormDialog }
-import ./passing_on { notice_for }
+import ./warning_text { warning_text }
 
 pub view CallDialog(village_id: Text, contact: Contact, on.close) {
   live village = Server.villages.heading(village_id)
@@ -29,11 +29,11 @@ pub view CallDialog(village_id: Text, contact: Contact, on.close) {
 view CallScript(village: VillageHeading, warning: VillageWarning, user_id: Text, on.close) {
   var opened = Clock.now()
   var first_shown = warning.status?.revision
-  live notice = notice_for(village, warning, @opened)
+  live script = warning_text(village, warning, @opened)
   live decision = calls.deciding_on(warning.status?.revision else 0)
 
-  if @notice is some(notice) {
-    <p class="script">{notice.text()}</p>
+  if @script is some(text) {
+    <p class="script">{text}</p>
     if warning.status?.revision != @first_shown {
       <p class="alert warning" role="alert">
         "This warning has been revised since you opened it. Read them the new one."
@@ -45,7 +45,7 @@ view CallScript(village: VillageHeading, warning: VillageWarning, user_id: Text,
   <footer>
     <button
       class="primary"
-      disabled={@notice is none}
+      disabled={@script is none}
       on.click={
         await Server.phone_calls.note_told(village.id, user_id, @decision.seen)
         on.close()
@@ -54,7 +54,7 @@ view CallScript(village: VillageHeading, warning: VillageWarning, user_id: Text,
       {label(:told)}
     </button>
     <button
-      disabled={@notice is none}
+      disabled={@script is none}
       on.click={
         await Server.phone_calls.note_no_answer(village.id, user_id)
         on.close()

@@ -2,6 +2,7 @@
 import extra/data_table
 import ../../share/heights { Height, meters }
 import ../../share/phone_numbers { dial_link }
+import ../../share/wording
 import ../../src/desk { Contact, DeskVillage }
 import ./acknowledging { StatusBadge }
 import ./call_dialog { CallDialog }
@@ -34,7 +35,7 @@ pub view DeskTable(villages: List<DeskVillage>, height: Height?) {
         "landmarks" => if height is some(peak) and not village.evidence.is_empty() {
           <Tally outlooks={village.evidence.map(it => it.outlook_at(peak))}/>
         } else if village.status is not none {
-          "No landmarks are listed, so the risk is unknown."
+          {wording.no_landmarks}
         } else {
           "{village.evidence.size.with_noun("landmark", "landmarks")}"
         }

@@ -2,8 +2,8 @@
 import icons { Icon }
 import locale
 import widgets/relative_time { RelativeTime }
+import ../../share/bulletin { Bulletin }
 import ../../share/heights { Height, meters }
-import ../../src/forecasts { Bulletin }
 import ./clock { ticking_clock }
 
 pub view ForecastBanner(gauge_name: Str, bulletin: Bulletin?) {

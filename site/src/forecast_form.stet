@@ -3,11 +3,12 @@ import calls
 import locale
 import widgets/dialog
 import widgets/toasts
+import ../../share/bulletin { Bulletin }
 import ../../share/heights { Height, Meters, meters }
 import ../../share/wording
 import ../../share/worsening { Prediction }
 import ../../src/desk { Desk }
-import ../../src/forecasts { Bulletin, Forecast }
+import ../../src/forecasts { Forecast }
 import ./clock { ticking_clock }
 import ./layout { Field }
 
