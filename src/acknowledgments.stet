@@ -53,7 +53,7 @@ pub fn status(db: State, caller: Caller, village_id: Str) -> Status? {
 
   // An acknowledgment is shown only while its giver volunteers there, no fresh one has been needed
   // since, and no landmark is worse than they read.
-  claim if db.is_valid() and result is some(status) {
+  claim if db.is_fit_to_serve() and result is some(status) {
     every given in status.standing {
       any number: Int {
         given.was_given_for(db, caller, village_id, number, :present_volunteers)
@@ -66,7 +66,7 @@ pub fn status(db: State, caller: Caller, village_id: Str) -> Status? {
 
   // And a present volunteer's for the latest revision always is.
   claim every user_id: Text {
-    if db.is_valid()
+    if db.is_fit_to_serve()
         and result is some(status)
         and db.volunteers.row((village_id, user_id)) == some(:approved)
         and db.acknowledgments.row((village_id, status.revision, user_id)) is not none {
@@ -98,7 +98,7 @@ pub fn status(db: State, caller: Caller, village_id: Str) -> Status? {
   }
 
   prove every number in latest.counts_from..=revision {
-    if db.is_valid() {
+    if db.is_fit_to_serve() {
       state.still_covers(db.revisions, village_id, number, revision)
     }
   } by {

@@ -117,14 +117,14 @@ fn compose(db: State, alert: Alert, now: Moment) -> (Text, Text)? {
 }
 
 fn saved_notice(db: State, village_id: Str, village: state.Village, now: Moment) -> Notice? {
-  spec is_sound = db.is_valid() and db.villages.row(village_id) == some(village)
+  spec is_sound = db.is_fit_to_serve() and db.villages.row(village_id) == some(village)
   claim if is_sound and result is some(sent) {
     sent.height == state.told(db.revisions, village_id)?.height and every line: (Text, Outlook) {
       sent.landmarks.has(line) == warnings.is_marked(db, village_id, line.0, line.1)
     }
   }
 
-  prove if db.is_valid() {
+  prove if db.is_fit_to_serve() {
     db.facts().is_right(village_id, state.told(db.revisions, village_id))
   }
 
@@ -142,7 +142,7 @@ fn saved_notice(db: State, village_id: Str, village: state.Village, now: Moment)
 
 fn named_marks(db: State, village_id: Str) -> List<(Text, Outlook)> {
   claim every line: (Text, Outlook) {
-    if db.is_valid() {
+    if db.is_fit_to_serve() {
       result.has(line) == warnings.is_marked(db, village_id, line.0, line.1)
     }
   }

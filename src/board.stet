@@ -76,14 +76,14 @@ fn tile(db: State, caller: Caller, village: Village) -> Tile {
   }
 
   claim result.id == village.id and result.name == village.name
-  claim if db.is_valid() and state.told(db.revisions, village.id) is some(warning) {
+  claim if db.is_fit_to_serve() and state.told(db.revisions, village.id) is some(warning) {
     every outlook in Outlook.all {
       result.outlooks.has(outlook) == any _, mark in warning.marks { mark == outlook }
     }
   }
 
   claim every name: Text {
-    if db.is_valid() {
+    if db.is_fit_to_serve() {
       result.likely_flooded.has(name) == warnings.is_marked(db, village.id, name, :likely_flooded)
     }
   }

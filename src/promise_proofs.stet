@@ -173,7 +173,7 @@ pub proof fn warnings_stay_right(before: State, after: State) {
 pub proof fn what_counts_still_covers(db: State, village_id: Text, read: Int, later: Int) {
   decreases later - read
 
-  spec counts = db.is_valid()
+  spec counts = db.is_fit_to_serve()
     and db.revisions.row((village_id, later)) is some(revision)
     and revision.warning is not none
     and revision.counts_from <= read <= later

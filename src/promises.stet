@@ -254,11 +254,6 @@ pub spec fn Facts.is_right(self, village_id: Text, warning: Warning?) -> Bool {
     and every id: Text { given.marks.get(id) == @right_mark(village_id, id, height) }
 }
 
-pub spec fn State.warnings_are_right(self) -> Bool {
-  opaque
-  every id: Text { @facts().is_right(id, told(@revisions, id)) }
-}
-
 // ## Which acknowledgments count
 
 // Whether the forecast in `next` is higher than that in `known`, or has other advice, or has a time
@@ -337,16 +332,23 @@ pub spec fn State.has_been_told(self, village_id: Text, user_id: Text) -> Bool {
 }
 
 // ## The saved data as a whole
+// starting.stet says when each of these becomes true.
 
-// A start refuses data of which this isn't true. A village that has been removed has no warning.
+// No acknowledgment has been carried over to a worse landmark, and a village that has been removed
+// has no warning. A start refuses data of which this isn't true.
 pub spec fn State.has_sound_history(self) -> Bool {
   (every key: (Text, Int) { carries_over_safely(@revisions, key) }) and every id: Text {
     @villages.row(id) is not none or told(@revisions, id) is none
   }
 }
 
-// This is true of the saved data whenever a server is serving. `revise_saved` makes it so at a
-// start, and rules.stet proves that each change keeps it so.
-pub spec fn State.is_valid(self) -> Bool { @warnings_are_right() and @has_sound_history() }
+// Every village has the warning that it should. `revise_saved` makes this so.
+pub spec fn State.warnings_are_right(self) -> Bool {
+  opaque
+  every id: Text { @facts().is_right(id, told(@revisions, id)) }
+}
 
-pub proof fn a_new_server_is_valid() { claim State {}.is_valid() }
+// This is true whenever a server is serving, and the claims about what's shown rest on it.
+pub spec fn State.is_fit_to_serve(self) -> Bool { @warnings_are_right() and @has_sound_history() }
+
+pub proof fn a_new_server_is_fit_to_serve() { claim State {}.is_fit_to_serve() }

@@ -45,6 +45,13 @@ fn State.due_warning(self, village_id: Str) -> Warning? {
   Warning { bulletin: @bulletins.count_under(gauge_id), height, marks }
 }
 
+// Whether a village's saved warning is the one that's due.
+fn State.is_up_to_date(self, village_id: Str) -> Bool {
+  claim if result { @facts().is_right(village_id, told(@revisions, village_id)) }
+
+  @warning(village_id) == @due_warning(village_id)
+}
+
 // The forecast that one of a village's warnings restates.
 fn State.prediction(self, village_id: Str, warning: Warning) -> Prediction {
   village = @villages.get(village_id) else panic("a village under a warning is never removed")
@@ -117,17 +124,6 @@ pub fn State.revise_all(edit self, gauge_id: Str, now: Moment, is_by_reading: Bo
   }
 
   @revise_each(@villages.all_with_key(it => it.gauge, gauge_id).keys(), now, is_by_reading)
-}
-
-// An earlier release may have saved warnings by milder rules, so each start calls this before it
-// serves anyone. It changes nothing if they're all right.
-pub fn State.revise_saved(edit self, now: Moment) {
-  claim identical(self, State { ..old self, revisions: @revisions })
-  claim only_grows(old @revisions, @revisions, @facts())
-  claim revises_what_it_touches(old self, self)
-  claim if (old self).has_sound_history() { @warnings_are_right() }
-
-  @revise_each(@villages.all().keys(), now, false)
 }
 
 fn State.revise_each(edit self, take ids: List<Text>, now: Moment, is_by_reading: Bool) {

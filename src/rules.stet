@@ -153,10 +153,10 @@ pub State is saved_state.Stored {
     }
   }
 
-  // A start runs this with an empty `before`, and that's when it tests every row, since another
-  // release may have saved them. The last line proves that each change then keeps them sound.
+  // A start runs this with an empty `before`, and only then does it run the checks in
+  // starting.stet. The last line proves that each change keeps what they found.
   fn invariants(before: State, after: State, edit checks: saved_state.Checks) {
-    is_sound = before.gauges.size() > 0 or has_sound_warnings(after)
+    is_sound = before.gauges.size() > 0 or can_start_on(after)
     checks.guard_rule(
       "every saved warning is right or only too dry, and asks afresh if a landmark is worse",
       is_sound,
@@ -306,21 +306,6 @@ fn follows(earlier: Revisions, after: State, key: (Text, Int), added: Revision?)
     and revision.counts_from == (if is_fresh { number } else { last?.counts_from else number })
 }
 
-// A start tests saved revisions with this, so it goes by their landmarks alone. Earlier releases
-// let an acknowledgment stand through a worse forecast, and those revisions stay as they were
-// issued.
-fn is_linked(revisions: Revisions, key: (Text, Int)) -> Bool {
-  claim result == carries_over_safely(revisions, key)
-
-  (village_id, number) = key
-  revision = revisions.get(key) else return true
-  next = revision.warning else return true
-  if revision.counts_from >= number { return revision.counts_from == number }
-  last = revisions.get((village_id, number - 1))
-  last?.counts_from == revision.counts_from
-    and not warning.landmarks_ask_afresh(last?.warning, next)
-}
-
 fn landmarks_stay(before: State, after: State) -> Bool {
   after.landmarks.all_changes(before.landmarks, (key, was, now) => {
     was?.is_retired != false or now?.is_retired == false or before.warning(key.0) is none
@@ -401,43 +386,11 @@ fn warnings_are_due(before: State, after: State) -> Bool {
     note(edit touched, after.villages.all_with_key(it => it.gauge, key.0).keys())
   })
 
-  touched.all(id => is_due(after, id))
+  touched.all(id => after.is_up_to_date(id))
 }
 
 // Returns true, so that `all_changes` goes on to the next row.
 fn note(edit touched: Set<Text>, village_ids: [Text]) -> Bool {
   for id in village_ids { touched.add(id) }
   true
-}
-
-fn has_sound_warnings(db: State) -> Bool {
-  claim if result { db.has_sound_history() }
-
-  // A village that has been removed still has its revisions.
-  db.villages.all().keys().all(id => is_due_or_too_dry(db, id))
-    and db.revisions.all()
-      .keys()
-      .all(key => is_linked(db.revisions, key) and (db.villages.has(key.0) or is_due(db, key.0)))
-}
-
-// Earlier releases called some landmarks previously dry that are now possibly flooded.
-// `revise_saved` mends those, and a warning that's wrong in any other way is refused.
-fn is_due_or_too_dry(db: State, village_id: Str) -> Bool {
-  var saved = db.warning(village_id) else return is_due(db, village_id)
-  due = db.due_warning(village_id) else return false
-  for id, mark in due.marks {
-    if mark is :possibly_flooded and saved.marks.get(id) is some(:previously_dry) {
-      saved.marks[id] = mark
-    }
-  }
-
-  saved == due
-}
-
-fn is_due(db: State, village_id: Str) -> Bool {
-  claim if result {
-    db.facts().is_right(village_id, told(db.revisions, village_id))
-  }
-
-  db.warning(village_id) == db.due_warning(village_id)
 }

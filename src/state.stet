@@ -1,10 +1,12 @@
 // What the server saves. Rows are held in memory, and each change is synced to a log on disk before
-// the reply is sent. rules.stet has the rules that every change has to follow.
+// the reply is sent. rules.stet has the rules that every change has to follow, and starting.stet
+// the checks at a start.
 part promise_proofs
 part promises
 part revisions
 part rules
 part sightings
+part starting
 
 import time
 import unicode

@@ -365,22 +365,22 @@ test "only its owner changes a phone number" {
 
 // Wenje's second revision has its road as likely flooded, and this says which acknowledgments
 // count.
-fn is_sound_counting_from(counts_from: Int) -> Bool {
+fn can_start_counting_from(counts_from: Int) -> Bool {
   var db = sample_state()
   report_flooded_road(edit db)
   add_revision(edit db, 2, counts_from)
-  has_sound_warnings(db)
+  can_start_on(db)
 }
 
 test "a start refuses a saved warning that's out of date, or that should have asked afresh" {
-  expect is_sound_counting_from(2) and not is_sound_counting_from(each(1, 3))
+  expect can_start_counting_from(2) and not can_start_counting_from(each(1, 3))
 
   var stale = sample_state(), orphaned = sample_state()
   report_flooded_road(edit stale)
   orphaned.villages.remove("wenje")
-  expect not has_sound_warnings(stale) and not has_sound_warnings(orphaned)
+  expect not can_start_on(stale) and not can_start_on(orphaned)
   orphaned.revise("wenje", Moment.epoch())
-  expect has_sound_warnings(orphaned)
+  expect can_start_on(orphaned)
 }
 
 test "a start takes a warning that's only too dry, and revises it" {
@@ -394,12 +394,12 @@ test "a start takes a warning that's only too dry, and revises it" {
   db.revise("wenje", Moment.epoch())
   var flooded = copy db
   flooded.reports.put(("wenje", "road", "2"), report_by("cora"))
-  expect not has_sound_warnings(flooded)
+  expect not can_start_on(flooded)
 
   db.reports.put(("wenje", "road", "2"), Report { ..report_by("cora"), occasion: at_reading(10) })
-  expect has_sound_warnings(db) and not is_due(db, "wenje")
+  expect can_start_on(db) and not db.is_up_to_date("wenje")
   for _ in 0..2 { db.revise_saved(Moment.epoch()) }
-  expect is_due(db, "wenje") and db.revisions.count_under("wenje") == 3
+  expect db.is_up_to_date("wenje") and db.revisions.count_under("wenje") == 3
   expect db.latest_revision("wenje")?.counts_from == 3 and db.revisions.count_under("ozi") == 0
 }
 
@@ -408,7 +408,7 @@ test "a rise that was saved without asking afresh still starts, and the next one
   var db = sample_state()
   db.bulletins.put(("weir", 2), Bulletin { ..bulletin_by("femi"), height: 10.9 })
   add_revision(edit db, 2, counts_from: 1)
-  expect has_sound_warnings(db)
+  expect can_start_on(db)
 
   dry = Report { ..report_by("cora"), condition: :dry, occasion: at_reading(12) }
   db.reports.put(("wenje", "road", "1"), dry)
@@ -417,7 +417,7 @@ test "a rise that was saved without asking afresh still starts, and the next one
 
   db.bulletins.put(("weir", 3), Bulletin { ..bulletin_by("femi"), height: 10.95 })
   db.revise("wenje", Moment.epoch())
-  expect db.revisions.get(("wenje", 4))?.counts_from == 4 and has_sound_warnings(db)
+  expect db.revisions.get(("wenje", 4))?.counts_from == 4 and can_start_on(db)
 }
 
 test "a report that an earlier release saved keeps all that it said" (saved: ReportV1) {

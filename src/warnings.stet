@@ -28,7 +28,7 @@ pub data VillageWarning {
 }
 
 export query current(user: User?, db: State, village_id: Text) -> VillageWarning by anyone {
-  claim if succeeds and db.is_valid() {
+  claim if succeeds and db.is_fit_to_serve() {
     is_warning_of(db, village_id, result.marked)
       and result.bulletin?.height == state.told(db.revisions, village_id)?.height
   }
@@ -71,7 +71,7 @@ pub fn last_update(db: State, village_id: Str, bulletin: Bulletin?) -> Moment? {
 }
 
 // Whether these are just the landmarks in the village's saved warning, each under its own name and
-// with the mark that decides whether to ask afresh. In a valid state, that's the right outlook.
+// with the mark that decides whether to ask afresh. While serving, that's the right outlook.
 pub spec fn is_warning_of(db: State, village_id: Text, marked: [MarkedLandmark]) -> Bool {
   warning = state.told(db.revisions, village_id) else return marked.is_empty()
   (every it in marked {
@@ -91,9 +91,9 @@ pub spec fn is_marked(db: State, village_id: Text, name: Text, outlook: Outlook)
 }
 
 pub fn marked_landmarks(db: State, village_id: Str) -> List<MarkedLandmark> {
-  claim if db.is_valid() { is_warning_of(db, village_id, result) }
+  claim if db.is_fit_to_serve() { is_warning_of(db, village_id, result) }
 
-  prove if db.is_valid() {
+  prove if db.is_fit_to_serve() {
     db.facts().is_right(village_id, state.told(db.revisions, village_id))
   }
 
@@ -113,7 +113,7 @@ pub proof fn every_landmark_is_shown_rightly(
   village_id: Text,
   marked: [MarkedLandmark],
 ) {
-  require db.is_valid(), is_warning_of(db, village_id, marked)
+  require db.is_fit_to_serve(), is_warning_of(db, village_id, marked)
 
   spec forecast = db.facts().forecast_for(village_id)
   claim if forecast is none { marked.is_empty() }
@@ -140,7 +140,7 @@ pub proof fn reported_water_is_always_shown(
   key: (Text, Text, Text),
   seen: Sighting,
 ) {
-  require db.is_valid(), is_warning_of(db, key.0, marked)
+  require db.is_fit_to_serve(), is_warning_of(db, key.0, marked)
 
   spec is_wet = db.reports.row(key) is some(report)
     and report.withdrawal is none
