@@ -68,9 +68,8 @@ view ReadingTable(page: ReadingsPage) {
     <WithdrawalDialog
       what={describe(reading)}
       effect="It stays on record, but counts for nothing. Its minute can then be logged again."
-      on.submit={
-        await Server.readings.withdraw(page.gauge.id, reading.time, reading.number, form)
-        @withdrawing = none
+      on.withdraw={
+        await Server.readings.withdraw(page.gauge.id, reading.time, reading.number, value.reason)
       }
       on.close={@withdrawing = none}
     />

@@ -51,10 +51,7 @@ pub view ReportTable(village_id: Text, landmark_id: Text, listed: List<Report>, 
     <WithdrawalDialog
       what={describe(report)}
       effect="It stays on record, but warnings will no longer count it. This can't be undone."
-      on.submit={
-        await Server.reports.withdraw(village_id, landmark_id, report.id, form)
-        @withdrawing = none
-      }
+      on.withdraw={await Server.reports.withdraw(village_id, landmark_id, report.id, value.reason)}
       on.close={@withdrawing = none}
     />
   }
