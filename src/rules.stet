@@ -1,5 +1,5 @@
-// The rules about saved data. They run after every change, whichever mutation, job or sign-up made
-// it, and if one is broken then nothing is saved. Each `proved require` has the prover show that no
+// The rules for each change to the saved data. They run whichever mutation, job or sign-up made it,
+// and if one is broken then nothing is saved. Each `proved require` has the prover show that no
 // change can break that rule. state.tests breaks each one on purpose.
 part of state
 
@@ -29,123 +29,139 @@ pub State is saved_state.Stored {
       phone_calls: _,
     } = after
 
-    tx.guard_rule("only a coordinator sets someone else's name", names_are_own(before, after, tx))
+    // People.
+    tx.guard_rule(
+      "only a coordinator sets someone else's name",
+      user_names_are_own(before, after, tx),
+    )
 
-    kept_phones =
+    kept_phones_are_own =
       tx.keeps_rule("only its owner changes a phone number", phones_are_own(before, after, tx))
-    proved require kept_phones
+    proved require kept_phones_are_own
 
-    kept_volunteers = tx.keeps_rule(
+    kept_volunteers_are_chosen = tx.keeps_rule(
       "only a coordinator approves a volunteer, or removes another",
       volunteers_are_chosen(before, after, tx),
     )
-    proved require kept_volunteers
+    proved require kept_volunteers_are_chosen
 
-    kept_gauges = tx.keeps_rule(
+    // Gauges and villages.
+    kept_gauges_are_set_up_and_stay = tx.keeps_rule(
       "only a coordinator sets up a gauge, and it stays",
-      gauges_are_set_up(before, after, tx),
+      gauges_are_set_up_and_stay(before, after, tx),
     )
-    proved require kept_gauges
+    proved require kept_gauges_are_set_up_and_stay
 
-    kept_villages = tx.keeps_rule(
+    kept_villages_are_set_up = tx.keeps_rule(
       "only a coordinator sets up a village, and one with landmarks stays",
       villages_are_set_up(before, after, tx),
     )
-    proved require kept_villages
+    proved require kept_villages_are_set_up
 
-    kept_same_gauge = tx.keeps_rule("a village never changes its gauge", gauges_stay(before, after))
-    proved require kept_same_gauge
+    kept_villages_keep_their_gauge =
+      tx.keeps_rule("a village never changes its gauge", villages_keep_their_gauge(before, after))
+    proved require kept_villages_keep_their_gauge
 
-    kept_places = tx.keeps_rule(
+    kept_warned_places_stay = tx.keeps_rule(
       "no gauge, river or village is renamed or removed during a warning",
       warned_places_stay(before, after),
     )
-    proved require kept_places
+    proved require kept_warned_places_stay
 
-    kept_travel =
-      tx.keeps_rule("no travel time changes during a warning", travel_times_stay(before, after))
-    proved require kept_travel
+    kept_warned_travel_times_stay = tx.keeps_rule(
+      "no travel time changes during a warning",
+      warned_travel_times_stay(before, after),
+    )
+    proved require kept_warned_travel_times_stay
 
-    kept_lines = tx.keeps_rule("a place's name is on one line", names_are_lines(before, after))
-    proved require kept_lines
+    kept_place_names_are_lines =
+      tx.keeps_rule("a place's name is on one line", place_names_are_lines(before, after))
+    proved require kept_place_names_are_lines
 
-    kept_landmarks = tx.keeps_rule(
+    // Landmarks.
+    kept_landmarks_are_local = tx.keeps_rule(
       "only a village's own people list its landmarks",
       landmarks_are_local(before, after, tx),
     )
-    proved require kept_landmarks
+    proved require kept_landmarks_are_local
 
-    kept_reports = tx.keeps_rule(
-      "a village's own people report, in their own names",
-      reports_are_local(before, after, tx),
-    )
-    proved require kept_reports
-
-    kept_record = tx.keeps_rule(
-      "a report is only ever withdrawn, by its author or a coordinator",
-      reports_stay(before, after, tx),
-    )
-    proved require kept_record
-
-    kept_readings = tx.keeps_rule(
-      "a forecaster logs a reading in their own name, and it's only ever withdrawn",
-      readings_stay(before, after, tx),
-    )
-    proved require kept_readings
-
-    kept_bulletins = tx.keeps_rule(
-      "only a forecaster posts a bulletin, and it stays",
-      bulletins_are_posted(before, after, tx),
-    )
-    proved require kept_bulletins
-
-    kept_revisions = tx.keeps_rule(
-      "a revision is only ever added, and a worse one asks afresh",
-      revisions_follow(before, after),
-    )
-    proved require kept_revisions
-
-    kept_on_board = tx.keeps_rule(
+    kept_warned_landmarks_stay_on_board = tx.keeps_rule(
       "no landmark is taken off the board during a warning",
-      landmarks_stay(before, after),
+      warned_landmarks_stay_on_board(before, after),
     )
-    proved require kept_on_board
+    proved require kept_warned_landmarks_stay_on_board
 
-    kept_names = tx.keeps_rule(
+    kept_warned_spots_stay = tx.keeps_rule(
       "no landmark is moved or renamed during a warning",
       warned_spots_stay(before, after),
     )
-    proved require kept_names
+    proved require kept_warned_spots_stay
 
-    kept_seen = tx.keeps_rule(
+    kept_seen_spots_stay = tx.keeps_rule(
       "only a coordinator moves or renames a landmark that has reports",
       seen_spots_stay(before, after, tx),
     )
-    proved require kept_seen
+    proved require kept_seen_spots_stay
 
-    kept_history =
+    kept_history_keeps_names =
       tx.keeps_rule("an earlier warning keeps its names", history_keeps_names(before, after))
-    proved require kept_history
+    proved require kept_history_keeps_names
 
-    kept_acknowledgments = tx.keeps_rule(
-      "only its village's volunteers acknowledge a warning, and only the latest",
-      acknowledgments_are_fresh(before, after, tx),
+    // Reports and readings.
+    kept_reports_are_local = tx.keeps_rule(
+      "a village's own people report, in their own names",
+      reports_are_local(before, after, tx),
     )
-    proved require kept_acknowledgments
+    proved require kept_reports_are_local
 
-    kept_calls = tx.keeps_rule(
+    kept_reports_stay = tx.keeps_rule(
+      "a report is only ever withdrawn, by its author or a coordinator",
+      reports_stay(before, after, tx),
+    )
+    proved require kept_reports_stay
+
+    kept_readings_are_logged_and_stay = tx.keeps_rule(
+      "a forecaster logs a reading in their own name, and it's only ever withdrawn",
+      readings_are_logged_and_stay(before, after, tx),
+    )
+    proved require kept_readings_are_logged_and_stay
+
+    // Phone calls.
+    kept_calls_are_noted_and_stay = tx.keeps_rule(
       "a forecaster notes a call in their own name, and it stays",
-      calls_stay(before, after, tx),
+      calls_are_noted_and_stay(before, after, tx),
     )
-    proved require kept_calls
+    proved require kept_calls_are_noted_and_stay
 
-    kept_call_details = tx.keeps_rule(
+    kept_calls_are_current = tx.keeps_rule(
       "a call is to a volunteer's own number, about the warning in force",
       calls_are_current(before, after, tx),
     )
-    proved require kept_call_details
+    proved require kept_calls_are_current
 
-    tx.guard_rule("a warning matches the forecast and the reports", warnings_are_due(before, after))
+    // Forecasts and warnings.
+    kept_bulletins_are_posted_and_stay = tx.keeps_rule(
+      "only a forecaster posts a bulletin, and it stays",
+      bulletins_are_posted_and_stay(before, after, tx),
+    )
+    proved require kept_bulletins_are_posted_and_stay
+
+    kept_revisions_follow = tx.keeps_rule(
+      "a revision is only ever added, and a worse one asks afresh",
+      revisions_follow(before, after),
+    )
+    proved require kept_revisions_follow
+
+    kept_acknowledgments_are_fresh = tx.keeps_rule(
+      "only its village's volunteers acknowledge a warning, and only the latest",
+      acknowledgments_are_fresh(before, after, tx),
+    )
+    proved require kept_acknowledgments_are_fresh
+
+    tx.guard_rule(
+      "a warning matches the forecast and the reports",
+      warnings_are_up_to_date(before, after),
+    )
     if not tx.skips_proof {
       proved require revises_what_it_touches(before, after)
       proof warnings_stay_right(before, after)
@@ -170,9 +186,9 @@ pub State is saved_state.Stored {
 
 fn is_coordinator(tx: Tx) -> Bool { tx.role >= Role.coordinator.rank() }
 
-// ## People and places
+// ## People
 
-fn names_are_own(before: State, after: State, tx: Tx) -> Bool {
+fn user_names_are_own(before: State, after: State, tx: Tx) -> Bool {
   is_coordinator(tx) or after.names.all_changes(before.names, (id, _, _) => id == tx.user_id)
 }
 
@@ -189,7 +205,9 @@ fn volunteers_are_chosen(before: State, after: State, tx: Tx) -> Bool {
   })
 }
 
-fn gauges_are_set_up(before: State, after: State, tx: Tx) -> Bool {
+// ## Gauges and villages
+
+fn gauges_are_set_up_and_stay(before: State, after: State, tx: Tx) -> Bool {
   after.gauges.all_changes(before.gauges, (_, _, now) => is_coordinator(tx) and now is not none)
 }
 
@@ -199,7 +217,7 @@ fn villages_are_set_up(before: State, after: State, tx: Tx) -> Bool {
   })
 }
 
-fn gauges_stay(before: State, after: State) -> Bool {
+fn villages_keep_their_gauge(before: State, after: State) -> Bool {
   after.villages.all_changes(before.villages, (_, was, now) => {
     was is none or now is none or was?.gauge_id == now?.gauge_id
   })
@@ -217,20 +235,20 @@ fn warned_places_stay(before: State, after: State) -> Bool {
   })
 }
 
-fn travel_times_stay(before: State, after: State) -> Bool {
+fn warned_travel_times_stay(before: State, after: State) -> Bool {
   after.villages.all_changes(before.villages, (_, was, now) => {
     saved = was else return true
     now?.travel_hours == saved.travel_hours or before.forecast_height(saved.gauge_id) is none
   })
 }
 
-fn names_are_lines(before: State, after: State) -> Bool {
+fn place_names_are_lines(before: State, after: State) -> Bool {
   after.gauges.all_new_values(before.gauges, it => it.name, name => is_one_line(name))
     and after.villages.all_new_values(before.villages, it => it.name, name => is_one_line(name))
     and after.landmarks.all_new_values(before.landmarks, it => it.name, name => is_one_line(name))
 }
 
-// ## Evidence
+// ## Landmarks
 
 fn landmarks_are_local(before: State, after: State, tx: Tx) -> Bool {
   after.landmarks.all_changes(before.landmarks, (key, _, now) => {
@@ -238,75 +256,7 @@ fn landmarks_are_local(before: State, after: State, tx: Tx) -> Bool {
   })
 }
 
-fn reports_are_local(before: State, after: State, tx: Tx) -> Bool {
-  after.reports.all_changes(before.reports, (key, was, now) => {
-    (was is not none or now?.author_id == tx.user_id)
-      and (is_coordinator(tx) or before.is_volunteer(key.0, tx.user_id))
-  })
-}
-
-fn reports_stay(before: State, after: State, tx: Tx) -> Bool {
-  after.reports.all_changes(before.reports, (_, was, now) => {
-    saved = was else return true
-    withdrawal = now?.withdrawal else return false
-    saved.withdrawal is none
-      and now == Report { ..saved, withdrawal }
-      and withdrawal.user_id == tx.user_id
-      and (is_coordinator(tx) or saved.author_id == tx.user_id)
-  })
-}
-
-fn readings_stay(before: State, after: State, tx: Tx) -> Bool {
-  after.readings.all_changes(before.readings, (key, was, now) => {
-    tx.role >= Role.forecaster.rank()
-      and (was is not none or key.1 == key.1.round_down(1m))
-      and now is some(minute)
-      and is_logged_or_withdrawn(was else Minute {}, minute, tx.user_id)
-  })
-}
-
-fn is_logged_or_withdrawn(was: Minute, now: Minute, user_id: Str) -> Bool {
-  reading =
-    was.standing else return now.standing?.author_id == user_id and now.withdrawn == was.withdrawn
-  last = now.withdrawn.last() else return false
-  now == Minute { withdrawn: was.withdrawn + [last] }
-    and last.reading == reading
-    and last.withdrawal.user_id == user_id
-}
-
-// ## Forecasts and warnings
-
-fn bulletins_are_posted(before: State, after: State, tx: Tx) -> Bool {
-  after.bulletins.all_changes(before.bulletins, (key, was, now) => {
-    was is none
-      and key.1 - 1 == before.bulletins.count_under(key.0)
-      and now?.author_id == tx.user_id
-      and tx.role >= Role.forecaster.rank()
-  })
-}
-
-fn revisions_follow(before: State, after: State) -> Bool {
-  after.revisions.all_changes(
-    before.revisions,
-    (key, was, now) => was is none and follows(before.revisions, after, key, now),
-  )
-}
-
-// Whether this can be a village's next revision. It has the next number, and the acknowledgments
-// before it stop counting exactly when it needs a fresh one.
-fn follows(earlier: Revisions, after: State, key: (Text, Int), added: Revision?) -> Bool {
-  claim result == is_next(earlier, after.facts(), key, added)
-
-  (village_id, number) = key
-  revision = added else return false
-  count = earlier.count_under(village_id)
-  last = earlier.get((village_id, count))
-  is_fresh = revision.warning is some(next) and after.asks_afresh(village_id, last?.warning, next)
-  number == count + 1
-    and revision.counts_from == (if is_fresh { number } else { last?.counts_from else number })
-}
-
-fn landmarks_stay(before: State, after: State) -> Bool {
+fn warned_landmarks_stay_on_board(before: State, after: State) -> Bool {
   after.landmarks.all_changes(before.landmarks, (key, was, now) => {
     was?.is_retired != false or now?.is_retired == false or before.warning(key.0) is none
   })
@@ -338,18 +288,47 @@ fn history_keeps_names(before: State, after: State) -> Bool {
   })
 }
 
-fn acknowledgments_are_fresh(before: State, after: State, tx: Tx) -> Bool {
-  after.acknowledgments.all_changes(before.acknowledgments, (key, was, _) => {
-    (village_id, revision, user_id) = key
-    was is none
-      and user_id == tx.user_id
-      and before.is_volunteer(village_id, user_id)
-      and revision == after.revisions.count_under(village_id)
-      and after.warning(village_id) is not none
+// ## Reports and readings
+
+fn reports_are_local(before: State, after: State, tx: Tx) -> Bool {
+  after.reports.all_changes(before.reports, (key, was, now) => {
+    (was is not none or now?.author_id == tx.user_id)
+      and (is_coordinator(tx) or before.is_volunteer(key.0, tx.user_id))
   })
 }
 
-fn calls_stay(before: State, after: State, tx: Tx) -> Bool {
+fn reports_stay(before: State, after: State, tx: Tx) -> Bool {
+  after.reports.all_changes(before.reports, (_, was, now) => {
+    saved = was else return true
+    withdrawal = now?.withdrawal else return false
+    saved.withdrawal is none
+      and now == Report { ..saved, withdrawal }
+      and withdrawal.user_id == tx.user_id
+      and (is_coordinator(tx) or saved.author_id == tx.user_id)
+  })
+}
+
+fn readings_are_logged_and_stay(before: State, after: State, tx: Tx) -> Bool {
+  after.readings.all_changes(before.readings, (key, was, now) => {
+    tx.role >= Role.forecaster.rank()
+      and (was is not none or key.1 == key.1.round_down(1m))
+      and now is some(minute)
+      and is_logged_or_withdrawn(was else Minute {}, minute, tx.user_id)
+  })
+}
+
+fn is_logged_or_withdrawn(was: Minute, now: Minute, user_id: Str) -> Bool {
+  reading =
+    was.standing else return now.standing?.author_id == user_id and now.withdrawn == was.withdrawn
+  last = now.withdrawn.last() else return false
+  now == Minute { withdrawn: was.withdrawn + [last] }
+    and last.reading == reading
+    and last.withdrawal.user_id == user_id
+}
+
+// ## Phone calls
+
+fn calls_are_noted_and_stay(before: State, after: State, tx: Tx) -> Bool {
   after.phone_calls.all_changes(before.phone_calls, (key, was, now) => {
     was is none
       and key.2 - 1 == before.phone_calls.count_under((key.0, key.1))
@@ -370,9 +349,52 @@ fn calls_are_current(before: State, after: State, tx: Tx) -> Bool {
   })
 }
 
+// ## Forecasts and warnings
+
+fn bulletins_are_posted_and_stay(before: State, after: State, tx: Tx) -> Bool {
+  after.bulletins.all_changes(before.bulletins, (key, was, now) => {
+    was is none
+      and key.1 - 1 == before.bulletins.count_under(key.0)
+      and now?.author_id == tx.user_id
+      and tx.role >= Role.forecaster.rank()
+  })
+}
+
+fn revisions_follow(before: State, after: State) -> Bool {
+  after.revisions.all_changes(
+    before.revisions,
+    (key, was, now) => was is none and follows(before.revisions, after, key, now),
+  )
+}
+
+// Whether this can be a village's next revision. It has the next number, and the acknowledgments
+// before it stop counting exactly when it needs a fresh one.
+fn follows(earlier: Revisions, after: State, key: (Text, Int), added: Revision?) -> Bool {
+  claim result == is_next(earlier, after.facts(), key, added)
+
+  (village_id, number) = key
+  revision = added else return false
+  count = earlier.count_under(village_id)
+  last = earlier.get((village_id, count))
+  is_fresh = revision.warning is some(next) and after.asks_afresh(village_id, last?.warning, next)
+  number == count + 1
+    and revision.counts_from == (if is_fresh { number } else { last?.counts_from else number })
+}
+
+fn acknowledgments_are_fresh(before: State, after: State, tx: Tx) -> Bool {
+  after.acknowledgments.all_changes(before.acknowledgments, (key, was, _) => {
+    (village_id, revision, user_id) = key
+    was is none
+      and user_id == tx.user_id
+      and before.is_volunteer(village_id, user_id)
+      and revision == after.revisions.count_under(village_id)
+      and after.warning(village_id) is not none
+  })
+}
+
 // This tests each village that a change touches, once, since that reads all of its reports. It
 // shares `due_warning` with the mutations, so the proof goes by promises.stet instead.
-fn warnings_are_due(before: State, after: State) -> Bool {
+fn warnings_are_up_to_date(before: State, after: State) -> Bool {
   var touched = Set<Text>()
   _ = after.villages.all_changes(before.villages, (id, _, _) => note(edit touched, [id]))
   _ = after.landmarks.all_changes(before.landmarks, (key, _, _) => note(edit touched, [key.0]))
