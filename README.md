@@ -78,7 +78,7 @@ All three promises in SPEC.md are proved.
 - **Names** that differ only in case, spacing or invisible characters are tested to count as the same.
 - **Trouble** is simulated, with races, crashes, restarts, lost connections and a failing mail relay. Each race is tried in only about ten orders, and `stet test --for 1m` tries thousands.
 - **Data and unsaved rounds from earlier releases** are tested to open, with the samples in src/samples/.
-- **Size** is tested in test/large_basin.py, with 60 villages, 45,000 reports, 2,200 calls, 300 revisions and 200 people following the board. The board takes about 8 ms. If every report is by time, with a year of hourly readings, it takes about 40 ms, and a forecast or a reading about 80 ms.
+- **Size** is tested in test/large_basin.py, with 60 villages, 45,000 reports, 2,200 calls, 300 revisions and 200 people following the board. The board takes about 10 ms. With a second basin whose reports are all by time, and a year of hourly readings, it takes about 80 ms, and a forecast or a reading about 140 ms.
 
 ## Known limits
 
